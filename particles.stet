@@ -4,5 +4,7 @@
 pub module
 
 import ./core/memory
+import ./core/resampling
 
 pub type MemoryUse = memory.MemoryUse
+pub type ParticleCount = resampling.ParticleCount
