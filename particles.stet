@@ -3,8 +3,11 @@
 
 pub module
 
+import ./core/formula
 import ./core/memory
 import ./core/resampling
 
 pub type MemoryUse = memory.MemoryUse
 pub type ParticleCount = resampling.ParticleCount
+pub type Formula = formula.Formula
+pub trait Operand = formula.Operand
