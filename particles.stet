@@ -3,11 +3,29 @@
 
 pub module
 
+import ./core/distribution
+import ./core/families
+import ./core/fault
 import ./core/formula
+import ./core/machine
 import ./core/memory
+import ./core/model
 import ./core/resampling
+import ./core/weights
 
-pub type MemoryUse = memory.MemoryUse
-pub type ParticleCount = resampling.ParticleCount
+// Building a model
+pub type Model = model.Model
+pub type Variable = model.Variable
 pub type Formula = formula.Formula
 pub trait Operand = formula.Operand
+pub type Distribution = distribution.Distribution
+
+// Running it
+pub type Machine = machine.Machine
+pub type ParticleCount = resampling.ParticleCount
+pub type Threshold = weights.Threshold
+pub type Fault = fault.Fault
+pub type Family = families.Family
+
+// Reading the results
+pub type MemoryUse = memory.MemoryUse

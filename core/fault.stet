@@ -1,12 +1,22 @@
 // Why a model couldn't be run to its end, or couldn't be estimated.
 
+import ./families { Family }
+
 pub type Fault =
   | ruled_out  // Every particle's weight is zero.
+  // A distribution's parameters mean nothing, or are so large that its density overflows.
+  | bad_parameters(Family, F64, F64)
+  | bad_observation(F64)
 
 pub Fault is Shown {
   fn text(self) -> Text {
     match self {
       :ruled_out => "the observations rule out every particle"
+      :bad_parameters(family, first, second) => {
+        parameters = if family.parameters == 1 { "{first}" } else { "{first}, {second}" }
+        "{family.name}({parameters}) has a parameter that's out of range"
+      }
+      :bad_observation(value) => "{value} was observed, which isn't a finite number"
     }
   }
 }

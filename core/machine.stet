@@ -1,0 +1,74 @@
+// Runs many particles through a model, and resamples them between observations.
+
+import ./fault { Fault }
+import ./interpreter { advance }
+import ./memory { MemoryUse }
+import ./model { Model }
+import ./population { Population }
+import ./program { Program }
+import ./resampling { ParticleCount }
+import ./weights { Threshold }
+
+type State = running | finished | failed(Fault)
+
+pub type Machine {
+  program: Program,
+  population: Population,
+  resample_below: Threshold,
+  state: State = :running,
+  pub readonly observations: Size = 0,  // How many times the particles have paused.
+  pub readonly resamplings: Size = 0,
+}
+
+// The particles are resampled when their effective number is less than `resample_below` times their
+// count. So 0 means never, and 1 means whenever their weights differ.
+pub fn Machine.new(
+  model: Model,
+  particles: ParticleCount,
+  seed: Int,
+  resample_below: Threshold = 0.5,
+) -> Machine uses nothing {
+  Machine {
+    program: model.program,
+    population: Population.new(particles, model.program.page_count, seed),
+    resample_below,
+  }
+}
+
+// Runs the particles to the end of the model.
+pub fn Machine.run(edit self) fails Fault uses nothing {
+  while @step() {}
+}
+
+// Resamples the particles if their weights are too uneven, and then runs each through its next
+// observation. Returns false if they all finished without making one. A fault stops the particles
+// partway, so the machine then gives that fault for every step and estimate.
+pub fn Machine.step(edit self) -> Bool fails Fault uses nothing {
+  @check()
+  if @state is :finished { return false }
+  if @population.weights.is_too_uneven(@resample_below) {
+    @population.resample()
+    @resamplings += 1
+  }
+
+  has_observed = advance(@program, edit @population) catch fault {
+    @state = :failed(fault)
+    fail fault
+  }
+
+  if has_observed { @observations += 1 } else { @state = :finished }
+  has_observed
+}
+
+fn Machine.check(self) fails Fault {
+  if @state is :failed(fault) { fail fault }
+}
+
+// The logarithm of how likely the model made the observations so far. Of two models of the same
+// records, the one with more evidence fits better.
+pub fn Machine.log_evidence(self) -> F64 fails Fault {
+  @check()
+  @population.weights.log_evidence()
+}
+
+pub fn Machine.memory_use(self) -> MemoryUse { @population.memory.usage() }

@@ -1,0 +1,97 @@
+import ./distribution { Distribution }
+import ./formula { Formula }
+
+// What each particle has at an address. A model's variables are numbered from 0.
+fn Machine.words_at(self, address: Size) -> List<F64> {
+  List.filled_by(@population.size(), particle => @population.memory.load(u32(particle), address))
+}
+
+fn distinct_count(xs: [F64]) -> Int { Set.of(xs.map(x => x.bits())).size }
+
+// Keeps only the particles whose first draw is below `share`, and then draws again.
+fn sieve(share: F64) -> Model {
+  var model = Model.new()
+  first = model.draw(Distribution.uniform(0, 1))
+  model.insist(first.is_below(share))
+  _ = model.draw(Distribution.uniform(0, 1))
+  model
+}
+
+test "the particles pause at an observation, and then finish" {
+  var machine = Machine.new(sieve(0.9), 300, seed: 1)
+  expect machine.step() and machine.words_at(1).all(x => x == 0.0)
+  expect not machine.step() and not machine.step()
+  expect machine.observations == 1 and machine.resamplings == 0
+}
+
+test "clones of the particles that fit fill every place, and draw their own numbers" (seed: Int) {
+  var machine = Machine.new(sieve(0.1), 300, seed)
+  machine.run()
+  expect machine.resamplings == 1
+  expect machine.words_at(0).count(x => x < 0.1) == 300
+  expect distinct_count(machine.words_at(0)) < 100
+  expect distinct_count(machine.words_at(1)) == 300
+}
+
+test "there's a resampling just when the survivors are below the threshold" (seed: Int) {
+  threshold = each(0.0, 0.25, 0.5, 1.0)
+  var machine = Machine.new(sieve(0.5), 60, seed, resample_below: threshold)
+  expect machine.step()
+  survivors = machine.words_at(0).count(x => x < 0.5)
+  machine.run()
+  expect machine.resamplings == Int(F64(survivors) < threshold * 60.0)
+  expect machine.log_evidence().is_near((F64(survivors) / 60.0).ln(), 1e-12)
+}
+
+test "clones that don't write take no more memory" {
+  var model = Model.new()
+  model.insist(model.draw(Distribution.uniform(0, 1)).is_below(0.02))
+  var machine = Machine.new(model, 1000, seed: 1)
+  expect machine.step() and machine.memory_use().pages == 1000
+  machine.run()
+  expect machine.memory_use().pages == distinct_count(machine.words_at(0))
+  expect machine.memory_use().pages < 50
+}
+
+test "a particle that's ruled out runs no further" {
+  var model = Model.new()
+  deviation = model.draw(Distribution.normal(1, 1))
+  model.insist(deviation.is_above(0))
+  model.observe(Distribution.normal(0, deviation), 0.5)
+  var machine = Machine.new(model, 300, seed: 1, resample_below: 0.0)
+  expect machine.run() succeeds
+}
+
+test "an empty model finishes at once" {
+  var machine = Machine.new(Model.new(), 1, seed: 1)
+  expect not machine.step() and machine.log_evidence() == 0.0
+}
+
+test "a fault stays" {
+  var machine = Machine.new(sieve(-1.0), 10, seed: 1)
+  expect machine.step() fails :ruled_out
+  expect machine.step() fails :ruled_out
+  expect machine.log_evidence() fails :ruled_out
+}
+
+fn fault_from_observing(from: Distribution, value: Formula) -> Text {
+  var model = Model.new()
+  model.observe(from, value)
+  var machine = Machine.new(model, 3, seed: 1)
+  machine.run() catch fault { return "{fault}" }
+  "no fault"
+}
+
+test fault_from_observing {
+  Distribution.normal(0, -1), Formula.of(0)      => "normal(0, -1) has a parameter that's out of range"
+  Distribution.poisson(-2), Formula.of(0)        => "poisson(-2) has a parameter that's out of range"
+  Distribution.gamma(1e308, 9), Formula.of(9)    => "gamma(1e+308, 9) has a parameter that's out of range"
+  Distribution.normal(0, 1), Formula.of(-1).ln() => "NaN was observed, which isn't a finite number"
+}
+
+test "a draw's parameters are checked too" {
+  var model = Model.new()
+  _ = model.draw(Distribution.bernoulli(1.5))
+  var machine = Machine.new(model, 3, seed: 1)
+  expect machine.run() fails :bad_parameters(:bernoulli, _, _)
+}

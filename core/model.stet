@@ -1,0 +1,84 @@
+// Builds a model by calls. Each call adds a statement, which every particle will run in turn.
+
+import ./distribution { Distribution }
+import ./formula { Formula, Operand }
+import ./memory { page_words }
+import ./program { Instruction, Program }
+
+// A number that each particle has its own copy of. Use it only with the model that made it.
+pub type Variable { address: Size }
+
+pub fn Variable.value(self) -> Formula { Formula.at_address(@address) }
+
+pub Variable is Operand {
+  fn formula(self) -> Formula { @value() }
+}
+
+// The part of a frame's latest page that has no variables in it yet.
+type Frame { next: Size = 0, end: Size = 0 }
+
+pub type Model { internal readonly program: Program, frame: Frame }
+
+pub fn Model.new() -> Model { Model { program: Program {}, frame: Frame {} } }
+
+pub fn Model.variable(edit self, initial: any Operand) -> Variable {
+  @push(initial)
+  @keep()
+}
+
+pub fn Model.set(edit self, variable: Variable, value: any Operand) {
+  @push(value)
+  @emit(:store(variable.address))
+}
+
+// Has each particle draw a number of its own. The result stands for that number, so using it twice
+// doesn't draw twice.
+pub fn Model.draw(edit self, from: Distribution) -> Formula {
+  @push(from.first)
+  @push(from.second)
+  @emit(:draw(from.family))
+  @keep().value()
+}
+
+// Weighs each particle by how likely it was to draw this value, and pauses it.
+pub fn Model.observe(edit self, from: Distribution, value: any Operand) {
+  @push(from.first)
+  @push(from.second)
+  @push(value)
+  @emit(:observe(from.family))
+}
+
+// An observation that rules out the particles for which `condition` is 0.
+pub fn Model.insist(edit self, condition: any Operand) {
+  @observe(Distribution.bernoulli(condition.formula().equals(0)), 0)
+}
+
+fn Model.emit(edit self, take instruction: Instruction) { @program.instructions.push(instruction) }
+
+fn Model.push(edit self, value: any Operand) {
+  for operation in value.formula().operations { @emit(:compute(operation)) }
+}
+
+// Moves the top of the stack to a new variable.
+fn Model.keep(edit self) -> Variable {
+  variable = @allocate_variable()
+  @emit(:store(variable.address))
+  variable
+}
+
+fn Model.allocate_variable(edit self) -> Variable {
+  if @frame.next == @frame.end {
+    start = @allocate_pages(1)
+    @frame = Frame { next: start, end: start + page_words }
+  }
+
+  @frame.next += 1
+  Variable { address: @frame.next - 1 }
+}
+
+// Returns the address of the first of them.
+fn Model.allocate_pages(edit self, count: Size) -> Size {
+  start = @program.page_count * page_words
+  @program.page_count += count
+  start
+}

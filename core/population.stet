@@ -1,0 +1,42 @@
+// The state of all the particles, with one list for each part of it.
+
+import random { Rng }
+import ./memory { Memory }
+import ./program { Place }
+import ./resampling { ParticleCount, choose_parents }
+import ./weights { Weights }
+
+internal data Population {
+  memory: Memory,
+  weights: Weights,
+  places: List<Place>,
+  // A stream belongs to a particle's number and is never cloned, so clones draw separate numbers.
+  // It also makes the draws independent of the order in which the particles are run.
+  streams: List<Rng>,
+  resampling_stream: Rng,
+}
+
+internal fn Population.new(count: ParticleCount, page_count: Size, seed: Int) -> Population {
+  Population {
+    memory: Memory.new(count, page_count),
+    weights: Weights.new(count),
+    places: List.filled(count, Place(0)),
+    streams: List.filled_by(count, particle => random.stream(seed, particle + 1)),
+    resampling_stream: random.stream(seed, 0),
+  }
+}
+
+internal fn Population.size(self) -> Size { @places.size }
+
+internal fn Population.resample(edit self) {
+  for particle, parent in choose_parents(@weights.relative, edit @resampling_stream) {
+    if parent != particle { @clone(parent, u32(particle)) }
+  }
+
+  @weights.level()
+}
+
+fn Population.clone(edit self, parent: u32, particle: u32) {
+  @memory.clone(parent, particle)
+  @places[particle] = @places[parent]
+}
