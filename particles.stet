@@ -4,6 +4,7 @@
 pub module
 
 import ./core/distribution
+import ./core/estimate
 import ./core/families
 import ./core/fault
 import ./core/formula
@@ -28,4 +29,6 @@ pub type Fault = fault.Fault
 pub type Family = families.Family
 
 // Reading the results
+pub type Estimate = estimate.Estimate
+pub type Diversity = estimate.Diversity
 pub type MemoryUse = memory.MemoryUse

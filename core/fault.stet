@@ -7,6 +7,7 @@ pub type Fault =
   // A distribution's parameters mean nothing, or are so large that its density overflows.
   | bad_parameters(Family, F64, F64)
   | bad_observation(F64)
+  | bad_estimate(F64)
 
 pub Fault is Shown {
   fn text(self) -> Text {
@@ -17,6 +18,7 @@ pub Fault is Shown {
         "{family.name}({parameters}) has a parameter that's out of range"
       }
       :bad_observation(value) => "{value} was observed, which isn't a finite number"
+      :bad_estimate(value) => "a particle's value is {value}, so there's no estimate"
     }
   }
 }

@@ -1,8 +1,10 @@
 // Runs the particles from one observation to the next.
 
 import random { Rng }
+import ./estimate { Sample }
 import ./families { Family }
 import ./fault { Fault }
+import ./formula { Formula }
 import ./group { Group, max_lanes }
 import ./population { Population }
 import ./program { Place, Program }
@@ -81,4 +83,24 @@ fn check_parameters(family: Family, firsts: [F64], seconds: [F64]) {
       fail Fault.bad_parameters(family, first, seconds[lane])
     }
   }
+}
+
+// Works a formula out for each particle that has any weight.
+internal fn sample(formula: Formula, population: Population) -> List<Sample> fails Fault {
+  weights = population.weights.relative[..]
+  var group = Group.new(), samples = List<Sample>()
+  for first in 0..population.size() by max_lanes {
+    group.clear()
+    for particle in first..min(first + max_lanes, population.size()) {
+      if weights[particle] > 0.0 { group.add(u32(particle)) }
+    }
+
+    for operation in formula.operations { group.compute(operation, population.memory) }
+    for lane, value in group.column(0) {
+      if not value.is_finite() { fail :bad_estimate(value) }
+      samples.push(Sample { value, weight: weights[group.particles()[lane]] })
+    }
+  }
+
+  samples
 }

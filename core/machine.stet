@@ -1,7 +1,9 @@
 // Runs many particles through a model, and resamples them between observations.
 
+import ./estimate { Diversity, Estimate }
 import ./fault { Fault }
-import ./interpreter { advance }
+import ./formula { Operand }
+import ./interpreter { advance, sample }
 import ./memory { MemoryUse }
 import ./model { Model }
 import ./population { Population }
@@ -62,6 +64,19 @@ pub fn Machine.step(edit self) -> Bool fails Fault uses nothing {
 
 fn Machine.check(self) fails Fault {
   if @state is :failed(fault) { fail fault }
+}
+
+// Estimates a formula from the observations so far. A variable that a particle hasn't reached is 0.
+// The mean of a comparison is the probability that it holds.
+pub fn Machine.estimate(self, quantity: any Operand) -> Estimate fails Fault uses nothing {
+  @check()
+  Estimate.of(sample(quantity.formula(), @population))
+}
+
+pub fn Machine.diversity(self) -> Diversity fails Fault {
+  @check()
+  weights = @population.weights
+  Diversity.of(weights.relative, weights.effective_count, @population.founders)
 }
 
 // The logarithm of how likely the model made the observations so far. Of two models of the same

@@ -72,6 +72,8 @@ test "a fault stays" {
   expect machine.step() fails :ruled_out
   expect machine.step() fails :ruled_out
   expect machine.log_evidence() fails :ruled_out
+  expect machine.estimate(1) fails :ruled_out
+  expect machine.diversity() fails :ruled_out
 }
 
 fn fault_from_observing(from: Distribution, value: Formula) -> Text {

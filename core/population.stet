@@ -10,6 +10,7 @@ internal data Population {
   memory: Memory,
   weights: Weights,
   places: List<Place>,
+  founders: List<u32>,  // Which of the first particles each descends from.
   // A stream belongs to a particle's number and is never cloned, so clones draw separate numbers.
   // It also makes the draws independent of the order in which the particles are run.
   streams: List<Rng>,
@@ -21,6 +22,7 @@ internal fn Population.new(count: ParticleCount, page_count: Size, seed: Int) ->
     memory: Memory.new(count, page_count),
     weights: Weights.new(count),
     places: List.filled(count, Place(0)),
+    founders: List.filled_by(count, particle => u32(particle)),
     streams: List.filled_by(count, particle => random.stream(seed, particle + 1)),
     resampling_stream: random.stream(seed, 0),
   }
@@ -39,4 +41,5 @@ internal fn Population.resample(edit self) {
 fn Population.clone(edit self, parent: u32, particle: u32) {
   @memory.clone(parent, particle)
   @places[particle] = @places[parent]
+  @founders[particle] = @founders[parent]
 }

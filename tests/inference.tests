@@ -1,0 +1,56 @@
+// Compares the machine with models whose answers can be worked out exactly.
+
+import math { tau }
+import particles { Distribution, Machine, Model }
+
+fn is_within(x: F64, expected: F64, margin: F64) -> Bool { (x - expected).abs() <= margin }
+
+test "a normal mean has its exact posterior and evidence" {
+  var model = Model.new()
+  mean = model.draw(Distribution.normal(0, 2))
+  model.observe(Distribution.normal(mean, 1), 3)
+  var machine = Machine.new(model, 20_000, seed: 1, resample_below: each(0.0, 1.0))
+  machine.run()
+
+  estimate = machine.estimate(mean)
+  expect is_within(estimate.mean, 2.4, 0.03) and is_within(estimate.deviation, 0.8.sqrt(), 0.03)
+  expect is_within(estimate.quantile(0.95), 2.4 + 1.645 * 0.8.sqrt(), 0.06)
+  expect is_within(machine.estimate(mean.is_above(2.4)).mean, 0.5, 0.02)
+  expect is_within(machine.log_evidence(), -0.9 - (tau * 5.0).ln() / 2.0, 0.04)
+}
+
+test "counts of infected plants give the exact beta posterior" {
+  var model = Model.new()
+  risk = model.draw(Distribution.beta(2, 2))
+  for infected in [3, 1, 4, 2] { model.observe(Distribution.binomial(12, risk), infected) }
+  var machine = Machine.new(model, 20_000, seed: 1)
+  machine.run()
+  expect is_within(machine.estimate(risk).mean, 12.0 / 52.0, 0.003)
+}
+
+test "resampling evens the weights, but doesn't hide what was lost" {
+  var model = Model.new()
+  x = model.draw(Distribution.uniform(0, 1))
+  model.insist(x.is_below(0.05))
+  var machine = Machine.new(model, 1000, seed: 1)
+  expect machine.step()
+  survivors = machine.diversity().founders
+  expect 30 < survivors < 70 and machine.diversity().effective_particles == F64(survivors)
+
+  machine.run()
+  diversity = machine.diversity()
+  expect diversity.effective_particles == 1000.0 and diversity.founders == survivors
+  expect is_within(diversity.effective_founders, F64(survivors), 0.1)
+  expect is_within(machine.estimate(x).effective_values, F64(survivors), 0.1)
+}
+
+test "a particle that's ruled out doesn't count in an estimate" {
+  var model = Model.new()
+  x = model.draw(Distribution.normal(1, 1))
+  model.insist(x.is_above(0))
+  var machine = Machine.new(model, 1000, seed: 1, resample_below: 0.0)
+  machine.run()
+  expect machine.estimate(x).quantile(0.0) > 0.0
+  expect machine.estimate(x.ln()) succeeds
+  expect machine.estimate(x.minus(1).ln()) fails :bad_estimate(_)
+}
