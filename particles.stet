@@ -17,6 +17,9 @@ import ./core/weights
 // Building a model
 pub type Model = model.Model
 pub type Variable = model.Variable
+pub type Array = model.Array
+pub type ArraySize = model.ArraySize
+pub type Records = model.Records
 pub type Formula = formula.Formula
 pub trait Operand = formula.Operand
 pub type Distribution = distribution.Distribution

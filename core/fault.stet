@@ -7,6 +7,7 @@ pub type Fault =
   // A distribution's parameters mean nothing, or are so large that its density overflows.
   | bad_parameters(Family, F64, F64)
   | bad_observation(F64)
+  | bad_index(F64, Size)  // The second number is the size of the array or the records.
   | bad_estimate(F64)
 
 pub Fault is Shown {
@@ -18,6 +19,7 @@ pub Fault is Shown {
         "{family.name}({parameters}) has a parameter that's out of range"
       }
       :bad_observation(value) => "{value} was observed, which isn't a finite number"
+      :bad_index(index, size) => "{index} isn't an index into {size.with_noun("item", "items")}"
       :bad_estimate(value) => "a particle's value is {value}, so there's no estimate"
     }
   }

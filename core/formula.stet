@@ -2,10 +2,15 @@
 
 import ./arithmetic { Binary, Unary }
 
+// Where an array is in a particle's memory, or where a list of records is in the program.
+internal data Span { start: Size, size: Size }
+
 // Each of these takes its operands from a stack, and leaves its result there.
 internal type Operation =
   | number(F64)
-  | load(Size)  // The word at this address.
+  | load(Size)     // The word at this address.
+  | element(Span)  // Takes an index into this array.
+  | record(Span)   // Takes an index into these records.
   | unary(Unary)
   | binary(Binary)
 

@@ -3,7 +3,8 @@
 // The group has one stack, whose items are columns with a lane for each particle. So an instruction
 // is decoded once for the whole group, and its arithmetic is done by vector instructions.
 
-import ./formula { Operation }
+import ./fault { Fault }
+import ./formula { Operation, Span }
 import ./memory { Memory, page_words }
 
 // A group of this size keeps its columns and its particles' frames in the nearest cache.
@@ -50,13 +51,18 @@ inline fn Group.push(edit self) {
   @depth += 1
 }
 
-internal fn Group.compute(edit self, operation: Operation, memory: Memory) {
+internal fn Group.compute(edit self, operation: Operation, memory: Memory, records: [F64])
+    fails Fault {
   match operation {
     :number(value) => {
       @push()
       @column(0).fill(value)
     }
     :load(address) => @load(address, memory)
+    :element(array) => @load_element(array, memory)
+    :record(span) => {
+      for edit value in @column(0) { value = records[locate(value, span)] }
+    }
     :unary(unary) => unary.apply(edit @column(0))
     :binary(binary) => {
       size = @size
@@ -92,4 +98,29 @@ internal fn Group.store(edit self, address: Size, edit memory: Memory) {
   values = @stack[@depth - 1]
   for lane in 0..@size { memory.word(@pages[lane], address) = values[lane] }
   @drop(1)
+}
+
+fn Group.load_element(edit self, array: Span, memory: Memory) {
+  edit values = @stack[@depth - 1]
+  for lane in 0..@size {
+    values[lane] = memory.load(@members[lane], locate(values[lane], array))
+  }
+}
+
+// This leaves the mapping true, since an array never shares a page with a frame.
+internal fn Group.store_element(edit self, array: Span, edit memory: Memory) fails Fault {
+  (indexes, values) = (@column(1), @column(0))
+  for lane, particle in @particles() {
+    memory.store(particle, locate(indexes[lane], array), values[lane])
+  }
+
+  @drop(2)
+}
+
+inline fn locate(index: F64, span: Span) -> Size {
+  if index.to_int() is some(whole) and 0 <= whole < span.size and F64(whole) == index {
+    return span.start + whole
+  }
+
+  fail Fault.bad_index(index, span.size)
 }

@@ -8,7 +8,7 @@ fn group_of(particles: [u32]) -> Group {
 }
 
 fn Group.push_formula(edit self, formula: Formula, memory: Memory) {
-  for operation in formula.operations { @compute(operation, memory) }
+  for operation in formula.operations { @compute(operation, memory, []) }
 }
 
 // Works a formula out for particles that have these numbers at address 0.

@@ -39,8 +39,9 @@ fn run_group(
     instruction = program.instructions[place]
     place += 1
     match instruction {
-      :compute(operation) => group.compute(operation, population.memory)
+      :compute(operation) => group.compute(operation, population.memory, program.records)
       :store(address) => group.store(address, edit population.memory)
+      :store_element(array) => group.store_element(array, edit population.memory)
       :draw(family) => draw(family, edit group, edit population.streams)
       :observe(family) => {
         observe(family, edit group, edit population.weights)
@@ -86,7 +87,8 @@ fn check_parameters(family: Family, firsts: [F64], seconds: [F64]) {
 }
 
 // Works a formula out for each particle that has any weight.
-internal fn sample(formula: Formula, population: Population) -> List<Sample> fails Fault {
+internal fn sample(formula: Formula, records: [F64], population: Population) -> List<Sample>
+    fails Fault {
   weights = population.weights.relative[..]
   var group = Group.new(), samples = List<Sample>()
   for first in 0..population.size() by max_lanes {
@@ -95,7 +97,7 @@ internal fn sample(formula: Formula, population: Population) -> List<Sample> fai
       if weights[particle] > 0.0 { group.add(u32(particle)) }
     }
 
-    for operation in formula.operations { group.compute(operation, population.memory) }
+    for operation in formula.operations { group.compute(operation, population.memory, records) }
     for lane, value in group.column(0) {
       if not value.is_finite() { fail :bad_estimate(value) }
       samples.push(Sample { value, weight: weights[group.particles()[lane]] })

@@ -70,7 +70,7 @@ fn Machine.check(self) fails Fault {
 // The mean of a comparison is the probability that it holds.
 pub fn Machine.estimate(self, quantity: any Operand) -> Estimate fails Fault uses nothing {
   @check()
-  Estimate.of(sample(quantity.formula(), @population))
+  Estimate.of(sample(quantity.formula(), @program.records, @population))
 }
 
 pub fn Machine.diversity(self) -> Diversity fails Fault {

@@ -1,7 +1,7 @@
 // Builds a model by calls. Each call adds a statement, which every particle will run in turn.
 
 import ./distribution { Distribution }
-import ./formula { Formula, Operand }
+import ./formula { Formula, Operand, Span }
 import ./memory { page_words }
 import ./program { Instruction, Program }
 
@@ -13,6 +13,19 @@ pub fn Variable.value(self) -> Formula { Formula.at_address(@address) }
 pub Variable is Operand {
   fn formula(self) -> Formula { @value() }
 }
+
+// An index is an F64, which can't tell more elements than this apart.
+pub type ArraySize = Int where 0 <= it <= 1 << 53
+
+// An array that each particle has its own copy of. Use it only with the model that made it.
+pub type Array { span: Span }
+
+pub fn Array.at(self, index: any Operand) -> Formula { index.formula().then(:element(@span)) }
+
+// Numbers that all the particles read, and none can change. Use them only with their own model.
+pub type Records { span: Span }
+
+pub fn Records.at(self, index: any Operand) -> Formula { index.formula().then(:record(@span)) }
 
 // The part of a frame's latest page that has no variables in it yet.
 type Frame { next: Size = 0, end: Size = 0 }
@@ -29,6 +42,24 @@ pub fn Model.variable(edit self, initial: any Operand) -> Variable {
 pub fn Model.set(edit self, variable: Variable, value: any Operand) {
   @push(value)
   @emit(:store(variable.address))
+}
+
+// Adds an array, which holds zeros when the run begins. Only the pages that are written take space.
+pub fn Model.array(edit self, size: ArraySize) -> Array {
+  Array { span: Span { start: @allocate_pages(size.ceil_div(page_words)), size } }
+}
+
+pub fn Model.put(edit self, array: Array, index: any Operand, value: any Operand) {
+  @push(index)
+  @push(value)
+  @emit(:store_element(array.span))
+}
+
+// Adds records, so that the model can look them up by an index that it works out as it runs.
+pub fn Model.records(edit self, values: [F64]) -> Records {
+  span = Span { start: @program.records.size, size: values.size }
+  @program.records.extend(values)
+  Records { span }
 }
 
 // Has each particle draw a number of its own. The result stands for that number, so using it twice

@@ -1,19 +1,24 @@
 // The code that a Model writes and that the particles run.
 
 import ./families { Family }
-import ./formula { Operation }
+import ./formula { Operation, Span }
 
 // An instruction takes its operands from the stack, in the order that they're listed here. The
 // stack is empty between a model's statements, so a paused particle is just its memory and a Place.
 internal type Instruction =
   | compute(Operation)
-  | store(Size)      // Takes a value, for this address.
-  | draw(Family)     // Takes two parameters, and leaves a value.
-  | observe(Family)  // Takes two parameters and a value, and pauses.
+  | store(Size)          // Takes a value, for this address.
+  | store_element(Span)  // Takes an index and a value, for this array.
+  | draw(Family)         // Takes two parameters, and leaves a value.
+  | observe(Family)      // Takes two parameters and a value, and pauses.
 
 // A position in the instructions. A particle that has finished is just past the last of them.
 internal type Place = u32
 
-internal data Program { instructions: List<Instruction> = [], page_count: Size = 0 }
+internal data Program {
+  instructions: List<Instruction> = [],
+  records: List<F64> = [],
+  page_count: Size = 0,  // The size of a particle's memory.
+}
 
 internal fn Program.end(self) -> Place { u32(@instructions.size) }
