@@ -8,6 +8,8 @@ pub type Fault =
   | bad_parameters(Family, F64, F64)
   | bad_observation(F64)
   | bad_index(F64, Size)  // The second number is the size of the array or the records.
+  | bad_condition         // A branch depended on a NaN.
+  | bad_count(F64)        // A loop's count was negative, wasn't whole, or was above 2^53.
   | bad_estimate(F64)
 
 pub Fault is Shown {
@@ -20,6 +22,8 @@ pub Fault is Shown {
       }
       :bad_observation(value) => "{value} was observed, which isn't a finite number"
       :bad_index(index, size) => "{index} isn't an index into {size.with_noun("item", "items")}"
+      :bad_condition => "a condition is NaN"
+      :bad_count(count) => "a loop can't repeat {count} times"
       :bad_estimate(value) => "a particle's value is {value}, so there's no estimate"
     }
   }

@@ -2,7 +2,7 @@
 
 import random { Rng }
 import ./estimate { Sample }
-import ./families { Family }
+import ./families { Family, is_count }
 import ./fault { Fault }
 import ./formula { Formula }
 import ./group { Group, max_lanes }
@@ -10,32 +10,56 @@ import ./population { Population }
 import ./program { Place, Program }
 import ./weights { Weights }
 
+// Why a group stopped. If it has `yielded`, its particles have further to go in this step.
+type Stop = observed | yielded
+
 // Runs each particle until it has made an observation or finished. Returns whether any made one.
 internal fn advance(program: Program, edit population: Population) -> Bool fails Fault {
-  var group = Group.new(), has_observed = false
+  var group = Group.new(), waiting = List<u32>(), has_observed = false
   for first in 0..population.size() by max_lanes {
-    group.clear()
-    for particle in first..min(first + max_lanes, population.size()) {
+    for particle in u32(first)..u32(min(first + max_lanes, population.size())) {
       // One that's ruled out stops there, so that the model can rely on what it has insisted on.
-      if not population.weights.is_ruled_out(u32(particle)) { group.add(u32(particle)) }
+      if not population.weights.is_ruled_out(particle) { waiting.push(particle) }
     }
 
-    start = population.places[group.particles().first() else continue]
-    if run_group(program, start, edit group, edit population) { has_observed = true }
+    while next_turn(edit waiting, population.places, program.end(), edit group) is some(turn) {
+      match run_group(program, turn, edit group, edit population) {
+        :observed => has_observed = true
+        :yielded => waiting.extend(group.particles())
+      }
+    }
   }
 
   if has_observed { population.weights.settle() }
   has_observed
 }
 
-fn run_group(
-  program: Program,
-  start: Place,
-  edit group: Group,
-  edit population: Population,
-) -> Bool {
-  var place = start, has_observed = false
-  while place < program.end() and not has_observed {
+// A group runs from `start`, and yields once it's at or past `horizon`, where others are waiting.
+data Turn { start: Place, horizon: Place }
+
+// Moves the waiting particles that are furthest behind into the group. Running those first brings
+// the two sides of a branch together again. If they've all finished, it leaves none waiting.
+fn next_turn(edit waiting: List<u32>, places: [Place], end: Place, edit group: Group) -> Turn? {
+  var start = end, horizon = end
+  for particle in waiting { start = min(start, places[particle]) }
+  if start == end {
+    waiting.clear()
+    return none
+  }
+
+  group.clear()
+  waiting.retain(particle => {
+    place = places[particle]
+    if place == start { group.add(particle) } else { horizon = min(horizon, place) }
+    place != start
+  })
+
+  Turn { start, horizon }
+}
+
+fn run_group(program: Program, turn: Turn, edit group: Group, edit population: Population) -> Stop {
+  var place = turn.start, stop = Stop.yielded
+  while place < turn.horizon {
     instruction = program.instructions[place]
     place += 1
     match instruction {
@@ -45,13 +69,47 @@ fn run_group(
       :draw(family) => draw(family, edit group, edit population.streams)
       :observe(family) => {
         observe(family, edit group, edit population.weights)
-        has_observed = true
+        stop = :observed
+        break
       }
+      :jump(target) => place = target
+      :jump_unless(target) => {
+        place = branch(place, target, edit group, edit population.places) else return :yielded
+      }
+      :check_count => {
+        if group.column(0).first_where(count => not is_count(count)) is some(count) {
+          fail Fault.bad_count(count)
+        }
+      }
+      :gap => panic("a model can't be run from inside one of its own blocks")
     }
   }
 
   for particle in group.particles() { population.places[particle] = place }
-  has_observed
+  stop
+}
+
+// Returns where the whole group goes. If its particles disagree, it sets each one's place instead.
+fn branch(if_true: Place, if_false: Place, edit group: Group, edit places: [Place]) -> Place? {
+  conditions = group.column(0)
+  if conditions.count(condition => condition.is_nan()) > 0 { fail Fault.bad_condition }
+  false_count = conditions.count(condition => condition == 0.0)
+  agreed: Place? = if false_count == 0 {
+    if_true
+  } else if false_count == group.size {
+    if_false
+  } else {
+    none
+  }
+
+  if agreed is none {
+    for lane, particle in group.particles() {
+      places[particle] = if conditions[lane] == 0.0 { if_false } else { if_true }
+    }
+  }
+
+  group.drop(1)
+  agreed
 }
 
 fn draw(family: Family, edit group: Group, edit streams: [Rng]) {

@@ -3,7 +3,7 @@
 import ./distribution { Distribution }
 import ./formula { Formula, Operand, Span }
 import ./memory { page_words }
-import ./program { Instruction, Program }
+import ./program { Instruction, Place, Program }
 
 // A number that each particle has its own copy of. Use it only with the model that made it.
 pub type Variable { address: Size }
@@ -82,6 +82,55 @@ pub fn Model.observe(edit self, from: Distribution, value: any Operand) {
 // An observation that rules out the particles for which `condition` is 0.
 pub fn Model.insist(edit self, condition: any Operand) {
   @observe(Distribution.bernoulli(condition.formula().equals(0)), 0)
+}
+
+// Only the particles whose condition isn't 0 run the statements that `then` adds.
+pub fn Model.when(edit self, condition: any Operand, then: fn(edit Model)) {
+  @push(condition)
+  skip = @leave_gap()
+  then(edit self)
+  @fill_gap(skip, :jump_unless(@program.end()))
+}
+
+pub fn Model.when_else(
+  edit self,
+  condition: any Operand,
+  then: fn(edit Model),
+  otherwise: fn(edit Model),
+) {
+  @push(condition)
+  skip_then = @leave_gap()
+  then(edit self)
+  skip_otherwise = @leave_gap()
+  @fill_gap(skip_then, :jump_unless(@program.end()))
+  otherwise(edit self)
+  @fill_gap(skip_otherwise, :jump(@program.end()))
+}
+
+// Each particle works `count` out once, and runs the statements that `body` adds that many times.
+// `body` itself is called once, with a formula for the number of the pass, which counts from 0.
+pub fn Model.repeat(edit self, count: any Operand, body: fn(edit Model, Formula)) {
+  @push(count)
+  @emit(:check_count)
+  limit = @keep()
+  pass = @variable(0)
+  top = @program.end()
+  @when(pass.value().is_below(limit), (edit model) => {
+    body(edit model, pass.value())
+    model.set(pass, pass.value().plus(1))
+    model.emit(:jump(top))
+  })
+}
+
+// Makes room for a jump whose target isn't known yet.
+fn Model.leave_gap(edit self) -> Place {
+  gap = @program.end()
+  @emit(:gap)
+  gap
+}
+
+fn Model.fill_gap(edit self, gap: Place, take jump: Instruction) {
+  @program.instructions[gap] = jump
 }
 
 fn Model.emit(edit self, take instruction: Instruction) { @program.instructions.push(instruction) }

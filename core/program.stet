@@ -11,6 +11,10 @@ internal type Instruction =
   | store_element(Span)  // Takes an index and a value, for this array.
   | draw(Family)         // Takes two parameters, and leaves a value.
   | observe(Family)      // Takes two parameters and a value, and pauses.
+  | jump(Place)
+  | jump_unless(Place)  // Takes a condition.
+  | check_count         // Takes a loop's count, and leaves it.
+  | gap                 // Stands for a jump until the block that it skips has been built.
 
 // A position in the instructions. A particle that has finished is just past the last of them.
 internal type Place = u32

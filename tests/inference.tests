@@ -54,3 +54,31 @@ test "a particle that's ruled out doesn't count in an estimate" {
   expect machine.estimate(x.ln()) succeeds
   expect machine.estimate(x.minus(1).ln()) fails :bad_estimate(_)
 }
+
+test "a drifting trait is tracked as a Kalman filter tracks it" {
+  harvests = List.filled_by(40, season => 2.0 * (F64(season) / 4.0).sin() + F64(season % 3) / 2.0)
+  var model = Model.new()
+  records = model.records(harvests)
+  vigor = model.variable(0)
+  model.repeat(harvests.size, (edit body, season) => {
+    drifted = body.draw(Distribution.normal(vigor, 0.5))
+    body.set(vigor, drifted)
+    body.observe(Distribution.normal(vigor, 1), records.at(season))
+  })
+
+  var machine = Machine.new(model, 5000, seed: 1), mean = 0.0, variance = 0.0, evidence = 0.0
+  for harvest in harvests {
+    (surprise, spread) = (harvest - mean, variance + 0.25 + 1.0)
+    evidence -= (surprise * surprise / spread + (tau * spread).ln()) / 2.0
+    gain = (variance + 0.25) / spread
+    (mean, variance) = (mean + gain * surprise, gain)
+
+    expect machine.step()
+    estimate = machine.estimate(vigor)
+    expect is_within(estimate.mean, mean, 0.07)
+    expect is_within(estimate.deviation, variance.sqrt(), 0.05)
+  }
+
+  expect is_within(machine.log_evidence(), evidence, 0.3)
+  expect 5 < machine.resamplings < 30
+}
