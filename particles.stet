@@ -20,6 +20,7 @@ pub type Variable = model.Variable
 pub type Array = model.Array
 pub type ArraySize = model.ArraySize
 pub type Records = model.Records
+pub type Function<n> = model.Function<n>
 pub type Formula = formula.Formula
 pub trait Operand = formula.Operand
 pub type Distribution = distribution.Distribution

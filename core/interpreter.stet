@@ -74,8 +74,16 @@ fn run_group(program: Program, turn: Turn, edit group: Group, edit population: P
       }
       :jump(target) => place = target
       :jump_unless(target) => {
-        place = branch(place, target, edit group, edit population.places) else return :yielded
+        if group.column(0).count(x => x.is_nan()) > 0 { fail Fault.bad_condition }
+        next = place
+        place = branch(edit group, edit population.places, x => if x == 0.0 {
+          target
+        } else {
+          next
+        }) else return :yielded
       }
+      :jump_back =>
+        place = branch(edit group, edit population.places, to_place) else return :yielded
       :check_count => {
         if group.column(0).first_where(count => not is_count(count)) is some(count) {
           fail Fault.bad_count(count)
@@ -89,28 +97,21 @@ fn run_group(program: Program, turn: Turn, edit group: Group, edit population: P
   stop
 }
 
-// Returns where the whole group goes. If its particles disagree, it sets each one's place instead.
-fn branch(if_true: Place, if_false: Place, edit group: Group, edit places: [Place]) -> Place? {
-  conditions = group.column(0)
-  if conditions.count(condition => condition.is_nan()) > 0 { fail Fault.bad_condition }
-  false_count = conditions.count(condition => condition == 0.0)
-  agreed: Place? = if false_count == 0 {
-    if_true
-  } else if false_count == group.size {
-    if_false
-  } else {
-    none
-  }
-
-  if agreed is none {
-    for lane, particle in group.particles() {
-      places[particle] = if conditions[lane] == 0.0 { if_false } else { if_true }
-    }
+// Sends each particle where its top number says. Returns that place if the whole group agrees on
+// it, and otherwise sets each particle's place.
+inline fn branch(edit group: Group, edit places: [Place], target_of: fn(F64) -> Place) -> Place? {
+  values = group.column(0)
+  target = target_of(values[0])
+  is_agreed = values.count(value => target_of(value) != target) == 0
+  if not is_agreed {
+    for lane, particle in group.particles() { places[particle] = target_of(values[lane]) }
   }
 
   group.drop(1)
-  agreed
+  if is_agreed { target } else { none }
 }
+
+fn to_place(word: F64) -> Place { Place(word.to_int() else panic("a call stored this place")) }
 
 fn draw(family: Family, edit group: Group, edit streams: [Rng]) {
   check_parameters(family, group.column(1), group.column(0))

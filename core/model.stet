@@ -27,6 +27,14 @@ pub type Records { span: Span }
 
 pub fn Records.at(self, index: any Operand) -> Formula { index.formula().then(:record(@span)) }
 
+// A part of a model that can be called with n arguments. Use it only with the model that made it.
+pub type Function<n> {
+  entry: Place,
+  caller: Variable,
+  parameters: List<Variable>,
+  answer: Variable,
+}
+
 // The part of a frame's latest page that has no variables in it yet.
 type Frame { next: Size = 0, end: Size = 0 }
 
@@ -122,15 +130,53 @@ pub fn Model.repeat(edit self, count: any Operand, body: fn(edit Model, Formula)
   })
 }
 
-// Makes room for a jump whose target isn't known yet.
+// Defines a function. `body` is called once, with the parameters, and returns the function's
+// answer.
+//
+// A function has a frame of its own, so a call only makes a clone copy that frame's pages. The
+// frame can have a fixed address because a function can only call those that were defined before
+// it.
+pub fn Model.function<n>(edit self, body: fn(edit Model, [Formula; n]) -> Formula) -> Function<n> {
+  skip = @leave_gap()
+  outer_frame = replace(edit @frame, Frame {})
+  function = Function<n> {
+    entry: @program.end(),
+    caller: @allocate_variable(),
+    parameters: List.filled_by(n, _ => @allocate_variable()),
+    answer: @allocate_variable(),
+  }
+
+  var parameters = [Formula.of(0); n]
+  for i, parameter in function.parameters { parameters[i] = parameter.value() }
+  answer = body(edit self, parameters)
+  @set(function.answer, answer)
+  @push(function.caller)
+  @emit(:jump_back)
+  @frame = outer_frame
+  @fill_gap(skip, :jump(@program.end()))
+  function
+}
+
+// Calls a function. The result stands for this call's answer, and a later call doesn't change it.
+pub fn Model.call<n>(edit self, function: Function<n>, arguments: [Formula; n]) -> Formula {
+  for argument in arguments { @push(argument) }
+  return_place = @leave_gap()
+  @emit(:store(function.caller.address))
+  for parameter in reverse function.parameters { @emit(:store(parameter.address)) }
+  @emit(:jump(function.entry))
+  @fill_gap(return_place, :compute(:number(F64(@program.end()))))
+  @variable(function.answer).value()
+}
+
+// Makes room for an instruction that needs a place which isn't known yet.
 fn Model.leave_gap(edit self) -> Place {
   gap = @program.end()
   @emit(:gap)
   gap
 }
 
-fn Model.fill_gap(edit self, gap: Place, take jump: Instruction) {
-  @program.instructions[gap] = jump
+fn Model.fill_gap(edit self, gap: Place, take instruction: Instruction) {
+  @program.instructions[gap] = instruction
 }
 
 fn Model.emit(edit self, take instruction: Instruction) { @program.instructions.push(instruction) }

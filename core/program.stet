@@ -13,8 +13,9 @@ internal type Instruction =
   | observe(Family)      // Takes two parameters and a value, and pauses.
   | jump(Place)
   | jump_unless(Place)  // Takes a condition.
+  | jump_back           // Takes the place that a call returns to.
   | check_count         // Takes a loop's count, and leaves it.
-  | gap                 // Stands for a jump until the block that it skips has been built.
+  | gap                 // Stands for an instruction until the place that it needs is known.
 
 // A position in the instructions. A particle that has finished is just past the last of them.
 internal type Place = u32
