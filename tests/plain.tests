@@ -1,0 +1,218 @@
+// Compares the machine with a plain one, which runs one particle at a time and clones it by copying
+// everything. The two share no code. They only agree on how a seed and weights become random
+// choices, so that their results should match to within rounding.
+
+import math { tau }
+import particles { Formula, Machine, Model }
+import random { Rng }
+import ./scripts { Script, Statement, Term, array_size, used_variables, variable_count }
+
+data Task { statement: Statement, argument: F64 = 0.0, pass: F64 = 0.0 }
+
+data Particle {
+  variables: List<F64>,
+  array: List<F64>,
+  to_do: List<Task>,  // The last of these is next.
+  founder: Int,
+  log_weight: F64 = 0.0,
+}
+
+fn Particle.schedule(edit self, block: [Statement], argument: F64, pass: F64) {
+  for statement in reverse block { @to_do.push(Task { statement, argument, pass }) }
+}
+
+fn Particle.value(self, term: Term, task: Task) -> F64 {
+  match term {
+    :number(value) => value
+    :variable(variable) => @variables[variable]
+    :element(index) => @array[@index(index, task)]
+    :half_difference(a, b) => (@value(a, task) - @value(b, task)) / 2.0
+    :argument => task.argument
+    :pass => task.pass
+  }
+}
+
+fn Particle.index(self, term: Term, task: Task) -> Int {
+  (@value(term, task).abs() * 40.0).floor().to_int_clamped(0, array_size - 1)
+}
+
+// Returns whether it made an observation.
+fn Particle.resume(edit self, script: Script, edit rng: Rng) -> Bool {
+  while @log_weight.is_finite() and @to_do.pop() is some(task) {
+    match task.statement {
+      :set(variable, term) => @variables[variable] = @value(term, task)
+      :put(index, term) => @array[@index(index, task)] = @value(term, task)
+      :draw(variable, mean) => @variables[variable] = @value(mean, task) + rng.normal()
+      :observe(mean, value) => {
+        error = value - @value(mean, task)
+        @log_weight += -0.5 * error * error - tau.ln() / 2.0
+        return true
+      }
+      :insist_above(term, least) => {
+        if @value(term, task) <= least { @log_weight = -F64.infinity() }
+        return true
+      }
+      :if_positive(term, then, otherwise) => {
+        @schedule(if @value(term, task) > 0.0 { then } else { otherwise }, task.argument, task.pass)
+      }
+      :repeat(term, body) => {
+        count = (@value(term, task).abs() * 2.0).floor().to_int_clamped(0, 3)
+        for pass in reverse 0..count { @schedule(body, task.argument, F64(pass)) }
+      }
+      :call(variable, function, term) => {
+        (routine, argument) = (script.functions[function], @value(term, task))
+        @schedule([:set(variable, routine.answer)], argument, 0.0)
+        @schedule(routine.body, argument, 0.0)
+      }
+    }
+  }
+
+  false
+}
+
+data PlainMachine { particles: List<Particle>, streams: List<Rng>, rng: Rng, resamplings: Int = 0 }
+
+fn PlainMachine.new(script: Script, count: Int, seed: Int) -> PlainMachine {
+  PlainMachine {
+    particles: List.filled_by(count, founder => Particle {
+      variables: List.filled(variable_count, 0.0),
+      array: List.filled(array_size, 0.0),
+      to_do: script.body.reversed().map(statement => Task { statement }),
+      founder,
+    }),
+    streams: List.filled_by(count, i => random.stream(seed, i + 1)),
+    rng: random.stream(seed, 0),
+  }
+}
+
+fn PlainMachine.weights(self) -> List<F64> { @particles.map(particle => particle.log_weight.exp()) }
+
+fn PlainMachine.effective_count(self) -> F64 {
+  @weights().sum().powi(2) / @weights().sum(weight => weight * weight)
+}
+
+// Lays the particles' tickets end to end, and picks at evenly spaced points.
+fn PlainMachine.resample(edit self) {
+  count = @particles.size
+  tickets = @weights().map(weight => (weight * F64((1 << 61) / count)).to_int_clamped())
+  total = tickets.sum()
+  start = total - 1 - @rng.below(total)
+  var picks = List<Int>(), owner = 0, passed = tickets[0]
+  for point in 0..count {
+    while i128(passed) * count <= i128(point) * total + start {
+      owner += 1
+      passed += tickets[owner]
+    }
+
+    picks.push(owner)
+  }
+
+  var extras = List<Int>()
+  for i in reverse 1..count {
+    if picks[i] == picks[i - 1] { extras.push(picks[i]) }
+  }
+
+  picked = Set.of(picks)
+  for i in 0..count {
+    if not picked.has(i) {
+      @particles[i] = copy @particles[extras.pop() else panic("too few")]
+    }
+
+    @particles[i].log_weight = 0.0
+  }
+
+  @resamplings += 1
+}
+
+type Outcome = observed | finished | ruled_out
+
+fn PlainMachine.step(edit self, script: Script) -> Outcome {
+  if @effective_count() < threshold * F64(@particles.size) { @resample() }
+  var outcome = Outcome.finished, best = -F64.infinity()
+  for i in 0..@particles.size {
+    if @particles[i].resume(script, edit @streams[i]) { outcome = :observed }
+    best = max(best, @particles[i].log_weight)
+  }
+
+  if not best.is_finite() { return :ruled_out }
+  for edit particle in @particles { particle.log_weight -= best }
+  outcome
+}
+
+fn expect_same_mean(
+  machine: Machine,
+  formula: Formula,
+  plain: PlainMachine,
+  of: fn(Particle) -> F64,
+) {
+  weighted = plain.particles.sum(particle => particle.log_weight.exp() * of(particle))
+  expect (machine.estimate(formula).mean - weighted / plain.weights().sum()).abs() < 1e-9
+}
+
+// This isn't a simple fraction, so the two machines never round a tie in different ways.
+const threshold = 0.7654321
+
+test "the machine agrees with a plain one on generated models" (seed: Int) {
+  set_time_limit(120s)
+  var rng = random.new(seed), model = Model.new()
+  script = scripts.any_script(edit rng)
+  names = scripts.build(script, edit model)
+  count = [1, 7, 40, 40, 128, 129, 270][rng.below(7)]
+  var machine = Machine.new(model, count, seed, resample_below: threshold)
+  var plain = PlainMachine.new(script, count, seed)
+  loop {
+    outcome = plain.step(script)
+    if outcome is :ruled_out {
+      expect machine.step() fails :ruled_out
+      return
+    }
+
+    expect machine.step() == (outcome is :observed)
+    expect machine.resamplings == plain.resamplings
+    for v in used_variables {
+      expect_same_mean(machine, names.variables[v].value(), plain, each => each.variables[v])
+    }
+
+    alive = plain.particles.filter_map(each => if each.log_weight.exp() > 0.0 {
+      each.founder
+    } else {
+      none
+    })
+
+    expect machine.diversity().founders == Set.of(alive).size
+    expect machine.diversity().effective_particles.is_near(plain.effective_count(), 1e-9)
+    if outcome is :finished { break }
+  }
+
+  var checksum = Formula.of(0)
+  for i in 0..array_size {
+    checksum = checksum.plus(names.array.at(i).times(F64(i + 1).ln()))
+  }
+
+  expect_same_mean(machine, checksum, plain, each => {
+    var sum = 0.0
+    for i, value in each.array { sum += value * F64(i + 1).ln() }
+    sum
+  })
+}
+
+test "the same seed gives the same bits, even while another machine runs" (seed: Int) {
+  var rng = random.new(seed), model = Model.new()
+  x = scripts.build(scripts.any_script(edit rng), edit model).variables[0]
+  var first = Machine.new(model, 50, seed), other = Machine.new(model, 50, seed ^ 1)
+  var second = Machine.new(model, 50, seed)
+  first.run() catch :ruled_out {
+    expect second.run() fails :ruled_out
+    return
+  }
+
+  // Reading estimates along the way mustn't change anything either.
+  while second.step() {
+    _ = second.estimate(x)
+    _ = other.step() catch :ruled_out { false }
+  }
+
+  expect first.estimate(x).mean.bits() == second.estimate(x).mean.bits()
+  expect first.log_evidence().bits() == second.log_evidence().bits()
+  expect first.diversity() == second.diversity()
+}

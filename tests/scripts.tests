@@ -1,0 +1,154 @@
+// Makes up small programs, and builds each as a Model. plain.tests runs them another way.
+
+import particles { Array, Distribution, Formula, Function, Model, Variable }
+import random { Rng }
+
+pub const variable_count = 20  // These take more than one page.
+pub const array_size = 400     // This takes more than one page table.
+
+pub type Term =
+  | number(F64)
+  | variable(Int)
+  | element(Box<Term>)  // The index is 40 times the term's magnitude, as far as the array goes.
+  | half_difference(Box<Term>, Box<Term>)
+  | argument  // That of the enclosing function.
+  | pass      // That of the nearest loop.
+
+pub type Statement =
+  | set(Int, Term)
+  | put(Term, Term)
+  | draw(Int, Term)  // From a normal distribution with this mean.
+  | observe(Term, F64)
+  | insist_above(Term, F64)
+  | if_positive(Term, List<Statement>, List<Statement>)
+  | repeat(Term, List<Statement>)  // The count is twice the term's magnitude, up to 3.
+  | call(Int, Int, Term)           // Sets a variable to a function's answer.
+
+pub data Routine { body: List<Statement>, answer: Term }
+pub data Script { functions: List<Routine>, body: List<Statement> }
+
+pub fn any_script(edit rng: Rng) -> Script {
+  functions = List.filled_by(2, earlier => {
+    Routine { body: any_block(1, earlier, edit rng), answer: any_term(2, edit rng) }
+  })
+
+  var body = used_variables.list().map(variable => Statement.draw(variable, :number(0.0)))
+  for _ in 0..3 { body.append(any_block(2, functions.size, edit rng)) }
+  Script { functions, body }
+}
+
+// With only a few, statements often depend on each other.
+pub const used_variables = [0, 1, 18, 19]
+
+fn any_variable(edit rng: Rng) -> Int { used_variables[rng.below(used_variables.size)] }
+
+fn any_term(depth: Int, edit rng: Rng) -> Term {
+  match rng.below(if depth == 0 { 6 } else { 10 }) {
+    0 => :number(rng.normal())
+    1 => :argument
+    2 => :pass
+    3..=5 => :variable(any_variable(edit rng))
+    6 | 7 => :element(Box.of(any_term(depth - 1, edit rng)))
+    else => {
+      :half_difference(Box.of(any_term(depth - 1, edit rng)), Box.of(any_term(depth - 1, edit rng)))
+    }
+  }
+}
+
+fn any_block(depth: Int, functions: Int, edit rng: Rng) -> List<Statement> {
+  List.filled_by(rng.below(5), _ => any_statement(depth, functions, edit rng))
+}
+
+fn any_statement(depth: Int, functions: Int, edit rng: Rng) -> Statement {
+  (term, variable) = (any_term(2, edit rng), any_variable(edit rng))
+  match rng.below(if depth == 0 { 9 } else { 13 }) {
+    0 | 1 => :put(term, any_term(1, edit rng))
+    2 => :draw(variable, term)
+    3 | 4 => :observe(term, rng.normal())
+    5 => :insist_above(term, rng.normal() - 1.5)
+    6 | 7 if functions > 0 => :call(variable, rng.below(functions), term)
+    9 | 10 => {
+      then = any_block(depth - 1, functions, edit rng)
+      :if_positive(term, then, any_block(depth - 1, functions, edit rng))
+    }
+    11 | 12 => :repeat(term, any_block(depth - 1, functions, edit rng))
+    else => :set(variable, term)
+  }
+}
+
+// What a script's names stand for in a Model.
+pub data Names {
+  variables: List<Variable>,
+  array: Array,
+  functions: List<Function<1>> = [],
+  argument: Formula,
+  pass: Formula,
+}
+
+pub fn build(script: Script, edit model: Model) -> Names {
+  var names = Names {
+    variables: List.filled_by(variable_count, _ => model.variable(0)),
+    array: model.array(array_size),
+    argument: Formula.of(0),
+    pass: Formula.of(0),
+  }
+
+  for routine in script.functions {
+    function = model.function<1>((edit body, [argument]) => {
+      inside = Names { ..names, argument }
+      add_block(routine.body, inside, edit body)
+      to_formula(routine.answer, inside)
+    })
+
+    names.functions.push(function)
+  }
+
+  add_block(script.body, names, edit model)
+  names
+}
+
+fn add_block(block: [Statement], names: Names, edit model: Model) {
+  for statement in block {
+    match statement {
+      :set(variable, term) => model.set(names.variables[variable], to_formula(term, names))
+      :put(index, term) => model.put(names.array, to_index(index, names), to_formula(term, names))
+      :draw(variable, mean) => {
+        drawn = model.draw(Distribution.normal(to_formula(mean, names), 1))
+        model.set(names.variables[variable], drawn)
+      }
+      :observe(mean, value) => model.observe(Distribution.normal(to_formula(mean, names), 1), value)
+      :insist_above(term, least) => model.insist(to_formula(term, names).is_above(least))
+      :if_positive(term, then, otherwise) => model.when_else(
+        to_formula(term, names).is_above(0),
+        (edit side) => add_block(then, names, edit side),
+        (edit side) => add_block(otherwise, names, edit side),
+      )
+      :repeat(term, body) => {
+        count = to_formula(term, names).abs().times(2).min(3).floor()
+        model.repeat(
+          count,
+          (edit inner, pass) => add_block(body, Names { ..names, pass }, edit inner),
+        )
+      }
+      :call(variable, function, term) => {
+        answer = model.call(names.functions[function], [to_formula(term, names)])
+        model.set(names.variables[variable], answer)
+      }
+    }
+  }
+}
+
+fn to_formula(term: Term, names: Names) -> Formula {
+  match term {
+    :number(value) => Formula.of(value)
+    :variable(variable) => names.variables[variable].value()
+    :element(index) => names.array.at(to_index(index, names))
+    :half_difference(a, b) => to_formula(a, names).minus(to_formula(b, names)).over(2)
+    :argument => names.argument
+    :pass => names.pass
+  }
+}
+
+fn to_index(term: Term, names: Names) -> Formula {
+  to_formula(term, names).abs().times(40).min(array_size - 1).floor()
+}
