@@ -88,10 +88,17 @@ fn repeated(count: F64, log_probability: F64) -> F64 {
 // An even draw that's never 0, so that it has a logarithm.
 inline fn above_zero(edit rng: Rng) -> F64 { 1.0 - rng.float() }
 
-// Marsaglia and Tsang's method, with a scale of 1.
+// The scale is 1.
 fn draw_gamma(shape: F64, edit rng: Rng) -> F64 {
-  if shape < 1.0 { return draw_log_gamma(shape, edit rng).exp() }
+  if shape < 1.0 {
+    draw_log_gamma(shape, edit rng).exp()
+  } else {
+    draw_large_gamma(shape, edit rng)
+  }
+}
 
+// Marsaglia and Tsang's method, for a shape of at least 1.
+fn draw_large_gamma(shape: F64, edit rng: Rng) -> F64 {
   center = shape - 1.0 / 3.0
   spread = 1.0 / (3.0 * center.sqrt())
   loop {
@@ -107,7 +114,7 @@ fn draw_gamma(shape: F64, edit rng: Rng) -> F64 {
 
 // The logarithm of a gamma draw, which is still of use when the draw would round to 0.
 fn draw_log_gamma(shape: F64, edit rng: Rng) -> F64 {
-  draw_gamma(shape + 1.0, edit rng).ln() + above_zero(edit rng).ln() / shape
+  draw_large_gamma(shape + 1.0, edit rng).ln() + above_zero(edit rng).ln() / shape
 }
 
 fn draw_beta(a: F64, b: F64, edit rng: Rng) -> F64 {
