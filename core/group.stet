@@ -5,10 +5,7 @@
 
 import ./fault { Fault }
 import ./formula { Operation, Span }
-import ./memory { Memory, page_words }
-
-// A group of this size keeps its columns and its particles' frames in the nearest cache.
-internal const max_lanes = 128
+import ./memory { Memory, max_lanes, page_words }
 
 type Column = [F64; max_lanes]
 type LaneCount = Int where 0 <= it <= max_lanes
@@ -61,7 +58,8 @@ internal fn Group.compute(edit self, operation: Operation, memory: Memory, recor
     :load(address) => @load(address, memory)
     :element(array) => @load_element(array, memory)
     :record(span) => {
-      for edit value in @column(0) { value = records[locate(value, span)] }
+      addresses = locate(@column(0), span)
+      for lane, edit value in @column(0) { value = records[addresses[lane]] }
     }
     :unary(unary) => unary.apply(edit @column(0))
     :binary(binary) => {
@@ -78,7 +76,7 @@ internal fn Group.compute(edit self, operation: Operation, memory: Memory, recor
 fn Group.load(edit self, address: Size, memory: Memory) {
   page_number = address / page_words
   if @mapping != :readable(page_number) and @mapping != :writable(page_number) {
-    for lane in 0..@size { @pages[lane] = memory.find_page(@members[lane], page_number) }
+    memory.find_pages(@members[..@size], edit @pages[..@size], _ => page_number)
     @mapping = :readable(page_number)
   }
 
@@ -91,7 +89,7 @@ fn Group.load(edit self, address: Size, memory: Memory) {
 internal fn Group.store(edit self, address: Size, edit memory: Memory) {
   page_number = address / page_words
   if @mapping != :writable(page_number) {
-    for lane in 0..@size { @pages[lane] = memory.own_page(@members[lane], page_number) }
+    memory.own_pages(@members[..@size], edit @pages[..@size], _ => page_number)
     @mapping = :writable(page_number)
   }
 
@@ -101,23 +99,33 @@ internal fn Group.store(edit self, address: Size, edit memory: Memory) {
 }
 
 fn Group.load_element(edit self, array: Span, memory: Memory) {
-  edit values = @stack[@depth - 1]
-  for lane in 0..@size {
-    values[lane] = memory.load(@members[lane], locate(values[lane], array))
-  }
+  addresses = locate(@column(0), array)
+  var pages = [u32(0); max_lanes]
+  memory.find_pages(@particles(), edit pages[..@size], lane => addresses[lane] / page_words)
+  for lane, edit value in @column(0) { value = memory.word(pages[lane], addresses[lane]) }
 }
 
 // This leaves the mapping true, since an array never shares a page with a frame.
 internal fn Group.store_element(edit self, array: Span, edit memory: Memory) fails Fault {
-  (indexes, values) = (@column(1), @column(0))
-  for lane, particle in @particles() {
-    memory.store(particle, locate(indexes[lane], array), values[lane])
-  }
-
+  addresses = locate(@column(1), array)
+  var pages = [u32(0); max_lanes]
+  memory.own_pages(@particles(), edit pages[..@size], lane => addresses[lane] / page_words)
+  for lane, value in @column(0) { memory.word(pages[lane], addresses[lane]) = value }
   @drop(2)
 }
 
-inline fn locate(index: F64, span: Span) -> Size {
+// Checks each index, and returns their addresses. They're often all the same, as in a loop.
+simd fn locate(indexes: [F64], span: Span) -> [Size; max_lanes] {
+  if indexes.first() is some(first) and indexes.count(index => index != first) == 0 {
+    return [address_of(first, span); max_lanes]
+  }
+
+  var addresses = [Size(0); max_lanes]
+  for lane, index in indexes { addresses[lane] = address_of(index, span) }
+  addresses
+}
+
+inline fn address_of(index: F64, span: Span) -> Size {
   if index.to_int() is some(whole) and 0 <= whole < span.size and F64(whole) == index {
     return span.start + whole
   }

@@ -1,5 +1,6 @@
 import ./arithmetic { Binary }
 import ./formula { Formula }
+import ./single { load, store }
 
 fn group_of(particles: [u32]) -> Group {
   var group = Group.new()
@@ -14,7 +15,7 @@ fn Group.push_formula(edit self, formula: Formula, memory: Memory) {
 // Works a formula out for particles that have these numbers at address 0.
 fn values_of(formula: Formula, xs: [F64]) -> List<F64> {
   var memory = Memory.new(xs.size, 1), group = group_of(List.filled_by(xs.size, i => u32(i)))
-  for particle, x in xs { memory.store(u32(particle), 0, x) }
+  for particle, x in xs { store(edit memory, u32(particle), 0, x) }
   group.push_formula(formula, memory)
   expect group.depth == 1
   group.column(0).list()
@@ -45,7 +46,7 @@ test "no operation on two numbers hides a NaN" {
 
 test "a write after a read of a shared page reaches only the group's own particles" {
   var memory = Memory.new(3, 2), group = group_of([0, 2])
-  memory.store(0, 5, 10.0)
+  store(edit memory, 0, 5, 10.0)
   memory.clone(0, 1)
   memory.clone(0, 2)
   for _ in 0..2 {
@@ -53,5 +54,5 @@ test "a write after a read of a shared page reaches only the group's own particl
     group.store(5, edit memory)
   }
 
-  expect [memory.load(0, 5), memory.load(1, 5), memory.load(2, 5)] == [12.0, 10.0, 12.0]
+  expect [load(memory, 0, 5), load(memory, 1, 5), load(memory, 2, 5)] == [12.0, 10.0, 12.0]
 }

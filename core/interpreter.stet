@@ -1,11 +1,13 @@
 // Runs the particles from one observation to the next.
 
 import random { Rng }
+import ./sampling
 import ./estimate { Sample }
 import ./families { Family, is_count }
 import ./fault { Fault }
 import ./formula { Formula }
-import ./group { Group, max_lanes }
+import ./group { Group }
+import ./memory { max_lanes }
 import ./population { Population }
 import ./program { Place, Program }
 import ./weights { Weights }
@@ -114,35 +116,24 @@ inline fn branch(edit group: Group, edit places: [Place], target_of: fn(F64) -> 
 fn to_place(word: F64) -> Place { Place(word.to_int() else panic("a call stored this place")) }
 
 fn draw(family: Family, edit group: Group, edit streams: [Rng]) {
-  check_parameters(family, group.column(1), group.column(0))
-  for lane in 0..group.size {
-    edit stream = streams[group.particles()[lane]]
-    group.column(1)[lane] = family.draw(group.column(1)[lane], group.column(0)[lane], edit stream)
-  }
-
+  var values = [0.0; max_lanes]
+  sampling.draw(
+    family,
+    group.column(1),
+    group.column(0),
+    group.particles(),
+    edit streams,
+    edit values[..group.size],
+  )
   group.drop(1)
+  group.column(0).copy_from(values[..group.size])
 }
 
 fn observe(family: Family, edit group: Group, edit weights: Weights) {
-  (firsts, seconds, values) = (group.column(2), group.column(1), group.column(0))
-  check_parameters(family, firsts, seconds)
-  for lane, particle in group.particles() {
-    (first, second, value) = (firsts[lane], seconds[lane], values[lane])
-    if not value.is_finite() { fail Fault.bad_observation(value) }
-    log_density = family.log_density(first, second, value)
-    if not log_density < F64.infinity() { fail Fault.bad_parameters(family, first, second) }
-    weights.weigh(particle, log_density)
-  }
-
+  var logs = [0.0; max_lanes]
+  sampling.weigh(family, group.column(2), group.column(1), group.column(0), edit logs[..group.size])
+  for lane, particle in group.particles() { weights.weigh(particle, logs[lane]) }
   group.drop(3)
-}
-
-fn check_parameters(family: Family, firsts: [F64], seconds: [F64]) {
-  for lane, first in firsts {
-    if not family.accepts(first, seconds[lane]) {
-      fail Fault.bad_parameters(family, first, seconds[lane])
-    }
-  }
 }
 
 // Works a formula out for each particle that has any weight.

@@ -1,9 +1,10 @@
 import ./distribution { Distribution }
 import ./formula { Formula }
+import ./single { load }
 
 // What each particle has at an address. A model's variables are numbered from 0.
 fn Machine.words_at(self, address: Size) -> List<F64> {
-  List.filled_by(@population.size(), particle => @population.memory.load(u32(particle), address))
+  List.filled_by(@population.size(), particle => load(@population.memory, u32(particle), address))
 }
 
 fn distinct_count(xs: [F64]) -> Int { Set.of(xs.map(x => x.bits())).size }

@@ -24,6 +24,17 @@ fn Pool.new(take blank_node: Node) -> Pool<Node> {
 
 inline fn Pool.is_shared(self, id: u32) -> Bool { @owners[id] > 1 }
 
+// Lists the lanes whose nodes are shared, with no branch to mispredict, and returns how many.
+fn Pool.find_shared(self, ids: [u32], edit lanes: [u8]) -> Size {
+  var count = 0
+  for lane, id in ids {
+    lanes[count] = u8(lane)
+    count += Int(@is_shared(id))
+  }
+
+  count
+}
+
 inline fn Pool.add_owner(edit self, id: u32) {
   if id != blank { @owners[id] += 1 }
 }
@@ -83,45 +94,87 @@ inline fn entry_for(page_number: Size, below: Height) -> Int {
   (page_number >> (below * table_bits)) % table_entries
 }
 
-// Returns the id of one of a particle's pages, for reading.
-internal inline fn Memory.find_page(self, particle: u32, page_number: Size) -> u32 {
-  require page_number < @page_count
+// The walks below take a group of particles down one level at a time. Their cache misses then
+// overlap, where a walk for each particle would wait for one table after another.
+internal const max_lanes = 128
 
-  var id = @roots[particle]
-  for below in reverse 0..@height { id = @tables.nodes[id][entry_for(page_number, below)] }
-  id
-}
+// Sets `ids` to the pages that the particles should read. `page_number` takes a lane.
+internal inline fn Memory.find_pages(
+  self,
+  particles: [u32],
+  edit ids: [u32],
+  page_number: fn(Int) -> Size,
+) {
+  require ids.size == particles.size
 
-// Returns the id of one of a particle's pages, for writing. Nobody else can reach that page until
-// the particle is next cloned. It's not enough that the page has one owner, since that owner may
-// be a shared table, so the whole path is unshared from the top.
-internal inline fn Memory.own_page(edit self, particle: u32, page_number: Size) -> u32 {
-  require page_number < @page_count
-
-  var id = @own_node(@roots[particle], @height)
-  @roots[particle] = id
+  @find_roots(particles, edit ids, page_number)
+  tables = @tables.nodes[..]
   for below in reverse 0..@height {
-    entry = entry_for(page_number, below)
-    child = @own_node(@tables.nodes[id][entry], below)
-    @tables.nodes[id][entry] = child
-    id = child
+    for lane in 0..ids.size {
+      ids[lane] = tables[ids[lane]][entry_for(page_number(lane), below)]
+    }
   }
-
-  id
 }
 
-inline fn Memory.own_node(edit self, id: u32, height: Height) -> u32 {
-  if height == 0 {
-    if @pages.is_shared(id) { @pages.unshare(id) } else { id }
+// Sets `ids` to pages that the particles may write, and that nobody else can reach until the next
+// cloning. It's not enough that a page has one owner, since that owner may be a shared table, so
+// each path is unshared from the top.
+internal inline fn Memory.own_pages(
+  edit self,
+  particles: [u32],
+  edit ids: [u32],
+  page_number: fn(Int) -> Size,
+) {
+  require ids.size == particles.size, ids.size <= max_lanes
+
+  var parents = [blank; max_lanes], copied = [u8(0); max_lanes]
+  @find_roots(particles, edit ids, page_number)
+  for lane in copied[..@unshare_all(edit ids, @height, edit copied)] {
+    @roots[particles[lane]] = ids[lane]
+  }
+
+  for below in reverse 0..@height {
+    parents[..ids.size].copy_from(ids)
+    for lane in 0..ids.size {
+      ids[lane] = @tables.nodes[ids[lane]][entry_for(page_number(lane), below)]
+    }
+
+    count = @unshare_all(edit ids, below, edit copied)
+    for lane in copied[..count] {
+      @tables.nodes[parents[lane]][entry_for(page_number(lane), below)] = ids[lane]
+    }
+  }
+}
+
+inline fn Memory.find_roots(self, particles: [u32], edit ids: [u32], page_number: fn(Int) -> Size) {
+  for lane, particle in particles {
+    if page_number(lane) >= @page_count { panic("a variable or an array is from another model") }
+    ids[lane] = @roots[particle]
+  }
+}
+
+// Replaces each shared node with a copy. Lists the lanes that may have changed, and returns how
+// many.
+fn Memory.unshare_all(edit self, edit ids: [u32], height: Height, edit lanes: [u8]) -> Size {
+  count = if height == 0 {
+    @pages.find_shared(ids, edit lanes)
   } else {
-    if @tables.is_shared(id) { @unshare_table(id, height) } else { id }
+    @tables.find_shared(ids, edit lanes)
   }
-}
 
-fn Memory.unshare_table(edit self, id: u32, height: Height) -> u32 {
-  children = copy @tables.nodes[id]
-  for child in children { @add_owner(child, height - 1) }
-  @tables.unshare(id)
+  for lane in lanes[..count] {
+    // Each is tested again, since the last owner that's left needs no copy.
+    id = ids[lane]
+    if height == 0 {
+      if @pages.is_shared(id) { ids[lane] = @pages.unshare(id) }
+    } else if @tables.is_shared(id) {
+      children = copy @tables.nodes[id]
+      for child in children { @add_owner(child, height - 1) }
+      ids[lane] = @tables.unshare(id)
+    }
+  }
+
+  count
 }
 
 inline fn Memory.add_owner(edit self, id: u32, height: Height) {
@@ -141,18 +194,9 @@ fn Memory.remove_owner(edit self, id: u32, height: Height) {
   }
 }
 
-// A word of a page from `find_page`. Only edit one whose page came from `own_page`.
+// A word of a page from `find_pages`. Only edit one whose page came from `own_pages`.
 internal inline fn Memory.word(self, page: u32, address: Size) -> edit F64 {
   @pages.nodes[page][address % page_words]
-}
-
-internal inline fn Memory.load(self, particle: u32, address: Size) -> F64 {
-  @word(@find_page(particle, address / page_words), address)
-}
-
-internal inline fn Memory.store(edit self, particle: u32, address: Size, value: F64) {
-  page = @own_page(particle, address / page_words)
-  @word(page, address) = value
 }
 
 // Gives a particle its parent's memory, and frees whatever only the particle had.

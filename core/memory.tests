@@ -1,32 +1,34 @@
+import ./single { load, store }
+
 test "a clone shares everything, and a write copies one page and the tables above it" {
   var memory = Memory.new(2, 256)
-  for address in 0..256 * page_words { memory.store(0, address, F64(address)) }
+  for address in 0..256 * page_words { store(edit memory, 0, address, F64(address)) }
   expect memory.usage() == MemoryUse { pages: 256, page_tables: 17 }
 
   memory.clone(0, 1)
-  expect memory.load(1, 1000) == 1000.0
+  expect load(memory, 1, 1000) == 1000.0
   expect memory.usage() == MemoryUse { pages: 256, page_tables: 17 }
 
-  memory.store(1, 1000, -1.0)
-  memory.store(1, 1001, -2.0)
+  store(edit memory, 1, 1000, -1.0)
+  store(edit memory, 1, 1001, -2.0)
   expect memory.usage() == MemoryUse { pages: 257, page_tables: 19 }
-  expect memory.load(0, 1000) == 1000.0 and memory.load(1, 1000) == -1.0
-  expect memory.load(1, 999) == 999.0
+  expect load(memory, 0, 1000) == 1000.0 and load(memory, 1, 1000) == -1.0
+  expect load(memory, 1, 999) == 999.0
 }
 
 test "memory that was never written is zeros, and takes no space" {
   var memory = Memory.new(1000, 1 << 49)
   last = (1 << 53) - 1
-  expect memory.load(999, last) == 0.0 and memory.usage().bytes() == 0
-  memory.store(999, last, 7.0)
-  expect memory.load(999, last) == 7.0 and memory.load(998, last) == 0.0
+  expect load(memory, 999, last) == 0.0 and memory.usage().bytes() == 0
+  store(edit memory, 999, last, 7.0)
+  expect load(memory, 999, last) == 7.0 and load(memory, 998, last) == 0.0
   expect memory.usage() == MemoryUse { pages: 1, page_tables: 13 }
 }
 
 test "the pages of a replaced particle are used again" {
   var memory = Memory.new(2, 16)
   for round in 0..100 {
-    memory.store(1, round, 1.0)
+    store(edit memory, 1, round, 1.0)
     memory.clone(0, 1)
   }
 
@@ -36,7 +38,7 @@ test "the pages of a replaced particle are used again" {
 
 type Particle = u32 where it < 4
 type Spot = Int where 0 <= it < 6
-type Step = write(Particle, Spot) | clone(Particle, Particle)
+type Step = write(Particle, Spot) | write_all([Spot; 4]) | clone(Particle, Particle)
 
 test "it behaves as if each clone were a full copy, and leaks nothing" (steps: List<Step>) {
   page_count = each(1, 2, 16, 17, 300, 5000)
@@ -46,8 +48,16 @@ test "it behaves as if each clone were a full copy, and leaks nothing" (steps: L
   for at, step in steps {
     match step {
       :write(particle, spot) => {
-        memory.store(particle, addresses[spot], F64(at + 1))
+        store(edit memory, particle, addresses[spot], F64(at + 1))
         copies[particle][addresses[spot]] = F64(at + 1)
+      }
+      :write_all(spots) => {
+        var pages = [u32(0); 4]
+        memory.own_pages([0, 1, 2, 3], edit pages, lane => addresses[spots[lane]] / page_words)
+        for lane, spot in spots {
+          memory.word(pages[lane], addresses[spot]) = F64(at * 4 + lane) + 0.5
+          copies[lane][addresses[spot]] = F64(at * 4 + lane) + 0.5
+        }
       }
       :clone(parent, particle) => {
         memory.clone(parent, particle)
@@ -57,7 +67,7 @@ test "it behaves as if each clone were a full copy, and leaks nothing" (steps: L
 
     for particle in 0..4 {
       for address in addresses {
-        expect memory.load(u32(particle), address) == (copies[particle].get(address) else 0.0)
+        expect load(memory, u32(particle), address) == (copies[particle].get(address) else 0.0)
       }
     }
   }
