@@ -8,7 +8,7 @@ pub type Fault =
   | bad_parameters(Family, F64, F64)
   | bad_observation(F64)
   | bad_index(F64, Size)  // The second number is the size of the array or the records.
-  | bad_condition         // A branch depended on a NaN.
+  | bad_condition         // A branch or an `insist` depended on a NaN.
   | bad_count(F64)        // A loop's count was negative, wasn't whole, or was above 2^53.
   | bad_estimate(F64)
 

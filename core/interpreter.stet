@@ -10,7 +10,7 @@ import ./group { Group }
 import ./memory { max_lanes }
 import ./population { Population }
 import ./program { Place, Program }
-import ./weights { Weights }
+import ./weights { Weights, impossible }
 
 // Why a group stopped. If it has `yielded`, its particles have further to go in this step.
 type Stop = observed | yielded
@@ -74,9 +74,14 @@ fn run_group(program: Program, turn: Turn, edit group: Group, edit population: P
         stop = :observed
         break
       }
+      :insist => {
+        insist(edit group, edit population.weights)
+        stop = :observed
+        break
+      }
       :jump(target) => place = target
       :jump_unless(target) => {
-        if group.column(0).count(x => x.is_nan()) > 0 { fail Fault.bad_condition }
+        check_conditions(group.column(0))
         next = place
         place = branch(edit group, edit population.places, x => if x == 0.0 {
           target
@@ -134,6 +139,20 @@ fn observe(family: Family, edit group: Group, edit weights: Weights) {
   sampling.weigh(family, group.column(2), group.column(1), group.column(0), edit logs[..group.size])
   for lane, particle in group.particles() { weights.weigh(particle, logs[lane]) }
   group.drop(3)
+}
+
+fn insist(edit group: Group, edit weights: Weights) {
+  conditions = group.column(0)
+  check_conditions(conditions)
+  for lane, particle in group.particles() {
+    if conditions[lane] == 0.0 { weights.weigh(particle, impossible) }
+  }
+
+  group.drop(1)
+}
+
+fn check_conditions(conditions: [F64]) {
+  if conditions.count(condition => condition.is_nan()) > 0 { fail Fault.bad_condition }
 }
 
 // Works a formula out for each particle that has any weight.

@@ -89,7 +89,8 @@ pub fn Model.observe(edit self, from: Distribution, value: any Operand) {
 
 // An observation that rules out the particles for which `condition` is 0.
 pub fn Model.insist(edit self, condition: any Operand) {
-  @observe(Distribution.bernoulli(condition.formula().equals(0)), 0)
+  @push(condition)
+  @emit(:insist)
 }
 
 // Only the particles whose condition isn't 0 run the statements that `then` adds.

@@ -11,6 +11,7 @@ internal type Instruction =
   | store_element(Span)  // Takes an index and a value, for this array.
   | draw(Family)         // Takes two parameters, and leaves a value.
   | observe(Family)      // Takes two parameters and a value, and pauses.
+  | insist               // Takes a condition, and pauses.
   | jump(Place)
   | jump_unless(Place)  // Takes a condition.
   | jump_back           // Takes the place that a call returns to.

@@ -63,10 +63,16 @@ test "a missing record can be skipped" {
   expect machine.observations == 2
 }
 
-test "a NaN doesn't choose a branch" {
+test "a NaN neither chooses a branch nor rules a particle out" {
   var model = Model.new()
   x = model.draw(Distribution.normal(0, 1))
-  model.when(x.ln().is_above(0), (edit _body) => {})
+  condition = x.ln().is_above(0)
+  if each(true, false) {
+    model.when(condition, (edit _body) => {})
+  } else {
+    model.insist(condition)
+  }
+
   var machine = Machine.new(model, 50, seed: 1)
   expect machine.run() fails :bad_condition
 }
