@@ -30,6 +30,8 @@ pub fn Machine.new(
   seed: Int,
   resample_below: Threshold = 0.5,
 ) -> Machine uses nothing {
+  claim result.population.size() == particles
+
   Machine {
     program: model.program,
     population: Population.new(particles, model.program.page_count, seed),
@@ -46,6 +48,11 @@ pub fn Machine.run(edit self) fails Fault uses nothing {
 // observation. Returns false if they all finished without making one. A fault stops the particles
 // partway, so the machine then gives that fault for every step and estimate.
 pub fn Machine.step(edit self) -> Bool fails Fault uses nothing {
+  claim @population.size() == old @population.size()
+  claim before Population.resample(population) {
+    population.weights.effective_count < old @resample_below * F64(population.weights.count())
+  }
+
   @check()
   if @state is :finished { return false }
   if @population.weights.is_too_uneven(@resample_below) {

@@ -30,6 +30,8 @@ internal fn Weights.new(count: Size) -> Weights {
   }
 }
 
+internal fn Weights.count(self) -> Size { @logs.size }
+
 internal inline fn Weights.is_ruled_out(self, particle: u32) -> Bool {
   @logs[particle] == impossible
 }
