@@ -41,14 +41,15 @@ fn branching() -> Model {
   model
 }
 
-// The first step isn't timed, since that's where the array is filled.
+// Only the later half of the seasons is timed. By then the arrays that each particle filled for
+// itself have mostly been freed.
 fn time(name: Str, model: Model, count: Int) {
   var machine = Machine.new(model, count, seed: 1)
-  _ = machine.step()
+  for _ in 0..seasons / 2 { _ = machine.step() }
   start = Clock.monotonic()
   machine.run()
   elapsed = Clock.monotonic() - start
-  each = elapsed.float_seconds() * 1e9 / F64(count * (seasons - 1))
+  each = elapsed.float_seconds() * 1e9 / F64(count * (seasons / 2))
   Console.print(
     "{name}, {count.with_commas()} particles: {each.to_fixed(1)} ns a particle and season, "
       + "{machine.resamplings} resamplings, {(machine.memory_use().bytes() / 1024).with_commas()} KB"
