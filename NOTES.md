@@ -12,3 +12,16 @@
 5. Clones draw separate random numbers.
 6. The same seed and records always give me the same result.
 7. An estimate is what my model and records imply, apart from sampling noise. If the model goes wrong, I get a failure and not a number.
+
+## Other rules
+- Resampling happens at the start of a step. So a result that's read after an observation has that observation's weights, and `run` may resample once more after the last one.
+- A step takes each particle through its own next observation, which needn't be the same statement for all. One that has finished keeps its weight, and can still be cloned or replaced.
+- A particle that's ruled out stops running, so it causes no later fault. A fault in any other particle stops the machine for good. A fault in an estimate doesn't.
+- There can be from 1 to 2^31 particles, and an array can have up to 2^53 elements.
+- At a resampling, a weight below the best one times the particle count over 2^61 counts as zero.
+- Every number is an F64. An index or a loop's count has to be whole, and isn't rounded.
+- A variable that a particle hasn't reached is 0. One in a block that it skips keeps its last value. An array isn't cleared when a loop or a call passes its declaration again.
+- A record may be NaN, to mark it as missing, but observing a NaN or an infinity is a fault.
+- Observing a value that a distribution can't give rules the particle out. That includes 0 for gamma, log-normal and beta, and 1 for beta.
+- A gamma or beta draw with a very small shape can round to 0, which is a fault if it's then used as a deviation.
+- Gamma, beta, binomial and Poisson densities lose precision as their counts or shapes grow: about six places are left at a billion.
