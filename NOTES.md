@@ -24,4 +24,4 @@
 - A record may be NaN, to mark it as missing, but observing a NaN or an infinity is a fault.
 - Observing a value that a distribution can't give rules the particle out. That includes 0 for gamma, log-normal and beta, and 1 for beta.
 - A gamma or beta draw with a very small shape can round to 0, which is a fault if it's then used as a deviation.
-- Gamma, beta, binomial and Poisson densities lose precision as their counts or shapes grow: about six places are left at a billion.
+- Gamma, beta, binomial and Poisson densities lose precision as their counts or shapes grow: about five places are left at a billion.

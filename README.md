@@ -64,7 +64,7 @@ In bench/main.stet, a season of one draw, one array write and one observation ta
 ## What's proved
 - A machine starts with the number of particles that you asked for, and no step changes it.
 - Resampling chooses a parent for every particle. Each parent has a weight above zero, and isn't replaced itself. Making the clones from that choice is only tested.
-- Once the weights are rounded to whole tickets, each particle's number of offspring is its exact share, rounded up or down.
+- Once the weights are rounded to whole tickets, each particle is allotted its exact share of the places, rounded up or down. That it then gets just that many is only tested.
 - A step only resamples if the effective number of particles is below the threshold. Working out that number is only tested.
 
 The compiler also checks that making, running and estimating from a machine use no clock, system randomness or other outside input.
