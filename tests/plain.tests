@@ -5,13 +5,14 @@
 import math { tau }
 import particles { Formula, Machine, Model }
 import random { Rng }
-import ./scripts { Script, Statement, Term, array_size, used_variables, variable_count }
+import ./scripts { Script, Statement, Term, array_size, note_count, used_variables, variable_count }
 
 data Task { statement: Statement, argument: F64 = 0.0, pass: F64 = 0.0 }
 
 data Particle {
   variables: List<F64>,
   array: List<F64>,
+  notes: List<F64>,
   to_do: List<Task>,  // The last of these is next.
   founder: Int,
   log_weight: F64 = 0.0,
@@ -26,6 +27,7 @@ fn Particle.value(self, term: Term, task: Task) -> F64 {
     :number(value) => value
     :variable(variable) => @variables[variable]
     :element(index) => @array[@index(index, task)]
+    :noted(offset) => @notes[task.pass.to_int_clamped(0, 2) + offset]
     :half_difference(a, b) => (@value(a, task) - @value(b, task)) / 2.0
     :argument => task.argument
     :pass => task.pass
@@ -42,6 +44,7 @@ fn Particle.resume(edit self, script: Script, edit rng: Rng) -> Bool {
     match task.statement {
       :set(variable, term) => @variables[variable] = @value(term, task)
       :put(index, term) => @array[@index(index, task)] = @value(term, task)
+      :note(offset, term) => @notes[task.pass.to_int_clamped(0, 2) + offset] = @value(term, task)
       :draw(variable, mean) => @variables[variable] = @value(mean, task) + rng.normal()
       :observe(mean, value) => {
         error = value - @value(mean, task)
@@ -77,6 +80,7 @@ fn PlainMachine.new(script: Script, count: Int, seed: Int) -> PlainMachine {
     particles: List.filled_by(count, founder => Particle {
       variables: List.filled(variable_count, 0.0),
       array: List.filled(array_size, 0.0),
+      notes: List.filled(note_count, 0.0),
       to_do: script.body.reversed().map(statement => Task { statement }),
       founder,
     }),
@@ -155,7 +159,12 @@ const threshold = 0.7654321
 test "the machine agrees with a plain one on generated models" (seed: Int) {
   set_time_limit(120s)
   var rng = random.new(seed), model = Model.new()
-  script = scripts.any_script(edit rng)
+  script = if each(false, true) {
+    scripts.any_script_in_step(edit rng)
+  } else {
+    scripts.any_script(edit rng)
+  }
+
   names = scripts.build(script, edit model)
   count = [1, 7, 40, 40, 128, 129, 270][rng.below(7)]
   var machine = Machine.new(model, count, seed, resample_below: threshold)
@@ -182,6 +191,10 @@ test "the machine agrees with a plain one on generated models" (seed: Int) {
     expect machine.diversity().founders == Set.of(alive).size
     expect machine.diversity().effective_particles.is_near(plain.effective_count(), 1e-9)
     if outcome is :finished { break }
+  }
+
+  for i in 0..note_count {
+    expect_same_mean(machine, names.notes.at(i), plain, each => each.notes[i])
   }
 
   var checksum = Formula.of(0)

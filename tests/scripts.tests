@@ -5,11 +5,14 @@ import random { Rng }
 
 pub const variable_count = 20  // These take more than one page.
 pub const array_size = 400     // This takes more than one page table.
+pub const note_count = 12
+const note_offsets = note_count - 2
 
 pub type Term =
   | number(F64)
   | variable(Int)
   | element(Box<Term>)  // The index is 40 times the term's magnitude, as far as the array goes.
+  | noted(Int)          // An element of a second array, at the pass plus this offset.
   | half_difference(Box<Term>, Box<Term>)
   | argument  // That of the enclosing function.
   | pass      // That of the nearest loop.
@@ -17,6 +20,7 @@ pub type Term =
 pub type Statement =
   | set(Int, Term)
   | put(Term, Term)
+  | note(Int, Term)
   | draw(Int, Term)  // From a normal distribution with this mean.
   | observe(Term, F64)
   | insist_above(Term, F64)
@@ -37,6 +41,20 @@ pub fn any_script(edit rng: Rng) -> Script {
   Script { functions, body }
 }
 
+// A script whose particles all make the same observations, as a breeding team's do.
+pub fn any_script_in_step(edit rng: Rng) -> Script {
+  var season = List<Statement>()
+  for variable in used_variables {
+    season.push(:draw(variable, any_term(1, edit rng)))
+    season.push(:note(rng.below(note_offsets), :variable(variable)))
+    season.push(:repeat(any_term(1, edit rng), [:draw(any_variable(edit rng), :pass)]))
+    season.append(any_block(0, 0, edit rng))
+    season.push(:observe(:variable(variable), rng.normal()))
+  }
+
+  Script { functions: [], body: [:repeat(:number(1.5), season)] }
+}
+
 // With only a few, statements often depend on each other.
 pub const used_variables = [0, 1, 18, 19]
 
@@ -47,7 +65,8 @@ fn any_term(depth: Int, edit rng: Rng) -> Term {
     0 => :number(rng.normal())
     1 => :argument
     2 => :pass
-    3..=5 => :variable(any_variable(edit rng))
+    3 | 4 => :variable(any_variable(edit rng))
+    5 => :noted(rng.below(note_offsets))
     6 | 7 => :element(Box.of(any_term(depth - 1, edit rng)))
     else => {
       :half_difference(Box.of(any_term(depth - 1, edit rng)), Box.of(any_term(depth - 1, edit rng)))
@@ -80,6 +99,7 @@ fn any_statement(depth: Int, functions: Int, edit rng: Rng) -> Statement {
 pub data Names {
   variables: List<Variable>,
   array: Array,
+  notes: Array,
   functions: List<Function<1>> = [],
   argument: Formula,
   pass: Formula,
@@ -89,6 +109,7 @@ pub fn build(script: Script, edit model: Model) -> Names {
   var names = Names {
     variables: List.filled_by(variable_count, _ => model.variable(0)),
     array: model.array(array_size),
+    notes: model.array(note_count),
     argument: Formula.of(0),
     pass: Formula.of(0),
   }
@@ -112,6 +133,8 @@ fn add_block(block: [Statement], names: Names, edit model: Model) {
     match statement {
       :set(variable, term) => model.set(names.variables[variable], to_formula(term, names))
       :put(index, term) => model.put(names.array, to_index(index, names), to_formula(term, names))
+      :note(offset, term) =>
+        model.put(names.notes, names.pass.plus(offset), to_formula(term, names))
       :draw(variable, mean) => {
         drawn = model.draw(Distribution.normal(to_formula(mean, names), 1))
         model.set(names.variables[variable], drawn)
@@ -143,6 +166,7 @@ fn to_formula(term: Term, names: Names) -> Formula {
     :number(value) => Formula.of(value)
     :variable(variable) => names.variables[variable].value()
     :element(index) => names.array.at(to_index(index, names))
+    :noted(offset) => names.notes.at(names.pass.plus(offset))
     :half_difference(a, b) => to_formula(a, names).minus(to_formula(b, names)).over(2)
     :argument => names.argument
     :pass => names.pass
