@@ -97,19 +97,32 @@ fn draw_gamma(shape: F64, edit rng: Rng) -> F64 {
   }
 }
 
+fn draw_large_gamma(shape: F64, edit rng: Rng) -> F64 { GammaShape.new(shape).draw(edit rng) }
+
 // Marsaglia and Tsang's method, for a shape of at least 1.
-fn draw_large_gamma(shape: F64, edit rng: Rng) -> F64 {
+internal data GammaShape { center: F64, spread: F64 }
+
+internal fn GammaShape.new(shape: F64) -> GammaShape {
   center = shape - 1.0 / 3.0
-  spread = 1.0 / (3.0 * center.sqrt())
+  GammaShape { center, spread: 1.0 / (3.0 * center.sqrt()) }
+}
+
+internal fn GammaShape.draw(self, edit rng: Rng) -> F64 {
   loop {
     x = rng.normal()
-    root = 1.0 + spread * x
-    if root <= 0.0 { continue }
-    cube = root * root * root
-    u = above_zero(edit rng)
-    if u < 1.0 - 0.0331 * x * x * x * x { return center * cube }
-    if u.ln() < 0.5 * x * x + center * (1.0 - cube + cube.ln()) { return center * cube }
+    if @attempt(x, edit rng) is some(gamma) { return gamma }
   }
+}
+
+// Turns a normal draw into a gamma draw, or rejects it.
+internal inline fn GammaShape.attempt(self, x: F64, edit rng: Rng) -> F64? {
+  root = 1.0 + @spread * x
+  if root <= 0.0 { return none }
+  cube = root * root * root
+  u = above_zero(edit rng)
+  if u < 1.0 - 0.0331 * x * x * x * x { return @center * cube }
+  if u.ln() < 0.5 * x * x + @center * (1.0 - cube + cube.ln()) { return @center * cube }
+  none
 }
 
 // The logarithm of a gamma draw, which is still of use when the draw would round to 0.
@@ -128,7 +141,7 @@ fn draw_beta(a: F64, b: F64, edit rng: Rng) -> F64 {
 }
 
 // Larger counts than this are drawn by dividing them up, and not an event at a time.
-const few_events = 32.0
+internal const few_events = 32.0
 
 // Think of each trial as an even draw that succeeds if it's below `chance`. The middle one of those
 // is a beta draw, and it settles all the trials on one side of it (Knuth, volume 2, 3.4.1).

@@ -1,7 +1,8 @@
 // Runs the particles from one observation to the next.
 
-import random { Rng }
+import ./drawing
 import ./sampling
+import ./columns { Numbers, row }
 import ./estimate { Sample }
 import ./families { Family, is_count }
 import ./fault { Fault }
@@ -10,6 +11,7 @@ import ./group { Group }
 import ./memory { max_lanes }
 import ./population { Population }
 import ./program { Place, Program }
+import ./streams { Bank, gather_streams, scatter_streams, spare_bank }
 import ./weights { Weights, impossible }
 
 // Why a group stopped. If it has `yielded`, its particles have further to go in this step.
@@ -120,18 +122,20 @@ inline fn branch(edit group: Group, edit places: [Place], target_of: fn(F64) -> 
 
 fn to_place(word: F64) -> Place { Place(word.to_int() else panic("a call stored this place")) }
 
-fn draw(family: Family, edit group: Group, edit streams: [Rng]) {
-  var values = [0.0; max_lanes]
-  sampling.draw(
-    family,
-    group.column(1),
-    group.column(0),
-    group.particles(),
-    edit streams,
-    edit values[..group.size],
-  )
+fn draw(family: Family, edit group: Group, edit streams: [Bank]) {
+  sampling.check_parameters(family, group.column(1), group.column(0))
+  var values = [0.0; max_lanes], banks = [spare_bank; max_lanes / row]
+  rows = group.size.ceil_div(row)
+  (first, second) = (numbers_of(group.column(1)), numbers_of(group.column(0)))
+  gather_streams(streams, group.particles(), edit banks)
+  drawing.draw(family, first, second, group.size, edit banks[..rows], edit values[..rows * row])
+  scatter_streams(banks, group.particles(), edit streams)
   group.drop(1)
   group.column(0).copy_from(values[..group.size])
+}
+
+fn numbers_of(xs: [F64]) -> Numbers {
+  if xs.all(x => x.bits() == xs[0].bits()) { :one(xs[0]) } else { :many(xs) }
 }
 
 fn observe(family: Family, edit group: Group, edit weights: Weights) {

@@ -1,9 +1,11 @@
 // The state of all the particles, with one list for each part of it.
 
 import random { Rng }
+import ./columns { row }
 import ./memory { Memory }
 import ./program { Place }
 import ./resampling { ParticleCount, choose_parents }
+import ./streams { Bank }
 import ./weights { Weights }
 
 internal data Population {
@@ -13,7 +15,7 @@ internal data Population {
   founders: List<u32>,  // Which of the first particles each descends from.
   // A stream belongs to a particle's number and is never cloned, so clones draw separate numbers.
   // It also makes the draws independent of the order in which the particles are run.
-  streams: List<Rng>,
+  streams: List<Bank>,
   resampling_stream: Rng,
 }
 
@@ -23,7 +25,7 @@ internal fn Population.new(count: ParticleCount, page_count: Size, seed: Int) ->
     weights: Weights.new(count),
     places: List.filled(count, Place(0)),
     founders: List.filled_by(count, particle => u32(particle)),
-    streams: List.filled_by(count, particle => random.stream(seed, particle + 1)),
+    streams: List.filled_by(count.ceil_div(row), i => Bank.new(seed, i * row + 1)),
     resampling_stream: random.stream(seed, 0),
   }
 }

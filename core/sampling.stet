@@ -1,42 +1,10 @@
-// Draws and densities for a column of particles, each with its own parameters.
+// Densities for a column of particles, each with its own parameters.
 //
 // Naming a family in a call folds it into that loop, which then has no `match` and can often use
 // vectors. That's done for the families whose own work is small enough for it to matter.
 
-import random { Rng }
 import ./families { Family }
 import ./fault { Fault }
-
-internal simd fn draw(
-  family: Family,
-  firsts: [F64],
-  seconds: [F64],
-  particles: [u32],
-  edit streams: [Rng],
-  edit values: [F64],
-) fails Fault {
-  match family {
-    :normal => draw_each(:normal, firsts, seconds, particles, edit streams, edit values)
-    :bernoulli => draw_each(:bernoulli, firsts, seconds, particles, edit streams, edit values)
-    else => draw_each(family, firsts, seconds, particles, edit streams, edit values)
-  }
-}
-
-inline fn draw_each(
-  family: Family,
-  firsts: [F64],
-  seconds: [F64],
-  particles: [u32],
-  edit streams: [Rng],
-  edit values: [F64],
-) {
-  require firsts.size == values.size, seconds.size == values.size, particles.size == values.size
-
-  check_parameters(family, firsts, seconds)
-  for lane in 0..values.size {
-    values[lane] = family.draw(firsts[lane], seconds[lane], edit streams[particles[lane]])
-  }
-}
 
 // Sets `logs` to the log density of each value. None of them is NaN or positive infinity.
 internal simd fn weigh(
@@ -76,7 +44,7 @@ inline fn weigh_each(
   }
 }
 
-inline fn check_parameters(family: Family, firsts: [F64], seconds: [F64]) {
+internal inline fn check_parameters(family: Family, firsts: [F64], seconds: [F64]) {
   require firsts.size == seconds.size
 
   if first_lane(firsts.size, lane => not family.accepts(firsts[lane], seconds[lane]))

@@ -1,0 +1,105 @@
+// Loops over columns, which hold one item for each particle of a group. An item is called a lane.
+
+import cpu/simd
+import cpu/simd512
+
+// The number of lanes in a vector.
+internal const row = 8
+
+// A number for each lane. If they all have the same one, it's only worked on once.
+internal type Numbers = one(F64) | many([F64])
+
+internal inline fn Numbers.at(self, lane: Int) -> F64 {
+  match self {
+    :one(x) => x
+    :many(xs) => xs[lane]
+  }
+}
+
+// Sets each item of `out` to `f` of its lane's two numbers and of the item itself. Each mix of
+// `one` and `many` gets a loop of its own, so that they can all use vectors.
+internal inline fn combine(
+  first: Numbers,
+  second: Numbers,
+  edit out: [F64],
+  f: fn(F64, F64, F64) -> F64,
+) {
+  match second {
+    :one(y) => update(first, edit out, (x, item) => f(x, y, item))
+    :many(all_ys) => {
+      ys = all_ys[..out.size]
+      match first {
+        :one(x) => {
+          for i in 0..out.size { out[i] = f(x, ys[i], out[i]) }
+        }
+        :many(all_xs) => {
+          xs = all_xs[..out.size]
+          for i in 0..out.size { out[i] = f(xs[i], ys[i], out[i]) }
+        }
+      }
+    }
+  }
+}
+
+// Like `combine`, with one number for each lane.
+internal inline fn update(numbers: Numbers, edit out: [F64], f: fn(F64, F64) -> F64) {
+  match numbers {
+    :one(x) => {
+      for i in 0..out.size { out[i] = f(x, out[i]) }
+    }
+    :many(all_xs) => {
+      xs = all_xs[..out.size]
+      for i in 0..out.size { out[i] = f(xs[i], out[i]) }
+    }
+  }
+}
+
+// Unlike a slice's `all`, this has no branch in its loop.
+internal inline fn Numbers.all(self, holds: fn(F64) -> Bool) -> Bool {
+  match self {
+    :one(x) => holds(x)
+    :many(xs) => {
+      var exceptions: u64 = 0
+      for i in 0..xs.size {
+        exceptions |= if holds(xs[i]) { 0 } else { 1 }
+      }
+
+      exceptions == 0
+    }
+  }
+}
+
+// Sets each item of `out` to the one of `from` that its position picks.
+internal simd fn gather<T: Plain>(from: [T], positions: [u32], edit out: [T]) {
+  require positions.size == out.size
+
+  simd512.enable()
+  simd.enable_gathers()
+  var at: Size = 0
+  while at + 16 <= out.size {
+    var picks = [u32(0); 16], items = [from[0]; 16]
+    for k in 0..16 { picks[k] = positions[at + k] }
+    for k in 0..16 { items[k] = from[Int(picks[k])] }
+    for k in 0..16 { out[at + k] = items[k] }
+    at += 16
+  }
+
+  for i in at..out.size { out[i] = from[positions[i]] }
+}
+
+internal fn scatter(numbers: Numbers, positions: [u32], edit out: [F64]) {
+  match numbers {
+    :one(x) => {
+      for position in positions { out[position] = x }
+    }
+    :many(all_xs) => {
+      xs = all_xs[..positions.size]
+      for i, position in positions { out[position] = xs[i] }
+    }
+  }
+}
+
+// Gives a scratch list another size, and doesn't clear the items that it already has.
+internal inline fn resize<T: Plain>(edit list: List<T>, size: Size, filler: T) {
+  if list.size < size { list.grow_to(size, filler) } else { list.truncate(size) }
+}
