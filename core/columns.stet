@@ -69,6 +69,11 @@ internal inline fn Numbers.all(self, holds: fn(F64) -> Bool) -> Bool {
   }
 }
 
+internal inline fn Numbers.first_lane_without(self, holds: fn(F64) -> Bool) -> Int? {
+  if @all(holds) { return none }
+  if self is :many(xs) { xs.find_where(x => not holds(x)) } else { 0 }
+}
+
 // Sets each item of `out` to the one of `from` that its position picks.
 internal simd fn gather<T: Plain>(from: [T], positions: [u32], edit out: [T]) {
   require positions.size == out.size

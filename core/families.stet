@@ -19,7 +19,7 @@ pub table Family | parameters: Int {
 // Above this, an F64 can't hold every whole number.
 internal const max_count = 9007199254740992.0
 
-const log_root_tau = tau.ln() / 2.0
+internal const log_root_tau = tau.ln() / 2.0
 
 internal inline fn is_count(x: F64) -> Bool { 0.0 <= x <= max_count and x == x.floor() }
 inline fn is_positive(x: F64) -> Bool { 0.0 < x <= F64.max_value() }
@@ -64,8 +64,7 @@ internal inline fn Family.log_density(self, first: F64, second: F64, x: F64) -> 
     :bernoulli if x == 1.0 => first.ln()
     :bernoulli if x == 0.0 => (-first).log1p()
     :binomial if is_count(x) and x <= first => {
-      log_ways = -(first + 1.0).ln() - log_beta(x + 1.0, first - x + 1.0)
-      log_ways + repeated(x, second.ln()) + repeated(first - x, (-second).log1p())
+      log_ways(first, x) + repeated(x, second.ln()) + repeated(first - x, (-second).log1p())
     }
     :poisson if is_count(x) => repeated(x, first.ln()) - first - (x + 1.0).ln_gamma()
     else => impossible
@@ -79,9 +78,14 @@ inline fn normal_log_density(mean: F64, deviation: F64, x: F64) -> F64 {
 
 fn log_beta(a: F64, b: F64) -> F64 { a.ln_gamma() + b.ln_gamma() - (a + b).ln_gamma() }
 
+// The logarithm of the number of ways to choose which trials succeed.
+internal fn log_ways(trials: F64, successes: F64) -> F64 {
+  -(trials + 1.0).ln() - log_beta(successes + 1.0, trials - successes + 1.0)
+}
+
 // The log probability that an event happens `count` times running. Even an impossible event is
 // sure to happen no times, though 0 times infinity is NaN.
-fn repeated(count: F64, log_probability: F64) -> F64 {
+internal inline fn repeated(count: F64, log_probability: F64) -> F64 {
   if count == 0.0 { 0.0 } else { count * log_probability }
 }
 

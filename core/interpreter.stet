@@ -1,7 +1,7 @@
 // Runs the particles from one observation to the next.
 
 import ./drawing
-import ./sampling
+import ./weighing
 import ./columns { Numbers, row }
 import ./estimate { Sample }
 import ./families { Family, is_count }
@@ -123,7 +123,12 @@ inline fn branch(edit group: Group, edit places: [Place], target_of: fn(F64) -> 
 fn to_place(word: F64) -> Place { Place(word.to_int() else panic("a call stored this place")) }
 
 fn draw(family: Family, edit group: Group, edit streams: [Bank]) {
-  sampling.check_parameters(family, group.column(1), group.column(0))
+  weighing.check_parameters(
+    family,
+    numbers_of(group.column(1)),
+    numbers_of(group.column(0)),
+    group.size,
+  )
   var values = [0.0; max_lanes], banks = [spare_bank; max_lanes / row]
   rows = group.size.ceil_div(row)
   (first, second) = (numbers_of(group.column(1)), numbers_of(group.column(0)))
@@ -140,7 +145,13 @@ fn numbers_of(xs: [F64]) -> Numbers {
 
 fn observe(family: Family, edit group: Group, edit weights: Weights) {
   var logs = [0.0; max_lanes]
-  sampling.weigh(family, group.column(2), group.column(1), group.column(0), edit logs[..group.size])
+  weighing.weigh(
+    family,
+    numbers_of(group.column(2)),
+    numbers_of(group.column(1)),
+    numbers_of(group.column(0)),
+    edit logs[..group.size],
+  )
   for lane, particle in group.particles() { weights.weigh(particle, logs[lane]) }
   group.drop(3)
 }
