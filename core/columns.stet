@@ -108,3 +108,64 @@ internal fn scatter(numbers: Numbers, positions: [u32], edit out: [F64]) {
 internal inline fn resize<T: Plain>(edit list: List<T>, size: Size, filler: T) {
   if list.size < size { list.grow_to(size, filler) } else { list.truncate(size) }
 }
+
+// Bit k is set if `holds(k)`.
+internal inline fn mask_where(holds: fn(Int) -> Bool) -> u8 {
+  var mask: u8 = 0
+  for k in 0..row {
+    mask |= if holds(k) { u8(1) << k } else { 0 }
+  }
+
+  mask
+}
+
+// The positions of each mask's set bits.
+const set_bits: [[u8; row]; 256] = list_set_bits()
+
+fn list_set_bits() -> [[u8; row]; 256] {
+  var lists = [[u8(0); row]; 256]
+  for mask in 0..256 {
+    positions = List.filled_by(row, k => u8(k)).filter(k => (mask >> k) & 1 == 1)
+    lists[mask][..positions.size].copy_from(positions)
+  }
+
+  lists
+}
+
+// Lists the lanes at which `holds` is true of the two columns' items, and those at which it isn't.
+internal inline fn partition<T: Plain>(
+  xs: [T],
+  ys: [T],
+  edit chosen: List<u32>,
+  edit others: List<u32>,
+  holds: fn(T, T) -> Bool,
+) {
+  require xs.size == ys.size, xs.size <= 1 << 31
+
+  resize(edit chosen, xs.size, 0)
+  resize(edit others, xs.size, 0)
+  var at: Size = 0, count: Size = 0
+  edit yes = chosen[..]
+  edit no = others[..]
+  while at + row <= xs.size {
+    mask = mask_where(k => holds(xs[at + k], ys[at + k]))
+    list_lanes(mask, u32(at), edit yes[count..count + row])
+    list_lanes(~mask, u32(at), edit no[at - count..at - count + row])
+    count += mask.count_ones()
+    at += row
+  }
+
+  chosen.truncate(count)
+  others.truncate(at - count)
+  for lane in at..xs.size {
+    if holds(xs[lane], ys[lane]) { chosen.push(u32(lane)) } else { others.push(u32(lane)) }
+  }
+}
+
+inline fn list_lanes(mask: u8, first: u32, edit out: [u32]) {
+  require out.size == row, first <= 1 << 31
+
+  var lanes = [u32(0); row]
+  for k in 0..row { lanes[k] = first + u32(set_bits[mask][k]) }
+  for k in 0..row { out[k] = lanes[k] }
+}

@@ -4,7 +4,8 @@ import random { Rng }
 import ./columns { row }
 import ./memory { Memory }
 import ./program { Place }
-import ./resampling { ParticleCount, choose_parents }
+import ./resampling { ParticleCount }
+import ./selection { Selection }
 import ./streams { Bank }
 import ./weights { Weights }
 
@@ -17,6 +18,7 @@ internal data Population {
   // It also makes the draws independent of the order in which the particles are run.
   streams: List<Bank>,
   resampling_stream: Rng,
+  selection: Selection,
 }
 
 internal fn Population.new(count: ParticleCount, page_count: Size, seed: Int) -> Population {
@@ -27,13 +29,16 @@ internal fn Population.new(count: ParticleCount, page_count: Size, seed: Int) ->
     founders: List.filled_by(count, particle => u32(particle)),
     streams: List.filled_by(count.ceil_div(row), i => Bank.new(seed, i * row + 1)),
     resampling_stream: random.stream(seed, 0),
+    selection: Selection.new(count, 2560),
   }
 }
 
 internal fn Population.size(self) -> Size { @places.size }
 
 internal fn Population.resample(edit self) {
-  for particle, parent in choose_parents(@weights.relative, edit @resampling_stream) {
+  var ranks = List.filled(@size(), u32(0))
+  @selection.choose(@weights.relative, edit @resampling_stream, edit ranks)
+  for particle, parent in @selection.parents(ranks) {
     if parent != particle { @clone(parent, u32(particle)) }
   }
 

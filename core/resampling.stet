@@ -2,6 +2,8 @@
 //
 // The weights become whole tickets before they're added up. With floats, rounding can leave the
 // last place unfilled, or give it to a particle whose weight is zero.
+//
+// This is the plain, proved definition. The machine runs selection.stet, which is compared with it.
 
 import random
 
@@ -9,7 +11,7 @@ import random
 pub type ParticleCount = Int where 1 <= it <= 1 << 31
 
 // A ticket count times the number of particles is at most this, so that no sum overflows.
-const ticket_budget = 1 << 61
+internal const ticket_budget = 1 << 61
 
 // Returns the particle that each one should become a clone of. One that survives is its own parent,
 // so no parent is replaced, and the clones can be made in place. The best weight has to be 1.

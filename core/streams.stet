@@ -7,7 +7,7 @@ import masks
 import random { Rng }
 import cpu/simd
 import cpu/simd512
-import ./columns { row }
+import ./columns { mask_where, row }
 import ./families { GammaShape }
 
 type Bits = [u64; row]
@@ -110,15 +110,6 @@ internal simd fn draw_floats(edit banks: [Bank], edit out: [F64]) {
 
 // The draws below note which lanes need the plain code, in a mask for this many banks at a time.
 const tile = 64
-
-inline fn mask_where(holds: fn(Int) -> Bool) -> u8 {
-  var mask: u8 = 0
-  for k in 0..row {
-    mask |= if holds(k) { u8(1) << k } else { 0 }
-  }
-
-  mask
-}
 
 inline fn for_each_marked(marks: [u8; tile], visit: fn(Int)) {
   for word in 0..tile / 8 {
