@@ -12,7 +12,7 @@ import ./memory { max_lanes }
 import ./population { Population }
 import ./program { Place, Program }
 import ./streams { Bank, gather_streams, scatter_streams, spare_bank }
-import ./weights { Weights, impossible }
+import ./weights { Tally, Weights, impossible }
 
 // Why a group stopped. If it has `yielded`, its particles have further to go in this step.
 type Stop = observed | yielded
@@ -20,10 +20,12 @@ type Stop = observed | yielded
 // Runs each particle until it has made an observation or finished. Returns whether any made one.
 internal fn advance(program: Program, edit population: Population) -> Bool fails Fault {
   var group = Group.new(), waiting = List<u32>(), has_observed = false
+  best = population.weights.best
+  for edit log in population.weights.logs { log -= best }
   for first in 0..population.size() by max_lanes {
     for particle in u32(first)..u32(min(first + max_lanes, population.size())) {
       // One that's ruled out stops there, so that the model can rely on what it has insisted on.
-      if not population.weights.is_ruled_out(particle) { waiting.push(particle) }
+      if population.weights.logs[particle] != impossible { waiting.push(particle) }
     }
 
     while next_turn(edit waiting, population.places, program.end(), edit group) is some(turn) {
@@ -34,7 +36,7 @@ internal fn advance(program: Program, edit population: Population) -> Bool fails
     }
   }
 
-  if has_observed { population.weights.settle() }
+  population.weights.review(population.weights.logs.chunks(2560).map(logs => Tally.of(logs)))
   has_observed
 }
 
@@ -152,7 +154,7 @@ fn observe(family: Family, edit group: Group, edit weights: Weights) {
     numbers_of(group.column(0)),
     edit logs[..group.size],
   )
-  for lane, particle in group.particles() { weights.weigh(particle, logs[lane]) }
+  for lane, particle in group.particles() { weights.logs[particle] += logs[lane] }
   group.drop(3)
 }
 
@@ -160,7 +162,7 @@ fn insist(edit group: Group, edit weights: Weights) {
   conditions = group.column(0)
   check_conditions(conditions)
   for lane, particle in group.particles() {
-    if conditions[lane] == 0.0 { weights.weigh(particle, impossible) }
+    if conditions[lane] == 0.0 { weights.logs[particle] = impossible }
   }
 
   group.drop(1)
@@ -173,7 +175,7 @@ fn check_conditions(conditions: [F64]) {
 // Works a formula out for each particle that has any weight.
 internal fn sample(formula: Formula, records: [F64], population: Population) -> List<Sample>
     fails Fault {
-  weights = population.weights.relative[..]
+  weights = population.weights.settled(exact => copy exact.relative)
   var group = Group.new(), samples = List<Sample>()
   for first in 0..population.size() by max_lanes {
     group.clear()

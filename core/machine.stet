@@ -65,7 +65,13 @@ pub fn Machine.step(edit self) -> Bool fails Fault uses nothing {
     fail fault
   }
 
-  if has_observed { @observations += 1 } else { @state = :finished }
+  if has_observed {
+    @observations += 1
+  } else {
+    @state = :finished
+    @population.weights.settle()  // This saves each estimate from doing it.
+  }
+
   has_observed
 }
 
@@ -82,8 +88,9 @@ pub fn Machine.estimate(self, quantity: any Operand) -> Estimate fails Fault use
 
 pub fn Machine.diversity(self) -> Diversity fails Fault {
   @check()
-  weights = @population.weights
-  Diversity.of(weights.relative, weights.effective_count, @population.founders)
+  @population.weights.settled(weights => {
+    Diversity.of(weights.relative, weights.effective_count, @population.founders)
+  })
 }
 
 // The logarithm of how likely the model made the observations so far. Of two models of the same

@@ -24,7 +24,7 @@ internal data Population {
 internal fn Population.new(count: ParticleCount, page_count: Size, seed: Int) -> Population {
   Population {
     memory: Memory.new(count, page_count),
-    weights: Weights.new(count),
+    weights: Weights.new(count, 2560),
     places: List.filled(count, Place(0)),
     founders: List.filled_by(count, particle => u32(particle)),
     streams: List.filled_by(count.ceil_div(row), i => Bank.new(seed, i * row + 1)),
