@@ -75,21 +75,38 @@ internal inline fn Numbers.first_lane_without(self, holds: fn(F64) -> Bool) -> I
 }
 
 // Sets each item of `out` to the one of `from` that its position picks.
-internal simd fn gather<T: Plain>(from: [T], positions: [u32], edit out: [T]) {
+internal inline fn gather<T: Plain>(from: [T], positions: [u32], edit out: [T]) {
+  gather_from(from, 0, positions, edit out)
+}
+
+// The same, where the first item of `from` has the position `first`.
+internal simd fn gather_from<T: Plain>(from: [T], first: u32, positions: [u32], edit out: [T]) {
   require positions.size == out.size
 
   simd512.enable()
   simd.enable_gathers()
   var at: Size = 0
   while at + 16 <= out.size {
+    // A position before the first wraps to one that's out of range, so it's still caught.
     var picks = [u32(0); 16], items = [from[0]; 16]
-    for k in 0..16 { picks[k] = positions[at + k] }
+    for k in 0..16 { picks[k] = positions[at + k] -% first }
     for k in 0..16 { items[k] = from[Int(picks[k])] }
     for k in 0..16 { out[at + k] = items[k] }
     at += 16
   }
 
-  for i in at..out.size { out[i] = from[positions[i]] }
+  for i in at..out.size { out[i] = from[positions[i] - first] }
+}
+
+// The least and the greatest.
+internal simd fn extremes(positions: [u32]) -> (u32, u32) {
+  simd512.enable()
+  var low = u32.max_value(), high: u32 = 0
+  for i in 0..positions.size {
+    (low, high) = (min(low, positions[i]), max(high, positions[i]))
+  }
+
+  (low, high)
 }
 
 internal fn scatter(numbers: Numbers, positions: [u32], edit out: [F64]) {
