@@ -70,6 +70,7 @@ fn run_group(program: Program, turn: Turn, edit group: Group, edit population: P
     place += 1
     match instruction {
       :compute(operation) => group.compute(operation, population.memory, program.records)
+      :unload(address) => group.compute(:load(address), population.memory, program.records)
       :store(address) => group.store(address, edit population.memory)
       :store_element(array) => group.store_element(array, edit population.memory)
       :draw(family) => draw(family, edit group, edit population.streams)
@@ -83,7 +84,7 @@ fn run_group(program: Program, turn: Turn, edit group: Group, edit population: P
         stop = :observed
         break
       }
-      :jump(target) => place = target
+      :jump(target) | :call(target) => place = target
       :jump_unless(target) => {
         check_conditions(group.column(0))
         next = place

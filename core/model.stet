@@ -38,7 +38,7 @@ pub type Function<n> {
 // The part of a frame's latest page that has no variables in it yet.
 type Frame { next: Size = 0, end: Size = 0 }
 
-pub type Model { internal readonly program: Program, frame: Frame }
+pub type Model { internal readonly program: Program, frame: Frame, gate: Place? = none }
 
 pub fn Model.new() -> Model { Model { program: Program {}, frame: Frame {} } }
 
@@ -97,7 +97,7 @@ pub fn Model.insist(edit self, condition: any Operand) {
 pub fn Model.when(edit self, condition: any Operand, then: fn(edit Model)) {
   @push(condition)
   skip = @leave_gap()
-  then(edit self)
+  @add_block(skip, then)
   @fill_gap(skip, :jump_unless(@program.end()))
 }
 
@@ -109,10 +109,10 @@ pub fn Model.when_else(
 ) {
   @push(condition)
   skip_then = @leave_gap()
-  then(edit self)
+  @add_block(skip_then, then)
   skip_otherwise = @leave_gap()
   @fill_gap(skip_then, :jump_unless(@program.end()))
-  otherwise(edit self)
+  @add_block(skip_then, otherwise)
   @fill_gap(skip_otherwise, :jump(@program.end()))
 }
 
@@ -149,9 +149,12 @@ pub fn Model.function<n>(edit self, body: fn(edit Model, [Formula; n]) -> Formul
 
   var parameters = [Formula.of(0); n]
   for i, parameter in function.parameters { parameters[i] = parameter.value() }
-  answer = body(edit self, parameters)
-  @set(function.answer, answer)
-  @push(function.caller)
+  @add_block(skip, (edit model) => {
+    answer = body(edit model, parameters)
+    model.set(function.answer, answer)
+  })
+
+  @emit(:unload(function.caller.address))
   @emit(:jump_back)
   @frame = outer_frame
   @fill_gap(skip, :jump(@program.end()))
@@ -164,9 +167,10 @@ pub fn Model.call<n>(edit self, function: Function<n>, arguments: [Formula; n]) 
   return_place = @leave_gap()
   @emit(:store(function.caller.address))
   for parameter in reverse function.parameters { @emit(:store(parameter.address)) }
-  @emit(:jump(function.entry))
+  @emit(:call(function.entry))
   @fill_gap(return_place, :compute(:number(F64(@program.end()))))
-  @variable(function.answer).value()
+  @emit(:unload(function.answer.address))
+  @keep().value()
 }
 
 // Makes room for an instruction that needs a place which isn't known yet.
@@ -180,7 +184,16 @@ fn Model.fill_gap(edit self, gap: Place, take instruction: Instruction) {
   @program.instructions[gap] = instruction
 }
 
-fn Model.emit(edit self, take instruction: Instruction) { @program.instructions.push(instruction) }
+fn Model.emit(edit self, take instruction: Instruction) {
+  @program.instructions.push(instruction)
+  @program.gates.push(@gate)
+}
+
+fn Model.add_block(edit self, gate: Place, block: fn(edit Model)) {
+  outer = replace(edit @gate, gate)
+  block(edit self)
+  @gate = outer
+}
 
 fn Model.push(edit self, value: any Operand) {
   for operation in value.formula().operations { @emit(:compute(operation)) }

@@ -7,12 +7,14 @@ import ./formula { Operation, Span }
 // stack is empty between a model's statements, so a paused particle is just its memory and a Place.
 internal type Instruction =
   | compute(Operation)
-  | store(Size)          // Takes a value, for this address.
+  | unload(Size)  // Leaves the word at this address, which won't be read again until it's stored.
+  | store(Size)  // Takes a value, for this address.
   | store_element(Span)  // Takes an index and a value, for this array.
-  | draw(Family)         // Takes two parameters, and leaves a value.
-  | observe(Family)      // Takes two parameters and a value, and pauses.
-  | insist               // Takes a condition, and pauses.
+  | draw(Family)  // Takes two parameters, and leaves a value.
+  | observe(Family)  // Takes two parameters and a value, and pauses.
+  | insist  // Takes a condition, and pauses.
   | jump(Place)
+  | call(Place)         // Jumps to a function, whose gate is the instruction before it.
   | jump_unless(Place)  // Takes a condition.
   | jump_back           // Takes the place that a call returns to.
   | check_count         // Takes a loop's count, and leaves it.
@@ -23,6 +25,9 @@ internal type Place = u32
 
 internal data Program {
   instructions: List<Instruction> = [],
+  // For each instruction, the one that decides whether it's run. That's the test of the nearest
+  // branch or loop around it, or the jump over its function.
+  gates: List<Place?> = [],
   records: List<F64> = [],
   page_count: Size = 0,  // The size of a particle's memory.
 }

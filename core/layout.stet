@@ -1,0 +1,97 @@
+// Decides how each array is kept.
+//
+// If all the particles always use an array at the same index, each of its elements is kept as a
+// variable is, in a column. Any other array would need a column for whatever any particle wrote, so
+// it's kept in page tables, where a particle only pays for its own writes.
+
+import ./formula { Span }
+import ./program { Instruction, Program }
+
+// With fewer particles than this, a column's bookkeeping is larger than its values.
+const fewest_for_columns = 16
+
+internal type Layout { paged: Set<Size> }
+
+internal fn Layout.is_paged(self, array: Span) -> Bool { @has_pages() and @paged.has(array.start) }
+
+internal fn Layout.has_pages(self) -> Bool { not @paged.is_empty() }
+
+// Something that may differ from one particle to the next.
+type Difference =
+  | draws
+  | instruction(Int)  // Its value, or whether it's run.
+  | contents(Size)    // Those of the variable or the array at this address.
+  | indexes(Size)     // Which elements of this array are used.
+  | pace              // Which observation a step ends at.
+
+type Causes { effects: Map<Difference, List<Difference>> = Map() }
+
+fn Causes.add(edit self, cause: Difference, effect: Difference) {
+  @effects.get_or_insert(cause, []).push(effect)
+}
+
+internal fn Layout.of(program: Program, particles: Size) -> Layout {
+  var causes = Causes.of(program), paged = Set<Size>(), to_visit: List<Difference> = [:draws]
+  if particles < fewest_for_columns { to_visit.push(:pace) }
+  while to_visit.pop() is some(cause) {
+    if cause is :indexes(start) { paged.add(start) }
+    if causes.effects.swap_remove(cause) is some(effects) { to_visit.extend(effects) }
+  }
+
+  Layout { paged }
+}
+
+fn Causes.of(program: Program) -> Causes {
+  var causes = Causes {}, stack = List<Difference>()
+  for place, instruction in program.instructions {
+    here = Difference.instruction(place)
+    operands = stack.split_off(stack.size - operand_count(instruction))
+    for operand in operands { causes.add(operand, here) }
+    gate = program.gates[place].map(at => Difference.instruction(at))
+    if instruction is :compute(_) | :unload(_) | :draw(_) | :check_count {
+      stack.push(here)
+    } else if gate is some(cause) {
+      causes.add(cause, here)
+    }
+
+    match instruction {
+      :draw(_) => causes.add(:draws, here)
+      :compute(:load(address)) | :unload(address) => causes.add(:contents(address), here)
+      :store(address) => causes.add(here, :contents(address))
+      :compute(:element(array)) => {
+        causes.add(:contents(array.start), here)
+        causes.add_index(operands[0], array)
+      }
+      :store_element(array) => {
+        causes.add(here, :contents(array.start))
+        causes.add_index(operands[0], array)
+        if gate is some(cause) { causes.add(cause, :indexes(array.start)) }
+      }
+      :observe(_) | :insist => {
+        if gate is some(cause) { causes.add(cause, :pace) }
+      }
+      :call(entry) => causes.add(here, :instruction(Int(entry) - 1))
+      :compute(_) | :jump(_) | :jump_unless(_) | :jump_back | :check_count | :gap => {}
+    }
+  }
+
+  causes
+}
+
+fn Causes.add_index(edit self, index: Difference, array: Span) {
+  @add(index, :indexes(array.start))
+  @add(:pace, :indexes(array.start))
+
+  // What's read from page tables is never known to be the same for all.
+  @add(:indexes(array.start), :contents(array.start))
+}
+
+fn operand_count(instruction: Instruction) -> Int {
+  match instruction {
+    :compute(:number(_) | :load(_)) | :unload(_) | :jump(_) | :call(_) | :gap => 0
+    :compute(:element(_) | :record(_) | :unary(_)) => 1
+    :store(_) | :insist | :jump_unless(_) | :jump_back | :check_count => 1
+    :compute(:binary(_)) | :store_element(_) | :draw(_) => 2
+    :observe(_) => 3
+  }
+}
