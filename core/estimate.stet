@@ -2,8 +2,10 @@
 
 import math
 
-// One particle's value for a formula. The value is finite, and the weight is above 0.
-internal data Sample { value: F64, weight: F64 }
+// Some particles' values for a formula. Each has a weight above 0, and picks one of `values`,
+// which are all finite. Clones that haven't written since pick the same one, so it's only sorted
+// once.
+internal data Samples { values: List<F64>, picks: List<u32>, weights: List<F64> }
 
 // What the particles believe about one number.
 pub type Estimate {
@@ -17,10 +19,10 @@ pub type Estimate {
   shares: List<F64>,  // These add up to 1.
 }
 
-internal fn Estimate.of(take samples: List<Sample>) -> Estimate {
-  require samples.size > 0
+internal fn Estimate.of(parts: [Samples]) -> Estimate {
+  require parts.any(samples => samples.picks.size > 0)
 
-  (values, shares) = pool_equal_values(samples)
+  (values, shares) = pool_equal_values(parts)
   mean = math.dot(values, shares)
   Estimate {
     mean,
@@ -31,21 +33,62 @@ internal fn Estimate.of(take samples: List<Sample>) -> Estimate {
   }
 }
 
-// Returns the different values in order, and each one's share of the weight.
-fn pool_equal_values(take samples: List<Sample>) -> (List<F64>, List<F64>) {
-  var sorted = take samples, values = List<F64>(), weights = List<F64>()
-  sorted.sort_by_int(sample => Int.wrap(sample.value.ordered_bits() ^ (1 << 63)))
-  for sample in sorted {
-    if values.last() is some(previous) and previous == sample.value {
-      weights[weights.size - 1] += sample.weight
-    } else {
-      values.push(sample.value)
-      weights.push(sample.weight)
+// Returns the different values in order, and each one's share of the weight. Weights are added in
+// the particles' order, so the answer doesn't depend on how they were split into parts.
+fn pool_equal_values(parts: [Samples]) -> (List<F64>, List<F64>) {
+  (values, ranks) = rank_values(parts)
+  var weights = List.filled(values.size, 0.0)
+  for_each_sample(parts, ranks, (rank, weight) => { weights[rank] += weight })
+
+  // The two zeros have different bits, but they're one value.
+  zero = values.partition_point(value => value < 0.0)
+  if values.get(zero + 1) is some(next) and next == 0.0 and weights[zero] > 0.0 {
+    weights[zero + 1] = 0.0
+    for_each_sample(parts, ranks, (rank, weight) => {
+      if rank == zero + 1 { weights[zero] += weight }
+    })
+  }
+
+  var picked = take values, count = 0
+  for i in 0..weights.size {
+    (picked[count], weights[count]) = (picked[i], weights[i])
+    count += Int(weights[i] > 0.0)
+  }
+
+  picked.truncate(count)
+  total = math.sum(weights[..count])
+  (picked, weights[..count].map(weight => weight / total))
+}
+
+// Returns the parts' values in order with no repeats, and where each of the originals is in those.
+fn rank_values(parts: [Samples]) -> (List<F64>, List<u32>) {
+  var entries = List<(Int, Size)>()
+  for samples in parts {
+    for value in samples.values {
+      entries.push((Int.wrap(value.ordered_bits() ^ (1 << 63)), entries.size))
     }
   }
 
-  total = math.sum(weights)
-  (values, weights.map(weight => weight / total))
+  entries.sort_by_int(entry => entry.0)
+  var values = List<F64>(), ranks = List.filled(entries.size, u32(0))
+  for i, (key, position) in entries {
+    if i == 0 or key != entries[i - 1].0 {
+      values.push(F64.from_ordered_bits(u64.wrap(key) ^ (1 << 63)))
+    }
+
+    ranks[position] = u32(values.size - 1)
+  }
+
+  (values, ranks)
+}
+
+inline fn for_each_sample(parts: [Samples], ranks: [u32], visit: fn(u32, F64)) {
+  var start = 0
+  for samples in parts {
+    (own_ranks, weights) = (ranks[start..], samples.weights[..samples.picks.size])
+    for i, pick in samples.picks { visit(own_ranks[pick], weights[i]) }
+    start += samples.values.size
+  }
 }
 
 // The values are scaled to about 1, so that their squares neither overflow nor vanish.

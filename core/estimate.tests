@@ -1,5 +1,11 @@
+import random
+
 fn estimate_of(pairs: [(F64, F64)]) -> Estimate {
-  Estimate.of(pairs.map(((value, weight)) => Sample { value, weight }))
+  Estimate.of(pairs.map(((value, weight)) => Samples {
+    values: [value],
+    picks: [0],
+    weights: [weight],
+  }))
 }
 
 test "an estimate is weighted, and counts equal values once" {
@@ -24,4 +30,43 @@ test "very large and very small values have a deviation" {
 test "diversity counts the families that still have weight" {
   diversity = Diversity.of([1.0, 1.0, 0.0, 1.0, 1.0], 4.0, [0, 0, 2, 3, 3])
   expect diversity == Diversity { effective_particles: 4.0, founders: 2, effective_founders: 2.0 }
+}
+
+// Sorts every particle's value and weight.
+fn plain_pool(pairs: [(F64, F64)]) -> (List<F64>, List<F64>) {
+  var values = List<F64>(), weights = List<F64>()
+  for (value, weight) in pairs.sorted_by(pair => pair.0.ordered_bits()) {
+    if values.last() is some(previous) and previous == value {
+      weights[weights.size - 1] += weight
+    } else {
+      values.push(value)
+      weights.push(weight)
+    }
+  }
+
+  total = math.sum(weights)
+  (values, weights.map(weight => weight / total))
+}
+
+test "values are pooled to the same bits as by sorting every particle" (seed: Int) {
+  var rng = random.new(seed), pairs = List<(F64, F64)>()
+  (spread, repeats) = (each(1e-15, 1.0, 1e300), rng.float().powi(4))
+  parts = List.filled_by(1 + rng.below(4), _ => {
+    values = List.filled_by(1 + rng.below(100), _ => {
+      if rng.chance(repeats) {
+        [0.0, -0.0, 1.0, -1e308][rng.below(4)]
+      } else {
+        1.0 + spread * rng.normal()
+      }
+    })
+
+    picks = List.filled_by(1 + rng.below(100), _ => u32(rng.below(values.size)))
+    weights = picks.map(_ => 1.0 - rng.float())
+    for i, pick in picks { pairs.push((values[pick], weights[i])) }
+    Samples { values, picks, weights }
+  })
+
+  ((values, shares), (plain_values, plain_shares)) = (pool_equal_values(parts), plain_pool(pairs))
+  expect values.map(value => value.bits()) == plain_values.map(value => value.bits())
+  expect shares == plain_shares
 }

@@ -3,7 +3,7 @@
 import ./drawing
 import ./weighing
 import ./columns { Numbers, row }
-import ./estimate { Sample }
+import ./estimate { Samples }
 import ./families { Family, is_count }
 import ./fault { Fault }
 import ./formula { Formula }
@@ -174,10 +174,10 @@ fn check_conditions(conditions: [F64]) {
 }
 
 // Works a formula out for each particle that has any weight.
-internal fn sample(formula: Formula, records: [F64], population: Population) -> List<Sample>
+internal fn sample(formula: Formula, records: [F64], population: Population) -> List<Samples>
     fails Fault {
   weights = population.weights.settled(exact => copy exact.relative)
-  var group = Group.new(), samples = List<Sample>()
+  var group = Group.new(), samples = Samples { values: [], picks: [], weights: [] }
   for first in 0..population.size() by max_lanes {
     group.clear()
     for particle in first..min(first + max_lanes, population.size()) {
@@ -187,9 +187,11 @@ internal fn sample(formula: Formula, records: [F64], population: Population) -> 
     for operation in formula.operations { group.compute(operation, population.memory, records) }
     for lane, value in group.column(0) {
       if not value.is_finite() { fail :bad_estimate(value) }
-      samples.push(Sample { value, weight: weights[group.particles()[lane]] })
+      samples.picks.push(u32(samples.values.size))
+      samples.values.push(value)
+      samples.weights.push(weights[group.particles()[lane]])
     }
   }
 
-  samples
+  [samples]
 }
