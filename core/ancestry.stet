@@ -6,7 +6,7 @@
 // written by a particle, so all the cores can read it at once.
 
 import cpu/simd512
-import ./columns { extremes, gather, gather_from, partition, resize }
+import ./columns { extremes, gather, gather_from, partition, picked, resize }
 
 internal type Word = same(F64) | column(Size)
 
@@ -210,12 +210,6 @@ fn Ancestry.drop_dead_columns(edit self, edit ids: List<Size>) {
   }
 
   ids.retain(id => @columns[id].owners > 0)
-}
-
-fn picked<T: Plain>(items: [T], picks: [u32]) -> List<T> {
-  var out = List.filled(picks.size, items[0])
-  gather(items, picks, edit out)
-  out
 }
 
 // Leaves each of the rows in `picks` once, and returns where each pick went. It returns none

@@ -3,6 +3,9 @@
 // True is 1 and false is 0. A NaN is passed on even by a comparison, so that a mistake in a model
 // ends as a fault and doesn't quietly choose a branch.
 
+import cpu/simd512
+import ./columns { Numbers, combine, update }
+
 internal type Unary = negate | abs | floor | sqrt | exp | ln | logistic | is_finite
 
 internal type Binary =
@@ -17,45 +20,63 @@ internal type Binary =
   | is_at_most
   | equals
 
-internal simd fn Unary.apply(self, edit xs: [F64]) {
+internal inline fn Unary.of(self, x: F64) -> F64 {
   match self {
-    :negate => transform(edit xs, x => -x)
-    :abs => transform(edit xs, x => x.abs())
-    :floor => transform(edit xs, x => x.floor())
-    :sqrt => transform(edit xs, x => x.sqrt())
-    :exp => transform(edit xs, x => x.exp())
-    :ln => transform(edit xs, x => x.ln())
-    :logistic => transform(edit xs, x => 1.0 / (1.0 + (-x).exp()))
-    :is_finite => transform(edit xs, x => truth(x.is_finite()))
+    :negate => -x
+    :abs => x.abs()
+    :floor => x.floor()
+    :sqrt => x.sqrt()
+    :exp => x.exp()
+    :ln => x.ln()
+    :logistic => 1.0 / (1.0 + (-x).exp())
+    :is_finite => truth(x.is_finite())
   }
 }
 
-// Leaves the results in xs.
-internal simd fn Binary.apply(self, edit xs: [F64], ys: [F64]) {
-  require xs.size == ys.size
-
+internal inline fn Binary.of(self, x: F64, y: F64) -> F64 {
   match self {
-    :add => combine(edit xs, ys, (x, y) => x + y)
-    :subtract => combine(edit xs, ys, (x, y) => x - y)
-    :multiply => combine(edit xs, ys, (x, y) => x * y)
-    :divide => combine(edit xs, ys, (x, y) => x / y)
-    :pow => combine(edit xs, ys, (x, y) => unless_nan(x, y, x.pow(y)))
-    :min => combine(edit xs, ys, (x, y) => unless_nan(x, y, if x < y { x } else { y }))
-    :max => combine(edit xs, ys, (x, y) => unless_nan(x, y, if x > y { x } else { y }))
-    :is_below => combine(edit xs, ys, (x, y) => unless_nan(x, y, truth(x < y)))
-    :is_at_most => combine(edit xs, ys, (x, y) => unless_nan(x, y, truth(x <= y)))
-    :equals => combine(edit xs, ys, (x, y) => unless_nan(x, y, truth(x == y)))
+    :add => x + y
+    :subtract => x - y
+    :multiply => x * y
+    :divide => x / y
+    :pow => unless_nan(x, y, x.pow(y))
+    :min => unless_nan(x, y, if x < y { x } else { y })
+    :max => unless_nan(x, y, if x > y { x } else { y })
+    :is_below => unless_nan(x, y, truth(x < y))
+    :is_at_most => unless_nan(x, y, truth(x <= y))
+    :equals => unless_nan(x, y, truth(x == y))
   }
 }
 
-inline fn transform(edit xs: [F64], f: fn(F64) -> F64) {
-  for i in 0..xs.size { xs[i] = f(xs[i]) }
+// Naming the operation in each arm folds it into that loop, which then has no `match`.
+internal simd fn Unary.apply(self, xs: Numbers, edit out: [F64]) {
+  simd512.enable()
+  match self {
+    :negate => update(xs, edit out, (x, _) => Unary.negate.of(x))
+    :abs => update(xs, edit out, (x, _) => Unary.abs.of(x))
+    :floor => update(xs, edit out, (x, _) => Unary.floor.of(x))
+    :sqrt => update(xs, edit out, (x, _) => Unary.sqrt.of(x))
+    :exp => update(xs, edit out, (x, _) => Unary.exp.of(x))
+    :ln => update(xs, edit out, (x, _) => Unary.ln.of(x))
+    :logistic => update(xs, edit out, (x, _) => Unary.logistic.of(x))
+    :is_finite => update(xs, edit out, (x, _) => Unary.is_finite.of(x))
+  }
 }
 
-inline fn combine(edit xs: [F64], ys: [F64], f: fn(F64, F64) -> F64) {
-  require xs.size == ys.size
-
-  for i in 0..xs.size { xs[i] = f(xs[i], ys[i]) }
+internal simd fn Binary.apply(self, xs: Numbers, ys: Numbers, edit out: [F64]) {
+  simd512.enable()
+  match self {
+    :add => combine(xs, ys, edit out, (x, y, _) => Binary.add.of(x, y))
+    :subtract => combine(xs, ys, edit out, (x, y, _) => Binary.subtract.of(x, y))
+    :multiply => combine(xs, ys, edit out, (x, y, _) => Binary.multiply.of(x, y))
+    :divide => combine(xs, ys, edit out, (x, y, _) => Binary.divide.of(x, y))
+    :pow => combine(xs, ys, edit out, (x, y, _) => Binary.pow.of(x, y))
+    :min => combine(xs, ys, edit out, (x, y, _) => Binary.min.of(x, y))
+    :max => combine(xs, ys, edit out, (x, y, _) => Binary.max.of(x, y))
+    :is_below => combine(xs, ys, edit out, (x, y, _) => Binary.is_below.of(x, y))
+    :is_at_most => combine(xs, ys, edit out, (x, y, _) => Binary.is_at_most.of(x, y))
+    :equals => combine(xs, ys, edit out, (x, y, _) => Binary.equals.of(x, y))
+  }
 }
 
 inline fn truth(holds: Bool) -> F64 {

@@ -98,6 +98,12 @@ internal simd fn gather_from<T: Plain>(from: [T], first: u32, positions: [u32], 
   for i in at..out.size { out[i] = from[positions[i] - first] }
 }
 
+internal fn picked<T: Plain>(from: [T], positions: [u32]) -> List<T> {
+  var out = List.filled(positions.size, from[0])
+  gather(from, positions, edit out)
+  out
+}
+
 // The least and the greatest.
 internal simd fn extremes(positions: [u32]) -> (u32, u32) {
   simd512.enable()

@@ -20,9 +20,8 @@ pub type Estimate {
 }
 
 internal fn Estimate.of(parts: [Samples]) -> Estimate {
-  require parts.any(samples => samples.picks.size > 0)
-
   (values, shares) = pool_equal_values(parts)
+  if values.is_empty() { panic("some particle has weight") }
   mean = math.dot(values, shares)
   Estimate {
     mean,

@@ -1,131 +1,271 @@
-// A group of particles that are at the same instruction, and that run it together.
+// Those of a block's particles that are at the same instruction, and that run it together.
 //
-// The group has one stack, whose items are columns with a lane for each particle. So an instruction
-// is decoded once for the whole group, and its arithmetic is done by vector instructions.
+// The group has one stack, so an instruction is decoded once for all of them. Its arithmetic is
+// done once if they all have the same operands, once for each ancestor if they've inherited them,
+// and otherwise by vectors.
 
+import ./ancestry { Ancestry }
+import ./arithmetic { Binary, Unary }
+import ./columns { Numbers, extremes, gather, gather_from, picked }
 import ./fault { Fault }
-import ./formula { Operation, Span }
+import ./formula { Span }
 import ./memory { Memory, max_lanes, page_words }
+import ./pages { Page, Pages }
+import ./queue { Lanes }
 
-type Column = [F64; max_lanes]
-type LaneCount = Int where 0 <= it <= max_lanes
+// What a value has a number for: the whole group, each particle, or each ancestor in a view.
+internal type Shape = same | own | shared(Size)
 
-// Which page of the particles' memory `Group.pages` has the ids of.
-type Mapping = nothing | readable(Size) | writable(Size)
+// A value owns a share of its page.
+internal type Value = same(F64) | own(Page) | shared(Page, Size)
+
+// The row that each of the block's particles has in a generation, and the range of those.
+data View { generation: Size, picks: List<u32>, low: u32, rows: Size }
 
 internal type Group {
-  members: [u32; max_lanes] = [0; max_lanes],
-  internal readonly size: LaneCount = 0,
-  stack: List<Column> = [],
-  depth: Size = 0,  // The columns past this are spare.
-  // Like a processor's TLB, these save walking the page tables for each variable in a frame.
-  mapping: Mapping = :nothing,
-  pages: [u32; max_lanes] = [0; max_lanes],
+  internal readonly first: Size,  // The number of the block's first particle.
+  internal readonly width: Size,  // How many particles the block has.
+  internal readonly lanes: Lanes = :whole,
+  internal readonly size: Size,
+  internal pages: Pages,
+  stack: List<Value> = [],
+  views: List<View> = [],
 }
 
-internal fn Group.new() -> Group { Group {} }
-
-// Starts a new group. This has to be called after any cloning too, which makes the mapping stale.
-internal fn Group.clear(edit self) { (@size, @depth, @mapping) = (0, 0, :nothing) }
-
-internal inline fn Group.add(edit self, particle: u32) {
-  @members[@size] = particle
-  @size += 1
+internal fn Group.new(first: Size, width: Size) -> Group {
+  Group { first, width, size: width, pages: Pages.new(width) }
 }
 
-internal inline fn Group.particles(self) -> [u32] { @members[..@size] }
-
-// A column of the stack, counting down from 0 at the top.
-internal inline fn Group.column(self, down: Size) -> edit [F64] {
-  @stack[@depth - 1 - down][..@size]
+// Changes which particles are in the group, and returns those that were.
+internal fn Group.swap_lanes(edit self, take lanes: Lanes) -> Lanes {
+  @size = if lanes is :listed(list) { list.size } else { @width }
+  replace(edit @lanes, lanes)
 }
 
-internal inline fn Group.drop(edit self, columns: Size) { @depth -= columns }
+// This has to be called after a resampling.
+internal fn Group.forget_views(edit self) { @views.clear() }
 
-// Adds a column, which the caller has to fill.
-inline fn Group.push(edit self) {
-  if @depth == @stack.size { @stack.push([0.0; max_lanes]) }
-  @depth += 1
-}
+internal fn Group.depth(self) -> Size { @stack.size }
 
-internal fn Group.compute(edit self, operation: Operation, memory: Memory, records: [F64])
-    fails Fault {
-  match operation {
-    :number(value) => {
-      @push()
-      @column(0).fill(value)
-    }
-    :load(address) => @load(address, memory)
-    :element(array) => @load_element(array, memory)
-    :record(span) => {
-      addresses = locate(@column(0), span)
-      for lane, edit value in @column(0) { value = records[addresses[lane]] }
-    }
-    :unary(unary) => unary.apply(edit @column(0))
-    :binary(binary) => {
-      size = @size
-      @stack.edit_two(@depth - 2, @depth - 1, (edit xs, edit ys) => {
-        binary.apply(edit xs[..size], ys[..size])
-      })
+// A value on the stack, counting down from 0 at the top.
+internal inline fn Group.value(self, down: Size) -> Value { @stack[@stack.size - 1 - down] }
 
-      @drop(1)
-    }
+internal inline fn Group.numbers(self, down: Size) -> Numbers { @numbers_of(@value(down)) }
+
+internal fn Group.numbers_of(self, value: Value) -> Numbers {
+  match value {
+    :same(x) => :one(x)
+    :own(page) => :many(@pages.at(page)[..@size])
+    :shared(page, view) => :many(@pages.at(page)[..@views[view].rows])
   }
 }
 
-fn Group.load(edit self, address: Size, memory: Memory) {
-  page_number = address / page_words
-  if @mapping != :readable(page_number) and @mapping != :writable(page_number) {
-    memory.find_pages(@members[..@size], edit @pages[..@size], _ => page_number)
-    @mapping = :readable(page_number)
+internal fn Group.length(self, shape: Shape) -> Size {
+  match shape {
+    :same => 1
+    :own => @size
+    :shared(view) => @views[view].rows
+  }
+}
+
+internal inline fn Group.push(edit self, value: Value) { @stack.push(value) }
+
+internal inline fn Group.pop(edit self) -> Value {
+  @stack.pop() else panic("an operand was pushed")
+}
+
+// Returns another share of a value.
+internal inline fn Group.share(edit self, value: Value) -> Value {
+  if value is :own(page) | :shared(page, _) { @pages.add_owner(page) }
+  value
+}
+
+internal inline fn Group.release(edit self, value: Value) {
+  if value is :own(page) | :shared(page, _) { @pages.remove_owner(page) }
+}
+
+internal fn Group.drop(edit self, count: Size) {
+  for _ in 0..count {
+    value = @pop()
+    @release(value)
+  }
+}
+
+// Replaces the top `count` values with a list from `pages.blank`.
+internal fn Group.replace_top(edit self, count: Size, shape: Shape, take list: List<F64>) {
+  @drop(count)
+  page = @pages.add(list)
+  match shape {
+    :same => {
+      @push(:same(@pages.at(page)[0]))
+      @pages.remove_owner(page)
+    }
+    :own => @push(:own(page))
+    :shared(view) => @push(:shared(page, view))
+  }
+}
+
+// Gives one shape to those of the top `count` values that aren't the same for all, and returns it.
+internal fn Group.align(edit self, count: Size) -> Shape {
+  var shape = Shape.same
+  for value in @stack.last_items(count) {
+    match value {
+      :same(_) => {}
+      :shared(_, view) if shape == :same or shape == :shared(view) => shape = :shared(view)
+      else => shape = :own
+    }
   }
 
-  @push()
-  edit values = @stack[@depth - 1]
-  for lane in 0..@size { values[lane] = memory.word(@pages[lane], address) }
+  if shape is :own { @spread(count) }
+  shape
 }
 
-// Moves the top column into the particles' memory.
-internal fn Group.store(edit self, address: Size, edit memory: Memory) {
-  page_number = address / page_words
-  if @mapping != :writable(page_number) {
-    memory.own_pages(@members[..@size], edit @pages[..@size], _ => page_number)
-    @mapping = :writable(page_number)
+// Gives each particle its own copy of those of the top `count` values that are shared.
+internal fn Group.spread(edit self, count: Size) {
+  for at in @stack.size - count..@stack.size {
+    :shared(page, view) = @stack[at] else continue
+    var list = @pages.blank()
+    gather_from(@pages.at(page), @views[view].low, @views[view].picks, edit list[..@width])
+    @pages.remove_owner(page)
+    @stack[at] = :own(@pages.add(list))
+  }
+}
+
+// Which of the top value's numbers each particle has.
+internal fn Group.picks(self) -> List<u32> {
+  match @value(0) {
+    :same(_) => List.filled(@size, u32(0))
+    :own(_) => List.filled_by(@size, lane => u32(lane))
+    :shared(_, view) => @views[view].picks.map(pick => pick - @views[view].low)
+  }
+}
+
+fn Group.view_of(edit self, column: Size, ancestry: Ancestry) -> Size {
+  generation = ancestry.generation_of(column)
+  if @views.find_where(view => view.generation == generation) is some(view) { return view }
+  picks = ancestry.rows_of(@first, @first + @width, generation)
+  (low, high) = extremes(picks)
+  @views.push(View { generation, picks, low, rows: Int(high - low) + 1 })
+  @views.size - 1
+}
+
+// Returns the numbers that the whole block has inherited in a column.
+internal fn Group.copy_inherited(edit self, column: Size, ancestry: Ancestry) -> List<F64> {
+  view = @view_of(column, ancestry)
+  var list = @pages.blank()
+  gather(ancestry.values(column), @views[view].picks, edit list[..@width])
+  list
+}
+
+internal fn Group.push_inherited(edit self, address: Int, ancestry: Ancestry) {
+  column = match ancestry.word(address) {
+    :same(x) => return @push(:same(x))
+    :column(id) => id
   }
 
-  values = @stack[@depth - 1]
-  for lane in 0..@size { memory.word(@pages[lane], address) = values[lane] }
-  @drop(1)
+  number = @view_of(column, ancestry)
+  var list = @pages.blank(), shape = Shape.own
+  view = @views[number]
+  values = ancestry.values(column)
+  if @lanes is :listed(lanes) {
+    gather(values, picked(view.picks, lanes), edit list[..@size])
+  } else if view.rows < @width {
+    list[..view.rows].copy_from(values[view.low..][..view.rows])
+    shape = :shared(number)
+  } else {
+    gather(values, view.picks, edit list[..@size])
+  }
+
+  @replace_top(0, shape, list)
 }
 
-fn Group.load_element(edit self, array: Span, memory: Memory) {
-  addresses = locate(@column(0), array)
-  var pages = [u32(0); max_lanes]
-  memory.find_pages(@particles(), edit pages[..@size], lane => addresses[lane] / page_words)
-  for lane, edit value in @column(0) { value = memory.word(pages[lane], addresses[lane]) }
+// Copies the group's numbers from a page that has the whole block's.
+internal fn Group.pick_own(self, page: [F64], edit list: [F64]) {
+  match @lanes {
+    :whole => list.copy_from(page)
+    :listed(lanes) => gather(page, lanes, edit list[..@size])
+  }
 }
 
-// This leaves the mapping true, since an array never shares a page with a frame.
-internal fn Group.store_element(edit self, array: Span, edit memory: Memory) fails Fault {
-  addresses = locate(@column(1), array)
-  var pages = [u32(0); max_lanes]
-  memory.own_pages(@particles(), edit pages[..@size], lane => addresses[lane] / page_words)
-  for lane, value in @column(0) { memory.word(pages[lane], addresses[lane]) = value }
+internal fn Group.apply_unary(edit self, unary: Unary) {
+  if edit @stack.last() is some(:same(x)) {
+    x = unary.of(x)
+    return
+  }
+
+  shape = @align(1)
+  var list = @pages.blank()
+  unary.apply(@numbers(0), edit list[..@length(shape)])
+  @replace_top(1, shape, list)
+}
+
+internal fn Group.apply_binary(edit self, binary: Binary) {
+  if @value(1) is :same(x) and @value(0) is :same(y) {
+    @stack.truncate(@stack.size - 2)
+    return @push(:same(binary.of(x, y)))
+  }
+
+  shape = @align(2)
+  var list = @pages.blank()
+  binary.apply(@numbers(1), @numbers(0), edit list[..@length(shape)])
+  @replace_top(2, shape, list)
+}
+
+// Replaces each index with what `look_up` finds at its address, for its lane in the block.
+internal inline fn Group.look_up(edit self, span: Span, look_up: fn(Size, Size) -> F64) {
+  @spread(1)
+  var list = @pages.blank()
+  indexes = @numbers(0)
+  for i in 0..@size { list[i] = look_up(address_of(indexes.at(i), span), @lane(i)) }
+  @replace_top(1, :own, list)
+}
+
+inline fn Group.lane(self, i: Size) -> Size {
+  if @lanes is :listed(lanes) { lanes[i] } else { i }
+}
+
+internal fn Group.load_paged(edit self, array: Span, memory: Memory) fails Fault {
+  @spread(1)
+  var list = @pages.blank(), ids = [u32(0); max_lanes]
+  @for_each_walk(@numbers(0), array, (start, particles, addresses) => {
+    memory.find_pages(particles, edit ids[..particles.size], i => addresses[i] / page_words)
+    for i, address in addresses { list[start + i] = memory.word(ids[i], address) }
+  })
+
+  @replace_top(1, :own, list)
+}
+
+internal fn Group.store_paged(edit self, array: Span, edit memory: Memory) fails Fault {
+  @spread(2)
+  indexes = @numbers(1)
+  values = @numbers(0)
+  var ids = [u32(0); max_lanes]
+  @for_each_walk(indexes, array, (start, particles, addresses) => {
+    memory.own_pages(particles, edit ids[..particles.size], i => addresses[i] / page_words)
+    for i, address in addresses { memory.word(ids[i], address) = values.at(start + i) }
+  })
+
   @drop(2)
 }
 
-// Checks each index, and returns their addresses. They're often all the same, as in a loop.
-simd fn locate(indexes: [F64], span: Span) -> [Size; max_lanes] {
-  if indexes.first() is some(first) and indexes.count(index => index != first) == 0 {
-    return [address_of(first, span); max_lanes]
-  }
+// Gives `walk` as many particles at a time as the page tables take, with the address for each.
+inline fn Group.for_each_walk(self, indexes: Numbers, array: Span, walk: fn(Size, [u32], [Size])) {
+  var particles = [u32(0); max_lanes], addresses = [Size(0); max_lanes]
+  for start in 0..@size by max_lanes {
+    count = min(max_lanes, @size - start)
+    for i in 0..count { particles[i] = u32(@first + @lane(start + i)) }
+    match indexes {
+      :one(index) => addresses[..count].fill(address_of(index, array))
+      :many(all) => {
+        for i in 0..count { addresses[i] = address_of(all[start + i], array) }
+      }
+    }
 
-  var addresses = [Size(0); max_lanes]
-  for lane, index in indexes { addresses[lane] = address_of(index, span) }
-  addresses
+    walk(start, particles[..count], addresses[..count])
+  }
 }
 
-inline fn address_of(index: F64, span: Span) -> Size {
+internal inline fn address_of(index: F64, span: Span) -> Size {
   if index.to_int() is some(whole) and 0 <= whole < span.size and F64(whole) == index {
     return span.start + whole
   }

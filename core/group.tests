@@ -1,24 +1,23 @@
-import ./arithmetic { Binary }
 import ./formula { Formula }
-import ./single { load, store }
 
-fn group_of(particles: [u32]) -> Group {
-  var group = Group.new()
-  for particle in particles { group.add(particle) }
-  group
-}
-
-fn Group.push_formula(edit self, formula: Formula, memory: Memory) {
-  for operation in formula.operations { @compute(operation, memory, []) }
-}
-
-// Works a formula out for particles that have these numbers at address 0.
+// Works a formula out for particles that have these numbers at every address.
 fn values_of(formula: Formula, xs: [F64]) -> List<F64> {
-  var memory = Memory.new(xs.size, 1), group = group_of(List.filled_by(xs.size, i => u32(i)))
-  for particle, x in xs { store(edit memory, u32(particle), 0, x) }
-  group.push_formula(formula, memory)
-  expect group.depth == 1
-  group.column(0).list()
+  var group = Group.new(0, xs.size)
+  for operation in formula.operations {
+    match operation {
+      :number(value) => group.push(:same(value))
+      :unary(unary) => group.apply_unary(unary)
+      :binary(binary) => group.apply_binary(binary)
+      else => {
+        var list = group.pages.blank()
+        list[..xs.size].copy_from(xs)
+        group.replace_top(0, :own, list)
+      }
+    }
+  }
+
+  expect group.depth() == 1 and group.pages.in_use() <= 1
+  List.filled_by(xs.size, lane => group.numbers(0).at(lane))
 }
 
 fn x() -> Formula { Formula.at_address(0) }
@@ -42,17 +41,4 @@ test "no operation on two numbers hides a NaN" {
   (a, b) = each((F64.nan(), 0.0), (1.0, F64.nan()))
   formula = Formula { operations: [:number(a), :number(b), :binary(each(Binary.all))] }
   expect values_of(formula, [0.0])[0].is_nan()
-}
-
-test "a write after a read of a shared page reaches only the group's own particles" {
-  var memory = Memory.new(3, 2), group = group_of([0, 2])
-  store(edit memory, 0, 5, 10.0)
-  memory.clone(0, 1)
-  memory.clone(0, 2)
-  for _ in 0..2 {
-    group.push_formula(Formula.at_address(5).plus(1), memory)
-    group.store(5, edit memory)
-  }
-
-  expect [load(memory, 0, 5), load(memory, 1, 5), load(memory, 2, 5)] == [12.0, 10.0, 12.0]
 }

@@ -3,10 +3,9 @@
 import ./estimate { Diversity, Estimate }
 import ./fault { Fault }
 import ./formula { Operand }
-import ./interpreter { advance, sample }
 import ./memory { MemoryUse }
 import ./model { Model }
-import ./population { Population }
+import ./population { Population, usual_block_size }
 import ./program { Program }
 import ./resampling { ParticleCount }
 import ./weights { Threshold }
@@ -16,6 +15,7 @@ type State = running | finished | failed(Fault)
 pub type Machine {
   program: Program,
   population: Population,
+  seed: Int,
   resample_below: Threshold,
   state: State = :running,
   pub readonly observations: Size = 0,  // How many times the particles have paused.
@@ -34,7 +34,8 @@ pub fn Machine.new(
 
   Machine {
     program: model.program,
-    population: Population.new(particles, model.program.page_count, seed),
+    population: Population.new(model.program, particles, seed, usual_block_size(particles)),
+    seed,
     resample_below,
   }
 }
@@ -60,7 +61,8 @@ pub fn Machine.step(edit self) -> Bool fails Fault uses nothing {
     @resamplings += 1
   }
 
-  has_observed = advance(@program, edit @population) catch fault {
+  has_observed = @population.advance(@program) catch found {
+    fault = if found is :ruled_out { found } else { @first_fault() }
     @state = :failed(fault)
     fail fault
   }
@@ -75,6 +77,21 @@ pub fn Machine.step(edit self) -> Bool fails Fault uses nothing {
   has_observed
 }
 
+// Which of several faults a step meets first depends on how the particles are grouped. So this
+// takes all the steps again, and groups them in a fixed way for the one that failed.
+fn Machine.first_fault(edit self) -> Fault {
+  claim @population.size() == old @population.size()
+
+  @population = Population.new(@program, @population.size(), @seed, @population.block_size)
+  for step in 0..=@observations {
+    if @population.weights.is_too_uneven(@resample_below) { @population.resample() }
+    if step == @observations { @population.expect_fault() }
+    _ = @population.advance(@program) catch fault { return fault }
+  }
+
+  panic("the same seed gives the same fault")
+}
+
 fn Machine.check(self) fails Fault {
   if @state is :failed(fault) { fail fault }
 }
@@ -83,13 +100,13 @@ fn Machine.check(self) fails Fault {
 // The mean of a comparison is the probability that it holds.
 pub fn Machine.estimate(self, quantity: any Operand) -> Estimate fails Fault uses nothing {
   @check()
-  Estimate.of(sample(quantity.formula(), @program.records, @population))
+  Estimate.of(@population.sample(quantity.formula(), @program))
 }
 
 pub fn Machine.diversity(self) -> Diversity fails Fault {
   @check()
   @population.weights.settled(weights => {
-    Diversity.of(weights.relative, weights.effective_count, @population.founders)
+    Diversity.of(weights.relative, weights.effective_count, @population.founders())
   })
 }
 
@@ -100,4 +117,4 @@ pub fn Machine.log_evidence(self) -> F64 fails Fault {
   @population.weights.log_evidence()
 }
 
-pub fn Machine.memory_use(self) -> MemoryUse { @population.memory.usage() }
+pub fn Machine.memory_use(self) -> MemoryUse { @population.memory_use() }

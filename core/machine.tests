@@ -1,10 +1,11 @@
 import ./distribution { Distribution }
 import ./formula { Formula }
-import ./single { load }
 
 // What each particle has at an address. A model's variables are numbered from 0.
 fn Machine.words_at(self, address: Size) -> List<F64> {
-  List.filled_by(@population.size(), particle => load(@population.memory, u32(particle), address))
+  @population.blocks.flat_map(block => List.filled_by(block.group.width, lane => {
+    block.words.read_one(address, lane, block.group, @population.ancestry)
+  }))
 }
 
 fn distinct_count(xs: [F64]) -> Int { Set.of(xs.map(x => x.bits())).size }
@@ -48,10 +49,13 @@ test "clones that don't write take no more memory" {
   var model = Model.new()
   model.insist(model.draw(Distribution.uniform(0, 1)).is_below(0.02))
   var machine = Machine.new(model, 1000, seed: 1)
-  expect machine.step() and machine.memory_use().pages == 1000
+  expect machine.step() and machine.memory_use().pages == 1000.ceil_div(16)
   machine.run()
-  expect machine.memory_use().pages == distinct_count(machine.words_at(0))
-  expect machine.memory_use().pages < 50
+
+  // A page is 16 words, and each family has two, which are its draw and its founder's number.
+  families = distinct_count(machine.words_at(0))
+  expect machine.memory_use().pages == (families * 2).ceil_div(16)
+  expect families < 50
 }
 
 test "a particle that's ruled out runs no further" {
@@ -97,4 +101,40 @@ test "a draw's parameters are checked too" {
   _ = model.draw(Distribution.bernoulli(1.5))
   var machine = Machine.new(model, 3, seed: 1)
   expect machine.run() fails :bad_parameters(:bernoulli, _, _)
+}
+
+// A field of three plants. The deviation is `least` plus a plant's vigor, so a low one faults.
+fn field(least: F64, edit model: Model) -> Formula {
+  vigor = model.array(3)
+  outbreak = model.function<0>((edit body, _) => body.draw(Distribution.gamma(2, 0.5)))
+  model.repeat(4, (edit year, _) => year.repeat(3, (edit harvest, plant) => {
+    drifted = harvest.draw(Distribution.normal(vigor.at(plant), 1))
+    harvest.put(vigor, plant, drifted)
+    damage = harvest.variable(0)
+    outbreaks = harvest.draw(Distribution.poisson(0.5))
+    harvest.repeat(outbreaks, (edit attack, _) => {
+      loss = attack.call(outbreak, [])
+      attack.set(damage, loss.plus(damage))
+    })
+
+    _ = harvest.draw(Distribution.normal(0, drifted.plus(least)))
+    harvest.observe(Distribution.normal(drifted.minus(damage), 0.5), -2)
+  }))
+
+  vigor.at(0)
+}
+
+fn field_in_blocks(least: F64, block_size: Size, seed: Int) -> Text {
+  var model = Model.new()
+  vigor = field(least, edit model)
+  var machine = Machine.new(model, 400, seed)
+  machine.population = Population.new(model.program, 400, seed, block_size)
+  machine.run() catch fault { return "{fault}" }
+  "{machine.estimate(vigor).mean} {machine.diversity()} {machine.log_evidence()}"
+}
+
+test "neither an answer nor a fault depends on the size of a block" (seed: Int) {
+  set_time_limit(120s)
+  least = each(4.0, 100.0)
+  expect field_in_blocks(least, 128, seed) == field_in_blocks(least, 512, seed)
 }

@@ -1,4 +1,4 @@
-// The memory of all the particles, in pages that they share until they write to them.
+// The arrays that particles index in their own ways, in pages that they share until they write.
 //
 // Each particle has a tree of page tables, as a process does. Cloning a particle only counts one
 // more owner of its root. A write copies whatever is shared on the way down to one page.
@@ -212,6 +212,14 @@ internal fn Memory.clone(edit self, parent: u32, particle: u32) {
 pub data MemoryUse { pages: Int, page_tables: Int }
 
 pub fn MemoryUse.bytes(self) -> Int { @pages * page_words * 8 + @page_tables * table_entries * 4 }
+
+// Counts the words and links that are kept in columns as the pages and tables that they'd fill.
+internal fn MemoryUse.plus(self, words: Int, links: Int) -> MemoryUse {
+  MemoryUse {
+    pages: @pages + words.ceil_div(page_words),
+    page_tables: @page_tables + links.ceil_div(table_entries),
+  }
+}
 
 internal fn Memory.usage(self) -> MemoryUse {
   MemoryUse { pages: @pages.in_use(), page_tables: @tables.in_use() }

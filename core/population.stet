@@ -1,52 +1,226 @@
-// The state of all the particles, with one list for each part of it.
+// The state of all the particles, which are divided into blocks.
 
+import parallel
 import random { Rng }
-import ./columns { row }
-import ./memory { Memory }
-import ./program { Place }
+import ./ancestry { Ancestry, Bequest }
+import ./columns { gather, picked }
+import ./estimate { Samples }
+import ./fault { Fault }
+import ./formula { Formula }
+import ./interpreter { Block, Context, fault_batch }
+import ./layout { Layout }
+import ./memory { Memory, MemoryUse }
+import ./program { Place, Program }
+import ./queue { Lanes, Queue }
 import ./resampling { ParticleCount }
+import ./sampling
 import ./selection { Selection }
-import ./streams { Bank }
 import ./weights { Weights }
 
-internal data Population {
-  memory: Memory,
-  weights: Weights,
-  places: List<Place>,
-  founders: List<u32>,  // Which of the first particles each descends from.
-  // A stream belongs to a particle's number and is never cloned, so clones draw separate numbers.
-  // It also makes the draws independent of the order in which the particles are run.
-  streams: List<Bank>,
-  resampling_stream: Rng,
+internal type Population {
+  internal readonly block_size: Size where it > 0,
+  internal readonly blocks: List<Block>,
+  internal readonly ancestry: Ancestry,
+  layout: Layout,
+  memory: Memory?,  // This has the arrays that are in page tables, if there are any.
+  internal weights: Weights,
   selection: Selection,
+  spare_ranks: List<u32> = [],
+  resampling_stream: Rng,
 }
 
-internal fn Population.new(count: ParticleCount, page_count: Size, seed: Int) -> Population {
+// A smaller block isn't worth waking a core for, and a larger one's columns fall out of its cache.
+const smallest_block = 512
+const largest_block = 4096
+
+// No answer depends on this. It aims for a multiple of four blocks, which shares out evenly.
+internal fn usual_block_size(count: ParticleCount) -> Size {
+  blocks = count.ceil_div(largest_block).round_up(4)
+  max(count.ceil_div(blocks), smallest_block).round_up(fault_batch)
+}
+
+internal fn Population.new(
+  program: Program,
+  count: ParticleCount,
+  seed: Int,
+  block_size: Size,
+) -> Population {
+  require block_size > 0
+
+  claim result.size() == count
+
+  layout = Layout.of(program, count)
   Population {
-    memory: Memory.new(count, page_count),
-    weights: Weights.new(count, 2560),
-    places: List.filled(count, Place(0)),
-    founders: List.filled_by(count, particle => u32(particle)),
-    streams: List.filled_by(count.ceil_div(row), i => Bank.new(seed, i * row + 1)),
+    block_size,
+    blocks: parallel.filled_by(count.ceil_div(block_size), k => {
+      Block.new(k * block_size, min(block_size, count - k * block_size), seed)
+    }),
+    ancestry: Ancestry.new(),
+    memory: if layout.has_pages() { Memory.new(count, program.page_count) } else { none },
+    layout,
+    weights: Weights.new(count, block_size),
+    selection: Selection.new(count, block_size),
     resampling_stream: random.stream(seed, 0),
-    selection: Selection.new(count, 2560),
   }
 }
 
-internal fn Population.size(self) -> Size { @places.size }
+internal fn Population.size(self) -> Size { @weights.count() }
+
+// Runs each particle until it has made an observation or finished. Returns whether any made one.
+internal fn Population.advance(edit self, program: Program) -> Bool fails Fault {
+  context = Context { program, layout: @layout, ancestry: @ancestry }
+  (size, best) = (@block_size, @weights.best)
+  edit blocks = @blocks[..]
+  edit logs = @weights.logs[..]
+  if @memory is none {
+    parallel.each_index(blocks.size, k => {
+      var no_memory: Memory? = none
+      blocks[k].advance(context, edit no_memory, edit logs.chunk_up_to(k, size), best)
+    })
+  } else {
+    // The blocks share the page tables, so they take turns.
+    for k, edit block in blocks {
+      block.advance(context, edit @memory, edit logs.chunk_up_to(k, size), best)
+    }
+  }
+
+  @weights.review(@blocks.map(block => block.tally))
+  @blocks.any(block => block.has_observed)
+}
+
+internal fn Population.expect_fault(edit self) {
+  for edit block in @blocks { block.expect_fault() }
+}
 
 internal fn Population.resample(edit self) {
-  var ranks = List.filled(@size(), u32(0))
+  var ranks = @spare_ranks.take()
+  ranks.grow_to(@size(), 0)
   @selection.choose(@weights.relative, edit @resampling_stream, edit ranks)
-  for particle, parent in @selection.parents(ranks) {
-    if parent != particle { @clone(parent, u32(particle)) }
+  if edit @memory is some(memory) {
+    for particle, parent in @selection.parents(ranks) {
+      if parent != particle { memory.clone(parent, u32(particle)) }
+    }
   }
 
+  var places = @parents_places(ranks)
+  bequests = @bequests()
+  (selection, size) = (@selection, @block_size)
+  @ancestry.descend(selection.survivor_count(), edit ranks, bequests, links => {
+    var kept = List.filled(selection.survivor_count(), u32(0))
+    selection.fill(edit kept, (k, lanes, edit out) => gather(links[k * size..], lanes, edit out))
+    kept
+  })
+
+  @spare_ranks = ranks
+  @ancestry.prune_if_due()
+  edit blocks = @blocks[..]
+  parallel.each_index(blocks.size, k => blocks[k].inherit(replace(edit places[k], Queue.new(0))))
   @weights.level()
 }
 
-fn Population.clone(edit self, parent: u32, particle: u32) {
-  @memory.clone(parent, particle)
-  @places[particle] = @places[parent]
-  @founders[particle] = @founders[parent]
+// Where each block's particles are once they've become clones.
+fn Population.parents_places(self, ranks: [u32]) -> List<Queue> {
+  var common: Place? = none, are_together = true
+  for block in @blocks {
+    for party in block.paused.parties {
+      if common is some(place) and place != party.place { are_together = false }
+      common = party.place
+    }
+  }
+
+  if are_together and common is some(place) {
+    return @blocks.map(block => Queue.all_at(place, block.group.width))
+  }
+
+  var places = List.filled(@selection.survivor_count(), Place(0))
+  @selection.fill(
+    edit places,
+    (k, lanes, edit out) => gather(@blocks[k].paused.places(), lanes, edit out),
+  )
+  parallel.map(@blocks, block => {
+    var queue = Queue.new(block.group.width)
+    queue.add_each(Lanes.whole.list(block.group.width), i => places[ranks[block.group.first + i]])
+    queue
+  })
+}
+
+// A word that no model can name, with the number of the first particle that each descends from.
+const founder_address = -1
+
+// The survivors' values for each word that any block has written.
+fn Population.bequests(edit self) -> List<(Int, Bequest)> {
+  var bequests = List<(Int, Bequest)>(), addresses = Set<Int>(), earlier = Map<List<Holding>, Int>()
+  fertile = List.filled_by(@blocks.size, k => k).filter(k => @selection.fates[k].survivors.size > 0)
+  for k in fertile {
+    for address, _ in @blocks[k].words.written { addresses.add(address) }
+  }
+
+  for address in addresses {
+    holdings = fertile.map(k => holding_of(@blocks[k], address))
+    if holdings[0] is :same(bits) and holdings.all(holding => holding == :same(bits)) {
+      bequests.push((address, :same(F64.from_bits(bits))))
+    } else if earlier.get(holdings) is some(twin) {
+      bequests.push((address, :like(twin)))
+    } else {
+      earlier.put(holdings, address)
+      var values = @ancestry.blank_values(@selection.survivor_count())
+      @selection.fill(edit values, (k, lanes, edit out) => {
+        @blocks[k].words.read_lanes(address, lanes, @blocks[k].group, @ancestry, edit out)
+      })
+
+      bequests.push((address, :values(values)))
+    }
+  }
+
+  if @ancestry.resamplings == 0 {
+    var founders = @ancestry.blank_values(@selection.survivor_count())
+    @selection.fill(edit founders, (k, lanes, edit out) => {
+      for i, lane in lanes { out[i] = F64(k * @block_size + lane) }
+    })
+
+    bequests.push((founder_address, :values(founders)))
+  }
+
+  bequests
+}
+
+// Two words have the same values if each block holds them in the same way.
+type Holding = same(u64) | page(Size) | inherited(Int)
+
+fn holding_of(block: Block, address: Int) -> Holding {
+  match block.words.written.get(address) {
+    some(:same(x)) => :same(x.bits())
+    some(:own(page) | :shared(page, _)) => :page(page)
+    none => :inherited(address)
+  }
+}
+
+// Which of the first particles each descends from.
+internal fn Population.founders(self) -> List<u32> {
+  :column(column) = @ancestry.word(founder_address) else return Lanes.whole.list(@size())
+  numbers =
+    @ancestry.values(column).map(x => u32(x.to_int() else panic("this is a particle's number")))
+  picked(numbers, @ancestry.rows_of(0, @size(), @ancestry.generation_of(column)))
+}
+
+// Works a formula out for each particle that has any weight.
+internal fn Population.sample(self, formula: Formula, program: Program) -> List<Samples>
+    fails Fault {
+  context = Context { program, layout: @layout, ancestry: @ancestry }
+  @weights.settled(weights => parallel.filled_by(@blocks.size, k => {
+    sampling.sample(
+      formula,
+      @blocks[k],
+      weights.relative.chunk_up_to(k, @block_size),
+      context,
+      @memory,
+    )
+  }))
+}
+
+internal fn Population.memory_use(self) -> MemoryUse {
+  (inherited, links) = @ancestry.usage()
+  written = @blocks.sum(block => block.group.pages.in_use() * block.group.width)
+  paged = @memory?.usage() else MemoryUse { pages: 0, page_tables: 0 }
+  paged.plus(words: inherited + written, links)
 }

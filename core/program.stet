@@ -2,6 +2,7 @@
 
 import ./families { Family }
 import ./formula { Operation, Span }
+import ./memory { page_words }
 
 // An instruction takes its operands from the stack, in the order that they're listed here. The
 // stack is empty between a model's statements, so a paused particle is just its memory and a Place.
@@ -33,3 +34,7 @@ internal data Program {
 }
 
 internal fn Program.end(self) -> Place { u32(@instructions.size) }
+
+internal fn Program.check_address(self, address: Size) {
+  if address / page_words >= @page_count { panic("a variable or an array is from another model") }
+}

@@ -4,6 +4,7 @@
 // Running totals over the blocks tell each one where its tickets, its survivors and its extra
 // offspring come in the whole population's. It needs nothing else from the others.
 
+import parallel
 import random { Rng }
 import cpu/simd512
 import ./columns { Numbers, partition, resize, row }
@@ -12,7 +13,7 @@ import ./resampling { ParticleCount, choose_parents, ticket_budget }
 // What becomes of one block's particles, which are named by their lanes in the block.
 internal type Fate {
   internal readonly survivors: List<u32> = [],
-  internal readonly survivors_before: Size = 0,  // These totals are over the earlier blocks.
+  survivors_before: Size = 0,  // These totals are over the earlier blocks.
   replaced: List<u32> = [],
   donors: List<u32> = [],  // For each extra offspring, its parent's position in `survivors`.
   donors_before: Size = 0,
@@ -28,6 +29,13 @@ internal fn Selection.new(count: ParticleCount, block_size: Size) -> Selection {
 }
 
 internal fn Selection.survivor_count(self) -> Size { @fates.sum(fate => fate.survivors.size) }
+
+// Fills a list that has an item for each survivor. `f` is given each block's number, its survivors
+// and their items.
+internal fn Selection.fill<T: Plain>(self, edit items: [T], f: pure fn(Int, [u32], edit [T])) {
+  bounds = @fates.map(fate => Int(fate.survivors_before)) + [items.size]
+  parallel.parts(edit items, bounds, (k, edit part) => f(k, @fates[k].survivors, edit part))
+}
 
 // Chooses the survivors, and sets `ranks` to the position of each particle's parent among them. The
 // best weight has to be 1.

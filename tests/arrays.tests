@@ -1,4 +1,4 @@
-import particles { Distribution, Machine, Model }
+import particles { Distribution, Formula, Machine, Model }
 
 test "each particle reads the record and the element that its own index picks" {
   var model = Model.new()
@@ -15,18 +15,25 @@ test "each particle reads the record and the element that its own index picks" {
   expect machine.estimate(array.at(pick.times(30)).equals(total)).mean == 1.0
 }
 
-test "clones share a large array, apart from the page that each writes" {
+test "clones share a large array, apart from what each writes" {
   var model = Model.new()
   field = model.array(1600)
-  for page in 0..100 { model.put(field, page * 16, page) }
+  is_paged = each(false, true)
+  first = model.draw(Distribution.normal(0, 1))
+  for page in 0..100 { model.put(field, page * 16, first.times(0).plus(page)) }
   model.insist(model.draw(Distribution.uniform(0, 1)).is_below(0.05))
   own = model.draw(Distribution.normal(0, 1))
-  model.put(field, 801, own)
+  model.put(field, if is_paged { own.times(0).plus(801) } else { Formula.of(801) }, own)
   var machine = Machine.new(model, 200, seed: 1)
   machine.run()
 
-  // Each family has 99 pages of the array, and each particle has one more and its frame.
-  expect machine.memory_use().pages == machine.diversity().founders * 99 + 200 * 2
+  // Each family has two draws and its founder's number, and each particle has one draw. In page
+  // tables, a family also has 99 pages and a particle has one. In columns, a family has 100 words,
+  // and a particle's element shares its draw's.
+  families = machine.diversity().founders
+  in_tables = (families * 3 + 200).ceil_div(16) + families * 99 + 200
+  in_columns = (families * 103 + 200).ceil_div(16)
+  expect machine.memory_use().pages == if is_paged { in_tables } else { in_columns }
   expect machine.estimate(field.at(801).equals(own)).mean == 1.0
   expect machine.estimate(field.at(800)).mean == 50.0
 }

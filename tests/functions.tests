@@ -51,7 +51,9 @@ test "clones share their caller's frame while they write to the function's" {
   _ = model.call(season, [])
   var machine = Machine.new(model, 200, seed: 1)
   expect machine.step() and machine.step()
-  expect machine.memory_use().pages == 200 + machine.diversity().founders
+
+  // Each particle has its noise. Each family has two draws and its founder's number.
+  expect machine.memory_use().pages == (200 + machine.diversity().founders * 3).ceil_div(16)
 }
 
 test "a frame can be larger than a page" {

@@ -1,0 +1,79 @@
+// Works a formula out for a block's particles, without changing the block.
+
+import ./columns { Numbers, picked }
+import ./estimate { Samples }
+import ./fault { Fault }
+import ./formula { Formula }
+import ./group { Group, address_of }
+import ./interpreter { Block, Context, compute_or_read, fault_batch }
+import ./memory { Memory }
+import ./queue { Lanes }
+
+// Leaves out the particles that have no weight.
+internal fn sample(
+  formula: Formula,
+  block: Block,
+  weights: [F64],
+  context: Context,
+  memory: Memory?,
+) -> Samples fails Fault {
+  var lanes = Lanes.whole
+  if not Numbers.many(weights).all(weight => weight > 0.0) {
+    lanes = :listed(lanes.list(weights.size).into_filtered(lane => weights[lane] > 0.0))
+  }
+
+  sample_lanes(formula, block, lanes, weights, context, memory) catch fault {
+    for batch in lanes.list(weights.size).chunks_by(lane => lane / fault_batch) {
+      _ = sample_lanes(formula, block, :listed(batch), weights, context, memory)
+    }
+
+    fail fault
+  }
+}
+
+fn sample_lanes(
+  formula: Formula,
+  block: Block,
+  lanes: Lanes,
+  weights: [F64],
+  context: Context,
+  memory: Memory?,
+) -> Samples fails Fault {
+  if lanes is :listed([]) { return Samples { values: [], picks: [], weights: [] } }
+  var group = Group.new(block.group.first, block.group.width)
+  _ = group.swap_lanes(lanes)
+  for operation in formula.operations {
+    match compute_or_read(edit group, operation, context, memory) {
+      none => {}
+      some(:word(address)) => load(address, edit group, block, context)
+      some(:element(array)) if group.value(0) is :same(index) => {
+        group.drop(1)
+        load(address_of(index, array), edit group, block, context)
+      }
+      some(:element(array)) => group.look_up(array, (address, lane) => {
+        context.program.check_address(address)
+        block.words.read_one(address, lane, block.group, context.ancestry)
+      })
+    }
+  }
+
+  // A shared value's range may take in ancestors that aren't these particles'.
+  if not group.numbers(0).all(x => x.is_finite()) { group.spread(1) }
+  numbers = group.numbers(0)
+  if numbers.first_lane_without(x => x.is_finite()) is some(i) { fail :bad_estimate(numbers.at(i)) }
+  Samples {
+    values: if numbers is :many(all) { all } else { [numbers.at(0)] },
+    picks: group.picks(),
+    weights: if lanes is :listed(list) { picked(weights, list) } else { weights },
+  }
+}
+
+fn load(address: Size, edit group: Group, block: Block, context: Context) {
+  context.program.check_address(address)
+  value =
+    block.words.written.get(address) else return group.push_inherited(address, context.ancestry)
+  :own(page) = value else return group.push(value)
+  var list = group.pages.blank()
+  group.pick_own(block.group.pages.at(page), edit list)
+  group.replace_top(0, :own, list)
+}

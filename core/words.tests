@@ -1,0 +1,29 @@
+test "a write after a read of a shared word reaches only the group's own particles" {
+  var ancestry = Ancestry.new(), ranks: List<u32> = [0, 0, 0]
+  ancestry.descend(1, edit ranks, [(5, :values([10.0]))], links => links)
+  var words = Words.new(), group = Group.new(0, 3)
+
+  // Either the clones still share the word, or each has it on a page that another word shares.
+  if each(false, true) {
+    for address in [5, 6] {
+      words.load(5, edit group, ancestry)
+      words.store(address, edit group, ancestry, is_alone: true)
+    }
+  }
+
+  before = words.read_one(6, 0, group, ancestry)
+  _ = group.swap_lanes(:listed([0, 2]))
+  for _ in 0..2 {
+    words.load(5, edit group, ancestry)
+    group.push(:same(1.0))
+    group.apply_binary(:add)
+    words.store(5, edit group, ancestry, is_alone: false)
+  }
+
+  words.flush(edit group, ancestry)
+  _ = group.swap_lanes(:whole)
+  expect List.filled_by(3, lane => words.read_one(5, lane, group, ancestry)) == [12.0, 10.0, 12.0]
+  expect words.read_one(6, 0, group, ancestry) == before
+  words.clear(edit group)
+  expect group.pages.in_use() == 0
+}
