@@ -5,12 +5,14 @@
 // to its own parent's, so an ancestor's words are shared by all of its descendants. Nothing here is
 // written by a particle, so all the cores can read it at once.
 
+import parallel
 import cpu/simd512
-import ./columns { extremes, gather, gather_from, partition, picked, resize }
+import ./columns { extremes, gather, gather_from, partition, picked }
 
 internal type Word = same(F64) | column(Size)
 
-// Words that were set to the same values own one column together.
+// Words that were set to the same values own one column together. It has a value for each row of
+// its generation, and may have unused room after those.
 type Column { values: List<F64>, birth: Size, owners: Size }
 
 type Generation {
@@ -78,15 +80,26 @@ fn follow(rows: [u32], generations: [Generation]) -> List<u32> {
 // What a word holds for the survivors of a resampling.
 internal type Bequest = same(F64) | values(List<F64>) | like(Int)  // That's an earlier address.
 
-// Returns a list for a bequest, with any values in it.
+// Returns a list for a bequest, with any values in it, and at least this many.
 internal fn Ancestry.blank_values(edit self, rows: Size) -> List<F64> {
-  var values = @spare.pop() else []
-  values.reserve_exact(max(0, rows - values.size))
-  resize(edit values, rows, 0.0)
-  values
+  while @spare.pop() is some(values) {
+    if rows <= values.size <= rows * 4 { return values }
+  }
+
+  // With some room to spare, the list will do again for a generation that's a little larger.
+  List.filled(rows + rows / 8, 0.0)
 }
 
 const most_spares = 16
+
+// Clearing a new list would take one core as long as filling it takes them all.
+fn Ancestry.recycle(edit self, take values: List<F64>) {
+  if @generations.last() is some(newest)
+      and values.size >= newest.rows
+      and @spare.size < most_spares {
+    @spare.push(values)
+  }
+}
 
 // Adds a generation of survivors. `ranks` has each particle's row in it, and is swapped for a list
 // to use next time. `of_survivors` picks their items from a list with one for each particle.
@@ -137,7 +150,7 @@ fn Ancestry.remove_owner(edit self, id: Size) {
   @columns[id].owners -= 1
   if @columns[id].owners > 0 { return }
   values = @columns[id].values.take()
-  if @columns[id].birth + 1 == @resamplings and @spare.size < most_spares { @spare.push(values) }
+  @recycle(values)
 }
 
 const pruning_interval = 4
@@ -174,9 +187,7 @@ fn Ancestry.prune(edit self, born_since: Int) {
     }
 
     @drop_dead_columns(edit generation.columns)
-    for id in generation.columns {
-      jobs.push(Job { id, picks: all_picks.size, values: @columns[id].values.take() })
-    }
+    for id in generation.columns { jobs.push(Job { id, picks: all_picks.size }) }
 
     if renumber(generation, edit picks) is some(links) {
       next = Generation {
@@ -197,12 +208,19 @@ fn Ancestry.prune(edit self, born_since: Int) {
 
   @generations.push(host)
   while kept.pop() is some(generation) { @generations.push(generation) }
-  jobs.parallel_each((_, edit job) => { job.values = picked(job.values, all_picks[job.picks]) })
-  for edit job in jobs { @columns[job.id].values = job.values.take() }
+
+  // Doing a few at a time keeps from holding two copies of them all.
+  for batch in jobs.chunks(32) {
+    var cut = parallel.map(batch, job => picked(@columns[job.id].values, all_picks[job.picks]))
+    for i, job in batch {
+      uncut = replace(edit @columns[job.id].values, cut[i].take())
+      @recycle(uncut)
+    }
+  }
 }
 
 // A column that's being cut down to some of its rows.
-data Job { id: Size, picks: Size, values: List<F64> }
+data Job { id: Size, picks: Size }
 
 fn Ancestry.drop_dead_columns(edit self, edit ids: List<Size>) {
   for id in ids {
@@ -230,5 +248,6 @@ simd fn renumber(generation: Generation, edit picks: List<u32>) -> List<u32>? {
 
 // How many values and how many links are kept.
 internal fn Ancestry.usage(self) -> (Int, Int) {
-  (@columns.sum(column => column.values.size), @generations.sum(each => each.links.size))
+  values = @generations.sum(each => each.rows * each.columns.count(id => @columns[id].owners > 0))
+  (values, @generations.sum(each => each.links.size))
 }

@@ -3,6 +3,7 @@
 // True is 1 and false is 0. A NaN is passed on even by a comparison, so that a mistake in a model
 // ends as a fault and doesn't quietly choose a branch.
 
+import hint
 import cpu/simd512
 import ./columns { Numbers, combine, update }
 
@@ -70,13 +71,19 @@ internal simd fn Binary.apply(self, xs: Numbers, ys: Numbers, edit out: [F64]) {
     :subtract => combine(xs, ys, edit out, (x, y, _) => Binary.subtract.of(x, y))
     :multiply => combine(xs, ys, edit out, (x, y, _) => Binary.multiply.of(x, y))
     :divide => combine(xs, ys, edit out, (x, y, _) => Binary.divide.of(x, y))
-    :pow => combine(xs, ys, edit out, (x, y, _) => Binary.pow.of(x, y))
+    :pow => raise(xs, ys, edit out)
     :min => combine(xs, ys, edit out, (x, y, _) => Binary.min.of(x, y))
     :max => combine(xs, ys, edit out, (x, y, _) => Binary.max.of(x, y))
     :is_below => combine(xs, ys, edit out, (x, y, _) => Binary.is_below.of(x, y))
     :is_at_most => combine(xs, ys, edit out, (x, y, _) => Binary.is_at_most.of(x, y))
     :equals => combine(xs, ys, edit out, (x, y, _) => Binary.equals.of(x, y))
   }
+}
+
+// This is apart from the rest, which would otherwise get no version for AVX-512.
+simd fn raise(xs: Numbers, ys: Numbers, edit out: [F64]) {
+  hint.no_inline()
+  combine(xs, ys, edit out, (x, y, _) => Binary.pow.of(x, y))
 }
 
 inline fn truth(holds: Bool) -> F64 {

@@ -115,6 +115,11 @@ internal simd fn extremes(positions: [u32]) -> (u32, u32) {
   (low, high)
 }
 
+internal simd fn fill(edit out: [F64], x: F64) {
+  simd512.enable()
+  for i in 0..out.size { out[i] = x }
+}
+
 internal fn scatter(numbers: Numbers, positions: [u32], edit out: [F64]) {
   match numbers {
     :one(x) => {

@@ -31,7 +31,7 @@ internal type Population {
 
 // A smaller block isn't worth waking a core for, and a larger one's columns fall out of its cache.
 const smallest_block = 512
-const largest_block = 4096
+const largest_block = 8192
 
 // No answer depends on this. It aims for a multiple of four blocks, which shares out evenly.
 internal fn usual_block_size(count: ParticleCount) -> Size {

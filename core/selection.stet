@@ -33,7 +33,9 @@ internal fn Selection.survivor_count(self) -> Size { @fates.sum(fate => fate.sur
 // Fills a list that has an item for each survivor. `f` is given each block's number, its survivors
 // and their items.
 internal fn Selection.fill<T: Plain>(self, edit items: [T], f: pure fn(Int, [u32], edit [T])) {
-  bounds = @fates.map(fate => Int(fate.survivors_before)) + [items.size]
+  bounds = @fates.map(fate => Int(fate.survivors_before)) + [@survivor_count()]
+
+  // allow(slow-guard): there's only one bound for each block.
   parallel.parts(edit items, bounds, (k, edit part) => f(k, @fates[k].survivors, edit part))
 }
 

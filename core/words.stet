@@ -1,7 +1,7 @@
 // What one block's particles have written since the last resampling. Any other word is inherited.
 
 import ./ancestry { Ancestry }
-import ./columns { gather, picked, scatter }
+import ./columns { fill, gather, picked, scatter }
 import ./group { Group, Value }
 
 // A word's numbers for just the particles in the group.
@@ -95,7 +95,7 @@ fn Words.withdraw(self, address: Size, edit group: Group, ancestry: Ancestry) ->
   }
 
   var list = group.pages.blank()
-  list.fill(x)
+  fill(edit list, x)
   list
 }
 
@@ -122,9 +122,9 @@ internal fn Words.read_lanes(
 ) {
   match @written.get(address) {
     some(:own(page) | :shared(page, _)) => gather(owner.pages.at(page), lanes, edit out)
-    some(:same(x)) => out.fill(x)
+    some(:same(x)) => fill(edit out, x)
     none => match ancestry.word(address) {
-      :same(x) => out.fill(x)
+      :same(x) => fill(edit out, x)
       :column(column) => {
         end = owner.first + owner.width
         rows = ancestry.rows_of(owner.first, end, ancestry.generation_of(column))
