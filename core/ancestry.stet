@@ -6,8 +6,7 @@
 // written by a particle, so all the cores can read it at once.
 
 import parallel
-import cpu/simd512
-import ./columns { extremes, gather, gather_from, partition, picked }
+import ./columns { distinct, extremes, gather, gather_from, picked, positions_in }
 
 internal type Word = same(F64) | column(Size)
 
@@ -232,16 +231,11 @@ fn Ancestry.drop_dead_columns(edit self, edit ids: List<Size>) {
 
 // Leaves each of the rows in `picks` once, and returns where each pick went. It returns none
 // instead if the generation is better merged, which never makes a column longer than it was.
-simd fn renumber(generation: Generation, edit picks: List<u32>) -> List<u32>? {
-  simd512.enable()
+fn renumber(generation: Generation, edit picks: List<u32>) -> List<u32>? {
   if generation.columns.is_empty() { return none }
-  var marks = List.filled(generation.rows, u32(0)), living = List<u32>(), dead = List<u32>()
-  for pick in picks { marks[pick] = 1 }
-  partition(marks, marks, edit living, edit dead, (mark, _) => mark != 0)
+  living = distinct(picks, generation.rows)
   if picks.size <= min(generation.rows, living.size * 3 / 2) { return none }
-
-  for number, at in living { marks[at] = u32(number) }
-  links = picked(marks, picks)
+  links = positions_in(living, generation.rows, picks)
   picks = living
   links
 }

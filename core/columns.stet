@@ -197,3 +197,27 @@ inline fn list_lanes(mask: u8, first: u32, edit out: [u32]) {
   for k in 0..row { lanes[k] = first + u32(set_bits[mask][k]) }
   for k in 0..row { out[k] = lanes[k] }
 }
+
+// Each of the picks once, in order. They're all below `limit`.
+internal simd fn distinct(picks: [u32], limit: Size) -> List<u32> {
+  simd512.enable()
+  var marks = List.filled(limit.round_up(row), u8(0))
+  for pick in picks { marks[pick] = 1 }
+  var found = List.filled(marks.count(mark => mark != 0) + row, u32(0)), count: Size = 0
+  for at in 0..marks.size by row {
+    // The product gathers eight marks into its top byte.
+    mask = u8((marks.load_le64(at) *% 0x0102_0408_1020_4080) >> 56)
+    list_lanes(mask, u32(at), edit found[count..count + row])
+    count += mask.count_ones()
+  }
+
+  found.truncate(count)
+  found
+}
+
+// Where each pick is in what `distinct` returned.
+internal fn positions_in(found: [u32], limit: Size, picks: [u32]) -> List<u32> {
+  var positions = List.filled(limit, u32(0))
+  for position, pick in found { positions[pick] = u32(position) }
+  picked(positions, picks)
+}

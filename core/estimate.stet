@@ -2,10 +2,10 @@
 
 import math
 
-// Some particles' values for a formula. Each has a weight above 0, and picks one of `values`,
-// which are all finite. Clones that haven't written since pick the same one, so it's only sorted
-// once.
-internal data Samples { values: List<F64>, picks: List<u32>, weights: List<F64> }
+// A block's values for a formula, which are all finite, and the one that each particle picks.
+// Clones that haven't written since pick the same one, so it's only sorted once. A particle with no
+// weight may pick any.
+internal data Samples { values: List<F64>, picks: List<u32> }
 
 // What the particles believe about one number.
 pub type Estimate {
@@ -19,8 +19,8 @@ pub type Estimate {
   shares: List<F64>,  // These add up to 1.
 }
 
-internal fn Estimate.of(parts: [Samples]) -> Estimate {
-  (values, shares) = pool_equal_values(parts)
+internal fn Estimate.of(parts: [Samples], weights: [F64]) -> Estimate {
+  (values, shares) = pool_equal_values(parts, weights)
   if values.is_empty() { panic("some particle has weight") }
   mean = math.dot(values, shares)
   Estimate {
@@ -34,16 +34,16 @@ internal fn Estimate.of(parts: [Samples]) -> Estimate {
 
 // Returns the different values in order, and each one's share of the weight. Weights are added in
 // the particles' order, so the answer doesn't depend on how they were split into parts.
-fn pool_equal_values(parts: [Samples]) -> (List<F64>, List<F64>) {
+fn pool_equal_values(parts: [Samples], particle_weights: [F64]) -> (List<F64>, List<F64>) {
   (values, ranks) = rank_values(parts)
   var weights = List.filled(values.size, 0.0)
-  for_each_sample(parts, ranks, (rank, weight) => { weights[rank] += weight })
+  for_each_sample(parts, ranks, particle_weights, (rank, weight) => { weights[rank] += weight })
 
   // The two zeros have different bits, but they're one value.
   zero = values.partition_point(value => value < 0.0)
   if values.get(zero + 1) is some(next) and next == 0.0 and weights[zero] > 0.0 {
     weights[zero + 1] = 0.0
-    for_each_sample(parts, ranks, (rank, weight) => {
+    for_each_sample(parts, ranks, particle_weights, (rank, weight) => {
       if rank == zero + 1 { weights[zero] += weight }
     })
   }
@@ -61,32 +61,42 @@ fn pool_equal_values(parts: [Samples]) -> (List<F64>, List<F64>) {
 
 // Returns the parts' values in order with no repeats, and where each of the originals is in those.
 fn rank_values(parts: [Samples]) -> (List<F64>, List<u32>) {
-  var entries = List<(Int, Size)>()
+  var entries = List<Entry>()
+  entries.reserve(parts.sum(samples => samples.values.size))
   for samples in parts {
     for value in samples.values {
-      entries.push((Int.wrap(value.ordered_bits() ^ (1 << 63)), entries.size))
+      entries.push(Entry {
+        key: Int.wrap(value.ordered_bits() ^ (1 << 63)),
+        position: u32(entries.size),
+      })
     }
   }
 
-  entries.sort_by_int(entry => entry.0)
+  entries.sort_by_int(entry => entry.key)
   var values = List<F64>(), ranks = List.filled(entries.size, u32(0))
-  for i, (key, position) in entries {
-    if i == 0 or key != entries[i - 1].0 {
-      values.push(F64.from_ordered_bits(u64.wrap(key) ^ (1 << 63)))
+  values.reserve(entries.size)
+  for i, entry in entries {
+    if i == 0 or entry.key != entries[i - 1].key {
+      values.push(F64.from_ordered_bits(u64.wrap(entry.key) ^ (1 << 63)))
     }
 
-    ranks[position] = u32(values.size - 1)
+    ranks[entry.position] = u32(values.size - 1)
   }
 
   (values, ranks)
 }
 
-inline fn for_each_sample(parts: [Samples], ranks: [u32], visit: fn(u32, F64)) {
-  var start = 0
+// A value, as a key that sorts in the same order.
+data Entry { key: Int, position: u32 }
+
+inline fn for_each_sample(parts: [Samples], ranks: [u32], weights: [F64], visit: fn(u32, F64)) {
+  var first_value = 0, first_particle = 0
   for samples in parts {
-    (own_ranks, weights) = (ranks[start..], samples.weights[..samples.picks.size])
-    for i, pick in samples.picks { visit(own_ranks[pick], weights[i]) }
-    start += samples.values.size
+    own_ranks = ranks[first_value..]
+    own_weights = weights[first_particle..][..samples.picks.size]
+    for i, pick in samples.picks { visit(own_ranks[pick], own_weights[i]) }
+    first_value += samples.values.size
+    first_particle += samples.picks.size
   }
 }
 

@@ -1,11 +1,10 @@
 import random
 
 fn estimate_of(pairs: [(F64, F64)]) -> Estimate {
-  Estimate.of(pairs.map(((value, weight)) => Samples {
-    values: [value],
-    picks: [0],
-    weights: [weight],
-  }))
+  Estimate.of(
+    pairs.map(pair => Samples { values: [pair.0], picks: [0] }),
+    pairs.map(pair => pair.1),
+  )
 }
 
 test "an estimate is weighted, and counts equal values once" {
@@ -54,7 +53,7 @@ test "values are pooled to the same bits as by sorting every particle" (seed: In
   parts = List.filled_by(1 + rng.below(4), _ => {
     values = List.filled_by(1 + rng.below(100), _ => {
       if rng.chance(repeats) {
-        [0.0, -0.0, 1.0, -1e308][rng.below(4)]
+        [0.0, -0.0, 1.0, -1e308, 1e308][rng.below(5)]
       } else {
         1.0 + spread * rng.normal()
       }
@@ -63,10 +62,11 @@ test "values are pooled to the same bits as by sorting every particle" (seed: In
     picks = List.filled_by(1 + rng.below(100), _ => u32(rng.below(values.size)))
     weights = picks.map(_ => 1.0 - rng.float())
     for i, pick in picks { pairs.push((values[pick], weights[i])) }
-    Samples { values, picks, weights }
+    Samples { values, picks }
   })
 
-  ((values, shares), (plain_values, plain_shares)) = (pool_equal_values(parts), plain_pool(pairs))
+  (values, shares) = pool_equal_values(parts, pairs.map(pair => pair.1))
+  (plain_values, plain_shares) = plain_pool(pairs)
   expect values.map(value => value.bits()) == plain_values.map(value => value.bits())
   expect shares == plain_shares
 }

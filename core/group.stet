@@ -131,13 +131,23 @@ internal fn Group.spread(edit self, count: Size) {
   }
 }
 
-// Which of the top value's numbers each particle has.
-internal fn Group.picks(self) -> List<u32> {
+// Which of the top value's numbers each of the block's particles has, or 0 if it's not in the
+// group.
+internal simd fn Group.picks(self) -> List<u32> {
+  var picks = List.filled(@width, u32(0))
   match @value(0) {
-    :same(_) => List.filled(@size, u32(0))
-    :own(_) => List.filled_by(@size, lane => u32(lane))
-    :shared(_, view) => @views[view].picks.map(pick => pick - @views[view].low)
+    :same(_) => {}
+    :own(_) => {
+      for i in 0..@size { picks[@lane(i)] = u32(i) }
+    }
+    :shared(_, view) => {
+      // This can't wrap, since `low` is the least of the rows.
+      (rows, low) = (@views[view].picks[..picks.size], @views[view].low)
+      for i in 0..picks.size { picks[i] = rows[i] -% low }
+    }
   }
+
+  picks
 }
 
 fn Group.view_of(edit self, column: Size, ancestry: Ancestry) -> Size {

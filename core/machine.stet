@@ -100,7 +100,7 @@ fn Machine.check(self) fails Fault {
 // The mean of a comparison is the probability that it holds.
 pub fn Machine.estimate(self, quantity: any Operand) -> Estimate fails Fault uses nothing {
   @check()
-  Estimate.of(@population.sample(quantity.formula(), @program))
+  @population.estimate(quantity.formula(), @program)
 }
 
 pub fn Machine.diversity(self) -> Diversity fails Fault {

@@ -3,8 +3,8 @@
 import parallel
 import random { Rng }
 import ./ancestry { Ancestry, Bequest }
-import ./columns { gather, picked }
-import ./estimate { Samples }
+import ./columns { gather }
+import ./estimate { Estimate }
 import ./fault { Fault }
 import ./formula { Formula }
 import ./interpreter { Block, Context, fault_batch }
@@ -13,7 +13,7 @@ import ./memory { Memory, MemoryUse }
 import ./program { Place, Program }
 import ./queue { Lanes, Queue }
 import ./resampling { ParticleCount }
-import ./sampling
+import ./sampling { sample }
 import ./selection { Selection }
 import ./weights { Weights }
 
@@ -200,22 +200,27 @@ internal fn Population.founders(self) -> List<u32> {
   :column(column) = @ancestry.word(founder_address) else return Lanes.whole.list(@size())
   numbers =
     @ancestry.values(column).map(x => u32(x.to_int() else panic("this is a particle's number")))
-  picked(numbers, @ancestry.rows_of(0, @size(), @ancestry.generation_of(column)))
+  var founders = List.filled(@size(), u32(0))
+  founders.parallel_chunks(@block_size, (first, edit out) => {
+    gather(
+      numbers,
+      @ancestry.rows_of(first, first + out.size, @ancestry.generation_of(column)),
+      edit out,
+    )
+  })
+
+  founders
 }
 
-// Works a formula out for each particle that has any weight.
-internal fn Population.sample(self, formula: Formula, program: Program) -> List<Samples>
-    fails Fault {
+internal fn Population.estimate(self, formula: Formula, program: Program) -> Estimate fails Fault {
   context = Context { program, layout: @layout, ancestry: @ancestry }
-  @weights.settled(weights => parallel.filled_by(@blocks.size, k => {
-    sampling.sample(
-      formula,
-      @blocks[k],
-      weights.relative.chunk_up_to(k, @block_size),
-      context,
-      @memory,
-    )
-  }))
+  @weights.settled(weights => {
+    parts = parallel.filled_by(@blocks.size, k => {
+      sample(formula, @blocks[k], weights.relative.chunk_up_to(k, @block_size), context, @memory)
+    })
+
+    Estimate.of(parts, weights.relative)
+  })
 }
 
 internal fn Population.memory_use(self) -> MemoryUse {

@@ -1,6 +1,6 @@
 // Works a formula out for a block's particles, without changing the block.
 
-import ./columns { Numbers, picked }
+import ./columns { Numbers, distinct, picked, positions_in }
 import ./estimate { Samples }
 import ./fault { Fault }
 import ./formula { Formula }
@@ -10,7 +10,7 @@ import ./memory { Memory }
 import ./queue { Lanes }
 
 // Leaves out the particles that have no weight.
-internal fn sample(
+internal simd fn sample(
   formula: Formula,
   block: Block,
   weights: [F64],
@@ -22,9 +22,9 @@ internal fn sample(
     lanes = :listed(lanes.list(weights.size).into_filtered(lane => weights[lane] > 0.0))
   }
 
-  sample_lanes(formula, block, lanes, weights, context, memory) catch fault {
+  sample_lanes(formula, block, lanes, context, memory) catch fault {
     for batch in lanes.list(weights.size).chunks_by(lane => lane / fault_batch) {
-      _ = sample_lanes(formula, block, :listed(batch), weights, context, memory)
+      _ = sample_lanes(formula, block, :listed(batch), context, memory)
     }
 
     fail fault
@@ -35,11 +35,13 @@ fn sample_lanes(
   formula: Formula,
   block: Block,
   lanes: Lanes,
-  weights: [F64],
   context: Context,
   memory: Memory?,
 ) -> Samples fails Fault {
-  if lanes is :listed([]) { return Samples { values: [], picks: [], weights: [] } }
+  if lanes is :listed([]) {
+    return Samples { values: [0.0], picks: List.filled(block.group.width, u32(0)) }
+  }
+
   var group = Group.new(block.group.first, block.group.width)
   _ = group.swap_lanes(lanes)
   for operation in formula.operations {
@@ -61,11 +63,16 @@ fn sample_lanes(
   if not group.numbers(0).all(x => x.is_finite()) { group.spread(1) }
   numbers = group.numbers(0)
   if numbers.first_lane_without(x => x.is_finite()) is some(i) { fail :bad_estimate(numbers.at(i)) }
-  Samples {
-    values: if numbers is :many(all) { all } else { [numbers.at(0)] },
-    picks: group.picks(),
-    weights: if lanes is :listed(list) { picked(weights, list) } else { weights },
+  picks = group.picks()
+  :many(values) = numbers else return Samples { values: [numbers.at(0)], picks }
+
+  // Sorting takes one core, so it's worth dropping the values that nobody picks if there are many.
+  if group.value(0) is :shared(_, _) and values.size * 16 > picks.size {
+    used = distinct(picks, values.size)
+    return Samples { values: picked(values, used), picks: positions_in(used, values.size, picks) }
   }
+
+  Samples { values, picks }
 }
 
 fn load(address: Size, edit group: Group, block: Block, context: Context) {
