@@ -4,7 +4,6 @@
 // Running totals over the blocks tell each one where its tickets, its survivors and its extra
 // offspring come in the whole population's. It needs nothing else from the others.
 
-import parallel
 import random { Rng }
 import cpu/simd512
 import ./columns { Numbers, partition, resize, row }
@@ -30,13 +29,22 @@ internal fn Selection.new(count: ParticleCount, block_size: Size) -> Selection {
 
 internal fn Selection.survivor_count(self) -> Size { @fates.sum(fate => fate.survivors.size) }
 
-// Fills a list that has an item for each survivor. `f` is given each block's number, its survivors
-// and their items.
+// Fills a list that has an item for each survivor. `f` is given a block's number, a run of its
+// survivors and their items.
 internal fn Selection.fill<T: Plain>(self, edit items: [T], f: pure fn(Int, [u32], edit [T])) {
-  bounds = @fates.map(fate => Int(fate.survivors_before)) + [@survivor_count()]
-
-  // allow(slow-guard): there's only one bound for each block.
-  parallel.parts(edit items, bounds, (k, edit part) => f(k, @fates[k].survivors, edit part))
+  // With as many chunks as blocks, a core mostly gets the block that's already in its cache.
+  count = @survivor_count()
+  items[..count].parallel_chunks(count.ceil_div(@fates.size), (start, edit chunk) => {
+    var done = 0
+    for k in @fates.partition_point(fate => fate.survivors_before <= start) - 1..@fates.size {
+      if done == chunk.size { break }
+      lanes = @fates[k].survivors[start + done - @fates[k].survivors_before..].first_items(
+        chunk.size - done
+      )
+      if lanes.size > 0 { f(k, lanes, edit chunk[done..][..lanes.size]) }
+      done += lanes.size
+    }
+  })
 }
 
 // Chooses the survivors, and sets `ranks` to the position of each particle's parent among them. The
