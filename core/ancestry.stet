@@ -61,19 +61,25 @@ internal fn Ancestry.rows_of(self, first: Size, end: Size, generation: Size) -> 
 // Follows rows back through these generations, from the last to the first. Relatives are near each
 // other, so it's often quicker to follow each row in their range once.
 fn follow(rows: [u32], generations: [Generation]) -> List<u32> {
-  decreases generations.size
+  decreases rows.size
 
-  parents = generations.last() else return rows.list()
-  older = generations[..generations.size - 1]
-  var found = List.filled(rows.size, u32(0))
-  (low, high) = if older.is_empty() { (u32(0), u32.max_value()) } else { extremes(rows) }
-  if high - low < rows.size {
-    gather_from(follow(parents.links[low..Int(high) + 1], older), low, rows, edit found)
-    return found
+  var found = rows.list(), next = List<u32>()
+  for g in reverse 0..generations.size {
+    next.grow_to(rows.size, 0)
+    (low, high) = if g == 0 { (u32(0), u32.max_value()) } else { extremes(found) }
+
+    // allow(deep-input): each level has a quarter fewer rows, so there are fewer than 80.
+    if Int(high - low) + 1 <= rows.size * 3 / 4 {
+      range = follow(generations[g].links[low..Int(high) + 1], generations[..g])
+      gather_from(range, low, found, edit next)
+      return next
+    }
+
+    gather(generations[g].links, found, edit next)
+    swap(edit found, edit next)
   }
 
-  gather(parents.links, rows, edit found)
-  if older.is_empty() { found } else { follow(found, older) }
+  found
 }
 
 // What a word holds for the survivors of a resampling.
@@ -89,7 +95,7 @@ internal fn Ancestry.blank_values(edit self, rows: Size) -> List<F64> {
   List.filled(rows + rows / 8, 0.0)
 }
 
-const most_spares = 16
+const most_spares = 32
 
 // Clearing a new list would take one core as long as filling it takes them all.
 fn Ancestry.recycle(edit self, take values: List<F64>) {
@@ -152,12 +158,15 @@ fn Ancestry.remove_owner(edit self, id: Size) {
   @recycle(values)
 }
 
+// Pruning waits for this many resamplings, unless the last one added this many columns.
 const pruning_interval = 4
+const many_columns = 16
 
 // Families die out quickly at first and slowly later. So a generation is pruned about each time
 // that its age doubles, and the work for each resampling stays small however long the run is.
 internal fn Ancestry.prune_if_due(edit self) {
-  if @resamplings == 0 or @resamplings % pruning_interval != 0 { return }
+  newest = @generations.last() else return
+  if @resamplings % pruning_interval != 0 and newest.columns.size < many_columns { return }
   @prune(born_since: @resamplings - (2 << @resamplings.trailing_zeros()))
 }
 
@@ -165,6 +174,7 @@ internal fn Ancestry.prune_if_due(edit self) {
 // newer one is merged into it, which keeps the way back to any word short.
 fn Ancestry.prune(edit self, born_since: Int) {
   var host = @generations.pop() else return
+  particles = host.links.size
   var kept = List<Generation>()
   var picks = List<u32>()
   var jobs = List<Job>()
@@ -188,7 +198,7 @@ fn Ancestry.prune(edit self, born_since: Int) {
     @drop_dead_columns(edit generation.columns)
     for id in generation.columns { jobs.push(Job { id, picks: all_picks.size }) }
 
-    if renumber(generation, edit picks) is some(links) {
+    if renumber(generation, edit picks, particles) is some(links) {
       next = Generation {
         birth: generation.birth,
         rows: picks.size,
@@ -231,10 +241,14 @@ fn Ancestry.drop_dead_columns(edit self, edit ids: List<Size>) {
 
 // Leaves each of the rows in `picks` once, and returns where each pick went. It returns none
 // instead if the generation is better merged, which never makes a column longer than it was.
-fn renumber(generation: Generation, edit picks: List<u32>) -> List<u32>? {
+fn renumber(generation: Generation, edit picks: List<u32>, particles: Size) -> List<u32>? {
   if generation.columns.is_empty() { return none }
   living = distinct(picks, generation.rows)
-  if picks.size <= min(generation.rows, living.size * 3 / 2) { return none }
+  repeats = (picks.size - living.size) * generation.columns.size
+  if picks.size <= min(generation.rows, living.size * 3 / 2) and repeats <= particles {
+    return none
+  }
+
   links = positions_in(living, generation.rows, picks)
   picks = living
   links
