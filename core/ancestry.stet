@@ -60,6 +60,7 @@ internal fn Ancestry.rows_of(self, first: Size, end: Size, generation: Size) -> 
 
 // Follows rows back through these generations, from the last to the first. Relatives are near each
 // other, so it's often quicker to follow each row in their range once.
+// allow(deep-input): each level has a quarter fewer rows, so there are fewer than 80.
 fn follow(rows: [u32], generations: [Generation]) -> List<u32> {
   decreases rows.size
 
@@ -67,8 +68,6 @@ fn follow(rows: [u32], generations: [Generation]) -> List<u32> {
   for g in reverse 0..generations.size {
     next.grow_to(rows.size, 0)
     (low, high) = if g == 0 { (u32(0), u32.max_value()) } else { extremes(found) }
-
-    // allow(deep-input): each level has a quarter fewer rows, so there are fewer than 80.
     if Int(high - low) + 1 <= rows.size * 3 / 4 {
       range = follow(generations[g].links[low..Int(high) + 1], generations[..g])
       gather_from(range, low, found, edit next)

@@ -3,7 +3,6 @@
 // True is 1 and false is 0. A NaN is passed on even by a comparison, so that a mistake in a model
 // ends as a fault and doesn't quietly choose a branch.
 
-import hint
 import cpu/simd512
 import ./columns { Numbers, combine, update }
 
@@ -82,7 +81,6 @@ internal simd fn Binary.apply(self, xs: Numbers, ys: Numbers, edit out: [F64]) {
 
 // This is apart from the rest, which would otherwise get no version for AVX-512.
 simd fn raise(xs: Numbers, ys: Numbers, edit out: [F64]) {
-  hint.no_inline()
   combine(xs, ys, edit out, (x, y, _) => Binary.pow.of(x, y))
 }
 

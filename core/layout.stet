@@ -31,8 +31,16 @@ fn Causes.add(edit self, cause: Difference, effect: Difference) {
 }
 
 internal fn Layout.of(program: Program, particles: Size) -> Layout {
+  arrays = Set.of(program.instructions.filter_map(instruction => {
+    if instruction is :compute(:element(array)) | :store_element(array) {
+      array.start
+    } else {
+      none
+    }
+  }))
+
+  if arrays.is_empty() or particles < fewest_for_columns { return Layout { paged: arrays } }
   var causes = Causes.of(program), paged = Set<Size>(), to_visit: List<Difference> = [:draws]
-  if particles < fewest_for_columns { to_visit.push(:pace) }
   while to_visit.pop() is some(cause) {
     if cause is :indexes(start) { paged.add(start) }
     if causes.effects.swap_remove(cause) is some(effects) { to_visit.extend(effects) }
