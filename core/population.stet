@@ -16,6 +16,7 @@ import ./resampling { ParticleCount }
 import ./sampling { sample }
 import ./selection { Selection }
 import ./weights { Weights }
+import ./words { Holding }
 
 internal type Population {
   internal readonly block_size: Size where it > 0,
@@ -156,7 +157,7 @@ fn Population.bequests(edit self) -> List<(Int, Bequest)> {
   }
 
   for address in addresses {
-    holdings = fertile.map(k => holding_of(@blocks[k], address))
+    holdings = fertile.map(k => @blocks[k].words.holding(address, @ancestry))
     if holdings[0] is :same(bits) and holdings.all(holding => holding == :same(bits)) {
       bequests.push((address, :same(F64.from_bits(bits))))
     } else if earlier.get(holdings) is some(twin) {
@@ -182,17 +183,6 @@ fn Population.bequests(edit self) -> List<(Int, Bequest)> {
   }
 
   bequests
-}
-
-// Two words have the same values if each block holds them in the same way.
-type Holding = same(u64) | page(Size) | inherited(Int)
-
-fn holding_of(block: Block, address: Int) -> Holding {
-  match block.words.written.get(address) {
-    some(:same(x)) => :same(x.bits())
-    some(:own(page) | :shared(page, _)) => :page(page)
-    none => :inherited(address)
-  }
 }
 
 // Which of the first particles each descends from.

@@ -72,14 +72,47 @@ internal fn Words.store(
 // This has to be called before the group's lanes change.
 internal fn Words.flush(edit self, edit group: Group, ancestry: Ancestry) {
   while @registers.pop() is some(register) {
-    if register.is_changed {
-      var list = @withdraw(register.address, edit group, ancestry)
-      :listed(lanes) = group.lanes else panic("a whole block has no registers")
-      scatter(group.numbers_of(register.value), lanes, edit list)
-      @written[register.address] = :own(group.pages.add(list))
-    }
-
+    if register.is_changed { @write_back(register, edit group, ancestry) }
     group.release(register.value)
+  }
+}
+
+// Words that were alike and have been changed alike, as a call's answer and the draw that it came
+// from are, go on sharing one page.
+fn Words.write_back(edit self, register: Register, edit group: Group, ancestry: Ancestry) {
+  holding = @holding(register.address, ancestry)
+  var twins = List<Size>()
+  for i in 0..@registers.size {
+    Register { address, value, is_changed } = copy @registers[i]
+    if is_changed
+        and value is :own(_)
+        and value == register.value
+        and @holding(address, ancestry) == holding {
+      @registers[i].is_changed = false
+      twins.push(address)
+      if @written.get(address) is some(previous) { group.release(previous) }
+    }
+  }
+
+  var list = @withdraw(register.address, edit group, ancestry)
+  :listed(lanes) = group.lanes else panic("a whole block has no registers")
+  scatter(group.numbers_of(register.value), lanes, edit list)
+  changed = Value.own(group.pages.add(list))
+  @written[register.address] = changed
+  for address in twins { @written[address] = group.share(changed) }
+}
+
+// Two words that a block holds in the same way have the same values.
+internal type Holding = same(u64) | page(Size) | inherited(Size)
+
+internal fn Words.holding(self, address: Int, ancestry: Ancestry) -> Holding {
+  match @written.get(address) {
+    some(:same(x)) => :same(x.bits())
+    some(:own(page) | :shared(page, _)) => :page(page)
+    none => match ancestry.word(address) {
+      :same(x) => :same(x.bits())
+      :column(column) => :inherited(column)
+    }
   }
 }
 

@@ -27,3 +27,30 @@ test "a write after a read of a shared word reaches only the group's own particl
   words.clear(edit group)
   expect group.pages.in_use() == 0
 }
+
+test "words that are changed alike only share a page if they were alike before" {
+  ancestry = Ancestry.new()
+  var words = Words.new(), group = Group.new(0, 2)
+  group.push(:same(7.0))
+  words.store(2, edit group, ancestry, is_alone: true)
+  _ = group.swap_lanes(:listed([1]))
+  for x in [3.0, 4.0] {
+    var list = group.pages.blank()
+    list[0] = x
+    group.replace_top(0, :own, list)
+    words.store(0, edit group, ancestry, is_alone: false)
+    for address in [1, 2] {
+      words.load(0, edit group, ancestry)
+      words.store(address, edit group, ancestry, is_alone: false)
+    }
+
+    words.flush(edit group, ancestry)
+  }
+
+  _ = group.swap_lanes(:whole)
+  expect List.filled_by(3, address => words.read_one(address, 0, group, ancestry))
+    == [0.0, 0.0, 7.0]
+  expect List.filled_by(3, address => words.read_one(address, 1, group, ancestry))
+    == [4.0, 4.0, 4.0]
+  expect group.pages.in_use() == 2
+}
