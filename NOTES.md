@@ -17,6 +17,8 @@
 - Resampling happens at the start of a step. So a result that's read after an observation has that observation's weights, and `run` may resample once more after the last one.
 - A step takes each particle through its own next observation, which needn't be the same statement for all. One that has finished keeps its weight, and can still be cloned or replaced.
 - A particle that's ruled out stops running, so it causes no later fault. A fault in any other particle stops the machine for good. A fault in an estimate doesn't.
+- If several particles would fault, the same seed always reports the same one. Finding it runs the model again up to that step.
+- `memory_use` counts 16 words as a page and 16 links as a table. It includes dead families that haven't been pruned yet, and leaves out weights, random streams and scratch space.
 - There can be from 1 to 2^31 particles, and an array can have up to 2^53 elements.
 - At a resampling, a weight below the best one times the particle count over 2^61 counts as zero.
 - Every number is an F64. An index or a loop's count has to be whole, and isn't rounded.

@@ -50,29 +50,43 @@ A formula is worked out wherever it's used, from what the variables hold then. T
 | `estimate(formula)` | Gives the weighted `mean`, `deviation` and `quantile(share)`, and `effective_values`. |
 | `diversity()` | Gives `effective_particles`, and the `founders` and `effective_founders` that still have descendants. |
 | `log_evidence()` | Says how likely the model made the records, for comparing models. |
-| `memory_use()` | Counts the pages in use, and shared ones only once. |
+| `memory_use()` | Says how many pages the particles' words and links would fill, counting shared ones once. |
 
 **Look at `effective_values` before you trust an estimate.** A trait that's drawn once loses values at each resampling, however even the weights look afterward. If few are left, use more particles, or give independent plants a machine each, as the demo does.
 
 A bad parameter, index, count or condition fails with a `Fault`, as do records that rule out every particle.
 
 ## How it works
-Each particle's memory is a tree of page tables over 128-byte pages, with a count of each node's owners. A clone adds an owner to the root, whatever the memory's size, and a write copies only the shared nodes on its path. Up to 128 particles that are at the same instruction run it together, on vectors. They split at a branch and meet again after it. A machine uses one core.
+- **Blocks.** The particles run in blocks of up to 8,192, on all cores. Those of a block that are at the same instruction run it together, on vectors. They split at a branch and meet again after it. No answer depends on the number of cores or the width of the vectors.
+- **Columns.** A variable or an element is a page with a number for each of a block's particles, or just one number if they all agree. Assigning it shares the page.
+- **Ancestry.** A resampling hands the survivors' new words to a generation that nobody writes to. A clone is one link to its parent's row there, whatever the memory's size. A formula of inherited words is worked out for each ancestor, and not for each clone. Rows with no descendants are pruned from time to time.
+- **Page tables.** An array goes in a copy-on-write tree for each particle instead, if particles may index it differently, if only some may write to it, or if they may pause at different observations. Such a model runs its steps on one core.
 
-In bench/main.stet, a season of one draw, one array write and one observation takes 55 to 90 ns a particle with up to 10,000 particles, and about 150 ns with 100,000, on a 2.7 GHz Xeon. With 50,000 elements in each particle's array it takes about 200 ns, and 2,000 particles share 10 MB where copies would need 800 MB.
+bench/yearly/main.stet is a breeding team's yearly analysis. These times are from four cores of a 2.7 GHz Xeon with AVX-512, where they vary by about a fifth.
+
+| | Before tuning | Now | Now, on one core |
+|-|-|-|-|
+| 40 hybrids, with 50,000 particles each | 8.6 s | 0.20 s | 0.45 s |
+| A field of 2,400 records, with 20,000 particles and 517 resamplings | 14.4 s | 0.43 s | 1.0 s |
+| Peak memory | 51 MB | 30 MB | 24 MB |
+
+A long history takes more memory if there are fewer resamplings, since more families survive. With 44, the peak is 97 MB. bench/unusual/main.stet times tiny machines and models that miss the fast paths. One with page tables takes 70 to 110 ns a particle and season, where one without takes 5.
 
 ## What's proved
-- A machine starts with the number of particles that you asked for, and no step changes it.
-- Resampling chooses a parent for every particle. Each parent has a weight above zero, and isn't replaced itself. Making the clones from that choice is only tested.
-- Once the weights are rounded to whole tickets, each particle is allotted its exact share of the places, rounded up or down. That it then gets just that many is only tested.
+- A machine starts with a weight for each particle that you asked for, and no step changes their number. That the survivors and their clones add up to it is checked at every resampling.
 - A step only resamples if the effective number of particles is below the threshold. Working out that number is only tested.
+
+These are proved of the plain resampler in core/resampling.stet. The machine runs a faster one, which is only tested to choose the same parents.
+- It chooses a parent for every particle. Each parent has a weight above zero, and isn't replaced itself.
+- Once the weights are rounded to whole tickets, each particle is allotted its exact share of the places, rounded up or down. That it then gets just that many is only tested.
 
 The compiler also checks that making, running and estimating from a machine use no clock, system randomness or other outside input.
 
 ## What's only tested
-- Clones never see each other's writes, and no page leaks. The memory is compared with full copies.
+- Clones get their parents' words and never see each other's writes, and no page leaks. The ancestry and the page tables are compared with full copies.
 - Clones draw separate random numbers, and the same seed and records give the same result.
 - On generated models, the machine agrees with a plain one that runs a particle at a time and copies everything.
+- The vector draws, densities and estimates have the same bits as plain ones. test/answers.stet checks 600 models' answers and faults against those of the untuned machine, on several cores.
 - Draws follow their densities, and estimates match models with exact answers, such as a Kalman filter's.
 
 Indexes, parameters, counts and conditions are checked as the model runs.

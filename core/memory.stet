@@ -208,7 +208,8 @@ internal fn Memory.clone(edit self, parent: u32, particle: u32) {
   @roots[particle] = root
 }
 
-// What the particles' frames and arrays take up. Whatever is shared counts once.
+// What the particles' frames and arrays take up. Whatever is shared counts once, and a family that
+// has died out counts until it's pruned.
 pub data MemoryUse { pages: Int, page_tables: Int }
 
 pub fn MemoryUse.bytes(self) -> Int { @pages * page_words * 8 + @page_tables * table_entries * 4 }

@@ -90,7 +90,8 @@ inline fn rough_exp(x: F32) -> F32 {
     * (1.0 + rest * (0.69328 + rest * (0.24220 + rest * 0.05501)))
 }
 
-// The rough count's error is less than this share of it.
+// The rough count's error is less than this share of it. A tally adds in F32s, so that would stop
+// being true if a block had hundreds of thousands of particles.
 const rough_error = 0.01
 
 // Call this with each block's tally, once all the particles have been weighed.
