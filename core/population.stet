@@ -15,11 +15,11 @@ import ./queue { Lanes, Queue }
 import ./resampling { ParticleCount }
 import ./sampling { sample }
 import ./selection { Selection }
-import ./weights { Weights }
+import ./weights { BlockSize, Weights, largest_block }
 import ./words { Holding }
 
 internal type Population {
-  internal readonly block_size: Size where it > 0,
+  internal readonly block_size: BlockSize,
   internal readonly blocks: List<Block>,
   internal readonly ancestry: Ancestry,
   layout: Layout,
@@ -30,12 +30,14 @@ internal type Population {
   resampling_stream: Rng,
 }
 
-// A smaller block isn't worth waking a core for, and a larger one's columns fall out of its cache.
+// A smaller block isn't worth waking a core for.
 const smallest_block = 512
-const largest_block = 8192
 
 // No answer depends on this. It aims for a multiple of four blocks, which shares out evenly.
-internal fn usual_block_size(count: ParticleCount) -> Size {
+internal fn usual_block_size(count: ParticleCount) -> BlockSize {
+  claim never panics
+  claim result % fault_batch == 0
+
   blocks = count.ceil_div(largest_block).round_up(4)
   max(count.ceil_div(blocks), smallest_block).round_up(fault_batch)
 }
@@ -44,10 +46,8 @@ internal fn Population.new(
   program: Program,
   count: ParticleCount,
   seed: Int,
-  block_size: Size,
+  block_size: BlockSize,
 ) -> Population {
-  require block_size > 0
-
   claim result.size() == count
 
   layout = Layout.of(program, count)

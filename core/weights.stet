@@ -13,10 +13,16 @@ internal const impossible = -F64.infinity()
 // The share of the particles below which their effective number is too low.
 pub type Threshold = F64 where 0.0 <= it <= 1.0
 
+// A larger block's columns fall out of a core's cache. The rough count's error also grows with the
+// size of a block, so weights.tests measures it at this one.
+internal const largest_block = 8192
+
+internal type BlockSize = Int where 1 <= it <= largest_block
+
 // Weights are kept as logarithms, since a few poor fits would take a plain one below the least F64.
 // A step subtracts `best` from each, adds its observation's, and then calls `review`.
 internal type Weights {
-  block_size: Size where it > 0,
+  block_size: BlockSize,
   internal logs: List<F64>,
   internal readonly best: F64 = 0.0,  // The greatest of the logs.
   log_scale: F64 = 0.0,               // The logarithm of the best particle's whole weight.
@@ -28,7 +34,7 @@ internal type Weights {
   internal readonly effective_count: F64 = 0.0,
 }
 
-internal fn Weights.new(count: Size, block_size: Size) -> Weights {
+internal fn Weights.new(count: Size, block_size: BlockSize) -> Weights {
   Weights { block_size, logs: List.filled(count, 0.0), rough_count: F64(count) }
 }
 
@@ -40,6 +46,8 @@ internal data Tally { worst: F64 = 0.0, best: F64 = 0.0, sum: F64 = 0.0, squares
 const lanes = 16
 
 internal simd fn Tally.of(logs: [F64]) -> Tally {
+  require logs.size <= largest_block
+
   simd512.enable()
   whole = logs.size / lanes
   var lows = [F64.infinity(); lanes], highs = [impossible; lanes]
@@ -91,7 +99,7 @@ inline fn rough_exp(x: F32) -> F32 {
 }
 
 // The rough count's error is less than this share of it. A tally adds in F32s, so that would stop
-// being true if a block had hundreds of thousands of particles.
+// being true if `largest_block` were in the hundreds of thousands.
 const rough_error = 0.01
 
 // Call this with each block's tally, once all the particles have been weighed.

@@ -6,7 +6,7 @@ fn Weights.weigh(edit self, logs: [F64]) {
   @settle()
 }
 
-fn weighed(logs: [F64], block_size: Size = 2) -> Weights {
+fn weighed(logs: [F64], block_size: BlockSize = 2) -> Weights {
   var weights = Weights.new(logs.size, block_size)
   weights.weigh(logs)
   weights
@@ -62,10 +62,50 @@ test "the rough exponential is as close as it says" {
   expect 0.0 <= rough_exp(F32(impossible)) < 1e-17
 }
 
+fn expect_close_rough_count(logs: [F64], block_size: BlockSize) {
+  weights = weighed(logs, block_size)
+  expect (weights.rough_count / weights.effective_count - 1.0).abs() < rough_error / 10.0
+}
+
+fn any_logs(count: Size, edit rng: random.Rng) -> List<F64> {
+  (level, spread) = (1e6 * rng.normal(), each(0.0, 0.3, 2.0, 50.0, 1e300))
+  List.filled_by(count, _ => level + spread * rng.normal())
+}
+
 test "the rough count is well within its allowance" (seed: Int) {
   var rng = random.new(seed)
-  (level, spread) = (1e6 * rng.normal(), each(0.0, 0.3, 2.0, 50.0, 1e300))
-  logs = List.filled_by(1 + rng.below(600), _ => level + spread * rng.normal())
-  weights = weighed(logs, block_size: 1 + rng.below(600))
-  expect (weights.rough_count / weights.effective_count - 1.0).abs() < rough_error / 10.0
+  logs = any_logs(1 + rng.below(600), edit rng)
+  expect_close_rough_count(logs, block_size: 1 + rng.below(600))
+}
+
+test "it still is in blocks of the largest size" (seed: Int) {
+  set_time_limit(120s)
+  var rng = random.new(seed)
+  logs = any_logs(largest_block + rng.below(largest_block), edit rng)
+  expect_close_rough_count(logs, largest_block)
+}
+
+// Random weights' errors cancel out. These have only two values, so the errors all go one way, and
+// the small ones are added to an F32 that already holds a large one.
+test "it never calls off a resampling of two-valued weights in the largest block" {
+  set_time_limit(120s)
+  best_count = each(1, lanes, 100, largest_block / 2)
+  for step in 0..200 {
+    logs = List.filled_by(largest_block, i => if i < best_count { 0.0 } else { -0.093 * F64(step) })
+    var weights = weighed(logs, largest_block)
+    expect (weights.rough_count / weights.effective_count - 1.0).abs() < rough_error / 10.0
+    just_above = weights.effective_count / F64(largest_block) * (1.0 + 1e-12)
+    if just_above <= 1.0 { expect weights.is_too_uneven(just_above) }
+  }
+}
+
+test "a block that's all ruled out adds nothing to the rough count" {
+  dead = each(0, 1, 2)
+  logs = List.filled_by(3 * largest_block, i => if i / largest_block == dead {
+    impossible
+  } else {
+    -1.0
+  })
+
+  expect_close_rough_count(logs, largest_block)
 }

@@ -156,24 +156,17 @@ fn expect_same_mean(
 // This isn't a simple fraction, so the two machines never round a tie in different ways.
 const threshold = 0.7654321
 
-test "the machine agrees with a plain one on generated models" (seed: Int) {
-  set_time_limit(120s)
-  var rng = random.new(seed), model = Model.new()
-  script = if each(false, true) {
-    scripts.any_script_in_step(edit rng)
-  } else {
-    scripts.any_script(edit rng)
-  }
-
+// Returns the plain machine as it ended.
+fn expect_agreement(script: Script, count: Int, seed: Int) -> PlainMachine {
+  var model = Model.new()
   names = scripts.build(script, edit model)
-  count = [1, 7, 40, 40, 128, 129, 270][rng.below(7)]
   var machine = Machine.new(model, count, seed, resample_below: threshold)
   var plain = PlainMachine.new(script, count, seed)
   loop {
     outcome = plain.step(script)
     if outcome is :ruled_out {
       expect machine.step() fails :ruled_out
-      return
+      return plain
     }
 
     expect machine.step() == (outcome is :observed)
@@ -207,6 +200,69 @@ test "the machine agrees with a plain one on generated models" (seed: Int) {
     for i, value in each.array { sum += value * F64(i + 1).ln() }
     sum
   })
+
+  plain
+}
+
+fn each_kind_of_script(edit rng: Rng) -> Script {
+  if each(false, true) {
+    scripts.any_script_in_step(edit rng)
+  } else {
+    scripts.any_script(edit rng)
+  }
+}
+
+test "the machine agrees with a plain one on generated models" (seed: Int) {
+  set_time_limit(120s)
+  var rng = random.new(seed)
+  script = each_kind_of_script(edit rng)
+  _ = expect_agreement(script, [1, 7, 40, 40, 128, 129, 270][rng.below(7)], seed)
+}
+
+// A block has 512 of these particles, so the last has just one, a whole 512, or a ragged few.
+test "they agree when the particles are in several blocks" (seed: Int) {
+  set_time_limit(120s)
+  var rng = random.new(seed)
+  script = each_kind_of_script(edit rng)
+  _ = expect_agreement(script, [513, 1024, 1100][rng.below(3)], seed)
+}
+
+// Only the particles whose first draw is above `least` survive. They've written to a variable and
+// to both arrays by then, and their clones go on to overwrite some of that.
+fn bottleneck(least: F64, is_in_step: Bool) -> Script {
+  (first, second) = (Term.variable(0), Term.variable(1))
+  var some_do: List<Statement> = [:draw(18, first), :put(second, :variable(18))]
+  if not is_in_step { some_do.push(:observe(:variable(18), 1.0)) }
+  Script {
+    functions: [],
+    body: [
+      :draw(0, :number(0.0)),
+      :draw(1, :number(0.0)),
+      :put(second, first),
+      :note(0, second),
+      :insist_above(first, least),
+      :draw(1, :number(0.0)),
+      :if_positive(second, some_do, [:set(19, :element(Box.of(:noted(0))))]),
+      :observe(second, 2.0),
+      :draw(19, :variable(19)),
+      :observe(:variable(19), -1.0),
+    ],
+  }
+}
+
+// The last line checks that these seeds do leave some block with no survivor.
+test "they agree when whole blocks die out, and are filled with clones from the others" {
+  set_time_limit(120s)
+  plain = expect_agreement(bottleneck(3.0, is_in_step: each(false, true)), 2048, seed: each(1, 3))
+  fertile_blocks = Set.of(plain.particles.map(particle => particle.founder / 512))
+  expect plain.resamplings >= 3 and fertile_blocks.size < 4
+}
+
+// The first count makes four blocks of the largest size, and the second makes eight smaller ones.
+test "they agree at the size of a real run" {
+  set_time_limit(300s)
+  (count, is_in_step) = each((32_768, true), (32_769, false))
+  expect expect_agreement(bottleneck(1.0, is_in_step), count, seed: 1).resamplings >= 3
 }
 
 test "the same seed gives the same bits, even while another machine runs" (seed: Int) {
