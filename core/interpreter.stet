@@ -40,6 +40,7 @@ internal type Block {
   is_in_batches: Bool = false,
   internal readonly has_observed: Bool = false,
   internal readonly tally: Tally = Tally {},
+  internal readonly fault: Fault? = none,  // After one, the block can't take another step.
 }
 
 internal fn Block.new(first: Size, width: Size, seed: Int) -> Block {
@@ -67,7 +68,9 @@ internal fn Block.advance(
   edit memory: Memory?,
   edit logs: [F64],
   best: F64,
-) fails Fault {
+) {
+  claim identical(@tally, Tally.of(logs))
+
   if best != 0.0 { add_logs(:one(-best), :whole, edit logs) }
   if @tally.worst - best == impossible {
     while @paused.pop() is some(party) {
@@ -80,9 +83,9 @@ internal fn Block.advance(
 
   @has_observed = false
   if @is_in_batches {
-    @run_in_batches(context, edit memory, edit logs)
+    @run_in_batches(context, edit memory, edit logs) catch fault { @fault = fault }
   } else {
-    @run_waiting(context, edit memory, edit logs)
+    @run_waiting(context, edit memory, edit logs) catch fault { @fault = fault }
   }
 
   @tally = Tally.of(logs)

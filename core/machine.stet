@@ -50,17 +50,21 @@ pub fn Machine.run(edit self) fails Fault uses nothing {
 // partway, so the machine then gives that fault for every step and estimate.
 pub fn Machine.step(edit self) -> Bool fails Fault uses nothing {
   claim @population.size() == old @population.size()
+
+  // It only resamples if the weights, as they are at that moment, are too uneven.
   claim before Population.resample(population) {
-    population.weights.effective_count < old @resample_below * F64(population.weights.count())
+    population.weights.count_afresh() < old @resample_below * F64(population.weights.count())
   }
+
+  // It does resample if they call for it, and `resamplings` counts just those steps.
+  spec is_due =
+    old @state is :running and (old @population.weights).call_for_resampling(old @resample_below)
+  claim if is_due { Population.resample called }
+  claim @resamplings == old @resamplings + Int(is_due)
 
   @check()
   if @state is :finished { return false }
-  if @population.weights.is_too_uneven(@resample_below) {
-    @population.resample()
-    @resamplings += 1
-  }
-
+  if @population.resample_if_uneven(@resample_below) { @resamplings += 1 }
   has_observed = @population.advance(@program) catch found {
     fault = if found is :ruled_out { found } else { @first_fault() }
     @state = :failed(fault)
@@ -71,7 +75,7 @@ pub fn Machine.step(edit self) -> Bool fails Fault uses nothing {
     @observations += 1
   } else {
     @state = :finished
-    @population.weights.settle()  // This saves each estimate from doing it.
+    @population.settle()
   }
 
   has_observed
@@ -84,7 +88,7 @@ fn Machine.first_fault(edit self) -> Fault {
 
   @population = Population.new(@program, @population.size(), @seed, @population.block_size)
   for step in 0..=@observations {
-    if @population.weights.is_too_uneven(@resample_below) { @population.resample() }
+    _ = @population.resample_if_uneven(@resample_below)
     if step == @observations { @population.expect_fault() }
     _ = @population.advance(@program) catch fault { return fault }
   }
@@ -106,7 +110,7 @@ pub fn Machine.estimate(self, quantity: any Operand) -> Estimate fails Fault use
 pub fn Machine.diversity(self) -> Diversity fails Fault {
   @check()
   @population.weights.settled(weights => {
-    Diversity.of(weights.relative, weights.effective_count, @population.founders())
+    Diversity.of(weights.relative(), weights.effective_count(), @population.founders())
   })
 }
 

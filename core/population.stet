@@ -15,7 +15,9 @@ import ./queue { Lanes, Queue }
 import ./resampling { ParticleCount }
 import ./sampling { sample }
 import ./selection { Selection }
-import ./weights { BlockSize, Weights, largest_block }
+import ./weights {
+  BlockSize, Tally, Threshold, Weights, are_tallies_of, is_tally_of, largest_block,
+}
 import ./words { Holding }
 
 internal type Population {
@@ -24,11 +26,13 @@ internal type Population {
   internal readonly ancestry: Ancestry,
   layout: Layout,
   memory: Memory?,  // This has the arrays that are in page tables, if there are any.
-  internal weights: Weights,
+  internal readonly weights: Weights,
   selection: Selection,
   spare_ranks: List<u32> = [],
   resampling_stream: Rng,
 }
+  claim @weights.block_size == @block_size
+  claim @blocks.size == @weights.count().ceil_div(@block_size)
 
 // A smaller block isn't worth waking a core for.
 const smallest_block = 512
@@ -70,33 +74,74 @@ internal fn Population.size(self) -> Size { @weights.count() }
 // Runs each particle until it has made an observation or finished. Returns whether any made one.
 internal fn Population.advance(edit self, program: Program) -> Bool fails Fault {
   context = Context { program, layout: @layout, ancestry: @ancestry }
-  (size, best) = (@block_size, @weights.best)
+  size = @block_size
   edit blocks = @blocks[..]
-  edit logs = @weights.logs[..]
-  if @memory is none {
+  edit memory = @memory
+  @weights.weigh(
+    (edit logs, best) => advance_blocks(edit blocks, size, context, edit memory, edit logs, best)
+  )
+  @blocks.any(block => block.has_observed)
+}
+
+// Returns each block's tally, or fails with the first block's fault.
+fn advance_blocks(
+  edit blocks: [Block],
+  size: BlockSize,
+  context: Context,
+  edit memory: Memory?,
+  edit logs: [F64],
+  best: F64,
+) -> List<Tally> fails Fault {
+  proved require blocks.size == logs.size.ceil_div(size)
+  claim if succeeds { are_tallies_of(result, logs, size) }
+
+  if memory is none {
     parallel.each_index(blocks.size, k => {
+      invariant every j in 0..k { is_tally_of(blocks[j].tally, logs, j, size) }
+
       var no_memory: Memory? = none
       blocks[k].advance(context, edit no_memory, edit logs.chunk_up_to(k, size), best)
     })
   } else {
     // The blocks share the page tables, so they take turns.
-    for k, edit block in blocks {
-      block.advance(context, edit @memory, edit logs.chunk_up_to(k, size), best)
+    for k in 0..blocks.size {
+      invariant every j in 0..k { is_tally_of(blocks[j].tally, logs, j, size) }
+
+      blocks[k].advance(context, edit memory, edit logs.chunk_up_to(k, size), best)
     }
   }
 
-  @weights.review(@blocks.map(block => block.tally))
-  @blocks.any(block => block.has_observed)
+  for block in blocks {
+    if block.fault is some(fault) { fail fault }
+  }
+
+  blocks.map(block => block.tally)
 }
 
 internal fn Population.expect_fault(edit self) {
   for edit block in @blocks { block.expect_fault() }
 }
 
-internal fn Population.resample(edit self) {
+// This saves each estimate from doing it.
+internal fn Population.settle(edit self) { @weights.settle() }
+
+// Returns whether it resampled.
+internal fn Population.resample_if_uneven(edit self, threshold: Threshold) -> Bool {
+  claim result == (old @weights).call_for_resampling(threshold)
+  claim Population.resample.calls.size == Int(result)
+  claim @size() == (old self).size()
+
+  if not @weights.is_too_uneven(threshold) { return false }
+  @resample()
+  true
+}
+
+fn Population.resample(edit self) {
+  proved require @weights.is_settled
+
   var ranks = @spare_ranks.take()
   ranks.grow_to(@size(), 0)
-  @selection.choose(@weights.relative, edit @resampling_stream, edit ranks)
+  @selection.choose(@weights.relative(), edit @resampling_stream, edit ranks)
   if edit @memory is some(memory) {
     for particle, parent in @selection.parents(ranks) {
       if parent != particle { memory.clone(parent, u32(particle)) }
@@ -206,10 +251,10 @@ internal fn Population.estimate(self, formula: Formula, program: Program) -> Est
   context = Context { program, layout: @layout, ancestry: @ancestry }
   @weights.settled(weights => {
     parts = parallel.filled_by(@blocks.size, k => {
-      sample(formula, @blocks[k], weights.relative.chunk_up_to(k, @block_size), context, @memory)
+      sample(formula, @blocks[k], weights.relative().chunk_up_to(k, @block_size), context, @memory)
     })
 
-    Estimate.of(parts, weights.relative)
+    Estimate.of(parts, weights.relative())
   })
 }
 

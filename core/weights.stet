@@ -5,6 +5,7 @@
 
 import math
 import cpu/simd512
+import ./columns { resize }
 import ./fault { Fault }
 
 // The logarithm of a weight of zero.
@@ -20,25 +21,92 @@ internal const largest_block = 8192
 internal type BlockSize = Int where 1 <= it <= largest_block
 
 // Weights are kept as logarithms, since a few poor fits would take a plain one below the least F64.
-// A step subtracts `best` from each, adds its observation's, and then calls `review`.
 internal type Weights {
-  block_size: BlockSize,
-  internal logs: List<F64>,
+  internal readonly block_size: BlockSize,
+  internal readonly logs: List<F64>,
   internal readonly best: F64 = 0.0,  // The greatest of the logs.
   log_scale: F64 = 0.0,               // The logarithm of the best particle's whole weight.
-  rough_count: F64,
-  is_settled: Bool = false,                    // Whether the fields below are up to date.
-  internal readonly relative: List<F64> = [],  // The best of these is 1.
+  survey: Survey = :even,
+  internal readonly is_settled: Bool = false,  // Whether the fields below are up to date.
+  exact: List<F64> = [],
   total: F64 = 0.0,
-  // The number of evenly weighted particles that would give as good an estimate.
-  internal readonly effective_count: F64 = 0.0,
+  exact_count: F64 = 0.0,
+}
+  // What the rough count is worked out from is never out of date.
+  claim if @survey is :even {
+    every log in @logs { log == 0.0 }
+  }
+  claim if @survey is :tallied(tallies) { are_tallies_of(tallies, @logs, @block_size) }
+  claim if @survey is :even { @best == 0.0 }
+  claim if @survey is :tallied(tallies) { identical(@best, best_of(tallies)) }
+  // Nor are the exact weights and their effective number, once they're settled.
+  claim if @is_settled { are_relative(@exact, @logs, @best) }
+  claim if @is_settled { identical(@exact_count, add_up(@exact).effective_count) }
+
+// What's known of the logs without reading them. It's `lost` after a step that had a fault.
+type Survey = even | tallied(List<Tally>) | lost
+
+internal spec fn are_tallies_of(tallies: [Tally], logs: [F64], block_size: BlockSize) -> Bool {
+  tallies.size == logs.size.ceil_div(block_size)
+    and every k, tally in tallies { is_tally_of(tally, logs, k, block_size) }
+}
+
+internal spec fn is_tally_of(tally: Tally, logs: [F64], block: Int, size: BlockSize) -> Bool {
+  first = block * size
+  0 <= first <= logs.size and identical(tally, Tally.of(logs[first..min(first + size, logs.size)]))
+}
+
+spec fn are_relative(weights: [F64], logs: [F64], best: F64) -> Bool {
+  weights.size == logs.size and every i, log in logs { identical(weights[i], (log - best).exp()) }
 }
 
 internal fn Weights.new(count: Size, block_size: BlockSize) -> Weights {
-  Weights { block_size, logs: List.filled(count, 0.0), rough_count: F64(count) }
+  Weights { block_size, logs: List.filled(count, 0.0) }
 }
 
 internal fn Weights.count(self) -> Size { @logs.size }
+
+// The weights as shares of the best one.
+internal fn Weights.relative(self) -> [F64] {
+  proved require @is_settled
+  claim are_relative(result, @logs, @best)
+
+  // A particle that's ruled out has no weight.
+  claim every i, log in @logs {
+    if log == impossible { not (result[i] > 0.0) }
+  }
+
+  prove every i, log in @logs {
+    if log == impossible { not (@exact[i] > 0.0) }
+  } by {
+    ruled_out_has_no_weight(log, @best)
+  }
+
+  @exact
+}
+
+proof fn ruled_out_has_no_weight(log: F64, best: F64) {
+  require log == impossible
+  claim not ((log - best).exp() > 0.0)
+
+  prove identical(log, impossible)
+  prove identical(log - best, impossible) or (log - best).is_nan()
+  prove impossible.exp() == 0.0
+  prove if (log - best).is_nan() { (log - best).exp().is_nan() }
+}
+
+// The number of evenly weighted particles that would give as good an estimate.
+internal fn Weights.effective_count(self) -> F64 {
+  proved require @is_settled
+  claim identical(result, @count_afresh())
+
+  @exact_count
+}
+
+// The effective number, worked out from the logs as they are now.
+internal spec fn Weights.count_afresh(self) -> F64 {
+  add_up(@logs.map(log => (log - @best).exp())).effective_count
+}
 
 // The extremes of a block's logs, and rough sums of its weights as shares of its own best.
 internal data Tally { worst: F64 = 0.0, best: F64 = 0.0, sum: F64 = 0.0, squares: F64 = 0.0 }
@@ -102,36 +170,55 @@ inline fn rough_exp(x: F32) -> F32 {
 // being true if `largest_block` were in the hundreds of thousands.
 const rough_error = 0.01
 
-// Call this with each block's tally, once all the particles have been weighed.
-internal fn Weights.review(edit self, tallies: [Tally]) fails Fault {
-  var all = Tally { best: impossible }
-  for tally in tallies { all.best = max(all.best, tally.best) }
-  if all.best == impossible { fail :ruled_out }
+// Runs a step, which has to subtract the best log from each one and then add its observation's.
+// `step` is given the logs and their best, and returns each block's tally.
+internal inline fn Weights.weigh(edit self, step: fn(edit [F64], F64) -> List<Tally> fails Fault)
+    fails Fault {
+  (@survey, @is_settled) = (:lost, false)
+  tallies = step(edit @logs[..], @best)
+  best = best_of(tallies)
+  if best == impossible { fail :ruled_out }
+  @best = best
+  @log_scale += best
+  @survey = :tallied(tallies)
+}
+
+fn best_of(tallies: [Tally]) -> F64 {
+  var best = impossible
+  for tally in tallies { best = max(best, tally.best) }
+  best
+}
+
+// The effective number, to within `rough_error`. It's 0 if that isn't known.
+internal fn Weights.rough_count(self) -> F64 {
+  tallies = match @survey {
+    :even => return F64(@logs.size)
+    :lost => return 0.0
+    :tallied(found) => found[..]
+  }
+
+  var all = Tally { best: @best }
   for tally in tallies {
     share = (tally.best - all.best).exp()
     all.add(tally.sum * share, tally.squares * share * share)
   }
 
-  @best = all.best
-  @log_scale += all.best
-  @rough_count = all.sum * all.sum / all.squares
-  @is_settled = false
+  all.sum * all.sum / all.squares
 }
 
 // Works out the exact weights.
 internal fn Weights.settle(edit self) {
+  claim @is_settled
+
   if @is_settled { return }
   (logs, best) = (@logs[..], @best)
-  @relative.grow_to(logs.size, 0.0)
-  @relative.parallel_chunks(@block_size, (start, edit chunk) => {
+  resize(edit @exact, logs.size, 0.0)
+  @exact.parallel_chunks(@block_size, (start, edit chunk) => {
     exponentiate(logs[start..][..chunk.size], best, edit chunk)
   })
 
-  // Dividing first makes this exact for even weights. Rounding could take others past the count.
-  (total, squares) = add_up(@relative)
-  @total = total
-  @effective_count = min(total * (total / squares), F64(logs.size))
-  @is_settled = true
+  sums = add_up(@exact)
+  (@total, @exact_count, @is_settled) = (sums.total, sums.effective_count, true)
 }
 
 simd fn exponentiate(logs: [F64], best: F64, edit relative: [F64]) {
@@ -141,13 +228,18 @@ simd fn exponentiate(logs: [F64], best: F64, edit relative: [F64]) {
   for i in 0..logs.size { relative[i] = (logs[i] - best).exp() }
 }
 
-simd fn add_up(weights: [F64]) -> (F64, F64) {
+data Sums { total: F64, effective_count: F64 }
+
+simd fn add_up(weights: [F64]) -> Sums {
   simd512.enable()
-  (math.sum(weights), math.dot(weights, weights))
+  (total, squares) = (math.sum(weights), math.dot(weights, weights))
+
+  // Dividing first makes this exact for even weights. Rounding could take others past the count.
+  Sums { total, effective_count: min(total * (total / squares), F64(weights.size)) }
 }
 
 // Gives `look` these weights, or a copy of them that has been settled.
-internal fn Weights.settled<T: Owned, E>(self, look: fn(Weights) -> T fails E) -> T fails E {
+internal inline fn Weights.settled<T: Owned, E>(self, look: fn(Weights) -> T fails E) -> T fails E {
   if @is_settled { return look(self) }
   var exact = copy self
   exact.settle()
@@ -156,18 +248,31 @@ internal fn Weights.settled<T: Owned, E>(self, look: fn(Weights) -> T fails E) -
 
 // This settles the weights, unless the rough count is enough to say no.
 internal fn Weights.is_too_uneven(edit self, threshold: Threshold) -> Bool {
-  claim if result { @effective_count < threshold * F64(@count()) }
+  claim result == (old self).call_for_resampling(threshold)
+  claim if result { @is_settled }
+  claim identical(@logs, old @logs) and identical(@best, old @best)
+  tested claim result == (@count_afresh() < threshold * F64(@logs.size))
 
-  if @rough_count * (1.0 - rough_error) >= threshold * F64(@logs.size) { return false }
+  if @rough_count() * (1.0 - rough_error) >= threshold * F64(@logs.size) { return false }
   @settle()
-  @effective_count < threshold * F64(@logs.size)
+  @effective_count() < threshold * F64(@logs.size)
+}
+
+// The effective number is below the threshold, and the rough count isn't above the threshold by
+// more than its allowance. Tests find that the first always implies the second.
+internal spec fn Weights.call_for_resampling(self, threshold: Threshold) -> Bool {
+  @count_afresh() < threshold * F64(@logs.size)
+    and not (@rough_count() * (1.0 - rough_error) >= threshold * F64(@logs.size))
 }
 
 // Gives every particle the average weight, as they have after resampling.
 internal fn Weights.level(edit self) {
+  claim @logs.size == old @logs.size and every log in @logs { log == 0.0 }
+
   @log_scale = @log_evidence()
+  (@survey, @is_settled) = (:lost, false)
   @logs.parallel_chunks(@block_size, (_, edit chunk) => chunk.fill(0.0))
-  (@best, @rough_count, @is_settled) = (0.0, F64(@logs.size), false)
+  (@best, @survey) = (0.0, :even)
 }
 
 // The logarithm of the average weight, which estimates how likely the observations were.

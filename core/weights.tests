@@ -1,14 +1,18 @@
 import random
 
-fn Weights.weigh(edit self, logs: [F64]) {
-  for particle, log in logs { @logs[particle] = @logs[particle] - @best + log }
-  @review(@logs.chunks(@block_size).map(chunk => Tally.of(chunk)))
+fn Weights.observe(edit self, more: [F64]) {
+  size = @block_size
+  @weigh((edit logs, best) => {
+    for particle, log in more { logs[particle] = logs[particle] - best + log }
+    logs.chunks(size).map(chunk => Tally.of(chunk))
+  })
+
   @settle()
 }
 
 fn weighed(logs: [F64], block_size: BlockSize = 2) -> Weights {
   var weights = Weights.new(logs.size, block_size)
-  weights.weigh(logs)
+  weights.observe(logs)
   weights
 }
 
@@ -19,9 +23,9 @@ fn are_too_uneven(logs: [F64], threshold: Threshold) -> Bool {
 
 test "the effective count is the squared sum over the sum of squares" {
   weights = weighed([4.0.ln(), 2.0.ln(), 2.0.ln(), impossible])
-  expect weights.effective_count.is_near(64.0 / 24.0, 1e-12)
+  expect weights.effective_count().is_near(64.0 / 24.0, 1e-12)
   expect weights.log_evidence().is_near(2.0.ln(), 1e-12)
-  expect weights.logs[3] == impossible and weights.relative[3] == 0.0
+  expect weights.logs[3] == impossible and weights.relative()[3] == 0.0
 }
 
 test "even weights are never too uneven, however small they are" {
@@ -37,9 +41,9 @@ test "weights that are just at the threshold aren't too uneven" {
 
 test "a particle that falls far behind can catch up" {
   var weights = weighed([0.0, -5000.0])
-  expect weights.relative == [1.0, 0.0] and weights.logs[1] != impossible
-  weights.weigh([-5000.0, 0.0])
-  expect weights.relative == [1.0, 1.0] and weights.log_evidence() == -5000.0
+  expect weights.relative() == [1.0, 0.0] and weights.logs[1] != impossible
+  weights.observe([-5000.0, 0.0])
+  expect weights.relative() == [1.0, 1.0] and weights.log_evidence() == -5000.0
 }
 
 test "leveling keeps the evidence" {
@@ -47,8 +51,21 @@ test "leveling keeps the evidence" {
   before = weights.log_evidence()
   weights.level()
   weights.settle()
-  expect weights.log_evidence() == before and weights.effective_count == 3.0
+  expect weights.log_evidence() == before and weights.effective_count() == 3.0
   expect weights.logs[2] != impossible
+}
+
+test "weights that were settled are judged afresh after the next observation" {
+  var weights = weighed([0.0, 0.0, 0.0])
+  expect not weights.is_too_uneven(1.0)
+  weights.weigh((edit logs, _) => {
+    logs[1..].fill(impossible)
+    logs.chunks(2).map(chunk => Tally.of(chunk))
+  })
+
+  expect weights.is_too_uneven(0.5) and weights.relative() == [1.0, 0.0, 0.0]
+  weights.level()
+  expect not weights.is_too_uneven(1.0)
 }
 
 expect weighed([impossible, impossible]) fails :ruled_out
@@ -64,7 +81,7 @@ test "the rough exponential is as close as it says" {
 
 fn expect_close_rough_count(logs: [F64], block_size: BlockSize) {
   weights = weighed(logs, block_size)
-  expect (weights.rough_count / weights.effective_count - 1.0).abs() < rough_error / 10.0
+  expect (weights.rough_count() / weights.effective_count() - 1.0).abs() < rough_error / 10.0
 }
 
 fn any_logs(count: Size, edit rng: random.Rng) -> List<F64> {
@@ -93,8 +110,8 @@ test "it never calls off a resampling of two-valued weights in the largest block
   for step in 0..200 {
     logs = List.filled_by(largest_block, i => if i < best_count { 0.0 } else { -0.093 * F64(step) })
     var weights = weighed(logs, largest_block)
-    expect (weights.rough_count / weights.effective_count - 1.0).abs() < rough_error / 10.0
-    just_above = weights.effective_count / F64(largest_block) * (1.0 + 1e-12)
+    expect (weights.rough_count() / weights.effective_count() - 1.0).abs() < rough_error / 10.0
+    just_above = weights.effective_count() / F64(largest_block) * (1.0 + 1e-12)
     if just_above <= 1.0 { expect weights.is_too_uneven(just_above) }
   }
 }
