@@ -1,7 +1,10 @@
 // Loops over columns, which hold one item for each particle of a group. An item is called a lane.
 
+part proofs/columns
+
 import cpu/simd
 import cpu/simd512
+import ./marks { begins_listing, count_before, counts_add_up, counts_rise, is_listing }
 
 // The number of lanes in a vector.
 internal const row = 8
@@ -74,6 +77,10 @@ internal inline fn Numbers.first_lane_without(self, holds: fn(F64) -> Bool) -> I
   if self is :many(xs) { xs.find_where(x => not holds(x)) } else { 0 }
 }
 
+internal spec fn is_item<T: Exact>(item: T, items: [T], at: Int) -> Bool {
+  0 <= at < items.size and identical(item, items[at])
+}
+
 // Sets each item of `out` to the one of `from` that its position picks.
 internal inline fn gather<T: Plain>(from: [T], positions: [u32], edit out: [T]) {
   gather_from(from, 0, positions, edit out)
@@ -81,12 +88,16 @@ internal inline fn gather<T: Plain>(from: [T], positions: [u32], edit out: [T]) 
 
 // The same, where the first item of `from` has the position `first`.
 internal simd fn gather_from<T: Plain>(from: [T], first: u32, positions: [u32], edit out: [T]) {
-  require positions.size == out.size
+  require positions.size == out.size, first + from.size <= 1 << 32
+
+  claim every i in 0..out.size { is_item(out[i], from, positions[i] - first) }
 
   simd512.enable()
   simd.enable_gathers()
   var at: Size = 0
   while at + 16 <= out.size {
+    invariant every i in 0..at { is_item(out[i], from, positions[i] - first) }
+
     // A position before the first wraps to one that's out of range, so it's still caught.
     var picks = [u32(0); 16], items = [from[0]; 16]
     for k in 0..16 { picks[k] = positions[at + k] -% first }
@@ -99,6 +110,9 @@ internal simd fn gather_from<T: Plain>(from: [T], first: u32, positions: [u32], 
 }
 
 internal fn picked<T: Plain>(from: [T], positions: [u32]) -> List<T> {
+  claim result.size == positions.size
+  claim every i, position in positions { is_item(result[i], from, position) }
+
   var out = List.filled(positions.size, from[0])
   gather(from, positions, edit out)
   out
@@ -166,9 +180,14 @@ internal inline fn partition<T: Plain>(
   ys: [T],
   edit chosen: List<u32>,
   edit others: List<u32>,
-  holds: fn(T, T) -> Bool,
+  marks: ProofOnly<List<Bool>>,
+  holds: pure fn(T, T) -> Bool,
 ) {
   require xs.size == ys.size, xs.size <= 1 << 31
+  proved require marks.size == xs.size
+    and every lane in 0..xs.size { marks[lane] == holds(xs[lane], ys[lane]) }
+
+  claim is_listing(chosen, marks, true) and is_listing(others, marks, false)
 
   resize(edit chosen, xs.size, 0)
   resize(edit others, xs.size, 0)
@@ -176,9 +195,15 @@ internal inline fn partition<T: Plain>(
   edit yes = chosen[..]
   edit no = others[..]
   while at + row <= xs.size {
+    invariant count == count_before(marks, true, at)
+      and at - count == count_before(marks, false, at)
+    invariant begins_listing(yes, marks, true, at) and begins_listing(no, marks, false, at)
+
     mask = mask_where(k => holds(xs[at + k], ys[at + k]))
-    list_lanes(mask, u32(at), edit yes[count..count + row])
-    list_lanes(~mask, u32(at), edit no[at - count..at - count + row])
+    prove every k in 0..row { has_bit(mask, k) == marks[at + k] } by { cases k }
+    proof flipping_bits(mask)
+    list_lanes(mask, u32(at), edit yes, count, proof_only(marks), true)
+    list_lanes(~mask, u32(at), edit no, at - count, proof_only(marks), false)
     count += mask.count_ones()
     at += row
   }
@@ -186,38 +211,95 @@ internal inline fn partition<T: Plain>(
   chosen.truncate(count)
   others.truncate(at - count)
   for lane in at..xs.size {
+    invariant chosen.size == count_before(marks, true, lane)
+      and begins_listing(chosen, marks, true, lane)
+    invariant others.size == count_before(marks, false, lane)
+      and begins_listing(others, marks, false, lane)
+
     if holds(xs[lane], ys[lane]) { chosen.push(u32(lane)) } else { others.push(u32(lane)) }
   }
 }
 
-inline fn list_lanes(mask: u8, first: u32, edit out: [u32]) {
-  require out.size == row, first <= 1 << 31
+// Adds a row's lanes to the `count` that are listed, and may write anything in the rest of a row.
+inline fn list_lanes(
+  mask: u8,
+  first: u32,
+  edit list: [u32],
+  count: Size,
+  marks: ProofOnly<List<Bool>>,
+  wanted: Bool,
+) {
+  require first <= 1 << 31
+  proved require count == count_before(marks, wanted, first)
+    and begins_listing(list, marks, wanted, first)
+  proved require is_mask_of(mask, marks, wanted, first)
 
+  claim count_before(marks, wanted, first + row) == count + mask.count_ones()
+  claim begins_listing(list, marks, wanted, first + row)
+
+  spec before = list
+  edit out = list[count..count + row]
   var lanes = [u32(0); row]
   for k in 0..row { lanes[k] = first + u32(set_bits[mask][k]) }
   for k in 0..row { out[k] = lanes[k] }
+  proof listing_a_row(before, list, marks, wanted, first, mask)
 }
 
 // Each of the picks once, in order. They're all below `limit`.
 internal simd fn distinct(picks: [u32], limit: Size) -> List<u32> {
+  claim every pick in picks { result.has(pick) }
+
   simd512.enable()
-  var marks = List.filled(limit.round_up(row), u8(0))
-  for pick in picks { marks[pick] = 1 }
-  var found = List.filled(marks.count(mark => mark != 0) + row, u32(0)), count: Size = 0
-  for at in 0..marks.size by row {
-    // The product gathers eight marks into its top byte.
-    mask = u8((marks.load_le64(at) *% 0x0102_0408_1020_4080) >> 56)
-    list_lanes(mask, u32(at), edit found[count..count + row])
+  var flags = List.filled(limit.round_up(row), u8(0))
+  for i, pick in picks {
+    invariant every flag in flags { flag <= 1 }
+    invariant every j in 0..i { picks[j] < flags.size and flags[picks[j]] == 1 }
+
+    flags[pick] = 1
+  }
+
+  spec marks = flags.map(flag => flag == 1)
+  var found = List.filled(flags.count(flag => flag != 0) + row, u32(0)), count: Size = 0
+  for i in 0..flags.size / row {
+    invariant count == count_before(marks, true, i * row)
+      and begins_listing(found, marks, true, i * row)
+
+    mask = mask_of_flags(flags, i * row)
+    list_lanes(mask, u32(i * row), edit found, count, proof_only(marks), true)
     count += mask.count_ones()
   }
 
   found.truncate(count)
+  prove every pick in picks {
+    marks[pick] and found.get(count_before(marks, true, pick)) == pick
+  }
+
   found
+}
+
+inline fn mask_of_flags(flags: [u8], at: Size) -> u8 {
+  proved require at + row <= flags.size and every flag in flags { flag <= 1 }
+  claim every k in 0..row { has_bit(result, k) == (flags[at + k] == 1) } by { cases k }
+
+  // The product gathers eight flags into its top byte.
+  u8((flags.load_le64(at) *% 0x0102_0408_1020_4080) >> 56)
 }
 
 // Where each pick is in what `distinct` returned.
 internal fn positions_in(found: [u32], limit: Size, picks: [u32]) -> List<u32> {
+  claim result.size == picks.size
+  claim every i, pick in picks {
+    if found.has(pick) { is_item(pick, found, result[i]) }
+  }
+
   var positions = List.filled(limit, u32(0))
-  for position, pick in found { positions[pick] = u32(position) }
+  for position, pick in found {
+    invariant every j in 0..position {
+      found[j] < positions.size and is_item(found[j], found, positions[found[j]])
+    }
+
+    positions[pick] = u32(position)
+  }
+
   picked(positions, picks)
 }

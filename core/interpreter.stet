@@ -261,7 +261,14 @@ fn Block.branch(edit self, if_true: Place, if_false: Place, context: Context) ->
 
 simd fn split(conditions: [F64], edit yes: List<u32>, edit no: List<u32>) {
   simd512.enable()
-  partition(conditions, conditions, edit yes, edit no, (x, _) => x != 0.0)
+  partition(
+    conditions,
+    conditions,
+    edit yes,
+    edit no,
+    proof_only(conditions.map(x => x != 0.0)),
+    (x, _) => x != 0.0,
+  )
 }
 
 fn Block.jump_back(edit self, context: Context) -> Place? {

@@ -114,7 +114,14 @@ data Draw { count: ParticleCount, total: Int, offset: Int }
 simd fn Fate.decide(edit self, weights: [F64], draw: Draw) {
   simd512.enable()
   places = places_before(weights, @tickets_before, draw)
-  partition(places[..weights.size], places[1..], edit @survivors, edit @replaced, (a, b) => a < b)
+  partition(
+    places[..weights.size],
+    places[1..],
+    edit @survivors,
+    edit @replaced,
+    proof_only(range_list(0, weights.size).map(i => places[i] < places[i + 1])),
+    (a, b) => a < b,
+  )
 
   // Each survivor writes at least a row, with no branch, and the next overwrites what's too much.
   extras = Int(places[weights.size]) - @survivors.size
