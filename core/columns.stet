@@ -9,6 +9,31 @@ import ./marks { begins_listing, count_before, counts_add_up, counts_rise, is_li
 // The number of lanes in a vector.
 internal const row = 8
 
+// The number of a block's first particle, or `count` for the one after the last block.
+internal spec fn block_start(block: Int, size: Int, count: Int) -> Int {
+  opaque
+
+  claim if block >= 0 and size >= 0 and count >= 0 { 0 <= result <= count }
+  claim if block == 0 and count >= 0 { result == 0 }
+
+  min(block * size, count)
+}
+
+internal proof fn blocks_adjoin(block: Int, size: Int, count: Int) {
+  require size > 0, count >= 0, 0 <= block <= count.ceil_div(size)
+  claim if block == count.ceil_div(size) {
+    block_start(block, size, count) == count
+  } else {
+    block_start(block, size, count) == block * size
+      and block * size < count
+      and block * size / size == block
+      and block_start(block + 1, size, count) == min(block * size + size, count)
+  }
+
+  unfold block_start(block, size, count)
+  unfold block_start(block + 1, size, count)
+}
+
 // A number for each lane. If they all have the same one, it's only worked on once.
 internal type Numbers = one(F64) | many([F64])
 

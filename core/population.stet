@@ -32,6 +32,7 @@ internal type Population {
   resampling_stream: Rng,
 }
   claim @weights.block_size == @block_size
+  claim @selection.block_size == @block_size and @selection.fates.size == @blocks.size
   claim @blocks.size == @weights.count().ceil_div(@block_size)
 
 // A smaller block isn't worth waking a core for.

@@ -4,10 +4,21 @@
 // Running totals over the blocks tell each one where its tickets, its survivors and its extra
 // offspring come in the whole population's. It needs nothing else from the others.
 
+part proofs/selection
+
+import parallel
 import random { Rng }
 import cpu/simd512
-import ./columns { Numbers, partition, resize, row }
-import ./resampling { ParticleCount, choose_parents, ticket_budget }
+import ./columns { Numbers, block_start, blocks_adjoin, partition, resize, row }
+import ./marks { count_before, count_of_part, counts_add_up, counts_rise, is_listing }
+import ./plan {
+  Plan, are_fair_parents, donor_is, extras_rise, is_lottery, parent_survives, places_won,
+  plan_is_fair, tickets_add_up, tickets_before, tickets_rise,
+}
+import ./resampling {
+  ParticleCount, are_planned, are_weights, choose_parents, offset_from, ticket_budget, tickets_held,
+  tickets_of,
+}
 
 // What becomes of one block's particles, which are named by their lanes in the block.
 internal type Fate {
@@ -21,7 +32,10 @@ internal type Fate {
 }
 
 // This is kept from one resampling to the next, so that its lists are used again.
-internal type Selection { block_size: Size where it > 0, internal readonly fates: List<Fate> }
+internal type Selection {
+  internal readonly block_size: Size where it > 0,
+  internal readonly fates: List<Fate>,
+}
 
 internal fn Selection.new(count: ParticleCount, block_size: Size) -> Selection {
   Selection { block_size, fates: List.filled(count.ceil_div(block_size), Fate {}) }
@@ -47,43 +61,79 @@ internal fn Selection.fill<T: Plain>(self, edit items: [T], f: pure fn(Int, [u32
   })
 }
 
+// The survivors' numbers, in order.
+internal spec fn Selection.survivors(self) -> [Int] {
+  survivors_in(@fates, @block_size, @fates.size)
+}
+
+spec fn survivors_in(fates: [Fate], size: Int, blocks: Int) -> [Int] {
+  if not (0 < blocks <= fates.size) { return [] }
+  survivors_in(fates, size, blocks - 1)
+    + fates[blocks - 1].survivors.map(lane => (blocks - 1) * size + lane)
+}
+
+// The number of each particle's parent, or -1 if it has none.
+internal spec fn Selection.parents_by(self, ranks: [u32]) -> [Int] {
+  ranks.map(rank => @survivors().get(rank) else -1)
+}
+
 // Chooses the survivors, and sets `ranks` to the position of each particle's parent among them. The
 // best weight has to be 1.
 internal fn Selection.choose(edit self, weights: [F64], edit rng: Rng, edit ranks: [u32]) {
   require ParticleCount.of(weights.size) is not none, ranks.size == weights.size
+  proved require @fates.size == weights.size.ceil_div(@block_size)
 
-  tested claim @parents(ranks) == plain_parents(weights, old rng)
-
-  (count, size) = (weights.size, @block_size)
-  @fates.parallel_each((k, edit fate) => {
-    fate.tickets = count_tickets(weights.chunk_up_to(k, size), most_tickets(count))
-  })
-
-  var total = 0
-  for edit fate in @fates { (fate.tickets_before, total) = (total, total + fate.tickets) }
-  draw = Draw { count, total, offset: rng.below(total) }
-  @fates.parallel_each((k, edit fate) => fate.decide(weights.chunk_up_to(k, size), draw))
-
-  var survivors = 0, donors = 0
-  for edit fate in @fates {
-    (fate.survivors_before, survivors) = (survivors, survivors + fate.survivors.size)
-    (fate.donors_before, donors) = (donors, donors + fate.donors.size)
+  // Every particle gets a parent, which has a weight above zero and isn't replaced itself.
+  claim every rank in ranks { rank < @survivors().size }
+  claim every rank, parent in @survivors() {
+    0 <= parent < weights.size and weights[parent] > 0.0 and ranks[parent] == rank
   }
 
-  if survivors + donors != count { panic("resampling keeps the number of particles") }
-  ranks.parallel_chunks(size, (start, edit chunk) => @rank(start, edit chunk))
+  // Each particle gets its share of the places, to within one.
+  claim are_fair_parents(@parents_by(ranks), tickets_of(weights))
+  claim every i, parent in plain_parents(weights, old rng) { parent == @parents_by(ranks)[i] }
+  claim @fates.size == old @fates.size
+
+  (count, size) = (weights.size, @block_size)
+  total = count_all_tickets(edit @fates, size, weights)
+  draw = Draw { count, total, offset: rng.below(total), tickets: proof_only(tickets_of(weights)) }
+  decide_all(edit @fates, size, weights, draw)
+  add_up_fates(edit @fates, size, proof_only(draw.plan()))
+  rank_all(@fates, size, edit ranks, proof_only(draw.plan()))
+  proof {
+    ranks_name_parents(@fates, size, draw.plan(), ranks)
+    plan_is_fair(draw.tickets, draw.offset, @parents_by(ranks))
+    prove every rank, parent in @survivors() { @parents_by(ranks)[parent] == parent }
+    prove draw.offset == offset_from(old rng, total)
+  }
 }
 
 fn plain_parents(weights: [F64], rng: Rng) -> List<u32> {
+  claim result.size == weights.size
+  claim if are_weights(weights) { are_planned(result.map(parent => Int(parent)), weights, rng) }
+
   var own = copy rng
   choose_parents(weights, edit own)
 }
 
 // The number of each particle's parent.
 internal fn Selection.parents(self, ranks: [u32]) -> List<u32> {
+  claim result.size == ranks.size and every i, parent in result { parent == @parents_by(ranks)[i] }
+
   var survivors = List<u32>()
   for k, fate in @fates {
-    for lane in fate.survivors { survivors.push(u32(k * @block_size) + lane) }
+    spec earlier = survivors_in(@fates, @block_size, k)
+
+    invariant survivors.size == earlier.size
+      and every i, survivor in survivors { survivor == earlier[i] }
+
+    spec all = survivors_in(@fates, @block_size, k + 1)
+    for j, lane in fate.survivors {
+      invariant survivors.size == earlier.size + j
+        and every i, survivor in survivors { survivor == all[i] }
+
+      survivors.push(u32(k * @block_size) + lane)
+    }
   }
 
   ranks.map(rank => survivors[rank])
@@ -96,88 +146,343 @@ inline fn tickets_for(weight: F64, most: F64) -> Int {
   (weight * most).to_int_clamped(0, ticket_budget)
 }
 
-simd fn count_tickets(weights: [F64], most: F64) -> Int {
+// Notes where each block's tickets begin, and returns how many there are in all.
+fn count_all_tickets(edit fates: [Fate], size: Size, weights: [F64]) -> Int {
+  require ParticleCount.of(weights.size) is not none
+  proved require size > 0 and fates.size == weights.size.ceil_div(size)
+
+  spec tickets = tickets_of(weights)
+  claim are_weights(weights) and result == tickets.sum() and result <= 2 * ticket_budget
+  claim every k, fate in fates {
+    fate.tickets_before == tickets_before_block(tickets, size, k)
+  }
+
+  all: ProofOnly<List<Int>> = proof_only(tickets)
+  fates.parallel_each((k, edit fate) => {
+    invariant every i in 0..block_start(k, size, weights.size) { 0.0 <= weights[i] <= 1.0 }
+    invariant every j in 0..k {
+      fates[j].tickets
+        == tickets_before_block(tickets, size, j + 1) - tickets_before_block(tickets, size, j)
+    }
+
+    proof blocks_adjoin(k, size, weights.size)
+    proof block_has_tickets(weights, k * size, block_start(k + 1, size, weights.size))
+    fate.tickets = count_tickets(weights.chunk_up_to(k, size), weights.size, all, k * size)
+  })
+
+  var total = 0
+  for k in 0..fates.size {
+    invariant total == tickets_before_block(tickets, size, k)
+    invariant every j in 0..k {
+      fates[j].tickets_before == tickets_before_block(tickets, size, j)
+    }
+
+    invariant every j in k..fates.size {
+      fates[j].tickets
+        == tickets_before_block(tickets, size, j + 1) - tickets_before_block(tickets, size, j)
+    }
+
+    (fates[k].tickets_before, total) = (total, total + fates[k].tickets)
+  }
+
+  proof {
+    blocks_adjoin(fates.size, size, weights.size)
+    tickets_add_up(tickets, tickets.size)
+    tickets_are_within_budget(weights)
+  }
+
+  total
+}
+
+// The block's weights begin at `first` among those that have these `tickets`.
+simd fn count_tickets(
+  weights: [F64],
+  count: ParticleCount,
+  tickets: ProofOnly<List<Int>>,
+  first: Size,
+) -> Int {
+  proved require tickets.size == count and has_tickets(weights, tickets, first)
+  claim are_weights(weights)
+  claim result == tickets_before(tickets, first + weights.size) - tickets_before(tickets, first)
+
   simd512.enable()
   if not Numbers.many(weights).all(weight => 0.0 <= weight <= 1.0) {
     panic("a weight is from 0 to 1")
   }
 
   // This can't wrap, since all the particles' tickets are within the budget.
+  prove are_weights(weights)
+  most = most_tickets(count)
+  spec limit = 2 * (ticket_budget / count)
   var sum = 0
-  for i in 0..weights.size { sum = sum +% tickets_for(weights[i], most) }
+  for i in 0..weights.size {
+    invariant sum == tickets_before(tickets, first + i) - tickets_before(tickets, first)
+    invariant 0 <= sum <= i * limit
+
+    prove (i + 1) * limit <= 2 * ticket_budget by { mul_monotonic(i + 1, count, limit) }
+    proof tickets_agree(weights[i], count)
+    sum = sum +% tickets_for(weights[i], most)
+  }
+
   sum
 }
 
 // The first t of the `total` tickets win (offset + t * count) / total places, rounded down.
-data Draw { count: ParticleCount, total: Int, offset: Int }
+type Draw { count: ParticleCount, total: Int, offset: Int, tickets: ProofOnly<List<Int>> }
+  claim is_lottery(@tickets, @offset) and @count == @tickets.size
+  claim @total == @tickets.sum() and @total <= 2 * ticket_budget
 
-simd fn Fate.decide(edit self, weights: [F64], draw: Draw) {
+spec fn Draw.plan(self) -> Plan { Plan.of(@tickets, @offset) }
+
+fn decide_all(edit fates: [Fate], size: Size, weights: [F64], draw: Draw) {
+  proved require size > 0
+    and fates.size == weights.size.ceil_div(size)
+    and draw.tickets == tickets_of(weights)
+  proved require every k, fate in fates {
+    fate.tickets_before == tickets_before_block(draw.tickets, size, k)
+  }
+
+  claim every k, fate in fates { fate.follows(draw.plan(), size, k) }
+
+  fates.parallel_each((k, edit fate) => {
+    invariant every j in 0..k { fates[j].follows(draw.plan(), size, j) }
+    invariant every j in k..fates.size {
+      fates[j].tickets_before == tickets_before_block(draw.tickets, size, j)
+    }
+
+    proof blocks_adjoin(k, size, weights.size)
+    proof block_has_tickets(weights, k * size, block_start(k + 1, size, weights.size))
+    fate.decide(weights.chunk_up_to(k, size), draw, k * size)
+  })
+}
+
+simd fn Fate.decide(edit self, weights: [F64], draw: Draw, first: Size) {
+  spec plan = draw.plan()
+  spec last = first + weights.size
+  proved require has_tickets(weights, draw.tickets, first)
+    and @tickets_before == tickets_before(draw.tickets, first)
+  claim lists_lanes(@survivors, plan, true, first, last)
+    and lists_lanes(@replaced, plan, false, first, last)
+  claim lists_donors(@donors, plan, first, last)
+
   simd512.enable()
-  places = places_before(weights, @tickets_before, draw)
+  places = places_before(weights, @tickets_before, draw, first)
+  spec marks = plan.marks[first..last]
   partition(
     places[..weights.size],
     places[1..],
     edit @survivors,
     edit @replaced,
-    proof_only(range_list(0, weights.size).map(i => places[i] < places[i + 1])),
+    proof_only(marks),
     (a, b) => a < b,
   )
+  proof {
+    listing_a_block(@survivors, plan, true, first, last)
+    listing_a_block(@replaced, plan, false, first, last)
+  }
+
+  list_donors(@survivors, places, edit @donors, proof_only(plan), first)
+}
+
+inline fn list_donors(
+  survivors: [u32],
+  places: [u32],
+  edit list: List<u32>,
+  plan: ProofOnly<Plan>,
+  first: Size,
+) {
+  spec last = first + places.size - 1
+  proved require lists_lanes(survivors, plan, true, first, last)
+  proved require every i, won in places { won == plan.won[first + i] - plan.won[first] }
+  claim lists_donors(list, plan, first, last)
 
   // Each survivor writes at least a row, with no branch, and the next overwrites what's too much.
-  extras = Int(places[weights.size]) - @survivors.size
-  resize(edit @donors, extras + row, 0)
-  edit donors = @donors[..]
-  for rank, lane in @survivors {
+  extras = Int(places[places.size - 1]) - survivors.size
+  resize(edit list, extras + row, 0)
+  prove every extra in 0..extras { 0 <= donor_rank(plan, first, extra) < survivors.size } by {
+    donor_is_in_block(plan, plan.extras(first) + extra, first, last)
+  }
+
+  proof extras_rise(plan, first, last)
+  edit donors = list[..]
+  for rank, lane in survivors {
+    invariant every extra in 0..extras {
+      if donor_rank(plan, first, extra) < rank { donors[extra] == donor_rank(plan, first, extra) }
+    }
+
     (start, end) = (Int(places[lane]) - rank, Int(places[Int(lane) + 1]) - rank - 1)
+    prove every extra in 0..extras {
+      (donor_rank(plan, first, extra) < rank) == (extra < start)
+        and (donor_rank(plan, first, extra) <= rank) == (extra < end)
+    } by {
+      donors_are_in_order(plan, plan.extras(first) + extra, first + lane, first, last)
+    }
+
     donors[start..start + row].copy_from([u32(rank); row])
     if end > start + row { donors[start..end].fill(u32(rank)) }
   }
 
-  @donors.truncate(extras)
+  list.truncate(extras)
 }
 
 // How many places the block's earlier lanes win, for each lane and then for the end of the block.
-simd fn places_before(weights: [F64], tickets_before: Int, draw: Draw) -> List<u32> {
+simd fn places_before(weights: [F64], earlier: Int, draw: Draw, first: Size) -> List<u32> {
+  spec tickets = draw.tickets
+  spec won = draw.plan().won
+  proved require has_tickets(weights, tickets, first) and earlier == tickets_before(tickets, first)
+  claim result.size == weights.size + 1
+  claim every i, places in result { places == won[first + i] - won[first] }
+
   simd512.enable()
-  Draw { count, total, offset } = draw
-  carry = Int((i128(tickets_before) * count + offset) % total)
-  (most, start, rate) = (most_tickets(count), F64(carry) / F64(total), F64(count) / F64(total))
-  var places = List.filled(weights.size + 1, u32(0)), sums = [0; 256], sum = 0
-  for at in 0..weights.size by sums.size {
+  Draw { count, total, offset, .. } = draw
+  proof tickets_rise(tickets, 0, first)
+  scale = Scale.new(count, total, carry: Int((i128(earlier) * count + offset) % total))
+  most = most_tickets(count)
+  var places = List.filled(weights.size + 1, u32(0)), sums = [0; 256], sum = 0, at: Size = 0
+  while at < weights.size {
+    invariant at <= weights.size and sum == tickets_before(tickets, first + at) - earlier
+    invariant places.size == weights.size + 1
+      and every i in 0..at + 1 { places[i] == won[first + i] - won[first] }
+
     piece = weights[at..].first_items(sums.size)
-    for i in 0..piece.size { sums[i] = tickets_for(piece[i], most) }
     for i in 0..piece.size {
+      invariant every j in 0..i { sums[j] == tickets[first + at + j] }
+
+      proof tickets_agree(weights[at + i], count)
+      sums[i] = tickets_for(piece[i], most)
+    }
+
+    for i in 0..piece.size {
+      invariant sum == tickets_before(tickets, first + at + i) - earlier
+      invariant every j in 0..i {
+        sums[j] == tickets_before(tickets, first + at + j + 1) - earlier
+      }
+
+      invariant every j in i..piece.size { sums[j] == tickets[first + at + j] }
+
       sum += sums[i]
       sums[i] = sum
     }
 
-    // Floats give the quotient to within 1. Its remainder is then small, so it comes out exactly
-    // from arithmetic modulo 2^64, and says which way to correct it.
     edit out = places[at + 1..][..piece.size]
     for i in 0..piece.size {
-      guess = (start + F64(sums[i]) * rate).to_int_clamped(0, count)
-      left = carry +% sums[i] *% count -% guess *% total
-      out[i] = u32(guess + Int(left >= total) - Int(left < 0))
+      invariant every j in 0..i { out[j] == won[first + at + j + 1] - won[first] }
+
+      proof counting_from_a_carry(tickets, offset, first, first + at + i + 1, scale.carry, sums[i])
+      out[i] = u32(scale.places(sums[i]))
     }
+
+    at += piece.size
   }
 
   places
 }
 
-// A survivor keeps its place, and the extra offspring take the other places in order.
-fn Selection.rank(self, start: Size, edit ranks: [u32]) {
-  fate = @fates[start / @block_size]
-  first = u32(fate.survivors_before)
-  for rank, lane in fate.survivors { ranks[lane] = first + u32(rank) }
+// Turns a block's tickets into places, without dividing. `carry` is what the earlier blocks left.
+type Scale { count: ParticleCount, total: Int, carry: Int, start: F64, rate: F64 }
+  claim 0 <= @carry < @total <= 2 * ticket_budget
+  claim identical(@start, F64(@carry) / F64(@total)) and identical(@rate, F64(@count) / F64(@total))
 
-  replaced_before = start - fate.survivors_before
-  var done = 0
-  for other in @fates[@fates.partition_point(each => each.donors_before <= replaced_before) - 1..] {
-    if done == fate.replaced.size { break }
+inline fn Scale.new(count: ParticleCount, total: Int, carry: Int) -> Scale {
+  proved require 0 <= carry < total <= 2 * ticket_budget
+
+  Scale { count, total, carry, start: F64(carry) / F64(total), rate: F64(count) / F64(total) }
+}
+
+// Floats give the quotient to within 1.
+inline fn Scale.guess(self, tickets: Int) -> Int {
+  proved require 0 <= tickets <= @total
+  claim 0 <= result <= @count
+  claim (result - 1) * @total <= @carry + tickets * @count
+  claim @carry + tickets * @count < (result + 2) * @total
+
+  (@start + F64(tickets) * @rate).to_int_clamped(0, @count)
+}
+
+inline fn Scale.places(self, tickets: Int) -> Int {
+  proved require 0 <= tickets <= @total
+  claim result == (@carry + tickets * @count) / @total
+
+  // The guess's remainder is small, so it comes out exactly from arithmetic modulo 2^64, and says
+  // which way to correct it.
+  guess = @guess(tickets)
+  left = @carry +% tickets *% @count -% guess *% @total
+  prove left == @carry + tickets * @count - guess * @total
+  guess + Int(left >= @total) - Int(left < 0)
+}
+
+fn add_up_fates(edit fates: [Fate], size: Size, plan: ProofOnly<Plan>) {
+  proved require every k, fate in fates { fate.follows(plan, size, k) }
+  claim every k, fate in fates {
+    fate.follows(plan, size, k) and fate.has_totals(plan, size, k)
+  }
+
+  var survivors = 0, donors = 0
+  for k in 0..fates.size {
+    invariant survivors == plan.kept(block_start(k, size, plan.size()))
+    invariant donors == plan.extras(block_start(k, size, plan.size()))
+    invariant every j, fate in fates {
+      fate.follows(plan, size, j) and (j >= k or fate.has_totals(plan, size, j))
+    }
+
+    edit fate = fates[k]
+    (fate.survivors_before, survivors) = (survivors, survivors + fate.survivors.size)
+    (fate.donors_before, donors) = (donors, donors + fate.donors.size)
+  }
+}
+
+fn rank_all(fates: [Fate], size: Size, edit ranks: [u32], plan: ProofOnly<Plan>) {
+  proved require ranks.size == plan.size() and all_follow(fates, size, plan)
+  claim every i, rank in ranks { rank == plan.kept(plan.parent(i)) }
+
+  parallel.each_index(fates.size, k => {
+    invariant every i in 0..block_start(k, size, ranks.size) {
+      ranks[i] == plan.kept(plan.parent(i))
+    }
+
+    proof blocks_adjoin(k, size, plan.size())
+    rank_block(fates, size, k, edit ranks.chunk_up_to(k, size), plan)
+  })
+
+  proof blocks_adjoin(fates.size, size, plan.size())
+}
+
+// A survivor keeps its place, and the extra offspring take the other places in order.
+fn rank_block(fates: [Fate], size: Size, block: Size, edit ranks: [u32], plan: ProofOnly<Plan>) {
+  spec start = block_start(block, size, plan.size())
+  spec end = block_start(block + 1, size, plan.size())
+  proved require all_follow(fates, size, plan) and block < fates.size and ranks.size == end - start
+  claim every lane, rank in ranks { rank == plan.kept(plan.parent(start + lane)) }
+
+  fate = fates[block]
+  first = u32(fate.survivors_before)
+  for rank, lane in fate.survivors {
+    invariant are_ranked(ranks, plan, start, rank, 0)
+
+    ranks[lane] = first + u32(rank)
+  }
+
+  replaced_before = block * size - fate.survivors_before
+  prove replaced_before == plan.gaps(start) by {
+    blocks_adjoin(block, size, plan.size())
+    counts_add_up(plan.marks, start)
+  }
+
+  var done = 0, k = fates.partition_point(each => each.donors_before <= replaced_before) - 1
+  while done < fate.replaced.size {
+    invariant 0 <= done and are_ranked(ranks, plan, start, fate.survivors.size, done)
+
+    other = fates[k]
     donors = other.donors[replaced_before + done - other.donors_before..]
     lanes = fate.replaced[done..].first_items(donors.size)
     base = u32(other.survivors_before)
-    for i, lane in lanes { ranks[lane] = base + donors[i] }
-    done += lanes.size
+    prove every i, lane in lanes { base + donors[i] == plan.kept(plan.parent(start + lane)) }
+    for i, lane in lanes {
+      invariant are_ranked(ranks, plan, start, fate.survivors.size, done + i)
+
+      ranks[lane] = base + donors[i]
+    }
+
+    (done, k) = (done + lanes.size, k + 1)
   }
 }

@@ -27,7 +27,14 @@ test "so do even weights, and a lone survivor" (seed: Int) {
 }
 
 test "a place that floats would round to the wrong particle goes to the right one" {
+  weights = List.filled(49, 1.0)
   total = 49 * tickets_for(1.0, most_tickets(49))
-  draw = Draw { count: 49, total, offset: each(0, total - 1) }
-  expect places_before(List.filled(49, 1.0), 0, draw) == List.filled_by(50, i => u32(i))
+  draw = Draw {
+    count: 49,
+    total,
+    offset: each(0, total - 1),
+    tickets: proof_only(tickets_of(weights)),
+  }
+
+  expect places_before(weights, 0, draw, 0) == List.filled_by(50, i => u32(i))
 }
