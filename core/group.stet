@@ -11,7 +11,7 @@ import ./fault { Fault }
 import ./formula { Span }
 import ./memory { Memory, max_lanes, page_words }
 import ./pages { Page, Pages }
-import ./queue { Lanes }
+import ./queue { Lanes, lanes_are_few }
 
 // What a value has a number for: the whole group, each particle, or each ancestor in a view.
 internal type Shape = same | own | shared(Size)
@@ -31,6 +31,11 @@ internal type Group {
   stack: List<Value> = [],
   views: List<View> = [],
 }
+  // A group fits in its block, and has no particle twice.
+  claim @size <= @width and @lanes.fit(@width)
+  claim @size == if @lanes is :listed(lanes) { lanes.size } else { @width }
+
+internal spec fn Group.has(self, lane: Int) -> Bool { @lanes.has(lane, @width) }
 
 internal fn Group.new(first: Size, width: Size) -> Group {
   Group { first, width, size: width, pages: Pages.new(width) }
@@ -38,6 +43,10 @@ internal fn Group.new(first: Size, width: Size) -> Group {
 
 // Changes which particles are in the group, and returns those that were.
 internal fn Group.swap_lanes(edit self, take lanes: Lanes) -> Lanes {
+  proved require lanes.fit(@width)
+  claim @lanes == lanes and result == old @lanes
+
+  proof if lanes is :listed(list) { lanes_are_few(list, @width) }
   @size = if lanes is :listed(list) { list.size } else { @width }
   replace(edit @lanes, lanes)
 }

@@ -13,7 +13,7 @@ import ./group { Group, address_of }
 import ./layout { Layout }
 import ./memory { Memory }
 import ./program { Place, Program }
-import ./queue { Lanes, Queue }
+import ./queue { Lanes, Queue, are_lanes }
 import ./streams { Bank, gather_streams, scatter_streams, spare_bank }
 import ./weighing { check_parameters, weigh }
 import ./weights { Tally, impossible }
@@ -42,8 +42,37 @@ internal type Block {
   internal readonly tally: Tally = Tally {},
   internal readonly fault: Fault? = none,  // After one, the block can't take another step.
 }
+  claim @paused.width == @group.width and @waiting.width == @group.width
+  // No particle is in both queues.
+  claim every lane in 0..@group.width { not (@paused.has(lane) and @waiting.has(lane)) }
+
+internal spec fn Block.is_idle(self) -> Bool { @fault is none and @waiting.parties.is_empty() }
+
+// Between steps, every particle that isn't ruled out is paused at some place.
+internal spec fn Block.is_paused(self, logs: [F64]) -> Bool {
+  @is_idle() and logs.size == @group.width and every lane, log in logs {
+    if log > impossible { @paused.has(lane) }
+  }
+}
+
+spec fn Block.is_queued(self, lane: Int) -> Bool { @paused.has(lane) or @waiting.has(lane) }
+
+// The group's particles are in neither queue.
+spec fn Block.is_running(self) -> Bool {
+  every lane in 0..@group.width { not (@group.has(lane) and @is_queued(lane)) }
+}
+
+// Just the particles that were queued or running before are now queued.
+spec fn Block.has_requeued(self, before: Block) -> Bool {
+  every lane in 0..@group.width {
+    @is_queued(lane) == (before.is_queued(lane) or before.group.has(lane))
+  }
+}
 
 internal fn Block.new(first: Size, width: Size, seed: Int) -> Block {
+  claim result.group.first == first and result.group.width == width
+  claim result.is_idle() and every lane in 0..width { result.paused.has(lane) }
+
   Block {
     group: Group.new(first, width),
     paused: Queue.all_at(0, width),
@@ -54,9 +83,19 @@ internal fn Block.new(first: Size, width: Size, seed: Int) -> Block {
 
 // Starts again after a resampling, with nothing written and the particles at these places.
 internal fn Block.inherit(edit self, take places: Queue) {
+  proved require places.width == @group.width and @is_idle()
+  claim @has_inherited(old self, places)
+
   @words.clear(edit @group)
   @group.forget_views()
   (@paused, @tally) = (places, Tally {})
+}
+
+internal spec fn Block.has_inherited(self, before: Block, places: Queue) -> Bool {
+  @is_idle()
+    and @paused == places
+    and @group.first == before.group.first
+    and @group.width == before.group.width
 }
 
 // Runs each particle until it has made an observation or finished. `logs` are the particles'
@@ -69,18 +108,13 @@ internal fn Block.advance(
   edit logs: [F64],
   best: F64,
 ) {
+  require logs.size == @group.width
+
   claim identical(@tally, Tally.of(logs))
+  claim if (old self).is_paused(old logs) and @fault is none { @is_paused(logs) }
 
   if best != 0.0 { add_logs(:one(-best), :whole, edit logs) }
-  if @tally.worst - best == impossible {
-    while @paused.pop() is some(party) {
-      lanes = party.lanes.list(logs.size).into_filtered(lane => logs[lane] != impossible)
-      @waiting.add(party.place, :listed(lanes))
-    }
-  } else {
-    swap(edit @waiting, edit @paused)
-  }
-
+  @wake(logs, is_any_ruled_out: @tally.worst - best == impossible)
   @has_observed = false
   if @is_in_batches {
     @run_in_batches(context, edit memory, edit logs) catch fault { @fault = fault }
@@ -91,10 +125,46 @@ internal fn Block.advance(
   @tally = Tally.of(logs)
 }
 
+fn Block.wake(edit self, logs: [F64], is_any_ruled_out: Bool) {
+  proved require logs.size == @group.width
+  claim every lane, log in logs {
+    if log > impossible and (old @paused).has(lane) { @is_queued(lane) }
+  }
+
+  if not is_any_ruled_out { return swap(edit @waiting, edit @paused) }
+  while @paused.pop() is some(party) {
+    invariant every lane in 0..@group.width { not (@paused.has(lane) and @waiting.has(lane)) }
+    invariant every lane, log in logs {
+      if log > impossible and (old @paused).has(lane) { @paused.has(lane) or @waiting.has(lane) }
+    }
+
+    @waiting.add(
+      party.place,
+      :listed(party.lanes.only(logs.size, lane => logs[lane] != impossible)),
+    )
+  }
+}
+
+// A particle that was ruled out still is.
+spec fn stay_ruled_out(before: [F64], logs: [F64]) -> Bool {
+  logs.size == before.size and every lane, log in logs {
+    if log > impossible { before[lane] > impossible }
+  }
+}
+
 // Those that are furthest behind run first, which brings the two sides of a branch together again.
 fn Block.run_waiting(edit self, context: Context, edit memory: Memory?, edit logs: [F64])
     fails Fault {
+  claim stay_ruled_out(old logs, logs)
+  claim if succeeds {
+    @waiting.parties.is_empty()
+      and every lane in 0..@group.width { @paused.has(lane) == (old self).is_queued(lane) }
+  }
+
   while @waiting.pop() is some(party) {
+    invariant stay_ruled_out(old logs, logs)
+    invariant every lane in 0..@group.width { @is_queued(lane) == (old self).is_queued(lane) }
+
     start = party.place
     _ = @group.swap_lanes(take party.lanes)
     @run_group(start, context, edit memory, edit logs)
@@ -106,15 +176,45 @@ internal fn Block.expect_fault(edit self) { @is_in_batches = true }
 
 fn Block.run_in_batches(edit self, context: Context, edit memory: Memory?, edit logs: [F64])
     fails Fault {
-  all = replace(edit @waiting, Queue.keeping_order())
+  proved require logs.size == @group.width
+  claim stay_ruled_out(old logs, logs)
+  claim if succeeds {
+    @waiting.parties.is_empty()
+      and every lane in 0..@group.width { @paused.has(lane) == (old self).is_queued(lane) }
+  }
+
+  all = replace(edit @waiting, Queue.keeping_order(logs.size))
   for batch in 0..logs.size.ceil_div(fault_batch) {
-    for party in all.parties {
-      lanes = party.lanes.list(logs.size).into_filtered(lane => lane / fault_batch == batch)
-      @waiting.add(party.place, :listed(lanes.sorted()))
+    invariant stay_ruled_out(old logs, logs)
+    invariant @waiting.parties.is_empty()
+    invariant every lane in 0..logs.size {
+      @paused.has(lane) == ((old @paused).has(lane) or all.has(lane) and lane / fault_batch < batch)
     }
 
+    @waiting = batch_of(all, batch)
     @run_waiting(context, edit memory, edit logs)
   }
+}
+
+fn batch_of(all: Queue, batch: Int) -> Queue {
+  claim result.width == all.width
+  claim every lane in 0..all.width {
+    result.has(lane) == (all.has(lane) and lane / fault_batch == batch)
+  }
+
+  var queue = Queue.keeping_order(all.width)
+  for k, party in all.parties {
+    invariant every lane in 0..all.width {
+      queue.has(lane)
+        == (lane / fault_batch == batch
+          and any j in 0..k { all.parties[j].lanes.has(lane, all.width) })
+    }
+
+    lanes = party.lanes.only(all.width, lane => lane / fault_batch == batch)
+    queue.add(party.place, :listed(lanes.sorted()))
+  }
+
+  queue
 }
 
 // Runs the group until it pauses, splits or catches up with others.
@@ -125,11 +225,20 @@ fn Block.run_group(
   edit memory: Memory?,
   edit logs: [F64],
 ) fails Fault {
+  proved require @is_running()
+  claim stay_ruled_out(old logs, logs)
+  claim if succeeds { @has_requeued(old self) }
+
   end = context.program.end()
   horizon = @waiting.parties.last()?.place else end
   is_alone = @waiting.parties.is_empty() and @paused.parties.is_empty() and not @is_in_batches
   var place = start, has_observed = false
   while place < horizon and not has_observed {
+    invariant stay_ruled_out(old logs, logs)
+    invariant @waiting == old @waiting
+      and @paused == old @paused
+      and @group.lanes == old @group.lanes
+
     instruction = context.program.instructions[place]
     place += 1
     match instruction {
@@ -174,6 +283,8 @@ fn Block.run_group(
 
 // Ends the group's turn, and returns its particles.
 fn Block.disband(edit self, context: Context) -> Lanes {
+  claim result == old @group.lanes
+
   @words.flush(edit @group, context.ancestry)
   @group.swap_lanes(:whole)
 }
@@ -239,6 +350,15 @@ fn Block.store(edit self, address: Size, context: Context, is_alone: Bool) {
 
 // Returns where the group goes if it agrees. Otherwise its turn is over.
 fn Block.branch(edit self, if_true: Place, if_false: Place, context: Context) -> Place? {
+  proved require @is_running()
+  claim if succeeds {
+    if result is none {
+      @has_requeued(old self)
+    } else {
+      @waiting == old @waiting and @group.lanes == old @group.lanes
+    }
+  }
+
   @group.spread(1)
   check_conditions(@group.numbers(0))
   var yes = List<u32>(), no = List<u32>()
@@ -253,13 +373,33 @@ fn Block.branch(edit self, if_true: Place, if_false: Place, context: Context) ->
   @group.drop(1)
   if no.is_empty() { return if_true }
   if yes.is_empty() { return if_false }
-  if @disband(context) is :listed(lanes) { (yes, no) = (picked(lanes, yes), picked(lanes, no)) }
+  lanes = @disband(context)
+  to_lanes(lanes, @group.width, edit yes, edit no)
   @waiting.add(if_false, :listed(no))
   @waiting.add(if_true, :listed(yes))
   none
 }
 
+// Each of the lanes is on just one of the two sides, and no other is on either.
+spec fn are_sides(yes: [u32], no: [u32], lanes: Lanes, width: Int) -> Bool {
+  are_lanes(yes, width) and are_lanes(no, width) and every lane in 0..width {
+    Int(any each in yes { each == lane }) + Int(any each in no { each == lane })
+      == Int(lanes.has(lane, width))
+  }
+}
+
+// Turns positions in a group into lanes in its block.
+fn to_lanes(lanes: Lanes, width: Size, edit yes: List<u32>, edit no: List<u32>) {
+  proved require lanes.fit(width)
+    and are_sides(yes, no, :whole, if lanes is :listed(list) { list.size } else { width })
+  claim are_sides(yes, no, lanes, width)
+
+  if lanes is :listed(list) { (yes, no) = (picked(list, yes), picked(list, no)) }
+}
+
 simd fn split(conditions: [F64], edit yes: List<u32>, edit no: List<u32>) {
+  claim are_sides(yes, no, :whole, conditions.size)
+
   simd512.enable()
   partition(
     conditions,
@@ -272,6 +412,13 @@ simd fn split(conditions: [F64], edit yes: List<u32>, edit no: List<u32>) {
 }
 
 fn Block.jump_back(edit self, context: Context) -> Place? {
+  proved require @is_running()
+  claim if result is none {
+    @has_requeued(old self)
+  } else {
+    @waiting == old @waiting and @group.lanes == old @group.lanes
+  }
+
   @group.spread(1)
   words = @group.numbers(0)
   first = words.at(0)
@@ -280,7 +427,8 @@ fn Block.jump_back(edit self, context: Context) -> Place? {
     return to_place(first)
   }
 
-  @waiting.add_each(@group.lanes.list(@group.width), i => to_place(words.at(i)))
+  places = List.filled_by(@group.size, i => to_place(words.at(i)))
+  @waiting.add_each(@group.lanes.list(@group.width), places)
   @group.drop(1)
   _ = @disband(context)
   none
@@ -310,6 +458,8 @@ fn Block.draw(edit self, family: Family) {
 }
 
 fn Block.observe(edit self, family: Family, edit logs: [F64]) {
+  claim stay_ruled_out(old logs, logs)
+
   // A shared value's range may take in ancestors of other blocks or of nobody. So a fault only
   // counts if the particles' own numbers cause it.
   weigh_top(edit @group, family) catch _ {
@@ -331,6 +481,8 @@ fn weigh_top(edit group: Group, family: Family) {
 }
 
 fn Block.insist(edit self, edit logs: [F64]) {
+  claim stay_ruled_out(old logs, logs)
+
   @group.spread(1)
   check_conditions(@group.numbers(0))
   var list = @group.pages.blank()
@@ -346,6 +498,8 @@ fn Block.insist(edit self, edit logs: [F64]) {
 }
 
 simd fn add_logs(more: Numbers, lanes: Lanes, edit logs: [F64]) {
+  claim stay_ruled_out(old logs, logs)
+
   simd512.enable()
   match lanes {
     :whole => update(more, edit logs, (x, log) => log + x)

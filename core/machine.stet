@@ -21,6 +21,8 @@ pub type Machine {
   pub readonly observations: Size = 0,  // How many times the particles have paused.
   pub readonly resamplings: Size = 0,
 }
+  // Until there's a fault, every particle that isn't ruled out has a place in the model.
+  claim @state is :failed(_) or @population.is_paused()
 
 // The particles are resampled when their effective number is less than `resample_below` times their
 // count. So 0 means never, and 1 means whenever their weights differ.
@@ -66,6 +68,7 @@ pub fn Machine.step(edit self) -> Bool fails Fault uses nothing {
   if @state is :finished { return false }
   if @population.resample_if_uneven(@resample_below) { @resamplings += 1 }
   has_observed = @population.advance(@program) catch found {
+    @state = :failed(found)
     fault = if found is :ruled_out { found } else { @first_fault() }
     @state = :failed(fault)
     fail fault
@@ -84,6 +87,7 @@ pub fn Machine.step(edit self) -> Bool fails Fault uses nothing {
 // Which of several faults a step meets first depends on how the particles are grouped. So this
 // takes all the steps again, and groups them in a fixed way for the one that failed.
 fn Machine.first_fault(edit self) -> Fault {
+  proved require @state is :failed(_)
   claim @population.size() == old @population.size()
 
   @population = Population.new(@program, @population.size(), @seed, @population.block_size)

@@ -3,20 +3,21 @@
 import parallel
 import random { Rng }
 import ./ancestry { Ancestry, Bequest }
-import ./columns { gather }
+import ./columns { block_start, blocks_adjoin, gather, is_item, picked }
 import ./estimate { Estimate }
 import ./fault { Fault }
 import ./formula { Formula }
 import ./interpreter { Block, Context, fault_batch }
 import ./layout { Layout }
 import ./memory { Memory, MemoryUse }
+import ./plan { are_fair_parents }
 import ./program { Place, Program }
 import ./queue { Lanes, Queue }
-import ./resampling { ParticleCount }
+import ./resampling { ParticleCount, tickets_of }
 import ./sampling { sample }
-import ./selection { Selection }
+import ./selection { Selection, Source }
 import ./weights {
-  BlockSize, Tally, Threshold, Weights, are_tallies_of, is_tally_of, largest_block,
+  BlockSize, Tally, Threshold, Weights, are_tallies_of, impossible, is_tally_of, largest_block,
 }
 import ./words { Holding }
 
@@ -34,6 +35,34 @@ internal type Population {
   claim @weights.block_size == @block_size
   claim @selection.block_size == @block_size and @selection.fates.size == @blocks.size
   claim @blocks.size == @weights.count().ceil_div(@block_size)
+  // The blocks hold each of the particles once.
+  claim are_laid_out(@blocks, @block_size, @weights.count())
+
+spec fn are_laid_out(blocks: [Block], size: Int, count: Int) -> Bool {
+  every k, block in blocks {
+    block.group.first == block_start(k, size, count)
+      and block.group.first + block.group.width == block_start(k + 1, size, count)
+  }
+}
+
+// Nothing has faulted, and every particle that isn't ruled out is paused at a place in the model.
+internal spec fn Population.is_paused(self) -> Bool {
+  every block in @blocks { is_paused(block, @weights.logs) }
+}
+
+spec fn is_paused(block: Block, logs: [F64]) -> Bool {
+  first = block.group.first
+  block.is_idle()
+    and first + block.group.width <= logs.size
+    and every i in first..first + block.group.width {
+      if logs[i] > impossible { block.paused.has(i - first) }
+    }
+}
+
+spec fn Population.has_at(self, particle: Int, place: Place) -> Bool {
+  @blocks.get(particle / @block_size) is some(block)
+    and block.paused.has_at(particle % @block_size, place)
+}
 
 // A smaller block isn't worth waking a core for.
 const smallest_block = 512
@@ -53,14 +82,23 @@ internal fn Population.new(
   seed: Int,
   block_size: BlockSize,
 ) -> Population {
-  claim result.size() == count
+  claim result.size() == count and result.is_paused()
 
   layout = Layout.of(program, count)
+  blocks = parallel.filled_by(count.ceil_div(block_size), k => {
+    Block.new(k * block_size, min(block_size, count - k * block_size), seed)
+  })
+
+  prove every k in 0..blocks.size {
+    block_start(k, block_size, count) == k * block_size
+      and block_start(k + 1, block_size, count) == min(k * block_size + block_size, count)
+  } by {
+    blocks_adjoin(k, block_size, count)
+  }
+
   Population {
     block_size,
-    blocks: parallel.filled_by(count.ceil_div(block_size), k => {
-      Block.new(k * block_size, min(block_size, count - k * block_size), seed)
-    }),
+    blocks,
     ancestry: Ancestry.new(),
     memory: if layout.has_pages() { Memory.new(count, program.page_count) } else { none },
     layout,
@@ -70,10 +108,23 @@ internal fn Population.new(
   }
 }
 
-internal fn Population.size(self) -> Size { @weights.count() }
+internal fn Population.size(self) -> Size {
+  claim result == @blocks.sum(block => block.group.width)
+
+  prove every k in 0..@blocks.size + 1 {
+    @blocks[..k].sum(block => block.group.width) == block_start(k, @block_size, @weights.count())
+  }
+
+  proof blocks_adjoin(@blocks.size, @block_size, @weights.count())
+  @weights.count()
+}
 
 // Runs each particle until it has made an observation or finished. Returns whether any made one.
 internal fn Population.advance(edit self, program: Program) -> Bool fails Fault {
+  proved require @is_paused()
+  claim @size() == (old self).size()
+  claim if succeeds { @is_paused() }
+
   context = Context { program, layout: @layout, ancestry: @ancestry }
   size = @block_size
   edit blocks = @blocks[..]
@@ -94,32 +145,53 @@ fn advance_blocks(
   best: F64,
 ) -> List<Tally> fails Fault {
   proved require blocks.size == logs.size.ceil_div(size)
-  claim if succeeds { are_tallies_of(result, logs, size) }
+  proved require are_laid_out(blocks, size, logs.size)
+    and every block in blocks { is_paused(block, logs) }
+  claim are_laid_out(blocks, size, logs.size)
+  claim if succeeds {
+    are_tallies_of(result, logs, size) and every block in blocks { is_paused(block, logs) }
+  }
 
   if memory is none {
     parallel.each_index(blocks.size, k => {
-      invariant every j in 0..k { is_tally_of(blocks[j].tally, logs, j, size) }
+      invariant have_advanced(blocks, logs, size, k)
 
+      proof blocks_adjoin(k, size, logs.size)
       var no_memory: Memory? = none
       blocks[k].advance(context, edit no_memory, edit logs.chunk_up_to(k, size), best)
     })
   } else {
     // The blocks share the page tables, so they take turns.
     for k in 0..blocks.size {
-      invariant every j in 0..k { is_tally_of(blocks[j].tally, logs, j, size) }
+      invariant have_advanced(blocks, logs, size, k)
 
+      proof blocks_adjoin(k, size, logs.size)
       blocks[k].advance(context, edit memory, edit logs.chunk_up_to(k, size), best)
     }
   }
 
-  for block in blocks {
-    if block.fault is some(fault) { fail fault }
-  }
-
+  if blocks.first_where(block => block.fault is not none)?.fault is some(fault) { fail fault }
+  prove have_advanced(blocks, logs, size, blocks.size)
+  prove every block in blocks { block.fault is none }
   blocks.map(block => block.tally)
 }
 
+// The first `done` blocks have taken the step.
+spec fn have_advanced(blocks: [Block], logs: [F64], size: BlockSize, done: Int) -> Bool {
+  are_laid_out(blocks, size, logs.size) and every k, block in blocks {
+    if k < done {
+      block.group.first + block.group.width <= block_start(done, size, logs.size)
+        and is_tally_of(block.tally, logs, k, size)
+        and (block.fault is not none or is_paused(block, logs))
+    } else {
+      is_paused(block, logs)
+    }
+  }
+}
+
 internal fn Population.expect_fault(edit self) {
+  claim @is_paused() == (old self).is_paused()
+
   for edit block in @blocks { block.expect_fault() }
 }
 
@@ -128,67 +200,206 @@ internal fn Population.settle(edit self) { @weights.settle() }
 
 // Returns whether it resampled.
 internal fn Population.resample_if_uneven(edit self, threshold: Threshold) -> Bool {
+  proved require @is_paused()
+  claim @is_paused()
   claim result == (old @weights).call_for_resampling(threshold)
   claim Population.resample.calls.size == Int(result)
   claim @size() == (old self).size()
 
   if not @weights.is_too_uneven(threshold) { return false }
-  @resample()
+  _ = @resample()
   true
 }
 
-fn Population.resample(edit self) {
-  proved require @weights.is_settled
+// Returns each particle's parent, for the claims to name.
+fn Population.resample(edit self) -> ProofOnly<List<Int>> {
+  proved require @weights.is_settled and @is_paused()
+  claim @size() == (old self).size() and @is_paused()
+
+  // No parent is ruled out or replaced, and each particle gets its share to within one.
+  claim are_fair_parents(result, tickets_of((old @weights).relative()))
+  claim every parent in result { (old @weights).logs[parent] > impossible }
+
+  // Each particle is at its parent's place in the model.
+  claim every i, parent in result {
+    any place: Place { (old self).has_at(parent, place) and @has_at(i, place) }
+  }
 
   var ranks = @spare_ranks.take()
   ranks.grow_to(@size(), 0)
   @selection.choose(@weights.relative(), edit @resampling_stream, edit ranks)
+  spec parents = @selection.parents_by(ranks)
   if edit @memory is some(memory) {
     for particle, parent in @selection.parents(ranks) {
       if parent != particle { memory.clone(parent, u32(particle)) }
     }
   }
 
-  var places = @parents_places(ranks)
+  var queues = @parents_places(ranks)
   bequests = @bequests()
-  (selection, size) = (@selection, @block_size)
+  selection = @selection
   @ancestry.descend(selection.survivor_count(), edit ranks, bequests, links => {
     var kept = List.filled(selection.survivor_count(), u32(0))
-    selection.fill(edit kept, (k, lanes, edit out) => gather(links[k * size..], lanes, edit out))
+    selection.fill(edit kept, Links { links, block_size: selection.block_size })
     kept
   })
 
   @spare_ranks = ranks
   @ancestry.prune_if_due()
-  edit blocks = @blocks[..]
-  parallel.each_index(blocks.size, k => blocks[k].inherit(replace(edit places[k], Queue.new(0))))
+  restart(edit @blocks, queues)
   @weights.level()
+  proof_only(parents)
+}
+
+fn restart(edit blocks: [Block], take queues: List<Queue>) {
+  proved require queues.size == blocks.size
+    and every k, block in blocks { block.is_idle() and queues[k].width == block.group.width }
+  claim every k, block in blocks { block.has_inherited((old blocks)[k], queues[k]) }
+
+  var left = queues
+  parallel.each_index(blocks.size, k => {
+    invariant every j, block in blocks {
+      if j < k {
+        block.has_inherited((old blocks)[j], queues[j])
+      } else {
+        identical(block, (old blocks)[j]) and left[j] == queues[j]
+      }
+    }
+
+    blocks[k].inherit(replace(edit left[k], Queue.new(0)))
+  })
+}
+
+data Links { links: [u32], block_size: Size }
+
+Links is Source {
+  Item = u32
+
+  spec fn has(self, block: Int, lane: Int, item: u32) -> Bool {
+    is_item(item, @links, block * @block_size + lane)
+  }
+
+  fn read(self, block: Size, lanes: [u32], edit out: [u32]) {
+    gather(@links[block * @block_size..], lanes, edit out)
+  }
+}
+
+data Places { blocks: [Block] }
+
+Places is Source {
+  Item = Place
+
+  spec fn has(self, block: Int, lane: Int, item: Place) -> Bool {
+    @blocks.get(block) is some(found)
+      and (not found.paused.has(lane) or found.paused.has_at(lane, item))
+  }
+
+  fn read(self, block: Size, lanes: [u32], edit out: [Place]) {
+    gather(@blocks[block].paused.places(), lanes, edit out)
+  }
+}
+
+data Founders { block_size: Size }
+
+Founders is Source {
+  Item = F64
+  spec fn has(self, _block: Int, _lane: Int, _item: F64) -> Bool { true }
+  fn read(self, block: Size, lanes: [u32], edit out: [F64]) {
+    for i, lane in lanes { out[i] = F64(block * @block_size + lane) }
+  }
+}
+
+data Word { address: Int, blocks: [Block], ancestry: read Ancestry }
+
+Word is Source {
+  Item = F64
+  spec fn has(self, _block: Int, _lane: Int, _item: F64) -> Bool { true }
+  fn read(self, block: Size, lanes: [u32], edit out: [F64]) {
+    @blocks[block].words.read_lanes(@address, lanes, @blocks[block].group, @ancestry, edit out)
+  }
 }
 
 // Where each block's particles are once they've become clones.
 fn Population.parents_places(self, ranks: [u32]) -> List<Queue> {
-  var common: Place? = none, are_together = true
-  for block in @blocks {
-    for party in block.paused.parties {
-      if common is some(place) and place != party.place { are_together = false }
-      common = party.place
+  spec survivors = @selection.survivors()
+  proved require @is_paused()
+    and ranks.size == @size()
+    and every rank in ranks { rank < survivors.size }
+  proved require every survivor in survivors {
+    0 <= survivor < @size() and @weights.logs[survivor] > impossible
+  }
+
+  claim result.size == @blocks.size
+  claim every k, queue in result {
+    queue.width == @blocks[k].group.width and every lane in 0..queue.width { queue.has(lane) }
+  }
+
+  claim every i, rank in ranks {
+    any place: Place {
+      @has_at(survivors[rank], place)
+        and result.get(i / @block_size) is some(queue)
+        and queue.has_at(i % @block_size, place)
     }
   }
 
-  if are_together and common is some(place) {
-    return @blocks.map(block => Queue.all_at(place, block.group.width))
+  if common_place(@blocks) is some(place) {
+    queues = @blocks.map(block => Queue.all_at(place, block.group.width))
+    prove every i, rank in ranks {
+      @has_at(survivors[rank], place)
+        and queues.get(i / @block_size) is some(queue)
+        and queue.has_at(i % @block_size, place)
+    } by {
+      finding_a_particle(self, i)
+      finding_a_particle(self, survivors[rank])
+    }
+
+    return queues
   }
 
   var places = List.filled(@selection.survivor_count(), Place(0))
-  @selection.fill(
-    edit places,
-    (k, lanes, edit out) => gather(@blocks[k].paused.places(), lanes, edit out),
+  @selection.fill(edit places, Places { blocks: @blocks })
+  queues = parallel.map(
+    @blocks,
+    block => Queue.of(picked(places, ranks[block.group.first..][..block.group.width])),
   )
-  parallel.map(@blocks, block => {
-    var queue = Queue.new(block.group.width)
-    queue.add_each(Lanes.whole.list(block.group.width), i => places[ranks[block.group.first + i]])
-    queue
-  })
+  prove every i, rank in ranks {
+    @has_at(survivors[rank], places[rank])
+      and queues.get(i / @block_size) is some(queue)
+      and queue.has_at(i % @block_size, places[rank])
+  } by {
+    finding_a_particle(self, i)
+    finding_a_particle(self, survivors[rank])
+  }
+
+  queues
+}
+
+proof fn finding_a_particle(population: Population, particle: Int) {
+  (k, lane) = (particle / population.block_size, particle % population.block_size)
+
+  require 0 <= particle < population.size()
+
+  claim 0 <= k < population.blocks.size and 0 <= lane < population.blocks[k].group.width
+  claim population.blocks[k].group.first + lane == particle
+
+  blocks_adjoin(k, population.block_size, population.size())
+}
+
+// The place that all the paused particles are at, if there's just one.
+fn common_place(blocks: [Block]) -> Place? {
+  claim if result is some(place) {
+    every block in blocks {
+      every party in block.paused.parties { party.place == place }
+    }
+  }
+
+  first = try blocks.first_where(block => not block.paused.parties.is_empty())
+  place = first.paused.parties[0].place
+  if blocks.all(block => block.paused.parties.all(party => party.place == place)) {
+    place
+  } else {
+    none
+  }
 }
 
 // A word that no model can name, with the number of the first particle that each descends from.
@@ -211,20 +422,14 @@ fn Population.bequests(edit self) -> List<(Int, Bequest)> {
     } else {
       earlier.put(holdings, address)
       var values = @ancestry.blank_values(@selection.survivor_count())
-      @selection.fill(edit values, (k, lanes, edit out) => {
-        @blocks[k].words.read_lanes(address, lanes, @blocks[k].group, @ancestry, edit out)
-      })
-
+      @selection.fill(edit values, Word { address, blocks: @blocks, ancestry: @ancestry })
       bequests.push((address, :values(values)))
     }
   }
 
   if @ancestry.resamplings == 0 {
     var founders = @ancestry.blank_values(@selection.survivor_count())
-    @selection.fill(edit founders, (k, lanes, edit out) => {
-      for i, lane in lanes { out[i] = F64(k * @block_size + lane) }
-    })
-
+    @selection.fill(edit founders, Founders { block_size: @block_size })
     bequests.push((founder_address, :values(founders)))
   }
 

@@ -17,13 +17,16 @@ internal simd fn sample(
   context: Context,
   memory: Memory?,
 ) -> Samples fails Fault {
+  require weights.size == block.group.width
+
   var lanes = Lanes.whole
   if not Numbers.many(weights).all(weight => weight > 0.0) {
-    lanes = :listed(lanes.list(weights.size).into_filtered(lane => weights[lane] > 0.0))
+    lanes = :listed(lanes.only(weights.size, lane => weights[lane] > 0.0))
   }
 
   sample_lanes(formula, block, lanes, context, memory) catch fault {
-    for batch in lanes.list(weights.size).chunks_by(lane => lane / fault_batch) {
+    for number in 0..weights.size.ceil_div(fault_batch) {
+      batch = lanes.only(weights.size, lane => lane / fault_batch == number)
       _ = sample_lanes(formula, block, :listed(batch), context, memory)
     }
 
@@ -38,6 +41,8 @@ fn sample_lanes(
   context: Context,
   memory: Memory?,
 ) -> Samples fails Fault {
+  proved require lanes.fit(block.group.width)
+
   if lanes is :listed([]) {
     return Samples { values: [0.0], picks: List.filled(block.group.width, u32(0)) }
   }

@@ -36,29 +36,68 @@ internal type Selection {
   internal readonly block_size: Size where it > 0,
   internal readonly fates: List<Fate>,
 }
+  claim every k, fate in @fates {
+    fate.survivors_before == survivors_in(@fates, @block_size, k).size
+  }
+  claim every fate in @fates {
+    every lane in fate.survivors { lane < @block_size }
+  }
 
 internal fn Selection.new(count: ParticleCount, block_size: Size) -> Selection {
-  Selection { block_size, fates: List.filled(count.ceil_div(block_size), Fate {}) }
+  claim result.block_size == block_size and result.fates.size == count.ceil_div(block_size)
+
+  fates = List.filled(count.ceil_div(block_size), Fate {})
+  prove every k in 0..fates.size { survivors_in(fates, block_size, k).size == 0 }
+  Selection { block_size, fates }
 }
 
-internal fn Selection.survivor_count(self) -> Size { @fates.sum(fate => fate.survivors.size) }
+internal fn Selection.survivor_count(self) -> Size {
+  claim result == @survivors().size
 
-// Fills a list that has an item for each survivor. `f` is given a block's number, a run of its
-// survivors and their items.
-internal fn Selection.fill<T: Plain>(self, edit items: [T], f: pure fn(Int, [u32], edit [T])) {
+  last = @fates.last() else return 0
+  last.survivors_before + last.survivors.size
+}
+
+// Something that each particle has, and that can be read a block at a time.
+internal trait Source {
+  type Item: Plain
+  spec has(self, block: Int, lane: Int, item: Self.Item) -> Bool
+  read(self, block: Size, lanes: [u32], edit out: [Self.Item]) uses nothing
+    require out.size == lanes.size
+    claim every i, lane in lanes { @has(block, lane, out[i]) }
+}
+
+// Sets the first items to the survivors' own, in order.
+internal fn Selection.fill<S: Source>(self, edit items: [S.Item], source: S) {
+  claim @survivors().size <= items.size
+  claim every rank, survivor in @survivors() {
+    source.has(survivor / @block_size, survivor % @block_size, items[rank])
+  }
+
   // With as many chunks as blocks, a core mostly gets the block that's already in its cache.
   count = @survivor_count()
   items[..count].parallel_chunks(count.ceil_div(@fates.size), (start, edit chunk) => {
-    var done = 0
-    for k in @fates.partition_point(fate => fate.survivors_before <= start) - 1..@fates.size {
-      if done == chunk.size { break }
-      lanes = @fates[k].survivors[start + done - @fates[k].survivors_before..].first_items(
-        chunk.size - done
-      )
-      if lanes.size > 0 { f(k, lanes, edit chunk[done..][..lanes.size]) }
-      done += lanes.size
-    }
+    @fill_from(start, edit chunk, source)
   })
+}
+
+fn Selection.fill_from<S: Source>(self, start: Size, edit items: [S.Item], source: S) {
+  claim every i in 0..items.size { @is_filled(source, start + i, items[i]) }
+
+  var done: Size = 0, k = @fates.partition_point(fate => fate.survivors_before <= start) - 1
+  while done < items.size {
+    invariant done <= items.size and every i in 0..done { @is_filled(source, start + i, items[i]) }
+
+    skipped = start + done - @fates[k].survivors_before
+    lanes = @fates[k].survivors[skipped..].first_items(items.size - done)
+    if lanes.size > 0 { source.read(k, lanes, edit items[done..][..lanes.size]) }
+    prove every i in done..done + lanes.size { @is_filled(source, start + i, items[i]) } by {
+      finding_a_survivor(@fates, @block_size, k, skipped + i - done, @fates.size)
+      index_splits(k, lanes[i - done], @block_size)
+    }
+
+    (done, k) = (done + lanes.size, k + 1)
+  }
 }
 
 // The survivors' numbers, in order.
@@ -101,6 +140,12 @@ internal fn Selection.choose(edit self, weights: [F64], edit rng: Rng, edit rank
   add_up_fates(edit @fates, size, proof_only(draw.plan()))
   rank_all(@fates, size, edit ranks, proof_only(draw.plan()))
   proof {
+    prove every k, fate in @fates {
+      every lane in fate.survivors { lane < size }
+    } by {
+      blocks_adjoin(k, size, count)
+    }
+
     ranks_name_parents(@fates, size, draw.plan(), ranks)
     plan_is_fair(draw.tickets, draw.offset, @parents_by(ranks))
     prove every rank, parent in @survivors() { @parents_by(ranks)[parent] == parent }

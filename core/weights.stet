@@ -73,11 +73,11 @@ internal fn Weights.relative(self) -> [F64] {
 
   // A particle that's ruled out has no weight.
   claim every i, log in @logs {
-    if log == impossible { not (result[i] > 0.0) }
+    if result[i] > 0.0 { log > impossible }
   }
 
   prove every i, log in @logs {
-    if log == impossible { not (@exact[i] > 0.0) }
+    if @exact[i] > 0.0 { log > impossible }
   } by {
     ruled_out_has_no_weight(log, @best)
   }
@@ -86,10 +86,9 @@ internal fn Weights.relative(self) -> [F64] {
 }
 
 proof fn ruled_out_has_no_weight(log: F64, best: F64) {
-  require log == impossible
+  require not (log > impossible)
   claim not ((log - best).exp() > 0.0)
 
-  prove identical(log, impossible)
   prove identical(log - best, impossible) or (log - best).is_nan()
   prove impossible.exp() == 0.0
   prove if (log - best).is_nan() { (log - best).exp().is_nan() }

@@ -222,3 +222,16 @@ proof fn ranks_name_parents(fates: [Fate], size: Int, plan: Plan, ranks: [u32]) 
     counts_rise(plan.marks, true, min(parent, survivors[rank]), max(parent, survivors[rank]))
   }
 }
+
+spec fn Selection.is_filled<S: Source>(self, source: S, rank: Int, item: S.Item) -> Bool {
+  @survivors().get(rank) is some(survivor)
+    and source.has(survivor / @block_size, survivor % @block_size, item)
+}
+
+proof fn finding_a_survivor(fates: [Fate], size: Int, block: Int, at: Int, blocks: Int) {
+  require 0 <= block < blocks <= fates.size, 0 <= at < fates[block].survivors.size
+  claim survivors_in(fates, size, blocks).get(survivors_in(fates, size, block).size + at)
+    == block * size + fates[block].survivors[at]
+
+  if blocks > block + 1 { finding_a_survivor(fates, size, block, at, blocks - 1) }
+}
