@@ -38,7 +38,9 @@ fn Twins.resample(edit self, addresses: [Int], edit rng: Rng) {
   }
 
   var ranks = parents.map(parent => u32(survivors.partition_point(other => other < parent)))
-  @ancestry.descend(survivors.size, edit ranks, bequests, links => survivors.map(i => links[i]))
+  kept = @ancestry.links().map(links => survivors.map(i => links[i])) else []
+  @ancestry.descend(survivors.size, edit ranks, kept, proof_only(parents))
+  for (address, bequest) in bequests { @ancestry.bequeath(address, bequest) }
   @copies = parents.map(parent => @copies[parent])
 
   (before, _) = @ancestry.usage()

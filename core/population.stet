@@ -237,13 +237,14 @@ fn Population.resample(edit self) -> ProofOnly<List<Int>> {
 
   var queues = @parents_places(ranks)
   bequests = @bequests()
-  selection = @selection
-  @ancestry.descend(selection.survivor_count(), edit ranks, bequests, links => {
-    var kept = List.filled(selection.survivor_count(), u32(0))
-    selection.fill(edit kept, Links { links, block_size: selection.block_size })
-    kept
-  })
+  var kept = List<u32>()
+  if @ancestry.links() is some(links) {
+    kept = List.filled(@selection.survivor_count(), u32(0))
+    @selection.fill(edit kept, Links { links, block_size: @block_size })
+  }
 
+  @ancestry.descend(@selection.survivor_count(), edit ranks, kept, proof_only(parents))
+  for (address, bequest) in take bequests { @ancestry.bequeath(address, bequest) }
   @spare_ranks = ranks
   @ancestry.prune_if_due()
   restart(edit @blocks, queues)

@@ -1,6 +1,7 @@
 test "a write after a read of a shared word reaches only the group's own particles" {
   var ancestry = Ancestry.new(), ranks: List<u32> = [0, 0, 0]
-  ancestry.descend(1, edit ranks, [(5, :values([10.0]))], links => links)
+  ancestry.descend(1, edit ranks, [], proof_only([0, 0, 0]))
+  ancestry.bequeath(5, :values([10.0]))
   var words = Words.new(), group = Group.new(0, 3)
 
   // Either the clones still share the word, or each has it on a page that another word shares.
