@@ -80,6 +80,11 @@ internal spec fn Ancestry.agrees_with(self, other: Ancestry) -> Bool {
   }
 }
 
+// They only differ in their spare lists.
+internal spec fn Ancestry.is_like(self, other: Ancestry) -> Bool {
+  identical(self, Ancestry { ..other, spare: @spare })
+}
+
 internal spec fn Ancestry.is_owned(self, column: Int) -> Bool {
   0 <= column < @columns.size and @columns[column].owners > 0
 }
@@ -172,7 +177,7 @@ internal type Bequest = same(F64) | values(List<F64>) | like(Int)  // That's an 
 
 // Returns a list for a bequest, with any values in it, and at least this many.
 internal fn Ancestry.blank_values(edit self, rows: Size) -> List<F64> {
-  claim identical(self, Ancestry { ..old self, spare: @spare })
+  claim @is_like(old self)
 
   while @spare.pop() is some(values) {
     if rows <= values.size <= rows * 4 { return values }

@@ -94,6 +94,7 @@ internal fn Block.inherit(edit self, take places: Queue) {
 internal spec fn Block.has_inherited(self, before: Block, places: Queue) -> Bool {
   @is_idle()
     and @paused == places
+    and @words.written.is_empty()
     and @group.first == before.group.first
     and @group.width == before.group.width
 }

@@ -17,7 +17,11 @@ const most_spares = 32
 
 internal fn Pages.new(particles: Size) -> Pages { Pages { width: particles.round_up(row) } }
 
-internal inline fn Pages.at(self, page: Page) -> edit [F64] { @lists[page][..] }
+internal inline fn Pages.at(self, page: Page) -> [F64] { @lists[page] }
+
+internal spec fn Pages.numbers(self, page: Int) -> [F64] {
+  if 0 <= page < @lists.size { @lists[page] } else { [] }
+}
 
 // Returns a list to fill and then `add`, with any numbers in it.
 internal fn Pages.blank(edit self) -> List<F64> { @spare.pop() else List.filled(@width, 0.0) }

@@ -2,7 +2,7 @@
 
 import parallel
 import random { Rng }
-import ./ancestry { Ancestry, Bequest }
+import ./ancestry { Ancestry, Bequest, number_at }
 import ./columns { block_start, blocks_adjoin, gather, is_item, picked }
 import ./estimate { Estimate }
 import ./fault { Fault }
@@ -19,7 +19,7 @@ import ./selection { Selection, Source }
 import ./weights {
   BlockSize, Tally, Threshold, Weights, are_tallies_of, impossible, is_tally_of, largest_block,
 }
-import ./words { Holding }
+import ./words { Holding, holding_gives_value }
 
 internal type Population {
   internal readonly block_size: BlockSize,
@@ -62,6 +62,12 @@ spec fn is_paused(block: Block, logs: [F64]) -> Bool {
 spec fn Population.has_at(self, particle: Int, place: Place) -> Bool {
   @blocks.get(particle / @block_size) is some(block)
     and block.paused.has_at(particle % @block_size, place)
+}
+
+// What a particle has at an address that isn't in page tables.
+spec fn Population.word(self, particle: Int, address: Int) -> F64 {
+  block = @blocks.get(particle / @block_size) else return 0.0
+  block.words.value(address, particle % @block_size, block.group, @ancestry)
 }
 
 // A smaller block isn't worth waking a core for.
@@ -220,6 +226,13 @@ fn Population.resample(edit self) -> ProofOnly<List<Int>> {
   claim are_fair_parents(result, tickets_of((old @weights).relative()))
   claim every parent in result { (old @weights).logs[parent] > impossible }
 
+  // Each particle has all of its parent's words.
+  claim every i, parent in result {
+    every address: Size {
+      identical(@word(i, address), (old self).word(parent, address))
+    }
+  }
+
   // Each particle is at its parent's place in the model.
   claim every i, parent in result {
     any place: Place { (old self).has_at(parent, place) and @has_at(i, place) }
@@ -236,19 +249,17 @@ fn Population.resample(edit self) -> ProofOnly<List<Int>> {
   }
 
   var queues = @parents_places(ranks)
-  bequests = @bequests()
-  var kept = List<u32>()
-  if @ancestry.links() is some(links) {
-    kept = List.filled(@selection.survivor_count(), u32(0))
-    @selection.fill(edit kept, Links { links, block_size: @block_size })
-  }
-
-  @ancestry.descend(@selection.survivor_count(), edit ranks, kept, proof_only(parents))
-  for (address, bequest) in take bequests { @ancestry.bequeath(address, bequest) }
+  @hand_down(edit ranks)
   @spare_ranks = ranks
   @ancestry.prune_if_due()
   restart(edit @blocks, queues)
   @weights.level()
+  prove every i in 0..parents.size {
+    every address: Size { identical(@word(i, address), @ancestry.value(address, i)) }
+  } by {
+    finding_a_particle(self, i)
+  }
+
   proof_only(parents)
 }
 
@@ -314,7 +325,12 @@ data Word { address: Int, blocks: [Block], ancestry: read Ancestry }
 
 Word is Source {
   Item = F64
-  spec fn has(self, _block: Int, _lane: Int, _item: F64) -> Bool { true }
+
+  spec fn has(self, block: Int, lane: Int, item: F64) -> Bool {
+    @blocks.get(block) is some(found)
+      and identical(item, found.words.value(@address, lane, found.group, @ancestry))
+  }
+
   fn read(self, block: Size, lanes: [u32], edit out: [F64]) {
     @blocks[block].words.read_lanes(@address, lanes, @blocks[block].group, @ancestry, edit out)
   }
@@ -406,35 +422,215 @@ fn common_place(blocks: [Block]) -> Place? {
 // A word that no model can name, with the number of the first particle that each descends from.
 const founder_address = -1
 
-// The survivors' values for each word that any block has written.
-fn Population.bequests(edit self) -> List<(Int, Bequest)> {
-  var bequests = List<(Int, Bequest)>(), addresses = Set<Int>(), earlier = Map<List<Holding>, Int>()
-  fertile = List.filled_by(@blocks.size, k => k).filter(k => @selection.fates[k].survivors.size > 0)
-  for k in fertile {
-    for address, _ in @blocks[k].words.written { addresses.add(address) }
+// Adds the survivors to the ancestry, with all that they've written.
+fn Population.hand_down(edit self, edit ranks: List<u32>) {
+  spec parents = (old @selection).parents_by(old ranks)
+  proved require @has_survivors() and every rank in ranks { rank < @selection.survivors().size }
+  claim every i, parent in parents {
+    every address: Size {
+      identical(@ancestry.value(address, i), (old self).word(parent, address))
+    }
   }
 
-  for address in addresses {
-    holdings = fertile.map(k => @blocks[k].words.holding(address, @ancestry))
-    if holdings[0] is :same(bits) and holdings.all(holding => holding == :same(bits)) {
-      bequests.push((address, :same(F64.from_bits(bits))))
+  bequests = @bequests()
+  rows = @selection.survivor_count()
+  var kept = List<u32>()
+  if @ancestry.links() is some(links) {
+    kept = List.filled(rows, u32(0))
+    @selection.fill(edit kept, Links { links, block_size: @block_size })
+  }
+
+  @ancestry.descend(rows, edit ranks, kept, proof_only(parents))
+  prove every i, parent in parents {
+    every address: Int {
+      is_listed(address, bequests, bequests.size)
+        or identical(@ancestry.value(address, i), (old self).word(parent, address))
+    }
+  }
+
+  bequeath_all(edit @ancestry, bequests, proof_only(old self), proof_only(old ranks))
+  if @ancestry.resamplings == 1 {
+    var founders = @ancestry.blank_values(rows)
+    @selection.fill(edit founders, Founders { block_size: @block_size })
+    @ancestry.bequeath(founder_address, :values(founders))
+  }
+}
+
+spec fn Population.has_survivors(self) -> Bool {
+  every survivor in @selection.survivors() { 0 <= survivor < @size() }
+}
+
+// A bequest for one address.
+data Legacy { address: Int, bequest: Bequest }
+
+spec fn is_listed(address: Int, legacies: [Legacy], end: Int) -> Bool {
+  any k in 0..min(end, legacies.size) { legacies[k].address == address }
+}
+
+// A bequest has what the survivors have at its address.
+spec fn Population.has_left(self, legacy: Legacy) -> Bool {
+  every rank, survivor in @selection.survivors() {
+    identical(@word(survivor, legacy.address), match legacy.bequest {
+      :same(x) => x
+      :values(values) => number_at(values, rank)
+      :like(twin) => @word(survivor, twin)
+    })
+  }
+}
+
+spec fn Population.has_left_all(self, legacies: [Legacy]) -> Bool {
+  every k, legacy in legacies {
+    @has_left(legacy) and if legacy.bequest is :like(twin) { is_listed(twin, legacies, k) }
+  }
+}
+
+fn bequeath_all(
+  edit ancestry: Ancestry,
+  take legacies: List<Legacy>,
+  from: ProofOnly<Population>,
+  ranks: ProofOnly<List<u32>>,
+) {
+  spec parents = from.selection.parents_by(ranks)
+  proved require ancestry.links() is some(links) and links == ranks and from.has_left_all(legacies)
+  proved require every rank in ranks { rank < from.selection.survivors().size }
+  proved require every address: Int {
+    is_listed(address, legacies, legacies.size) or has_inherited(ancestry, address, from, parents)
+  }
+
+  claim every address: Int { has_inherited(ancestry, address, from, parents) }
+
+  for k, legacy in take legacies {
+    invariant ancestry.links() is some(links) and links == ranks
+    invariant every address: Int {
+      if is_listed(address, old legacies, k)
+          or not is_listed(address, old legacies, old legacies.size) {
+        has_inherited(ancestry, address, from, parents)
+      }
+    }
+
+    prove from.has_left(legacy)
+    prove every i, parent in parents {
+      identical(ancestry.bequeathed(legacy.bequest, i), from.word(parent, legacy.address))
+    }
+
+    Legacy { address, bequest } = take legacy
+    ancestry.bequeath(address, bequest)
+  }
+}
+
+spec fn has_inherited(ancestry: Ancestry, address: Int, from: Population, parents: [Int]) -> Bool {
+  every i, parent in parents {
+    identical(ancestry.value(address, i), from.word(parent, address))
+  }
+}
+
+// The survivors' values for each word that any of their blocks has written.
+fn Population.bequests(edit self) -> List<Legacy> {
+  proved require @has_survivors()
+  claim @ancestry.is_like(old @ancestry) and (old self).has_left_all(result)
+  claim every survivor in @selection.survivors() {
+    every address: Int {
+      is_listed(address, result, result.size)
+        or identical((old self).word(survivor, address), (old @ancestry).value(address, survivor))
+    }
+  }
+
+  var legacies = List<Legacy>(), earlier = Map<List<Holding>, Int>()
+  fertile = @selection.fertile_blocks()
+  addresses = written_addresses(@blocks, fertile)
+  for k, address in addresses {
+    invariant @ancestry.is_like(old @ancestry) and (old self).has_left_all(legacies)
+    invariant legacies.size == k and every j, legacy in legacies { legacy.address == addresses[j] }
+    invariant every held, twin in earlier {
+      is_listed(twin, legacies, k) and (old self).holds(twin, fertile, held)
+    }
+
+    holdings = @holdings(address, fertile)
+    prove (old self).holds(address, fertile, holdings)
+    bequest: Bequest = if holdings[0] is :same(bits)
+        and holdings.all(holding => holding == :same(bits)) {
+      :same(F64.from_bits(bits))
     } else if earlier.get(holdings) is some(twin) {
-      bequests.push((address, :like(twin)))
+      :like(twin)
     } else {
       earlier.put(holdings, address)
       var values = @ancestry.blank_values(@selection.survivor_count())
       @selection.fill(edit values, Word { address, blocks: @blocks, ancestry: @ancestry })
-      bequests.push((address, :values(values)))
+      :values(values)
+    }
+
+    prove (old self).has_left(Legacy { address, bequest })
+    legacies.push(Legacy { address, bequest })
+  }
+
+  prove every survivor in @selection.survivors() {
+    every address: Int {
+      addresses.has(address)
+        or identical((old self).word(survivor, address), (old @ancestry).value(address, survivor))
+    }
+  } by {
+    finding_a_particle(old self, survivor)
+  }
+
+  legacies
+}
+
+fn written_addresses(blocks: [Block], chosen: [Size]) -> List<Int> {
+  claim every k in chosen {
+    k < blocks.size and every address, _ in blocks[k].words.written { result.has(address) }
+  }
+
+  var addresses = Set<Int>()
+  for i, k in chosen {
+    invariant every j in 0..i {
+      chosen[j] < blocks.size
+        and every address, _ in blocks[chosen[j]].words.written { addresses.has(address) }
+    }
+
+    for address, _ in blocks[k].words.written { addresses.add(address) }
+  }
+
+  addresses.keys()
+}
+
+// How each of these blocks holds a word.
+fn Population.holdings(self, address: Int, blocks: [Size]) -> List<Holding> {
+  claim @holds(address, blocks, result)
+
+  holdings = blocks.map(k => @blocks[k].words.holding(address, @ancestry))
+  prove every j, k in blocks {
+    every survivor in @selection.survivors() {
+      if survivor / @block_size == k {
+        identical(
+          @word(survivor, address),
+          holdings[j].value(survivor % @block_size, @blocks[k].group, @ancestry),
+        )
+      }
+    }
+  } by {
+    holding_gives_value(
+      @blocks[k].words,
+      address,
+      survivor % @block_size,
+      @blocks[k].group,
+      @ancestry,
+    )
+  }
+
+  holdings
+}
+
+spec fn Population.holds(self, address: Int, blocks: [Size], holdings: [Holding]) -> Bool {
+  holdings.size == blocks.size and every j, k in blocks {
+    k < @blocks.size and every survivor in @selection.survivors() {
+      if survivor / @block_size == k {
+        identical(
+          @word(survivor, address),
+          holdings[j].value(survivor % @block_size, @blocks[k].group, @ancestry),
+        )
+      }
     }
   }
-
-  if @ancestry.resamplings == 0 {
-    var founders = @ancestry.blank_values(@selection.survivor_count())
-    @selection.fill(edit founders, Founders { block_size: @block_size })
-    bequests.push((founder_address, :values(founders)))
-  }
-
-  bequests
 }
 
 // Which of the first particles each descends from.

@@ -58,6 +58,28 @@ internal fn Selection.survivor_count(self) -> Size {
   last.survivors_before + last.survivors.size
 }
 
+// The blocks that have a survivor.
+internal fn Selection.fertile_blocks(self) -> List<Size> {
+  claim every survivor in @survivors() {
+    any block in result { block == survivor / @block_size }
+  }
+
+  var blocks = List<Size>()
+  for k, fate in @fates {
+    invariant every survivor in survivors_in(@fates, @block_size, k) {
+      any block in blocks { block == survivor / @block_size }
+    }
+
+    prove every lane in fate.survivors { (k * @block_size + lane) / @block_size == k } by {
+      index_splits(k, lane, @block_size)
+    }
+
+    if fate.survivors.size > 0 { blocks.push(k) }
+  }
+
+  blocks
+}
+
 // Something that each particle has, and that can be read a block at a time.
 internal trait Source {
   type Item: Plain

@@ -1,6 +1,6 @@
 // What one block's particles have written since the last resampling. Any other word is inherited.
 
-import ./ancestry { Ancestry }
+import ./ancestry { Ancestry, number_at }
 import ./columns { fill, gather, picked, scatter }
 import ./group { Group, Value }
 
@@ -16,6 +16,21 @@ internal type Words {
 }
 
 internal fn Words.new() -> Words { Words {} }
+
+// What one of the block's particles has at an address, leaving aside the registers.
+internal spec fn Words.value(
+  self,
+  address: Int,
+  lane: Int,
+  owner: Group,
+  ancestry: Ancestry,
+) -> F64 {
+  match @written.get(address) {
+    some(:same(x)) => x
+    some(:own(page) | :shared(page, _)) => number_at(owner.pages.numbers(page), lane)
+    none => ancestry.value(address, owner.first + lane)
+  }
+}
 
 internal fn Words.load(edit self, address: Size, edit group: Group, ancestry: Ancestry) {
   if @registers.first_where(each => each.address == address) is some(register) {
@@ -105,6 +120,27 @@ fn Words.write_back(edit self, register: Register, edit group: Group, ancestry: 
 // Two words that a block holds in the same way have the same values.
 internal type Holding = same(u64) | page(Size) | inherited(Size)
 
+internal spec fn Holding.value(self, lane: Int, owner: Group, ancestry: Ancestry) -> F64 {
+  match self {
+    :same(bits) => F64.from_bits(bits)
+    :page(page) => number_at(owner.pages.numbers(page), lane)
+    :inherited(column) => ancestry.column_value(column, owner.first + lane)
+  }
+}
+
+internal proof fn holding_gives_value(
+  words: Words,
+  address: Int,
+  lane: Int,
+  owner: Group,
+  ancestry: Ancestry,
+) {
+  claim identical(
+    words.holding(address, ancestry).value(lane, owner, ancestry),
+    words.value(address, lane, owner, ancestry),
+  )
+}
+
 internal fn Words.holding(self, address: Int, ancestry: Ancestry) -> Holding {
   match @written.get(address) {
     some(:same(x)) => :same(x.bits())
@@ -141,6 +177,8 @@ internal fn Words.read_one(
   owner: Group,
   ancestry: Ancestry,
 ) -> F64 {
+  claim identical(result, @value(address, lane, owner, ancestry))
+
   value = @written.get(address) else return ancestry.read_one(address, owner.first + lane)
   owner.numbers_of(value).at(lane)
 }
@@ -153,6 +191,10 @@ internal fn Words.read_lanes(
   ancestry: Ancestry,
   edit out: [F64],
 ) {
+  require out.size == lanes.size
+
+  claim every i, lane in lanes { identical(out[i], @value(address, lane, owner, ancestry)) }
+
   match @written.get(address) {
     some(:own(page) | :shared(page, _)) => gather(owner.pages.at(page), lanes, edit out)
     some(:same(x)) => fill(edit out, x)
@@ -169,6 +211,8 @@ internal fn Words.read_lanes(
 
 // Call this once the ancestry has the survivors' words.
 internal fn Words.clear(edit self, edit owner: Group) {
+  claim @written.is_empty()
+
   for _, value in @written { owner.release(value) }
   @written.clear()
 }
