@@ -145,6 +145,8 @@ internal fn picked<T: Plain>(from: [T], positions: [u32]) -> List<T> {
 
 // The least and the greatest.
 internal simd fn extremes(positions: [u32]) -> (u32, u32) {
+  claim every position in positions { result.0 <= position <= result.1 }
+
   simd512.enable()
   var low = u32.max_value(), high: u32 = 0
   for i in 0..positions.size {
@@ -160,15 +162,50 @@ internal simd fn fill(edit out: [F64], x: F64) {
 }
 
 internal fn scatter(numbers: Numbers, positions: [u32], edit out: [F64]) {
+  proved require every j, position in positions {
+    every i in 0..j { positions[i] != position }
+  }
+
+  claim is_scattered(numbers, positions, positions.size, old out, out)
+
   match numbers {
     :one(x) => {
-      for position in positions { out[position] = x }
+      for i, position in positions {
+        invariant is_scattered(numbers, positions, i, old out, out)
+
+        out[position] = x
+      }
     }
     :many(all_xs) => {
       xs = all_xs[..positions.size]
-      for i, position in positions { out[position] = xs[i] }
+      for i, position in positions {
+        invariant is_scattered(numbers, positions, i, old out, out)
+
+        out[position] = xs[i]
+      }
     }
   }
+}
+
+// The first `done` numbers are at their positions, and nothing else has changed.
+spec fn is_scattered(
+  numbers: Numbers,
+  positions: [u32],
+  done: Int,
+  before: [F64],
+  out: [F64],
+) -> Bool {
+  done <= positions.size
+    and out.size == before.size
+    and (every i in 0..done {
+      positions[i] < out.size and match numbers {
+        :one(x) => identical(out[positions[i]], x)
+        :many(xs) => is_item(out[positions[i]], xs, i)
+      }
+    })
+    and every at, item in out {
+      identical(item, before[at]) or any i in 0..done { positions[i] == at }
+    }
 }
 
 // Gives a scratch list another size, and doesn't clear the items that it already has.

@@ -4,7 +4,7 @@
 // done once if they all have the same operands, once for each ancestor if they've inherited them,
 // and otherwise by vectors.
 
-import ./ancestry { Ancestry }
+import ./ancestry { Ancestry, link_at, number_at }
 import ./arithmetic { Binary, Unary }
 import ./columns { Numbers, extremes, gather, gather_from, picked }
 import ./fault { Fault }
@@ -19,6 +19,10 @@ internal type Shape = same | own | shared(Size)
 // A value owns a share of its page.
 internal type Value = same(F64) | own(Page) | shared(Page, Size)
 
+internal spec fn Value.is_on(self, page: Int) -> Bool {
+  self is :own(found) | :shared(found, _) and found == page
+}
+
 // The row that each of the block's particles has in a generation, and the range of those.
 data View { generation: Size, picks: List<u32>, low: u32, rows: Size }
 
@@ -27,17 +31,82 @@ internal type Group {
   internal readonly width: Size,  // How many particles the block has.
   internal readonly lanes: Lanes = :whole,
   internal readonly size: Size,
-  internal pages: Pages,
+  internal readonly pages: Pages,
   stack: List<Value> = [],
   views: List<View> = [],
 }
   // A group fits in its block, and has no particle twice.
   claim @size <= @width and @lanes.fit(@width)
   claim @size == if @lanes is :listed(lanes) { lanes.size } else { @width }
+  // Each value on the stack is counted among its page's owners.
+  claim every page: Page {
+    @stack.count(value => value.is_on(page)) <= @pages.owner_count(page)
+  }
+  // Working on the stack never changes a page that a word has a share of.
+  claim every pub method except [push, pop, share, release, adopt, withdraw] {
+    @keeps_pages(old self)
+  }
+
+// How many shares of a page are held outside the stack.
+internal spec fn Group.lent(self, page: Int) -> Int {
+  claim if 0 <= page <= 1 << 56 { result >= 0 }
+
+  @pages.owner_count(page) - @stack.count(value => value.is_on(page))
+}
+
+internal spec fn Group.keeps_pages(self, before: Group) -> Bool { @lends(before, :same(0.0), 0) }
+
+// This many more shares of a value are held outside the stack, and no page that's held has changed.
+internal spec fn Group.lends(self, before: Group, value: Value, shares: Int) -> Bool {
+  every page: Page {
+    @lent(page) == before.lent(page) + (if value.is_on(page) { shares } else { 0 })
+      and if @lent(page) > 0 and before.lent(page) > 0 {
+        identical(@pages.numbers(page), before.pages.numbers(page))
+      }
+  }
+}
+
+internal spec fn Group.has_lent(self, value: Value) -> Bool {
+  if value is :own(page) | :shared(page, _) { @lent(page) > 0 }
+}
+
+internal spec fn Group.has_no_views(self) -> Bool { @views.is_empty() }
+
+// The group's views aren't left over from before a resampling.
+internal spec fn Group.sees(self, ancestry: Ancestry) -> Bool {
+  every view in @views {
+    view.picks.size == @width and every lane, pick in view.picks {
+      pick == ancestry.row(view.generation, @first + lane)
+        and view.low <= pick < view.low + view.rows
+    }
+  }
+}
+
+// A value's number for the group's i-th particle.
+internal spec fn Group.number(self, value: Value, i: Int) -> F64 {
+  match value {
+    :same(x) => x
+    :own(page) => number_at(@pages.numbers(page), i)
+    :shared(page, view) => if @views.get(view) is some(found) {
+      number_at(@pages.numbers(page), link_at(found.picks, i) - found.low)
+    } else {
+      0.0
+    }
+  }
+}
+
+internal spec fn Group.top_number(self, i: Int) -> F64 { @number(@stack.last() else :same(0.0), i) }
+
+// The lane in the block of the group's i-th particle.
+internal spec fn Group.lane_of(self, i: Int) -> Int {
+  if @lanes is :listed(lanes) { link_at(lanes, i) } else { i }
+}
 
 internal spec fn Group.has(self, lane: Int) -> Bool { @lanes.has(lane, @width) }
 
 internal fn Group.new(first: Size, width: Size) -> Group {
+  claim every page: Page { result.lent(page) == 0 }
+
   Group { first, width, size: width, pages: Pages.new(width) }
 }
 
@@ -77,31 +146,74 @@ internal fn Group.length(self, shape: Shape) -> Size {
   }
 }
 
-internal inline fn Group.push(edit self, value: Value) { @stack.push(value) }
+internal inline fn Group.push(edit self, value: Value) {
+  proved require @has_lent(value)
+  claim @lends(old self, value, -1)
+
+  @stack.push(value)
+}
 
 internal inline fn Group.pop(edit self) -> Value {
+  claim @lends(old self, result, 1)
+
   @stack.pop() else panic("an operand was pushed")
 }
 
 // Returns another share of a value.
 internal inline fn Group.share(edit self, value: Value) -> Value {
+  proved require if value is :own(page) | :shared(page, _) { @pages.owner_count(page) > 0 }
+  claim @lends(old self, value, 1)
+
   if value is :own(page) | :shared(page, _) { @pages.add_owner(page) }
   value
 }
 
 internal inline fn Group.release(edit self, value: Value) {
+  proved require @has_lent(value)
+  claim @lends(old self, value, -1)
+
   if value is :own(page) | :shared(page, _) { @pages.remove_owner(page) }
+}
+
+// Returns a list to fill, with any numbers in it.
+internal inline fn Group.blank(edit self) -> List<F64> { @pages.blank() }
+
+// Makes a page of a list from `blank` or `withdraw`, and returns the only share of it.
+internal inline fn Group.adopt(edit self, take list: List<F64>) -> Page {
+  claim @lends(old self, :own(result), 1) and identical(@pages.numbers(result), list)
+
+  @pages.add(list)
+}
+
+// Trades a share of a page for a list that can be changed.
+internal inline fn Group.withdraw(edit self, page: Page) -> List<F64> {
+  proved require @lent(page) > 0
+  claim @lends(old self, :own(page), -1) and identical(result, (old @pages).numbers(page))
+
+  @pages.withdraw(page)
 }
 
 internal fn Group.drop(edit self, count: Size) {
   for _ in 0..count {
+    invariant @keeps_pages(old self)
+
     value = @pop()
     @release(value)
   }
 }
 
-// Replaces the top `count` values with a list from `pages.blank`.
+// Replaces the top `count` values with a list from `blank`.
 internal fn Group.replace_top(edit self, count: Size, shape: Shape, take list: List<F64>) {
+  claim if shape is :own {
+    @stack.last() is some(:own(page)) and identical(@pages.numbers(page), list)
+  }
+
+  claim if shape is :shared(view) {
+    @stack.last() is some(:shared(page, found))
+      and found == view
+      and identical(@pages.numbers(page), list)
+  }
+
   @drop(count)
   page = @pages.add(list)
   match shape {
@@ -131,13 +243,31 @@ internal fn Group.align(edit self, count: Size) -> Shape {
 
 // Gives each particle its own copy of those of the top `count` values that are shared.
 internal fn Group.spread(edit self, count: Size) {
-  for at in @stack.size - count..@stack.size {
-    :shared(page, view) = @stack[at] else continue
-    var list = @pages.blank()
-    gather_from(@pages.at(page), @views[view].low, @views[view].picks, edit list[..@width])
-    @pages.remove_owner(page)
-    @stack[at] = :own(@pages.add(list))
+  claim if count > 0 { @stack.last() is not some(:shared(_, _)) }
+  claim every i in 0..@size { identical(@top_number(i), (old self).top_number(i)) }
+
+  for down in reverse 0..count {
+    invariant @keeps_pages(old self)
+    invariant every i in 0..@size { identical(@top_number(i), (old self).top_number(i)) }
+    invariant if count > 0 and down == 0 { @stack.last() is not some(:shared(_, _)) }
+
+    @spread_at(@stack.size - 1 - down)
   }
+}
+
+inline fn Group.spread_at(edit self, at: Size) {
+  claim @keeps_pages(old self)
+    and @stack.size == old @stack.size
+    and @stack[at] is not :shared(_, _)
+  claim every i in 0..@size { identical(@top_number(i), (old self).top_number(i)) }
+
+  :shared(page, view) = @stack[at] else return
+  var list = @pages.blank()
+  gather_from(@pages.at(page), @views[view].low, @views[view].picks, edit list[..@width])
+  @stack[at] = :same(0.0)
+  prove if @stack.last() is some(top) and top.is_on(page) { @pages.owner_count(page) > 1 }
+  @pages.remove_owner(page)
+  @stack[at] = :own(@pages.add(list))
 }
 
 // Which of the top value's numbers each of the block's particles has, or 0 if it's not in the
@@ -160,6 +290,11 @@ internal simd fn Group.picks(self) -> List<u32> {
 }
 
 fn Group.view_of(edit self, column: Size, ancestry: Ancestry) -> Size {
+  proved require @sees(ancestry)
+  claim @sees(ancestry)
+    and result < @views.size
+    and @views[result].generation == ancestry.generation_of(column)
+
   generation = ancestry.generation_of(column)
   if @views.find_where(view => view.generation == generation) is some(view) { return view }
   picks = ancestry.rows_of(@first, @first + @width, generation)
@@ -170,6 +305,12 @@ fn Group.view_of(edit self, column: Size, ancestry: Ancestry) -> Size {
 
 // Returns the numbers that the whole block has inherited in a column.
 internal fn Group.copy_inherited(edit self, column: Size, ancestry: Ancestry) -> List<F64> {
+  proved require @sees(ancestry) and ancestry.is_owned(column)
+  claim @sees(ancestry)
+  claim result.size >= @width and every lane in 0..@width {
+    identical(result[lane], ancestry.column_value(column, @first + lane))
+  }
+
   view = @view_of(column, ancestry)
   var list = @pages.blank()
   gather(ancestry.values(column), @views[view].picks, edit list[..@width])
@@ -177,6 +318,12 @@ internal fn Group.copy_inherited(edit self, column: Size, ancestry: Ancestry) ->
 }
 
 internal fn Group.push_inherited(edit self, address: Int, ancestry: Ancestry) {
+  proved require @sees(ancestry)
+  claim @sees(ancestry)
+  claim every i in 0..@size {
+    identical(@top_number(i), ancestry.value(address, @first + @lane_of(i)))
+  }
+
   column = match ancestry.word(address) {
     :same(x) => return @push(:same(x))
     :column(id) => id
@@ -200,6 +347,8 @@ internal fn Group.push_inherited(edit self, address: Int, ancestry: Ancestry) {
 
 // Copies the group's numbers from a page that has the whole block's.
 internal fn Group.pick_own(self, page: [F64], edit list: [F64]) {
+  claim every i in 0..@size { identical(number_at(list, i), number_at(page, @lane_of(i))) }
+
   match @lanes {
     :whole => list.copy_from(page)
     :listed(lanes) => gather(page, lanes, edit list[..@size])

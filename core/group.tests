@@ -9,7 +9,7 @@ fn values_of(formula: Formula, xs: [F64]) -> List<F64> {
       :unary(unary) => group.apply_unary(unary)
       :binary(binary) => group.apply_binary(binary)
       else => {
-        var list = group.pages.blank()
+        var list = group.blank()
         list[..xs.size].copy_from(xs)
         group.replace_top(0, :own, list)
       }

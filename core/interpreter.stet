@@ -17,7 +17,7 @@ import ./queue { Lanes, Queue, are_lanes }
 import ./streams { Bank, gather_streams, scatter_streams, spare_bank }
 import ./weighing { check_parameters, weigh }
 import ./weights { Tally, impossible }
-import ./words { Words }
+import ./words { Words, stack_leaves_words }
 
 // What every block reads.
 internal data Context { program: read Program, layout: read Layout, ancestry: read Ancestry }
@@ -45,6 +45,29 @@ internal type Block {
   claim @paused.width == @group.width and @waiting.width == @group.width
   // No particle is in both queues.
   claim every lane in 0..@group.width { not (@paused.has(lane) and @waiting.has(lane)) }
+  // Each page's count of owners is right, so none is lost or used twice.
+  claim @words.are_counted(@group)
+
+// No register is waiting to be written back, and no view is out of date.
+internal spec fn Block.is_at_rest(self, ancestry: Ancestry) -> Bool {
+  @words.are_flushed() and @group.sees(ancestry)
+}
+
+spec fn Block.is_current(self, ancestry: Ancestry) -> Bool { @words.are_current(@group, ancestry) }
+
+// The particles that were paused or waiting have all the words that they had.
+spec fn Block.spares_others(self, before: Block, ancestry: Ancestry) -> Bool {
+  @is_current(ancestry) and every address: Int {
+    every lane in 0..@group.width {
+      if before.is_queued(lane) and not before.group.has(lane) {
+        identical(
+          @words.value(address, lane, @group, ancestry),
+          before.words.value(address, lane, before.group, ancestry),
+        )
+      }
+    }
+  }
+}
 
 internal spec fn Block.is_idle(self) -> Bool { @fault is none and @waiting.parties.is_empty() }
 
@@ -72,6 +95,7 @@ spec fn Block.has_requeued(self, before: Block) -> Bool {
 internal fn Block.new(first: Size, width: Size, seed: Int) -> Block {
   claim result.group.first == first and result.group.width == width
   claim result.is_idle() and every lane in 0..width { result.paused.has(lane) }
+  claim result.words.are_flushed() and result.group.has_no_views()
 
   Block {
     group: Group.new(first, width),
@@ -83,7 +107,7 @@ internal fn Block.new(first: Size, width: Size, seed: Int) -> Block {
 
 // Starts again after a resampling, with nothing written and the particles at these places.
 internal fn Block.inherit(edit self, take places: Queue) {
-  proved require places.width == @group.width and @is_idle()
+  proved require places.width == @group.width and @is_idle() and @words.are_flushed()
   claim @has_inherited(old self, places)
 
   @words.clear(edit @group)
@@ -94,6 +118,8 @@ internal fn Block.inherit(edit self, take places: Queue) {
 internal spec fn Block.has_inherited(self, before: Block, places: Queue) -> Bool {
   @is_idle()
     and @paused == places
+    and @words.are_flushed()
+    and @group.has_no_views()
     and @words.written.is_empty()
     and @group.first == before.group.first
     and @group.width == before.group.width
@@ -110,9 +136,10 @@ internal fn Block.advance(
   best: F64,
 ) {
   require logs.size == @group.width
-
+  proved require @is_at_rest(context.ancestry)
   claim identical(@tally, Tally.of(logs))
   claim if (old self).is_paused(old logs) and @fault is none { @is_paused(logs) }
+  claim if @fault is none { @is_at_rest(context.ancestry) }
 
   if best != 0.0 { add_logs(:one(-best), :whole, edit logs) }
   @wake(logs, is_any_ruled_out: @tally.worst - best == impossible)
@@ -156,14 +183,18 @@ spec fn stay_ruled_out(before: [F64], logs: [F64]) -> Bool {
 // Those that are furthest behind run first, which brings the two sides of a branch together again.
 fn Block.run_waiting(edit self, context: Context, edit memory: Memory?, edit logs: [F64])
     fails Fault {
+  proved require @is_at_rest(context.ancestry)
   claim stay_ruled_out(old logs, logs)
   claim if succeeds {
     @waiting.parties.is_empty()
       and every lane in 0..@group.width { @paused.has(lane) == (old self).is_queued(lane) }
   }
 
+  claim if succeeds { @is_at_rest(context.ancestry) }
+
   while @waiting.pop() is some(party) {
     invariant stay_ruled_out(old logs, logs)
+    invariant @is_at_rest(context.ancestry)
     invariant every lane in 0..@group.width { @is_queued(lane) == (old self).is_queued(lane) }
 
     start = party.place
@@ -177,6 +208,7 @@ internal fn Block.expect_fault(edit self) { @is_in_batches = true }
 
 fn Block.run_in_batches(edit self, context: Context, edit memory: Memory?, edit logs: [F64])
     fails Fault {
+  proved require @is_at_rest(context.ancestry)
   proved require logs.size == @group.width
   claim stay_ruled_out(old logs, logs)
   claim if succeeds {
@@ -184,10 +216,12 @@ fn Block.run_in_batches(edit self, context: Context, edit memory: Memory?, edit 
       and every lane in 0..@group.width { @paused.has(lane) == (old self).is_queued(lane) }
   }
 
+  claim if succeeds { @is_at_rest(context.ancestry) }
+
   all = replace(edit @waiting, Queue.keeping_order(logs.size))
   for batch in 0..logs.size.ceil_div(fault_batch) {
     invariant stay_ruled_out(old logs, logs)
-    invariant @waiting.parties.is_empty()
+    invariant @waiting.parties.is_empty() and @is_at_rest(context.ancestry)
     invariant every lane in 0..logs.size {
       @paused.has(lane) == ((old @paused).has(lane) or all.has(lane) and lane / fault_batch < batch)
     }
@@ -226,9 +260,15 @@ fn Block.run_group(
   edit memory: Memory?,
   edit logs: [F64],
 ) fails Fault {
+  proved require @is_at_rest(context.ancestry)
   proved require @is_running()
   claim stay_ruled_out(old logs, logs)
   claim if succeeds { @has_requeued(old self) }
+
+  // No other particle sees what the group writes, unless it's been ruled out.
+  claim if succeeds {
+    @spares_others(old self, context.ancestry) and @is_at_rest(context.ancestry)
+  }
 
   end = context.program.end()
   horizon = @waiting.parties.last()?.place else end
@@ -236,6 +276,7 @@ fn Block.run_group(
   var place = start, has_observed = false
   while place < horizon and not has_observed {
     invariant stay_ruled_out(old logs, logs)
+    invariant @spares_others(old self, context.ancestry)
     invariant @waiting == old @waiting
       and @paused == old @paused
       and @group.lanes == old @group.lanes
@@ -244,33 +285,30 @@ fn Block.run_group(
     place += 1
     match instruction {
       :compute(operation) => @compute(operation, context, memory)
-      :unload(address) => {
-        @load(address, context)
-        @words.forget(address, edit @group)
-      }
+      :unload(address) => @unload(address, context)
       :store(address) => @store(address, context, is_alone)
       :store_element(array) => {
         if edit memory is some(tables) and context.layout.is_paged(array) {
-          @group.store_paged(array, edit tables)
+          @store_paged(array, context, edit tables)
         } else {
           @store(@common_address(array, 1), context, is_alone)
-          @group.drop(1)
+          @drop_top(context)
         }
       }
-      :draw(family) => @draw(family)
+      :draw(family) => @draw(family, context)
       :observe(family) => {
-        @observe(family, edit logs)
+        @observe(family, context, edit logs)
         has_observed = true
       }
       :insist => {
-        @insist(edit logs)
+        @insist(context, edit logs)
         has_observed = true
       }
       :jump(target) | :call(target) => place = target
       :jump_unless(target) => place = @branch(place, target, context) else return
       :jump_back => place = @jump_back(context) else return
       :check_count => {
-        @group.spread(1)
+        @spread_top(context)
         check_counts(@group.numbers(0))
       }
       :gap => panic("a model can't be run from inside one of its own blocks")
@@ -284,19 +322,26 @@ fn Block.run_group(
 
 // Ends the group's turn, and returns its particles.
 fn Block.disband(edit self, context: Context) -> Lanes {
+  proved require @is_current(context.ancestry)
   claim result == old @group.lanes
+  claim @spares_others(old self, context.ancestry) and @is_at_rest(context.ancestry)
 
   @words.flush(edit @group, context.ancestry)
   @group.swap_lanes(:whole)
 }
 
 inline fn Block.compute(edit self, operation: Operation, context: Context, memory: Memory?) {
-  match compute_or_read(edit @group, operation, context, memory) {
+  proved require @is_current(context.ancestry)
+  claim if succeeds { @spares_others(old self, context.ancestry) }
+
+  wanted = compute_or_read(edit @group, operation, context, memory)
+  proof stack_leaves_words(@words, @group, old @group, context.ancestry)
+  match wanted {
     none => {}
     some(:word(address)) => @load(address, context)
     some(:element(array)) => {
       address = @common_address(array, 0)
-      @group.drop(1)
+      @drop_top(context)
       @load(address, context)
     }
   }
@@ -312,6 +357,8 @@ internal inline fn compute_or_read(
   context: Context,
   memory: Memory?,
 ) -> Read? fails Fault {
+  claim group.keeps_pages(old group)
+
   match operation {
     :number(x) => group.push(:same(x))
     :load(address) => return :word(address)
@@ -340,17 +387,57 @@ fn Block.common_address(self, array: Span, down: Size) -> Size {
 }
 
 fn Block.load(edit self, address: Size, context: Context) {
+  proved require @is_current(context.ancestry)
+  claim @spares_others(old self, context.ancestry)
+
   context.program.check_address(address)
   @words.load(address, edit @group, context.ancestry)
 }
 
 fn Block.store(edit self, address: Size, context: Context, is_alone: Bool) {
+  proved require @is_current(context.ancestry)
+  proved require if is_alone { @waiting.parties.is_empty() and @paused.parties.is_empty() }
+  claim @spares_others(old self, context.ancestry)
+
   context.program.check_address(address)
   @words.store(address, edit @group, context.ancestry, is_alone)
 }
 
+fn Block.unload(edit self, address: Size, context: Context) {
+  proved require @is_current(context.ancestry)
+  claim @spares_others(old self, context.ancestry)
+
+  @load(address, context)
+  @words.forget(address, edit @group, context.ancestry)
+}
+
+fn Block.store_paged(edit self, array: Span, context: Context, edit memory: Memory) {
+  proved require @is_current(context.ancestry)
+  claim if succeeds { @spares_others(old self, context.ancestry) }
+
+  @group.store_paged(array, edit memory)
+  proof stack_leaves_words(@words, @group, old @group, context.ancestry)
+}
+
+inline fn Block.spread_top(edit self, context: Context) {
+  proved require @is_current(context.ancestry)
+  claim @spares_others(old self, context.ancestry)
+
+  @group.spread(1)
+  proof stack_leaves_words(@words, @group, old @group, context.ancestry)
+}
+
+inline fn Block.drop_top(edit self, context: Context) {
+  proved require @is_current(context.ancestry)
+  claim @spares_others(old self, context.ancestry)
+
+  @group.drop(1)
+  proof stack_leaves_words(@words, @group, old @group, context.ancestry)
+}
+
 // Returns where the group goes if it agrees. Otherwise its turn is over.
 fn Block.branch(edit self, if_true: Place, if_false: Place, context: Context) -> Place? {
+  proved require @is_current(context.ancestry)
   proved require @is_running()
   claim if succeeds {
     if result is none {
@@ -360,18 +447,23 @@ fn Block.branch(edit self, if_true: Place, if_false: Place, context: Context) ->
     }
   }
 
-  @group.spread(1)
+  claim if succeeds {
+    @spares_others(old self, context.ancestry)
+      and (result is not none or @is_at_rest(context.ancestry))
+  }
+
+  @spread_top(context)
   check_conditions(@group.numbers(0))
   var yes = List<u32>(), no = List<u32>()
   match @group.numbers(0) {
     :one(x) => {
-      @group.drop(1)
+      @drop_top(context)
       return if x == 0.0 { if_false } else { if_true }
     }
     :many(conditions) => split(conditions, edit yes, edit no)
   }
 
-  @group.drop(1)
+  @drop_top(context)
   if no.is_empty() { return if_true }
   if yes.is_empty() { return if_false }
   lanes = @disband(context)
@@ -413,6 +505,7 @@ simd fn split(conditions: [F64], edit yes: List<u32>, edit no: List<u32>) {
 }
 
 fn Block.jump_back(edit self, context: Context) -> Place? {
+  proved require @is_current(context.ancestry)
   proved require @is_running()
   claim if result is none {
     @has_requeued(old self)
@@ -420,26 +513,32 @@ fn Block.jump_back(edit self, context: Context) -> Place? {
     @waiting == old @waiting and @group.lanes == old @group.lanes
   }
 
-  @group.spread(1)
+  claim @spares_others(old self, context.ancestry)
+    and (result is not none or @is_at_rest(context.ancestry))
+
+  @spread_top(context)
   words = @group.numbers(0)
   first = words.at(0)
   if words.all(word => word == first) {
-    @group.drop(1)
+    @drop_top(context)
     return to_place(first)
   }
 
   places = List.filled_by(@group.size, i => to_place(words.at(i)))
   @waiting.add_each(@group.lanes.list(@group.width), places)
-  @group.drop(1)
+  @drop_top(context)
   _ = @disband(context)
   none
 }
 
 fn to_place(word: F64) -> Place { Place(word.to_int() else panic("a call stored this place")) }
 
-fn Block.draw(edit self, family: Family) {
+fn Block.draw(edit self, family: Family, context: Context) {
+  proved require @is_current(context.ancestry)
+  claim if succeeds { @spares_others(old self, context.ancestry) }
+
   @group.spread(2)
-  var list = @group.pages.blank()
+  var list = @group.blank()
   first = @group.numbers(1)
   second = @group.numbers(0)
   (count, rows) = (@group.size, @group.size.ceil_div(row))
@@ -456,10 +555,13 @@ fn Block.draw(edit self, family: Family) {
   }
 
   @group.replace_top(2, :own, list)
+  proof stack_leaves_words(@words, @group, old @group, context.ancestry)
 }
 
-fn Block.observe(edit self, family: Family, edit logs: [F64]) {
+fn Block.observe(edit self, family: Family, context: Context, edit logs: [F64]) {
   claim stay_ruled_out(old logs, logs)
+  proved require @is_current(context.ancestry)
+  claim if succeeds { @spares_others(old self, context.ancestry) }
 
   // A shared value's range may take in ancestors of other blocks or of nobody. So a fault only
   // counts if the particles' own numbers cause it.
@@ -471,22 +573,27 @@ fn Block.observe(edit self, family: Family, edit logs: [F64]) {
   @group.spread(1)
   add_logs(@group.numbers(0), @group.lanes, edit logs)
   @group.drop(1)
+  proof stack_leaves_words(@words, @group, old @group, context.ancestry)
 }
 
 fn weigh_top(edit group: Group, family: Family) {
+  claim group.keeps_pages(old group)
+
   shape = group.align(3)
-  var list = group.pages.blank()
+  var list = group.blank()
   edit logs = list[..group.length(shape)]
   weigh(family, group.numbers(2), group.numbers(1), group.numbers(0), edit logs)
   group.replace_top(3, shape, list)
 }
 
-fn Block.insist(edit self, edit logs: [F64]) {
+fn Block.insist(edit self, context: Context, edit logs: [F64]) {
   claim stay_ruled_out(old logs, logs)
+  proved require @is_current(context.ancestry)
+  claim if succeeds { @spares_others(old self, context.ancestry) }
 
   @group.spread(1)
   check_conditions(@group.numbers(0))
-  var list = @group.pages.blank()
+  var list = @group.blank()
   update(@group.numbers(0), edit list[..@group.size], (x, _) => if x == 0.0 {
     impossible
   } else {
@@ -496,6 +603,7 @@ fn Block.insist(edit self, edit logs: [F64]) {
   @group.replace_top(1, :own, list)
   add_logs(@group.numbers(0), @group.lanes, edit logs)
   @group.drop(1)
+  proof stack_leaves_words(@words, @group, old @group, context.ancestry)
 }
 
 simd fn add_logs(more: Numbers, lanes: Lanes, edit logs: [F64]) {

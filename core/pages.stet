@@ -12,6 +12,25 @@ internal type Pages {
   vacant: List<Page> = [],
   spare: List<List<F64>> = [],
 }
+  claim @lists.size == @owners.size
+  // A page is only used again once nothing owns it.
+  claim every j, page in @vacant {
+    page < @owners.size and @owners[page] == 0 and every i in 0..j { @vacant[i] != page }
+  }
+
+internal spec fn Pages.owner_count(self, page: Int) -> Int {
+  if 0 <= page < @owners.size { @owners[page] } else { 0 }
+}
+
+// One page has gained or lost an owner. No page that was owned and still is has changed.
+spec fn Pages.differ_by(self, before: Pages, changed: Page, owners: Int) -> Bool {
+  every page: Page {
+    @owner_count(page) == before.owner_count(page) + (if page == changed { owners } else { 0 })
+      and if @owner_count(page) > 0 and before.owner_count(page) > 0 {
+        identical(@numbers(page), before.numbers(page))
+      }
+  }
+}
 
 const most_spares = 32
 
@@ -27,6 +46,8 @@ internal spec fn Pages.numbers(self, page: Int) -> [F64] {
 internal fn Pages.blank(edit self) -> List<F64> { @spare.pop() else List.filled(@width, 0.0) }
 
 internal fn Pages.add(edit self, take list: List<F64>) -> Page {
+  claim @differ_by(old self, result, 1) and identical(@numbers(result), list)
+
   if @vacant.pop() is some(page) {
     (@lists[page], @owners[page]) = (list, 1)
     return page
@@ -37,9 +58,16 @@ internal fn Pages.add(edit self, take list: List<F64>) -> Page {
   @lists.size - 1
 }
 
-internal fn Pages.add_owner(edit self, page: Page) { @owners[page] += 1 }
+internal fn Pages.add_owner(edit self, page: Page) {
+  proved require @owner_count(page) > 0
+  claim @differ_by(old self, page, 1)
+
+  @owners[page] += 1
+}
 
 internal fn Pages.remove_owner(edit self, page: Page) {
+  claim @differ_by(old self, page, -1)
+
   @owners[page] -= 1
   if @owners[page] > 0 { return }
   @vacant.push(page)
@@ -49,6 +77,8 @@ internal fn Pages.remove_owner(edit self, page: Page) {
 
 // Trades one owner's share of a page for a list that it can change.
 internal fn Pages.withdraw(edit self, page: Page) -> List<F64> {
+  claim @differ_by(old self, page, -1) and identical(result, (old self).numbers(page))
+
   @owners[page] -= 1
   if @owners[page] == 0 {
     @vacant.push(page)

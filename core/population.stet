@@ -47,7 +47,9 @@ spec fn are_laid_out(blocks: [Block], size: Int, count: Int) -> Bool {
 
 // Nothing has faulted, and every particle that isn't ruled out is paused at a place in the model.
 internal spec fn Population.is_paused(self) -> Bool {
-  every block in @blocks { is_paused(block, @weights.logs) }
+  every block in @blocks {
+    is_paused(block, @weights.logs) and block.is_at_rest(@ancestry)
+  }
 }
 
 spec fn is_paused(block: Block, logs: [F64]) -> Bool {
@@ -150,6 +152,7 @@ fn advance_blocks(
   edit logs: [F64],
   best: F64,
 ) -> List<Tally> fails Fault {
+  proved require every block in blocks { block.is_at_rest(context.ancestry) }
   proved require blocks.size == logs.size.ceil_div(size)
   proved require are_laid_out(blocks, size, logs.size)
     and every block in blocks { is_paused(block, logs) }
@@ -158,9 +161,16 @@ fn advance_blocks(
     are_tallies_of(result, logs, size) and every block in blocks { is_paused(block, logs) }
   }
 
+  claim if succeeds {
+    every block in blocks { block.is_at_rest(context.ancestry) }
+  }
+
   if memory is none {
     parallel.each_index(blocks.size, k => {
       invariant have_advanced(blocks, logs, size, k)
+      invariant every block in blocks {
+        block.fault is not none or block.is_at_rest(context.ancestry)
+      }
 
       proof blocks_adjoin(k, size, logs.size)
       var no_memory: Memory? = none
@@ -170,6 +180,9 @@ fn advance_blocks(
     // The blocks share the page tables, so they take turns.
     for k in 0..blocks.size {
       invariant have_advanced(blocks, logs, size, k)
+      invariant every block in blocks {
+        block.fault is not none or block.is_at_rest(context.ancestry)
+      }
 
       proof blocks_adjoin(k, size, logs.size)
       blocks[k].advance(context, edit memory, edit logs.chunk_up_to(k, size), best)
@@ -264,8 +277,10 @@ fn Population.resample(edit self) -> ProofOnly<List<Int>> {
 }
 
 fn restart(edit blocks: [Block], take queues: List<Queue>) {
-  proved require queues.size == blocks.size
-    and every k, block in blocks { block.is_idle() and queues[k].width == block.group.width }
+  proved require queues.size == blocks.size and every k, block in blocks {
+    block.is_idle() and block.words.are_flushed() and queues[k].width == block.group.width
+  }
+
   claim every k, block in blocks { block.has_inherited((old blocks)[k], queues[k]) }
 
   var left = queues

@@ -50,6 +50,8 @@ fn sample_lanes(
   var group = Group.new(block.group.first, block.group.width)
   _ = group.swap_lanes(lanes)
   for operation in formula.operations {
+    invariant group.sees(context.ancestry)
+
     match compute_or_read(edit group, operation, context, memory) {
       none => {}
       some(:word(address)) => load(address, edit group, block, context)
@@ -81,11 +83,14 @@ fn sample_lanes(
 }
 
 fn load(address: Size, edit group: Group, block: Block, context: Context) {
+  proved require group.sees(context.ancestry)
+  claim group.sees(context.ancestry)
+
   context.program.check_address(address)
   value =
     block.words.written.get(address) else return group.push_inherited(address, context.ancestry)
   :own(page) = value else return group.push(value)
-  var list = group.pages.blank()
+  var list = group.blank()
   group.pick_own(block.group.pages.at(page), edit list)
   group.replace_top(0, :own, list)
 }

@@ -36,7 +36,7 @@ test "words that are changed alike only share a page if they were alike before" 
   words.store(2, edit group, ancestry, is_alone: true)
   _ = group.swap_lanes(:listed([1]))
   for x in [3.0, 4.0] {
-    var list = group.pages.blank()
+    var list = group.blank()
     list[0] = x
     group.replace_top(0, :own, list)
     words.store(0, edit group, ancestry, is_alone: false)
