@@ -44,6 +44,13 @@ internal inline fn Numbers.at(self, lane: Int) -> F64 {
   }
 }
 
+internal spec fn Numbers.has_at(self, lane: Int, number: F64) -> Bool {
+  match self {
+    :one(x) => identical(number, x)
+    :many(xs) => is_item(number, xs, lane)
+  }
+}
+
 // Sets each item of `out` to `f` of its lane's two numbers and of the item itself. Each mix of
 // `one` and `many` gets a loop of its own, so that they can all use vectors.
 internal inline fn combine(
@@ -161,11 +168,14 @@ internal simd fn fill(edit out: [F64], x: F64) {
   for i in 0..out.size { out[i] = x }
 }
 
-internal fn scatter(numbers: Numbers, positions: [u32], edit out: [F64]) {
-  proved require every j, position in positions {
-    every i in 0..j { positions[i] != position }
+internal spec fn are_distinct(numbers: [u32]) -> Bool {
+  every j, number in numbers {
+    every i in 0..j { numbers[i] != number }
   }
+}
 
+internal fn scatter(numbers: Numbers, positions: [u32], edit out: [F64]) {
+  proved require are_distinct(positions)
   claim is_scattered(numbers, positions, positions.size, old out, out)
 
   match numbers {
@@ -198,10 +208,7 @@ spec fn is_scattered(
   done <= positions.size
     and out.size == before.size
     and (every i in 0..done {
-      positions[i] < out.size and match numbers {
-        :one(x) => identical(out[positions[i]], x)
-        :many(xs) => is_item(out[positions[i]], xs, i)
-      }
+      positions[i] < out.size and numbers.has_at(i, out[positions[i]])
     })
     and every at, item in out {
       identical(item, before[at]) or any i in 0..done { positions[i] == at }

@@ -9,7 +9,7 @@ import ./arithmetic { Binary, Unary }
 import ./columns { Numbers, extremes, gather, gather_from, picked }
 import ./fault { Fault }
 import ./formula { Span }
-import ./memory { Memory, max_lanes, page_words }
+import ./memory { Memory, max_lanes }
 import ./pages { Page, Pages }
 import ./queue { Lanes, lanes_are_few }
 
@@ -394,43 +394,72 @@ inline fn Group.lane(self, i: Size) -> Size {
 
 internal fn Group.load_paged(edit self, array: Span, memory: Memory) fails Fault {
   @spread(1)
-  var list = @pages.blank(), ids = [u32(0); max_lanes]
-  @for_each_walk(@numbers(0), array, (start, particles, addresses) => {
-    memory.find_pages(particles, edit ids[..particles.size], i => addresses[i] / page_words)
-    for i, address in addresses { list[start + i] = memory.word(ids[i], address) }
-  })
+  var list = @pages.blank(), particles = [u32(0); max_lanes], addresses = [Size(0); max_lanes]
+  for start in 0..@size by max_lanes {
+    count = @plan_walk(start, @numbers(0), array, edit particles, edit addresses)
+    memory.load(particles[..count], addresses[..count], edit list[start..][..count])
+  }
 
   @replace_top(1, :own, list)
 }
 
 internal fn Group.store_paged(edit self, array: Span, edit memory: Memory) fails Fault {
+  claim @spares_others(memory, old memory)
+
   @spread(2)
-  indexes = @numbers(1)
-  values = @numbers(0)
-  var ids = [u32(0); max_lanes]
-  @for_each_walk(indexes, array, (start, particles, addresses) => {
-    memory.own_pages(particles, edit ids[..particles.size], i => addresses[i] / page_words)
-    for i, address in addresses { memory.word(ids[i], address) = values.at(start + i) }
-  })
+  var particles = [u32(0); max_lanes], addresses = [Size(0); max_lanes]
+  for start in 0..@size by max_lanes {
+    invariant @spares_others(memory, old memory)
+
+    count = @plan_walk(start, @numbers(1), array, edit particles, edit addresses)
+    values: Numbers = match @numbers(0) {
+      :one(x) => :one(x)
+      :many(all) => :many(all[start..])
+    }
+
+    memory.store(particles[..count], addresses[..count], values)
+  }
 
   @drop(2)
 }
 
-// Gives `walk` as many particles at a time as the page tables take, with the address for each.
-inline fn Group.for_each_walk(self, indexes: Numbers, array: Span, walk: fn(Size, [u32], [Size])) {
-  var particles = [u32(0); max_lanes], addresses = [Size(0); max_lanes]
-  for start in 0..@size by max_lanes {
-    count = min(max_lanes, @size - start)
-    for i in 0..count { particles[i] = u32(@first + @lane(start + i)) }
-    match indexes {
-      :one(index) => addresses[..count].fill(address_of(index, array))
-      :many(all) => {
-        for i in 0..count { addresses[i] = address_of(all[start + i], array) }
-      }
+// The particles that aren't in this group have what they had in their page tables.
+internal spec fn Group.spares_others(self, memory: Memory, before: Memory) -> Bool {
+  every particle: u32 {
+    every address: Size {
+      @has(particle - @first)
+        or identical(memory.word(particle, address), before.word(particle, address))
     }
-
-    walk(start, particles[..count], addresses[..count])
   }
+}
+
+// Lists as many particles as the page tables take at a time, with the address for each.
+inline fn Group.plan_walk(
+  self,
+  start: Size,
+  indexes: Numbers,
+  array: Span,
+  edit particles: [u32; max_lanes],
+  edit addresses: [Size; max_lanes],
+) -> Size {
+  claim if succeeds {
+    result <= max_lanes and every i in 0..result {
+      start + i < @size
+        and particles[i] == @first + @lane_of(start + i)
+        and @has(particles[i] - @first)
+    }
+  }
+
+  count = min(max_lanes, @size - start)
+  for i in 0..count { particles[i] = u32(@first + @lane(start + i)) }
+  match indexes {
+    :one(index) => addresses[..count].fill(address_of(index, array))
+    :many(all) => {
+      for i in 0..count { addresses[i] = address_of(all[start + i], array) }
+    }
+  }
+
+  count
 }
 
 internal inline fn address_of(index: F64, span: Span) -> Size {

@@ -69,6 +69,10 @@ spec fn Block.spares_others(self, before: Block, ancestry: Ancestry) -> Bool {
   }
 }
 
+spec fn spares_tables(group: Group, memory: Memory?, before: Memory?) -> Bool {
+  if before is some(was) { memory is some(now) and group.spares_others(now, was) }
+}
+
 internal spec fn Block.is_idle(self) -> Bool { @fault is none and @waiting.parties.is_empty() }
 
 // Between steps, every particle that isn't ruled out is paused at some place.
@@ -264,6 +268,7 @@ fn Block.run_group(
   proved require @is_running()
   claim stay_ruled_out(old logs, logs)
   claim if succeeds { @has_requeued(old self) }
+  claim spares_tables(old @group, memory, old memory)
 
   // No other particle sees what the group writes, unless it's been ruled out.
   claim if succeeds {
@@ -277,6 +282,7 @@ fn Block.run_group(
   while place < horizon and not has_observed {
     invariant stay_ruled_out(old logs, logs)
     invariant @spares_others(old self, context.ancestry)
+    invariant spares_tables(old @group, memory, old memory)
     invariant @waiting == old @waiting
       and @paused == old @paused
       and @group.lanes == old @group.lanes
@@ -414,6 +420,7 @@ fn Block.unload(edit self, address: Size, context: Context) {
 fn Block.store_paged(edit self, array: Span, context: Context, edit memory: Memory) {
   proved require @is_current(context.ancestry)
   claim if succeeds { @spares_others(old self, context.ancestry) }
+  claim @group.spares_others(memory, old memory)
 
   @group.store_paged(array, edit memory)
   proof stack_leaves_words(@words, @group, old @group, context.ancestry)

@@ -52,12 +52,9 @@ test "it behaves as if each clone were a full copy, and leaks nothing" (steps: L
         copies[particle][addresses[spot]] = F64(at + 1)
       }
       :write_all(spots) => {
-        var pages = [u32(0); 4]
-        memory.own_pages([0, 1, 2, 3], edit pages, lane => addresses[spots[lane]] / page_words)
-        for lane, spot in spots {
-          memory.word(pages[lane], addresses[spot]) = F64(at * 4 + lane) + 0.5
-          copies[lane][addresses[spot]] = F64(at * 4 + lane) + 0.5
-        }
+        values = List.filled_by(4, lane => F64(at * 4 + lane) + 0.5)
+        memory.store([0, 1, 2, 3], spots.map(spot => Size(addresses[spot])), :many(values))
+        for lane, spot in spots { copies[lane][addresses[spot]] = values[lane] }
       }
       :clone(parent, particle) => {
         memory.clone(parent, particle)

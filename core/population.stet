@@ -246,6 +246,11 @@ fn Population.resample(edit self) -> ProofOnly<List<Int>> {
     }
   }
 
+  claim if old @memory is some(was) {
+    @memory is some(now)
+      and every i, parent in result { now.has_words_of(u32(i), was, u32(parent)) }
+  }
+
   // Each particle is at its parent's place in the model.
   claim every i, parent in result {
     any place: Place { (old self).has_at(parent, place) and @has_at(i, place) }
@@ -255,12 +260,7 @@ fn Population.resample(edit self) -> ProofOnly<List<Int>> {
   ranks.grow_to(@size(), 0)
   @selection.choose(@weights.relative(), edit @resampling_stream, edit ranks)
   spec parents = @selection.parents_by(ranks)
-  if edit @memory is some(memory) {
-    for particle, parent in @selection.parents(ranks) {
-      if parent != particle { memory.clone(parent, u32(particle)) }
-    }
-  }
-
+  if edit @memory is some(memory) { memory.clone_all(@selection.parents(ranks)) }
   var queues = @parents_places(ranks)
   @hand_down(edit ranks)
   @spare_ranks = ranks

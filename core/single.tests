@@ -1,15 +1,13 @@
 // Reads and writes one word of one particle, as a group of one.
 
-import ./memory { Memory, page_words }
+import ./memory { Memory }
 
 pub fn load(memory: Memory, particle: u32, address: Size) -> F64 {
-  var pages = [u32(0)]
-  memory.find_pages([particle], edit pages, _ => address / page_words)
-  memory.word(pages[0], address)
+  var out = [0.0]
+  memory.load([particle], [address], edit out)
+  out[0]
 }
 
 pub fn store(edit memory: Memory, particle: u32, address: Size, value: F64) {
-  var pages = [u32(0)]
-  memory.own_pages([particle], edit pages, _ => address / page_words)
-  memory.word(pages[0], address) = value
+  memory.store([particle], [address], :one(value))
 }
