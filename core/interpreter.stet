@@ -14,7 +14,7 @@ import ./layout { Layout }
 import ./memory { Memory }
 import ./program { Place, Program }
 import ./queue { Lanes, Queue, are_lanes }
-import ./streams { Bank, gather_streams, scatter_streams, spare_bank }
+import ./streams { Bank, gather_streams, scatter_streams, spare_bank, stream_at, stream_start }
 import ./weighing { check_parameters, weigh }
 import ./weights { Tally, impossible }
 import ./words { Words, stack_leaves_words }
@@ -35,7 +35,7 @@ internal type Block {
   waiting: Queue,
   // A stream belongs to a particle's number and is never cloned, so clones draw separate numbers.
   // It also makes the draws independent of the order in which the particles are run.
-  streams: List<Bank>,
+  internal readonly streams: List<Bank>,
   group_streams: List<Bank> = [],
   is_in_batches: Bool = false,
   internal readonly has_observed: Bool = false,
@@ -55,11 +55,11 @@ internal spec fn Block.is_at_rest(self, ancestry: Ancestry) -> Bool {
 
 spec fn Block.is_current(self, ancestry: Ancestry) -> Bool { @words.are_current(@group, ancestry) }
 
-// The particles that were paused or waiting have all the words that they had.
+// The particles that were paused or waiting have all the words and the streams that they had.
 spec fn Block.spares_others(self, before: Block, ancestry: Ancestry) -> Bool {
-  @is_current(ancestry) and every address: Int {
-    every lane in 0..@group.width {
-      if before.is_queued(lane) and not before.group.has(lane) {
+  @is_current(ancestry) and every lane in 0..@group.width {
+    if before.is_queued(lane) and not before.group.has(lane) {
+      stream_at(@streams, lane) == stream_at(before.streams, lane) and every address: Int {
         identical(
           @words.value(address, lane, @group, ancestry),
           before.words.value(address, lane, before.group, ancestry),
@@ -100,6 +100,9 @@ internal fn Block.new(first: Size, width: Size, seed: Int) -> Block {
   claim result.group.first == first and result.group.width == width
   claim result.is_idle() and every lane in 0..width { result.paused.has(lane) }
   claim result.words.are_flushed() and result.group.has_no_views()
+  claim every lane in 0..width {
+    stream_at(result.streams, lane) == stream_start(seed, first + lane + 1)
+  }
 
   Block {
     group: Group.new(first, width),
@@ -122,6 +125,7 @@ internal fn Block.inherit(edit self, take places: Queue) {
 internal spec fn Block.has_inherited(self, before: Block, places: Queue) -> Bool {
   @is_idle()
     and @paused == places
+    and @streams == before.streams
     and @words.are_flushed()
     and @group.has_no_views()
     and @words.written.is_empty()

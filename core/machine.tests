@@ -35,6 +35,27 @@ test "clones of the particles that fit fill every place, and draw their own numb
   expect distinct_count(machine.words_at(1)) == 300
 }
 
+test "clones in several blocks never repeat a number, in a branch or out of it" (seed: Int) {
+  var model = Model.new()
+  even = Distribution.uniform(0, 1)
+  (inside, after) = (model.variable(0), model.variable(0))
+  model.repeat(3, (edit season, _) => {
+    season.when_else(
+      season.draw(even).is_below(0.3),
+      (edit side) => side.set(inside, side.draw(even)),
+      (edit side) => side.set(inside, side.draw(even)),
+    )
+
+    season.set(after, season.draw(even))
+    season.insist(after.value().is_below(0.1))
+  })
+
+  var machine = Machine.new(model, 1100, seed), drawn = List<F64>()
+  while machine.step() { drawn += machine.words_at(0) + machine.words_at(1) }
+  expect machine.population.blocks.size == 3 and machine.resamplings == 3
+  expect distinct_count(drawn) == 1100 * 2 * 3
+}
+
 test "there's a resampling just when the survivors are below the threshold" (seed: Int) {
   threshold = each(0.0, 0.25, 0.5, 1.0)
   var machine = Machine.new(sieve(0.5), 60, seed, resample_below: threshold)

@@ -16,6 +16,7 @@ import ./queue { Lanes, Queue }
 import ./resampling { ParticleCount, tickets_of }
 import ./sampling { sample }
 import ./selection { Selection, Source }
+import ./streams { State, stream_at, stream_start }
 import ./weights {
   BlockSize, Tally, Threshold, Weights, are_tallies_of, impossible, is_tally_of, largest_block,
 }
@@ -72,6 +73,10 @@ spec fn Population.word(self, particle: Int, address: Int) -> F64 {
   block.words.value(address, particle % @block_size, block.group, @ancestry)
 }
 
+spec fn Population.stream(self, particle: Int) -> State? {
+  stream_at((try @blocks.get(particle / @block_size)).streams, particle % @block_size)
+}
+
 // A smaller block isn't worth waking a core for.
 const smallest_block = 512
 
@@ -91,6 +96,11 @@ internal fn Population.new(
   block_size: BlockSize,
 ) -> Population {
   claim result.size() == count and result.is_paused()
+
+  // Each particle has a stream of its own. Stream 0 is the resampler's.
+  claim every i in 0..count { result.stream(i) == stream_start(seed, i + 1) } by {
+    finding_a_particle(result, i)
+  }
 
   layout = Layout.of(program, count)
   blocks = parallel.filled_by(count.ceil_div(block_size), k => {
@@ -234,6 +244,9 @@ internal fn Population.resample_if_uneven(edit self, threshold: Threshold) -> Bo
 fn Population.resample(edit self) -> ProofOnly<List<Int>> {
   proved require @weights.is_settled and @is_paused()
   claim @size() == (old self).size() and @is_paused()
+
+  // A clone keeps its own stream, and doesn't get its parent's.
+  claim every i in 0..@size() { @stream(i) == (old self).stream(i) }
 
   // No parent is ruled out or replaced, and each particle gets its share to within one.
   claim are_fair_parents(result, tickets_of((old @weights).relative()))

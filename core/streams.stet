@@ -7,7 +7,7 @@ import masks
 import random { Rng }
 import cpu/simd
 import cpu/simd512
-import ./columns { mask_where, row }
+import ./columns { are_distinct, mask_where, row }
 import ./families { GammaShape }
 
 type Bits = [u64; row]
@@ -15,11 +15,34 @@ type Bits = [u64; row]
 // The states of a row of streams. An Rng's algorithm is xoshiro256**.
 internal type Bank { a: Bits, b: Bits, c: Bits, d: Bits }
 
+internal type State = (u64, u64, u64, u64)
+
+spec fn Bank.state(self, k: Int) -> State {
+  if 0 <= k < row { (@a[k], @b[k], @c[k], @d[k]) } else { (0, 0, 0, 0) }
+}
+
+// The state of one lane's stream.
+internal spec fn stream_at(banks: [Bank], lane: Int) -> State {
+  (banks.get(lane / row) else spare_bank).state(lane % row)
+}
+
 // Holds a seed's streams from number `first` on.
-internal fn Bank.new(seed: Int, first: Int) -> Bank {
+internal fn Bank.new(seed: Int, first: Size) -> Bank {
+  claim every k in 0..row { result.state(k) == stream_start(seed, first + k) }
+
   var bank = spare_bank
-  for k in 0..row { bank.set(k, random.stream(seed, first + k)) }
+  for k in 0..row {
+    invariant every j in 0..k { bank.state(j) == stream_start(seed, first + j) }
+
+    (bank.a[k], bank.b[k], bank.c[k], bank.d[k]) = stream_start(seed, first + k)
+  }
+
   bank
+}
+
+// The random package says that a seed's streams all start from different states.
+internal inline fn stream_start(seed: Int, number: Int) -> State {
+  random.stream(seed, number).stand_in()
 }
 
 internal const spare_bank = Bank { a: [1; row], b: [1; row], c: [1; row], d: [1; row] }
@@ -65,25 +88,47 @@ inline fn Bank.rewound(self, k: Int) -> Rng {
 
 // Copies these lanes' streams to the start of `to`.
 internal simd fn gather_streams(from: [Bank], lanes: [u32], edit to: [Bank]) {
+  claim every i, lane in lanes { stream_at(to, i) == stream_at(from, lane) }
+
   simd512.enable()
   simd.enable_gathers()
   full = lanes.size / row
   for i in 0..full {
+    invariant every j in 0..i * row { stream_at(to, j) == stream_at(from, lanes[j]) }
+
     var at = [0; row], bank = spare_bank
     for k in 0..row { at[k] = Int(lanes[i * row + k]) }
     for k in 0..row { bank.a[k] = from[at[k] >> 3].a[at[k] & 7] }
     for k in 0..row { bank.b[k] = from[at[k] >> 3].b[at[k] & 7] }
     for k in 0..row { bank.c[k] = from[at[k] >> 3].c[at[k] & 7] }
     for k in 0..row { bank.d[k] = from[at[k] >> 3].d[at[k] & 7] }
+    prove every k in 0..row { bank.state(k) == stream_at(from, lanes[i * row + k]) } by { cases k }
     to[i] = bank
   }
 
-  for k, lane in lanes[full * row..] { to[full].copy_lane(k, from[lane / row], lane % row) }
+  for k, lane in lanes[full * row..] {
+    invariant every j in 0..full * row + k { stream_at(to, j) == stream_at(from, lanes[j]) }
+
+    to[full].copy_lane(k, from[lane / row], lane % row)
+  }
 }
 
 // Puts back the streams that `gather_streams` took.
 internal fn scatter_streams(from: [Bank], lanes: [u32], edit to: [Bank]) {
-  for i, lane in lanes { to[lane / row].copy_lane(lane % row, from[i / row], i % row) }
+  proved require are_distinct(lanes)
+  claim every i, lane in lanes { stream_at(to, lane) == stream_at(from, i) }
+  claim every other: Size {
+    stream_at(to, other) == stream_at(old to, other) or any lane in lanes { lane == other }
+  }
+
+  for i, lane in lanes {
+    invariant every j in 0..i { stream_at(to, lanes[j]) == stream_at(from, j) }
+    invariant every other: Size {
+      stream_at(to, other) == stream_at(old to, other) or any j in 0..i { lanes[j] == other }
+    }
+
+    to[lane / row].copy_lane(lane % row, from[i / row], i % row)
+  }
 }
 
 inline fn Bank.copy_lane(edit self, k: Int, from: Bank, j: Int) {
