@@ -261,12 +261,6 @@ internal fn Ancestry.bequeath(edit self, address: Int, take bequest: Bequest) {
     :values(values) => :column(@add_column(values))
   }
 
-  prove every g in 0..@generations.size {
-    every particle: Int { @row(g, particle) == (old self).row(g, particle) }
-  } by {
-    same_rows_above(@generations, old @generations, g, 0, particle)
-  }
-
   @set_word(address, word)
 }
 
@@ -338,6 +332,7 @@ fn Ancestry.prune(edit self, born_since: Int) {
   claim @agrees_with(old self)
 
   for g in reverse 0..max(@generations.size - 1, 0) {
+    // Each generation is finished before the next is begun.
     invariant @agrees_with(old self)
 
     if @generations[g].birth < born_since { break }
@@ -353,21 +348,13 @@ fn Ancestry.drop_dead_columns(edit self, g: Size) {
     @generations[g].columns.filter(id => @columns[id].owners == 0),
     @generations[g].columns.filter(id => @columns[id].owners > 0),
   )
-  prove are_listed_at(dead, g, @homes) and are_listed_at(live, g, @homes)
-  prove (every id in dead { @columns[id].owners == 0 })
-    and every id in live { @columns[id].owners > 0 }
-  prove every id in @generations[g].columns { @columns[id].owners == 0 or live.has(id) }
   @homes = proof_only(vacated(@homes, dead))
   @vacant.extend(dead)
   @generations[g].columns = live
-  prove are_listed_at(@vacant, -1, @homes)
-  prove every other, generation in @generations { are_listed_at(generation.columns, other, @homes) }
   prove every other in 0..@generations.size {
     every particle: Int {
       row_in(@generations, other, particle) == row_in(old @generations, other, particle)
     }
-  } by {
-    same_rows_above(@generations, old @generations, other, 0, particle)
   }
 }
 
@@ -452,7 +439,6 @@ fn Ancestry.cut_columns(edit self, g: Size, picks: [u32]) {
   ids = copy @generations[g].columns
   var done: Size = 0
   while done < ids.size {
-    invariant done <= ids.size and @columns.size == old @columns.size
     invariant every id, column in @columns {
       is_cut(column, (old @columns)[id], picks, any j in 0..done { ids[j] == id })
     }
@@ -460,7 +446,6 @@ fn Ancestry.cut_columns(edit self, g: Size, picks: [u32]) {
     batch = ids[done..].first_items(32)
     var cut = parallel.map(batch, id => picked(@columns[id].values, picks))
     for i, id in batch {
-      invariant @columns.size == old @columns.size and cut.size == batch.size
       invariant every j in i..batch.size {
         are_picked(cut[j], (old @columns)[batch[j]].values, picks)
       }

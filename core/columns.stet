@@ -29,9 +29,6 @@ internal proof fn blocks_adjoin(block: Int, size: Int, count: Int) {
       and block * size / size == block
       and block_start(block + 1, size, count) == min(block * size + size, count)
   }
-
-  unfold block_start(block, size, count)
-  unfold block_start(block + 1, size, count)
 }
 
 // A number for each lane. If they all have the same one, it's only worked on once.
@@ -128,8 +125,6 @@ internal simd fn gather_from<T: Plain>(from: [T], first: u32, positions: [u32], 
   simd.enable_gathers()
   var at: Size = 0
   while at + 16 <= out.size {
-    invariant every i in 0..at { is_item(out[i], from, positions[i] - first) }
-
     // A position before the first wraps to one that's out of range, so it's still caught.
     var picks = [u32(0); 16], items = [from[0]; 16]
     for k in 0..16 { picks[k] = positions[at + k] -% first }
@@ -180,19 +175,11 @@ internal fn scatter(numbers: Numbers, positions: [u32], edit out: [F64]) {
 
   match numbers {
     :one(x) => {
-      for i, position in positions {
-        invariant is_scattered(numbers, positions, i, old out, out)
-
-        out[position] = x
-      }
+      for position in positions { out[position] = x }
     }
     :many(all_xs) => {
       xs = all_xs[..positions.size]
-      for i, position in positions {
-        invariant is_scattered(numbers, positions, i, old out, out)
-
-        out[position] = xs[i]
-      }
+      for i, position in positions { out[position] = xs[i] }
     }
   }
 }
@@ -264,6 +251,7 @@ internal inline fn partition<T: Plain>(
   edit yes = chosen[..]
   edit no = others[..]
   while at + row <= xs.size {
+    // Both lists are right as far as `at`, and may have anything after that.
     invariant count == count_before(marks, true, at)
       and at - count == count_before(marks, false, at)
     invariant begins_listing(yes, marks, true, at) and begins_listing(no, marks, false, at)
@@ -321,7 +309,6 @@ internal simd fn distinct(picks: [u32], limit: Size) -> List<u32> {
   simd512.enable()
   var flags = List.filled(limit.round_up(row), u8(0))
   for i, pick in picks {
-    invariant every flag in flags { flag <= 1 }
     invariant every j in 0..i { picks[j] < flags.size and flags[picks[j]] == 1 }
 
     flags[pick] = 1
@@ -330,25 +317,18 @@ internal simd fn distinct(picks: [u32], limit: Size) -> List<u32> {
   spec marks = flags.map(flag => flag == 1)
   var found = List.filled(flags.count(flag => flag != 0) + row, u32(0)), count: Size = 0
   for i in 0..flags.size / row {
-    invariant count == count_before(marks, true, i * row)
-      and begins_listing(found, marks, true, i * row)
-
     mask = mask_of_flags(flags, i * row)
     list_lanes(mask, u32(i * row), edit found, count, proof_only(marks), true)
     count += mask.count_ones()
   }
 
   found.truncate(count)
-  prove every pick in picks {
-    marks[pick] and found.get(count_before(marks, true, pick)) == pick
-  }
-
   found
 }
 
 inline fn mask_of_flags(flags: [u8], at: Size) -> u8 {
   proved require at + row <= flags.size and every flag in flags { flag <= 1 }
-  claim every k in 0..row { has_bit(result, k) == (flags[at + k] == 1) } by { cases k }
+  claim every k in 0..row { has_bit(result, k) == (flags[at + k] == 1) }
 
   // The product gathers eight flags into its top byte.
   u8((flags.load_le64(at) *% 0x0102_0408_1020_4080) >> 56)

@@ -195,8 +195,6 @@ internal inline fn Group.withdraw(edit self, page: Page) -> List<F64> {
 
 internal fn Group.drop(edit self, count: Size) {
   for _ in 0..count {
-    invariant @keeps_pages(old self)
-
     value = @pop()
     @release(value)
   }
@@ -246,13 +244,7 @@ internal fn Group.spread(edit self, count: Size) {
   claim if count > 0 { @stack.last() is not some(:shared(_, _)) }
   claim every i in 0..@size { identical(@top_number(i), (old self).top_number(i)) }
 
-  for down in reverse 0..count {
-    invariant @keeps_pages(old self)
-    invariant every i in 0..@size { identical(@top_number(i), (old self).top_number(i)) }
-    invariant if count > 0 and down == 0 { @stack.last() is not some(:shared(_, _)) }
-
-    @spread_at(@stack.size - 1 - down)
-  }
+  for down in reverse 0..count { @spread_at(@stack.size - 1 - down) }
 }
 
 inline fn Group.spread_at(edit self, at: Size) {

@@ -170,9 +170,6 @@ fn Block.wake(edit self, logs: [F64], is_any_ruled_out: Bool) {
   if not is_any_ruled_out { return swap(edit @waiting, edit @paused) }
   while @paused.pop() is some(party) {
     invariant every lane in 0..@group.width { not (@paused.has(lane) and @waiting.has(lane)) }
-    invariant every lane, log in logs {
-      if log > impossible and (old @paused).has(lane) { @paused.has(lane) or @waiting.has(lane) }
-    }
 
     @waiting.add(
       party.place,
@@ -201,8 +198,6 @@ fn Block.run_waiting(edit self, context: Context, edit memory: Memory?, edit log
   claim if succeeds { @is_at_rest(context.ancestry) }
 
   while @waiting.pop() is some(party) {
-    invariant stay_ruled_out(old logs, logs)
-    invariant @is_at_rest(context.ancestry)
     invariant every lane in 0..@group.width { @is_queued(lane) == (old self).is_queued(lane) }
 
     start = party.place
@@ -229,7 +224,6 @@ fn Block.run_in_batches(edit self, context: Context, edit memory: Memory?, edit 
   all = replace(edit @waiting, Queue.keeping_order(logs.size))
   for batch in 0..logs.size.ceil_div(fault_batch) {
     invariant stay_ruled_out(old logs, logs)
-    invariant @waiting.parties.is_empty() and @is_at_rest(context.ancestry)
     invariant every lane in 0..logs.size {
       @paused.has(lane) == ((old @paused).has(lane) or all.has(lane) and lane / fault_batch < batch)
     }
@@ -284,7 +278,6 @@ fn Block.run_group(
   is_alone = @waiting.parties.is_empty() and @paused.parties.is_empty() and not @is_in_batches
   var place = start, has_observed = false
   while place < horizon and not has_observed {
-    invariant stay_ruled_out(old logs, logs)
     invariant @spares_others(old self, context.ancestry)
     invariant spares_tables(old @group, memory, old memory)
     invariant @waiting == old @waiting

@@ -51,11 +51,6 @@ fn Pool.find_shared(self, ids: [u32], edit lanes: [u8]) -> Size {
 
   var count = 0
   for lane, id in ids {
-    invariant 0 <= count <= lanes.size
-    invariant every k in 0..lane {
-      @owner_count(ids[k]) <= 1 and ids[k] != blank or any j in 0..count { lanes[j] == k }
-    }
-
     lanes[count] = u8(lane)
     count += Int(@is_shared(id))
   }
@@ -92,15 +87,6 @@ inline fn Pool.add_parent(edit self, children: Table, table: u32) {
 
   for k, child in children {
     invariant every node: u32 { @owner_count(node) >= (old self).owner_count(node) }
-    invariant every node: u32 {
-      every slot: Slot {
-        if (old self).is_held(node, slot) { @is_held(node, slot) }
-      }
-    }
-
-    invariant every j in 0..k {
-      children[j] == blank or @is_held(children[j], :entry(table, j))
-    }
 
     @add_owner(child, :entry(table, k))
   }
@@ -245,7 +231,6 @@ internal inline fn Memory.store(edit self, particles: [u32], addresses: [Size], 
   edit ids = all_ids[..particles.size]
   @own_pages(particles, addresses, edit ids)
   for lane, address in addresses {
-    invariant @are_own_nodes(ids, particles, addresses, 0)
     invariant @has_stored(old self, particles, addresses, values, lane)
 
     @set_word(ids[lane], particles[lane], address, values.at(lane))
@@ -284,15 +269,6 @@ inline fn Memory.set_word(edit self, page: u32, particle: u32, address: Size, va
   }
 
   @pages.nodes[page][address % page_words] = value
-  prove every other: u32 {
-    every height: Height {
-      every number: Size {
-        @node(other, height, number) == (old self).node(other, height, number)
-      }
-    }
-  } by {
-    same_path(self, old self, other, other, height, number)
-  }
 }
 
 // Sets `ids` to pages that only their own particles can reach. It's not enough that a page has one
@@ -306,6 +282,8 @@ inline fn Memory.own_pages(edit self, particles: [u32], addresses: [Size], edit 
   @find_roots(particles, addresses, edit ids)
   @unshare_all(edit ids, parents[..ids.size], particles, addresses, @height)
   for below in reverse 0..@height {
+    // Each particle has the node that it has reached to itself, so it may change that node's
+    // entries.
     invariant @are_own_nodes(ids, particles, addresses, below) and @keeps_pages(old self)
 
     parents[..ids.size].copy_from(ids)
@@ -321,15 +299,10 @@ inline fn Memory.find_roots(self, particles: [u32], addresses: [Size], edit ids:
   claim every address in addresses { number_at(address, @height) == 0 }
 
   for lane, particle in particles {
-    invariant every k in 0..lane {
-      number_at(addresses[k], @height) == 0 and ids[k] == @target(:root(particles[k]))
-    }
-
     if addresses[lane] / page_words >= @page_count {
       panic("a variable or an array is from another model")
     }
 
-    prove number_at(addresses[lane], @height) == 0 by { cases @height }
     ids[lane] = @roots[particle]
   }
 }
@@ -347,15 +320,6 @@ inline fn Memory.step_down(
 
   tables = @tables.nodes[..]
   for lane in 0..ids.size {
-    invariant every k, id in ids {
-      id
-        == if k < lane {
-          @node(particles[k], below, number_at(addresses[k], below))
-        } else {
-          (old ids)[k]
-        }
-    }
-
     proof numbers_nest(addresses[lane], below)
     ids[lane] = tables[ids[lane]][number_at(addresses[lane], below) % table_entries]
   }
@@ -389,8 +353,6 @@ fn Memory.unshare_all(
 
   prove every k, address in addresses {
     @is_parent(parents.get(k) else blank, particles[k], height, number_at(address, height))
-  } by {
-    numbers_nest(address, height)
   }
 
   prove every k, id in ids {
@@ -438,7 +400,6 @@ inline fn Memory.own_node(
   }
 
   proof {
-    on_a_path(self, particle, height, number)
     if height < @height {
       on_a_path(self, particle, height + 1, number / table_entries)
     }
@@ -469,7 +430,6 @@ inline fn Memory.copy_page(edit self, slot: Slot, id: u32) -> u32 {
   proved require @can_copy(slot, id, 0)
   claim @has_copied(old self, slot, 0, result)
 
-  prove @is_counted(slot)
   own = @pages.unshare(id, slot)
   point(slot, own, edit @roots, edit @tables.nodes)
   own
@@ -480,7 +440,6 @@ inline fn Memory.copy_table(edit self, slot: Slot, id: u32, height: Height) -> u
   claim @has_copied(old self, slot, height, result)
 
   children = copy @tables.nodes[id]
-  prove @is_counted(slot) and every k in 0..table_entries { @is_counted(:entry(id, k)) }
   prove every k, child in children {
     child == blank or @holds(child, :entry(id, k), height - 1) and slot != :entry(id, k)
   }
@@ -507,7 +466,6 @@ inline fn Memory.unlink(edit self, slot: Slot, height: Height) -> u32 {
 
   id = @read(slot)
   if id == blank { return blank }
-  prove @is_counted(slot)
   is_free = if height == 0 { @pages.remove_owner(id, slot) } else { @tables.remove_owner(id, slot) }
   point(slot, blank, edit @roots, edit @tables.nodes)
   if is_free { id } else { blank }
@@ -520,8 +478,6 @@ fn Memory.empty_table(edit self, table: u32, height: Height) {
   claim @keeps_live_slots(old self)
 
   for k in 0..table_entries {
-    invariant @keeps_live_slots(old self)
-
     freed = @unlink(:entry(table, k), height - 1)
     if freed != blank and height > 1 { @empty_table(freed, height - 1) }
   }

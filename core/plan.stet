@@ -113,7 +113,6 @@ proof fn all_places_are_won(tickets: [Int], offset: Int) {
   claim places_won(tickets, offset, tickets.size) == tickets.size
 
   tickets_add_up(tickets, tickets.size)
-  division_is_unique(offset + tickets.sum() * tickets.size, tickets.sum(), tickets.size, offset)
 }
 
 internal proof fn wins_its_share(tickets: [Int], offset: Int, i: Int) {
@@ -125,8 +124,6 @@ internal proof fn wins_its_share(tickets: [Int], offset: Int, i: Int) {
   claim if places > 0 { tickets[i] > 0 }
 
   tickets_rise(tickets, i, i + 1)
-  unfold places_won(tickets, offset, i)
-  unfold places_won(tickets, offset, i + 1)
 }
 
 internal proof fn extras_rise(plan: Plan, from: Int, to: Int) {
@@ -141,7 +138,6 @@ internal proof fn donor_is(plan: Plan, extra: Int, particle: Int) {
   claim plan.donor(extra, plan.size()) == particle
 
   extras_rise(plan, 0, particle)
-  extras_rise(plan, particle + 1, plan.size())
   donor = plan.donor(extra, plan.size())
   if donor != particle {
     extras_rise(plan, min(donor, particle) + 1, max(donor, particle))
@@ -171,8 +167,6 @@ proof fn counting_children(plan: Plan, parents: [Int], parent: Int, end: Int) {
     parent_survives(plan, end - 1)
     gap = plan.gaps(end - 1)
     if plan.extras(parent) <= gap < plan.extras(parent + 1) { donor_is(plan, gap, parent) }
-    prove parents[..end].count_of(parent)
-      == parents[..end - 1].count_of(parent) + Int(parents[end - 1] == parent)
   }
 }
 

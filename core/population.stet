@@ -200,8 +200,6 @@ fn advance_blocks(
   }
 
   if blocks.first_where(block => block.fault is not none)?.fault is some(fault) { fail fault }
-  prove have_advanced(blocks, logs, size, blocks.size)
-  prove every block in blocks { block.fault is none }
   blocks.map(block => block.tally)
 }
 
@@ -426,8 +424,6 @@ proof fn finding_a_particle(population: Population, particle: Int) {
 
   claim 0 <= k < population.blocks.size and 0 <= lane < population.blocks[k].group.width
   claim population.blocks[k].group.first + lane == particle
-
-  blocks_adjoin(k, population.block_size, population.size())
 }
 
 // The place that all the paused particles are at, if there's just one.
@@ -469,13 +465,6 @@ fn Population.hand_down(edit self, edit ranks: List<u32>) {
   }
 
   @ancestry.descend(rows, edit ranks, kept, proof_only(parents))
-  prove every i, parent in parents {
-    every address: Int {
-      is_listed(address, bequests, bequests.size)
-        or identical(@ancestry.value(address, i), (old self).word(parent, address))
-    }
-  }
-
   bequeath_all(edit @ancestry, bequests, proof_only(old self), proof_only(old ranks))
   if @ancestry.resamplings == 1 {
     var founders = @ancestry.blank_values(rows)
@@ -625,27 +614,7 @@ fn written_addresses(blocks: [Block], chosen: [Size]) -> List<Int> {
 fn Population.holdings(self, address: Int, blocks: [Size]) -> List<Holding> {
   claim @holds(address, blocks, result)
 
-  holdings = blocks.map(k => @blocks[k].words.holding(address, @ancestry))
-  prove every j, k in blocks {
-    every survivor in @selection.survivors() {
-      if survivor / @block_size == k {
-        identical(
-          @word(survivor, address),
-          holdings[j].value(survivor % @block_size, @blocks[k].group, @ancestry),
-        )
-      }
-    }
-  } by {
-    holding_gives_value(
-      @blocks[k].words,
-      address,
-      survivor % @block_size,
-      @blocks[k].group,
-      @ancestry,
-    )
-  }
-
-  holdings
+  blocks.map(k => @blocks[k].words.holding(address, @ancestry))
 }
 
 spec fn Population.holds(self, address: Int, blocks: [Size], holdings: [Holding]) -> Bool {

@@ -36,13 +36,6 @@ internal proof fn lanes_are_few(lanes: [u32], width: Int) {
   pigeonhole_in_range(lanes, lane => Int(lane), 0, width)
 }
 
-proof fn joining_lanes(first: [u32], second: [u32], width: Int) {
-  require are_lanes(first, width),
-    are_lanes(second, width),
-    every lane in second { not first.has(lane) }
-  claim are_lanes(first + second, width)
-}
-
 internal fn Lanes.list(self, width: Size) -> List<u32> {
   claim if @fit(width) { are_lanes(result, width) }
   claim every lane in 0..width {
@@ -152,12 +145,8 @@ internal fn Queue.places(self) -> List<Place> {
     }
 
     lanes = party.lanes.list(@width)
-    spec before = places
     for i, lane in lanes {
       invariant every j in 0..i { places[lanes[j]] == party.place }
-      invariant every other, place in places {
-        party.lanes.has(other, @width) or place == before[other]
-      }
 
       places[lane] = party.place
     }
@@ -193,7 +182,6 @@ internal fn Queue.add(edit self, place: Place, take lanes: Lanes) {
       lanes.has(lane, @width) and not (old @parties)[at].lanes.has(lane, @width)
     }
 
-    proof joining_lanes(present, more, @width)
     present.extend(more)
   } else {
     panic("a particle is only in one party")

@@ -71,10 +71,8 @@ internal fn choose_parents(weights: [F64], edit rng: random.Rng) -> List<u32> {
   total = tickets.sum()
   offset = rng.below(total)
   offspring = count_offspring(tickets, total, offset)
-  prove offset == offset_from(old rng, total)
   prove Plan.giving(offspring).won == Plan.of(tickets, offset).won
   prove Plan.giving(offspring).marks == Plan.of(tickets, offset).marks
-  prove Plan.giving(offspring) == Plan.of(tickets, offset)
   to_parents(offspring)
 }
 
@@ -141,7 +139,6 @@ fn to_parents(offspring: [Int]) -> List<u32> {
   for i, count in offspring {
     invariant parents.size == i and every j, parent in parents { parent == plan.parent(j) }
     invariant 0 <= donor and plan.extras(donor) + given == plan.gaps(i)
-    invariant given == 0 or donor < offspring.size and 0 < given < offspring[donor]
 
     if count > 0 {
       parents.push(u32(i))

@@ -46,9 +46,7 @@ internal type Selection {
 internal fn Selection.new(count: ParticleCount, block_size: Size) -> Selection {
   claim result.block_size == block_size and result.fates.size == count.ceil_div(block_size)
 
-  fates = List.filled(count.ceil_div(block_size), Fate {})
-  prove every k in 0..fates.size { survivors_in(fates, block_size, k).size == 0 }
-  Selection { block_size, fates }
+  Selection { block_size, fates: List.filled(count.ceil_div(block_size), Fate {}) }
 }
 
 internal fn Selection.survivor_count(self) -> Size {
@@ -68,10 +66,6 @@ internal fn Selection.fertile_blocks(self) -> List<Size> {
   for k, fate in @fates {
     invariant every survivor in survivors_in(@fates, @block_size, k) {
       any block in blocks { block == survivor / @block_size }
-    }
-
-    prove every lane in fate.survivors { (k * @block_size + lane) / @block_size == k } by {
-      index_splits(k, lane, @block_size)
     }
 
     if fate.survivors.size > 0 { blocks.push(k) }
@@ -108,14 +102,11 @@ fn Selection.fill_from<S: Source>(self, start: Size, edit items: [S.Item], sourc
 
   var done: Size = 0, k = @fates.partition_point(fate => fate.survivors_before <= start) - 1
   while done < items.size {
-    invariant done <= items.size and every i in 0..done { @is_filled(source, start + i, items[i]) }
-
     skipped = start + done - @fates[k].survivors_before
     lanes = @fates[k].survivors[skipped..].first_items(items.size - done)
     if lanes.size > 0 { source.read(k, lanes, edit items[done..][..lanes.size]) }
     prove every i in done..done + lanes.size { @is_filled(source, start + i, items[i]) } by {
       finding_a_survivor(@fates, @block_size, k, skipped + i - done, @fates.size)
-      index_splits(k, lanes[i - done], @block_size)
     }
 
     (done, k) = (done + lanes.size, k + 1)
@@ -162,16 +153,8 @@ internal fn Selection.choose(edit self, weights: [F64], edit rng: Rng, edit rank
   add_up_fates(edit @fates, size, proof_only(draw.plan()))
   rank_all(@fates, size, edit ranks, proof_only(draw.plan()))
   proof {
-    prove every k, fate in @fates {
-      every lane in fate.survivors { lane < size }
-    } by {
-      blocks_adjoin(k, size, count)
-    }
-
     ranks_name_parents(@fates, size, draw.plan(), ranks)
     plan_is_fair(draw.tickets, draw.offset, @parents_by(ranks))
-    prove every rank, parent in @survivors() { @parents_by(ranks)[parent] == parent }
-    prove draw.offset == offset_from(old rng, total)
   }
 }
 
@@ -226,38 +209,17 @@ fn count_all_tickets(edit fates: [Fate], size: Size, weights: [F64]) -> Int {
 
   all: ProofOnly<List<Int>> = proof_only(tickets)
   fates.parallel_each((k, edit fate) => {
-    invariant every i in 0..block_start(k, size, weights.size) { 0.0 <= weights[i] <= 1.0 }
-    invariant every j in 0..k {
-      fates[j].tickets
-        == tickets_before_block(tickets, size, j + 1) - tickets_before_block(tickets, size, j)
-    }
-
-    proof blocks_adjoin(k, size, weights.size)
-    proof block_has_tickets(weights, k * size, block_start(k + 1, size, weights.size))
     fate.tickets = count_tickets(weights.chunk_up_to(k, size), weights.size, all, k * size)
   })
 
   var total = 0
   for k in 0..fates.size {
     invariant total == tickets_before_block(tickets, size, k)
-    invariant every j in 0..k {
-      fates[j].tickets_before == tickets_before_block(tickets, size, j)
-    }
-
-    invariant every j in k..fates.size {
-      fates[j].tickets
-        == tickets_before_block(tickets, size, j + 1) - tickets_before_block(tickets, size, j)
-    }
 
     (fates[k].tickets_before, total) = (total, total + fates[k].tickets)
   }
 
-  proof {
-    blocks_adjoin(fates.size, size, weights.size)
-    tickets_add_up(tickets, tickets.size)
-    tickets_are_within_budget(weights)
-  }
-
+  proof tickets_are_within_budget(weights)
   total
 }
 
@@ -286,8 +248,6 @@ simd fn count_tickets(
     invariant sum == tickets_before(tickets, first + i) - tickets_before(tickets, first)
     invariant 0 <= sum <= i * limit
 
-    prove (i + 1) * limit <= 2 * ticket_budget by { mul_monotonic(i + 1, count, limit) }
-    proof tickets_agree(weights[i], count)
     sum = sum +% tickets_for(weights[i], most)
   }
 
@@ -313,9 +273,6 @@ fn decide_all(edit fates: [Fate], size: Size, weights: [F64], draw: Draw) {
 
   fates.parallel_each((k, edit fate) => {
     invariant every j in 0..k { fates[j].follows(draw.plan(), size, j) }
-    invariant every j in k..fates.size {
-      fates[j].tickets_before == tickets_before_block(draw.tickets, size, j)
-    }
 
     proof blocks_adjoin(k, size, weights.size)
     proof block_has_tickets(weights, k * size, block_start(k + 1, size, weights.size))
@@ -343,6 +300,8 @@ simd fn Fate.decide(edit self, weights: [F64], draw: Draw, first: Size) {
     proof_only(marks),
     (a, b) => a < b,
   )
+
+  // The block's own listings are its parts of the whole plan's.
   proof {
     listing_a_block(@survivors, plan, true, first, last)
     listing_a_block(@replaced, plan, false, first, last)
@@ -370,7 +329,6 @@ inline fn list_donors(
     donor_is_in_block(plan, plan.extras(first) + extra, first, last)
   }
 
-  proof extras_rise(plan, first, last)
   edit donors = list[..]
   for rank, lane in survivors {
     invariant every extra in 0..extras {
@@ -408,13 +366,9 @@ simd fn places_before(weights: [F64], earlier: Int, draw: Draw, first: Size) -> 
   var places = List.filled(weights.size + 1, u32(0)), sums = [0; 256], sum = 0, at: Size = 0
   while at < weights.size {
     invariant at <= weights.size and sum == tickets_before(tickets, first + at) - earlier
-    invariant places.size == weights.size + 1
-      and every i in 0..at + 1 { places[i] == won[first + i] - won[first] }
 
     piece = weights[at..].first_items(sums.size)
     for i in 0..piece.size {
-      invariant every j in 0..i { sums[j] == tickets[first + at + j] }
-
       proof tickets_agree(weights[at + i], count)
       sums[i] = tickets_for(piece[i], most)
     }
@@ -488,9 +442,6 @@ fn add_up_fates(edit fates: [Fate], size: Size, plan: ProofOnly<Plan>) {
   for k in 0..fates.size {
     invariant survivors == plan.kept(block_start(k, size, plan.size()))
     invariant donors == plan.extras(block_start(k, size, plan.size()))
-    invariant every j, fate in fates {
-      fate.follows(plan, size, j) and (j >= k or fate.has_totals(plan, size, j))
-    }
 
     edit fate = fates[k]
     (fate.survivors_before, survivors) = (survivors, survivors + fate.survivors.size)
@@ -503,15 +454,8 @@ fn rank_all(fates: [Fate], size: Size, edit ranks: [u32], plan: ProofOnly<Plan>)
   claim every i, rank in ranks { rank == plan.kept(plan.parent(i)) }
 
   parallel.each_index(fates.size, k => {
-    invariant every i in 0..block_start(k, size, ranks.size) {
-      ranks[i] == plan.kept(plan.parent(i))
-    }
-
-    proof blocks_adjoin(k, size, plan.size())
     rank_block(fates, size, k, edit ranks.chunk_up_to(k, size), plan)
   })
-
-  proof blocks_adjoin(fates.size, size, plan.size())
 }
 
 // A survivor keeps its place, and the extra offspring take the other places in order.
@@ -537,8 +481,6 @@ fn rank_block(fates: [Fate], size: Size, block: Size, edit ranks: [u32], plan: P
 
   var done = 0, k = fates.partition_point(each => each.donors_before <= replaced_before) - 1
   while done < fate.replaced.size {
-    invariant 0 <= done and are_ranked(ranks, plan, start, fate.survivors.size, done)
-
     other = fates[k]
     donors = other.donors[replaced_before + done - other.donors_before..]
     lanes = fate.replaced[done..].first_items(donors.size)

@@ -32,8 +32,6 @@ internal fn Bank.new(seed: Int, first: Size) -> Bank {
 
   var bank = spare_bank
   for k in 0..row {
-    invariant every j in 0..k { bank.state(j) == stream_start(seed, first + j) }
-
     (bank.a[k], bank.b[k], bank.c[k], bank.d[k]) = stream_start(seed, first + k)
   }
 
@@ -94,23 +92,17 @@ internal simd fn gather_streams(from: [Bank], lanes: [u32], edit to: [Bank]) {
   simd.enable_gathers()
   full = lanes.size / row
   for i in 0..full {
-    invariant every j in 0..i * row { stream_at(to, j) == stream_at(from, lanes[j]) }
-
     var at = [0; row], bank = spare_bank
     for k in 0..row { at[k] = Int(lanes[i * row + k]) }
     for k in 0..row { bank.a[k] = from[at[k] >> 3].a[at[k] & 7] }
     for k in 0..row { bank.b[k] = from[at[k] >> 3].b[at[k] & 7] }
     for k in 0..row { bank.c[k] = from[at[k] >> 3].c[at[k] & 7] }
     for k in 0..row { bank.d[k] = from[at[k] >> 3].d[at[k] & 7] }
-    prove every k in 0..row { bank.state(k) == stream_at(from, lanes[i * row + k]) } by { cases k }
+    prove every k in 0..row { bank.state(k) == stream_at(from, lanes[i * row + k]) }
     to[i] = bank
   }
 
-  for k, lane in lanes[full * row..] {
-    invariant every j in 0..full * row + k { stream_at(to, j) == stream_at(from, lanes[j]) }
-
-    to[full].copy_lane(k, from[lane / row], lane % row)
-  }
+  for k, lane in lanes[full * row..] { to[full].copy_lane(k, from[lane / row], lane % row) }
 }
 
 // Puts back the streams that `gather_streams` took.
@@ -121,14 +113,7 @@ internal fn scatter_streams(from: [Bank], lanes: [u32], edit to: [Bank]) {
     stream_at(to, other) == stream_at(old to, other) or any lane in lanes { lane == other }
   }
 
-  for i, lane in lanes {
-    invariant every j in 0..i { stream_at(to, lanes[j]) == stream_at(from, j) }
-    invariant every other: Size {
-      stream_at(to, other) == stream_at(old to, other) or any j in 0..i { lanes[j] == other }
-    }
-
-    to[lane / row].copy_lane(lane % row, from[i / row], i % row)
-  }
+  for i, lane in lanes { to[lane / row].copy_lane(lane % row, from[i / row], i % row) }
 }
 
 inline fn Bank.copy_lane(edit self, k: Int, from: Bank, j: Int) {

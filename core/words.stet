@@ -135,7 +135,6 @@ inline fn Words.remember(edit self, address: Size, edit group: Group, ancestry: 
   claim every i in 0..group.size { identical(group.top_number(i), (old group).top_number(i)) }
 
   value = group.share(group.value(0))
-  proof stack_leaves_words(self, group, old group, ancestry)
   prove @has(address, value, group, ancestry)
   @registers.push(Register { address, value, is_changed: false })
 }
@@ -259,8 +258,6 @@ internal fn Words.flush(edit self, edit group: Group, ancestry: Ancestry) {
   claim @are_flushed() and @keep_all(group, old self, old group, ancestry)
 
   while @registers.size > 0 {
-    invariant @keep_all(group, old self, old group, ancestry)
-
     if @registers[@registers.size - 1].is_changed { @write_back(edit group, ancestry) }
     @drop_register(edit group, ancestry)
   }
@@ -289,7 +286,6 @@ fn Words.write_back(edit self, edit group: Group, ancestry: Ancestry) {
     }
   } by {
     holding_gives_value(self, twin, lane, group, ancestry)
-    holding_gives_value(self, address, lane, group, ancestry)
   }
 
   // Once the twins have let go of the page, it may need no copy.
@@ -297,12 +293,7 @@ fn Words.write_back(edit self, edit group: Group, ancestry: Ancestry) {
   page = @overwrite(address, value, edit group, ancestry)
   spec (changed, was) = (self, group)
   @set_each(twins, :own(page), edit group, ancestry)
-  proof {
-    lanes_are_in_group(was)
-    registers_are_lent(changed, was)
-    prove every i: Int { identical(group.number(value, i), was.number(value, i)) }
-  }
-
+  proof registers_are_lent(changed, was)
   @mark_saved(address, twins)
   spec saved = twins + [address]
   prove every other in saved {

@@ -72,16 +72,6 @@ spec fn is_cut(column: Column, before: Column, picks: [u32], is_done: Bool) -> B
     }
 }
 
-// `b` has the same links from g + shift on as `a` has from g on.
-proof fn same_rows_above(a: [Generation], b: [Generation], g: Int, shift: Int, particle: Int) {
-  require 0 <= g <= a.size, shift >= 0, b.size == a.size + shift
-  require every other in g..a.size { a[other].links == b[other + shift].links }
-  decreases a.size - g
-  claim row_in(a, g, particle) == row_in(b, g + shift, particle)
-
-  if g < a.size { same_rows_above(a, b, g + 1, shift, particle) }
-}
-
 proof fn same_rows_below(a: [Generation], b: [Generation], top: Int, g: Int, in_a: Int, in_b: Int) {
   require 0 <= g <= top <= min(a.size, b.size), row_in(a, top, in_a) == row_in(b, top, in_b)
   require every other in 0..top { a[other].links == b[other].links }
@@ -112,13 +102,6 @@ proof fn renumbering(
     } else {
       row_in(now, home, particle)
     }
-
-  same_rows_above(now, was, max(g + 1, home), 0, particle)
-  if home <= g {
-    prove row_in(was, g, particle) == link_at(living, row_in(now, g, particle))
-  }
-
-  if home < g { same_rows_below(now, was, g - 1, home, particle, particle) }
 }
 
 proof fn merging(now: [Generation], was: [Generation], g: Int, home: Int, particle: Int) {
@@ -134,13 +117,6 @@ proof fn merging(now: [Generation], was: [Generation], g: Int, home: Int, partic
     } else {
       row_in(now, home - Int(home > g), particle)
     }
-
-  same_rows_above(now, was, max(g, home - 1), 1, particle)
-  if home <= g {
-    prove row_in(was, g, particle) == link_at(was[g].links, row_in(now, g, particle))
-  }
-
-  if home < g { same_rows_below(now, was, g - 1, home, particle, particle) }
 }
 
 proof fn following_in_two_parts(

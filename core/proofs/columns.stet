@@ -45,13 +45,6 @@ proof fn flipping_bits(mask: u8) {
   claim (~mask).count_ones() == row - mask.count_ones()
 }
 
-proof fn counting_bits(mask: u8) {
-  claim bits_below(mask, 0) == 0 and bits_below(mask, row) == mask.count_ones()
-  claim every k in 0..8 {
-    bits_below(mask, k + 1) == bits_below(mask, k) + Int(has_bit(mask, k))
-  }
-}
-
 spec fn is_mask_of(mask: u8, marks: [Bool], wanted: Bool, first: Int) -> Bool {
   0 <= first <= marks.size - row
     and every k in 0..row { has_bit(mask, k) == (marks[first + k] == wanted) }
@@ -62,7 +55,6 @@ proof fn counting_a_row(marks: [Bool], wanted: Bool, first: Int, mask: u8, k: In
   claim count_before(marks, wanted, first + k)
     == count_before(marks, wanted, first) + bits_below(mask, k)
 
-  counting_bits(mask)
   if k > 0 { counting_a_row(marks, wanted, first, mask, k - 1) }
 }
 
@@ -82,16 +74,6 @@ proof fn listing_a_row(
 
   claim count_before(marks, wanted, first + row) == count + mask.count_ones()
   claim begins_listing(after, marks, wanted, first + row)
-
-  counting_bits(mask)
-  counting_a_row(marks, wanted, first, mask, row)
-  prove every lane in first..first + row {
-    at = count_before(marks, wanted, lane)
-    if marks[lane] == wanted { at < count + mask.count_ones() and after[at] == lane }
-  } by {
-    counting_a_row(marks, wanted, first, mask, lane - first)
-    entry_is_right(mask, lane - first)
-  }
 
   prove every at in count..count + mask.count_ones() {
     after[at] < first + row

@@ -189,8 +189,6 @@ spec fn Memory.has_copied(self, before: Memory, slot: Slot, height: Int, own: u3
 proof fn numbers_nest(address: Size, height: Height) {
   claim if height < 14 {
     number_at(address, height + 1) == number_at(address, height) / table_entries
-  } by {
-    cases height
   }
 }
 
@@ -206,8 +204,6 @@ proof fn on_a_path(memory: Memory, particle: u32, height: Int, number: Size) {
   if height < memory.height {
     on_a_path(memory, particle, height + 1, number / table_entries)
   }
-
-  prove memory.is_counted(memory.slot_of(particle, height, number))
 }
 
 proof fn same_path(
@@ -231,16 +227,7 @@ proof fn same_path(
   if height < now.height {
     same_path(now, was, particle, source, height + 1, number / table_entries)
     on_a_path(now, particle, height + 1, number / table_entries)
-    prove now.is_live(now.slot_of(particle, height, number))
   }
-}
-
-proof fn only_one(slots: SpecSet<Slot>, a: Slot, b: Slot) {
-  require slots.size() <= 1, slots.has(a), slots.has(b)
-  claim a == b
-
-  prove slots.without(a).size() == 0
-  prove not slots.without(a).has(b)
 }
 
 proof fn one_owner_is_enough(memory: Memory, particle: u32, height: Int, number: Size) {
@@ -252,14 +239,12 @@ proof fn one_owner_is_enough(memory: Memory, particle: u32, height: Int, number:
 
   on_a_path(memory, particle, height, number)
   if memory.owner_count(id, height) > 1 { return }
-  slots = if height == 0 { memory.pages.slots[id] } else { memory.tables.slots[id] }
   prove every other: u32 {
     every at: Size {
       if memory.node(other, height, at) == id { other == particle and at == number }
     }
   } by {
     on_a_path(memory, other, height, at)
-    only_one(slots, memory.slot_of(particle, height, number), memory.slot_of(other, height, at))
   }
 }
 
@@ -298,7 +283,6 @@ proof fn copying_moves_one_node(
       at / table_entries,
     )
     on_a_path(was, other, level + 1, at / table_entries)
-    prove now.node(other, level, at) == now.target(now.slot_of(other, level, at))
   }
 }
 

@@ -22,8 +22,6 @@ proof fn block_has_tickets(weights: [F64], first: Int, end: Int) {
 
 proof fn tickets_agree(weight: F64, count: ParticleCount) {
   claim tickets_for(weight, most_tickets(count)) == tickets_held(weight, ticket_budget / count)
-
-  unfold tickets_held(weight, ticket_budget / count)
 }
 
 proof fn tickets_are_within_budget(weights: [F64]) {
@@ -47,19 +45,6 @@ proof fn counting_from_a_carry(
   claim 0 <= held <= tickets.sum()
   claim (carry + held * tickets.size) / tickets.sum()
     == places_won(tickets, offset, end) - places_won(tickets, offset, first)
-
-  tickets_rise(tickets, first, end)
-  tickets_rise(tickets, end, tickets.size)
-  tickets_add_up(tickets, tickets.size)
-  unfold places_won(tickets, offset, first)
-  unfold places_won(tickets, offset, end)
-  due = carry + held * tickets.size
-  division_is_unique(
-    offset + tickets_before(tickets, end) * tickets.size,
-    tickets.sum(),
-    places_won(tickets, offset, first) + due / tickets.sum(),
-    due % tickets.sum(),
-  )
 }
 
 // Of the particles from `first` up to `end`, these are the ones that survive, or else those that
@@ -86,22 +71,12 @@ proof fn listing_a_block(lanes: [u32], plan: Plan, survive: Bool, first: Int, en
 
   own = plan.marks[first..end]
   before = count_before(plan.marks, survive, first)
-  count_of_part(plan.marks, own, survive, first, own.size)
   prove every i in first..end {
     if plan.marks[i] == survive {
       lanes.get(count_before(plan.marks, survive, i) - before) is some(lane) and lane == i - first
     }
   } by {
     count_of_part(plan.marks, own, survive, first, i - first)
-    prove own[i - first] == survive
-  }
-
-  prove every at, lane in lanes {
-    first + lane < end
-      and plan.marks[first + lane] == survive
-      and count_before(plan.marks, survive, first + lane) == before + at
-  } by {
-    count_of_part(plan.marks, own, survive, first, lane)
   }
 }
 
@@ -126,11 +101,7 @@ proof fn donor_is_in_block(plan: Plan, extra: Int, first: Int, end: Int) {
   claim plan.kept(first) <= plan.kept(donor) < plan.kept(end)
 
   extras_rise(plan, 0, first)
-  extras_rise(plan, end, plan.size())
-  if donor < first { extras_rise(plan, donor + 1, first) }
   if donor >= end { extras_rise(plan, end, donor) }
-  counts_rise(plan.marks, true, first, donor)
-  counts_rise(plan.marks, true, donor, end)
 }
 
 proof fn donors_are_in_order(plan: Plan, extra: Int, survivor: Int, first: Int, end: Int) {
@@ -144,7 +115,6 @@ proof fn donors_are_in_order(plan: Plan, extra: Int, survivor: Int, first: Int, 
   claim (plan.kept(donor) <= plan.kept(survivor)) == (extra < plan.extras(survivor + 1))
 
   donor_is_in_block(plan, extra, first, end)
-  extras_rise(plan, survivor, survivor + 1)
   counts_rise(plan.marks, true, min(donor, survivor), max(donor, survivor))
   if donor != survivor {
     extras_rise(plan, min(donor, survivor) + 1, max(donor, survivor))
@@ -196,7 +166,6 @@ proof fn survivors_are_kept(fates: [Fate], size: Int, plan: Plan, blocks: Int) {
 
   if blocks > 0 {
     survivors_are_kept(fates, size, plan, blocks - 1)
-    blocks_adjoin(blocks - 1, size, plan.size())
     prove fates[blocks - 1].follows(plan, size, blocks - 1)
   }
 }
@@ -209,12 +178,9 @@ proof fn ranks_name_parents(fates: [Fate], size: Int, plan: Plan, ranks: [u32]) 
 
   claim every i, rank in ranks { rank < survivors.size and survivors[rank] == plan.parent(i) }
   claim every rank, survivor in survivors { 0 <= survivor < ranks.size and ranks[survivor] == rank }
-  claim every k, fate in fates { fate.survivors_before == survivors_in(fates, size, k).size } by {
-    survivors_are_kept(fates, size, plan, k)
-  }
+  claim every k, fate in fates { fate.survivors_before == survivors_in(fates, size, k).size }
 
   survivors_are_kept(fates, size, plan, fates.size)
-  blocks_adjoin(fates.size, size, plan.size())
   prove every i, rank in ranks { rank < survivors.size and survivors[rank] == plan.parent(i) } by {
     parent = plan.parent(i)
     parent_survives(plan, i)
