@@ -6,6 +6,7 @@ part of population
 fn Population.resample(edit self) -> ProofOnly<List<Int>> {
   proved require @weights.is_settled and @is_paused()
   claim @size() == (old self).size() and @is_paused()
+  claim every log in @weights.logs { log == 0.0 }
 
   // A clone keeps its own stream, and doesn't get its parent's.
   claim every i in 0..@size() { @stream(i) == (old self).stream(i) }

@@ -198,6 +198,7 @@ fn advance_blocks(
 
       proof blocks_adjoin(k, size, logs.size)
       blocks[k].advance(context, edit memory, edit logs.chunk_up_to(k, size), best)
+      if blocks[k].fault is some(fault) { fail fault }
     }
   }
 
