@@ -105,6 +105,9 @@ inline fn Pool.remove_owner(edit self, id: u32, slot: Slot) -> Bool {
   true
 }
 
+// How many copies ahead a node is fetched into the cache.
+const lookahead = 8
+
 // Trades one owner's share of a node for a copy that it has to itself.
 inline fn Pool.unshare(edit self, id: u32, slot: Slot) -> u32 {
   proved require @owner_count(id) > 1 and (id == blank or @is_held(id, slot))
@@ -120,6 +123,8 @@ inline fn Pool.unshare(edit self, id: u32, slot: Slot) -> u32 {
   node = @nodes[id]
   spec only = SpecSet<Slot>().with_key(slot)
   if @vacant.pop() is some(reused) {
+    // Vacant nodes are scattered, so this fetches one that a later copy will need.
+    if @vacant.get(@vacant.size - lookahead) is some(later) { @nodes.prefetch(later) }
     @nodes[reused] = node
     @owners[reused] = 1
     @slots = proof_only(@slots.with_item_at(reused, only))
@@ -367,6 +372,12 @@ fn Memory.unshare_all(
     invariant every k, id in ids {
       @is_own_node(id, particles[k], height, number_at(addresses[k], height))
         or any j in done..count { lanes[j] == k }
+    }
+
+    // Fetch a node that's about to be copied.
+    if done + lookahead < count {
+      later = ids[lanes[done + lookahead]]
+      if height == 0 { @pages.nodes.prefetch(later) } else { @tables.nodes.prefetch(later) }
     }
 
     (particle, number) = (particles[lane], number_at(addresses[lane], height))
