@@ -73,20 +73,38 @@ bench/yearly/main.stet is a breeding team's yearly analysis. These times are fro
 A long history takes more memory if there are fewer resamplings, since more families survive. With 44, the peak is 97 MB. bench/unusual/main.stet times tiny machines and models that miss the fast paths. One with page tables takes 70 to 110 ns a particle and season, where one without takes 5.
 
 ## What's proved
-- A machine starts with a weight for each particle that you asked for, and no step changes their number. That the survivors and their clones add up to it is checked at every resampling.
-- A step only resamples if the effective number of particles is below the threshold. Working out that number is only tested.
+These are proved of the code that runs, for any number of particles and blocks. They're about calls that return, and don't rule out a panic.
 
-These are proved of the plain resampler in core/resampling.stet. The machine runs a faster one, which is only tested to choose the same parents.
-- It chooses a parent for every particle. Each parent has a weight above zero, and isn't replaced itself.
-- Once the weights are rounded to whole tickets, each particle is allotted its exact share of the places, rounded up or down. That it then gets just that many is only tested.
+**The particle count** (core/machine.stet, population.stet and group.stet)
+- The blocks hold exactly as many particles as you asked for, each with a weight, and no step changes that.
+- Until there's a fault, every particle that isn't ruled out is paused at just one place in the model between steps.
+- A group, which is the particles that run an instruction together, fits in its block and has no particle twice.
 
-The compiler also checks that making, running and estimating from a machine use no clock, system randomness or other outside input.
+**When it resamples** (core/machine.stet and weights.stet)
+- A step only resamples if the effective number of particles is below the threshold. That number is up to date when it's judged, and so are the weights when parents are chosen. The formula for the number is only tested.
+- If the number is below the threshold, the step does resample, unless a rough count of the same weights is over the threshold by 1%. That the rough count is never so far out is only tested.
+
+**The parents** (core/selection.stet and cloning.stet)
+- Every particle gets a parent. No parent has a weight of zero, is ruled out, or is replaced itself.
+- Once the weights are rounded to whole tickets, each particle gets its exact share of the places, rounded up or down.
+- They're the parents that the plain resampler in core/resampling.stet chooses.
+
+**The clones** (core/cloning.stet, interpreter.stet, words.stet and memory.stet)
+- After a resampling, each particle is at its parent's place and has all of its parent's words, in columns and in page tables. Pruning changes none of them.
+- While a group runs, no word of a paused or waiting particle changes, unless the step ends in a fault. A particle that was ruled out at an earlier step may have its words overwritten.
+- Within a group, a load from a column gives each particle its own word, and a store gives each its own number and leaves its other words alone. The page tables do the same for the particles and addresses that they're given. That the interpreter gives them the right ones, and that its arithmetic keeps a group's particles apart, is only tested.
+- Each particle starts with its own numbered stream of the seed. A resampling copies no stream, and a group's draws leave those of paused and waiting particles alone. That differently numbered streams differ is the `random` package's promise. That a vector draw uses each particle's own stream is only tested.
+
+The compiler also checks that making, running and estimating from a machine use no clock, system randomness or other outside input, and that blocks on different cores can't write to each other's columns or to the ancestry.
 
 ## What's only tested
-- Clones get their parents' words and never see each other's writes, and no page leaks. The ancestry and the page tables are compared with full copies.
-- Clones draw separate random numbers, and the same seed and records give the same result.
-- On generated models, the machine agrees with a plain one that runs a particle at a time and copies everything.
+- The rough count is within 0.1% of the exact one, in blocks of up to 8,192 particles. A type keeps a block from being larger.
+- On generated models, the machine agrees with a plain one that runs a particle at a time and copies everything. Those have up to three blocks. They also agree on a model in which whole blocks die out, and on that model with four full blocks of 8,192.
+- Clones never repeat each other's random numbers, and the same seed and records give the same result.
+- A particle that's ruled out doesn't count in an estimate.
+- The ancestry and the page tables leak no memory.
 - The vector draws, densities and estimates have the same bits as plain ones. test/answers.stet checks 600 models' answers and faults against those of the untuned machine, on several cores.
 - Draws follow their densities, and estimates match models with exact answers, such as a Kalman filter's.
 
-Indexes, parameters, counts and conditions are checked as the model runs.
+## What's checked as it runs
+Indexes, parameters, counts and conditions are checked as the model runs. Each resampling checks that the weights are from 0 to 1.
