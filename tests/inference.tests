@@ -1,7 +1,7 @@
 // Compares the machine with models whose answers can be worked out exactly.
 
 import math { tau }
-import particles { Distribution, Machine, Model }
+import particles { Distribution, Formula, Machine, Model }
 
 fn is_within(x: F64, expected: F64, margin: F64) -> Bool { (x - expected).abs() <= margin }
 
@@ -81,4 +81,32 @@ test "a drifting trait is tracked as a Kalman filter tracks it" {
 
   expect is_within(machine.log_evidence(), evidence, 0.3)
   expect 5 < machine.resamplings < 30
+}
+
+test "the usual vague prior on a precision gives its exact posterior" {
+  var model = Model.new()
+  precision = model.draw(Distribution.gamma(0.001, 1000))
+  noise = Distribution.normal(0, Formula.of(1).over(precision).sqrt())
+  for error in [1.0, -2.0, 0.5, 1.5] { model.observe(noise, error) }
+  var machine = Machine.new(model, 100_000, seed: 1)
+  machine.run()
+  expect is_within(machine.estimate(precision).mean, 2.001 / 3.751, 0.06)
+}
+
+test "a risk that's nearly always close to 0 or 1 can be another beta's mean" {
+  var model = Model.new()
+  risk = model.draw(Distribution.beta(0.1, 0.1))
+  model.observe(Distribution.beta(risk.times(10), Formula.of(1).minus(risk).times(10)), 0.5)
+  var machine = Machine.new(model, 20_000, seed: 1)
+  machine.run()
+  expect is_within(machine.estimate(risk).mean, 0.5, 0.02)
+}
+
+test "a beta has its mean however small its shapes are" {
+  var model = Model.new()
+  shape = each(1e-6, 1e-300, 1e-308, 1e-320)
+  risk = model.draw(Distribution.beta(shape, 3.0 * shape))
+  var machine = Machine.new(model, 20_000, seed: 1)
+  machine.run()
+  expect is_within(machine.estimate(risk).mean, 0.25, 0.01)
 }
