@@ -66,3 +66,39 @@ test "some lanes' streams can be taken out, drawn from and put back" {
     expect banks[lane / row].get(lane % row).stand_in() == rng.stand_in()
   }
 }
+
+// What Distribution's functions promise of a draw.
+fn is_promised(family: Family, first: F64, second: F64, x: F64) -> Bool {
+  match family {
+    :normal => not x.is_nan()
+    :log_normal | :gamma => x > 0.0
+    :uniform => first <= x <= second
+    :beta => 0.0 < x < 1.0
+    :bernoulli => x == 0.0 or x == 1.0
+    :binomial => 0.0 <= x <= first and x == x.floor()
+    :poisson => 0.0 <= x and x == x.floor()
+  }
+}
+
+fn any_parameter(edit rng: random.Rng) -> F64 {
+  (low, high) = [(-4.0, 4.0), (-17.0, 17.0), (-324.0, -295.0), (-324.0, 308.0)][rng.below(4)]
+  size = 10.0.pow(low + (high - low) * rng.float())
+  [size, size, size.floor(), -size][rng.below(4)]
+}
+
+test "any parameters that are accepted give draws that their family can give" (seed: Int) {
+  var rng = random.new(seed)
+  for family in Family.all {
+    for _ in 0..10 {
+      (first, second) = (any_parameter(edit rng), any_parameter(edit rng))
+      if not family.accepts(first, second) { continue }
+      for lane in 0..row {
+        var stream = random.stream(seed, lane)
+        x = family.draw(first, second, edit stream)
+        expect is_promised(family, first, second, x)
+      }
+
+      expect_plain_draws(family, :one(first), :one(second), row, seed)
+    }
+  }
+}
