@@ -2,7 +2,7 @@
 
 import cpu/simd512
 import ./columns { Numbers, combine, row, update }
-import ./families { Family, GammaShape, few_events }
+import ./families { Family, GammaShape, few_events, kept_positive, share_from }
 import ./streams { Bank, draw_few_events, draw_floats, draw_gammas, draw_normals }
 
 // Sets the first `count` items of `out` to what Family.draw gives. The rest fill up the last row.
@@ -22,7 +22,7 @@ internal simd fn draw(
       draw_normals(edit banks, edit out)
       combine(first, second, edit out[..count], (mean, deviation, x) => mean + deviation * x)
       if family is :log_normal {
-        for i in 0..count { out[i] = out[i].exp() }
+        for i in 0..count { out[i] = kept_positive(out[i].exp()) }
       }
     }
     :uniform => {
@@ -35,7 +35,7 @@ internal simd fn draw(
     }
     :gamma if large_shape(first) is some(shape) => {
       draw_gammas(shape, edit banks, edit out)
-      update(second, edit out[..count], (scale, x) => scale * x)
+      update(second, edit out[..count], (scale, x) => kept_positive(scale * x))
     }
     :beta if large_shape(first) is some(a) and large_shape(second) is some(b) => {
       draw_betas(a, b, edit banks, edit out)
@@ -64,7 +64,7 @@ simd fn draw_betas(a: GammaShape, b: GammaShape, edit banks: [Bank], edit out: [
   var gammas = List.filled(out.size, 0.0)
   draw_gammas(b, edit banks, edit out)
   draw_gammas(a, edit banks, edit gammas)
-  update(:many(gammas), edit out, (in_favor, against) => 1.0 / (1.0 + against / in_favor))
+  update(:many(gammas), edit out, (in_favor, against) => share_from(against / in_favor))
 }
 
 fn draw_singly(

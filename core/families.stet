@@ -40,14 +40,25 @@ internal inline fn Family.accepts(self, first: F64, second: F64) -> Bool {
 internal inline fn Family.draw(self, first: F64, second: F64, edit rng: Rng) -> F64 {
   match self {
     :normal => first + second * rng.normal()
-    :log_normal => (first + second * rng.normal()).exp()
+    :log_normal => kept_positive((first + second * rng.normal()).exp())
     :uniform => first + (second - first) * rng.float()
-    :gamma => second * draw_gamma(first, edit rng)
+    :gamma => kept_positive(second * draw_gamma(first, edit rng))
     :beta => draw_beta(first, second, edit rng)
     :bernoulli => if rng.float() < first { 1.0 } else { 0.0 }
     :binomial => draw_binomial(first, second, edit rng)
     :poisson => draw_poisson(first, edit rng)
   }
+}
+
+// A draw that has to be above 0 could round to it. The floor here still has a finite reciprocal.
+internal inline fn kept_positive(x: F64) -> F64 {
+  if x < F64.smallest_normal() { F64.smallest_normal() } else { x }
+}
+
+// This never rounds to 0 or to 1.
+internal inline fn share_from(odds_against: F64) -> F64 {
+  share = 1.0 / (1.0 + odds_against)
+  if share == 1.0 { 1.0 - F64.epsilon() / 2.0 } else { kept_positive(share) }
 }
 
 // The logarithm of the density at a finite x, or of x's probability in a family of whole numbers.
@@ -134,14 +145,19 @@ fn draw_log_gamma(shape: F64, edit rng: Rng) -> F64 {
   draw_large_gamma(shape + 1.0, edit rng).ln() + above_zero(edit rng).ln() / shape
 }
 
+// With a smaller shape than this, even the logarithm of a gamma draw may overflow.
+const tiny_shape = 1e-300
+
 fn draw_beta(a: F64, b: F64, edit rng: Rng) -> F64 {
-  odds_against = if a < 1.0 or b < 1.0 {
+  odds_against = if a < tiny_shape and b < tiny_shape {
+    if rng.float() < a / (a + b) { 0.0 } else { F64.infinity() }
+  } else if a < 1.0 or b < 1.0 {
     (draw_log_gamma(b, edit rng) - draw_log_gamma(a, edit rng)).exp()
   } else {
     draw_gamma(b, edit rng) / draw_gamma(a, edit rng)
   }
 
-  1.0 / (1.0 + odds_against)
+  share_from(odds_against)
 }
 
 // Larger counts than this are drawn by dividing them up, and not an event at a time.
