@@ -110,3 +110,22 @@ test "a beta has its mean however small its shapes are" {
   machine.run()
   expect is_within(machine.estimate(risk).mean, 0.25, 0.01)
 }
+
+// Each record is, to within 1e-7, a normal one that says z is 0 give or take 1.
+test "a huge count or shape gives its exact posterior and evidence" {
+  var model = Model.new()
+  z = model.draw(Distribution.normal(1, 1))
+  (n, root) = (4e15, 4e15.sqrt())
+  (from, record, deviation) = each(
+    (Distribution.poisson(z.times(root).plus(n)), n, root),
+    (Distribution.binomial(n, z.times(0.5 / root).plus(0.5)), n / 2.0, root / 2.0),
+    (Distribution.gamma(n, z.over(root).plus(1)), n, root),
+    (Distribution.beta(z.times(root).plus(n / 2.0), n / 2.0), 0.5, 0.5 / root),
+  )
+
+  model.observe(from, record)
+  var machine = Machine.new(model, 20_000, seed: 1)
+  machine.run()
+  expect is_within(machine.estimate(z).mean, 0.5, 0.02)
+  expect is_within(machine.log_evidence(), -0.25 - (2.0 * tau).ln() / 2.0 - deviation.ln(), 0.02)
+}
