@@ -112,3 +112,58 @@ test "extreme parameters give draws in range, and quickly" (seed: Int) {
   expect Family.poisson.draw(0.0, 0.0, edit rng) == 0.0
   expect (Family.poisson.draw(1e14, 0.0, edit rng) - 1e14).abs() < 1e8
 }
+
+// Parameters whose counts or shapes are about `size`, with the mean and variance that they give.
+fn bell_of(family: Family, size: F64, edit rng: Rng) -> (F64, F64, F64, F64) {
+  // This share of the size is at least 400, so the curve is smooth and far from 0.
+  share = (800.0 / size).pow(rng.float()) / 2.0
+  scale = 10.0.pow(200.0 * rng.float() - 100.0)
+  match family {
+    :poisson => (size, 0.0, size, size)
+    :binomial => (size, share, size * share, size * share * (1.0 - share))
+    :gamma => (size, scale, size * scale, size * scale * scale)
+    else => (size * share, size * (1.0 - share), share, share * (1.0 - share) / (size + 1.0))
+  }
+}
+
+test "a density of any size adds up to 1, and has its mean and variance" (seed: Int) {
+  var rng = random.new(seed)
+  family = each(Family.poisson, Family.binomial, Family.gamma, Family.beta)
+  size = 10.0.pow(3.0 + 12.9 * rng.float()).floor()
+  (first, second, mean, variance) = bell_of(family, size, edit rng)
+  var middle = mean, step = variance.sqrt() / 2.0
+  if family is :poisson | :binomial { (middle, step) = (middle.floor(), step.floor()) }
+
+  var moments = [0.0; 3]
+  for k in -20..=20 {
+    x = middle + F64(k) * step
+    mass = family.log_density(first, second, x).exp() * step
+    for power in 0..3 {
+      moments[power] += mass * ((x - mean) / variance.sqrt()).powi(power)
+    }
+  }
+
+  for power, expected in [1.0, 0.0, 1.0] { expect (moments[power] - expected).abs() < 1e-6 }
+}
+
+// These were worked out to 400 digits.
+test "large densities that are lopsided, or far out in a tail, have their known values" {
+  (family, first, second, x, expected) = each(
+    (Family.poisson, 1e15, 0.0, 3.0, -999999999999898.1),
+    (Family.poisson, 3.0, 0.0, 1e15, -3.2440164106242596e16),
+    (Family.poisson, 2e6, 0.0, 2e6, -8.17326744413345),
+    (Family.gamma, 1e15, 1e300, 1e-300, -1.4150898321913375e18),
+    (Family.gamma, 1e300, 1.0, 1e300, -346.30670248231155),
+    (Family.binomial, 1e15, 2e-15, 3.0, -1.712317927548218),
+    (Family.binomial, 1e15, 0.0, 0.0, 0.0),
+    (Family.binomial, 1e15, 1.0, 1e15, 0.0),
+    (Family.binomial, 1e15, 0.999999999999998, 999999999999997.0, -1.71311816416409),
+    (Family.binomial, 1e15, 0.5, 1.0, -693147180559910.8),
+    (Family.beta, 0.5, 1e40, 1e-40, 90.53103877683712),
+    (Family.beta, 1e15, 2.0, 0.999999999999998, 33.232722533715155),
+    (Family.beta, 1e-300, 1e300, 1e-300, -1.0),
+    (Family.beta, 2.0, 1e7, 0.75, -13862910.276395215),
+  )
+
+  expect (family.log_density(first, second, x) - expected).abs() < 1e-12 * max(1.0, expected.abs())
+}

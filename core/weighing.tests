@@ -1,8 +1,8 @@
 import sim
 
 fn any_column(count: Int) -> List<F64> {
-  choices: List<F64> = [0.0, 1.0, 0.25, 0.75, 3.0, 12.0, -1.0, 1e308, F64.nan()]
-  (usual, other) = (sim.one_of(choices[..6]), sim.one_of(choices))
+  choices: List<F64> = [0.0, 1.0, 0.25, 0.75, 3.0, 12.0, 4e15, -1.0, 1e308, F64.nan()]
+  (usual, other) = (sim.one_of(choices[..7]), sim.one_of(choices))
   List.filled_by(count, _ => if Sim.below(8) == 7 { other } else { usual })
 }
 
