@@ -67,17 +67,31 @@ internal inline fn Family.log_density(self, first: F64, second: F64, x: F64) -> 
     :normal => normal_log_density(first, second, x)
     :log_normal if x > 0.0 => normal_log_density(first, second, x.ln()) - x.ln()
     :uniform if first <= x <= second => -(second - first).ln()
+    :gamma if is_near_large_peak(first, x / second) => {
+      log_near_peak(first, x / second - first) + first.ln() - x.ln()
+    }
     :gamma if x > 0.0 =>
       (first - 1.0) * x.ln() - x / second - first * second.ln() - first.ln_gamma()
+    :beta if 0.0 < x < 1.0 and is_large(first + second) => {
+      log_of_large_split(first, second, x)
+        + first.ln()
+        + second.ln()
+        - (first + second).ln()
+        - x.ln()
+        - (-x).log1p()
+    }
     :beta if 0.0 < x < 1.0 => {
       (first - 1.0) * x.ln() + (second - 1.0) * (-x).log1p() - log_beta(first, second)
     }
     :bernoulli if x == 1.0 => first.ln()
     :bernoulli if x == 0.0 => (-first).log1p()
+    :binomial if is_count(x) and x <= first and is_large(first) => {
+      log_of_large_split(x, first - x, second)
+    }
     :binomial if is_count(x) and x <= first => {
       log_ways(first, x) + repeated(x, second.ln()) + repeated(first - x, (-second).log1p())
     }
-    :poisson if is_count(x) => repeated(x, first.ln()) - first - (x + 1.0).ln_gamma()
+    :poisson if is_count(x) => log_poisson(x, first, excess: first - x)
     else => impossible
   }
 }
@@ -98,6 +112,37 @@ internal fn log_ways(trials: F64, successes: F64) -> F64 {
 // sure to happen no times, though 0 times infinity is NaN.
 internal inline fn repeated(count: F64, log_probability: F64) -> F64 {
   if count == 0.0 { 0.0 } else { count * log_probability }
+}
+
+// The usual formulas have terms of about n ln n that nearly cancel. Up to this count or shape,
+// eight places are left. Above it, the three functions below take the terms' difference by algebra
+// (Loader, "Fast and accurate computation of binomial probabilities").
+internal inline fn is_large(count: F64) -> Bool { count > 1e6 }
+
+inline fn is_near_large_peak(count: F64, mean: F64) -> Bool {
+  is_large(count) and (mean - count).abs() < count / 2.0
+}
+
+// The log probability of a large Poisson count, by Stirling's series. The mean is `excess` more.
+fn log_near_peak(count: F64, excess: F64) -> F64 {
+  ratio = excess / count
+  count * (ratio.log1p() - ratio) - count.ln() / 2.0 - log_root_tau - 1.0 / (12.0 * count)
+}
+
+// The count needn't be whole. `excess` is the mean minus the count, which a caller may know more
+// exactly than it knows the mean.
+fn log_poisson(count: F64, mean: F64, excess: F64) -> F64 {
+  if is_near_large_peak(count, mean) { return log_near_peak(count, excess) }
+  repeated(count, mean.ln()) - mean - (count + 1.0).ln_gamma()
+}
+
+// A binomial's log probability, as that of two Poisson counts whose total is known.
+fn log_of_large_split(successes: F64, failures: F64, chance: F64) -> F64 {
+  trials = successes + failures
+  excess = failures * chance - successes * (1.0 - chance)
+  log_poisson(successes, trials * chance, excess)
+    + log_poisson(failures, trials * (1.0 - chance), -excess)
+    - log_near_peak(trials, 0.0)
 }
 
 // An even draw that's never 0, so that it has a logarithm.

@@ -5,7 +5,7 @@
 
 import cpu/simd512
 import ./columns { Numbers, combine, update }
-import ./families { Family, is_count, log_root_tau, log_ways, repeated }
+import ./families { Family, is_count, is_large, log_root_tau, log_ways, repeated }
 import ./fault { Fault }
 
 internal simd fn check_parameters(family: Family, first: Numbers, second: Numbers, count: Size)
@@ -70,12 +70,12 @@ simd fn weigh_record(family: Family, first: Numbers, second: Numbers, x: F64, ed
     }
     :bernoulli if x == 1.0 => update(first, edit logs, (chance, _) => chance.ln())
     :bernoulli if x == 0.0 => update(first, edit logs, (chance, _) => (-chance).log1p())
-    :binomial if first is :one(trials) and is_count(x) and x <= trials => {
+    :binomial if first is :one(trials) and is_count(x) and x <= trials and not is_large(trials) => {
       ways = log_ways(trials, x)
       update(second, edit logs, (chance, _) => ways + repeated(x, chance.ln()))
       update(second, edit logs, (chance, log) => log + repeated(trials - x, (-chance).log1p()))
     }
-    :poisson if is_count(x) => {
+    :poisson if is_count(x) and not is_large(x) => {
       orders = (x + 1.0).ln_gamma()
       update(first, edit logs, (mean, _) => repeated(x, mean.ln()) - mean - orders)
     }
