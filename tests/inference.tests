@@ -129,3 +129,21 @@ test "a huge count or shape gives its exact posterior and evidence" {
   expect is_within(machine.estimate(z).mean, 0.5, 0.02)
   expect is_within(machine.log_evidence(), -0.25 - (2.0 * tau).ln() / 2.0 - deviation.ln(), 0.02)
 }
+
+test "a record that the model puts down to a typing slip doesn't erase the others" {
+  var model = Model.new()
+  bunches = model.records([24.0, 26.0, 4_006_381_333_931.0])
+  potential = model.draw(Distribution.normal(23, 2))
+  model.repeat(
+    3,
+    (edit season, i) => season.when_else(
+      season.draw(Distribution.bernoulli(0.1)),
+      (edit slip) => slip.observe(Distribution.normal(0, 1000), bunches.at(i)),
+      (edit sound) => sound.observe(Distribution.normal(potential, 3), bunches.at(i)),
+    ),
+  )
+
+  var machine = Machine.new(model, 20_000, seed: 1)
+  machine.run()
+  expect is_within(machine.estimate(potential).mean, 23.0 + 2.0 * 8.0 / 17.0, 0.1)
+}
