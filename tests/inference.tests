@@ -2,6 +2,7 @@
 
 import math { tau }
 import particles { Distribution, Formula, Machine, Model }
+import random
 
 fn is_within(x: F64, expected: F64, margin: F64) -> Bool { (x - expected).abs() <= margin }
 
@@ -146,4 +147,36 @@ test "a record that the model puts down to a typing slip doesn't erase the other
   var machine = Machine.new(model, 20_000, seed: 1)
   machine.run()
   expect is_within(machine.estimate(potential).mean, 23.0 + 2.0 * 8.0 / 17.0, 0.1)
+}
+
+type Crowd = together | split | thinned
+
+// Each record of x is followed by one that's `distance` deviations out for every particle.
+fn among_wild_records(distance: F64, crowd: Crowd, count: Int, seed: Int) -> (F64, F64) {
+  var model = Model.new()
+  x = model.draw(Distribution.normal(0, 1))
+  wild = Distribution.normal(0, 1)
+  if crowd is :thinned { model.insist(x.is_above(-1)) }
+  model.repeat(2, (edit season, _) => {
+    season.observe(Distribution.normal(x, 1), 1)
+    season.when_else(
+      if crowd is :split { x.is_above(0) } else { Formula.of(1) },
+      (edit side) => side.observe(wild, distance),
+      (edit side) => side.observe(wild, -distance),
+    )
+  })
+
+  var machine = Machine.new(model, count, seed, resample_below: 0.0)
+  machine.run()
+  (machine.estimate(x).mean, machine.log_evidence())
+}
+
+test "a record that says nothing of x leaves its estimate, however unlikely it is" (seed: Int) {
+  var rng = random.new(seed)
+  distance = 10.0.pow(rng.float() * each(12.0, 153.0))
+  (crowd, count) = (each(Crowd.all), 20 + rng.below(1100))
+  (mean, evidence) = among_wild_records(distance, crowd, count, seed)
+  (usual_mean, usual_evidence) = among_wild_records(0.0, crowd, count, seed)
+  expect is_within(mean, usual_mean, 1e-5)
+  expect is_within(evidence / (usual_evidence - distance * distance), 1.0, 1e-12)
 }
