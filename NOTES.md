@@ -26,3 +26,4 @@
 - A record may be NaN, to mark it as missing, but observing a NaN or an infinity is a fault.
 - Observing a value that a distribution can't give rules the particle out. That includes 0 for gamma, log-normal and beta, and 1 for beta.
 - A gamma, log-normal or beta draw is at least 2.2e-308, and a beta draw is at most 1 - 1.1e-16. A draw that's too large for an F64 is infinite, which is a fault if it's then a parameter, observed or estimated.
+- A record that's wildly unlikely for every particle doesn't erase what the others said. But a particle's log weight is an F64, measured from the best one's. So one that falls 1e16 behind and later catches up has lost its earlier weight.

@@ -11,6 +11,7 @@ import ./fault { Fault }
 import ./formula { Operation, Span }
 import ./group { Group, address_of }
 import ./layout { Layout }
+import ./losses { Losses }
 import ./memory { Memory }
 import ./program { Place, Program }
 import ./queue { Lanes, Queue, are_lanes }
@@ -40,6 +41,7 @@ internal type Block {
   is_in_batches: Bool = false,
   internal readonly has_observed: Bool = false,
   internal readonly tally: Tally = Tally {},
+  losses: Losses = Losses {},              // Those of the latest step.
   internal readonly fault: Fault? = none,  // After one, the block can't take another step.
 }
   claim @paused.width == @group.width and @waiting.width == @group.width
@@ -151,7 +153,7 @@ internal fn Block.advance(
 
   if best != 0.0 { add_logs(:one(-best), :whole, edit logs) }
   @wake(logs, is_any_ruled_out: @tally.worst - best == impossible)
-  @has_observed = false
+  (@has_observed, @losses) = (false, Losses {})
   if @is_in_batches {
     @run_in_batches(context, edit memory, edit logs) catch fault { @fault = fault }
   } else {
@@ -159,6 +161,14 @@ internal fn Block.advance(
   }
 
   @tally = Tally.of(logs)
+}
+
+// Subtracts `best` from the logs, which makes room to add what the latest step rounded off them.
+internal fn Block.restore_losses(self, edit logs: [F64], best: F64) {
+  claim stay_ruled_out(old logs, logs)
+
+  add_logs(:one(-best), :whole, edit logs)
+  add_logs(:many(@losses.amounts), :listed(@losses.lanes), edit logs)
 }
 
 fn Block.wake(edit self, logs: [F64], is_any_ruled_out: Bool) {
@@ -179,7 +189,7 @@ fn Block.wake(edit self, logs: [F64], is_any_ruled_out: Bool) {
 }
 
 // A particle that was ruled out still is.
-spec fn stay_ruled_out(before: [F64], logs: [F64]) -> Bool {
+internal spec fn stay_ruled_out(before: [F64], logs: [F64]) -> Bool {
   logs.size == before.size and every lane, log in logs {
     if log > impossible { before[lane] > impossible }
   }
@@ -575,6 +585,7 @@ fn Block.observe(edit self, family: Family, context: Context, edit logs: [F64]) 
   }
 
   @group.spread(1)
+  @losses.note(@group.numbers(0), @group.lanes, logs)
   add_logs(@group.numbers(0), @group.lanes, edit logs)
   @group.drop(1)
   proof stack_leaves_words(@words, @group, old @group, context.ancestry)

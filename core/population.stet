@@ -9,8 +9,9 @@ import ./columns { block_start, blocks_adjoin, gather, is_item, picked }
 import ./estimate { Estimate }
 import ./fault { Fault }
 import ./formula { Formula }
-import ./interpreter { Block, Context, fault_batch }
+import ./interpreter { Block, Context, fault_batch, stay_ruled_out }
 import ./layout { Layout }
+import ./losses { is_wild }
 import ./memory { Memory, MemoryUse }
 import ./plan { are_fair_parents }
 import ./program { Place, Program }
@@ -152,7 +153,19 @@ internal fn Population.advance(edit self, program: Program) -> Bool fails Fault 
   @weights.weigh(
     (edit logs, best) => advance_blocks(edit blocks, size, context, edit memory, edit logs, best)
   )
+  if is_wild(@weights.best) {
+    @weights.weigh((edit logs, best) => restore_losses(blocks, size, edit logs, best))
+  }
+
   @blocks.any(block => block.has_observed)
+}
+
+// Returns each block's tally.
+fn restore_losses(blocks: [Block], size: BlockSize, edit logs: [F64], best: F64) -> List<Tally> {
+  claim are_tallies_of(result, logs, size) and stay_ruled_out(old logs, logs)
+
+  for k, block in blocks { block.restore_losses(edit logs.chunk_up_to(k, size), best) }
+  List.filled_by(logs.size.ceil_div(size), k => Tally.of(logs.chunk_up_to(k, size)))
 }
 
 // Returns each block's tally, or fails with the first block's fault.
