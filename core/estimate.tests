@@ -70,3 +70,7 @@ test "values are pooled to the same bits as by sorting every particle" (seed: In
   expect values.map(value => value.bits()) == plain_values.map(value => value.bits())
   expect shares == plain_shares
 }
+
+test "a value with just the share that's asked for at or below it is the quantile" {
+  expect estimate_of([(0.0, 7.0), (1.0, 1.0), (50.0, 2.0)]).quantile(0.8) == 1.0
+}
