@@ -74,3 +74,14 @@ test "values are pooled to the same bits as by sorting every particle" (seed: In
 test "a value with just the share that's asked for at or below it is the quantile" {
   expect estimate_of([(0.0, 7.0), (1.0, 1.0), (50.0, 2.0)]).quantile(0.8) == 1.0
 }
+
+test "of n even particles, the quantile at k / n is the k-th least" (seed: Int) {
+  var rng = random.new(seed)
+  (count, kinds) = (1 + rng.below(200), 1 + rng.below(400))
+  values = List.filled_by(count, _ => F64(rng.below(kinds)))
+  estimate = estimate_of(values.map(value => (value, 1.0)))
+  for i, value in values.sorted_by(x => x) {
+    expect estimate.quantile(F64(i + 1) / F64(count)) == value
+    expect estimate.quantile((F64(i) / F64(count)).nextafter(1.0)) == value
+  }
+}
