@@ -103,7 +103,7 @@ The compiler also checks that making, running and estimating from a machine use 
 - Clones never repeat each other's random numbers, and the same seed and records give the same result.
 - A particle that's ruled out doesn't count in an estimate.
 - The ancestry and the page tables leak no memory.
-- The vector draws, densities and estimates have the same bits as plain ones. test/answers.stet checks 600 models' answers and faults against those of the untuned machine, on several cores.
+- The vector draws, densities and estimates have the same bits as plain ones. test/answers.stet checks 600 models' answers and faults against recorded ones, on several cores.
 - Draws stay in their families' ranges, for parameters of any size. Densities add up to 1, to six places, for counts and shapes of up to 8e15.
 - Draws follow their densities, and estimates match models with exact answers, such as a Kalman filter's.
 

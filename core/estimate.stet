@@ -16,23 +16,27 @@ pub type Estimate {
   // particles. If it's only a handful for a continuous trait, run more particles.
   pub readonly effective_values: F64,
   values: List<F64>,  // These rise, with no repeats.
-  shares: List<F64>,  // These add up to 1.
+  weights: List<F64>,
+  total: F64,
 }
 
-internal fn Estimate.of(parts: [Samples], weights: [F64]) -> Estimate {
-  (values, shares) = pool_equal_values(parts, weights)
+internal fn Estimate.of(parts: [Samples], particle_weights: [F64]) -> Estimate {
+  (values, weights) = pool_equal_values(parts, particle_weights)
   if values.is_empty() { panic("some particle has weight") }
+  total = math.sum(weights)
+  shares = weights.map(weight => weight / total)
   mean = math.dot(values, shares)
   Estimate {
     mean,
     deviation: deviation_from(mean, values, shares),
     effective_values: effective_count(shares),
     values,
-    shares,
+    weights,
+    total,
   }
 }
 
-// Returns the different values in order, and each one's share of the weight. Weights are added in
+// Returns the different values in order, and the weight of each. Weights are added in
 // the particles' order, so the answer doesn't depend on how they were split into parts.
 fn pool_equal_values(parts: [Samples], particle_weights: [F64]) -> (List<F64>, List<F64>) {
   (values, ranks) = rank_values(parts)
@@ -55,8 +59,8 @@ fn pool_equal_values(parts: [Samples], particle_weights: [F64]) -> (List<F64>, L
   }
 
   picked.truncate(count)
-  total = math.sum(weights[..count])
-  (picked, weights[..count].map(weight => weight / total))
+  weights.truncate(count)
+  (picked, weights)
 }
 
 // Returns the parts' values in order with no repeats, and where each of the originals is in those.
@@ -120,8 +124,9 @@ pub fn Estimate.quantile(self, share: F64) -> F64 {
   if share < 1.0 {
     var below = 0.0
     for i, value in @values {
-      below += @shares[i]
-      if below >= share { return value }
+      // Even weights add up exactly, where their shares wouldn't.
+      below += @weights[i]
+      if below / @total >= share { return value }
     }
   }
 

@@ -43,8 +43,7 @@ fn plain_pool(pairs: [(F64, F64)]) -> (List<F64>, List<F64>) {
     }
   }
 
-  total = math.sum(weights)
-  (values, weights.map(weight => weight / total))
+  (values, weights)
 }
 
 test "values are pooled to the same bits as by sorting every particle" (seed: Int) {
@@ -65,10 +64,10 @@ test "values are pooled to the same bits as by sorting every particle" (seed: In
     Samples { values, picks }
   })
 
-  (values, shares) = pool_equal_values(parts, pairs.map(pair => pair.1))
-  (plain_values, plain_shares) = plain_pool(pairs)
+  (values, pooled) = pool_equal_values(parts, pairs.map(pair => pair.1))
+  (plain_values, plain_pooled) = plain_pool(pairs)
   expect values.map(value => value.bits()) == plain_values.map(value => value.bits())
-  expect shares == plain_shares
+  expect pooled == plain_pooled
 }
 
 test "a value with just the share that's asked for at or below it is the quantile" {

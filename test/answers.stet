@@ -1,4 +1,4 @@
-// Checks that a seed still gives the very answers that it gave before the machine was tuned. It
+// Checks that a seed still gives the very answers that were recorded for it here. It
 // makes up models that use every family, operation and statement, some of which end in a fault, and
 // hashes all that a caller can read from them but their use of memory.
 //
@@ -7,10 +7,10 @@
 import particles { Array, Distribution, Formula, Function, Machine, Model, Records, Variable }
 import random { Rng }
 
-// These were recorded from the untuned machine. Each covers the next `batch` models.
+// Each covers the next `batch` models.
 const recorded: List<u64> = [
-  0xbd5c1024ba8bf035, 0xe67045369aad818c, 0x036bb5d244bf9e25, 0x250fab025af03342,
-  0xbd71c1fdc4749465, 0x2b1fdf48a559d05d,
+  0xfc3f500353ae3e58, 0xcd9af34e8be609b6, 0x723946f99eb49de2, 0x737c7187905565f9,
+  0x6761f7eb3907d513, 0x7c063cbd3c0c5300,
 ]
 
 const batch = 100
