@@ -15,6 +15,11 @@ fn Population.resample(edit self) -> ProofOnly<List<Int>> {
   claim are_fair_parents(result, tickets_of((old @weights).relative()))
   claim every parent in result { (old @weights).logs[parent] > impossible }
 
+  // They're the plain resampler's choice, from the machine's own stream.
+  claim every i, parent in plain_parents((old @weights).relative(), old @resampling_stream) {
+    parent == result[i]
+  }
+
   // Each particle has all of its parent's words.
   claim every i, parent in result {
     every address: Size {

@@ -32,7 +32,8 @@ pub fn Machine.new(
   seed: Int,
   resample_below: Threshold = 0.5,
 ) -> Machine uses nothing {
-  claim result.population.size() == particles
+  claim result.population.size() == particles and result.resample_below == resample_below
+  claim result.seed == seed and result.population.has_streams_of(seed)
 
   Machine {
     program: model.program,
@@ -52,6 +53,7 @@ pub fn Machine.run(edit self) fails Fault uses nothing {
 // partway, so the machine then gives that fault for every step and estimate.
 pub fn Machine.step(edit self) -> Bool fails Fault uses nothing {
   claim @population.size() == old @population.size()
+  claim @resample_below == old @resample_below and @seed == old @seed
 
   // It only resamples if the weights, as they are at that moment, are too uneven.
   claim before Population.resample(population) {

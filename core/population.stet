@@ -18,7 +18,7 @@ import ./program { Place, Program }
 import ./queue { Lanes, Queue }
 import ./resampling { ParticleCount, tickets_of }
 import ./sampling { sample }
-import ./selection { Selection, Source }
+import ./selection { Selection, Source, plain_parents }
 import ./streams { State, stream_at, stream_start }
 import ./weights {
   BlockSize, Tally, Threshold, Weights, are_tallies_of, impossible, is_tally_of, largest_block,
@@ -80,6 +80,12 @@ spec fn Population.stream(self, particle: Int) -> State? {
   stream_at((try @blocks.get(particle / @block_size)).streams, particle % @block_size)
 }
 
+// Each particle has a stream of its own. Stream 0 is the resampler's.
+internal spec fn Population.has_streams_of(self, seed: Int) -> Bool {
+  identical(@resampling_stream, random.stream(seed, 0))
+    and every i in 0..@size() { @stream(i) == random.stream(seed, i + 1).stand_in() }
+}
+
 // A smaller block isn't worth waking a core for.
 const smallest_block = 512
 
@@ -100,9 +106,10 @@ internal fn Population.new(
 ) -> Population {
   claim result.size() == count and result.is_paused()
 
-  // Each particle has a stream of its own. Stream 0 is the resampler's.
-  claim every i in 0..count { result.stream(i) == stream_start(seed, i + 1) } by {
-    finding_a_particle(result, i)
+  claim result.has_streams_of(seed) by {
+    prove every i in 0..count { result.stream(i) == stream_start(seed, i + 1) } by {
+      finding_a_particle(result, i)
+    }
   }
 
   layout = Layout.of(program, count)

@@ -158,7 +158,7 @@ internal fn Selection.choose(edit self, weights: [F64], edit rng: Rng, edit rank
   }
 }
 
-fn plain_parents(weights: [F64], rng: Rng) -> List<u32> {
+internal fn plain_parents(weights: [F64], rng: Rng) -> List<u32> {
   claim result.size == weights.size
   claim if are_weights(weights) { are_planned(result.map(parent => Int(parent)), weights, rng) }
 
