@@ -48,8 +48,17 @@ internal inline fn Binary.of(self, x: F64, y: F64) -> F64 {
   }
 }
 
+spec fn operand(numbers: Numbers, lane: Int) -> F64 {
+  match numbers {
+    :one(x) => x
+    :many(xs) => xs.get(lane) else F64.nan()
+  }
+}
+
 // Naming the operation in each arm folds it into that loop, which then has no `match`.
 internal simd fn Unary.apply(self, xs: Numbers, edit out: [F64]) {
+  claim every lane, answer in out { identical(answer, @of(operand(xs, lane))) }
+
   simd512.enable()
   match self {
     :negate => update(xs, edit out, (x, _) => Unary.negate.of(x))
@@ -64,6 +73,8 @@ internal simd fn Unary.apply(self, xs: Numbers, edit out: [F64]) {
 }
 
 internal simd fn Binary.apply(self, xs: Numbers, ys: Numbers, edit out: [F64]) {
+  claim every lane, answer in out { identical(answer, @of(operand(xs, lane), operand(ys, lane))) }
+
   simd512.enable()
   match self {
     :add => combine(xs, ys, edit out, (x, y, _) => Binary.add.of(x, y))
