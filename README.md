@@ -77,23 +77,23 @@ These are proved of the code that runs, for any number of particles and blocks. 
 
 **The particle count** (core/machine.stet, population.stet and group.stet)
 - The blocks hold exactly as many particles as you asked for, each with a weight, and no step changes that.
-- Until there's a fault, every particle that isn't ruled out is paused at just one place in the model between steps.
+- Until there's a fault, every particle that isn't ruled out is paused at just one place in the model between steps. That it goes on from that place is only tested.
 - A group, which is the particles that run an instruction together, fits in its block and has no particle twice.
 
 **When it resamples** (core/machine.stet and weights.stet)
-- A step only resamples if the effective number of particles is below the threshold. That number is up to date when it's judged, and so are the weights when parents are chosen. The formula for the number is only tested.
+- A step only resamples if the effective number of particles is below the threshold that you gave. That number is up to date when it's judged, and so are the weights when parents are chosen. The formula for the number is only tested.
 - If the number is below the threshold, the step does resample, unless a rough count of the same weights is over the threshold by 1%. That the rough count is never so far out is only tested.
 
 **The parents** (core/selection.stet and cloning.stet)
-- Every particle gets a parent. No parent has a weight of zero, is ruled out, or is replaced itself.
+- Every particle gets a parent. No parent has a weight of zero, is ruled out, or is replaced itself. That a failed `insist` or an impossible record does rule a particle out is only tested.
 - Once the weights are rounded to whole tickets, each particle gets its exact share of the places, rounded up or down.
-- They're the parents that the plain resampler in core/resampling.stet chooses.
+- They're the parents that the plain resampler in core/resampling.stet chooses from the machine's own random stream. That the stream moves on after each resampling is only tested.
 
-**The clones** (core/cloning.stet, interpreter.stet, words.stet and memory.stet)
+**The clones** (core/cloning.stet, interpreter.stet, words.stet, memory.stet and arithmetic.stet)
 - After a resampling, each particle is at its parent's place and has all of its parent's words, in columns and in page tables. Pruning changes none of them.
 - While a group runs, no word of a paused or waiting particle changes, unless the step ends in a fault. A particle that was ruled out at an earlier step may have its words overwritten.
-- Within a group, a load from a column gives each particle its own word, and a store gives each its own number and leaves its other words alone. The page tables do the same for the particles and addresses that they're given. That the interpreter gives them the right ones, and that its arithmetic keeps a group's particles apart, is only tested.
-- Each particle starts with its own numbered stream of the seed. A resampling copies no stream, and a group's draws leave those of paused and waiting particles alone. That differently numbered streams differ is the `random` package's promise. That a vector draw uses each particle's own stream is only tested.
+- Within a group, a load from a column gives each particle its own word, and a store gives each its own number and leaves its other words alone. The page tables do the same for the particles and addresses that they're given. Vector arithmetic gives each lane the plain answer for its own operands. That the interpreter passes the right particles, addresses and operands is only tested.
+- Each particle starts with its own numbered stream of the seed. A resampling copies no stream, and a group's draws leave those of paused and waiting particles alone. That differently numbered streams differ is the `random` package's promise. That a draw uses and advances each particle's own stream, and that nothing else in a step changes one, is only tested.
 
 The compiler also checks that making, running and estimating from a machine use no clock, system randomness or other outside input, and that blocks on different cores can't write to each other's columns or to the ancestry.
 
@@ -102,6 +102,7 @@ The compiler also checks that making, running and estimating from a machine use 
 - On generated models, the machine agrees with a plain one that runs a particle at a time and copies everything. Those have up to three blocks. They also agree on a model in which whole blocks die out, and on that model with four full blocks of 8,192.
 - Clones never repeat each other's random numbers, and the same seed and records give the same result.
 - A particle that's ruled out doesn't count in an estimate.
+- A record that's equally unlikely for every particle doesn't move an estimate, however unlikely it is.
 - The ancestry and the page tables leak no memory.
 - The vector draws, densities and estimates have the same bits as plain ones. test/answers.stet checks 600 models' answers and faults against recorded ones, on several cores.
 - Draws stay in their families' ranges, for parameters of any size. Densities add up to 1, to six places, for counts and shapes of up to 8e15.
