@@ -327,6 +327,7 @@ fn Population.bequests(edit self) -> List<Legacy> {
   fertile = @selection.fertile_blocks()
   addresses = written_addresses(@blocks, fertile)
   for k, address in addresses {
+    // Each bequest so far has what the survivors have at its address.
     invariant @ancestry.is_like(old @ancestry) and (old self).has_left_all(legacies)
     invariant legacies.size == k and every j, legacy in legacies { legacy.address == addresses[j] }
     invariant every held, twin in earlier {

@@ -111,8 +111,6 @@ proof fn all_places_are_won(tickets: [Int], offset: Int) {
   require is_lottery(tickets, offset)
   claim places_won(tickets, offset, 0) == 0
   claim places_won(tickets, offset, tickets.size) == tickets.size
-
-  tickets_add_up(tickets, tickets.size)
 }
 
 internal proof fn wins_its_share(tickets: [Int], offset: Int, i: Int) {

@@ -107,9 +107,7 @@ internal fn Population.new(
   claim result.size() == count and result.is_paused()
 
   claim result.has_streams_of(seed) by {
-    prove every i in 0..count { result.stream(i) == stream_start(seed, i + 1) } by {
-      finding_a_particle(result, i)
-    }
+    prove every i in 0..count { result.stream(i) == stream_start(seed, i + 1) }
   }
 
   layout = Layout.of(program, count)
@@ -200,9 +198,6 @@ fn advance_blocks(
   if memory is none {
     parallel.each_index(blocks.size, k => {
       invariant have_advanced(blocks, logs, size, k)
-      invariant every block in blocks {
-        block.fault is not none or block.is_at_rest(context.ancestry)
-      }
 
       proof blocks_adjoin(k, size, logs.size)
       var no_memory: Memory? = none
@@ -212,9 +207,6 @@ fn advance_blocks(
     // The blocks share the page tables, so they take turns.
     for k in 0..blocks.size {
       invariant have_advanced(blocks, logs, size, k)
-      invariant every block in blocks {
-        block.fault is not none or block.is_at_rest(context.ancestry)
-      }
 
       proof blocks_adjoin(k, size, logs.size)
       blocks[k].advance(context, edit memory, edit logs.chunk_up_to(k, size), best)

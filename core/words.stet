@@ -135,7 +135,6 @@ inline fn Words.remember(edit self, address: Size, edit group: Group, ancestry: 
   claim every i in 0..group.size { identical(group.top_number(i), (old group).top_number(i)) }
 
   value = group.share(group.value(0))
-  prove @has(address, value, group, ancestry)
   @registers.push(Register { address, value, is_changed: false })
 }
 

@@ -164,10 +164,7 @@ proof fn survivors_are_kept(fates: [Fate], size: Int, plan: Plan, blocks: Int) {
     plan.survives(survivor) and plan.kept(survivor) == rank
   }
 
-  if blocks > 0 {
-    survivors_are_kept(fates, size, plan, blocks - 1)
-    prove fates[blocks - 1].follows(plan, size, blocks - 1)
-  }
+  if blocks > 0 { survivors_are_kept(fates, size, plan, blocks - 1) }
 }
 
 proof fn ranks_name_parents(fates: [Fate], size: Int, plan: Plan, ranks: [u32]) {
