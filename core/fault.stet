@@ -11,6 +11,7 @@ pub type Fault =
   | bad_condition         // A branch or an `insist` depended on a NaN.
   | bad_count(F64)        // A loop's count was negative, wasn't whole, or was above 2^53.
   | bad_estimate(F64)
+  | mixed_up  // A statement or an estimate uses something that isn't part of the machine's model.
 
 pub Fault is Shown {
   fn text(self) -> Text {
@@ -25,6 +26,8 @@ pub Fault is Shown {
       :bad_condition => "a condition is NaN"
       :bad_count(count) => "a loop can't repeat {count} times"
       :bad_estimate(value) => "a particle's value is {value}, so there's no estimate"
+      :mixed_up => "a variable, array, record or function is from another model, or was added "
+        + "after the machine was made"
     }
   }
 }

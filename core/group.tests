@@ -20,7 +20,7 @@ fn values_of(formula: Formula, xs: [F64]) -> List<F64> {
   List.filled_by(xs.size, lane => group.numbers(0).at(lane))
 }
 
-fn x() -> Formula { Formula.at_address(0) }
+fn x() -> Formula { Formula { operations: [:load(0)] } }
 
 expect values_of(x().plus(1).times(x().minus(0.5)), [1.0, 4.0]) == [1.0, 17.5]
 expect values_of(Formula.of(1).over(x()), [2.0, -4.0]) == [0.5, -0.25]

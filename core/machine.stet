@@ -3,6 +3,7 @@
 import ./estimate { Diversity, Estimate }
 import ./fault { Fault }
 import ./formula { Operand }
+import ./history { History }
 import ./memory { MemoryUse }
 import ./model { Model }
 import ./population { Population, usual_block_size }
@@ -14,6 +15,7 @@ type State = running | finished | failed(Fault)
 
 pub type Machine {
   program: Program,
+  history: History,
   population: Population,
   seed: Int,
   resample_below: Threshold,
@@ -35,12 +37,12 @@ pub fn Machine.new(
   claim result.population.size() == particles and result.resample_below == resample_below
   claim result.seed == seed and result.population.has_streams_of(seed)
 
-  Machine {
-    program: model.program,
-    population: Population.new(model.program, particles, seed, usual_block_size(particles)),
-    seed,
-    resample_below,
-  }
+  // A mixed-up model's program means nothing, so it isn't even laid out.
+  is_mixed_up = model.history.is_mixed_up
+  program = if is_mixed_up { Program {} } else { copy model.program }
+  population = Population.new(program, particles, seed, usual_block_size(particles))
+  state: State = if is_mixed_up { :failed(:mixed_up) } else { :running }
+  Machine { program, history: model.history, population, seed, resample_below, state }
 }
 
 // Runs the particles to the end of the model.
@@ -110,7 +112,9 @@ fn Machine.check(self) fails Fault {
 // The mean of a comparison is the probability that it holds.
 pub fn Machine.estimate(self, quantity: any Operand) -> Estimate fails Fault uses nothing {
   @check()
-  @population.estimate(quantity.formula(), @program)
+  formula = quantity.formula()
+  if not formula.origins.all(origin => @history.has(origin)) { fail :mixed_up }
+  @population.estimate(formula, @program)
 }
 
 pub fn Machine.diversity(self) -> Diversity fails Fault {

@@ -2,13 +2,14 @@
 
 import ./distribution { Distribution }
 import ./formula { Formula, Operand, Span }
+import ./history { History, Origin }
 import ./memory { page_words }
 import ./program { Instruction, Place, Program }
 
-// A number that each particle has its own copy of. Use it only with the model that made it.
-pub type Variable { address: Size }
+// A number that each particle has its own copy of.
+pub type Variable { address: Size, origin: Origin }
 
-pub fn Variable.value(self) -> Formula { Formula.at_address(@address) }
+pub fn Variable.value(self) -> Formula { Formula.at_address(@address, @origin) }
 
 pub Variable is Operand {
   fn formula(self) -> Formula { @value() }
@@ -17,47 +18,66 @@ pub Variable is Operand {
 // An index is an F64, which can't tell more elements than this apart.
 pub type ArraySize = Int where 0 <= it <= 1 << 53
 
-// An array that each particle has its own copy of. Use it only with the model that made it.
-pub type Array { span: Span }
+// An array that each particle has its own copy of.
+pub type Array { span: Span, origin: Origin }
 
-pub fn Array.at(self, index: any Operand) -> Formula { index.formula().then(:element(@span)) }
+pub fn Array.at(self, index: any Operand) -> Formula {
+  index.formula().look_up(:element(@span), @origin)
+}
 
-// Numbers that all the particles read, and none can change. Use them only with their own model.
-pub type Records { span: Span }
+// Numbers that all the particles read, and none can change.
+pub type Records { span: Span, origin: Origin }
 
-pub fn Records.at(self, index: any Operand) -> Formula { index.formula().then(:record(@span)) }
+pub fn Records.at(self, index: any Operand) -> Formula {
+  index.formula().look_up(:record(@span), @origin)
+}
 
-// A part of a model that can be called with n arguments. Use it only with the model that made it.
+// A part of a model that can be called with n arguments.
 pub type Function<n> {
   entry: Place,
   caller: Variable,
   parameters: List<Variable>,
   answer: Variable,
+  origin: Origin,
 }
 
 // The part of a frame's latest page that has no variables in it yet.
 type Frame { next: Size = 0, end: Size = 0 }
 
-pub type Model { internal readonly program: Program, frame: Frame, gate: Place? = none }
+pub type Model {
+  internal readonly program: Program,
+  internal readonly history: History,
+  frame: Frame,
+  gate: Place? = none,
+}
 
-pub fn Model.new() -> Model { Model { program: Program {}, frame: Frame {} } }
+pub fn Model.new() -> Model {
+  Model { program: Program {}, history: History.new(), frame: Frame {} }
+}
 
 pub fn Model.variable(edit self, initial: any Operand) -> Variable {
+  @history.note(:variable)
   @push(initial)
   @keep()
 }
 
 pub fn Model.set(edit self, variable: Variable, value: any Operand) {
+  @history.note(:set)
+  @history.use(variable.origin)
   @push(value)
   @emit(:store(variable.address))
 }
 
 // Adds an array, which holds zeros when the run begins. Only the pages that are written take space.
 pub fn Model.array(edit self, size: ArraySize) -> Array {
-  Array { span: Span { start: @allocate_pages(size.ceil_div(page_words)), size } }
+  @history.note(:array, u64(size))
+  span = Span { start: @allocate_pages(size.ceil_div(page_words)), size }
+  Array { span, origin: @history.make() }
 }
 
 pub fn Model.put(edit self, array: Array, index: any Operand, value: any Operand) {
+  @history.note(:put)
+  @history.use(array.origin)
   @push(index)
   @push(value)
   @emit(:store_element(array.span))
@@ -65,14 +85,16 @@ pub fn Model.put(edit self, array: Array, index: any Operand, value: any Operand
 
 // Adds records, so that the model can look them up by an index that it works out as it runs.
 pub fn Model.records(edit self, values: [F64]) -> Records {
+  @history.note_records(values)
   span = Span { start: @program.records.size, size: values.size }
   @program.records.extend(values)
-  Records { span }
+  Records { span, origin: @history.make() }
 }
 
 // Has each particle draw a number of its own. The result stands for that number, so using it twice
 // doesn't draw twice.
 pub fn Model.draw(edit self, from: Distribution) -> Formula {
+  @history.note(:draw, u64(Int(from.family)))
   @push(from.first)
   @push(from.second)
   @emit(:draw(from.family))
@@ -81,6 +103,7 @@ pub fn Model.draw(edit self, from: Distribution) -> Formula {
 
 // Weighs each particle by how likely it was to draw this value, and pauses it.
 pub fn Model.observe(edit self, from: Distribution, value: any Operand) {
+  @history.note(:observe, u64(Int(from.family)))
   @push(from.first)
   @push(from.second)
   @push(value)
@@ -89,12 +112,14 @@ pub fn Model.observe(edit self, from: Distribution, value: any Operand) {
 
 // An observation that rules out the particles for which `condition` is 0.
 pub fn Model.insist(edit self, condition: any Operand) {
+  @history.note(:insist)
   @push(condition)
   @emit(:insist)
 }
 
 // Only the particles whose condition isn't 0 run the statements that `then` adds.
 pub fn Model.when(edit self, condition: any Operand, then: fn(edit Model)) {
+  @history.note(:when)
   @push(condition)
   skip = @leave_gap()
   @add_block(skip, then)
@@ -107,6 +132,7 @@ pub fn Model.when_else(
   then: fn(edit Model),
   otherwise: fn(edit Model),
 ) {
+  @history.note(:when_else)
   @push(condition)
   skip_then = @leave_gap()
   @add_block(skip_then, then)
@@ -119,6 +145,7 @@ pub fn Model.when_else(
 // Each particle works `count` out once, and runs the statements that `body` adds that many times.
 // `body` itself is called once, with a formula for the number of the pass, which counts from 0.
 pub fn Model.repeat(edit self, count: any Operand, body: fn(edit Model, Formula)) {
+  @history.note(:repeat)
   @push(count)
   @emit(:check_count)
   limit = @keep()
@@ -138,31 +165,34 @@ pub fn Model.repeat(edit self, count: any Operand, body: fn(edit Model, Formula)
 // frame can have a fixed address because a function can only call those that were defined before
 // it.
 pub fn Model.function<n>(edit self, body: fn(edit Model, [Formula; n]) -> Formula) -> Function<n> {
+  @history.note(:function, u64(n))
   skip = @leave_gap()
   outer_frame = replace(edit @frame, Frame {})
-  function = Function<n> {
-    entry: @program.end(),
-    caller: @allocate_variable(),
-    parameters: List.filled_by(n, _ => @allocate_variable()),
-    answer: @allocate_variable(),
-  }
+  entry = @program.end()
+  caller = @allocate_variable()
+  parameters = List.filled_by(n, _ => @allocate_variable())
+  answer = @allocate_variable()
 
-  var parameters = [Formula.of(0); n]
-  for i, parameter in function.parameters { parameters[i] = parameter.value() }
+  var formulas = [Formula.of(0); n]
+  for i, parameter in parameters { formulas[i] = parameter.value() }
   @add_block(skip, (edit model) => {
-    answer = body(edit model, parameters)
-    model.set(function.answer, answer)
+    value = body(edit model, formulas)
+    model.set(answer, value)
   })
 
-  @emit(:unload(function.caller.address))
+  @emit(:unload(caller.address))
   @emit(:jump_back)
   @frame = outer_frame
   @fill_gap(skip, :jump(@program.end()))
-  function
+
+  // The origin is made last, so that it tells functions apart by their bodies.
+  Function<n> { entry, caller, parameters, answer, origin: @history.make() }
 }
 
 // Calls a function. The result stands for this call's answer, and a later call doesn't change it.
 pub fn Model.call<n>(edit self, function: Function<n>, arguments: [Formula; n]) -> Formula {
+  @history.note(:call)
+  @history.use(function.origin)
   for argument in arguments { @push(argument) }
   return_place = @leave_gap()
   @emit(:store(function.caller.address))
@@ -181,7 +211,8 @@ fn Model.leave_gap(edit self) -> Place {
 }
 
 fn Model.fill_gap(edit self, gap: Place, take instruction: Instruction) {
-  @program.instructions[gap] = instruction
+  // After a mix-up the gap may be another model's, and the program will never be run.
+  if not @history.is_mixed_up { @program.instructions[gap] = instruction }
 }
 
 fn Model.emit(edit self, take instruction: Instruction) {
@@ -191,12 +222,18 @@ fn Model.emit(edit self, take instruction: Instruction) {
 
 fn Model.add_block(edit self, gate: Place, block: fn(edit Model)) {
   outer = replace(edit @gate, gate)
+  opening = @history.make()
   block(edit self)
+
+  // This notes where the block ends, and refuses a model that `block` swapped in for this one.
+  @history.use(opening)
   @gate = outer
 }
 
 fn Model.push(edit self, value: any Operand) {
-  for operation in value.formula().operations { @emit(:compute(operation)) }
+  formula = value.formula()
+  formula.note_in(edit @history)
+  for operation in formula.operations { @emit(:compute(operation)) }
 }
 
 // Moves the top of the stack to a new variable.
@@ -213,7 +250,7 @@ fn Model.allocate_variable(edit self) -> Variable {
   }
 
   @frame.next += 1
-  Variable { address: @frame.next - 1 }
+  Variable { address: @frame.next - 1, origin: @history.make() }
 }
 
 // Returns the address of the first of them.

@@ -35,6 +35,7 @@ internal data Program {
 
 internal fn Program.end(self) -> Place { u32(@instructions.size) }
 
+// A machine refuses what isn't its model's, so this only panics if two fingerprints collide.
 internal fn Program.check_address(self, address: Size) {
   if address / page_words >= @page_count { panic("a variable or an array is from another model") }
 }

@@ -174,7 +174,8 @@ fn Author.write(edit self, call_count: Int) -> Model {
 
 const statement_count = 16
 
-// Adds a statement that uses the thing, in each place that a statement has for one.
+// Adds a statement that uses the thing, in each place that a statement has for one. What this makes
+// first is unlike anything an author makes, or it could be the very call that made the thing.
 fn add_use(thing: Thing, statement: Int, edit model: Model) {
   match thing {
     :variable(variable) if statement == 0 => return model.set(variable, 1)
@@ -187,11 +188,12 @@ fn add_use(thing: Thing, statement: Int, edit model: Model) {
   }
 
   x = thing.reading() else return
+  one = Formula.of(1)
   match statement {
     1 => _ = model.variable(x)
-    2 => model.set(model.variable(0), x)
-    3 => model.put(model.array(2), x, 1)
-    4 => model.put(model.array(2), 0, x)
+    2 => model.set(model.variable(7), x)
+    3 => model.put(model.array(7), x, 1)
+    4 => model.put(model.array(7), 0, x)
     5 => _ = model.draw(Distribution.poisson(x))
     6 => _ = model.draw(Distribution.normal(0, x))
     7 => model.observe(Distribution.normal(x, 1), 0)
@@ -201,9 +203,9 @@ fn add_use(thing: Thing, statement: Int, edit model: Model) {
     11 => model.when_else(x, (edit _body) => {}, (edit _body) => {})
     12 => model.repeat(x.min(2), (edit _body, _) => {})
     13 => _ = model.function<0>((edit _body, _) => x)
-    14 => _ = model.call(model.function<2>((edit _body, [a, _]) => a), [Formula.of(1), x])
-    15 => model.when(0, (edit body) => body.insist(body.array(2).at(x)))
-    else => model.insist(Formula.of(1).plus(x).negated())
+    14 => _ = model.call(model.function<3>((edit _body, xs) => xs[0]), [one, one, x])
+    15 => model.when(0, (edit body) => body.insist(body.array(7).at(x)))
+    else => model.insist(one.plus(x).negated())
   }
 }
 
