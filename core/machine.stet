@@ -25,6 +25,8 @@ pub type Machine {
 }
   // Until there's a fault, every particle that isn't ruled out has a place in the model.
   claim @state is :failed(_) or @population.is_paused()
+  // The fault of a mixed-up model is there from the start, and stays.
+  claim if @history.is_mixed_up { @state is :failed(:mixed_up) }
 
 // The particles are resampled when their effective number is less than `resample_below` times their
 // count. So 0 means never, and 1 means whenever their weights differ.
@@ -36,6 +38,8 @@ pub fn Machine.new(
 ) -> Machine uses nothing {
   claim result.population.size() == particles and result.resample_below == resample_below
   claim result.seed == seed and result.population.has_streams_of(seed)
+  claim identical(result.history, model.history)
+  claim result.state is :running or model.history.is_mixed_up
 
   // A mixed-up model's program means nothing, so it isn't even laid out.
   is_mixed_up = model.history.is_mixed_up
@@ -47,6 +51,8 @@ pub fn Machine.new(
 
 // Runs the particles to the end of the model.
 pub fn Machine.run(edit self) fails Fault uses nothing {
+  claim if old @history.is_mixed_up { fails :mixed_up }
+
   while @step() {}
 }
 
@@ -56,6 +62,7 @@ pub fn Machine.run(edit self) fails Fault uses nothing {
 pub fn Machine.step(edit self) -> Bool fails Fault uses nothing {
   claim @population.size() == old @population.size()
   claim @resample_below == old @resample_below and @seed == old @seed
+  claim identical(@history, old @history) and if @history.is_mixed_up { fails :mixed_up }
 
   // It only resamples if the weights, as they are at that moment, are too uneven.
   claim before Population.resample(population) {
@@ -111,6 +118,11 @@ fn Machine.check(self) fails Fault {
 // Estimates a formula from the observations so far. A variable that a particle hasn't reached is 0.
 // The mean of a comparison is the probability that it holds.
 pub fn Machine.estimate(self, quantity: any Operand) -> Estimate fails Fault uses nothing {
+  claim if @history.is_mixed_up { fails :mixed_up }
+  claim if succeeds {
+    every origin in quantity.formula().origins { @history.has(origin) }
+  }
+
   @check()
   formula = quantity.formula()
   if not formula.origins.all(origin => @history.has(origin)) { fail :mixed_up }
@@ -118,6 +130,8 @@ pub fn Machine.estimate(self, quantity: any Operand) -> Estimate fails Fault use
 }
 
 pub fn Machine.diversity(self) -> Diversity fails Fault {
+  claim if @history.is_mixed_up { fails :mixed_up }
+
   @check()
   @population.weights.settled(weights => {
     Diversity.of(weights.relative(), weights.effective_count(), @population.founders())
@@ -127,6 +141,8 @@ pub fn Machine.diversity(self) -> Diversity fails Fault {
 // The logarithm of how likely the model made the observations so far. Of two models of the same
 // records, the one with more evidence fits better.
 pub fn Machine.log_evidence(self) -> F64 fails Fault {
+  claim if @history.is_mixed_up { fails :mixed_up }
+
   @check()
   @population.weights.log_evidence()
 }
