@@ -40,7 +40,21 @@ demo/main.stet compares three banana hybrids' yield, drought loss and disease ri
 - **Distributions:** `normal`, `log_normal`, `uniform`, `gamma`, `beta`, `bernoulli`, `binomial` and `poisson`.
 - **Formulas:** `plus`, `minus`, `times`, `over`, `pow`, `min`, `max`, `negated`, `abs`, `floor`, `sqrt`, `exp`, `ln` and `logistic`. `is_below`, `is_at_most`, `is_above`, `is_at_least`, `equals` and `is_finite` give 1 or 0. An operand can be a formula, a variable or a plain number.
 
-A formula is worked out wherever it's used, from what the variables hold then. To keep its value, put it in a variable. Use variables, arrays, records, functions and formulas only with the model that made them, since a mix-up isn't always detected.
+A formula is worked out wherever it's used, from what the variables hold then. To keep its value, put it in a variable.
+
+**Build a long sum as `total.plus(term)`.** With 50,000 terms and 1,000 particles, that takes 0.02 s. `term.plus(total)` copies the total for each term and holds all the terms at once, which takes 7 s and 422 MB.
+
+**A draw that's too near 0 or 1 for an F64 is moved just inside its range,** so that a vague prior such as gamma(0.001, 1000) can be used. An estimate that depends on just how near such draws were, such as their logarithm, is then wrong. Before any records, that prior's logarithm averages -505, and not -994.
+
+### What belongs to a model
+A variable, array, list of records or function belongs to the model that made it. So does the formula for a draw, a call's answer, a parameter or a loop's pass. A formula or distribution belongs if all its parts do, and plain numbers belong everywhere. A copy of a model keeps what was made before the copy, and a machine has its model as it stood when the machine was made.
+
+- Estimating something that doesn't belong fails with the fault `mixed_up`. The machine can still be run and asked for other estimates.
+- If a statement uses something that doesn't belong, the model's machine has that fault from the start, even if no particle would reach the statement. Every step, run, estimate, diversity and evidence gives it.
+
+**Models that begin with the same calls, numbers and records can't be told apart in that beginning,** so what they made there belongs to both. If each hybrid's model draws `potential` from the same prior before it adds its records, any of their machines takes any of those for its own. Add the records first to have that slip refused.
+
+Beginnings are compared by a 64-bit fingerprint, so two that differ pass for the same about once in 2^64. That guards against slips, and not against models that were crafted to match.
 
 ## Running it
 | Call on a Machine | What it does |
@@ -54,7 +68,7 @@ A formula is worked out wherever it's used, from what the variables hold then. T
 
 **Look at `effective_values` before you trust an estimate.** A trait that's drawn once loses values at each resampling, however even the weights look afterward. If few are left, use more particles, or give independent plants a machine each, as the demo does.
 
-A bad parameter, index, count or condition fails with a `Fault`, as do records that rule out every particle.
+A bad parameter, index, count or condition fails with a `Fault`, as do records that rule out every particle, and anything that doesn't belong to the model.
 
 ## How it works
 - **Blocks.** The particles run in blocks of up to 8,192, on all cores. Those of a block that are at the same instruction run it together, on vectors. They split at a branch and meet again after it. No answer depends on the number of cores or the width of the vectors.
@@ -95,12 +109,17 @@ These are proved of the code that runs, for any number of particles and blocks. 
 - Within a group, a load from a column gives each particle its own word, and a store gives each its own number and leaves its other words alone. The page tables do the same for the particles and addresses that they're given. Vector arithmetic gives each lane the plain answer for its own operands. That the interpreter passes the right particles, addresses and operands is only tested.
 - Each particle starts with its own numbered stream of the seed. A resampling copies no stream, and a group's draws leave those of paused and waiting particles alone. That differently numbered streams differ is the `random` package's promise. That a draw uses and advances each particle's own stream, and that nothing else in a step changes one, is only tested.
 
+**Mix-ups** (core/history.stet and machine.stet)
+- Once a model has noticed a mix-up, its machine gives that fault for every step, run, estimate, diversity and evidence. Any other model's machine starts with no fault.
+- An estimate only succeeds if each thing that its formula lists has a fingerprint that the model had when the machine was made. That formulas list all their parts, that statements check all they use, and that fingerprints tell different calls apart are only tested.
+
 The compiler also checks that making, running and estimating from a machine use no clock, system randomness or other outside input, and that blocks on different cores can't write to each other's columns or to the ancestry.
 
 ## What's only tested
 - The rough count is within 0.1% of the exact one, in blocks of up to 8,192 particles. A type keeps a block from being larger.
 - On generated models, the machine agrees with a plain one that runs a particle at a time and copies everything. Those have up to three blocks. They also agree on a model in which whole blocks die out, and on that model with four full blocks of 8,192.
 - Clones never repeat each other's random numbers, and the same seed and records give the same result.
+- On generated pairs of models, a thing is accepted just by those that begin with the calls that made it, in estimates and in every kind of statement. No mix-up panics.
 - A particle that's ruled out doesn't count in an estimate.
 - A record that's equally unlikely for every particle doesn't move an estimate, however unlikely it is.
 - The ancestry and the page tables leak no memory.
@@ -109,4 +128,4 @@ The compiler also checks that making, running and estimating from a machine use 
 - Draws follow their densities, and estimates match models with exact answers, such as a Kalman filter's.
 
 ## What's checked as it runs
-Indexes, parameters, counts and conditions are checked as the model runs. Each resampling checks that the weights are from 0 to 1.
+Indexes, parameters, counts and conditions are checked as the model runs. What a statement uses is checked as it's added, and what an estimate uses as it's asked for. Each resampling checks that the weights are from 0 to 1.
