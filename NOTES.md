@@ -13,18 +13,21 @@ None.
 7. An estimate is what my model and records imply, apart from sampling noise. If the model goes wrong, I get a failure and not a number.
 8. If I use something that isn't part of a machine's model, I get a fault, and never a number or a panic.
 9. Nothing that is part of the model is ever refused as a mix-up, and the same seed and records give me the result that they gave before.
+10. Renewing never changes what my model and records imply. Estimates and evidence differ from the exact ones only by sampling noise.
+11. A renewed particle is always one that my model could have produced: everything in it agrees with its draws, and no record so far rules it out.
+12. Without renewals, I get the result that I got before.
 
 ## Other rules
 - Weights are too uneven when the effective number of particles is below half of their count, or below the caller's own share.
 - The measures of remaining diversity are the effective particles, the founders that still have descendants, and the effective values behind each estimate.
-- Resampling happens at the start of a step. So a result that's read after an observation has that observation's weights, and `run` may resample once more after the last one.
+- Resampling happens at the start of a step. So a result that's read after an observation has that observation's weights, and `run` may resample once more after the last one. Rounds of renewal follow each resampling, including that one, and happen at no other time.
 - A step takes each particle through its own next observation, which needn't be the same statement for all. One that has finished keeps its weight, and can still be cloned or replaced.
-- A particle that's ruled out stops running, so it causes no later fault. A fault in any other particle stops the machine for good. A fault in an estimate doesn't.
+- A particle that's ruled out stops running, so it causes no later fault. A fault in any other particle stops the machine for good. A fault in an estimate doesn't, and nor does one in a renewal's try, which is turned down.
 - A machine that has stopped with a fault gives that fault for every estimate, even of something that doesn't belong.
 - When models are compared for the same beginning, 5 and 5.0 are the same number and so are all NaNs, but 0 and -0 differ. A parameter or a loop's pass is made before its body, and a function after its body.
 - A block whose closure swaps the model for one that didn't begin that block is a mix-up too.
-- If several particles would fault, the same seed always reports the same one. Finding it runs the model again up to that step.
-- `memory_use` counts 16 words as a page and 16 links as a table. It includes dead families that haven't been pruned yet, and leaves out weights, random streams and scratch space.
+- If several particles would fault, the same seed always reports the same one. Finding it runs the model again up to that step, with its renewals.
+- `memory_use` counts 16 words as a page and 16 links as a table. It includes dead families that haven't been pruned yet and the draws that are kept for renewals, and leaves out weights, random streams and scratch space.
 - There can be from 1 to 2^31 particles, and an array can have up to 2^53 elements. A model whose arrays and frames take more than 2^56 words in all, which is eight such arrays, may panic.
 - At a resampling, a weight below the best one times the particle count over 2^61 counts as zero.
 - Every number is an F64. An index or a loop's count has to be whole, and isn't rounded.
@@ -33,3 +36,6 @@ None.
 - Observing a value that a distribution can't give rules the particle out. That includes 0 for gamma, log-normal and beta, and 1 for beta.
 - A draw that's too near 0 or 1 for an F64 is moved just inside its range, and isn't a fault. So a gamma, log-normal or beta draw is at least 2.2e-308, and a beta draw is at most 1 - 1.1e-16. A draw that's too large for an F64 is infinite, which is a fault if it's then a parameter, observed or estimated.
 - A record that's wildly unlikely for every particle doesn't erase what the others said. But a particle's log weight is an F64, measured from the best one's. So one that falls 1e16 behind and later catches up has lost its earlier weight.
+- Renewing changes no weight, founder or evidence, and counts as neither an observation nor a resampling. Later records play no part in it.
+- A round gives each of a particle's draws one try, in the order that they were made. That includes draws which a try earlier in the round has added.
+- A try counts once in `tried`, even if it changes later draws too. One that comes up with the value that the particle already has counts as tried, and not as kept.
