@@ -264,6 +264,13 @@ internal fn Ancestry.bequeath(edit self, address: Int, take bequest: Bequest) {
   @set_word(address, word)
 }
 
+// Sets every other word to 0, as it is when a model begins.
+internal fn Ancestry.forget_all_but(edit self, spared: Int) {
+  for address in @words.keys() {
+    if address != spared { @bequeath(address, :same(0.0)) }
+  }
+}
+
 // The column is in the newest generation, and has no owner yet.
 fn Ancestry.add_column(edit self, take values: List<F64>) -> Size {
   claim result < @columns.size

@@ -16,6 +16,7 @@ import ./memory { Memory }
 import ./program { Place, Program }
 import ./queue { Lanes, Queue, are_lanes }
 import ./streams { Bank, gather_streams, scatter_streams, spare_bank, stream_at, stream_start }
+import ./tape { Tape }
 import ./weighing { check_parameters, weigh }
 import ./weights { Tally, impossible }
 import ./words { Words, stack_leaves_words }
@@ -38,6 +39,7 @@ internal type Block {
   // It also makes the draws independent of the order in which the particles are run.
   internal readonly streams: List<Bank>,
   group_streams: List<Bank> = [],
+  internal readonly tapes: List<Tape> = [],  // One for each particle, or none if it isn't renewed.
   is_in_batches: Bool = false,
   internal readonly has_observed: Bool = false,
   internal readonly tally: Tally = Tally {},
@@ -122,6 +124,12 @@ internal fn Block.inherit(edit self, take places: Queue) {
   @words.clear(edit @group)
   @group.forget_views()
   (@paused, @tally) = (places, Tally {})
+}
+
+// Goes back to the start of the model, with nothing written.
+internal fn Block.rewind(edit self, take tapes: List<Tape>) {
+  @inherit(Queue.all_at(0, @group.width))
+  @tapes = tapes
 }
 
 internal spec fn Block.has_inherited(self, before: Block, places: Queue) -> Bool {
@@ -568,8 +576,13 @@ fn Block.draw(edit self, family: Family, context: Context) {
     }
   }
 
+  if not @tapes.is_empty() { play_tapes(edit @tapes, @group.lanes, edit list) }
   @group.replace_top(2, :own, list)
   proof stack_leaves_words(@words, @group, old @group, context.ancestry)
+}
+
+fn play_tapes(edit tapes: [Tape], lanes: Lanes, edit draws: [F64]) {
+  for i, lane in lanes.list(tapes.size) { draws[i] = tapes[lane].play(draws[i]) }
 }
 
 fn Block.observe(edit self, family: Family, context: Context, edit logs: [F64]) {

@@ -1,6 +1,6 @@
 // The state of all the particles, which are divided into blocks.
 
-part cloning
+part cloning, replaying
 
 import parallel
 import random { Rng }
@@ -20,6 +20,7 @@ import ./resampling { ParticleCount, tickets_of }
 import ./sampling { sample }
 import ./selection { Selection, Source, plain_parents }
 import ./streams { State, stream_at, stream_start }
+import ./tape { Tape }
 import ./weights {
   BlockSize, Tally, Threshold, Weights, are_tallies_of, impossible, is_tally_of, largest_block,
 }
@@ -285,5 +286,6 @@ internal fn Population.memory_use(self) -> MemoryUse {
   (inherited, links) = @ancestry.usage()
   written = @blocks.sum(block => block.group.pages.in_use() * block.group.width)
   paged = @memory?.usage() else MemoryUse { pages: 0, page_tables: 0 }
-  paged.plus(words: inherited + written, links)
+  recorded = @blocks.sum(block => block.tapes.sum(each => each.draws.size))
+  paged.plus(words: inherited + written + recorded, links)
 }
