@@ -553,7 +553,9 @@ fn Block.jump_back(edit self, context: Context) -> Place? {
   none
 }
 
-fn to_place(word: F64) -> Place { Place(word.to_int() else panic("a call stored this place")) }
+internal fn to_place(word: F64) -> Place {
+  Place(word.to_int() else panic("a call stored this place"))
+}
 
 fn Block.draw(edit self, family: Family, context: Context) {
   proved require @is_current(context.ancestry)

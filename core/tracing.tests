@@ -1,0 +1,89 @@
+import random
+import /tests/scripts
+import ./distribution { Distribution }
+import ./formula { Formula }
+import ./machine { Machine }
+import ./model { Model }
+
+fn log_fit(of: Trace) -> F64 {
+  var sum = 0.0
+  for id, node in of.nodes {
+    if node is :observe(_, _, _, _) { sum += of.values[id] }
+  }
+
+  sum
+}
+
+// A lone particle's evidence is the density of its own observations.
+test "a trace makes the observations that the machine's particle does" (seed: Int) {
+  var rng = random.new(seed), model = Model.new()
+  _ = scripts.build(scripts.any_script(edit rng), edit model)
+  var alone = Machine.new(model, 1, seed)
+  for steps in 1..=12 {
+    var stream = random.stream(seed, 1)
+    past = Past { program: model.program, steps }
+    traced = past.trace((_, from) => from.draw(edit stream)) catch _ {
+      expect alone.step() fails :ruled_out
+      return
+    }
+
+    _ = alone.step()
+    expect (log_fit(traced) - alone.log_evidence()).abs() < 1e-9
+  }
+}
+
+type Hazard =
+  | parameter
+  | observed
+  | overflow
+  | impossible
+  | insisted
+  | condition
+  | count
+  | read
+  | put
+  | record
+
+fn Hazard.add(self, x: Formula, edit model: Model) {
+  (array, records) = (model.array(2), model.records([0.0, 1.0]))
+  match self {
+    :parameter => _ = model.draw(Distribution.normal(0, x))
+    :observed => model.observe(Distribution.normal(0, 1), x.sqrt())
+    :overflow => model.observe(Distribution.gamma(x.min(0).times(-1e308).plus(1), 9), 9)
+    :impossible => model.observe(Distribution.poisson(1), x)
+    :insisted => model.insist(x.sqrt())
+    :condition => model.when(x.sqrt(), (edit _side) => {})
+    :count => model.repeat(x, (edit _pass, _) => {})
+    :read => _ = model.variable(array.at(x))
+    :put => model.put(array, x, 1)
+    :record => _ = model.variable(records.at(x))
+  }
+}
+
+test "there's no trace of a particle that would fault, unless the fault is in a later step" {
+  var model = Model.new()
+  x = model.draw(Distribution.normal(0, 1))
+  model.insist(1)
+  each(Hazard.all).add(x, edit model)
+  expect Past { program: model.program, steps: 2 }.trace((_, _) => 1.0) succeeds
+  expect Past { program: model.program, steps: 2 }.trace((_, _) => -1.0) fails TurnedDown {}
+  expect Past { program: model.program, steps: 1 }.trace((_, _) => -1.0) succeeds
+}
+
+test "a draw keeps its name, however many were made before it" {
+  var model = Model.new()
+  loss = model.function<0>((edit body, _) => body.draw(Distribution.normal(0, 1)))
+  model.repeat(2, (edit plant, _) => {
+    outbreaks = plant.draw(Distribution.poisson(1))
+    plant.when(outbreaks, (edit sick) => {
+      sick.repeat(outbreaks, (edit attack, _) => { _ = attack.call(loss, []) })
+    })
+
+    _ = plant.call(loss, [])
+  })
+
+  past = Past { program: model.program, steps: 1 }
+  names = [0.0, 1.0, 2.0].map(x => past.trace((_, _) => x).draws.keys())
+  expect names[0] == [0, 3, 4, 7].map(i => names[2][i])
+  expect names[1] == [0, 1, 3, 4, 5, 7].map(i => names[2][i])
+}
