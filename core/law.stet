@@ -21,3 +21,6 @@ internal fn Law.weigh(self, x: F64) -> F64 fails TurnedDown {
   if not (x.is_finite() and log.is_finite()) { fail TurnedDown {} }
   log
 }
+
+// A value, and what it was drawn from.
+internal data Drawn { law: Law, value: F64 }

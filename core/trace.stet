@@ -1,8 +1,11 @@
 // What one particle has worked out from its draws, in the order that it did so.
+//
+// A try only works out again the nodes that depend on the draw that it changes. So a hybrid's merit
+// costs as much as its own records, and not the whole trial's.
 
 import ./arithmetic { Binary, Unary }
 import ./families { Family }
-import ./law { Law, TurnedDown }
+import ./law { Drawn, Law, TurnedDown }
 
 // A node's position in its trace.
 internal type Id = u32
@@ -26,11 +29,26 @@ internal type Trace {
   internal readonly nodes: List<Node> = [],
   internal readonly values: List<F64> = [],
   internal readonly draws: Map<Name, Id> = Map(),  // These are in order too.
+  last_readings: List<Id?> = [],                   // For each node.
+  readings: List<Reading> = [],
+  internal readonly tried: List<F64> = [],  // The values as the current try has them.
+  changed: List<Id> = [],
+  due: Heap<Id> = Heap(),
 }
+
+// A link in the list of the nodes that read one node.
+data Reading { reader: Id, earlier: Id? }
 
 internal fn Trace.new() -> Trace { Trace {} }
 
 internal fn Trace.drawn_values(self) -> List<F64> { @draws.map((_, id) => @values[id]) }
+
+// A draw as it was before the current try.
+internal fn Trace.drawn(self, id: Id) -> Drawn {
+  :draw(family, first, second) = @nodes[id] else panic("this node is a draw")
+  from = Law(family, @values[first], @values[second]) catch _ { panic("the draw was made") }
+  Drawn { law: from, value: @values[id] }
+}
 
 internal fn Trace.add_constant(edit self, x: F64) -> Id { @push(:constant, x) }
 
@@ -46,9 +64,92 @@ internal fn Trace.add(edit self, node: Node) -> Id fails TurnedDown {
 }
 
 fn Trace.push(edit self, node: Node, value: F64) -> Id {
+  id = Id(@nodes.size)
   @nodes.push(node)
   @values.push(value)
-  Id(@nodes.size - 1)
+  @tried.push(value)
+  @last_readings.push(none)
+  node.each_operand(operand => {
+    @readings.push(Reading { reader: id, earlier: @last_readings[operand] })
+    @last_readings[operand] = Id(@readings.size - 1)
+  })
+
+  id
+}
+
+// Begins a try, which has to be kept or undone even if this fails. `follow` gives the value of each
+// later draw whose parameters change. If the particle would take another path, this stops there and
+// returns that node, which is called the fork.
+internal inline fn Trace.change(
+  edit self,
+  draw: Id,
+  x: F64,
+  follow: fn(Drawn, Law) -> F64 fails TurnedDown,
+) -> Id? fails TurnedDown {
+  @due.clear()
+  @try_value(draw, x)
+  var latest = draw
+  while @due.pop(is_earlier) is some(id) {
+    if id == latest { continue }
+    latest = id
+    node = @nodes[id]
+    value = if node is :draw(family, first, second) {
+      follow(@drawn(id), Law(family, @tried[first], @tried[second]))
+    } else {
+      node.work_out(@tried)
+    }
+
+    if value.bits() == @values[id].bits() { continue }
+    if node is :branch(_) | :pin(_) { return id }
+    @try_value(id, value)
+  }
+
+  none
+}
+
+fn Trace.try_value(edit self, id: Id, x: F64) {
+  @tried[id] = x
+  @changed.push(id)
+  var next = @last_readings[id]
+  while next is some(at) {
+    @due.push(@readings[at].reader, is_earlier)
+    next = @readings[at].earlier
+  }
+}
+
+fn is_earlier(a: Id, b: Id) -> Bool { a < b }
+
+// How much the current try has added to the log density of the observations before any fork.
+internal fn Trace.gain(self) -> F64 {
+  @changed.sum(id => if @nodes[id] is :observe(_, _, _, _) {
+    @tried[id] - @values[id]
+  } else {
+    0.0
+  })
+}
+
+// This is only for a try with no fork.
+internal fn Trace.keep(edit self) {
+  for id in @changed { @values[id] = @tried[id] }
+  @changed.clear()
+}
+
+internal fn Trace.undo(edit self) {
+  for id in @changed { @tried[id] = @values[id] }
+  @changed.clear()
+}
+
+inline fn Node.each_operand(self, visit: fn(Id)) {
+  match self {
+    :constant => {}
+    :unary(_, x) | :insist(x) | :branch(x) | :pin(x) => visit(x)
+    :draw(_, x, y) | :binary(_, x, y) => {
+      for id in [x, y] { visit(id) }
+    }
+    :observe(_, first, second, x) => {
+      for id in [first, second, x] { visit(id) }
+    }
+  }
 }
 
 fn Node.work_out(self, values: [F64]) -> F64 fails TurnedDown {
