@@ -100,7 +100,7 @@ spec fn Block.has_requeued(self, before: Block) -> Bool {
   }
 }
 
-internal fn Block.new(first: Size, width: Size, seed: Int) -> Block {
+internal fn Block.new(first: Size, width: Size, seed: Int, is_taped: Bool) -> Block {
   claim result.group.first == first and result.group.width == width
   claim result.is_idle() and every lane in 0..width { result.paused.has(lane) }
   claim result.words.are_flushed() and result.group.has_no_views()
@@ -113,6 +113,7 @@ internal fn Block.new(first: Size, width: Size, seed: Int) -> Block {
     paused: Queue.all_at(0, width),
     waiting: Queue.new(width),
     streams: List.filled_by(width.ceil_div(row), i => Bank.new(seed, first + i * row + 1)),
+    tapes: if is_taped { List.filled(width, Tape.of([])) } else { [] },
   }
 }
 

@@ -8,7 +8,9 @@ import ./memory { MemoryUse }
 import ./model { Model }
 import ./population { Population, usual_block_size }
 import ./program { Program }
+import ./renewal { Renewer }
 import ./resampling { ParticleCount }
+import ./tracing { Past }
 import ./weights { Threshold }
 
 type State = running | finished | failed(Fault)
@@ -19,9 +21,12 @@ pub type Machine {
   population: Population,
   seed: Int,
   resample_below: Threshold,
+  renewer: Renewer,
   state: State = :running,
   pub readonly observations: Size = 0,  // How many times the particles have paused.
   pub readonly resamplings: Size = 0,
+  pub readonly tried: Size = 0,  // How many values the particles have tried in renewals.
+  pub readonly kept: Size = 0,   // How many of those replaced the value that a particle had.
 }
   // Until there's a fault, every particle that isn't ruled out has a place in the model.
   claim @state is :failed(_) or @population.is_paused()
@@ -29,12 +34,14 @@ pub type Machine {
   claim if @history.is_mixed_up { @state is :failed(:mixed_up) }
 
 // The particles are resampled when their effective number is less than `resample_below` times their
-// count. So 0 means never, and 1 means whenever their weights differ.
+// count. So 0 means never, and 1 means whenever their weights differ. Each resampling is followed
+// by `renewals` rounds, in which every particle tries another value for each of its draws.
 pub fn Machine.new(
   model: Model,
   particles: ParticleCount,
   seed: Int,
   resample_below: Threshold = 0.5,
+  renewals: Size = 0,
 ) -> Machine uses nothing {
   claim result.population.size() == particles and result.resample_below == resample_below
   claim result.seed == seed and result.population.has_streams_of(seed)
@@ -44,9 +51,11 @@ pub fn Machine.new(
   // A mixed-up model's program means nothing, so it isn't even laid out.
   is_mixed_up = model.history.is_mixed_up
   program = if is_mixed_up { Program {} } else { copy model.program }
-  population = Population.new(program, particles, seed, usual_block_size(particles))
+  population =
+    Population.new(program, particles, seed, usual_block_size(particles), is_taped: renewals > 0)
+  renewer = Renewer.new(renewals, seed)
   state: State = if is_mixed_up { :failed(:mixed_up) } else { :running }
-  Machine { program, history: model.history, population, seed, resample_below, state }
+  Machine { program, history: model.history, population, seed, resample_below, renewer, state }
 }
 
 // Runs the particles to the end of the model.
@@ -77,7 +86,13 @@ pub fn Machine.step(edit self) -> Bool fails Fault uses nothing {
 
   @check()
   if @state is :finished { return false }
-  if @population.resample_if_uneven(@resample_below) { @resamplings += 1 }
+  if @population.resample_if_uneven(@resample_below) {
+    @resamplings += 1
+    tries = @renewer.renew(edit @population, Past { program: @program, steps: @observations })
+    @tried += tries.tried
+    @kept += tries.kept
+  }
+
   has_observed = @population.advance(@program) catch found {
     @state = :failed(found)
     fault = if found is :ruled_out { found } else { @first_fault() }
@@ -101,9 +116,19 @@ fn Machine.first_fault(edit self) -> Fault {
   proved require @state is :failed(_)
   claim @population.size() == old @population.size()
 
-  @population = Population.new(@program, @population.size(), @seed, @population.block_size)
+  @population = Population.new(
+    @program,
+    @population.size(),
+    @seed,
+    @population.block_size,
+    is_taped: @renewer.rounds > 0,
+  )
+  @renewer = Renewer.new(@renewer.rounds, @seed)
   for step in 0..=@observations {
-    _ = @population.resample_if_uneven(@resample_below)
+    if @population.resample_if_uneven(@resample_below) {
+      _ = @renewer.renew(edit @population, Past { program: @program, steps: step })
+    }
+
     if step == @observations { @population.expect_fault() }
     _ = @population.advance(@program) catch fault { return fault }
   }

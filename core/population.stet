@@ -99,11 +99,13 @@ internal fn usual_block_size(count: ParticleCount) -> BlockSize {
   max(count.ceil_div(blocks), smallest_block).round_up(fault_batch)
 }
 
+// The particles only record their draws if it `is_taped`.
 internal fn Population.new(
   program: Program,
   count: ParticleCount,
   seed: Int,
   block_size: BlockSize,
+  is_taped: Bool = false,
 ) -> Population {
   claim result.size() == count and result.is_paused()
 
@@ -113,7 +115,7 @@ internal fn Population.new(
 
   layout = Layout.of(program, count)
   blocks = parallel.filled_by(count.ceil_div(block_size), k => {
-    Block.new(k * block_size, min(block_size, count - k * block_size), seed)
+    Block.new(k * block_size, min(block_size, count - k * block_size), seed, is_taped)
   })
 
   prove every k in 0..blocks.size {

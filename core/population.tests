@@ -22,8 +22,7 @@ test "replaying its parent's draws leaves a clone as it was" (seed: Int) {
 
   names = scripts.build(script, edit model)
   (program, count) = (model.program, [7, 40, 140][rng.below(3)])
-  var population = Population.new(program, count, seed, block_size: 128)
-  population.replay(program, 0, List.filled(count, List<F64>()))
+  var population = Population.new(program, count, seed, block_size: 128, is_taped: true)
   for steps in 1..=6 {
     _ = population.advance(program) catch :ruled_out { return }
     if not population.resample_if_uneven(0.9) { continue }

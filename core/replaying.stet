@@ -8,12 +8,12 @@ internal fn Population.draws_of(self, particle: Size) -> [F64] {
 }
 
 // Each particle's parent at the last resampling.
-fn Population.latest_parents(self) -> List<u32> {
+internal fn Population.latest_parents(self) -> List<u32> {
   @selection.parents(@ancestry.links() else panic("there has been a resampling"))
 }
 
 // Leaves each particle as if it had taken this many steps with these draws, which mustn't rule it
-// out or cause a fault. Its later draws are recorded too.
+// out or cause a fault.
 internal fn Population.replay(
   edit self,
   program: Program,

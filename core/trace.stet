@@ -29,6 +29,7 @@ internal type Trace {
   internal readonly nodes: List<Node> = [],
   internal readonly values: List<F64> = [],
   internal readonly draws: Map<Name, Id> = Map(),  // These are in order too.
+  internal readonly work: Size = 0,                // How many instructions the particle has run.
   last_readings: List<Id?> = [],                   // For each node.
   readings: List<Reading> = [],
   internal readonly tried: List<F64> = [],  // The values as the current try has them.
@@ -49,6 +50,8 @@ internal fn Trace.drawn(self, id: Id) -> Drawn {
   from = Law(family, @values[first], @values[second]) catch _ { panic("the draw was made") }
   Drawn { law: from, value: @values[id] }
 }
+
+internal fn Trace.count_instruction(edit self) { @work += 1 }
 
 internal fn Trace.add_constant(edit self, x: F64) -> Id { @push(:constant, x) }
 

@@ -13,11 +13,16 @@ import ./trace { Id, Name, Node, Trace, is_true }
 internal data Past { program: read Program, steps: Size }
 
 // Makes the trace of a particle whose draws are what `choose` returns. It fails if they rule the
-// particle out or cause a fault.
-internal fn Past.trace(self, choose: fn(Name, Law) -> F64 fails TurnedDown) -> Trace
-    fails TurnedDown {
+// particle out, cause a fault or take more than `most_work` instructions.
+internal fn Past.trace(
+  self,
+  choose: fn(Name, Law) -> F64 fails TurnedDown,
+  most_work: Int? = none,
+) -> Trace fails TurnedDown {
   var run = Run { trace: Trace.new() }, place: Place = 0, steps = 0
   while steps < @steps and place < @program.end() {
+    if run.trace.work == most_work { fail TurnedDown {} }
+    run.trace.count_instruction()
     instruction = @program.instructions[place]
     place += 1
     match instruction {
