@@ -1,0 +1,225 @@
+// Compares renewed particles with models' exact answers, at sizes that need an optimized build.
+//
+// `renewals SEED` uses another seed than 1.
+
+import particles { Array, Distribution, Formula, Machine, Model }
+
+type Checks { seed: Int, misses: Int = 0 }
+
+fn Checks.that(edit self, what: Str, holds: Bool) {
+  Console.print("  {if holds { "ok" } else { "MISSED" }}: {what}")
+  if not holds { @misses += 1 }
+}
+
+fn Checks.near(edit self, what: Str, found: F64, exact: F64, margin: F64) {
+  @that("{what} is {found}, for {exact} +- {margin}", (found - exact).abs() <= margin)
+}
+
+fn Checks.machine(self, model: Model) -> Machine {
+  Machine.new(model, 20_000, @seed, resample_below: 1.0, renewals: 3)
+}
+
+fn Checks.run(self, model: Model) -> Machine {
+  var machine = @machine(model)
+  machine.run()
+  machine
+}
+
+const seasons = 6
+
+fn yields_of(hybrid: Int) -> List<F64> {
+  List.filled_by(seasons, j => F64(14 + 7 * hybrid % 13 + 3 * j % 5 + (hybrid + 1) * (j + 1) % 7))
+}
+
+// Returns the merits.
+fn describe_trial(hybrids: Size, edit model: Model) -> Array {
+  yields = model.records(List.filled_by(hybrids, yields_of).flatten())
+  merits = model.array(hybrids)
+  model.repeat(
+    hybrids,
+    (edit hybrid, i) => hybrid.put(merits, i, hybrid.draw(Distribution.normal(24, 4))),
+  )
+  model.repeat(seasons, (edit season, j) => {
+    weather = season.draw(Distribution.normal(0, 3))
+    season.repeat(hybrids, (edit plot, i) => {
+      plot.observe(
+        Distribution.normal(merits.at(i).plus(weather), 2),
+        yields.at(i.times(seasons).plus(j)),
+      )
+    })
+  })
+
+  merits
+}
+
+// How far the worst merit and the worst deviation are from the exact ones.
+fn worst_errors(
+  machine: Machine,
+  merits: Array,
+  hybrids: Size,
+  base: F64,
+  deviation: F64,
+) -> (F64, F64) {
+  var worst = (0.0, 0.0)
+  for i in 0..hybrids {
+    (estimate, exact) =
+      (machine.estimate(merits.at(i)), base + 0.96 * yields_of(i).sum() / F64(seasons))
+    worst = (
+      max(worst.0, (estimate.mean - exact).abs()),
+      max(worst.1, (estimate.deviation - deviation).abs()),
+    )
+  }
+
+  worst
+}
+
+fn Checks.small_trial(edit self) {
+  var model = Model.new()
+  merits = describe_trial(30, edit model)
+  var machine = Machine.new(model, 2000, @seed, renewals: 3)
+  machine.run()
+  (merit, deviation) = worst_errors(machine, merits, 30, base: 0.656, deviation: 1.01)
+  @near("the worst merit's error", merit, 0.0, 0.4)
+  @near("the worst deviation's error", deviation, 0.0, 0.2)
+  @near("the log evidence", machine.log_evidence(), -421.86, 2.0)
+  @that("{machine.kept} of {machine.tried} were kept", 0 < machine.kept < machine.tried)
+}
+
+fn Checks.large_trial(edit self) {
+  var model = Model.new()
+  merits = describe_trial(100, edit model)
+  var machine = Machine.new(model, 1000, @seed, renewals: 3)
+  machine.run()
+  (merit, deviation) = worst_errors(machine, merits, 100, base: 0.462, deviation: 0.88)
+  @near("the worst merit's error", merit, 0.0, 0.5)
+  @near("the worst deviation's error", deviation, 0.0, 0.25)
+}
+
+// These digits are from before there were renewals.
+fn Checks.unrenewed_trial(edit self) {
+  var model = Model.new()
+  merits = describe_trial(30, edit model)
+  var machine = Machine.new(model, 2000, seed: 1, renewals: 0)
+  machine.run()
+  @near("the first merit", machine.estimate(merits.at(0)).mean, 18.384416618945192, 0.0)
+  @near("the log evidence", machine.log_evidence(), -705.6492448916542, 0.0)
+  @that("nothing was tried or kept", machine.tried == 0 and machine.kept == 0)
+}
+
+fn Checks.counts(edit self) {
+  var model = Model.new()
+  (risk, rate) = (model.draw(Distribution.beta(2, 3)), model.draw(Distribution.gamma(2, 3)))
+  model.repeat(20, (edit season, _) => {
+    season.observe(Distribution.binomial(12, risk), 1)
+    season.observe(Distribution.poisson(rate), 9)
+  })
+
+  var machine = @machine(model)
+  for _ in 0..4 { _ = machine.step() }
+  @near("the early risk", machine.estimate(risk).mean, 0.138, 0.005)
+  machine.run()
+  (risks, rates) = (machine.estimate(risk), machine.estimate(rate))
+  @near("the risk", risks.mean, 0.0898, 0.002)
+  @near("its deviation", risks.deviation, 0.0182, 0.05 * 0.0182)
+  @near("the rate", rates.mean, 8.95, 0.05)
+  @near("its deviation", rates.deviation, 0.664, 0.05 * 0.664)
+  fewest = min(risks.effective_values, rates.effective_values)
+  @that("each has at least {fewest} effective values", fewest > 5000.0)
+}
+
+fn Checks.insisting(edit self) {
+  var model = Model.new()
+  parent = model.draw(Distribution.normal(20, 5))
+  child = model.draw(Distribution.normal(parent, 2))
+  model.insist(child.is_above(25))
+  for bunch in [24.1, 26.8, 22.9, 25.5] { model.observe(Distribution.normal(child, 2), bunch) }
+  var machine = @machine(model), chances = 0.0
+  while machine.step() { chances += machine.estimate(child.is_at_most(25)).mean }
+  @near(
+    "the chance of a small child",
+    chances + machine.estimate(child.is_at_most(25)).mean,
+    0.0,
+    0.0,
+  )
+  @near("the parent", machine.estimate(parent).mean, 24.89, 0.15)
+  @near("the child", machine.estimate(child).mean, 25.67, 0.04)
+
+  model.observe(Distribution.normal(child, 2), F64.nan())
+  ending = "{@run(model).observations} observations" catch fault { "{fault}" }
+  @that(ending, ending == "NaN was observed, which isn't a finite number")
+}
+
+fn Checks.branching(edit self) {
+  var model = Model.new()
+  (has_gene, gain) = (model.draw(Distribution.bernoulli(0.3)), model.variable(0))
+  model.when(has_gene, (edit carrier) => {
+    carrier.set(gain, carrier.draw(Distribution.normal(3, 2)))
+    carrier.observe(Distribution.bernoulli(0.8), 1)
+  })
+
+  for record in [1.5, 2.5, 0.5, 2.0] { model.observe(Distribution.normal(gain, 2), record) }
+  machine = @run(model)
+  @near("the gene's chance", machine.estimate(has_gene).mean, 0.322, 0.025)
+  @near("the gain", machine.estimate(gain).mean, 0.612, 0.06)
+  @near("the log evidence", machine.log_evidence(), -8.01, 0.1)
+  stray = machine.estimate(Formula.of(1).minus(has_gene).times(gain))
+  @that("there's no gain without the gene", stray.mean == 0.0 and stray.deviation == 0.0)
+}
+
+fn Checks.looping(edit self) {
+  var model = Model.new()
+  (losses, total) = (model.array(100), model.variable(0))
+  outbreak = model.function<0>((edit body, _) => body.draw(Distribution.normal(2, 0.5)))
+  n = model.draw(Distribution.poisson(3))
+  model.repeat(n, (edit body, pass) => {
+    loss = body.call(outbreak, [])
+    body.set(total, loss.plus(total))
+    body.put(losses, pass, loss)
+  })
+
+  for record in [9, 11, 10] { model.observe(Distribution.normal(total, 2), record) }
+  machine = @run(model)
+  @near("the count", machine.estimate(n).mean, 4.71, 0.05)
+  @near("the total", machine.estimate(total).mean, 9.64, 0.07)
+  var rest = total.value()
+  for i in 0..100 { rest = rest.minus(losses.at(i)) }
+  @near("the chance of another sum", machine.estimate(rest.abs().is_above(1e-9)).mean, 0.0, 0.0)
+}
+
+fn Checks.small_noise(edit self) {
+  var model = Model.new()
+  noise = model.draw(Distribution.normal(1, 0.18))
+  model.repeat(30, (edit body, _) => body.observe(Distribution.normal(0, noise), 0.05))
+  @near("the noise", @run(model).estimate(noise).mean, 0.0538, 0.005)
+}
+
+type Case =
+  | small_trial
+  | large_trial
+  | unrenewed_trial
+  | counts
+  | insisting
+  | branching
+  | looping
+  | small_noise
+
+fn main() -> u8 {
+  var checks = Checks { seed: Env.args().first()?.to_int() else 1 }
+  for case in Case.all {
+    start = Clock.monotonic()
+    match case {
+      :small_trial => checks.small_trial()
+      :large_trial => checks.large_trial()
+      :unrenewed_trial => checks.unrenewed_trial()
+      :counts => checks.counts()
+      :insisting => checks.insisting()
+      :branching => checks.branching()
+      :looping => checks.looping()
+      :small_noise => checks.small_noise()
+    }
+
+    Console.print("That was {case.name}, in {(Clock.monotonic() - start).ms()} ms.")
+  }
+
+  if checks.misses == 0 { 0 } else { 1 }
+}
