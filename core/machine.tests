@@ -145,11 +145,11 @@ fn field(least: F64, edit model: Model) -> Formula {
   vigor.at(0)
 }
 
-fn field_in_blocks(least: F64, block_size: Size, seed: Int) -> Text {
+fn field_in_blocks(least: F64, block_size: Size, seed: Int, renewals: Size = 0) -> Text {
   var model = Model.new()
   vigor = field(least, edit model)
-  var machine = Machine.new(model, 400, seed)
-  machine.population = Population.new(model.program, 400, seed, block_size)
+  var machine = Machine.new(model, 400, seed, renewals: renewals)
+  machine.population = Population.new(model.program, 400, seed, block_size, is_taped: renewals > 0)
   machine.run() catch fault { return "{fault}" }
   "{machine.estimate(vigor).mean} {machine.diversity()} {machine.log_evidence()}"
 }
@@ -158,4 +158,10 @@ test "neither an answer nor a fault depends on the size of a block" (seed: Int) 
   set_time_limit(120s)
   least = each(4.0, 100.0)
   expect field_in_blocks(least, 128, seed) == field_in_blocks(least, 512, seed)
+}
+
+test "nor does either when the particles are renewed" {
+  (least, seed) = (each(4.0, 100.0), each(1, 2))
+  expect field_in_blocks(least, 128, seed, renewals: 1)
+    == field_in_blocks(least, 512, seed, renewals: 1)
 }

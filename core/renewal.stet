@@ -2,8 +2,9 @@
 
 import parallel
 import random { Rng }
-import ./law { Drawn, Offer, TurnedDown }
+import ./law { Offer, TurnedDown }
 import ./population { Population }
+import ./strides { Strides }
 import ./trace { Trace }
 import ./tracing { Past }
 import ./trying { try_offer }
@@ -15,34 +16,72 @@ fn Tries.add(edit self, more: Tries) {
   @kept += more.kept
 }
 
-internal type Renewer { internal readonly rounds: Size, stream: Rng }
+internal type Renewer {
+  internal readonly rounds: Size,
+  stream: Rng,
+  strides: Strides = Strides.new(),
+}
 
 // The seed's streams from 0 up are the resampler's and the particles'.
 internal fn Renewer.new(rounds: Size, seed: Int) -> Renewer {
   Renewer { rounds, stream: random.stream(seed, -1) }
 }
 
-// A core takes this many particles at a time.
-const batch = 16
+// The particles are renewed in waves, each with the strides that the one before it found. A core
+// takes a batch at a time. The answers depend on both sizes, so neither may depend on the cores.
+const largest_wave = 256
+const batch_size = 8
+
+// What became of some particles.
+data Batch {
+  draws: List<List<F64>> = [],
+  tries: Tries = Tries {},
+  strides: Strides = Strides.new(),
+}
 
 // Call this just after a resampling.
 internal fn Renewer.renew(edit self, edit particles: Population, past: Past) -> Tries {
   if @rounds == 0 { return Tries {} }
   (parents, seed) = (particles.latest_parents(), @stream.next())
-  var draws = List.filled(parents.size, List<F64>()), total = Tries {}
-  var parts = List.filled(draws.size.ceil_div(batch), Tries {})
-  parallel.each_index(parts.size, k => {
-    for i, edit own in draws.chunk_up_to(k, batch) {
-      number = k * batch + i
-      var particle = retrace(particles.draws_of(parents[number]), past)
-      @run_rounds(edit particle, past, random.stream(seed, number), edit parts[k])
-      own = particle.drawn_values()
-    }
-  })
+  wave_size = parents.size.ceil_div(parents.size.ceil_div(largest_wave))
+  var draws = List<List<F64>>(), tries = Tries {}
+  for wave in parents.chunks(wave_size) {
+    batches = parallel.filled_by(wave.size.ceil_div(batch_size), k => {
+      var batch = Batch {}
+      for i, parent in wave.chunk_up_to(k, batch_size) {
+        var rng = random.stream(seed, draws.size + k * batch_size + i)
+        @run_rounds(particles.draws_of(parent), past, edit batch, edit rng)
+      }
 
-  for part in parts { total.add(part) }
+      batch
+    })
+
+    @strides = Strides.new()
+    for batch in take batches {
+      tries.add(batch.tries)
+      @strides.add(batch.strides)
+      draws.append(take batch.draws)
+    }
+  }
+
   particles.replay(past.program, past.steps, draws)
-  total
+  tries
+}
+
+// Adds a particle to the batch. A try never changes which draws come before its own, so going by
+// position favors no path.
+fn Renewer.run_rounds(self, draws: [F64], past: Past, edit batch: Batch, edit rng: Rng) {
+  var particle = retrace(draws, past)
+  for _ in 0..@rounds {
+    var position = 0
+    while position < particle.draws.size {
+      is_kept = @try_draw(edit particle, position, past, edit batch.strides, edit rng)
+      batch.tries.add(Tries { tried: 1, kept: Int(is_kept) })
+      position += 1
+    }
+  }
+
+  batch.draws.push(particle.drawn_values())
 }
 
 fn retrace(draws: [F64], past: Past) -> Trace {
@@ -55,25 +94,28 @@ fn retrace(draws: [F64], past: Past) -> Trace {
   }
 }
 
-// A try never changes which draws come before its own, so going by position favors no path.
-fn Renewer.run_rounds(self, edit particle: Trace, past: Past, take stream: Rng, edit tries: Tries) {
-  var rng = take stream
-  for _ in 0..@rounds {
-    var position = 0
-    while position < particle.draws.size {
-      draw = particle.draws.value_at(position)
-      position += 1
-      tries.tried += 1
-      offer = any_offer(particle.drawn(draw), edit rng) catch TurnedDown(_) { continue }
-      if try_offer(edit particle, draw, offer, past, edit rng) { tries.kept += 1 }
-    }
-  }
-}
-
-// This share of tries is drawn afresh, and the rest are near the value that the particle has.
+// This share of tries is drawn afresh, and the rest shift the value that the particle has.
 const fresh_share = 0.2
 
-fn any_offer(drawn: Drawn, edit rng: Rng) -> Offer fails TurnedDown {
-  if rng.chance(fresh_share) { return Offer { value: drawn.law.draw(edit rng) } }
-  drawn.shift(drawn.law.spread() * rng.normal())
+// Returns whether the particle kept another value.
+fn Renewer.try_draw(
+  self,
+  edit particle: Trace,
+  position: Size,
+  past: Past,
+  edit found: Strides,
+  edit rng: Rng,
+) -> Bool {
+  (name, draw) = (particle.draws.key_at(position), particle.draws.value_at(position))
+  drawn = particle.drawn(draw)
+  if rng.chance(fresh_share) {
+    fresh = Offer { value: drawn.law.draw(edit rng) }
+    return try_offer(edit particle, draw, fresh, past, edit rng)
+  }
+
+  distance = @strides.any_distance(name, drawn.law.spread(), edit rng)
+  shifted = drawn.shift(distance) catch TurnedDown(_) { return false }
+  is_kept = try_offer(edit particle, draw, shifted, past, edit rng)
+  if is_kept { found.note(name, distance) }
+  is_kept
 }

@@ -133,14 +133,10 @@ fn Checks.insisting(edit self) {
   child = model.draw(Distribution.normal(parent, 2))
   model.insist(child.is_above(25))
   for bunch in [24.1, 26.8, 22.9, 25.5] { model.observe(Distribution.normal(child, 2), bunch) }
+  is_small = child.is_at_most(25)
   var machine = @machine(model), chances = 0.0
-  while machine.step() { chances += machine.estimate(child.is_at_most(25)).mean }
-  @near(
-    "the chance of a small child",
-    chances + machine.estimate(child.is_at_most(25)).mean,
-    0.0,
-    0.0,
-  )
+  while machine.step() { chances += machine.estimate(is_small).mean }
+  @near("the chance of a small child", chances + machine.estimate(is_small).mean, 0.0, 0.0)
   @near("the parent", machine.estimate(parent).mean, 24.89, 0.15)
   @near("the child", machine.estimate(child).mean, 25.67, 0.04)
 
@@ -193,6 +189,28 @@ fn Checks.small_noise(edit self) {
   @near("the noise", @run(model).estimate(noise).mean, 0.0538, 0.005)
 }
 
+// The records are far sharper than the prior, and no first draw is near them.
+fn Checks.far_out(edit self) {
+  for (from, record, noise) in [
+    (Distribution.normal(0, 1), 30.0, 1e-5),
+    (Distribution.log_normal(0, 0.1), 3.0, 1e-6),
+    (Distribution.uniform(0, 1000), 999.0, 1e-5),
+    (Distribution.gamma(2, 1), 60.0, 1e-5),
+    (Distribution.beta(2, 30), 0.9, 1e-6),
+    (Distribution.binomial(1e6, 0.1), 110_000.0, 0.01),
+    (Distribution.poisson(3), 80.0, 0.01),
+  ] {
+    var model = Model.new()
+    x = model.draw(from)
+    model.repeat(16, (edit body, _) => body.observe(Distribution.normal(x, noise), record))
+    var machine = Machine.new(model, 2000, @seed, resample_below: 1.0, renewals: 3)
+    machine.run()
+    found = machine.estimate(x.minus(record).over(noise / 4.0))
+    @near("the error about {record}, in deviations,", found.mean, 0.0, 0.15)
+    @near("its deviation", found.deviation, if noise < 0.01 { 1.0 } else { 0.0 }, 0.1)
+  }
+}
+
 type Case =
   | small_trial
   | large_trial
@@ -202,6 +220,7 @@ type Case =
   | branching
   | looping
   | small_noise
+  | far_out
 
 fn main() -> u8 {
   var checks = Checks { seed: Env.args().first()?.to_int() else 1 }
@@ -216,6 +235,7 @@ fn main() -> u8 {
       :branching => checks.branching()
       :looping => checks.looping()
       :small_noise => checks.small_noise()
+      :far_out => checks.far_out()
     }
 
     Console.print("That was {case.name}, in {(Clock.monotonic() - start).ms()} ms.")
