@@ -266,7 +266,15 @@ internal fn Ancestry.bequeath(edit self, address: Int, take bequest: Bequest) {
 
 // Sets every other word to 0, as it is when a model begins.
 internal fn Ancestry.forget_all_but(edit self, spared: Int) {
+  claim every particle: Int {
+    identical(@value(spared, particle), (old self).value(spared, particle))
+  }
+
   for address in @words.keys() {
+    invariant every particle: Int {
+      identical(@value(spared, particle), (old self).value(spared, particle))
+    }
+
     if address != spared { @bequeath(address, :same(0.0)) }
   }
 }

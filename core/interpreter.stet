@@ -129,8 +129,15 @@ internal fn Block.inherit(edit self, take places: Queue) {
 
 // Goes back to the start of the model, with nothing written.
 internal fn Block.rewind(edit self, take tapes: List<Tape>) {
+  proved require @is_idle() and @words.are_flushed()
+  claim @has_rewound(old self)
+
   @inherit(Queue.all_at(0, @group.width))
   @tapes = tapes
+}
+
+internal spec fn Block.has_rewound(self, before: Block) -> Bool {
+  @has_inherited(before, @paused) and every lane in 0..@group.width { @paused.has_at(lane, 0) }
 }
 
 internal spec fn Block.has_inherited(self, before: Block, places: Queue) -> Bool {

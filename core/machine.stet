@@ -45,6 +45,7 @@ pub fn Machine.new(
 ) -> Machine uses nothing {
   claim result.population.size() == particles and result.resample_below == resample_below
   claim result.seed == seed and result.population.has_streams_of(seed)
+  claim result.renewer.rounds == renewals and result.tried == 0 and result.kept == 0
   claim identical(result.history, model.history)
   claim result.state is :running or model.history.is_mixed_up
 
@@ -83,6 +84,12 @@ pub fn Machine.step(edit self) -> Bool fails Fault uses nothing {
     old @state is :running and (old @population.weights).call_for_resampling(old @resample_below)
   claim if is_due { Population.resample called }
   claim @resamplings == old @resamplings + Int(is_due)
+
+  // A renewal follows each resampling, before the particles go on, and happens at no other time.
+  claim if succeeds { Renewer.renew.calls.size == Int(is_due) }
+  claim before Population.advance { not is_due or Renewer.renew called }
+  claim @renewer.rounds == old @renewer.rounds
+  claim if not is_due or @renewer.rounds == 0 { @tried == old @tried and @kept == old @kept }
 
   @check()
   if @state is :finished { return false }

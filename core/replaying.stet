@@ -20,21 +20,68 @@ internal fn Population.replay(
   steps: Size,
   take draws: List<List<F64>>,
 ) {
+  proved require @is_paused()
+  claim @is_paused() and @keeps_weights_and_founders(old self)
+
   @ancestry.forget_all_but(founder_address)
   if @memory is not none { @memory = Memory.new(@size(), program.page_count) }
-  for edit block in @blocks {
-    first = block.group.first
-    block.rewind(List.filled_by(block.group.width, lane => Tape.of(draws[first + lane].take())))
-  }
-
-  // The weights have had these observations already, so they go to other logs.
+  rewind(edit @blocks, draws)
   context = Context { program, layout: @layout, ancestry: @ancestry }
+  retake_steps(edit @blocks, @block_size, @weights.count(), context, edit @memory, steps)
+}
+
+internal spec fn Population.keeps_weights_and_founders(self, before: Population) -> Bool {
+  identical(@weights, before.weights) and every particle: Int {
+    identical(
+      @ancestry.value(founder_address, particle),
+      before.ancestry.value(founder_address, particle),
+    )
+  }
+}
+
+fn rewind(edit blocks: [Block], take draws: List<List<F64>>) {
+  proved require every block in blocks { block.is_idle() and block.words.are_flushed() }
+  claim every k, block in blocks { block.has_rewound((old blocks)[k]) }
+
+  for k in 0..blocks.size {
+    invariant every j, block in blocks {
+      if j < k { block.has_rewound((old blocks)[j]) } else { identical(block, (old blocks)[j]) }
+    }
+
+    (first, width) = (blocks[k].group.first, blocks[k].group.width)
+    blocks[k].rewind(List.filled_by(width, lane => Tape.of(draws[first + lane].take())))
+  }
+}
+
+// The weights have had these observations already, so they go to other logs.
+fn retake_steps(
+  edit blocks: [Block],
+  size: BlockSize,
+  count: Size,
+  context: Context,
+  edit memory: Memory?,
+  steps: Size,
+) {
+  proved require blocks.size == count.ceil_div(size)
+  proved require are_laid_out(blocks, size, count) and are_all_paused(blocks, context.ancestry)
+  claim are_laid_out(blocks, size, count) and are_all_paused(blocks, context.ancestry)
+
   for _ in 0..steps {
-    var logs = List.filled(@weights.count(), 0.0)
-    _ = advance_blocks(edit @blocks, @block_size, context, edit @memory, edit logs, 0.0) catch _ {
+    invariant are_laid_out(blocks, size, count) and are_all_paused(blocks, context.ancestry)
+
+    var logs = List.filled(count, 0.0)
+    _ = advance_blocks(edit blocks, size, context, edit memory, edit logs, 0.0) catch _ {
       panic("a try that causes a fault is turned down")
     }
 
     if not logs.all(log => log > impossible) { panic("a try that's ruled out is turned down") }
+  }
+}
+
+spec fn are_all_paused(blocks: [Block], ancestry: Ancestry) -> Bool {
+  every block in blocks {
+    block.is_idle()
+      and block.is_at_rest(ancestry)
+      and every lane in 0..block.group.width { block.paused.has(lane) }
   }
 }

@@ -23,6 +23,11 @@ internal fn try_offer(
   past: Past,
   edit rng: Rng,
 ) -> Bool {
+  // A try that's turned down leaves the particle's draws, and all that follows from them.
+  claim result
+    or identical(particle.draws, old particle.draws)
+      and identical(particle.values, old particle.values)
+
   if offer.value == particle.values[draw] { return false }
   var attempt = Try { redraws: rng.chance(redrawing_share), gain: offer.gain }
   attempt.make(edit particle, draw, offer.value, past, edit rng) catch TurnedDown(_) {
