@@ -39,3 +39,4 @@ None.
 - Renewing changes no weight, founder or evidence, and counts as neither an observation nor a resampling. Later records play no part in it.
 - A round gives each of a particle's draws one try, in the order that they were made. That includes draws which a try earlier in the round has added.
 - A try counts once in `tried`, even if it changes later draws too. One that comes up with the value that the particle already has counts as tried, and not as kept.
+- When a try changes a later draw's parameters, that draw usually keeps its value, and is sometimes drawn again. A draw that the particle hadn't made before is drawn afresh.

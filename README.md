@@ -59,22 +59,76 @@ Beginnings are compared by a 64-bit fingerprint, so two that differ pass for the
 ## Running it
 | Call on a Machine | What it does |
 |-|-|
-| `new(model, particles, seed, resample_below = 0.5)` | Makes a machine that resamples when the effective number of particles is below that share of their count. |
+| `new(model, particles, seed, resample_below = 0.5, renewals = 0)` | Makes a machine that resamples when the effective number of particles is below that share of their count, and then renews their draws for that many rounds. |
 | `run()`, `step()` | Runs to the end, or through the next observation. You can ask for results between steps. |
 | `estimate(formula)` | Gives the weighted `mean`, `deviation` and `quantile(share)`, and `effective_values`. |
 | `diversity()` | Gives `effective_particles`, and the `founders` and `effective_founders` that still have descendants. |
 | `log_evidence()` | Says how likely the model made the records, for comparing models. |
+| `tried`, `kept` | Say how many values the particles have tried in renewals, and how many they kept. |
 | `memory_use()` | Says how many pages the particles' words and links would fill, counting shared ones once. |
 
-**Look at `effective_values` before you trust an estimate.** A trait that's drawn once loses values at each resampling, however even the weights look afterward. If few are left, use more particles, or give independent plants a machine each, as the demo does.
+**Look at `effective_values` before you trust an estimate.** A trait that's drawn once loses values at each resampling, however even the weights look afterward. If few are left, use renewals or more particles, or give independent plants a machine each, as the demo does.
 
 A bad parameter, index, count or condition fails with a `Fault`, as do records that rule out every particle, and anything that doesn't belong to the model.
+
+## Renewing the draws
+The hybrids in a variety trial share each season's weather, so they need one machine, and resampling soon leaves each merit with a single value. `renewals` mends that. After each resampling come that many rounds, in which every particle tries another value for each of its draws, and keeps it or turns it down by chance. It works on any model, with nothing to mark or tune. A try that would rule its particle out or cause a fault is turned down.
+
+```stet
+import lab/particles { Distribution, Machine, Model }
+
+fn main() {
+  var model = Model.new()
+  // Three hybrids' yields in the first season, then in the second, and so on.
+  yields = model.records([15.0, 23.0, 18.0, 19.0, 28.0, 24.0, 18.0, 28.0, 18.0, 22.0, 26.0, 24.0])
+  merits = model.array(3)
+  model.repeat(3, (edit hybrid, i) => hybrid.put(merits, i, hybrid.draw(Distribution.normal(24, 4))))
+  model.repeat(4, (edit season, j) => {
+    weather = season.draw(Distribution.normal(0, 3))
+    season.repeat(3, (edit plot, i) => {
+      plot.observe(Distribution.normal(merits.at(i).plus(weather), 2), yields.at(j.times(3).plus(i)))
+    })
+  })
+
+  var machine = Machine.new(model, particles: 2000, seed: 1, renewals: 3)
+  machine.run()
+  for i in 0..3 {
+    merit = machine.estimate(merits.at(i))
+    Console.print("Hybrid {i}: {merit.mean.to_fixed(1)} kg, give or take {merit.deviation.to_fixed(1)}")
+  }
+
+  Console.print("The particles kept {machine.kept} of the {machine.tried} values that they tried.")
+}
+```
+
+### Were there enough rounds?
+**With renewals, `effective_values` can look healthy when the particles have barely moved.** Clones that differ in the tenth place count as different values. A high `kept` proves no more, since tiny moves are nearly always kept.
+
+- Start with three rounds. Run again with a few other seeds, and then with twice the rounds. There were enough if the means agree to well within their deviations, the deviations don't grow, and the log evidence agrees to within about 1.
+- If `kept` is only a few percent of `tried`, most draws are stuck. In a trial it's nearly half. A count or a gene that the records leave in no doubt rightly keeps none.
+- A trait that's far out in its prior takes several resamplings to reach, and `resample_below: 1.0` gives it the most. Estimates are off until then, and the log evidence stays too low afterward.
+- Draws change one at a time. So if the records fix the sum of two much more tightly than either one, they need many more rounds.
+
+### What it costs
+The time goes with the particles, times the rounds, times the resamplings, times the cost of a round. More records also bring more resamplings, so **a trial that's twice as large takes about four times as long.**
+
+- A try costs as much as the records and formulas that depend on its draw. In a trial each record depends on two draws, so a round's cost goes with the draws plus the records so far.
+- A try that changes a branch, an index or a loop's count runs its particle again from the start. If many draws do that, or if each feeds most of the records, a round's cost goes with the draws times the records. Twice the size then takes about eight times as long.
+- Each particle keeps all its draws, at 8 to 16 bytes each, and a second copy during a renewal. Renewed particles no longer share their variables and arrays.
+
+| Six seasons and three rounds, on four cores | Particles | Time |
+|-|-|-|
+| 30 hybrids | 2,000 | 2.4 s |
+| 100 hybrids | 1,000 | 10 s |
+| 200 hybrids | 1,000 | 47 s |
+| 30 hybrids, each with a branch on a gene of its own | 2,000 | 102 s |
 
 ## How it works
 - **Blocks.** The particles run in blocks of up to 8,192, on all cores. Those of a block that are at the same instruction run it together, on vectors. They split at a branch and meet again after it. No answer depends on the number of cores or the width of the vectors.
 - **Columns.** A variable or an element is a page with a number for each of a block's particles, or just one number if they all agree. Assigning it shares the page.
 - **Ancestry.** A resampling hands the survivors' new words to a generation that nobody writes to. A clone is one link to its parent's row there, whatever the memory's size. A formula of inherited words is worked out for each ancestor, and not for each clone. Rows with no descendants are pruned from time to time.
 - **Page tables.** An array goes in a copy-on-write tree for each particle instead, if particles may index it differently, if only some may write to it, or if they may pause at different observations. Such a model runs its steps on one core.
+- **Renewals.** Each particle is traced by itself, to find what depends on each draw, and its tries are judged by the rule of Metropolis and Hastings. The blocks then run again from the start with the draws that were kept. How far a try moves is learned from the tries that the last 256 or so particles kept. Those may be relatives, which could bias the evidence in principle. In trials with 3 to 300 particles, its average was within 0.3% of the exact one, which was within their noise.
 
 bench/yearly/main.stet is a breeding team's yearly analysis. These times are from four cores of a 2.7 GHz Xeon with AVX-512, where they vary by about a fifth.
 
@@ -104,10 +158,16 @@ These are proved of the code that runs, for any number of particles and blocks. 
 - They're the parents that the plain resampler in core/resampling.stet chooses from the machine's own random stream. That the stream moves on after each resampling is only tested.
 
 **The clones** (core/cloning.stet, interpreter.stet, words.stet, memory.stet and arithmetic.stet)
-- After a resampling, each particle is at its parent's place and has all of its parent's words, in columns and in page tables. Pruning changes none of them.
+- After a resampling, and before any renewal, each particle is at its parent's place and has all of its parent's words, in columns and in page tables. Pruning changes none of them.
 - While a group runs, no word of a paused or waiting particle changes, unless the step ends in a fault. A particle that was ruled out at an earlier step may have its words overwritten.
 - Within a group, a load from a column gives each particle its own word, and a store gives each its own number and leaves its other words alone. The page tables do the same for the particles and addresses that they're given. Vector arithmetic gives each lane the plain answer for its own operands. That the interpreter passes the right particles, addresses and operands is only tested.
 - Each particle starts with its own numbered stream of the seed. A resampling copies no stream, and a group's draws leave those of paused and waiting particles alone. That differently numbered streams differ is the `random` package's promise. That a draw uses and advances each particle's own stream, and that nothing else in a step changes one, is only tested.
+
+**Renewals** (core/machine.stet, renewal.stet, replaying.stet and trying.stet)
+- A step that succeeds renews once if it resampled, before the particles go on, and otherwise not at all. It does so with the number of rounds that you gave. That a round tries every draw is only tested.
+- Renewing changes no weight, founder or evidence, and leaves every particle paused at a place in the model. That it's the right place is only tested.
+- With 0 rounds, a renewal changes nothing in any particle, and nothing is tried or kept.
+- A try that's turned down leaves the particle's draws as they were.
 
 **Mix-ups** (core/history.stet and machine.stet)
 - Once a model has noticed a mix-up, its machine gives that fault for every step, run, estimate, diversity and evidence. Any other model's machine starts with no fault.
@@ -126,6 +186,8 @@ The compiler also checks that making, running and estimating from a machine use 
 - The vector draws, densities and estimates have the same bits as plain ones. test/answers.stet checks 600 models' answers and faults against recorded ones, on several cores.
 - Draws stay in their families' ranges, for parameters of any size. Densities add up to 1, to six places, for counts and shapes of up to 8e15.
 - Draws follow their densities, and estimates match models with exact answers, such as a Kalman filter's.
+- Renewing doesn't change what a model implies. test/renewals.stet compares variety trials, branches, loops and traits far out in their priors with exact answers, and generated models give the same estimates with renewals as without.
+- A renewed particle's variables, arrays and place agree with its draws. Clones make separate tries, and the size of a block changes no answer or fault.
 
 ## What's checked as it runs
-Indexes, parameters, counts and conditions are checked as the model runs. What a statement uses is checked as it's added, and what an estimate uses as it's asked for. Each resampling checks that the weights are from 0 to 1.
+Indexes, parameters, counts and conditions are checked as the model runs. What a statement uses is checked as it's added, and what an estimate uses as it's asked for. Each resampling checks that the weights are from 0 to 1. After each renewal, the particles retake their steps, which checks that no new draw rules its particle out or causes a fault.
