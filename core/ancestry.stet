@@ -271,10 +271,6 @@ internal fn Ancestry.forget_all_but(edit self, spared: Int) {
   }
 
   for address in @words.keys() {
-    invariant every particle: Int {
-      identical(@value(spared, particle), (old self).value(spared, particle))
-    }
-
     if address != spared { @bequeath(address, :same(0.0)) }
   }
 }

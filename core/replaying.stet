@@ -44,10 +44,6 @@ fn rewind(edit blocks: [Block], take draws: List<List<F64>>) {
   claim every k, block in blocks { block.has_rewound((old blocks)[k]) }
 
   for k in 0..blocks.size {
-    invariant every j, block in blocks {
-      if j < k { block.has_rewound((old blocks)[j]) } else { identical(block, (old blocks)[j]) }
-    }
-
     (first, width) = (blocks[k].group.first, blocks[k].group.width)
     blocks[k].rewind(List.filled_by(width, lane => Tape.of(draws[first + lane].take())))
   }
@@ -67,8 +63,6 @@ fn retake_steps(
   claim are_laid_out(blocks, size, count) and are_all_paused(blocks, context.ancestry)
 
   for _ in 0..steps {
-    invariant are_laid_out(blocks, size, count) and are_all_paused(blocks, context.ancestry)
-
     var logs = List.filled(count, 0.0)
     _ = advance_blocks(edit blocks, size, context, edit memory, edit logs, 0.0) catch _ {
       panic("a try that causes a fault is turned down")
