@@ -164,10 +164,10 @@ These are proved of the code that runs, for any number of particles and blocks. 
 - Each particle starts with its own numbered stream of the seed. A resampling copies no stream, and a group's draws leave those of paused and waiting particles alone. That differently numbered streams differ is the `random` package's promise. That a draw uses and advances each particle's own stream, and that nothing else in a step changes one, is only tested.
 
 **Renewals** (core/machine.stet, renewal.stet, replaying.stet and trying.stet)
-- A step that succeeds renews once if it resampled, before the particles go on, and otherwise not at all. It does so with the number of rounds that you gave. That a round tries every draw is only tested.
+- A step that succeeds renews once if it resampled, before the particles go on, and otherwise not at all. That a renewal runs all your rounds, and that each tries every draw, is only tested.
 - Renewing changes no weight, founder or evidence, and leaves every particle paused at a place in the model. That it's the right place is only tested.
 - With 0 rounds, a renewal changes nothing in any particle, and nothing is tried or kept.
-- A try that's turned down leaves the particle's draws as they were.
+- A try that's turned down leaves the draws in the particle's trace as they were. That the particle is then rebuilt from just those draws is only tested.
 
 **Mix-ups** (core/history.stet and machine.stet)
 - Once a model has noticed a mix-up, its machine gives that fault for every step, run, estimate, diversity and evidence. Any other model's machine starts with no fault.
