@@ -1,7 +1,8 @@
 # Notes
 
 ## Open questions
-None.
+- Should every NaN that's observed count as missing? Here only one that comes from a lost record does. One that the model makes from numbers that are there, such as the logarithm of -1, is still a fault, by rule 7.
+- Should a renewal's try be able to reach a missing value before any particle has? Such a try has always been turned down, with no fault, so rule 14 keeps it that way until some particle meets a missing value in an ordinary step. It only matters if draws choose the record, and no particle happens to choose a lost one. The estimate then leaves those choices out, as it would without renewals.
 
 ## Rules that must always hold
 1. Resampling leaves me exactly as many particles as I asked for.
@@ -16,6 +17,8 @@ None.
 10. Renewing never changes what my model and records imply. Estimates and evidence differ from the exact ones only by sampling noise.
 11. A renewed particle is always one that my model could have produced: everything in it agrees with its draws, and no record so far rules it out.
 12. Without renewals, I get the result that I got before.
+13. A missing harvest tells the machine nothing: my estimates and evidence are those of the records that I do have.
+14. A model that ran without a fault before missing values were passed over gives me the result that it gave then.
 
 ## Other rules
 - Weights are too uneven when the effective number of particles is below half of their count, or below the caller's own share.
@@ -28,11 +31,15 @@ None.
 - A block whose closure swaps the model for one that didn't begin that block is a mix-up too.
 - If several particles would fault, the same seed always reports the same one. Finding it runs the model again up to that step, with its renewals.
 - `memory_use` counts 16 words as a page and 16 links as a table. It includes dead families that haven't been pruned yet and the draws that are kept for renewals, and leaves out weights, random streams and scratch space.
-- There can be from 1 to 2^31 particles, and an array can have up to 2^53 elements. A model whose arrays and frames take more than 2^56 words in all, which is eight such arrays, may panic.
+- There can be from 1 to 2^31 particles, and an array can have up to 2^53 elements. A model whose arrays and frames take more than 2^56 words in all, which is eight such arrays, may panic. Once a missing value has been passed over, an array or a variable that may hold one counts twice.
 - At a resampling, a weight below the best one times the particle count over 2^61 counts as zero.
 - Every number is an F64. An index or a loop's count has to be whole, and isn't rounded.
 - A variable that a particle hasn't reached is 0. One in a block that it skips keeps its last value. An array isn't cleared when a loop or a call passes its declaration again.
-- A record may be NaN, to mark it as missing, but observing a NaN or an infinity is a fault.
+- A NaN that's given to a model is missing, whether it's in a list of records or is a plain number. So is whatever a formula other than `is_finite` works out from it, even by way of variables, arrays and functions, and whatever the formula's other operands are.
+- A particle passes over the observation of a missing value: it isn't weighed, doesn't pause and counts no observation. Observing any other NaN, or an infinity, is a fault.
+- A missing value's distribution isn't worked out, so even a bad index there is no fault. A bad index in the value itself is one, even if another part of the value is missing.
+- Anywhere else, a missing value is a fault as any NaN is: as an index, a count, a condition, an estimate, or a parameter of a draw or of a value that's there.
+- With renewals, the steps that are taken again at the first missing value may keep other tries than they did the first time. `observations`, `resamplings`, `tried` and `kept` count just the first time.
 - Observing a value that a distribution can't give rules the particle out. That includes 0 for gamma, log-normal and beta, and 1 for beta.
 - A draw that's too near 0 or 1 for an F64 is moved just inside its range, and isn't a fault. So a gamma, log-normal or beta draw is at least 2.2e-308, and a beta draw is at most 1 - 1.1e-16. A draw that's too large for an F64 is infinite, which is a fault if it's then a parameter, observed or estimated.
 - A record that's wildly unlikely for every particle doesn't erase what the others said. But a particle's log weight is an F64, measured from the best one's. So one that falls 1e16 behind and later catches up has lost its earlier weight.
