@@ -5,7 +5,7 @@
 // it's kept in page tables, where a particle only pays for its own writes.
 
 import ./formula { Span }
-import ./program { Instruction, Program }
+import ./program { Program }
 
 // With fewer particles than this, a column's bookkeeping is larger than its values.
 const fewest_for_columns = 16
@@ -53,7 +53,7 @@ fn Causes.of(program: Program) -> Causes {
   var causes = Causes {}, stack = List<Difference>()
   for place, instruction in program.instructions {
     here = Difference.instruction(place)
-    operands = stack.split_off(stack.size - operand_count(instruction))
+    operands = stack.split_off(stack.size - instruction.operand_count())
     for operand in operands { causes.add(operand, here) }
     gate = program.gates[place].map(at => Difference.instruction(at))
     if instruction is :compute(_) | :unload(_) | :draw(_) | :check_count {
@@ -92,14 +92,4 @@ fn Causes.add_index(edit self, index: Difference, array: Span) {
 
   // What's read from page tables is never known to be the same for all.
   @add(:indexes(array.start), :contents(array.start))
-}
-
-fn operand_count(instruction: Instruction) -> Int {
-  match instruction {
-    :compute(:number(_) | :load(_)) | :unload(_) | :jump(_) | :call(_) | :gap => 0
-    :compute(:element(_) | :record(_) | :unary(_)) => 1
-    :store(_) | :insist | :jump_unless(_) | :jump_back | :check_count => 1
-    :compute(:binary(_)) | :store_element(_) | :draw(_) => 2
-    :observe(_) => 3
-  }
 }

@@ -5,6 +5,7 @@ import ./fault { Fault }
 import ./formula { Operand }
 import ./history { History }
 import ./memory { MemoryUse }
+import ./missing { passing_over_missing }
 import ./model { Model }
 import ./population { Population, usual_block_size }
 import ./program { Program }
@@ -17,6 +18,7 @@ type State = running | finished | failed(Fault)
 
 pub type Machine {
   program: Program,
+  is_rewritten: Bool = false,  // Whether the program passes over missing values yet.
   history: History,
   population: Population,
   seed: Int,
@@ -102,9 +104,7 @@ pub fn Machine.step(edit self) -> Bool fails Fault uses nothing {
 
   has_observed = @population.advance(@program) catch found {
     @state = :failed(found)
-    fault = if found is :ruled_out { found } else { @first_fault() }
-    @state = :failed(fault)
-    fail fault
+    @recover(found)
   }
 
   if has_observed {
@@ -117,11 +117,54 @@ pub fn Machine.step(edit self) -> Bool fails Fault uses nothing {
   has_observed
 }
 
+// Finishes a step that failed, if that was only for a missing value.
+//
+// The program isn't rewritten until then. So a model that never observes one, such as one that
+// tests for them by hand, keeps its own instructions, layout and renewals.
+fn Machine.recover(edit self, found: Fault) -> Bool fails Fault {
+  proved require @state is :failed(_) and not @history.is_mixed_up
+  claim @population.size() == old @population.size()
+
+  var fault = found
+  if fault is not :ruled_out and @rewrite() {
+    {
+      has_observed = @take_steps_again(expects_fault: false)
+      @state = :running
+      return has_observed
+    } catch again {
+      fault = again
+    }
+  }
+
+  if fault is not :ruled_out { fault = @first_fault() }
+  @state = :failed(fault)
+  fail fault
+}
+
+// Returns whether the program changed.
+fn Machine.rewrite(edit self) -> Bool {
+  if @is_rewritten { return false }
+  @program = passing_over_missing(@program) else return false
+  @is_rewritten = true
+  true
+}
+
 // Which of several faults a step meets first depends on how the particles are grouped. So this
 // takes all the steps again, and groups them in a fixed way for the one that failed.
 fn Machine.first_fault(edit self) -> Fault {
   proved require @state is :failed(_)
   claim @population.size() == old @population.size()
+
+  _ = @take_steps_again(expects_fault: true) catch fault { return fault }
+  panic("the same seed gives the same fault")
+}
+
+// Starts again from the seed, and goes through the step that failed. Returns whether that step made
+// an observation.
+fn Machine.take_steps_again(edit self, expects_fault: Bool) -> Bool fails Fault {
+  proved require @state is :failed(_)
+  claim @population.size() == old @population.size()
+  claim if succeeds { @population.is_paused() }
 
   @population = Population.new(
     @program,
@@ -131,16 +174,17 @@ fn Machine.first_fault(edit self) -> Fault {
     is_taped: @renewer.rounds > 0,
   )
   @renewer = Renewer.new(@renewer.rounds, @seed)
+  var has_observed = false
   for step in 0..=@observations {
     if @population.resample_if_uneven(@resample_below) {
       _ = @renewer.renew(edit @population, Past { program: @program, steps: step })
     }
 
-    if step == @observations { @population.expect_fault() }
-    _ = @population.advance(@program) catch fault { return fault }
+    if expects_fault and step == @observations { @population.expect_fault() }
+    has_observed = @population.advance(@program)
   }
 
-  panic("the same seed gives the same fault")
+  has_observed
 }
 
 fn Machine.check(self) fails Fault {

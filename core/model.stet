@@ -71,7 +71,7 @@ pub fn Model.set(edit self, variable: Variable, value: any Operand) {
 // Adds an array, which holds zeros when the run begins. Only the pages that are written take space.
 pub fn Model.array(edit self, size: ArraySize) -> Array {
   @history.note(:array, u64(size))
-  span = Span { start: @allocate_pages(size.ceil_div(page_words)), size }
+  span = Span { start: @program.allocate_pages(size.ceil_div(page_words)), size }
   Array { span, origin: @history.make() }
 }
 
@@ -101,7 +101,8 @@ pub fn Model.draw(edit self, from: Distribution) -> Formula {
   @keep().value()
 }
 
-// Weighs each particle by how likely it was to draw this value, and pauses it.
+// Weighs each particle by how likely it was to draw this value, and pauses it. A particle passes
+// over a value that's missing, which is a NaN that you gave or anything that's worked out from one.
 pub fn Model.observe(edit self, from: Distribution, value: any Operand) {
   @history.note(:observe, u64(Int(from.family)))
   @push(from.first)
@@ -215,10 +216,7 @@ fn Model.fill_gap(edit self, gap: Place, take instruction: Instruction) {
   if not @history.is_mixed_up { @program.instructions[gap] = instruction }
 }
 
-fn Model.emit(edit self, take instruction: Instruction) {
-  @program.instructions.push(instruction)
-  @program.gates.push(@gate)
-}
+fn Model.emit(edit self, take instruction: Instruction) { @program.emit(instruction, @gate) }
 
 fn Model.add_block(edit self, gate: Place, block: fn(edit Model)) {
   outer = replace(edit @gate, gate)
@@ -245,17 +243,10 @@ fn Model.keep(edit self) -> Variable {
 
 fn Model.allocate_variable(edit self) -> Variable {
   if @frame.next == @frame.end {
-    start = @allocate_pages(1)
+    start = @program.allocate_pages(1)
     @frame = Frame { next: start, end: start + page_words }
   }
 
   @frame.next += 1
   Variable { address: @frame.next - 1, origin: @history.make() }
-}
-
-// Returns the address of the first of them.
-fn Model.allocate_pages(edit self, count: Size) -> Size {
-  start = @program.page_count * page_words
-  @program.page_count += count
-  start
 }

@@ -21,6 +21,16 @@ internal type Instruction =
   | check_count         // Takes a loop's count, and leaves it.
   | gap                 // Stands for an instruction until the place that it needs is known.
 
+internal fn Instruction.operand_count(self) -> Int {
+  match self {
+    :compute(:number(_) | :load(_)) | :unload(_) | :jump(_) | :call(_) | :gap => 0
+    :compute(:element(_) | :record(_) | :unary(_)) => 1
+    :store(_) | :insist | :jump_unless(_) | :jump_back | :check_count => 1
+    :compute(:binary(_)) | :store_element(_) | :draw(_) => 2
+    :observe(_) => 3
+  }
+}
+
 // A position in the instructions. A particle that has finished is just past the last of them.
 internal type Place = u32
 
@@ -34,6 +44,18 @@ internal data Program {
 }
 
 internal fn Program.end(self) -> Place { u32(@instructions.size) }
+
+internal fn Program.emit(edit self, take instruction: Instruction, gate: Place?) {
+  @instructions.push(instruction)
+  @gates.push(gate)
+}
+
+// Returns the address of the first of them.
+internal fn Program.allocate_pages(edit self, count: Size) -> Size {
+  start = @page_count * page_words
+  @page_count += count
+  start
+}
 
 // A machine refuses what isn't its model's, so this only panics if two fingerprints collide.
 internal fn Program.check_address(self, address: Size) {

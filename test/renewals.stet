@@ -141,6 +141,8 @@ fn Checks.insisting(edit self) {
   @near("the child", machine.estimate(child).mean, 25.67, 0.04)
 
   model.observe(Distribution.normal(child, 2), F64.nan())
+  @that("a lost record is passed over", @run(model).log_evidence() == machine.log_evidence())
+  model.observe(Distribution.normal(child, 2), Formula.of(-1).ln())
   ending = "{@run(model).observations} observations" catch fault { "{fault}" }
   @that(ending, ending == "NaN was observed, which isn't a finite number")
 }

@@ -1,0 +1,128 @@
+// Rewrites a program so that it passes over missing values.
+//
+// A lost record and a mistake such as the logarithm of -1 are the same NaN, and only the first may
+// be passed over. So whatever can be missing gets a flag, which is 1 if it is, and an observation
+// goes in a branch on its value's flags. The interpreters and the layout treat that as any other.
+
+import ./formula { Operation, Span }
+import ./program { Instruction, Place, Program }
+import ./statements { Code, Source, Statement, Term, statements_of }
+
+// Returns none if the program can't observe a missing value.
+internal fn passing_over_missing(program: Program) -> Program? {
+  all = statements_of(program)
+  var rewrite = Rewrite {
+    from: program,
+    to: Program { records: program.records, page_count: program.page_count },
+  }
+
+  rewrite.add_flags(all)
+  if not all.any(each => each.observed is some(value) and rewrite.can_be_missing(value)) {
+    return none
+  }
+
+  for statement in all { rewrite.add_statement(statement) }
+  rewrite.mend_jumps()
+  rewrite.to
+}
+
+type Rewrite {
+  from: read Program,
+  to: Program,
+  flags: Map<Source, Operation> = Map(),  // Each operation reads a flag, by its source's index.
+  places: List<Place> = [],               // Where a jump to each of the old places has to go.
+}
+
+fn Rewrite.add_flags(edit self, all: [Statement]) {
+  var sources = Set<Source>()
+  for statement in all {
+    value = statement.observed else continue
+    for reading in value.readings { sources.add(reading.source) }
+  }
+
+  for source in sources {
+    if has_lost_record(source, @from) { @flags[source] = @new_flag(source) }
+  }
+}
+
+fn has_lost_record(source: Source, program: Program) -> Bool {
+  match source {
+    :plain_nan => true
+    :records(span) => program.records[span.start..][..span.size].any(x => x.is_nan())
+  }
+}
+
+fn Rewrite.new_flag(edit self, source: Source) -> Operation {
+  match source {
+    :plain_nan => :number(1.0)
+    :records(span) => {
+      start = @to.records.size
+      for x in @from.records[span.start..][..span.size] { @to.records.push(F64(Int(x.is_nan()))) }
+      :record(Span { start, size: span.size })
+    }
+  }
+}
+
+fn Rewrite.can_be_missing(self, value: Term) -> Bool {
+  value.readings.any(reading => @flags.has(reading.source))
+}
+
+fn Rewrite.add_statement(edit self, statement: Statement) {
+  var gate = @from.gates[statement.code.start].map(place => @places[place])
+  @places.push(@to.end())
+  if statement.observed is some(value) and @can_be_missing(value) {
+    gate = @skip_if_missing(statement.code, value, gate)
+  }
+
+  for k in 1..statement.code.size() { @places.push(Place(@to.end() + k)) }
+  @emit_code(statement.code, gate)
+}
+
+// Begins a branch, whose other side is to be the observation. Returns that side's gate.
+fn Rewrite.skip_if_missing(edit self, observation: Code, value: Term, gate: Place?) -> Place {
+  @emit_flag(value, gate)
+  branch = @to.end()
+  @to.emit(:gap, gate)
+
+  // A missing value is worked out and thrown away, since a bad index in it is still a fault.
+  @emit_code(value.code, branch)
+  unread = @to.allocate_pages(1)
+  @to.emit(:store(unread), branch)
+  @to.emit(:jump(Place(@to.end() + 1 + observation.size())), gate)
+  @to.instructions[branch] = :jump_unless(@to.end())
+  branch
+}
+
+// Leaves 1 on the stack if the value is missing, and otherwise 0.
+fn Rewrite.emit_flag(edit self, value: Term, gate: Place?) {
+  @to.emit(:compute(:number(0.0)), gate)
+  for reading in value.readings {
+    flag = @flags.get(reading.source) else continue
+    @emit_code(reading.index, gate)
+    @to.emit(:compute(flag), gate)
+    @to.emit(:compute(:binary(:max)), gate)
+  }
+}
+
+fn Rewrite.emit_code(edit self, code: Code, gate: Place?) {
+  for place in code.start..code.end { @to.emit(@from.instructions[place], gate) }
+}
+
+// Call this once all the statements have been added.
+fn Rewrite.mend_jumps(edit self) {
+  @places.push(@to.end())
+  for old_place, instruction in @from.instructions {
+    place = @places[old_place]
+    match instruction {
+      :jump(target) => @to.instructions[place] = :jump(@places[target])
+      :jump_unless(target) => @to.instructions[place] = :jump_unless(@places[target])
+      :call(entry) => {
+        @to.instructions[place] = :call(@places[entry])
+        pushed = @to.instructions[..place].find_last_where(each => each is not :store(_))
+          else panic("a call pushes the place to return to, and then only stores")
+        @to.instructions[pushed] = :compute(:number(F64(place + 1)))
+      }
+      else => {}
+    }
+  }
+}

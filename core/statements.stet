@@ -1,0 +1,63 @@
+// Reads a program back as statements, to find where each value's NaN could come from.
+
+import ./formula { Span }
+import ./program { Instruction, Program }
+
+// Something that a formula reads.
+internal type Source = plain_nan | records(Span)
+
+// A stretch of a program's instructions.
+internal data Code { start: Size, end: Size }
+
+internal fn Code.size(self) -> Size { @end - @start }
+
+// `index` is empty if the source takes none.
+internal data Reading { source: Source, index: Code }
+
+// A value on the stack. It's NaN if any of its readings is.
+internal data Term { code: Code, readings: List<Reading> }
+
+// The stack is empty before a statement and after it.
+internal data Statement { code: Code, observed: Term? = none }
+
+internal fn statements_of(program: Program) -> List<Statement> {
+  var statements = List<Statement>(), stack = List<Term>()
+  for place, instruction in program.instructions {
+    if stack.is_empty() {
+      statements.push(Statement { code: Code { start: place, end: place } })
+    }
+
+    edit statement = statements[statements.size - 1]
+    statement.code.end = place + 1
+    var operands = stack.split_off(stack.size - instruction.operand_count())
+    match instruction {
+      :compute(_) | :unload(_) | :draw(_) | :check_count => {
+        stack.push(Term.of(instruction, place, operands))
+      }
+      :observe(_) => statement.observed = operands.pop()
+      :gap => stack.clear()  // It may stand for a branch, which would take a condition.
+      :store(_) | :store_element(_) => {}
+      :insist | :jump(_) | :call(_) | :jump_unless(_) | :jump_back => {}
+    }
+  }
+
+  statements
+}
+
+fn Term.of(instruction: Instruction, place: Size, take operands: List<Term>) -> Term {
+  start = operands.first()?.code.start else place
+  index = Code { start, end: place }
+  readings: List<Reading> = match instruction {
+    :compute(:number(x)) if x.is_nan() => [Reading { source: :plain_nan, index }]
+    :compute(:record(span)) => [Reading { source: :records(span), index }]
+    :compute(:unary(unary)) if unary != :is_finite => operands[0].readings.take()
+    :compute(:binary(_)) => {
+      var both = operands[0].readings.take()
+      both.extend(operands[1].readings)
+      both
+    }
+    else => []
+  }
+
+  Term { code: Code { start, end: place + 1 }, readings }
+}

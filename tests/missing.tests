@@ -1,0 +1,213 @@
+// A missing value is passed over, and a NaN from a mistake in the model isn't.
+
+import particles { Distribution, Formula, Machine, Model }
+
+const lost = F64.nan()
+const harvests: List<F64> = [24.1, lost, 22.9, 25.5]
+
+fn is_within(x: F64, expected: F64, margin: F64) -> Bool { (x - expected).abs() <= margin }
+
+fn run(model: Model, count: Int = 20_000, renewals: Size = 0) -> Machine {
+  var machine = Machine.new(model, count, seed: 1, renewals: renewals)
+  machine.run()
+  machine
+}
+
+fn ending(model: Model) -> Text {
+  "{run(model, 100).observations} observed" catch fault { "{fault}" }
+}
+
+const nan_observed = "NaN was observed, which isn't a finite number"
+
+// All that a caller can read after each step.
+fn digits(model: Model, quantity: Formula, count: Int, renewals: Size = 0) -> List<Text> {
+  var machine = Machine.new(model, count, seed: 1, renewals: renewals), steps = List<Text>()
+  loop {
+    has_observed = machine.step()
+    estimate = machine.estimate(quantity)
+    counts = [machine.observations, machine.resamplings, machine.tried, machine.kept]
+    steps.push(
+      "{estimate.mean} {estimate.deviation} {machine.diversity()} {machine.log_evidence()} {counts}"
+    )
+    if not has_observed { return steps }
+  }
+}
+
+// Returns the model and its potential.
+fn plant(bunches: [F64]) -> (Model, Formula) {
+  var model = Model.new()
+  records = model.records(bunches)
+  potential = model.draw(Distribution.normal(20, 5))
+  model.repeat(bunches.size, (edit season, i) => {
+    season.observe(Distribution.normal(potential, 2), records.at(i))
+  })
+
+  (model, potential)
+}
+
+test "a lost harvest isn't an observation" {
+  (model, potential) = plant(harvests)
+  machine = run(model)
+  expect machine.observations == 3 and is_within(machine.log_evidence(), -7.08, 0.06)
+  expect is_within(machine.estimate(potential).mean, 23.96, 0.06)
+  expect is_within(machine.estimate(potential).deviation, 1.125, 0.05)
+}
+
+test "every step has the digits of the other records alone, wherever the lost one is" {
+  (count, renewals) = each((20_000, 0), (1, 0), (300, 2))
+  var bunches: List<F64> = [24.1, 22.9, 25.5]
+  (full, full_potential) = plant(bunches)
+  bunches.insert(each(0..=3), lost)
+  (model, potential) = plant(bunches)
+  expect digits(model, potential, count, renewals) == digits(full, full_potential, count, renewals)
+}
+
+test "a lost harvest can be given as a plain number" {
+  var model = Model.new()
+  potential = model.draw(Distribution.normal(20, 5))
+  for bunch in harvests { model.observe(Distribution.normal(potential, 2), bunch) }
+  (listed, listed_potential) = plant(harvests)
+  expect digits(model, potential, 600) == digits(listed, listed_potential, 600)
+}
+
+test "if all the harvests are lost, the estimate is the prior" {
+  (model, potential) = plant([lost; 4])
+  var machine = Machine.new(model, 20_000, seed: 1)
+  expect not machine.step() and machine.observations == 0 and machine.log_evidence() == 0.0
+  expect is_within(machine.estimate(potential).mean, 20.0, 0.15)
+  expect is_within(machine.estimate(potential).deviation, 5.0, 0.1)
+}
+
+test "the logarithm of a lost harvest is missing" {
+  var model = Model.new()
+  records = model.records(harvests)
+  level = model.draw(Distribution.normal(3, 0.5))
+  model.repeat(4, (edit season, i) => {
+    season.observe(Distribution.normal(level, 0.1), records.at(i).ln())
+  })
+
+  machine = run(model)
+  expect is_within(machine.estimate(level).mean, 3.182, 0.005)
+  expect is_within(machine.log_evidence(), 1.63, 0.1)
+}
+
+test "the sum of two cuts is missing if either is lost" {
+  var model = Model.new()
+  first = model.records([10.0, lost, 12.0, 11.0])
+  second = model.records([14.0, 13.0, lost, 15.0])
+  potential = model.draw(Distribution.normal(20, 5))
+  model.repeat(4, (edit season, i) => {
+    season.observe(Distribution.normal(potential, 2), first.at(i).plus(second.at(i)))
+  })
+
+  machine = run(model)
+  expect machine.observations == 2 and is_within(machine.estimate(potential).mean, 24.63, 0.07)
+}
+
+// Returns the model and its risk.
+fn plots(second_count: F64) -> (Model, Formula) {
+  var model = Model.new()
+  (plants, sick) = (model.records([12.0, lost, 10.0]), model.records([1.0, second_count, 3.0]))
+  risk = model.draw(Distribution.beta(2, 3))
+  model.repeat(3, (edit plot, i) => {
+    plot.observe(Distribution.binomial(plants.at(i), risk), sick.at(i))
+  })
+
+  (model, risk)
+}
+
+test "a lost parameter is only a fault if the value is there" {
+  (model, risk) = plots(lost)
+  expect is_within(run(model).estimate(risk).mean, 0.222, 0.005)
+  expect run(plots(2.0).0) fails :bad_parameters(:binomial, _, _)
+}
+
+test "a missing value's distribution doesn't matter" {
+  var model = Model.new()
+  records = model.records([lost])
+  a = each(Formula.of(0.5), Formula.of(-1), records.at(0), records.at(records.at(0)), records.at(1))
+  from = each(
+    Distribution.normal(0, a),
+    Distribution.log_normal(0, a),
+    Distribution.uniform(0, a),
+    Distribution.gamma(a, 1),
+    Distribution.beta(a, 1),
+    Distribution.bernoulli(a),
+    Distribution.binomial(3, a),
+    Distribution.poisson(a),
+  )
+
+  model.observe(from, records.at(0))
+  expect ending(model) == "0 observed" and run(model, 100).log_evidence() == 0.0
+}
+
+test "each particle passes over just its own missing records" {
+  var model = Model.new()
+  records = model.records([lost, 1.0])
+  which = model.draw(Distribution.bernoulli(0.5))
+  model.observe(Distribution.normal(0, 1), records.at(which))
+  machine = run(model)
+  expect is_within(machine.estimate(which).mean, 0.195, 0.015)
+  expect is_within(machine.log_evidence(), -0.476, 0.03)
+}
+
+test "an infinity is still a fault, and the fault stays" {
+  (model, potential) = plant([24.1, lost, F64.infinity(), 25.5])
+  expect ending(model) == "{F64.infinity()} was observed, which isn't a finite number"
+  var machine = Machine.new(model, 20_000, seed: 1)
+  expect machine.run() fails :bad_observation(_)
+  expect machine.step() fails :bad_observation(_)
+  expect machine.estimate(potential) fails :bad_observation(_)
+}
+
+test "a NaN that the model makes from records that are there is still a fault" {
+  var model = Model.new()
+  records = model.records([lost, -1.0, 0.0, F64.infinity()])
+  x = model.draw(Distribution.normal(0, 1))
+  if each(false, true) { model.observe(Distribution.normal(0, 1), records.at(0)) }
+  mistake = each(
+    records.at(1).ln(),
+    records.at(2).over(records.at(2)),
+    records.at(3).times(0),
+    x.sqrt(),
+    records.at(x.is_above(0)).ln(),
+    records.at(0).is_finite().over(0),
+  )
+
+  model.observe(Distribution.normal(0, 1), mistake)
+  expect ending(model) == nan_observed
+}
+
+test "a bad index in the value is still a fault, even beside a lost record" {
+  var model = Model.new()
+  (first, second) = (model.records([lost, lost]), model.records([each(1.0, lost)]))
+  index = each(1.0, lost)
+  model.observe(Distribution.normal(0, 1), first.at(1).plus(second.at(index)))
+  expect ending(model) == "{index} isn't an index into 1 item"
+}
+
+test "whether a record is there can itself be observed" {
+  var model = Model.new()
+  records = model.records([lost])
+  model.observe(Distribution.normal(0, 1), records.at(0))
+  model.observe(Distribution.bernoulli(0.75), records.at(0).is_finite())
+  expect run(model, 100).log_evidence().is_near(0.25.ln(), 1e-12)
+}
+
+test "a missing value is a fault anywhere but in an observation" {
+  var model = Model.new()
+  record = model.records([lost]).at(0)
+  model.observe(Distribution.normal(0, 1), record)
+  expect run(model, 100).estimate(record) fails :bad_estimate(_)
+  var insisting = copy model
+  insisting.insist(record.is_above(0))
+  expect run(insisting, 100) fails :bad_condition
+  _ = model.draw(Distribution.poisson(record))
+  expect run(model, 100) fails :bad_parameters(:poisson, _, _)
+}
+
+test "the record after a lost one can rule every particle out" {
+  var model = Model.new()
+  for count in [lost, -1.0] { model.observe(Distribution.poisson(1), count) }
+  expect run(model, 100) fails :ruled_out
+}
