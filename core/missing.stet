@@ -5,6 +5,7 @@
 // goes in a branch on its value's flags. The interpreters and the layout treat that as any other.
 
 import ./formula { Operation, Span }
+import ./memory { page_words }
 import ./program { Instruction, Place, Program }
 import ./statements { Code, Source, Statement, Term, statements_of }
 
@@ -33,15 +34,25 @@ type Rewrite {
   places: List<Place> = [],               // Where a jump to each of the old places has to go.
 }
 
+// Flags the sources that have a lost record, and whatever their values can be assigned to.
 fn Rewrite.add_flags(edit self, all: [Statement]) {
-  var sources = Set<Source>()
+  var targets = Map<Source, List<Source>>()
   for statement in all {
+    for each in statement.assignments {
+      for reading in each.value.readings {
+        targets.get_or_insert(reading.source, []).push(each.target)
+      }
+    }
+
     value = statement.observed else continue
-    for reading in value.readings { sources.add(reading.source) }
+    for reading in value.readings { _ = targets.get_or_insert(reading.source, []) }
   }
 
-  for source in sources {
-    if has_lost_record(source, @from) { @flags[source] = @new_flag(source) }
+  var to_flag = targets.keys().filter(source => has_lost_record(source, @from))
+  while to_flag.pop() is some(source) {
+    if @flags.has(source) { continue }
+    @flags[source] = @new_flag(source)
+    if targets.get(source) is some(more) { to_flag.extend(more) }
   }
 }
 
@@ -49,6 +60,7 @@ fn has_lost_record(source: Source, program: Program) -> Bool {
   match source {
     :plain_nan => true
     :records(span) => program.records[span.start..][..span.size].any(x => x.is_nan())
+    :variable(_) | :array(_) => false
   }
 }
 
@@ -60,6 +72,10 @@ fn Rewrite.new_flag(edit self, source: Source) -> Operation {
       for x in @from.records[span.start..][..span.size] { @to.records.push(F64(Int(x.is_nan()))) }
       :record(Span { start, size: span.size })
     }
+    :variable(_) => :load(@to.allocate_pages(1))
+    :array(span) => {
+      :element(Span { start: @to.allocate_pages(span.size.ceil_div(page_words)), size: span.size })
+    }
   }
 }
 
@@ -70,12 +86,34 @@ fn Rewrite.can_be_missing(self, value: Term) -> Bool {
 fn Rewrite.add_statement(edit self, statement: Statement) {
   var gate = @from.gates[statement.code.start].map(place => @places[place])
   @places.push(@to.end())
+  @assign_flags(statement, gate)
   if statement.observed is some(value) and @can_be_missing(value) {
     gate = @skip_if_missing(statement.code, value, gate)
   }
 
   for k in 1..statement.code.size() { @places.push(Place(@to.end() + k)) }
   @emit_code(statement.code, gate)
+}
+
+// A call's arguments may read its function's parameters, so all are flagged before any is stored.
+fn Rewrite.assign_flags(edit self, statement: Statement, gate: Place?) {
+  var stores = List<Instruction>()
+  for each in statement.assignments {
+    match @flags.get(each.target) {
+      none => continue
+      some(:load(address)) => stores.push(:store(address))
+      some(:element(span)) => {
+        stores.push(:store_element(span))
+        index = Code { start: statement.code.start, end: each.value.code.start }
+        @emit_code(index, gate)
+      }
+      else => panic("only a variable or an array is assigned to")
+    }
+
+    @emit_flag(each.value, gate)
+  }
+
+  for store in reverse stores { @to.emit(store, gate) }
 }
 
 // Begins a branch, whose other side is to be the observation. Returns that side's gate.

@@ -4,7 +4,7 @@ import ./formula { Span }
 import ./program { Instruction, Program }
 
 // Something that a formula reads.
-internal type Source = plain_nan | records(Span)
+internal type Source = plain_nan | records(Span) | variable(Size) | array(Span)
 
 // A stretch of a program's instructions.
 internal data Code { start: Size, end: Size }
@@ -17,8 +17,10 @@ internal data Reading { source: Source, index: Code }
 // A value on the stack. It's NaN if any of its readings is.
 internal data Term { code: Code, readings: List<Reading> }
 
-// The stack is empty before a statement and after it.
-internal data Statement { code: Code, observed: Term? = none }
+internal data Assignment { target: Source, value: Term }
+
+// The stack is empty before a statement and after it. Only a call has several assignments.
+internal data Statement { code: Code, assignments: List<Assignment> = [], observed: Term? = none }
 
 internal fn statements_of(program: Program) -> List<Statement> {
   var statements = List<Statement>(), stack = List<Term>()
@@ -29,14 +31,19 @@ internal fn statements_of(program: Program) -> List<Statement> {
 
     edit statement = statements[statements.size - 1]
     statement.code.end = place + 1
-    var operands = stack.split_off(stack.size - instruction.operand_count())
+    operands = stack.split_off(stack.size - instruction.operand_count())
     match instruction {
       :compute(_) | :unload(_) | :draw(_) | :check_count => {
         stack.push(Term.of(instruction, place, operands))
       }
-      :observe(_) => statement.observed = operands.pop()
+      :store(address) => {
+        statement.assignments.push(Assignment { target: :variable(address), value: operands[0] })
+      }
+      :store_element(span) => {
+        statement.assignments.push(Assignment { target: :array(span), value: operands[1] })
+      }
+      :observe(_) => statement.observed = operands[2]
       :gap => stack.clear()  // It may stand for a branch, which would take a condition.
-      :store(_) | :store_element(_) => {}
       :insist | :jump(_) | :call(_) | :jump_unless(_) | :jump_back => {}
     }
   }
@@ -50,6 +57,8 @@ fn Term.of(instruction: Instruction, place: Size, take operands: List<Term>) -> 
   readings: List<Reading> = match instruction {
     :compute(:number(x)) if x.is_nan() => [Reading { source: :plain_nan, index }]
     :compute(:record(span)) => [Reading { source: :records(span), index }]
+    :compute(:element(span)) => [Reading { source: :array(span), index }]
+    :compute(:load(address)) | :unload(address) => [Reading { source: :variable(address), index }]
     :compute(:unary(unary)) if unary != :is_finite => operands[0].readings.take()
     :compute(:binary(_)) => {
       var both = operands[0].readings.take()

@@ -211,3 +211,79 @@ test "the record after a lost one can rule every particle out" {
   for count in [lost, -1.0] { model.observe(Distribution.poisson(1), count) }
   expect run(model, 100) fails :ruled_out
 }
+
+// A way for a value to reach its observation.
+type Route = variable | next_pass | element | own_element | argument | answer | own_branch
+
+fn Route.observe(self, value: Formula, edit model: Model) {
+  from = Distribution.normal(0, 1)
+  (kept, plots) = (model.variable(0), model.array(2))
+  coin = model.draw(Distribution.bernoulli(0.5))
+  match self {
+    :variable => model.observe(from, model.variable(value).value().times(2))
+    :next_pass => {
+      later = model.variable(0)
+      model.repeat(2, (edit body, _) => {
+        body.set(later, kept)
+        body.set(kept, value)
+      })
+
+      model.observe(from, later)
+    }
+    :element | :own_element => {
+      index = if self is :element { Formula.of(1) } else { coin }
+      model.put(plots, index, value)
+      model.put(plots, Formula.of(1).minus(index), lost)
+      model.observe(from, plots.at(index))
+    }
+    :argument => {
+      weigh = model.function<3>((edit body, [x, _, other]) => {
+        body.observe(from, x)
+        other
+      })
+
+      _ = model.call(weigh, [value, Formula.of(1), Formula.of(lost)])
+    }
+    :answer => {
+      doubled = model.function<1>((edit _body, [x]) => x.times(2))
+      answer = model.call(doubled, [value])
+      _ = model.call(doubled, [Formula.of(lost)])
+      model.observe(from, answer)
+    }
+    :own_branch => {
+      model.set(kept, lost)
+      model.when(coin, (edit heads) => heads.set(kept, value))
+      model.observe(from, kept)
+    }
+  }
+}
+
+test "a value is missing, there or mistaken however it reaches its observation" {
+  (index, expected) = each((0, "0 observed"), (1, "1 observed"), (2, nan_observed))
+  var model = Model.new()
+  records = model.records([lost, 1.0, -1.0])
+  model.observe(Distribution.normal(0, 1), lost)
+  each(Route.all).observe(records.at(index).sqrt(), edit model)
+  expect ending(model) == expected
+}
+
+test "a call can swap a missing parameter with one that's there" {
+  var model = Model.new(), swapped = [Formula.of(0); 2]
+  weigh = model.function<2>((edit body, [x, y]) => {
+    swapped = [y, x]
+    body.observe(Distribution.normal(0, 1), x)
+    x
+  })
+
+  _ = model.call(weigh, [Formula.of(lost), Formula.of(1)])
+  for _ in 0..3 { _ = model.call(weigh, swapped) }
+  expect ending(model) == "2 observed"
+}
+
+test "the largest array can hold a missing value" {
+  var model = Model.new()
+  (field, last) = (model.array(1 << 53), (1 << 53) - 1)
+  model.put(field, last, lost)
+  for plot in [0, last, last - 1] { model.observe(Distribution.normal(0, 1), field.at(plot)) }
+  expect ending(model) == "2 observed"
+}
