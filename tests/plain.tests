@@ -13,6 +13,7 @@ data Particle {
   variables: List<F64>,
   array: List<F64>,
   notes: List<F64>,
+  stored: Map<Int, F64> = Map(),
   to_do: List<Task>,  // The last of these is next.
   founder: Int,
   log_weight: F64 = 0.0,
@@ -31,6 +32,8 @@ fn Particle.value(self, term: Term, task: Task) -> F64 {
     :half_difference(a, b) => (@value(a, task) - @value(b, task)) / 2.0
     :argument => task.argument
     :pass => task.pass
+    :harvest(index) => scripts.harvests[@index(index, task)]
+    :stored(index) => @stored.get(@index(index, task)) else 0.0
   }
 }
 
@@ -50,6 +53,12 @@ fn Particle.resume(edit self, script: Script, edit rng: Rng) -> Bool {
         error = value - @value(mean, task)
         @log_weight += -0.5 * error * error - tau.ln() / 2.0
         return true
+      }
+      :store(index, term) => @stored[@index(index, task)] = @value(term, task)
+      :observe_harvest(mean, term) => {
+        // A script makes no NaN of its own.
+        value = @value(term, task)
+        if not value.is_nan() { @schedule([:observe(mean, value)], task.argument, task.pass) }
       }
       :insist_above(term, least) => {
         if @value(term, task) <= least { @log_weight = -F64.infinity() }
@@ -225,6 +234,13 @@ test "they agree when the particles are in several blocks" (seed: Int) {
   var rng = random.new(seed)
   script = each_kind_of_script(edit rng)
   _ = expect_agreement(script, [513, 1024, 1100][rng.below(3)], seed)
+}
+
+test "they agree when harvests are lost" (seed: Int) {
+  set_time_limit(120s)
+  var rng = random.new(seed)
+  script = scripts.with_harvests(each_kind_of_script(edit rng), edit rng)
+  _ = expect_agreement(script, [1, 7, 40, 40, 40, 129, 513][rng.below(7)], seed)
 }
 
 // Only the particles whose first draw is above `least` survive. They've written to a variable and

@@ -1,6 +1,6 @@
 // Makes up small programs, and builds each as a Model. plain.tests runs them another way.
 
-import particles { Array, Distribution, Formula, Function, Model, Variable }
+import particles { Array, Distribution, Formula, Function, Model, Records, Variable }
 import random { Rng }
 
 pub const variable_count = 20  // These take more than one page.
@@ -8,14 +8,20 @@ pub const array_size = 400     // This takes more than one page table.
 pub const note_count = 12
 const note_offsets = note_count - 2
 
+// A third of these are lost.
+pub const harvests: List<F64> =
+  List.filled_by(array_size, i => if i % 3 == 1 { F64.nan() } else { F64(i).sin() })
+
 pub type Term =
   | number(F64)
   | variable(Int)
   | element(Box<Term>)  // The index is 40 times the term's magnitude, as far as the array goes.
   | noted(Int)          // An element of a second array, at the pass plus this offset.
   | half_difference(Box<Term>, Box<Term>)
-  | argument  // That of the enclosing function.
-  | pass      // That of the nearest loop.
+  | argument            // That of the enclosing function.
+  | pass                // That of the nearest loop.
+  | harvest(Box<Term>)  // This and the next are indexed as an element is.
+  | stored(Box<Term>)   // An element of a third array, which is for harvests.
 
 pub type Statement =
   | set(Int, Term)
@@ -27,6 +33,8 @@ pub type Statement =
   | if_positive(Term, List<Statement>, List<Statement>)
   | repeat(Term, List<Statement>)  // The count is twice the term's magnitude, up to 3.
   | call(Int, Int, Term)           // Sets a variable to a function's answer.
+  | store(Term, Term)
+  | observe_harvest(Term, Term)
 
 pub data Routine { body: List<Statement>, answer: Term }
 pub data Script { functions: List<Routine>, body: List<Statement> }
@@ -95,11 +103,73 @@ fn any_statement(depth: Int, functions: Int, edit rng: Rng) -> Statement {
   }
 }
 
+// Adds statements about harvests all through a script. They have variables, an array and a function
+// of their own, so a lost harvest only ever reaches an observation.
+pub fn with_harvests(script: Script, edit rng: Rng) -> Script {
+  var maker = HarvestMaker { has_own_indexes: rng.chance(0.5) }
+  own = Routine { body: [maker.statement(edit rng)], answer: maker.term(edit rng) }
+  maker.function = script.functions.size
+  Script { functions: script.functions + [own], body: maker.add_to(script.body, edit rng) }
+}
+
+// `function` is none while that function itself is being made.
+data HarvestMaker { has_own_indexes: Bool, function: Int? = none }
+
+fn HarvestMaker.add_to(self, block: [Statement], edit rng: Rng) -> List<Statement> {
+  var longer = List<Statement>()
+  for statement in block {
+    longer.push(match statement {
+      :if_positive(term, then, otherwise) => {
+        :if_positive(term, @add_to(then, edit rng), @add_to(otherwise, edit rng))
+      }
+      :repeat(term, body) => :repeat(term, @add_to(body, edit rng))
+      else => statement
+    })
+  }
+
+  for _ in 0..rng.below(block.size / 2 + 2) {
+    statement = @statement(edit rng)
+    longer.insert(rng.below(longer.size + 1), statement)
+  }
+
+  longer
+}
+
+fn HarvestMaker.statement(self, edit rng: Rng) -> Statement {
+  (value, variable) = (@term(edit rng), 2 + rng.below(2))
+  match rng.below(5) {
+    0 => :set(variable, value)
+    1 => :store(@index(edit rng), value)
+    2 if @function is some(function) => :call(variable, function, value)
+    else => :observe_harvest(:variable(any_variable(edit rng)), value)
+  }
+}
+
+fn HarvestMaker.term(self, edit rng: Rng) -> Term {
+  match rng.below(7) {
+    0 | 1 => :variable(2 + rng.below(2))
+    2 => :stored(Box.of(@index(edit rng)))
+    3 => :half_difference(Box.of(@term(edit rng)), Box.of(@term(edit rng)))
+    4 | 5 if @function is none => :argument
+    else => :harvest(Box.of(@index(edit rng)))
+  }
+}
+
+fn HarvestMaker.index(self, edit rng: Rng) -> Term {
+  match rng.below(3) {
+    0 if @has_own_indexes => :variable(any_variable(edit rng))
+    1 => :pass
+    else => :number(F64(rng.below(2)))
+  }
+}
+
 // What a script's names stand for in a Model.
 pub data Names {
   variables: List<Variable>,
   array: Array,
   notes: Array,
+  harvests: Records,
+  stored: Array,
   functions: List<Function<1>> = [],
   argument: Formula,
   pass: Formula,
@@ -110,6 +180,8 @@ pub fn build(script: Script, edit model: Model) -> Names {
     variables: List.filled_by(variable_count, _ => model.variable(0)),
     array: model.array(array_size),
     notes: model.array(note_count),
+    harvests: model.records(harvests),
+    stored: model.array(array_size),
     argument: Formula.of(0),
     pass: Formula.of(0),
   }
@@ -140,6 +212,11 @@ fn add_block(block: [Statement], names: Names, edit model: Model) {
         model.set(names.variables[variable], drawn)
       }
       :observe(mean, value) => model.observe(Distribution.normal(to_formula(mean, names), 1), value)
+      :store(index, term) =>
+        model.put(names.stored, to_index(index, names), to_formula(term, names))
+      :observe_harvest(mean, value) => {
+        model.observe(Distribution.normal(to_formula(mean, names), 1), to_formula(value, names))
+      }
       :insist_above(term, least) => model.insist(to_formula(term, names).is_above(least))
       :if_positive(term, then, otherwise) => model.when_else(
         to_formula(term, names).is_above(0),
@@ -170,6 +247,8 @@ fn to_formula(term: Term, names: Names) -> Formula {
     :half_difference(a, b) => to_formula(a, names).minus(to_formula(b, names)).over(2)
     :argument => names.argument
     :pass => names.pass
+    :harvest(index) => names.harvests.at(to_index(index, names))
+    :stored(index) => names.stored.at(to_index(index, names))
   }
 }
 
