@@ -3,6 +3,7 @@ import /tests/scripts
 import ./distribution { Distribution }
 import ./formula { Formula }
 import ./machine { Machine }
+import ./missing { passing_over_missing }
 import ./model { Model }
 
 fn log_fit(of: Trace) -> F64 {
@@ -17,11 +18,14 @@ fn log_fit(of: Trace) -> F64 {
 // A lone particle's evidence is the density of its own observations.
 test "a trace makes the observations that the machine's particle does" (seed: Int) {
   var rng = random.new(seed), model = Model.new()
-  _ = scripts.build(scripts.any_script(edit rng), edit model)
+  var script = scripts.any_script(edit rng)
+  if each(false, true) { script = scripts.with_harvests(script, edit rng) }
+  _ = scripts.build(script, edit model)
+  program = passing_over_missing(model.program) else model.program
   var alone = Machine.new(model, 1, seed)
   for steps in 1..=12 {
     var stream = random.stream(seed, 1)
-    past = Past { program: model.program, steps }
+    past = Past { program, steps }
     traced = past.trace((_, from) => from.draw(edit stream)) catch _ {
       expect alone.step() fails :ruled_out
       return

@@ -31,9 +31,21 @@ fn yields_of(hybrid: Int) -> List<F64> {
   List.filled_by(seasons, j => F64(14 + 7 * hybrid % 13 + 3 * j % 5 + (hybrid + 1) * (j + 1) % 7))
 }
 
+const lost = F64.nan()
+
+fn stormy_yields_of(hybrid: Int) -> List<F64> {
+  all = yields_of(hybrid)
+  List.filled_by(seasons, j => if hybrid == 29 or (hybrid + 2 * j) % 7 == 0 {
+    lost
+  } else {
+    all[j]
+  })
+}
+
 // Returns the merits.
-fn describe_trial(hybrids: Size, edit model: Model) -> Array {
-  yields = model.records(List.filled_by(hybrids, yields_of).flatten())
+fn describe_trial(hybrids: Size, edit model: Model, is_stormy: Bool = false) -> Array {
+  rows = List.filled_by(hybrids, i => if is_stormy { stormy_yields_of(i) } else { yields_of(i) })
+  yields = model.records(rows.flatten())
   merits = model.array(hybrids)
   model.repeat(
     hybrids,
@@ -104,6 +116,37 @@ fn Checks.unrenewed_trial(edit self) {
   @near("the first merit", machine.estimate(merits.at(0)).mean, 18.384416618945192, 0.0)
   @near("the log evidence", machine.log_evidence(), -705.6492448916542, 0.0)
   @that("nothing was tried or kept", machine.tried == 0 and machine.kept == 0)
+}
+
+fn Checks.stormy_trial(edit self) {
+  var model = Model.new()
+  merits = describe_trial(30, edit model, is_stormy: true)
+  var machine = Machine.new(model, 2000, @seed, renewals: 3)
+  machine.run()
+  @that("there were {machine.observations} observations", machine.observations == 149)
+  @near("the log evidence", machine.log_evidence(), -350.39, 2.0)
+  @near("the first merit", machine.estimate(merits.at(0)).mean, 19.64, 0.4)
+  @near("the second merit", machine.estimate(merits.at(1)).mean, 26.29, 0.4)
+  unseen = machine.estimate(merits.at(29))
+  @near("the merit with no harvests", unseen.mean, 24.0, 0.8)
+  @near("its deviation", unseen.deviation, 4.0, 0.5)
+}
+
+// A try at the other plot changes which records are missing, and so how far the particle has come.
+fn Checks.own_losses(edit self) {
+  var model = Model.new()
+  records = model.records([lost, 2.0, lost, 0.5, lost, 1.5])
+  (plot, x) = (model.draw(Distribution.bernoulli(0.5)), model.draw(Distribution.normal(0, 1)))
+  model.repeat(3, (edit season, i) => {
+    harvest = season.variable(records.at(plot.times(3).plus(i)))
+    season.observe(Distribution.normal(x, 0.5), harvest)
+  })
+
+  model.repeat(3, (edit season, _) => season.observe(Distribution.normal(x, 0.5), 1))
+  machine = @run(model)
+  @near("the second plot's chance", machine.estimate(plot).mean, 0.605, 0.015)
+  @near("the trait", machine.estimate(x).mean, 1.041, 0.01)
+  @near("the log evidence", machine.log_evidence(), -4.319, 0.06)
 }
 
 fn Checks.counts(edit self) {
@@ -217,6 +260,8 @@ type Case =
   | small_trial
   | large_trial
   | unrenewed_trial
+  | stormy_trial
+  | own_losses
   | counts
   | insisting
   | branching
@@ -232,6 +277,8 @@ fn main() -> u8 {
       :small_trial => checks.small_trial()
       :large_trial => checks.large_trial()
       :unrenewed_trial => checks.unrenewed_trial()
+      :stormy_trial => checks.stormy_trial()
+      :own_losses => checks.own_losses()
       :counts => checks.counts()
       :insisting => checks.insisting()
       :branching => checks.branching()
