@@ -2,7 +2,7 @@
 
 ## Open questions
 - Should every NaN that's observed count as missing? Here only one that comes from a lost record does. One that the model makes from numbers that are there, such as the logarithm of -1, is still a fault, by rule 7.
-- Should a renewal's try be able to reach a missing value before any particle has? Such a try has always been turned down, with no fault, so rule 14 keeps it that way until some particle meets a missing value in an ordinary step. It only matters if draws choose the record, and no particle happens to choose a lost one. The estimate then leaves those choices out, as it would without renewals.
+- Should a result change if only a renewal's try reaches a lost record? That needs a draw to choose the record, and no particle to choose a lost one by itself. Such a model used to run with no fault, but its tries were turned down there, so one whose exact answer is 8 gave 4.9. Rules 7, 10 and 13 call for the right answer, and rules 9 and 14 for the old one. It now gives the right one.
 
 ## Rules that must always hold
 1. Resampling leaves me exactly as many particles as I asked for.
@@ -39,7 +39,6 @@
 - A particle passes over the observation of a missing value: it isn't weighed, doesn't pause and counts no observation. Observing any other NaN, or an infinity, is a fault.
 - A missing value's distribution isn't worked out, so even a bad index there is no fault. A bad index in the value itself is one, even if another part of the value is missing.
 - Anywhere else, a missing value is a fault as any NaN is: as an index, a count, a condition, an estimate, or a parameter of a draw or of a value that's there.
-- With renewals, the steps that are taken again at the first missing value may keep other tries than they did the first time. `observations`, `resamplings`, `tried` and `kept` count just the first time.
 - Observing a value that a distribution can't give rules the particle out. That includes 0 for gamma, log-normal and beta, and 1 for beta.
 - A draw that's too near 0 or 1 for an F64 is moved just inside its range, and isn't a fault. So a gamma, log-normal or beta draw is at least 2.2e-308, and a beta draw is at most 1 - 1.1e-16. A draw that's too large for an F64 is infinite, which is a fault if it's then a parameter, observed or estimated.
 - A record that's wildly unlikely for every particle doesn't erase what the others said. But a particle's log weight is an F64, measured from the best one's. So one that falls 1e16 behind and later catches up has lost its earlier weight.

@@ -4,7 +4,8 @@ import random { Rng }
 import ./families { Family }
 
 // A try would rule its particle out or cause a fault, or it lost by chance.
-internal data TurnedDown {}
+// It `may_be_missing` if the fault is one that a missing value causes until it's passed over.
+internal data TurnedDown { may_be_missing: Bool = false }
 
 internal type Law { family: Family, first: F64, second: F64 }
 

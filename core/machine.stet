@@ -9,7 +9,7 @@ import ./missing { passing_over_missing }
 import ./model { Model }
 import ./population { Population, usual_block_size }
 import ./program { Program }
-import ./renewal { Renewer }
+import ./renewal { Renewer, Tries }
 import ./resampling { ParticleCount }
 import ./tracing { Past }
 import ./weights { Threshold }
@@ -97,7 +97,7 @@ pub fn Machine.step(edit self) -> Bool fails Fault uses nothing {
   if @state is :finished { return false }
   if @population.resample_if_uneven(@resample_below) {
     @resamplings += 1
-    tries = @renewer.renew(edit @population, Past { program: @program, steps: @observations })
+    tries = @renew()
     @tried += tries.tried
     @kept += tries.kept
   }
@@ -117,18 +117,24 @@ pub fn Machine.step(edit self) -> Bool fails Fault uses nothing {
   has_observed
 }
 
+fn Machine.renew(edit self) -> Tries {
+  proved require @state is :running
+  claim @population.size() == old @population.size()
+
+  tries = @renewer.renew(edit @population, Past { program: @program, steps: @observations })
+  if tries.may_be_missing and @rewrite() { @start_again() } else { tries }
+}
+
 // Finishes a step that failed, if that was only for a missing value.
-//
-// The program isn't rewritten until then. So a model that never observes one, such as one that
-// tests for them by hand, keeps its own instructions, layout and renewals.
 fn Machine.recover(edit self, found: Fault) -> Bool fails Fault {
   proved require @state is :failed(_) and not @history.is_mixed_up
   claim @population.size() == old @population.size()
 
   var fault = found
   if fault is not :ruled_out and @rewrite() {
+    _ = @start_again()
     {
-      has_observed = @take_steps_again(expects_fault: false)
+      has_observed = @population.advance(@program)
       @state = :running
       return has_observed
     } catch again {
@@ -141,11 +147,14 @@ fn Machine.recover(edit self, found: Fault) -> Bool fails Fault {
   fail fault
 }
 
-// Returns whether the program changed.
+// Makes the program pass over missing values, and returns whether that changed it.
+//
+// This waits until a particle or a try may have met one. So a model that tests for them by hand
+// keeps its own instructions and layout, and so its speed.
 fn Machine.rewrite(edit self) -> Bool {
   if @is_rewritten { return false }
-  @program = passing_over_missing(@program) else return false
   @is_rewritten = true
+  @program = passing_over_missing(@program) else return false
   true
 }
 
@@ -155,16 +164,16 @@ fn Machine.first_fault(edit self) -> Fault {
   proved require @state is :failed(_)
   claim @population.size() == old @population.size()
 
-  _ = @take_steps_again(expects_fault: true) catch fault { return fault }
+  _ = @start_again()
+  @population.expect_fault()
+  _ = @population.advance(@program) catch fault { return fault }
   panic("the same seed gives the same fault")
 }
 
-// Starts again from the seed, and goes through the step that failed. Returns whether that step made
-// an observation.
-fn Machine.take_steps_again(edit self, expects_fault: Bool) -> Bool fails Fault {
-  proved require @state is :failed(_)
-  claim @population.size() == old @population.size()
-  claim if succeeds { @population.is_paused() }
+// Takes new particles from the seed through the steps so far, and through the current step's
+// resampling and renewal, if it has them. Returns that renewal's tries.
+fn Machine.start_again(edit self) -> Tries {
+  claim @population.size() == old @population.size() and @population.is_paused()
 
   @population = Population.new(
     @program,
@@ -174,17 +183,20 @@ fn Machine.take_steps_again(edit self, expects_fault: Bool) -> Bool fails Fault 
     is_taped: @renewer.rounds > 0,
   )
   @renewer = Renewer.new(@renewer.rounds, @seed)
-  var has_observed = false
+  var tries = Tries {}
   for step in 0..=@observations {
-    if @population.resample_if_uneven(@resample_below) {
-      _ = @renewer.renew(edit @population, Past { program: @program, steps: step })
+    if step > 0 {
+      _ = @population.advance(@program) catch _ { panic("this step had no fault before") }
     }
 
-    if expects_fault and step == @observations { @population.expect_fault() }
-    has_observed = @population.advance(@program)
+    tries = if @population.resample_if_uneven(@resample_below) {
+      @renewer.renew(edit @population, Past { program: @program, steps: step })
+    } else {
+      Tries {}
+    }
   }
 
-  has_observed
+  tries
 }
 
 fn Machine.check(self) fails Fault {

@@ -1,3 +1,5 @@
+import random
+import /tests/scripts
 import ./distribution { Distribution }
 import ./formula { Formula }
 
@@ -164,4 +166,21 @@ test "nor does either when the particles are renewed" {
   (least, seed) = (each(4.0, 100.0), each(1, 2))
   expect field_in_blocks(least, 128, seed, renewals: 1)
     == field_in_blocks(least, 512, seed, renewals: 1)
+}
+
+fn Machine.step_digits(edit self, quantity: Formula) -> Text {
+  has_observed = @step() catch fault { return "{fault}" }
+  "{has_observed} {@estimate(quantity).mean} {@log_evidence()} {@resamplings} {@tried} {@kept}"
+}
+
+// With so few particles, the first missing value often comes late, or in a try.
+test "no digit depends on when the program is rewritten" (seed: Int) {
+  set_time_limit(120s)
+  var rng = random.new(seed), model = Model.new()
+  script = scripts.with_harvests(scripts.any_script(edit rng), edit rng)
+  x = scripts.build(script, edit model).variables[0].value()
+  var late = Machine.new(model, [2, 3, 16][rng.below(3)], seed, 1.0, renewals: rng.below(3))
+  var early = copy late
+  if early.rewrite() { _ = early.start_again() }
+  for _ in 0..8 { expect late.step_digits(x) == early.step_digits(x) }
 }

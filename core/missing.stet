@@ -92,7 +92,17 @@ fn Rewrite.add_statement(edit self, statement: Statement) {
   }
 
   for k in 1..statement.code.size() { @places.push(Place(@to.end() + k)) }
-  @emit_code(statement.code, gate)
+  for place in statement.code.start..statement.code.end {
+    @to.emit(@from.instructions[place], gate)
+    @count_latest_as(1)
+  }
+}
+
+// A renewal judges a try partly by how many instructions it runs, and the added ones mustn't change
+// that. So those that this isn't called for count as none.
+fn Rewrite.count_latest_as(edit self, instructions: Size) {
+  @to.work.grow_to(@to.instructions.size - 1, 0)
+  @to.work.push(instructions)
 }
 
 // A call's arguments may read its function's parameters, so all are flagged before any is stored.
@@ -127,6 +137,7 @@ fn Rewrite.skip_if_missing(edit self, observation: Code, value: Term, gate: Plac
   unread = @to.allocate_pages(1)
   @to.emit(:store(unread), branch)
   @to.emit(:jump(Place(@to.end() + 1 + observation.size())), gate)
+  @count_latest_as(observation.size())
   @to.instructions[branch] = :jump_unless(@to.end())
   branch
 }

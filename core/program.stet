@@ -39,11 +39,17 @@ internal data Program {
   // For each instruction, the one that decides whether it's run. That's the test of the nearest
   // branch or loop around it, or the jump over its function.
   gates: List<Place?> = [],
+  // How many of the model's instructions each one counts as. It's empty if they're the model's own.
+  work: List<Size> = [],
   records: List<F64> = [],
   page_count: Size = 0,  // The size of a particle's memory.
 }
 
 internal fn Program.end(self) -> Place { u32(@instructions.size) }
+
+internal fn Program.work_at(self, place: Place) -> Size {
+  if @work.is_empty() { 1 } else { @work[place] }
+}
 
 internal fn Program.emit(edit self, take instruction: Instruction, gate: Place?) {
   @instructions.push(instruction)

@@ -7,13 +7,15 @@ import ./population { Population }
 import ./strides { Strides }
 import ./trace { Trace }
 import ./tracing { Past }
-import ./trying { try_offer }
+import ./trying { Outcome, try_offer }
 
-internal data Tries { tried: Size = 0, kept: Size = 0 }
+// `may_be_missing` says that some try may have been turned down just for a missing value.
+internal data Tries { tried: Size = 0, kept: Size = 0, may_be_missing: Bool = false }
 
 fn Tries.add(edit self, more: Tries) {
   @tried += more.tried
   @kept += more.kept
+  @may_be_missing = @may_be_missing or more.may_be_missing
 }
 
 internal type Renewer {
@@ -79,8 +81,12 @@ fn Renewer.run_rounds(self, draws: [F64], past: Past, edit batch: Batch, edit rn
   for _ in 0..@rounds {
     var position = 0
     while position < particle.draws.size {
-      is_kept = @try_draw(edit particle, position, past, edit batch.strides, edit rng)
-      batch.tries.add(Tries { tried: 1, kept: Int(is_kept) })
+      outcome = @try_draw(edit particle, position, past, edit batch.strides, edit rng)
+      batch.tries.add(match outcome {
+        :kept => Tries { tried: 1, kept: 1 }
+        :turned_down(why) => Tries { tried: 1, may_be_missing: why.may_be_missing }
+      })
+
       position += 1
     }
   }
@@ -101,7 +107,6 @@ fn retrace(draws: [F64], past: Past) -> Trace {
 // This share of tries is drawn afresh, and the rest shift the value that the particle has.
 const fresh_share = 0.2
 
-// Returns whether the particle kept another value.
 fn Renewer.try_draw(
   self,
   edit particle: Trace,
@@ -109,7 +114,7 @@ fn Renewer.try_draw(
   past: Past,
   edit found: Strides,
   edit rng: Rng,
-) -> Bool {
+) -> Outcome {
   (name, draw) = (particle.draws.key_at(position), particle.draws.value_at(position))
   drawn = particle.drawn(draw)
   if rng.chance(fresh_share) {
@@ -118,8 +123,8 @@ fn Renewer.try_draw(
   }
 
   distance = @strides.any_distance(name, drawn.law.spread(), edit rng)
-  shifted = drawn.shift(distance) catch TurnedDown(_) { return false }
-  is_kept = try_offer(edit particle, draw, shifted, past, edit rng)
-  if is_kept { found.note(name, distance) }
-  is_kept
+  shifted = drawn.shift(distance) catch TurnedDown(why) { return :turned_down(why) }
+  outcome = try_offer(edit particle, draw, shifted, past, edit rng)
+  if outcome is :kept { found.note(name, distance) }
+  outcome
 }

@@ -51,7 +51,7 @@ internal fn Trace.drawn(self, id: Id) -> Drawn {
   Drawn { law: from, value: @values[id] }
 }
 
-internal fn Trace.count_instruction(edit self) { @work += 1 }
+internal fn Trace.count_work(edit self, instructions: Size) { @work += instructions }
 
 internal fn Trace.add_constant(edit self, x: F64) -> Id { @push(:constant, x) }
 

@@ -17,7 +17,7 @@ test "changing a draw gives the trace that a new run would, up to any fork" (see
     before = copy traced.values
     x = before[draw] + rng.normal() * [1.0, 0.001][rng.below(2)]
     fork = traced.change(draw, x, (was, _) => was.value + F64(rng.below(2))) catch _ {
-      expect traced.afresh(past) fails TurnedDown {}
+      expect traced.afresh(past) fails TurnedDown { .. }
       traced.undo()
       continue
     }

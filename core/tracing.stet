@@ -21,8 +21,8 @@ internal fn Past.trace(
 ) -> Trace fails TurnedDown {
   var run = Run { trace: Trace.new() }, place: Place = 0, steps = 0
   while steps < @steps and place < @program.end() {
-    if run.trace.work == most_work { fail TurnedDown {} }
-    run.trace.count_instruction()
+    run.trace.count_work(@program.work_at(place))
+    if most_work is some(most) and run.trace.work > most { fail TurnedDown {} }
     instruction = @program.instructions[place]
     place += 1
     match instruction {
@@ -40,6 +40,7 @@ internal fn Past.trace(
       }
       :observe(family) => {
         (value, second, first) = (run.pop_id(), run.pop_id(), run.pop_id())
+        if run.trace.values[value].is_nan() { fail TurnedDown { may_be_missing: true } }
         _ = run.trace.add(:observe(family, first, second, value))
         steps += 1
       }
@@ -162,7 +163,9 @@ fn Run.pop_pinned(edit self) -> F64 fails TurnedDown { @pop_deciding(id => :pin(
 
 fn Run.pop_address(edit self, span: Span) -> Size fails TurnedDown {
   index = @pop_pinned()
-  address_of(index, span) catch _ { fail TurnedDown {} }
+
+  // The index may be in a missing value's distribution.
+  address_of(index, span) catch _ { fail TurnedDown { may_be_missing: true } }
 }
 
 // Pops a number that decides what the particle does next. The trace notes it, unless it's fixed.

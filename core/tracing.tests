@@ -68,9 +68,11 @@ test "there's no trace of a particle that would fault, unless the fault is in a 
   var model = Model.new()
   x = model.draw(Distribution.normal(0, 1))
   model.insist(1)
-  each(Hazard.all).add(x, edit model)
+  hazard = each(Hazard.all)
+  hazard.add(x, edit model)
   expect Past { program: model.program, steps: 2 }.trace((_, _) => 1.0) succeeds
-  expect Past { program: model.program, steps: 2 }.trace((_, _) => -1.0) fails TurnedDown {}
+  expect Past { program: model.program, steps: 2 }.trace((_, _) => -1.0) fails TurnedDown(why)
+    and why.may_be_missing == (hazard is :observed | :read | :put | :record)
   expect Past { program: model.program, steps: 1 }.trace((_, _) => -1.0) succeeds
 }
 
@@ -90,4 +92,19 @@ test "a draw keeps its name, however many were made before it" {
   names = [0.0, 1.0, 2.0].map(x => past.trace((_, _) => x).draws.keys())
   expect names[0] == [0, 3, 4, 7].map(i => names[2][i])
   expect names[1] == [0, 1, 3, 4, 5, 7].map(i => names[2][i])
+}
+
+test "passing over a missing value is as much work as observing one that's there" {
+  work = [1.0, F64.nan()].map(second => {
+    var model = Model.new()
+    records = model.records([1.0, second, 1.0])
+    model.repeat(3, (edit season, i) => {
+      season.observe(Distribution.normal(0, 1), season.variable(records.at(i)))
+    })
+
+    program = passing_over_missing(model.program) else model.program
+    Past { program, steps: 9 }.trace((_, _) => 0.0).work
+  })
+
+  expect work[0] == work[1]
 }

@@ -15,27 +15,28 @@ const redrawing_share = 0.2
 
 type Try { redraws: Bool, gain: F64 }
 
-// Returns whether the particle kept the offer.
+internal type Outcome = kept | turned_down(TurnedDown)
+
 internal fn try_offer(
   edit particle: Trace,
   draw: Id,
   offer: Offer,
   past: Past,
   edit rng: Rng,
-) -> Bool {
+) -> Outcome {
   // A try that's turned down leaves the particle's draws, and all that follows from them.
-  claim result
+  claim result is :kept
     or identical(particle.draws, old particle.draws)
       and identical(particle.values, old particle.values)
 
-  if offer.value == particle.values[draw] { return false }
+  if offer.value == particle.values[draw] { return :turned_down(TurnedDown {}) }
   var attempt = Try { redraws: rng.chance(redrawing_share), gain: offer.gain }
-  attempt.make(edit particle, draw, offer.value, past, edit rng) catch TurnedDown(_) {
+  attempt.make(edit particle, draw, offer.value, past, edit rng) catch TurnedDown(why) {
     particle.undo()
-    return false
+    return :turned_down(why)
   }
 
-  true
+  :kept
 }
 
 fn Try.make(edit self, edit particle: Trace, draw: Id, x: F64, past: Past, edit rng: Rng)

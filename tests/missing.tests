@@ -287,3 +287,50 @@ test "the largest array can hold a missing value" {
   for plot in [0, last, last - 1] { model.observe(Distribution.normal(0, 1), field.at(plot)) }
   expect ending(model) == "2 observed"
 }
+
+// The record for a trait above `limit` is lost. The other records put the trait near 8.
+fn renewed_digits(limit: F64, tests_by_hand: Bool) -> Text {
+  var model = Model.new()
+  x = model.draw(Distribution.normal(0, 1))
+  record = model.records([1.0, lost]).at(x.is_above(limit))
+  model.when(if tests_by_hand { record.is_finite() } else { Formula.of(1) }, (edit known) => {
+    known.observe(Distribution.normal(0, 1), record)
+  })
+
+  model.repeat(8, (edit season, _) => season.observe(Distribution.normal(x, 1), 9))
+  machine = run(model, 200, renewals: 3)
+  "{machine.estimate(x).mean} {machine.log_evidence()} {machine.kept}"
+}
+
+// These digits are from before missing values were passed over.
+test "a model that tests for lost records by hand keeps its digits" {
+  expect renewed_digits(0.0, tests_by_hand: true) == "7.958597384209019 -81.78683970050885 1628"
+  expect renewed_digits(5.0, tests_by_hand: true) == "7.965283658580714 -57.14978384819443 1146"
+}
+
+test "a lost record doesn't hold a trait back, even if only a try reaches it" {
+  limit = each(0.0, 5.0)
+  expect renewed_digits(limit, tests_by_hand: false) == renewed_digits(limit, tests_by_hand: true)
+}
+
+// The loop makes some tries run far longer than their particles, and the root turns others down.
+fn root_digits(has_lost_record: Bool) -> List<Text> {
+  var model = Model.new()
+  records = model.records([0.0, if has_lost_record { lost } else { 0.0 }])
+  x = model.draw(Distribution.normal(1, 0.2))
+  total = model.variable(0)
+  model.repeat(model.draw(Distribution.uniform(0, 6)).exp().floor(), (edit day, _) => {
+    day.set(total, records.at(0).plus(total))
+  })
+
+  model.when(x.is_below(0), (edit _side) => {})
+  model.repeat(6, (edit season, _) => {
+    season.observe(Distribution.normal(-1, 0.3), x.sqrt().plus(total))
+  })
+
+  digits(model, x.sqrt(), 40, renewals: 2)
+}
+
+test "a try that makes a NaN is still turned down, and a lost record that's unused changes nothing" {
+  expect root_digits(has_lost_record: true) == root_digits(has_lost_record: false)
+}
