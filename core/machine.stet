@@ -88,10 +88,24 @@ pub fn Machine.step(edit self) -> Bool fails Fault uses nothing {
   claim @resamplings == old @resamplings + Int(is_due)
 
   // A renewal follows each resampling, before the particles go on, and happens at no other time.
-  claim if succeeds { Renewer.renew.calls.size == Int(is_due) }
+  // That includes the earlier ones, which the step that rewrites the program makes again.
+  claim if succeeds { Machine.renew.calls.size == Int(is_due) }
+  claim if succeeds { Renewer.renew.calls.size == Population.resample.calls.size }
+  claim if succeeds and @is_rewritten == old @is_rewritten {
+    Renewer.renew.calls.size == Int(is_due)
+  }
+
   claim before Population.advance { not is_due or Renewer.renew called }
   claim @renewer.rounds == old @renewer.rounds
   claim if not is_due or @renewer.rounds == 0 { @tried == old @tried and @kept == old @kept }
+
+  // The program changes at most once, and only for a fault or for a try that may be missing a
+  // value.
+  claim not old @is_rewritten and @is_rewritten
+    or @is_rewritten == old @is_rewritten and identical(@program, old @program)
+  claim if @is_rewritten != old @is_rewritten {
+    Population.advance failed _ or Renewer.renew returned Tries { may_be_missing: true, .. }
+  }
 
   @check()
   if @state is :finished { return false }
@@ -174,6 +188,7 @@ fn Machine.first_fault(edit self) -> Fault {
 // resampling and renewal, if it has them. Returns that renewal's tries.
 fn Machine.start_again(edit self) -> Tries {
   claim @population.size() == old @population.size() and @population.is_paused()
+  claim Renewer.renew.calls.size == Population.resample.calls.size
 
   @population = Population.new(
     @program,

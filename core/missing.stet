@@ -14,7 +14,7 @@ internal fn passing_over_missing(program: Program) -> Program? {
   all = statements_of(program)
   var rewrite = Rewrite {
     from: program,
-    to: Program { records: program.records, page_count: program.page_count },
+    to: Program { records: copy program.records, page_count: program.page_count },
   }
 
   rewrite.add_flags(all)
