@@ -1,6 +1,7 @@
 // Checks that a seed still gives the very answers that were recorded for it here. It
 // makes up models that use every family, operation and statement, some of which end in a fault, and
-// hashes all that a caller can read from them but their use of memory.
+// hashes all that a caller can read from them but their use of memory. It does that again with lost
+// harvests observed all through them, which mustn't change a digit.
 //
 // `answers FIRST END` prints those models' answers instead, so that two builds can be compared.
 
@@ -26,6 +27,7 @@ data Scope {
   is_in_step: Bool,          // Whether only the statements that all particles run may observe.
   is_divided: Bool = false,  // Whether only some of the particles may run the current block.
   is_careless: Bool,         // Whether a parameter or an index may be out of range.
+  has_losses: Bool,
 }
 
 fn pick<T: Copy>(items: [T], edit rng: Rng) -> T { items[rng.below(items.size)] }
@@ -104,6 +106,7 @@ fn Scope.add_block(edit self, depth: Int, is_divided: Bool, edit model: Model, e
 fn Scope.add_statement(edit self, depth: Int, edit model: Model, edit rng: Rng) {
   (term, variable) = (@term(2, edit rng), pick(@variables, edit rng))
   (from, value) = @distribution(edit rng)
+  if @has_losses { model.observe(from, model.variable(F64.nan())) }
   may_observe = not (@is_in_step and @is_divided)
   match rng.below(if depth == 0 { 13 } else { 17 }) {
     0 | 1 => {
@@ -137,7 +140,7 @@ fn Scope.add_statement(edit self, depth: Int, edit model: Model, edit rng: Rng) 
   }
 }
 
-fn any_model(edit model: Model, edit rng: Rng) -> Scope {
+fn any_model(has_losses: Bool, edit model: Model, edit rng: Rng) -> Scope {
   traits = List.filled_by(3, _ => model.draw(Distribution.normal(0, 1)))
   var scope = Scope {
     variables: traits.map(drawn => model.variable(drawn)),
@@ -147,6 +150,7 @@ fn any_model(edit model: Model, edit rng: Rng) -> Scope {
     pass: Formula.of(0),
     is_in_step: rng.chance(0.7),
     is_careless: rng.chance(0.25),
+    has_losses,
   }
 
   for _ in 0..2 {
@@ -172,9 +176,9 @@ fn describe(machine: Machine, quantity: Formula) -> Text {
   "{estimate.mean} {estimate.deviation} {estimate.effective_values} {estimate.quantile(0.3)}\n"
 }
 
-fn answers(seed: Int) -> Text {
+fn answers(seed: Int, has_losses: Bool = false) -> Text {
   var rng = random.new(seed), model = Model.new(), text = "model {seed}\n"
-  scope = any_model(edit model, edit rng)
+  scope = any_model(has_losses, edit model, edit rng)
   count = pick([1, 7, 40, 129, 300, 1000, 2500, 4099], edit rng)
   var machine = Machine.new(model, count, seed, pick([0.0, 0.5, 0.5, 0.9, 1.0], edit rng))
   loop {
@@ -196,10 +200,10 @@ fn answers(seed: Int) -> Text {
 }
 
 // FNV-1a
-fn hash_of_batch(number: Int) -> u64 {
+fn hash_of_batch(number: Int, has_losses: Bool) -> u64 {
   var hash: u64 = 0xcbf29ce484222325
   for seed in number * batch..(number + 1) * batch {
-    for byte in answers(seed).bytes { hash = (hash ^ u64(byte)) *% 0x100000001b3 }
+    for byte in answers(seed, has_losses).bytes { hash = (hash ^ u64(byte)) *% 0x100000001b3 }
   }
 
   hash
@@ -211,7 +215,11 @@ fn main() -> u8 {
     return 0
   }
 
-  hashes = List.filled_by(recorded.size, hash_of_batch)
-  Console.print(hashes.map(hash => "0x{hash.hex(16)}").join(", "))
-  if hashes == recorded { 0 } else { 1 }
+  for has_losses in [false, true] {
+    hashes = List.filled_by(recorded.size, number => hash_of_batch(number, has_losses))
+    Console.print(hashes.map(hash => "0x{hash.hex(16)}").join(", "))
+    if hashes != recorded { return 1 }
+  }
+
+  0
 }
