@@ -18,7 +18,7 @@
 11. A renewed particle is always one that my model could have produced: everything in it agrees with its draws, and no record so far rules it out.
 12. Without renewals, I get the result that I got before.
 13. A missing harvest tells the machine nothing: my estimates and evidence are those of the records that I do have.
-14. A model that ran without a fault before missing values were passed over gives me the result that it gave then.
+14. A model that ran without a fault before missing values were passed over gives me the result that it gave then. The second open question has the one exception.
 
 ## Other rules
 - Weights are too uneven when the effective number of particles is below half of their count, or below the caller's own share.
@@ -31,7 +31,7 @@
 - A block whose closure swaps the model for one that didn't begin that block is a mix-up too.
 - If several particles would fault, the same seed always reports the same one. Finding it runs the model again up to that step, with its renewals.
 - `memory_use` counts 16 words as a page and 16 links as a table. It includes dead families that haven't been pruned yet and the draws that are kept for renewals, and leaves out weights, random streams and scratch space.
-- There can be from 1 to 2^31 particles, and an array can have up to 2^53 elements. A model whose arrays and frames take more than 2^56 words in all, which is eight such arrays, may panic. Once a missing value has been passed over, an array or a variable that may hold one counts twice.
+- There can be from 1 to 2^31 particles, and an array can have up to 2^53 elements. A model whose arrays and frames take more than 2^56 words in all, which is eight such arrays, may panic. An array that may hold a missing value counts twice.
 - At a resampling, a weight below the best one times the particle count over 2^61 counts as zero.
 - Every number is an F64. An index or a loop's count has to be whole, and isn't rounded.
 - A variable that a particle hasn't reached is 0. One in a block that it skips keeps its last value. An array isn't cleared when a loop or a call passes its declaration again.

@@ -29,7 +29,7 @@ demo/main.stet compares three banana hybrids' yield, drought loss and disease ri
 | Call on a Model | What each particle does |
 |-|-|
 | `draw(distribution)` | Draws a number. The call returns a formula for it. |
-| `observe(distribution, value)` | Is weighed by how likely the value was, and pauses. |
+| `observe(distribution, value)` | Is weighed by how likely the value was, and pauses. It passes over a missing value. |
 | `insist(condition)` | Is ruled out if the condition is 0, and pauses. |
 | `variable(initial)`, `set(variable, value)` | Keeps a number of its own. Read it by `variable.value()`. |
 | `array(size)`, `put(array, index, value)` | Keeps an array of its own, at first all zeros. Read it by `array.at(index)`. |
@@ -45,6 +45,15 @@ A formula is worked out wherever it's used, from what the variables hold then. T
 **Build a long sum as `total.plus(term)`.** With 50,000 terms and 1,000 particles, that takes 0.02 s. `term.plus(total)` copies the total for each term and holds all the terms at once, which takes 7 s and 422 MB.
 
 **A draw that's too near 0 or 1 for an F64 is moved just inside its range,** so that a vague prior such as gamma(0.001, 1000) can be used. An estimate that depends on just how near such draws were, such as their logarithm, is then wrong. Before any records, that prior's logarithm averages -505, and not -994.
+
+### Missing records
+**Mark a lost harvest as `F64.nan()`, and observe it like any other,** as in `model.records([24.1, F64.nan(), 22.9])`. A particle passes over a missing value. It isn't weighed and doesn't pause, so that adds nothing to the evidence or to `observations`. The distribution isn't even worked out, so its parameters may be lost too. Particles that look up different records each pass over their own, with or without renewals.
+
+- Whatever is worked out from a lost record is missing too, such as its logarithm or the sum of two cuts, even by way of variables, arrays and functions. Only `is_finite` makes a number from one.
+- **A NaN that the model makes from numbers that are there is still a fault.** The logarithm of a harvest of -1 is a mistake, and not a lost harvest. So is observing an infinity, or a value with an index outside its records.
+- Only an observed value can be passed over. A lost record is a fault as an index, a count or a condition, or as a parameter of a draw or of a value that's there. Put those in a branch on `is_finite`.
+
+At the first missing value, the machine takes its steps so far again, once. So a run whose only lost record is its last takes two or three times as long. If draws decide which values are missing, the particles may pause at different observations, so the model's arrays go in page tables, which are slower.
 
 ### What belongs to a model
 A variable, array, list of records or function belongs to the model that made it. So does the formula for a draw, a call's answer, a parameter or a loop's pass. A formula or distribution belongs if all its parts do, and plain numbers belong everywhere. A copy of a model keeps what was made before the copy, and a machine has its model as it stood when the machine was made.
@@ -128,6 +137,7 @@ The time goes with the particles, times the rounds, times the resamplings, times
 - **Columns.** A variable or an element is a page with a number for each of a block's particles, or just one number if they all agree. Assigning it shares the page.
 - **Ancestry.** A resampling hands the survivors' new words to a generation that nobody writes to. A clone is one link to its parent's row there, whatever the memory's size. A formula of inherited words is worked out for each ancestor, and not for each clone. Rows with no descendants are pruned from time to time.
 - **Page tables.** An array goes in a copy-on-write tree for each particle instead, if particles may index it differently, if only some may write to it, or if they may pause at different observations. Such a model runs its steps on one core.
+- **Missing values.** The model runs as you wrote it until a step faults, or a try observes a NaN or has a bad index. Then it's rewritten, with a flag beside each record, variable and array that can be missing, and a branch on those around each observation that reads one. The particles start again from the seed.
 - **Renewals.** Each particle is traced by itself, to find what depends on each draw, and its tries are judged by the rule of Metropolis and Hastings. The blocks then run again from the start with the draws that were kept. How far a try moves is learned from the tries that the last 256 or so particles kept. Those may be relatives, which could bias the evidence in principle. In trials with 3 to 300 particles, its average was within 0.3% of the exact one, which was within their noise.
 
 bench/yearly/main.stet is a breeding team's yearly analysis. These times are from four cores of a 2.7 GHz Xeon with AVX-512, where they vary by about a fifth.
@@ -164,10 +174,14 @@ These are proved of the code that runs, for any number of particles and blocks. 
 - Each particle starts with its own numbered stream of the seed. A resampling copies no stream, and a group's draws leave those of paused and waiting particles alone. That differently numbered streams differ is the `random` package's promise. That a draw uses and advances each particle's own stream, and that nothing else in a step changes one, is only tested.
 
 **Renewals** (core/machine.stet, renewal.stet, replaying.stet and trying.stet)
-- A step that succeeds renews once if it resampled, before the particles go on, and otherwise not at all. That a renewal runs all your rounds, and that each tries every draw, is only tested.
+- A step that succeeds renews once if it resampled, before the particles go on, and otherwise not at all. The step that rewrites the model for missing values also takes the earlier ones again, with as many renewals as resamplings. That a renewal runs all your rounds, and that each tries every draw, is only tested.
 - Renewing changes no weight, founder or evidence, and leaves every particle paused at a place in the model. That it's the right place is only tested.
 - With 0 rounds, a renewal changes nothing in any particle, and nothing is tried or kept.
 - A try that's turned down leaves the draws in the particle's trace as they were. That the particle is then rebuilt from just those draws is only tested.
+
+**Missing values** (core/machine.stet and arithmetic.stet)
+- A step only rewrites the model if it meets a fault, or a try that may have been turned down for a missing value. No later step rewrites it again. That the rewritten model passes over just the missing values is only tested.
+- An operation on two numbers, such as a sum, gives NaN if either is NaN. For those on one number, that's only tested.
 
 **Mix-ups** (core/history.stet and machine.stet)
 - Once a model has noticed a mix-up, its machine gives that fault for every step, run, estimate, diversity and evidence. Any other model's machine starts with no fault.
@@ -178,6 +192,7 @@ The compiler also checks that making, running and estimating from a machine use 
 ## What's only tested
 - The rough count is within 0.1% of the exact one, in blocks of up to 8,192 particles. A type keeps a block from being larger.
 - On generated models, the machine agrees with a plain one that runs a particle at a time and copies everything. Those have up to three blocks. They also agree on a model in which whole blocks die out, and on that model with four full blocks of 8,192.
+- A missing value tells the machine nothing. The plain machine agrees on generated models that lose harvests, and the 600 recorded models keep their answers and faults when lost harvests are added. No digit depends on when a model is rewritten, and a NaN from a mistake is still a fault.
 - Clones never repeat each other's random numbers, and the same seed and records give the same result.
 - On generated pairs of models, a thing is accepted just by those that begin with the calls that made it, in estimates and in every kind of statement. No mix-up panics.
 - A particle that's ruled out doesn't count in an estimate.

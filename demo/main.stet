@@ -48,10 +48,8 @@ fn describe(hybrid: Hybrid, edit model: Model) -> Traits {
     season.set(soil, new_soil)
 
     season.observe(Distribution.binomial(plants_per_plot, disease_risk), infected.at(i))
-    season.when(bunches.at(i).is_finite(), (edit harvest) => {
-      expected = potential.times(Formula.of(1).minus(drought_loss.times(weather.at(i))))
-      harvest.observe(Distribution.log_normal(expected.ln().plus(soil), 0.05), bunches.at(i))
-    })
+    expected = potential.times(Formula.of(1).minus(drought_loss.times(weather.at(i))))
+    season.observe(Distribution.log_normal(expected.ln().plus(soil), 0.05), bunches.at(i))
   })
 
   Traits { potential, drought_loss, disease_risk }
