@@ -50,7 +50,7 @@ internal inline fn Binary.of(self, x: F64, y: F64) -> F64 {
 
 // statements.stet relies on this, to tell that a formula is missing from what it reads.
 internal proof fn nan_is_passed_on(binary: Binary, x: F64, y: F64) {
-  claim if x.is_nan() or y.is_nan() { binary.of(x, y).is_nan() } by { cases binary }
+  claim if x.is_nan() or y.is_nan() { binary.of(x, y).is_nan() }
 }
 
 expect Unary.all.filter(unary => not unary.of(F64.nan()).is_nan()) == [Unary.is_finite]
