@@ -53,6 +53,8 @@ A formula is worked out wherever it's used, from what the variables hold then. T
 - **A NaN that the model makes from numbers that are there is still a fault.** The logarithm of a harvest of -1 is a mistake, and not a lost harvest. So is observing an infinity, or a value with an index outside its records.
 - Only an observed value can be passed over. A lost record is a fault as an index, a count or a condition, or as a parameter of a draw or of a value that's there. Put those in a branch on `is_finite`.
 
+**A known bug: if draws decide which observations a particle passes over or skips, an estimate can be certain and wrong.** One whose exact answer is 0.05 came out as 1, with no fault, for every seed that was tried. Compare such a model's answers with those from `resample_below: 0.0`. REVIEWS.md has the case.
+
 At the first missing value, the machine takes its steps so far again, once. So a run whose only lost record is its last takes two or three times as long. If draws decide which values are missing, the particles may pause at different observations, so the model's arrays go in page tables, which are slower.
 
 ### What belongs to a model
@@ -151,36 +153,40 @@ bench/yearly/main.stet is a breeding team's yearly analysis. These times are fro
 A long history takes more memory if there are fewer resamplings, since more families survive. With 44, the peak is 97 MB. bench/unusual/main.stet times tiny machines and models that miss the fast paths. One with page tables takes 70 to 110 ns a particle and season, where one without takes 5.
 
 ## What's proved
-These are proved of the code that runs, for any number of particles and blocks. They're about calls that return, and don't rule out a panic.
+These are proved of the code that runs, for any number of particles and blocks. They're about calls that return, and don't rule out a panic. Two things are only tested throughout:
+- That an estimate or the evidence is near the exact answer.
+- That the particles get back to where they were when the machine starts again, as it does at the first missing value. Their count is proved to stay the same, but not their weights, memory or random streams.
+
+Below, a *word* is one variable or array element of a particle, and a *group* is the particles that run an instruction together.
 
 **The particle count** (core/machine.stet, population.stet and group.stet)
 - The blocks hold exactly as many particles as you asked for, each with a weight, and no step changes that.
 - Until there's a fault, every particle that isn't ruled out is paused at just one place in the model between steps. That it goes on from that place is only tested.
-- A group, which is the particles that run an instruction together, fits in its block and has no particle twice.
+- A group fits in its block and has no particle twice.
 
 **When it resamples** (core/machine.stet and weights.stet)
 - A step only resamples if the effective number of particles is below the threshold that you gave. That number is up to date when it's judged, and so are the weights when parents are chosen. The formula for the number is only tested.
-- If the number is below the threshold, the step does resample, unless a rough count of the same weights is over the threshold by 1%. That the rough count is never so far out is only tested.
+- If the number is below the threshold, the step does resample, unless a rough count of it, which is tried first for speed, is 1% over the threshold. That the rough count is never so far out is only tested.
 
 **The parents** (core/selection.stet and cloning.stet)
 - Every particle gets a parent. No parent has a weight of zero, is ruled out, or is replaced itself. That a failed `insist` or an impossible record does rule a particle out is only tested.
-- Once the weights are rounded to whole tickets, each particle gets its exact share of the places, rounded up or down.
-- They're the parents that the plain resampler in core/resampling.stet chooses from the machine's own random stream. That the stream moves on after each resampling is only tested.
+- Each particle is the parent of its share of the new ones, rounded up or down. The shares go by the weights, once those are scaled up and rounded down to whole numbers.
+- The parents are those that the plain resampler in core/resampling.stet chooses from the machine's own random stream. That the stream moves on after each resampling is only tested.
 
 **The clones** (core/cloning.stet, interpreter.stet, words.stet, memory.stet and arithmetic.stet)
 - After a resampling, and before any renewal, each particle is at its parent's place and has all of its parent's words, in columns and in page tables. Pruning changes none of them.
 - While a group runs, no word of a paused or waiting particle changes, unless the step ends in a fault. A particle that was ruled out at an earlier step may have its words overwritten.
-- Within a group, a load from a column gives each particle its own word, and a store gives each its own number and leaves its other words alone. The page tables do the same for the particles and addresses that they're given. Vector arithmetic gives each lane the plain answer for its own operands. That the interpreter passes the right particles, addresses and operands is only tested.
+- Within a group, a load from a column gives each particle its own word, and a store gives each its own number and leaves its other words alone. The page tables do the same for the particles and addresses that they're given. Vector arithmetic gives the same answers as working out one number at a time. That the interpreter passes the right particles, addresses and operands is only tested.
 - Each particle starts with its own numbered stream of the seed. A resampling copies no stream, and a group's draws leave those of paused and waiting particles alone. That differently numbered streams differ is the `random` package's promise. That a draw uses and advances each particle's own stream, and that nothing else in a step changes one, is only tested.
 
 **Renewals** (core/machine.stet, renewal.stet, replaying.stet and trying.stet)
-- A step that succeeds renews once if it resampled, before the particles go on, and otherwise not at all. The step that rewrites the model for missing values also takes the earlier ones again, with as many renewals as resamplings. That a renewal runs all your rounds, and that each tries every draw, is only tested.
+- A step that succeeds renews once if it resampled, before the particles go on, and otherwise not at all. When the machine starts again, it also makes as many renewals as resamplings. That a renewal runs all your rounds, and that each tries every draw, is only tested.
 - Renewing changes no weight, founder or evidence, and leaves every particle paused at a place in the model. That it's the right place is only tested.
 - With 0 rounds, a renewal changes nothing in any particle, and nothing is tried or kept.
-- A try that's turned down leaves the draws in the particle's trace as they were. That the particle is then rebuilt from just those draws is only tested.
+- A try that's turned down leaves the particle's list of draws as it was. That the particle is then rebuilt from just those draws is only tested.
 
 **Missing values** (core/machine.stet and arithmetic.stet)
-- A step only rewrites the model if it meets a fault, or a try that may have been turned down for a missing value. No later step rewrites it again. That the rewritten model passes over just the missing values is only tested.
+- The model is rewritten at most once, and only after a fault or a renewal that suspects a missing value. The rest is only tested: that every missing value is noticed and passed over, and that nothing else is passed over.
 - An operation on two numbers, such as a sum, gives NaN if either is NaN. For those on one number, that's only tested.
 
 **Mix-ups** (core/history.stet and machine.stet)
@@ -192,11 +198,11 @@ The compiler also checks that making, running and estimating from a machine use 
 ## What's only tested
 - The rough count is within 0.1% of the exact one, in blocks of up to 8,192 particles. A type keeps a block from being larger.
 - On generated models, the machine agrees with a plain one that runs a particle at a time and copies everything. Those have up to three blocks. They also agree on a model in which whole blocks die out, and on that model with four full blocks of 8,192.
-- A missing value tells the machine nothing. The plain machine agrees on generated models that lose harvests, and the 600 recorded models keep their answers and faults when lost harvests are added. No digit depends on when a model is rewritten, and a NaN from a mistake is still a fault.
+- A missing value tells the machine nothing, apart from the known bug under "Missing records". The plain machine agrees on generated models that lose harvests, and the 600 recorded models keep their answers and faults when lost harvests are added. No digit depends on when a model is rewritten, and a NaN from a mistake is still a fault.
 - Clones never repeat each other's random numbers, and the same seed and records give the same result.
 - On generated pairs of models, a thing is accepted just by those that begin with the calls that made it, in estimates and in every kind of statement. No mix-up panics.
 - A particle that's ruled out doesn't count in an estimate.
-- A record that's equally unlikely for every particle doesn't move an estimate, however unlikely it is.
+- A record that's equally unlikely for every particle doesn't move an estimate, however unlikely it is. That can fail if they reach it at different steps, which is the same bug.
 - The ancestry and the page tables leak no memory.
 - The vector draws, densities and estimates have the same bits as plain ones. test/answers.stet checks 600 models' answers and faults against recorded ones, on several cores.
 - Draws stay in their families' ranges, for parameters of any size. Densities add up to 1, to six places, for counts and shapes of up to 8e15.
