@@ -44,3 +44,51 @@ The first two follow from the rules for missing values, and the others are alrea
 - A million records, nearly all lost, took 0.4 s. With 4,000 observations whose records are each chosen by a draw, losing a seventh took the time from 0.3 s to 1.4 s, and it grows about in line with the size.
 - Random walks of up to 100 seasons with losses agree with and without renewals. One core gives the same digits as four.
 - Running a copy of a model that was taken inside one of its unfinished blocks still panics, with a message that says so.
+
+## 2027-01-08, at a8ff826
+The review above looked mostly at missing values. This one looks at faults, costs, large inputs and exact answers.
+
+### Bug: reporting a fault can take gigabytes, in a model that otherwise takes 55 MB
+The model adds up ten years of hourly temperatures in a table, and then observes a count of sick plants. That plot's count of plants is lost, as at the end of the ticket's case 5.
+
+```stet
+hours = 87_600  // Try 8_760 first, which takes 3.7 GB.
+plants = F64.nan()
+var model = Model.new()
+warmth = model.records(List.filled_by(hours, h => F64(20 + h % 9)))
+heat = model.array(hours + 1)
+model.repeat(hours, (edit s, h) => s.put(heat, h.plus(1), heat.at(h).plus(warmth.at(h))))
+slope = model.draw(Distribution.normal(0, 0.1))
+model.observe(Distribution.binomial(plants, slope.times(heat.at(hours)).over(hours).logistic()), 2)
+var machine = Machine.new(model, particles: 50_000, seed: 1)
+machine.run()
+```
+
+**The right answer:** the fault for the binomial's parameter, at about the cost of two runs. Rule 7 in NOTES.md promises a failure, and the only cost that it gives for finding one is to run the model again up to that step. With `plants = 12.0`, the whole run takes 0.1 s and 55 MB.
+
+**What it did:** it had taken 12 GB after 3 s, with no fault yet, and I stopped it. Smaller tables do give the fault, and by those this one needs about 37 GB. So on an ordinary computer, a slip in the records uses up the memory, and the caller gets no fault to catch or read.
+
+| `hours` | Peak memory |
+|-|-|
+| 3,650 | 1.6 GB |
+| 8,760 | 3.7 GB |
+| 26,280 | 11.1 GB |
+
+- It needs no lost record. A normal with a deviation of 0 does the same.
+- With `model.insist(1)` after the loop, the full table gives the fault in 0.1 s and 53 MB.
+- The time can jump too. With a running total in place of the table and 200,000 particles, a run takes 0.14 s, but a seed with a rare bad draw takes 4.4 s to report it.
+
+### Gaps for the owner to decide on
+README.md gives the rule behind each, but a reader wouldn't expect these results from it.
+1. **A forecast can be far out while its `effective_values` is perfect, with no renewals.** Draw `potential` from normal(20, 2), observe 32 four times from normal(`potential`, 0.5), and draw next season's yield from that normal too. With 10,000 particles and seed 1, it's 28.0 ± 0.5 for an exact 31.8 ± 0.6. Its `effective_values`, which README.md says to look at, is 10,000, and so is `effective_particles`. The trouble shows only in the founders, or in an estimate of `potential` itself.
+2. **A growth curve that's built as one formula triples in cost with each week.** Repeat `mass = mass.plus(rate.times(mass).times(Formula.of(1).minus(mass.over(30))))` in the caller's own loop, and observe it with 1,000 particles. Fifteen weeks take 9 s and 3.3 GB, and I stopped 20 at 12 GB. With a variable for each week, 20 take 0.01 s.
+3. **A branch that observes once on each side gives every particle its own copy of a table that's the same for all.** With the table above at 8,760 hours and 50,000 particles, letting a drawn gene choose between two observations by `when_else` takes a run from 0.02 s and 15 MB to 16 s and 3.8 GB. README.md says that page tables are slower, but not that they can take so much more memory.
+4. **Renewals pay for work that depends on no draw.** A model that totals 87,600 temperatures, and then makes one draw and one observation, takes 0.03 s with 50,000 particles. With one round of renewal, at its only resampling, it takes 122 s. README.md says that a try costs as much as what depends on its draw.
+
+### Also tried, with no bug found
+- 1,046 generated models with whole-number draws, against exact answers from listing every outcome, and about 200 with all eight families, against a separate sampler. They had functions of two arguments, functions and variables declared inside blocks, counters as indexes, empty blocks and tiny arrays. Each ran on 24 seeds, some negative, with and without renewals, and with several machines at once.
+  - None panicked, all 33 with a reachable bad index gave its fault, and a machine that was copied after a step ended with its original's evidence.
+  - Three were flagged as off. One was noise. One has draws that decide its observations, like the first review's bug, and is right with 20,000 particles. One seems to turn on a path too rare for my sampler, and the machine gives it one answer with renewals or with a million particles. Eleven others lost every particle on some seed, but only with resampling turned off.
+- Histories of up to 32,000 seasons that resample at each one and read far back, in columns and in page tables. The time grows in line with the seasons, and the memory stays under 20 MB.
+- 50 million particles (10 s and 6.9 GB), one and two particles, and 100,000 observations of one draw with renewals.
+- README.md's two programs, in a new project that took the package by `stet add`. They print the same with `--dev` as without.
