@@ -127,3 +127,32 @@ test "a block can't be finished in another model" {
 
   expect outcome(() => { _ = after_running(model) }) == mix_up
 }
+
+type Block = branch | passes | function
+
+test "a copy that's taken inside a block is a mix-up, and the finished model isn't" {
+  var model = Model.new(), unfinished = Model.new()
+  x = model.draw(Distribution.normal(0, 1))
+  match each(Block.all) {
+    :branch => model.when(x.is_above(0), (edit body) => { unfinished = observed(x, edit body) })
+    :passes => model.repeat(2, (edit body, _) => { unfinished = observed(x, edit body) })
+    :function => _ = model.function<0>((edit body, _) => {
+      unfinished = observed(x, edit body)
+      x
+    })
+  }
+
+  var machine = Machine.new(unfinished, 100, seed: 1)
+  expect outcome(() => { _ = machine.step() }) == mix_up
+  expect outcome(() => machine.run()) == mix_up
+  expect refuses(machine, x)
+  expect outcome(() => { _ = machine.diversity() }) == mix_up
+  expect outcome(() => { _ = machine.log_evidence() }) == mix_up
+  expect after_running(model).estimate(x) succeeds
+}
+
+// Adds an observation, and returns a copy of the model.
+fn observed(x: Formula, edit model: Model) -> Model {
+  model.observe(Distribution.normal(x, 1), 1)
+  model
+}
