@@ -28,7 +28,7 @@
 - A particle that's ruled out stops running, so it causes no later fault. A fault in any other particle stops the machine for good. A fault in an estimate doesn't, and nor does one in a renewal's try, which is turned down.
 - A machine that has stopped with a fault gives that fault for every estimate, even of something that doesn't belong.
 - When models are compared for the same beginning, 5 and 5.0 are the same number and so are all NaNs, but 0 and -0 differ. A parameter or a loop's pass is made before its body, and a function after its body.
-- A block whose closure swaps the model for one that didn't begin that block is a mix-up too.
+- A block whose closure swaps the model for one that isn't directly inside that block is a mix-up too.
 - If several particles would fault, the same seed always reports the same one. Finding it runs the model again up to that step, with its renewals.
 - `memory_use` counts 16 words as a page and 16 links as a table. It includes dead families that haven't been pruned yet and the draws that are kept for renewals, and leaves out weights, random streams and scratch space.
 - There can be from 1 to 2^31 particles, and an array can have up to 2^53 elements. A model whose arrays and frames take more than 2^56 words in all, which is eight such arrays, may panic. An array that may hold a missing value counts twice.

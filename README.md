@@ -62,6 +62,7 @@ A variable, array, list of records or function belongs to the model that made it
 
 - Estimating something that doesn't belong fails with the fault `mixed_up`. The machine can still be run and asked for other estimates.
 - If a statement uses something that doesn't belong, the model's machine has that fault from the start, even if no particle would reach the statement. Every step, run, estimate, diversity and evidence gives it.
+- So does the machine of a model that's still inside one of its own branches, loops or functions, such as a copy that was taken there.
 
 **Models that begin with the same calls, numbers and records can't be told apart in that beginning,** so what they made there belongs to both. If each hybrid's model draws `potential` from the same prior before it adds its records, any of their machines takes any of those for its own. Add the records first to have that slip refused.
 
@@ -190,8 +191,8 @@ Below, a *word* is one variable or array element of a particle, and a *group* is
 - An operation on two numbers, such as a sum, gives NaN if either is NaN. For those on one number, that's only tested.
 
 **Mix-ups** (core/history.stet and machine.stet)
-- Once a model has noticed a mix-up, its machine gives that fault for every step, run, estimate, diversity and evidence. Any other model's machine starts with no fault.
-- An estimate only succeeds if each thing that its formula lists has a fingerprint that the model had when the machine was made. That formulas list all their parts, that statements check all they use, and that fingerprints tell different calls apart are only tested.
+- If a model has noticed a mix-up, or has a block open, its machine gives that fault for every step, run, estimate, diversity and evidence. Any other model's machine starts with no fault.
+- An estimate only succeeds if each thing that its formula lists has a fingerprint that the model had when the machine was made. That formulas list all their parts, that statements check all they use, that each block is noted as open, and that fingerprints tell different calls apart are only tested.
 
 The compiler also checks that making, running and estimating from a machine use no clock, system randomness or other outside input, and that blocks on different cores can't write to each other's columns or to the ancestry.
 
@@ -200,7 +201,7 @@ The compiler also checks that making, running and estimating from a machine use 
 - On generated models, the machine agrees with a plain one that runs a particle at a time and copies everything. Those have up to three blocks. They also agree on a model in which whole blocks die out, and on that model with four full blocks of 8,192.
 - A missing value tells the machine nothing, apart from the known bug under "Missing records". The plain machine agrees on generated models that lose harvests, and the 600 recorded models keep their answers and faults when lost harvests are added. No digit depends on when a model is rewritten, and a NaN from a mistake is still a fault.
 - Clones never repeat each other's random numbers, and the same seed and records give the same result.
-- On generated pairs of models, a thing is accepted just by those that begin with the calls that made it, in estimates and in every kind of statement. No mix-up panics.
+- On generated pairs of models, a thing is accepted just by those that begin with the calls that made it, in estimates and in every kind of statement. No mix-up panics, and nor does a copy that's taken or swapped in at any point of a nest of blocks.
 - A particle that's ruled out doesn't count in an estimate.
 - A record that's equally unlikely for every particle doesn't move an estimate, however unlikely it is. That can fail if they reach it at different steps, which is the same bug.
 - The ancestry and the page tables leak no memory.

@@ -11,7 +11,9 @@ pub type Fault =
   | bad_condition         // A branch or an `insist` depended on a NaN.
   | bad_count(F64)        // A loop's count was negative, wasn't whole, or was above 2^53.
   | bad_estimate(F64)
-  | mixed_up  // A statement or an estimate uses something that isn't part of the machine's model.
+  // A statement or an estimate uses something that isn't part of the machine's model, or the model
+  // isn't finished.
+  | mixed_up
 
 pub Fault is Shown {
   fn text(self) -> Text {
@@ -27,7 +29,7 @@ pub Fault is Shown {
       :bad_count(count) => "a loop can't repeat {count} times"
       :bad_estimate(value) => "a particle's value is {value}, so there's no estimate"
       :mixed_up => "a variable, array, record or function is from another model, or was added "
-        + "after the machine was made"
+        + "after the machine was made, or the model is still inside a branch, loop or function"
     }
   }
 }

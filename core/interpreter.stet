@@ -340,7 +340,7 @@ fn Block.run_group(
         @spread_top(context)
         check_counts(@group.numbers(0))
       }
-      :gap => panic("a model can't be run from inside one of its own blocks")
+      :gap => panic("a machine refuses a model that isn't finished")
     }
   }
 

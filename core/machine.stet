@@ -32,8 +32,8 @@ pub type Machine {
 }
   // Until there's a fault, every particle that isn't ruled out has a place in the model.
   claim @state is :failed(_) or @population.is_paused()
-  // The fault of a mixed-up model is there from the start, and stays.
-  claim if @history.is_mixed_up { @state is :failed(:mixed_up) }
+  // The fault of a mixed-up or unfinished model is there from the start, and stays.
+  claim if @history.is_refused() { @state is :failed(:mixed_up) }
 
 // The particles are resampled when their effective number is less than `resample_below` times their
 // count. So 0 means never, and 1 means whenever their weights differ. Each resampling is followed
@@ -49,21 +49,21 @@ pub fn Machine.new(
   claim result.seed == seed and result.population.has_streams_of(seed)
   claim result.renewer.rounds == renewals and result.tried == 0 and result.kept == 0
   claim identical(result.history, model.history)
-  claim result.state is :running or model.history.is_mixed_up
+  claim result.state is :running or model.history.is_refused()
 
-  // A mixed-up model's program means nothing, so it isn't even laid out.
-  is_mixed_up = model.history.is_mixed_up
-  program = if is_mixed_up { Program {} } else { copy model.program }
+  // A refused model's program means nothing, so it isn't even laid out.
+  is_refused = model.history.is_refused()
+  program = if is_refused { Program {} } else { copy model.program }
   population =
     Population.new(program, particles, seed, usual_block_size(particles), is_taped: renewals > 0)
   renewer = Renewer.new(renewals, seed)
-  state: State = if is_mixed_up { :failed(:mixed_up) } else { :running }
+  state: State = if is_refused { :failed(:mixed_up) } else { :running }
   Machine { program, history: model.history, population, seed, resample_below, renewer, state }
 }
 
 // Runs the particles to the end of the model.
 pub fn Machine.run(edit self) fails Fault uses nothing {
-  claim if old @history.is_mixed_up { fails :mixed_up }
+  claim if old @history.is_refused() { fails :mixed_up }
 
   while @step() {}
 }
@@ -74,7 +74,7 @@ pub fn Machine.run(edit self) fails Fault uses nothing {
 pub fn Machine.step(edit self) -> Bool fails Fault uses nothing {
   claim @population.size() == old @population.size()
   claim @resample_below == old @resample_below and @seed == old @seed
-  claim identical(@history, old @history) and if @history.is_mixed_up { fails :mixed_up }
+  claim identical(@history, old @history) and if @history.is_refused() { fails :mixed_up }
 
   // It only resamples if the weights, as they are at that moment, are too uneven.
   claim before Population.resample(population) {
@@ -141,7 +141,7 @@ fn Machine.renew(edit self) -> Tries {
 
 // Finishes a step that failed, if that was only for a missing value.
 fn Machine.recover(edit self, found: Fault) -> Bool fails Fault {
-  proved require @state is :failed(_) and not @history.is_mixed_up
+  proved require @state is :failed(_) and not @history.is_refused()
   claim @population.size() == old @population.size()
 
   var fault = found
@@ -221,7 +221,7 @@ fn Machine.check(self) fails Fault {
 // Estimates a formula from the observations so far. A variable that a particle hasn't reached is 0.
 // The mean of a comparison is the probability that it holds.
 pub fn Machine.estimate(self, quantity: any Operand) -> Estimate fails Fault uses nothing {
-  claim if @history.is_mixed_up { fails :mixed_up }
+  claim if @history.is_refused() { fails :mixed_up }
   claim if succeeds {
     every origin in quantity.formula().origins { @history.has(origin) }
   }
@@ -233,7 +233,7 @@ pub fn Machine.estimate(self, quantity: any Operand) -> Estimate fails Fault use
 }
 
 pub fn Machine.diversity(self) -> Diversity fails Fault {
-  claim if @history.is_mixed_up { fails :mixed_up }
+  claim if @history.is_refused() { fails :mixed_up }
 
   @check()
   @population.weights.settled(weights => {
@@ -244,7 +244,7 @@ pub fn Machine.diversity(self) -> Diversity fails Fault {
 // The logarithm of how likely the model made the observations so far. Of two models of the same
 // records, the one with more evidence fits better.
 pub fn Machine.log_evidence(self) -> F64 fails Fault {
-  claim if @history.is_mixed_up { fails :mixed_up }
+  claim if @history.is_refused() { fails :mixed_up }
 
   @check()
   @population.weights.log_evidence()

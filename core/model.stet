@@ -220,11 +220,9 @@ fn Model.emit(edit self, take instruction: Instruction) { @program.emit(instruct
 
 fn Model.add_block(edit self, gate: Place, block: fn(edit Model)) {
   outer = replace(edit @gate, gate)
-  opening = @history.make()
+  opening = @history.open_block()
   block(edit self)
-
-  // This notes where the block ends, and refuses a model that `block` swapped in for this one.
-  @history.use(opening)
+  @history.close_block(opening)
   @gate = outer
 }
 

@@ -43,8 +43,7 @@ internal fn statements_of(program: Program) -> List<Statement> {
         statement.assignments.push(Assignment { target: :array(span), value: operands[1] })
       }
       :observe(_) => statement.observed = operands[2]
-      :gap => stack.clear()  // It may stand for a branch, which would take a condition.
-      :insist | :jump(_) | :call(_) | :jump_unless(_) | :jump_back => {}
+      :insist | :jump(_) | :call(_) | :jump_unless(_) | :jump_back | :gap => {}
     }
   }
 

@@ -73,7 +73,7 @@ internal fn Past.trace(
         run.stack.push(:fixed(count))
         run.enter_scope(place)
       }
-      :gap => panic("a model can't be run from inside one of its own blocks")
+      :gap => panic("a machine refuses a model that isn't finished")
     }
   }
 

@@ -1,7 +1,7 @@
 import particles { Distribution, Formula, Machine, Model }
 
 pub const mix_up = "a variable, array, record or function is from another model, or was added "
-  + "after the machine was made"
+  + "after the machine was made, or the model is still inside a branch, loop or function"
 
 pub fn outcome(attempt: fn() fails particles.Fault) -> Text {
   attempt() catch fault { return "{fault}" }
