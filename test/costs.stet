@@ -1,8 +1,6 @@
 // Runs models that work through ten years of hourly temperatures, and checks what they cost.
-//
-// `costs NAME` runs just the case of that name.
 
-import particles { Distribution, Formula, Machine, Model }
+import particles { Distribution, Fault, Formula, Machine, Model }
 
 const hours = 87_600
 const count = 50_000
@@ -16,11 +14,36 @@ fn is_near(what: Str, found: F64, exact: F64, margin: F64) -> Bool {
   holds("{what} is {found}, for {exact} +- {margin}", (found - exact).abs() <= margin)
 }
 
-// Returns the mean temperature.
-fn add_up_heat(edit model: Model) -> Formula {
+// Ways to work out the mean temperature, none of which depends on a draw.
+type Work = in_total | in_table | by_calls | in_branches | unrolled
+
+fn Work.add_to(self, edit model: Model) -> Formula {
   warmth = model.records(List.filled_by(hours, h => F64(20 + h % 9)))
   total = model.variable(0)
-  model.repeat(hours, (edit hour, h) => hour.set(total, total.value().plus(warmth.at(h))))
+  match self {
+    :in_total => {
+      model.repeat(hours, (edit hour, h) => hour.set(total, total.value().plus(warmth.at(h))))
+    }
+    :in_table => {
+      heat = model.array(hours + 1)
+      model.repeat(hours, (edit hour, h) => {
+        hour.put(heat, h.plus(1), heat.at(h).plus(warmth.at(h)))
+      })
+
+      return heat.at(hours).over(hours)
+    }
+    :by_calls => {
+      warmer = model.function<1>((edit _body, [h]) => warmth.at(h).plus(total))
+      model.repeat(hours, (edit hour, h) => hour.set(total, hour.call(warmer, [h])))
+    }
+    :in_branches => model.repeat(hours, (edit hour, h) => {
+      hour.when(warmth.at(h).is_above(0), (edit warm) => warm.set(total, warmth.at(h).plus(total)))
+    })
+    :unrolled => {
+      for h in 0..hours { model.set(total, warmth.at(h).plus(total)) }
+    }
+  }
+
   total.value().over(hours)
 }
 
@@ -29,33 +52,39 @@ fn has_exact_slope(machine: Machine, slope: Formula) -> Bool {
     & is_near("the log evidence", machine.log_evidence(), -2.617, 0.03)
 }
 
-fn renewing() -> Bool {
+// With `has_branch`, most tries run their particle again.
+fn renewing(work: Work, has_branch: Bool) -> Bool {
   var model = Model.new()
-  heat = add_up_heat(edit model)
+  heat = work.add_to(edit model)
   slope = model.draw(Distribution.normal(0, 0.1))
+  if has_branch {
+    model.when(slope.is_below(-0.067), (edit _side) => {})
+  }
+
   model.observe(Distribution.binomial(12, slope.times(heat).logistic()), 2)
   var machine = Machine.new(model, count, seed: 1, renewals: 1)
   machine.run()
+
+  // These digits are from when each particle did all the work for itself.
+  (mean, has_digits) = (machine.estimate(slope).mean, work is :in_total and not has_branch)
   has_exact_slope(machine, slope)
     & holds("there were {machine.tried} tries", machine.resamplings == 1 and machine.tried == count)
+    & (not has_digits or is_near("the slope", mean, -0.06721740164002192, 0.0))
 }
 
-table Case | limit: Duration {
-  renewing | 5s
+fn is_quick(name: Str, limit: Duration, check: fn() -> Bool fails Fault) -> Bool {
+  start = Clock.monotonic()
+  is_right = check()
+  time = Clock.monotonic() - start
+  is_right & holds("that was {name}, in {time.ms()} ms", time <= limit)
 }
 
 fn main() -> u8 {
-  chosen = Env.args().first().map(name => "{name}")
   var are_right = true
-  for case in Case.all {
-    if chosen is some(name) and name != case.name { continue }
-    start = Clock.monotonic()
-    are_right &= match case {
-      :renewing => renewing()
+  for work in Work.all {
+    for has_branch in [false, true] {
+      are_right &= is_quick("renewing, {work.name}", 5s, () => renewing(work, has_branch))
     }
-
-    time = Clock.monotonic() - start
-    are_right &= holds("that was {case.name}, in {time.ms()} ms", time <= case.limit)
   }
 
   if are_right { 0 } else { 1 }
