@@ -125,7 +125,8 @@ fn main() {
 The time goes with the particles, times the rounds, times the resamplings, times the cost of a round. More records also bring more resamplings, so **a trial that's twice as large takes about four times as long.**
 
 - A try costs as much as the records and formulas that depend on its draw. In a trial each record depends on two draws, so a round's cost goes with the draws plus the records so far.
-- A try that changes a branch, an index or a loop's count runs its particle again from the start. If many draws do that, or if each feeds most of the records, a round's cost goes with the draws times the records. Twice the size then takes about eight times as long.
+- **Put work that depends on no draw, such as a total of temperatures, before the model's first draw.** A renewal does that part once for all the particles. Whatever comes after the first draw, each particle runs for itself at every renewal, even if it depends on no draw. With 50,000 particles, a run with one round and a total of 87,600 records takes 0.1 s if the total comes first, and over three minutes if the draw does.
+- A try that changes a branch, an index or a loop's count runs its particle again from the first draw. If many draws do that, or if each feeds most of the records, a round's cost goes with the draws times the records. Twice the size then takes about eight times as long.
 - Each particle keeps all its draws, at 8 to 16 bytes each, and a second copy during a renewal. Renewed particles no longer share their variables and arrays.
 
 | Six seasons and three rounds, on four cores | Particles | Time |
@@ -141,7 +142,7 @@ The time goes with the particles, times the rounds, times the resamplings, times
 - **Ancestry.** A resampling hands the survivors' new words to a generation that nobody writes to. A clone is one link to its parent's row there, whatever the memory's size. A formula of inherited words is worked out for each ancestor, and not for each clone. Rows with no descendants are pruned from time to time.
 - **Page tables.** An array goes in a copy-on-write tree for each particle instead, if particles may index it differently, if only some may write to it, or if they may pause at different observations. Such a model runs its steps on one core.
 - **Missing values.** The model runs as you wrote it until a step faults, or a try observes a NaN or has a bad index. Then it's rewritten, with a flag beside each record, variable and array that can be missing, and a branch on those around each observation that reads one. The particles start again from the seed.
-- **Renewals.** Each particle is traced by itself, to find what depends on each draw, and its tries are judged by the rule of Metropolis and Hastings. The blocks then run again from the start with the draws that were kept. How far a try moves is learned from the tries that the last 256 or so particles kept. Those may be relatives, which could bias the evidence in principle. In trials with 3 to 300 particles, its average was within 0.3% of the exact one, which was within their noise.
+- **Renewals.** Each particle is traced by itself from the first draw, to find what depends on each draw, and its tries are judged by the rule of Metropolis and Hastings. The blocks then run again from the start with the draws that were kept. How far a try moves is learned from the tries that the last 256 or so particles kept. Those may be relatives, which could bias the evidence in principle. In trials with 3 to 300 particles, its average was within 0.3% of the exact one, which was within their noise.
 
 bench/yearly/main.stet is a breeding team's yearly analysis. These times are from four cores of a 2.7 GHz Xeon with AVX-512, where they vary by about a fifth.
 

@@ -42,12 +42,13 @@ data Batch {
 }
 
 // Call this just after a resampling.
-internal fn Renewer.renew(edit self, edit particles: Population, past: Past) -> Tries {
+internal fn Renewer.renew(edit self, edit particles: Population, whole: Past) -> Tries {
   proved require particles.is_paused()
   claim particles.is_paused() and particles.keeps_weights_and_founders(old particles)
   claim if @rounds == 0 { identical(particles, old particles) and result == Tries {} }
 
   if @rounds == 0 { return Tries {} }
+  past = whole.with_head_start()
   (parents, seed) = (particles.latest_parents(), @stream.next())
   wave_size = parents.size.ceil_div(parents.size.ceil_div(largest_wave))
   var draws = List<List<F64>>(), tries = Tries {}

@@ -10,7 +10,26 @@ import ./program { Place, Program }
 import ./trace { Id, Name, Node, Trace, is_true }
 
 // The part of a model that the particles have run.
-internal data Past { program: read Program, steps: Size }
+internal data Past { program: read Program, steps: Size, start: Start = Start.new() }
+
+// Where each trace begins. They all read its words, and none has to copy them.
+internal type Start { run: Run, words: Map<Size, Number> = Map() }
+
+fn Start.new() -> Start { Start { run: Run { trace: Trace.new() } } }
+
+// Runs the model up to its first draw. That's the same for every particle and no try can change it,
+// so the traces leave it out. It still counts toward their work.
+internal fn Past.with_head_start(self) -> Past {
+  var run = copy @start.run
+  run.go_on(self, (_, _) => panic("this stops before a draw"), none, stops_at_draw: true) catch _ {
+    panic("the particles have taken these steps")
+  }
+
+  (words, work) = (replace(edit run.words, Map()), run.trace.work)
+  run.trace = Trace.new()
+  run.trace.count_work(work)
+  Past { ..self, start: Start { run, words } }
+}
 
 // Makes the trace of a particle whose draws are what `choose` returns. It fails if they rule the
 // particle out, cause a fault or take more than `most_work` instructions.
@@ -19,65 +38,75 @@ internal fn Past.trace(
   choose: fn(Name, Law) -> F64 fails TurnedDown,
   most_work: Int? = none,
 ) -> Trace fails TurnedDown {
-  var run = Run { trace: Trace.new() }, place: Place = 0, steps = 0
-  while steps < @steps and place < @program.end() {
-    run.trace.count_work(@program.work_at(place))
-    if most_work is some(most) and run.trace.work > most { fail TurnedDown {} }
-    instruction = @program.instructions[place]
-    place += 1
+  var run = copy @start.run
+  run.go_on(self, choose, most_work, stops_at_draw: false)
+  run.trace
+}
+
+fn Run.go_on(
+  edit self,
+  past: Past,
+  choose: fn(Name, Law) -> F64 fails TurnedDown,
+  most_work: Int?,
+  stops_at_draw: Bool,
+) fails TurnedDown {
+  while @steps < past.steps and @place < past.program.end() {
+    instruction = past.program.instructions[@place]
+    if stops_at_draw and instruction is :draw(_) { return }
+    @trace.count_work(past.program.work_at(@place))
+    if most_work is some(most) and @trace.work > most { fail TurnedDown {} }
+    @place += 1
     match instruction {
-      :compute(operation) => run.compute(operation, @program)
-      :unload(address) => run.load(address)
-      :store(address) => run.words[address] = run.pop()
+      :compute(operation) => @compute(operation, past)
+      :unload(address) => @load(address, past)
+      :store(address) => @words[address] = @pop()
       :store_element(array) => {
-        value = run.pop()
-        address = run.pop_address(array)
-        run.words[address] = value
+        value = @pop()
+        address = @pop_address(array)
+        @words[address] = value
       }
       :draw(family) => {
-        name = name_in(run.scope, place)
-        run.draw(name, family, from => choose(name, from))
+        name = name_in(@scope, @place)
+        @draw(name, family, from => choose(name, from))
       }
       :observe(family) => {
-        (value, second, first) = (run.pop_id(), run.pop_id(), run.pop_id())
-        if run.trace.values[value].is_nan() { fail TurnedDown { may_be_missing: true } }
-        _ = run.trace.add(:observe(family, first, second, value))
-        steps += 1
+        (value, second, first) = (@pop_id(), @pop_id(), @pop_id())
+        if @trace.values[value].is_nan() { fail TurnedDown { may_be_missing: true } }
+        _ = @trace.add(:observe(family, first, second, value))
+        @steps += 1
       }
       :insist => {
-        condition = run.pop_id()
-        _ = run.trace.add(:insist(condition))
-        steps += 1
+        condition = @pop_id()
+        _ = @trace.add(:insist(condition))
+        @steps += 1
       }
       :jump(target) => {
-        if target < place { run.scope = name_in(run.scope, place) }  // A loop's next pass begins.
-        place = target
+        if target < @place { @scope = name_in(@scope, @place) }  // A loop's next pass begins.
+        @place = target
       }
       :call(entry) => {
-        run.enter_scope(place)
-        place = entry
+        @enter_scope()
+        @place = entry
       }
       :jump_unless(target) => {
-        if run.pop_condition() { continue }
-        is_loop = @program.instructions[target - 1] is :jump(top) and top < place
-        if is_loop { run.leave_scope() }
-        place = target
+        if @pop_condition() { continue }
+        is_loop = past.program.instructions[target - 1] is :jump(top) and top < @place
+        if is_loop { @leave_scope() }
+        @place = target
       }
       :jump_back => {
-        run.leave_scope()
-        place = to_place(run.pop_pinned())
+        @leave_scope()
+        @place = to_place(@pop_pinned())
       }
       :check_count => {
-        count = run.pop_pinned()
+        count = @pop_pinned()
         if not is_count(count) { fail TurnedDown {} }
-        run.stack.push(:fixed(count))
-        run.enter_scope(place)
+        @stack.push(:fixed(count))
+        @enter_scope()
       }
       :gap => panic("a machine refuses a model that isn't finished")
     }
   }
-
-  run.trace
 }
 
 // A fixed number stays the same for as long as the particle's branches, indexes and counts do.
@@ -85,8 +114,10 @@ type Number = fixed(F64) | traced(Id)
 
 type Run {
   trace: Trace,
+  place: Place = 0,
+  steps: Size = 0,
   stack: List<Number> = [],
-  words: Map<Size, Number> = Map(),
+  words: Map<Size, Number> = Map(),  // Those that it has written since the start.
   scope: Name = 0,  // This stands for the calls and the passes that the particle is in.
   outer_scopes: List<Name> = [],
 }
@@ -95,26 +126,26 @@ fn name_in(scope: Name, place: Place) -> Name {
   splitmix.mix(scope +% u64(place) *% splitmix.increment)
 }
 
-fn Run.enter_scope(edit self, place: Place) {
+fn Run.enter_scope(edit self) {
   @outer_scopes.push(@scope)
-  @scope = name_in(@scope, place)
+  @scope = name_in(@scope, @place)
 }
 
 fn Run.leave_scope(edit self) {
   @scope = @outer_scopes.pop() else panic("a scope was entered")
 }
 
-fn Run.compute(edit self, operation: Operation, program: Program) fails TurnedDown {
+fn Run.compute(edit self, operation: Operation, past: Past) fails TurnedDown {
   match operation {
     :number(x) => @stack.push(:fixed(x))
-    :load(address) => @load(address)
+    :load(address) => @load(address, past)
     :element(array) => {
       address = @pop_address(array)
-      @load(address)
+      @load(address, past)
     }
     :record(span) => {
       address = @pop_address(span)
-      @stack.push(:fixed(program.records[address]))
+      @stack.push(:fixed(past.program.records[address]))
     }
     :unary(unary) => match @pop() {
       :fixed(x) => @stack.push(:fixed(unary.of(x)))
@@ -137,7 +168,9 @@ inline fn Run.draw(edit self, name: Name, family: Family, choose: fn(Law) -> F64
   @stack.push(:traced(@trace.add_draw(name, :draw(family, first, second), x)))
 }
 
-fn Run.load(edit self, address: Size) { @stack.push(@words.get(address) else :fixed(0.0)) }
+fn Run.load(edit self, address: Size, past: Past) {
+  @stack.push(@words.get(address) else past.start.words.get(address) else :fixed(0.0))
+}
 
 fn Run.push_node(edit self, node: Node) fails TurnedDown { @stack.push(:traced(@trace.add(node))) }
 

@@ -108,3 +108,25 @@ test "passing over a missing value is as much work as observing one that's there
 
   expect work[0] == work[1]
 }
+
+// All of a trace from its first draw on, and the work that it counts.
+fn after_first_draw(past: Past, seed: Int) -> Text {
+  var rng = random.new(seed)
+  traced = past.trace((_, from) => from.draw(edit rng)) catch _ { return "turned down" }
+  first = traced.draws.values().first() else Id(traced.values.size)
+  "{traced.work} {traced.draws.keys()} {traced.values[first..]}"
+}
+
+test "a head start changes nothing from the first draw on" (seed: Int) {
+  var rng = random.new(seed), model = Model.new()
+  var script = scripts.any_script(edit rng)
+
+  // The script's own draws come first, so this puts some of its other statements before them.
+  script.body = script.body[scripts.used_variables.size..] + script.body
+  _ = scripts.build(script, edit model)
+  past = Past { program: model.program, steps: 1 + rng.below(12) }
+  whole = after_first_draw(past, seed)
+  if whole != "turned down" {
+    expect after_first_draw(past.with_head_start(), seed) == whole
+  }
+}
