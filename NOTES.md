@@ -29,7 +29,7 @@
 - A machine that has stopped with a fault gives that fault for every estimate, even of something that doesn't belong.
 - When models are compared for the same beginning, 5 and 5.0 are the same number and so are all NaNs, but 0 and -0 differ. A parameter or a loop's pass is made before its body, and a function after its body.
 - A block whose closure swaps the model for one that isn't directly inside that block is a mix-up too.
-- If several particles would fault, the same seed always reports the same one. Finding it runs the model again up to that step, with its renewals.
+- If several particles would fault, the same seed always reports the same one. Finding it runs the model again up to that step, with its renewals, and then that step a few more times. That takes up to twice the memory of a sound run.
 - `memory_use` counts 16 words as a page and 16 links as a table. It includes dead families that haven't been pruned yet and the draws that are kept for renewals, and leaves out weights, random streams and scratch space.
 - There can be from 1 to 2^31 particles, and an array can have up to 2^53 elements. A model whose arrays and frames take more than 2^56 words in all, which is eight such arrays, may panic. An array that may hold a missing value counts twice.
 - At a resampling, a weight below the best one times the particle count over 2^61 counts as zero.

@@ -40,7 +40,6 @@ internal type Block {
   internal readonly streams: List<Bank>,
   group_streams: List<Bank> = [],
   internal readonly tapes: List<Tape> = [],  // One for each particle, or none if it isn't renewed.
-  is_in_batches: Bool = false,
   internal readonly has_observed: Bool = false,
   internal readonly tally: Tally = Tally {},
   losses: Losses = Losses {},              // Those of the latest step.
@@ -170,12 +169,7 @@ internal fn Block.advance(
   if best != 0.0 { add_logs(:one(-best), :whole, edit logs) }
   @wake(logs, is_any_ruled_out: @tally.worst - best == impossible)
   (@has_observed, @losses) = (false, Losses {})
-  if @is_in_batches {
-    @run_in_batches(context, edit memory, edit logs) catch fault { @fault = fault }
-  } else {
-    @run_waiting(context, edit memory, edit logs) catch fault { @fault = fault }
-  }
-
+  @run_waiting(context, edit memory, edit logs) catch fault { @fault = fault }
   @tally = Tally.of(logs)
 }
 
@@ -232,48 +226,51 @@ fn Block.run_waiting(edit self, context: Context, edit memory: Memory?, edit log
   }
 }
 
-// This is only for a step that's known to fault, and the block can't take another after it.
-internal fn Block.expect_fault(edit self) { @is_in_batches = true }
-
-fn Block.run_in_batches(edit self, context: Context, edit memory: Memory?, edit logs: [F64])
-    fails Fault {
+// Runs just the particles in the batches from `first` to `end`, and returns any fault that they
+// meet by their next observation. The block can't take a step after this.
+//
+// The others are dropped, and so is each one that pauses. Otherwise they'd need a column for every
+// word that the running ones write, even one that's the same for all.
+internal fn Block.fault_in(
+  edit self,
+  first: Size,
+  end: Size,
+  context: Context,
+  edit memory: Memory?,
+  take logs: List<F64>,
+) -> Fault? {
   proved require @is_at_rest(context.ancestry)
-  proved require logs.size == @group.width
-  claim stay_ruled_out(old logs, logs)
-  claim if succeeds {
-    @waiting.parties.is_empty()
-      and every lane in 0..@group.width { @paused.has(lane) == (old self).is_queued(lane) }
+
+  var unused = take logs
+  width = @group.width
+  all = replace(edit @paused, Queue.new(width))
+  @waiting = batches_of(all, first, end, unused)
+  while @waiting.pop() is some(party) {
+    start = party.place
+    _ = @group.swap_lanes(take party.lanes)
+    @run_group(start, context, edit memory, edit unused) catch fault { return fault }
+    @paused = Queue.new(width)
   }
 
-  claim if succeeds { @is_at_rest(context.ancestry) }
-
-  all = replace(edit @waiting, Queue.keeping_order(logs.size))
-  for batch in 0..logs.size.ceil_div(fault_batch) {
-    invariant stay_ruled_out(old logs, logs)
-    invariant every lane in 0..logs.size {
-      @paused.has(lane) == ((old @paused).has(lane) or all.has(lane) and lane / fault_batch < batch)
-    }
-
-    @waiting = batch_of(all, batch)
-    @run_waiting(context, edit memory, edit logs)
-  }
+  none
 }
 
-fn batch_of(all: Queue, batch: Int) -> Queue {
+// Leaves out the particles that are ruled out.
+fn batches_of(all: Queue, first: Size, end: Size, logs: [F64]) -> Queue {
   claim result.width == all.width
-  claim every lane in 0..all.width {
-    result.has(lane) == (all.has(lane) and lane / fault_batch == batch)
-  }
 
   var queue = Queue.keeping_order(all.width)
   for k, party in all.parties {
     invariant every lane in 0..all.width {
-      queue.has(lane)
-        == (lane / fault_batch == batch
-          and any j in 0..k { all.parties[j].lanes.has(lane, all.width) })
+      if queue.has(lane) {
+        any j in 0..k { all.parties[j].lanes.has(lane, all.width) }
+      }
     }
 
-    lanes = party.lanes.only(all.width, lane => lane / fault_batch == batch)
+    lanes = party.lanes.only(all.width, lane => {
+      first <= lane / fault_batch < end and logs[lane] != impossible
+    })
+
     queue.add(party.place, :listed(lanes.sorted()))
   }
 
@@ -301,7 +298,7 @@ fn Block.run_group(
 
   end = context.program.end()
   horizon = @waiting.parties.last()?.place else end
-  is_alone = @waiting.parties.is_empty() and @paused.parties.is_empty() and not @is_in_batches
+  is_alone = @waiting.parties.is_empty() and @paused.parties.is_empty()
   var place = start, has_observed = false
   while place < horizon and not has_observed {
     invariant @spares_others(old self, context.ancestry)
@@ -408,11 +405,9 @@ internal inline fn compute_or_read(
 }
 
 fn Block.common_address(self, array: Span, down: Size) -> Size {
-  if not (@group.value(down) is :same(_) or @is_in_batches) {
-    panic("all the particles use an array that's kept in columns at the same index")
-  }
-
-  address_of(@group.numbers(down).at(0), array)
+  :same(index) = @group.value(down)
+    else panic("all the particles use an array that's kept in columns at the same index")
+  address_of(index, array)
 }
 
 fn Block.load(edit self, address: Size, context: Context) {

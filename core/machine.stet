@@ -156,7 +156,11 @@ fn Machine.recover(edit self, found: Fault) -> Bool fails Fault {
     }
   }
 
-  if fault is not :ruled_out { fault = @first_fault() }
+  if fault is not :ruled_out {
+    _ = @start_again()
+    fault = @population.first_fault(@program)
+  }
+
   @state = :failed(fault)
   fail fault
 }
@@ -170,18 +174,6 @@ fn Machine.rewrite(edit self) -> Bool {
   @is_rewritten = true
   @program = passing_over_missing(@program) else return false
   true
-}
-
-// Which of several faults a step meets first depends on how the particles are grouped. So this
-// takes all the steps again, and groups them in a fixed way for the one that failed.
-fn Machine.first_fault(edit self) -> Fault {
-  proved require @state is :failed(_)
-  claim @population.size() == old @population.size()
-
-  _ = @start_again()
-  @population.expect_fault()
-  _ = @population.advance(@program) catch fault { return fault }
-  panic("the same seed gives the same fault")
 }
 
 // Takes new particles from the seed through the steps so far, and through the current step's

@@ -1,5 +1,6 @@
 // Runs models that work through ten years of hourly temperatures, and checks what they cost.
 
+import io
 import particles { Distribution, Fault, Formula, Machine, Model }
 
 const hours = 87_600
@@ -72,6 +73,46 @@ fn renewing(work: Work, has_branch: Bool) -> Bool {
     & (not has_digits or is_near("the slope", mean, -0.06721740164002192, 0.0))
 }
 
+fn sound_table() -> Bool {
+  var model = Model.new()
+  heat = Work.in_table.add_to(edit model)
+  slope = model.draw(Distribution.normal(0, 0.1))
+  model.observe(Distribution.binomial(12, slope.times(heat).logistic()), 2)
+  var machine = Machine.new(model, count, seed: 1)
+  machine.run()
+  has_exact_slope(machine, slope)
+}
+
+// Only a few of the particles have the last one.
+table Slip | words: Str {
+  lost_count    | "binomial(NaN, "
+  no_deviation  | "normal("
+  rare_negative | "poisson(-"
+}
+
+fn slipping(slip: Slip) -> Bool {
+  var model = Model.new()
+  heat = Work.in_table.add_to(edit model)
+  odds = model.draw(Distribution.normal(0, 0.1)).times(heat)
+  from = match slip {
+    :lost_count => Distribution.binomial(F64.nan(), odds.logistic())
+    :no_deviation => Distribution.normal(odds, 0)
+    :rare_negative => Distribution.poisson(odds.plus(9.4))
+  }
+
+  model.observe(from, 2)
+  var machine = Machine.new(model, count, seed: 1)
+  machine.run() catch fault { return holds("{fault}", "{fault}".starts_with(slip.words)) }
+  holds("there's a fault", false)
+}
+
+// The most that this process has held so far, if the system says.
+fn peak_megabytes() -> Int? {
+  status = io.read("/proc/self/status") catch _ { return none }
+  line = try status.utf8_lossy().lines().first_where(each => each.starts_with("VmHWM:"))
+  (try (try line.words().get(1)).to_int()) / 1024
+}
+
 fn is_quick(name: Str, limit: Duration, check: fn() -> Bool fails Fault) -> Bool {
   start = Clock.monotonic()
   is_right = check()
@@ -80,7 +121,9 @@ fn is_quick(name: Str, limit: Duration, check: fn() -> Bool fails Fault) -> Bool
 }
 
 fn main() -> u8 {
-  var are_right = true
+  var are_right = is_quick("a sound table", 2s, () => sound_table())
+  for slip in Slip.all { are_right &= is_quick(slip.name, 2s, () => slipping(slip)) }
+  if peak_megabytes() is some(peak) { are_right &= holds("those took {peak} MB", peak <= 200) }
   for work in Work.all {
     for has_branch in [false, true] {
       are_right &= is_quick("renewing, {work.name}", 5s, () => renewing(work, has_branch))

@@ -7,27 +7,37 @@ import ./mix_ups { outcome }
 const hours = 300
 
 // Each element is the sum of the temperatures before that hour.
-fn heat_table(edit model: Model) -> Array {
+fn heat_table(filled: Size, edit model: Model) -> Array {
   warmth = model.records(List.filled_by(hours, h => F64(20 + h % 9)))
   heat = model.array(hours + 1)
-  model.repeat(hours, (edit hour, h) => hour.put(heat, h.plus(1), heat.at(h).plus(warmth.at(h))))
+  model.repeat(filled, (edit hour, h) => hour.put(heat, h.plus(1), heat.at(h).plus(warmth.at(h))))
   heat
 }
 
-// The run's fault, and whether the particles have a tenth of a table each, or more.
-fn ending(model: Model, seed: Int = 1) -> (Text, Bool) {
-  var machine = Machine.new(model, 1200, seed)
-  fault = outcome(() => machine.run())
-  (fault, machine.memory_use().bytes() >= 1200 * hours / 10 * 8)
+// Expects that filling the table adds less than a hundredth of it for each particle. `describe` is
+// told how many hours to fill. Returns the run's fault.
+fn expect_no_copies(seed: Int, describe: fn(edit Model, Size)) -> Text {
+  var bytes = List<Int>(), ending = ""
+  for filled in [0, hours] {
+    var model = Model.new()
+    describe(edit model, filled)
+    var machine = Machine.new(model, 1200, seed)
+    ending = outcome(() => machine.run())
+    bytes.push(machine.memory_use().bytes())
+  }
+
+  expect bytes[1] - bytes[0] < 1200 * hours * 8 / 100
+  ending
 }
 
 test "a lost count of plants gives its fault without copying the table" {
-  var model = Model.new()
-  heat = heat_table(edit model)
-  odds = model.draw(Distribution.normal(0, 0.1)).times(heat.at(hours)).over(hours)
-  model.observe(Distribution.binomial(F64.nan(), odds.logistic()), 2)
-  (fault, has_copies) = ending(model)
-  expect fault.starts_with("binomial(NaN, ") and not has_copies
+  fault = expect_no_copies(1, (edit model, filled) => {
+    heat = heat_table(filled, edit model)
+    odds = model.draw(Distribution.normal(0, 0.1)).times(heat.at(hours)).over(hours)
+    model.observe(Distribution.binomial(F64.nan(), odds.logistic()), 2)
+  })
+
+  expect fault.starts_with("binomial(NaN, ")
 }
 
 type Slip = parameter | draw | value | index | condition | count
@@ -64,10 +74,11 @@ test "no fault copies the table, whichever particles meet it" (
   slip: Slip,
   seed: Int,
 ) {
-  var model = Model.new()
-  prelude.add(edit model)
-  _ = heat_table(edit model)
-  is_careless = model.draw(Distribution.bernoulli(each(1.0, 0.002)))
-  slip.add(Formula.of(1).minus(is_careless.times(2)), edit model)
-  expect not ending(model, seed).1
+  chance = each(1.0, 0.002)
+  _ = expect_no_copies(seed, (edit model, filled) => {
+    prelude.add(edit model)
+    _ = heat_table(filled, edit model)
+    is_careless = model.draw(Distribution.bernoulli(chance))
+    slip.add(Formula.of(1).minus(is_careless.times(2)), edit model)
+  })
 }
