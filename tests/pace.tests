@@ -1,0 +1,95 @@
+// Models whose draws decide which observations a particle makes.
+
+import particles { Distribution, Formula, Machine, Model }
+
+const lost = F64.nan()
+
+fn is_within(x: F64, expected: F64, margin: F64) -> Bool { (x - expected).abs() <= margin }
+
+fn run(model: Model, count: Int = 20_000, renewals: Size = 0) -> Machine {
+  var machine = Machine.new(model, count, seed: 1, renewals: renewals)
+  machine.run()
+  machine
+}
+
+fn observe_grams(potential: Formula, edit model: Model) {
+  yields = model.records([24_100.0, 26_800.0, 22_900.0, 25_500.0])
+  model.repeat(4, (edit season, i) => {
+    season.observe(Distribution.normal(potential, 2000), yields.at(i))
+  })
+}
+
+test "a plant isn't favored for how many disease records it has" {
+  set_time_limit(300s)
+  (tests_by_hand, renewals) = each((false, 0), (true, 0), (false, 3))
+  var model = Model.new()
+  sick = model.records([1.0, lost, lost, lost, 1.0, 0.0, 1.0, 0.0])
+  which = model.draw(Distribution.bernoulli(0.3))
+  potential = model.draw(Distribution.normal(20_000, 5000))
+  model.repeat(4, (edit season, i) => {
+    record = sick.at(which.times(4).plus(i))
+    season.when(if tests_by_hand { record.is_finite() } else { Formula.of(1) }, (edit known) => {
+      known.observe(Distribution.bernoulli(0.5), record)
+    })
+  })
+
+  observe_grams(potential, edit model)
+  machine = run(model, renewals: renewals)
+  expect is_within(machine.estimate(which).mean, 0.051, 0.015)
+  expect is_within(machine.log_evidence(), -38.23, 0.15)
+}
+
+test "a particle isn't favored for how many passes its loop took" {
+  var model = Model.new()
+  outbreaks = model.draw(Distribution.poisson(2))
+  potential = model.draw(Distribution.normal(20_000, 5000))
+  model.repeat(outbreaks, (edit attack, _) => attack.observe(Distribution.bernoulli(0.5), 1))
+  observe_grams(potential, edit model)
+  machine = run(model)
+  expect is_within(machine.estimate(outbreaks).mean, 1.0, 0.1)
+  expect is_within(machine.estimate(outbreaks).deviation, 1.0, 0.1)
+  expect is_within(machine.log_evidence(), -38.23, 0.15)
+}
+
+// Each of the 60 seasons has a check for disease with this chance. Returns the vigor.
+fn add_seasons(base: F64, check_chance: F64?, edit model: Model) -> Formula {
+  yields = model.records(List.filled_by(60, j => F64(21_000 + 600 * (7 * j % 11))))
+  vigor = model.variable(0)
+  model.repeat(60, (edit season, j) => {
+    season.set(vigor, season.draw(Distribution.normal(vigor.value().times(0.6), 1500)))
+    if check_chance is some(chance) {
+      season.when(season.draw(Distribution.bernoulli(chance)), (edit check) => {
+        check.observe(Distribution.bernoulli(0.5), 1)
+      })
+    }
+
+    season.observe(Distribution.normal(vigor.value().plus(base), 1500), yields.at(j))
+  })
+
+  vigor.value()
+}
+
+test "particles that skip a check now and then keep to the same season" {
+  set_time_limit(120s)
+  var model = Model.new()
+  vigor = add_seasons(24_000.0, 0.3, edit model)
+  machine = run(model)
+  expect is_within(machine.estimate(vigor).mean, 728.0, 50.0)
+  expect is_within(machine.estimate(vigor).deviation, 1107.0, 50.0)
+  expect is_within(machine.log_evidence(), -557.41, 0.3)
+}
+
+test "the two sides of a branch take their seasons together" {
+  set_time_limit(120s)
+  var model = Model.new()
+  gene = model.draw(Distribution.bernoulli(0.5))
+  model.when_else(
+    gene,
+    (edit side) => { _ = add_seasons(24_600.0, none, edit side) },
+    (edit side) => { _ = add_seasons(24_000.0, none, edit side) },
+  )
+
+  machine = run(model)
+  expect is_within(machine.estimate(gene).mean, 0.308, 0.1)
+  expect is_within(machine.log_evidence(), -547.98, 0.3)
+}
