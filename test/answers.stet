@@ -8,10 +8,16 @@
 import particles { Array, Distribution, Formula, Function, Machine, Model, Records, Variable }
 import random { Rng }
 
-// Each covers the next `batch` models.
-const recorded: List<u64> = [
-  0xfc3f500353ae3e58, 0xcd9af34e8be609b6, 0x723946f99eb49de2, 0x737c7187905565f9,
-  0x6761f7eb3907d513, 0x7c063cbd3c0c5300,
+// Each covers those of the next `batch` models in which no draw can decide the observations.
+const recorded_in_step: List<u64> = [
+  0x7044d142ababe4e3, 0xd3aaaaaad929f560, 0x2a4b1d663707881c, 0xafe02d404a2bd0a8,
+  0x86a2d042aa5342b3, 0x32d0d87ce1e22048,
+]
+
+// These cover the rest.
+const recorded_others: List<u64> = [
+  0xcdf3c25753e238b8, 0xabf2cc386aee16d9, 0xc375be44481931bd, 0xea9d6972c50956ca,
+  0xcdb6a8236a3a231d, 0x88a21303761b110b,
 ]
 
 const batch = 100
@@ -176,9 +182,11 @@ fn describe(machine: Machine, quantity: Formula) -> Text {
   "{estimate.mean} {estimate.deviation} {estimate.effective_values} {estimate.quantile(0.3)}\n"
 }
 
-fn answers(seed: Int, has_losses: Bool = false) -> Text {
+// This is empty if the model isn't of the kind that's asked for.
+fn answers(seed: Int, is_in_step: Bool, has_losses: Bool = false) -> Text {
   var rng = random.new(seed), model = Model.new(), text = "model {seed}\n"
   scope = any_model(has_losses, edit model, edit rng)
+  if scope.is_in_step != is_in_step { return "" }
   count = pick([1, 7, 40, 129, 300, 1000, 2500, 4099], edit rng)
   var machine = Machine.new(model, count, seed, pick([0.0, 0.5, 0.5, 0.9, 1.0], edit rng))
   loop {
@@ -200,10 +208,12 @@ fn answers(seed: Int, has_losses: Bool = false) -> Text {
 }
 
 // FNV-1a
-fn hash_of_batch(number: Int, has_losses: Bool) -> u64 {
+fn hash_of_batch(number: Int, is_in_step: Bool, has_losses: Bool) -> u64 {
   var hash: u64 = 0xcbf29ce484222325
   for seed in number * batch..(number + 1) * batch {
-    for byte in answers(seed, has_losses).bytes { hash = (hash ^ u64(byte)) *% 0x100000001b3 }
+    for byte in answers(seed, is_in_step, has_losses).bytes {
+      hash = (hash ^ u64(byte)) *% 0x100000001b3
+    }
   }
 
   hash
@@ -211,15 +221,18 @@ fn hash_of_batch(number: Int, has_losses: Bool) -> u64 {
 
 fn main() -> u8 {
   if Env.args().filter_map(arg => arg.to_int()) is [first, end] {
-    for seed in first..end { Console.print(answers(seed)) }
+    for seed in first..end { Console.print(answers(seed, true) + answers(seed, false)) }
     return 0
   }
 
-  for has_losses in [false, true] {
-    hashes = List.filled_by(recorded.size, number => hash_of_batch(number, has_losses))
-    Console.print(hashes.map(hash => "0x{hash.hex(16)}").join(", "))
-    if hashes != recorded { return 1 }
+  var are_same = true
+  for (is_in_step, recorded) in [(true, recorded_in_step), (false, recorded_others)] {
+    for has_losses in [false, true] {
+      hashes = List.filled_by(recorded.size, k => hash_of_batch(k, is_in_step, has_losses))
+      Console.print(hashes.map(hash => "0x{hash.hex(16)}").join(", "))
+      are_same &= hashes == recorded
+    }
   }
 
-  0
+  if are_same { 0 } else { 1 }
 }
