@@ -333,6 +333,7 @@ fn Block.run_group(
       :jump(target) | :call(target) => place = target
       :jump_unless(target) => place = @branch(place, target, context) else return
       :jump_back => place = @jump_back(context) else return
+      :join(_) => {}
       :check_count => {
         @spread_top(context)
         check_counts(@group.numbers(0))

@@ -79,7 +79,7 @@ fn Causes.of(program: Program) -> Causes {
         if gate is some(cause) { causes.add(cause, :pace) }
       }
       :call(entry) => causes.add(here, :instruction(Int(entry) - 1))
-      :compute(_) | :jump(_) | :jump_unless(_) | :jump_back | :check_count | :gap => {}
+      :compute(_) | :jump(_) | :jump_unless(_) | :jump_back | :join(_) | :check_count | :gap => {}
     }
   }
 

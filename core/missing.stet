@@ -84,17 +84,24 @@ fn Rewrite.can_be_missing(self, value: Term) -> Bool {
 }
 
 fn Rewrite.add_statement(edit self, statement: Statement) {
-  var gate = @from.gates[statement.code.start].map(place => @places[place])
+  outer = @from.gates[statement.code.start].map(place => @places[place])
   @places.push(@to.end())
-  @assign_flags(statement, gate)
-  if statement.observed is some(value) and @can_be_missing(value) {
-    gate = @skip_if_missing(statement.code, value, gate)
+  @assign_flags(statement, outer)
+  branch: Place? = if statement.observed is some(value) and @can_be_missing(value) {
+    @skip_if_missing(statement.code, value, outer)
+  } else {
+    none
   }
 
   for k in 1..statement.code.size() { @places.push(Place(@to.end() + k)) }
   for place in statement.code.start..statement.code.end {
-    @to.emit(@from.instructions[place], gate)
-    @count_latest_as(1)
+    @to.emit(@from.instructions[place], branch else outer)
+    @count_latest_as(@from.work_at(Place(place)))
+  }
+
+  if branch is some(start) {
+    @to.emit(:join(start), outer)
+    @count_latest_as(0)
   }
 }
 
@@ -165,6 +172,7 @@ fn Rewrite.mend_jumps(edit self) {
     match instruction {
       :jump(target) => @to.instructions[place] = :jump(@places[target])
       :jump_unless(target) => @to.instructions[place] = :jump_unless(@places[target])
+      :join(start) => @to.instructions[place] = :join(@places[start])
       :call(entry) => {
         @to.instructions[place] = :call(@places[entry])
         pushed = @to.instructions[..place].find_last_where(each => each is not :store(_))

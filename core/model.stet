@@ -125,6 +125,7 @@ pub fn Model.when(edit self, condition: any Operand, then: fn(edit Model)) {
   skip = @leave_gap()
   @add_block(skip, then)
   @fill_gap(skip, :jump_unless(@program.end()))
+  @emit(:join(skip))
 }
 
 pub fn Model.when_else(
@@ -141,6 +142,7 @@ pub fn Model.when_else(
   @fill_gap(skip_then, :jump_unless(@program.end()))
   @add_block(skip_then, otherwise)
   @fill_gap(skip_otherwise, :jump(@program.end()))
+  @emit(:join(skip_then))
 }
 
 // Each particle works `count` out once, and runs the statements that `body` adds that many times.

@@ -18,12 +18,13 @@ internal type Instruction =
   | call(Place)         // Jumps to a function, whose gate is the instruction before it.
   | jump_unless(Place)  // Takes a condition.
   | jump_back           // Takes the place that a call returns to.
+  | join(Place)         // Ends the branch or the loop whose `jump_unless` is at this place.
   | check_count         // Takes a loop's count, and leaves it.
   | gap                 // Stands for an instruction until the place that it needs is known.
 
 internal fn Instruction.operand_count(self) -> Int {
   match self {
-    :compute(:number(_) | :load(_)) | :unload(_) | :jump(_) | :call(_) | :gap => 0
+    :compute(:number(_) | :load(_)) | :unload(_) | :jump(_) | :call(_) | :join(_) | :gap => 0
     :compute(:element(_) | :record(_) | :unary(_)) => 1
     :store(_) | :insist | :jump_unless(_) | :jump_back | :check_count => 1
     :compute(:binary(_)) | :store_element(_) | :draw(_) => 2
@@ -47,8 +48,9 @@ internal data Program {
 
 internal fn Program.end(self) -> Place { u32(@instructions.size) }
 
+// A join only marks a place, so it's no work.
 internal fn Program.work_at(self, place: Place) -> Size {
-  if @work.is_empty() { 1 } else { @work[place] }
+  if @work.is_empty() { Int(@instructions[place] is not :join(_)) } else { @work[place] }
 }
 
 internal fn Program.emit(edit self, take instruction: Instruction, gate: Place?) {

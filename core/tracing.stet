@@ -98,6 +98,7 @@ fn Run.go_on(
         @leave_scope()
         @place = to_place(@pop_pinned())
       }
+      :join(_) => {}
       :check_count => {
         count = @pop_pinned()
         if not is_count(count) { fail TurnedDown {} }

@@ -84,7 +84,7 @@ fn sound_table() -> Bool {
 }
 
 // Only a few of the particles have the last one.
-table Slip | words: Str {
+table Slip      | words: Str {
   lost_count    | "binomial(NaN, "
   no_deviation  | "normal("
   rare_negative | "poisson(-"
