@@ -53,9 +53,19 @@ A formula is worked out wherever it's used, from what the variables hold then. T
 - **A NaN that the model makes from numbers that are there is still a fault.** The logarithm of a harvest of -1 is a mistake, and not a lost harvest. So is observing an infinity, or a value with an index outside its records.
 - Only an observed value can be passed over. A lost record is a fault as an index, a count or a condition, or as a parameter of a draw or of a value that's there. Put those in a branch on `is_finite`.
 
-**A known bug: if draws decide which observations a particle passes over or skips, an estimate can be certain and wrong.** One whose exact answer is 0.05 came out as 1, with no fault, for every seed that was tried. Compare such a model's answers with those from `resample_below: 0.0`. REVIEWS.md has the case.
-
 At the first missing value, the machine takes its steps so far again, once. So a run whose only lost record is its last takes two or three times as long. If draws decide which values are missing, the particles may pause at different observations, so the model's arrays go in page tables, which are slower.
+
+### When draws decide the observations
+Particles make different observations if a draw decides a branch or a loop's count around one, or which record is looked up where some are lost. There's one rule for that: **particles that part at a branch or a loop wait for each other at its end.** So they all make a later observation in the same step, and its units favor none of them, whatever they made or skipped before it.
+
+A step takes each particle through its next observation, unless it has to wait for others that are still inside. The two sides of a branch run together, an observation each in every step, and the particles are resampled between those steps as usual. A result between steps weighs each particle on the observations that it has made so far, which may be fewer for one that's waiting. It has run nothing after the branch or the loop. Once they've all left, the result is that of all the records up to there.
+
+**The rule's limit:** an observation that only some particles make counts against them at once. If the others will make their own later, a resampling can drop the first ones before then, and the estimate can be certain and wrong, with no fault. That takes densities far from 1, as yields in grams have. It can happen if:
+- The two sides observe the same records in a different order, or one side has extra observations among them. A function that both sides call counts as part of each. Observe what they share after the branch, and have the branch only set its parameters.
+- Alternatives are written one after the other, such as a `when` for each. Make them the sides of a `when_else`.
+- Particles look up different records, which are lost in different seasons. Use units in which the records' deviation is near 1.
+
+To check such a model, compare its answers on a few records with those from `resample_below: 0.0`, which has no such limit.
 
 ### What belongs to a model
 A variable, array, list of records or function belongs to the model that made it. So does the formula for a draw, a call's answer, a parameter or a loop's pass. A formula or distribution belongs if all its parts do, and plain numbers belong everywhere. A copy of a model keeps what was made before the copy, and a machine has its model as it stood when the machine was made.
@@ -72,7 +82,7 @@ Beginnings are compared by a 64-bit fingerprint, so two that differ pass for the
 | Call on a Machine | What it does |
 |-|-|
 | `new(model, particles, seed, resample_below = 0.5, renewals = 0)` | Makes a machine that resamples when the effective number of particles is below that share of their count, and then renews their draws for that many rounds. |
-| `run()`, `step()` | Runs to the end, or through the next observation. You can ask for results between steps. |
+| `run()`, `step()` | Runs to the end, or takes each particle that needn't wait through its next observation. You can ask for results between steps. |
 | `estimate(formula)` | Gives the weighted `mean`, `deviation` and `quantile(share)`, and `effective_values`. |
 | `diversity()` | Gives `effective_particles`, and the `founders` and `effective_founders` that still have descendants. |
 | `log_evidence()` | Says how likely the model made the records, for comparing models. |
@@ -141,6 +151,7 @@ The time goes with the particles, times the rounds, times the resamplings, times
 - **Columns.** A variable or an element is a page with a number for each of a block's particles, or just one number if they all agree. Assigning it shares the page.
 - **Ancestry.** A resampling hands the survivors' new words to a generation that nobody writes to. A clone is one link to its parent's row there, whatever the memory's size. A formula of inherited words is worked out for each ancestor, and not for each clone. Rows with no descendants are pruned from time to time.
 - **Page tables.** An array goes in a copy-on-write tree for each particle instead, if particles may index it differently, if only some may write to it, or if they may pause at different observations. Such a model runs its steps on one core.
+- **Meetings.** The machine follows the draws through the model, to find the branches and loops that can observe and that may differ between particles. A particle pauses at the end of one of those, and goes on once no other is inside it in the same call.
 - **Missing values.** The model runs as you wrote it until a step faults, or a try observes a NaN or has a bad index. Then it's rewritten, with a flag beside each record, variable and array that can be missing, and a branch on those around each observation that reads one. The particles start again from the seed.
 - **Renewals.** Each particle is traced by itself from the first draw, to find what depends on each draw, and its tries are judged by the rule of Metropolis and Hastings. The blocks then run again from the start with the draws that were kept. How far a try moves is learned from the tries that the last 256 or so particles kept. Those may be relatives, which could bias the evidence in principle. In trials with 3 to 300 particles, its average was within 0.3% of the exact one, which was within their noise.
 
@@ -200,11 +211,11 @@ The compiler also checks that making, running and estimating from a machine use 
 ## What's only tested
 - The rough count is within 0.1% of the exact one, in blocks of up to 8,192 particles. A type keeps a block from being larger.
 - On generated models, the machine agrees with a plain one that runs a particle at a time and copies everything. Those have up to three blocks. They also agree on a model in which whole blocks die out, and on that model with four full blocks of 8,192.
-- A missing value tells the machine nothing, apart from the known bug under "Missing records". The plain machine agrees on generated models that lose harvests, and the 600 recorded models keep their answers and faults when lost harvests are added. No digit depends on when a model is rewritten, and a NaN from a mistake is still a fault.
+- A missing value tells the machine nothing. The plain machine agrees on generated models that lose harvests, and the 600 recorded models keep their answers and faults when lost harvests are added. No digit depends on when a model is rewritten, and a NaN from a mistake is still a fault.
 - Clones never repeat each other's random numbers, and the same seed and records give the same result.
 - On generated pairs of models, a thing is accepted just by those that begin with the calls that made it, in estimates and in every kind of statement. No mix-up panics, and nor does a copy that's taken or swapped in at any point of a nest of blocks.
 - A particle that's ruled out doesn't count in an estimate.
-- A record that's equally unlikely for every particle doesn't move an estimate, however unlikely it is. That can fail if they reach it at different steps, which is the same bug.
+- A record that's equally unlikely for every particle doesn't move an estimate, however unlikely it is. On generated models, that holds whatever they made or skipped before it, with and without renewals. That particles wait for each other is compared with the plain machine, and isn't proved.
 - The ancestry and the page tables leak no memory.
 - The vector draws, densities and estimates have the same bits as plain ones. test/answers.stet checks 600 models' answers and faults against recorded ones, on several cores.
 - Draws stay in their families' ranges, for parameters of any size. Densities add up to 1, to six places, for counts and shapes of up to 8e15.

@@ -17,6 +17,7 @@ import ./program { Place, Program }
 import ./queue { Lanes, Queue, are_lanes }
 import ./streams { Bank, gather_streams, scatter_streams, spare_bank, stream_at, stream_start }
 import ./tape { Tape }
+import ./turns { Position, Turn }
 import ./weighing { check_parameters, weigh }
 import ./weights { Tally, impossible }
 import ./words { Words, stack_leaves_words }
@@ -31,8 +32,8 @@ internal const fault_batch = 128
 internal type Block {
   internal readonly group: Group,
   internal readonly words: Words = Words.new(),
-  // Those that have observed or finished. One that's ruled out is dropped when the next step
-  // begins, so that the model can rely on what it has insisted on.
+  // Those that have observed, reached a meeting or finished. One that's ruled out is dropped when
+  // the next step begins, so that the model can rely on what it has insisted on.
   internal readonly paused: Queue,
   waiting: Queue,
   // A stream belongs to a particle's number and is never cloned, so clones draw separate numbers.
@@ -150,11 +151,11 @@ internal spec fn Block.has_inherited(self, before: Block, places: Queue) -> Bool
     and @group.width == before.group.width
 }
 
-// Runs each particle until it has made an observation or finished. `logs` are the particles'
-// weights, from which `best` is first subtracted. There's a `memory` if any array is in page
-// tables.
+// Runs the particles that move in this turn. `logs` are the particles' weights, from which `best`
+// is first subtracted. There's a `memory` if any array is in page tables.
 internal fn Block.advance(
   edit self,
+  turn: Turn,
   context: Context,
   edit memory: Memory?,
   edit logs: [F64],
@@ -167,8 +168,13 @@ internal fn Block.advance(
   claim if @fault is none { @is_at_rest(context.ancestry) }
 
   if best != 0.0 { add_logs(:one(-best), :whole, edit logs) }
-  @wake(logs, is_any_ruled_out: @tally.worst - best == impossible)
-  (@has_observed, @losses) = (false, Losses {})
+  if turn is :step and not @paused.parties.any(party => context.program.is_meeting(party.place)) {
+    @wake(logs, is_any_ruled_out: @tally.worst - best == impossible)
+  } else {
+    @wake_some(@movers(turn, context), logs)
+  }
+
+  if turn is :step { (@has_observed, @losses) = (false, Losses {}) }
   @run_waiting(context, edit memory, edit logs) catch fault { @fault = fault }
   @tally = Tally.of(logs)
 }
@@ -196,6 +202,59 @@ fn Block.wake(edit self, logs: [F64], is_any_ruled_out: Bool) {
       :listed(party.lanes.only(logs.size, lane => logs[lane] != impossible)),
     )
   }
+}
+
+fn Block.wake_some(edit self, movers: [Bool], logs: [F64]) {
+  proved require logs.size == @group.width
+  claim every lane, log in logs {
+    if log > impossible and (old @paused).has(lane) { @is_queued(lane) }
+  }
+
+  var all = replace(edit @paused, Queue.new(logs.size))
+  while all.pop() is some(party) {
+    invariant every lane in 0..@group.width {
+      Int(all.has(lane)) + Int(@paused.has(lane)) + Int(@waiting.has(lane)) <= 1
+    }
+
+    going = party.lanes.only(logs.size, lane => movers[lane] and logs[lane] != impossible)
+    @waiting.add(party.place, :listed(going))
+    @paused.add(party.place, :listed(party.lanes.only(logs.size, lane => not movers[lane])))
+  }
+}
+
+// Whether each of the particles moves in this turn.
+fn Block.movers(self, turn: Turn, context: Context) -> List<Bool> {
+  var movers = List.filled(@group.width, false)
+  for (position, lanes) in @crowds(context) {
+    if not turn.moves(position, context.program) { continue }
+    for lane in lanes { movers[lane] = true }
+  }
+
+  movers
+}
+
+// The positions that the particles are paused at, each with the lanes that are there.
+internal fn Block.crowds(self, context: Context) -> List<(Position, List<u32>)> {
+  var crowds = List<(Position, List<u32>)>()
+  var to_split = @paused.parties.map(party => {
+    (Position { place: party.place }, party.lanes.list(@group.width))
+  })
+
+  while to_split.pop() is some((position, lanes)) {
+    address = context.program.caller_at(position.calls.first() else position.place) else {
+      crowds.push((position, lanes))
+      continue
+    }
+
+    var callers = List.filled(lanes.size, 0.0), by_caller = Map<Place, List<u32>>()
+    @words.read_lanes(address, lanes, @group, context.ancestry, edit callers)
+    for i, lane in lanes { by_caller.get_or_insert(to_place(callers[i]), []).push(lane) }
+    for caller, members in take by_caller {
+      to_split.push((Position { calls: [caller] + position.calls, place: position.place }, members))
+    }
+  }
+
+  crowds
 }
 
 // A particle that was ruled out still is.
@@ -229,8 +288,8 @@ fn Block.run_waiting(edit self, context: Context, edit memory: Memory?, edit log
 // Runs just the particles in the batches from `first` to `end`, and returns any fault that they
 // meet by their next observation. The block can't take a step after this.
 //
-// The others are dropped, and so is each one that pauses. Otherwise they'd need a column for every
-// word that the running ones write, even one that's the same for all.
+// The others are dropped, and so is each one that observes. Otherwise they'd need a column for
+// every word that the running ones write, even one that's the same for all.
 internal fn Block.fault_in(
   edit self,
   first: Size,
@@ -249,7 +308,11 @@ internal fn Block.fault_in(
     start = party.place
     _ = @group.swap_lanes(take party.lanes)
     @run_group(start, context, edit memory, edit unused) catch fault { return fault }
-    @paused = Queue.new(width)
+
+    // Nobody waits at a meeting, since the others may not be here.
+    if @paused.pop() is some(met) and context.program.is_meeting(met.place) {
+      @waiting.add(met.place, take met.lanes)
+    }
   }
 
   none
@@ -299,8 +362,8 @@ fn Block.run_group(
   end = context.program.end()
   horizon = @waiting.parties.last()?.place else end
   is_alone = @waiting.parties.is_empty() and @paused.parties.is_empty()
-  var place = start, has_observed = false
-  while place < horizon and not has_observed {
+  var place = start, has_paused = false
+  while place < horizon and not has_paused {
     invariant @spares_others(old self, context.ancestry)
     invariant spares_tables(old @group, memory, old memory)
     invariant @waiting == old @waiting
@@ -324,16 +387,17 @@ fn Block.run_group(
       :draw(family) => @draw(family, context)
       :observe(family) => {
         @observe(family, context, edit logs)
-        has_observed = true
+        (@has_observed, has_paused) = (true, true)
       }
       :insist => {
         @insist(context, edit logs)
-        has_observed = true
+        (@has_observed, has_paused) = (true, true)
       }
       :jump(target) | :call(target) => place = target
       :jump_unless(target) => place = @branch(place, target, context) else return
       :jump_back => place = @jump_back(context) else return
       :join(_) => {}
+      :meet(_) => has_paused = true
       :check_count => {
         @spread_top(context)
         check_counts(@group.numbers(0))
@@ -343,8 +407,7 @@ fn Block.run_group(
   }
 
   lanes = @disband(context)
-  if has_observed { @has_observed = true }
-  if has_observed or place >= end { @paused.add(place, lanes) } else { @waiting.add(place, lanes) }
+  if has_paused or place >= end { @paused.add(place, lanes) } else { @waiting.add(place, lanes) }
 }
 
 // Ends the group's turn, and returns its particles.

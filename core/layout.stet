@@ -4,6 +4,7 @@
 // variable is, in a column. Any other array would need a column for whatever any particle wrote, so
 // it's kept in page tables, where a particle only pays for its own writes.
 
+import ./differences { differences_in }
 import ./formula { Span }
 import ./program { Program }
 
@@ -16,20 +17,6 @@ internal fn Layout.is_paged(self, array: Span) -> Bool { @has_pages() and @paged
 
 internal fn Layout.has_pages(self) -> Bool { not @paged.is_empty() }
 
-// Something that may differ from one particle to the next.
-type Difference =
-  | draws
-  | instruction(Int)  // Its value, or whether it's run.
-  | contents(Size)    // Those of the variable or the array at this address.
-  | indexes(Size)     // Which elements of this array are used.
-  | pace              // Which observation a step ends at.
-
-type Causes { effects: Map<Difference, List<Difference>> = Map() }
-
-fn Causes.add(edit self, cause: Difference, effect: Difference) {
-  @effects.get_or_insert(cause, []).push(effect)
-}
-
 internal fn Layout.of(program: Program, particles: Size) -> Layout {
   arrays = Set.of(program.instructions.filter_map(instruction => {
     if instruction is :compute(:element(array)) | :store_element(array) {
@@ -40,56 +27,6 @@ internal fn Layout.of(program: Program, particles: Size) -> Layout {
   }))
 
   if arrays.is_empty() or particles < fewest_for_columns { return Layout { paged: arrays } }
-  var causes = Causes.of(program), paged = Set<Size>(), to_visit: List<Difference> = [:draws]
-  while to_visit.pop() is some(cause) {
-    if cause is :indexes(start) { paged.add(start) }
-    if causes.effects.swap_remove(cause) is some(effects) { to_visit.extend(effects) }
-  }
-
-  Layout { paged }
-}
-
-fn Causes.of(program: Program) -> Causes {
-  var causes = Causes {}, stack = List<Difference>()
-  for place, instruction in program.instructions {
-    here = Difference.instruction(place)
-    operands = stack.split_off(stack.size - instruction.operand_count())
-    for operand in operands { causes.add(operand, here) }
-    gate = program.gates[place].map(at => Difference.instruction(at))
-    if instruction is :compute(_) | :unload(_) | :draw(_) | :check_count {
-      stack.push(here)
-    } else if gate is some(cause) {
-      causes.add(cause, here)
-    }
-
-    match instruction {
-      :draw(_) => causes.add(:draws, here)
-      :compute(:load(address)) | :unload(address) => causes.add(:contents(address), here)
-      :store(address) => causes.add(here, :contents(address))
-      :compute(:element(array)) => {
-        causes.add(:contents(array.start), here)
-        causes.add_index(operands[0], array)
-      }
-      :store_element(array) => {
-        causes.add(here, :contents(array.start))
-        causes.add_index(operands[0], array)
-        if gate is some(cause) { causes.add(cause, :indexes(array.start)) }
-      }
-      :observe(_) | :insist => {
-        if gate is some(cause) { causes.add(cause, :pace) }
-      }
-      :call(entry) => causes.add(here, :instruction(Int(entry) - 1))
-      :compute(_) | :jump(_) | :jump_unless(_) | :jump_back | :join(_) | :check_count | :gap => {}
-    }
-  }
-
-  causes
-}
-
-fn Causes.add_index(edit self, index: Difference, array: Span) {
-  @add(index, :indexes(array.start))
-  @add(:pace, :indexes(array.start))
-
-  // What's read from page tables is never known to be the same for all.
-  @add(:indexes(array.start), :contents(array.start))
+  differences = differences_in(program)
+  Layout { paged: arrays.filter(start => differences.has(:indexes(start))) }
 }

@@ -4,6 +4,7 @@ import ./estimate { Diversity, Estimate }
 import ./fault { Fault }
 import ./formula { Operand }
 import ./history { History }
+import ./meetings { with_meetings }
 import ./memory { MemoryUse }
 import ./missing { passing_over_missing }
 import ./model { Model }
@@ -11,7 +12,6 @@ import ./population { Population, usual_block_size }
 import ./program { Program }
 import ./renewal { Renewer, Tries }
 import ./resampling { ParticleCount }
-import ./tracing { Past }
 import ./weights { Threshold }
 
 type State = running | finished | failed(Fault)
@@ -25,7 +25,7 @@ pub type Machine {
   resample_below: Threshold,
   renewer: Renewer,
   state: State = :running,
-  pub readonly observations: Size = 0,  // How many times the particles have paused.
+  pub readonly observations: Size = 0,  // How many steps have had one.
   pub readonly resamplings: Size = 0,
   pub readonly tried: Size = 0,  // How many values the particles have tried in renewals.
   pub readonly kept: Size = 0,   // How many of those replaced the value that a particle had.
@@ -53,7 +53,7 @@ pub fn Machine.new(
 
   // A refused model's program means nothing, so it isn't even laid out.
   is_refused = model.history.is_refused()
-  program = if is_refused { Program {} } else { copy model.program }
+  program = if is_refused { Program {} } else { with_meetings(model.program) }
   population =
     Population.new(program, particles, seed, usual_block_size(particles), is_taped: renewals > 0)
   renewer = Renewer.new(renewals, seed)
@@ -69,7 +69,8 @@ pub fn Machine.run(edit self) fails Fault uses nothing {
 }
 
 // Resamples the particles if their weights are too uneven, and then runs each through its next
-// observation. Returns false if they all finished without making one. A fault stops the particles
+// observation, unless it has to wait at the end of a branch or a loop for others that are still
+// inside. Returns false if they all finished without making one. A fault stops the particles
 // partway, so the machine then gives that fault for every step and estimate.
 pub fn Machine.step(edit self) -> Bool fails Fault uses nothing {
   claim @population.size() == old @population.size()
@@ -135,7 +136,7 @@ fn Machine.renew(edit self) -> Tries {
   proved require @state is :running
   claim @population.size() == old @population.size()
 
-  tries = @renewer.renew(edit @population, Past { program: @program, steps: @observations })
+  tries = @renewer.renew(edit @population, @program)
   if tries.may_be_missing and @rewrite() { @start_again() } else { tries }
 }
 
@@ -172,7 +173,8 @@ fn Machine.recover(edit self, found: Fault) -> Bool fails Fault {
 fn Machine.rewrite(edit self) -> Bool {
   if @is_rewritten { return false }
   @is_rewritten = true
-  @program = passing_over_missing(@program) else return false
+  passing = passing_over_missing(@program) else return false
+  @program = with_meetings(passing)
   true
 }
 
@@ -197,7 +199,7 @@ fn Machine.start_again(edit self) -> Tries {
     }
 
     tries = if @population.resample_if_uneven(@resample_below) {
-      @renewer.renew(edit @population, Past { program: @program, steps: step })
+      @renewer.renew(edit @population, @program)
     } else {
       Tries {}
     }

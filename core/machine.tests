@@ -151,7 +151,8 @@ fn field_in_blocks(least: F64, block_size: Size, seed: Int, renewals: Size = 0) 
   var model = Model.new()
   vigor = field(least, edit model)
   var machine = Machine.new(model, 400, seed, renewals: renewals)
-  machine.population = Population.new(model.program, 400, seed, block_size, is_taped: renewals > 0)
+  machine.population =
+    Population.new(machine.program, 400, seed, block_size, is_taped: renewals > 0)
   machine.run() catch fault { return "{fault}" }
   "{machine.estimate(vigor).mean} {machine.diversity()} {machine.log_evidence()}"
 }

@@ -173,6 +173,7 @@ fn Rewrite.mend_jumps(edit self) {
       :jump(target) => @to.instructions[place] = :jump(@places[target])
       :jump_unless(target) => @to.instructions[place] = :jump_unless(@places[target])
       :join(start) => @to.instructions[place] = :join(@places[start])
+      :meet(start) => @to.instructions[place] = :meet(@places[start])
       :call(entry) => {
         @to.instructions[place] = :call(@places[entry])
         pushed = @to.instructions[..place].find_last_where(each => each is not :store(_))

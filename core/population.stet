@@ -21,6 +21,7 @@ import ./sampling { sample }
 import ./selection { Selection, Source, plain_parents }
 import ./streams { State, stream_at, stream_start }
 import ./tape { Tape }
+import ./turns { Position, Turn }
 import ./weights {
   BlockSize, Tally, Threshold, Weights, are_tallies_of, impossible, is_tally_of, largest_block,
 }
@@ -36,6 +37,8 @@ internal type Population {
   selection: Selection,
   spare_ranks: List<u32> = [],
   resampling_stream: Rng,
+  is_taped: Bool,
+  internal readonly turns: List<Turn> = [],  // All those so far, if it `is_taped`.
 }
   claim @weights.block_size == @block_size
   claim @selection.block_size == @block_size and @selection.fates.size == @blocks.size
@@ -99,7 +102,7 @@ internal fn usual_block_size(count: ParticleCount) -> BlockSize {
   max(count.ceil_div(blocks), smallest_block).round_up(fault_batch)
 }
 
-// The particles only record their draws if it `is_taped`.
+// The particles only record their draws and turns if it `is_taped`.
 internal fn Population.new(
   program: Program,
   count: ParticleCount,
@@ -134,6 +137,7 @@ internal fn Population.new(
     weights: Weights.new(count, block_size),
     selection: Selection.new(count, block_size),
     resampling_stream: random.stream(seed, 0),
+    is_taped,
   }
 }
 
@@ -148,7 +152,8 @@ internal fn Population.size(self) -> Size {
   @weights.count()
 }
 
-// Runs each particle until it has made an observation or finished. Returns whether any made one.
+// Runs each particle until it has made an observation, has to wait at a meeting, or has finished.
+// Returns whether any made an observation.
 internal fn Population.advance(edit self, program: Program) -> Bool fails Fault {
   proved require @is_paused()
   claim @size() == (old self).size()
@@ -158,14 +163,62 @@ internal fn Population.advance(edit self, program: Program) -> Bool fails Fault 
   size = @block_size
   edit blocks = @blocks[..]
   edit memory = @memory
-  @weights.weigh(
-    (edit logs, best) => advance_blocks(edit blocks, size, context, edit memory, edit logs, best)
-  )
+  var turns = List<Turn>()
+  @weights.weigh((edit logs, best) => {
+    take_step(edit turns, edit blocks, size, context, edit memory, edit logs, best)
+  })
+
   if is_wild(@weights.best) {
     @weights.weigh((edit logs, best) => restore_losses(blocks, size, edit logs, best))
   }
 
+  if @is_taped { @turns.append(turns) }
   @blocks.any(block => block.has_observed)
+}
+
+// Takes turns until no particle is free to leave a meeting. Returns each block's tally.
+fn take_step(
+  edit turns: List<Turn>,
+  edit blocks: [Block],
+  size: BlockSize,
+  context: Context,
+  edit memory: Memory?,
+  edit logs: [F64],
+  best: F64,
+) -> List<Tally> fails Fault {
+  proved require blocks.size == logs.size.ceil_div(size) and are_laid_out(blocks, size, logs.size)
+  proved require every block in blocks {
+    is_paused(block, logs) and block.is_at_rest(context.ancestry)
+  }
+
+  claim are_laid_out(blocks, size, logs.size)
+  claim if succeeds {
+    are_tallies_of(result, logs, size) and every block in blocks {
+      is_paused(block, logs) and block.is_at_rest(context.ancestry)
+    }
+  }
+
+  turns.push(:step)
+  var tallies = advance_blocks(:step, edit blocks, size, context, edit memory, edit logs, best)
+  while context.program.has_meetings {
+    positions = positions_in(blocks, context)
+    free = positions.filter(position => position.is_free_among(positions, context.program))
+    if free.is_empty() {
+      turns.push(:rest(positions))
+      break
+    }
+
+    turn = Turn.release(free)
+    tallies = advance_blocks(turn, edit blocks, size, context, edit memory, edit logs, 0.0)
+    turns.push(turn)
+  }
+
+  tallies
+}
+
+fn positions_in(blocks: [Block], context: Context) -> List<Position> {
+  found = parallel.map(blocks, block => block.crowds(context).map(((position, _)) => position))
+  Set.of(found.flatten()).keys()
 }
 
 // Returns each block's tally.
@@ -178,6 +231,7 @@ fn restore_losses(blocks: [Block], size: BlockSize, edit logs: [F64], best: F64)
 
 // Returns each block's tally, or fails with the first block's fault.
 fn advance_blocks(
+  turn: Turn,
   edit blocks: [Block],
   size: BlockSize,
   context: Context,
@@ -204,7 +258,7 @@ fn advance_blocks(
 
       proof blocks_adjoin(k, size, logs.size)
       var no_memory: Memory? = none
-      blocks[k].advance(context, edit no_memory, edit logs.chunk_up_to(k, size), best)
+      blocks[k].advance(turn, context, edit no_memory, edit logs.chunk_up_to(k, size), best)
     })
   } else {
     // The blocks share the page tables, so they take turns.
@@ -212,7 +266,7 @@ fn advance_blocks(
       invariant have_advanced(blocks, logs, size, k)
 
       proof blocks_adjoin(k, size, logs.size)
-      blocks[k].advance(context, edit memory, edit logs.chunk_up_to(k, size), best)
+      blocks[k].advance(turn, context, edit memory, edit logs.chunk_up_to(k, size), best)
       if blocks[k].fault is some(fault) { fail fault }
     }
   }

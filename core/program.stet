@@ -19,12 +19,19 @@ internal type Instruction =
   | jump_unless(Place)  // Takes a condition.
   | jump_back           // Takes the place that a call returns to.
   | join(Place)         // Ends the branch or the loop whose `jump_unless` is at this place.
+  | meet(Place)         // A join at which a particle pauses, to wait for those that are inside.
   | check_count         // Takes a loop's count, and leaves it.
   | gap                 // Stands for an instruction until the place that it needs is known.
 
 internal fn Instruction.operand_count(self) -> Int {
   match self {
-    :compute(:number(_) | :load(_)) | :unload(_) | :jump(_) | :call(_) | :join(_) | :gap => 0
+    :compute(:number(_) | :load(_))
+      | :unload(_)
+      | :jump(_)
+      | :call(_)
+      | :join(_)
+      | :meet(_)
+      | :gap => 0
     :compute(:element(_) | :record(_) | :unary(_)) => 1
     :store(_) | :insist | :jump_unless(_) | :jump_back | :check_count => 1
     :compute(:binary(_)) | :store_element(_) | :draw(_) => 2
@@ -44,13 +51,41 @@ internal data Program {
   work: List<Size> = [],
   records: List<F64> = [],
   page_count: Size = 0,  // The size of a particle's memory.
+  has_meetings: Bool = false,
 }
 
 internal fn Program.end(self) -> Place { u32(@instructions.size) }
 
 // A join only marks a place, so it's no work.
 internal fn Program.work_at(self, place: Place) -> Size {
-  if @work.is_empty() { Int(@instructions[place] is not :join(_)) } else { @work[place] }
+  if @work.is_empty() {
+    Int(@instructions[place] is not (:join(_) | :meet(_)))
+  } else {
+    @work[place]
+  }
+}
+
+// If a particle that's paused here is waiting at a meeting, returns where its branch or loop
+// starts. One that has finished waits for nobody.
+internal fn Program.meeting_before(self, place: Place) -> Place? {
+  if 0 < place < @end() and @instructions[place - 1] is :meet(start) { start } else { none }
+}
+
+internal fn Program.is_meeting(self, place: Place) -> Bool { @meeting_before(place) is not none }
+
+// If a particle that's paused here is in a function, returns the address of its place to return to.
+internal fn Program.caller_at(self, place: Place) -> Size? {
+  var gate = try @gates.get(Int(place) - 1)
+  while gate is some(at) {
+    if @instructions[at] is :jump(after) {
+      :unload(address) = @instructions[after - 2] else panic("a function ends by returning")
+      return address
+    }
+
+    gate = @gates[at]
+  }
+
+  none
 }
 
 internal fn Program.emit(edit self, take instruction: Instruction, gate: Place?) {

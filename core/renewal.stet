@@ -4,6 +4,7 @@ import parallel
 import random { Rng }
 import ./law { Offer, TurnedDown }
 import ./population { Population }
+import ./program { Program }
 import ./strides { Strides }
 import ./trace { Trace }
 import ./tracing { Past }
@@ -42,13 +43,13 @@ data Batch {
 }
 
 // Call this just after a resampling.
-internal fn Renewer.renew(edit self, edit particles: Population, whole: Past) -> Tries {
+internal fn Renewer.renew(edit self, edit particles: Population, program: Program) -> Tries {
   proved require particles.is_paused()
   claim particles.is_paused() and particles.keeps_weights_and_founders(old particles)
   claim if @rounds == 0 { identical(particles, old particles) and result == Tries {} }
 
   if @rounds == 0 { return Tries {} }
-  past = whole.with_head_start()
+  past = Past { program, turns: particles.turns }.with_head_start()
   (parents, seed) = (particles.latest_parents(), @stream.next())
   wave_size = parents.size.ceil_div(parents.size.ceil_div(largest_wave))
   var draws = List<List<F64>>(), tries = Tries {}
@@ -71,7 +72,7 @@ internal fn Renewer.renew(edit self, edit particles: Population, whole: Past) ->
     }
   }
 
-  particles.replay(past.program, past.steps, draws)
+  particles.replay(program, draws)
   tries
 }
 

@@ -12,14 +12,9 @@ internal fn Population.latest_parents(self) -> List<u32> {
   @selection.parents(@ancestry.links() else panic("there has been a resampling"))
 }
 
-// Leaves each particle as if it had taken this many steps with these draws, which mustn't rule it
+// Leaves each particle as if it had taken the turns so far with these draws, which mustn't rule it
 // out or cause a fault.
-internal fn Population.replay(
-  edit self,
-  program: Program,
-  steps: Size,
-  take draws: List<List<F64>>,
-) {
+internal fn Population.replay(edit self, program: Program, take draws: List<List<F64>>) {
   proved require @is_paused()
   claim @is_paused() and @keeps_weights_and_founders(old self)
 
@@ -27,7 +22,7 @@ internal fn Population.replay(
   if @memory is not none { @memory = Memory.new(@size(), program.page_count) }
   rewind(edit @blocks, draws)
   context = Context { program, layout: @layout, ancestry: @ancestry }
-  retake_steps(edit @blocks, @block_size, @weights.count(), context, edit @memory, steps)
+  retake_turns(@turns, edit @blocks, @block_size, @weights.count(), context, edit @memory)
 }
 
 internal spec fn Population.keeps_weights_and_founders(self, before: Population) -> Bool {
@@ -49,27 +44,49 @@ fn rewind(edit blocks: [Block], take draws: List<List<F64>>) {
   }
 }
 
-// The weights have had these observations already, so they go to other logs.
-fn retake_steps(
+fn retake_turns(
+  turns: [Turn],
   edit blocks: [Block],
   size: BlockSize,
   count: Size,
   context: Context,
   edit memory: Memory?,
-  steps: Size,
 ) {
   proved require blocks.size == count.ceil_div(size)
   proved require are_laid_out(blocks, size, count) and are_all_paused(blocks, context.ancestry)
   claim are_laid_out(blocks, size, count) and are_all_paused(blocks, context.ancestry)
 
-  for _ in 0..steps {
-    var logs = List.filled(count, 0.0)
-    _ = advance_blocks(edit blocks, size, context, edit memory, edit logs, 0.0) catch _ {
-      panic("a try that causes a fault is turned down")
+  for turn in turns {
+    while turn is not :step {
+      late =
+        positions_in(blocks, context).filter(position => turn.hurries(position, context.program))
+      if late.is_empty() { break }
+      retake(:release(late), edit blocks, size, count, context, edit memory)
     }
 
-    if not logs.all(log => log > impossible) { panic("a try that's ruled out is turned down") }
+    if turn is not :rest(_) { retake(turn, edit blocks, size, count, context, edit memory) }
   }
+}
+
+// The weights have had these observations already, so they go to other logs.
+fn retake(
+  turn: Turn,
+  edit blocks: [Block],
+  size: BlockSize,
+  count: Size,
+  context: Context,
+  edit memory: Memory?,
+) {
+  proved require blocks.size == count.ceil_div(size)
+  proved require are_laid_out(blocks, size, count) and are_all_paused(blocks, context.ancestry)
+  claim are_laid_out(blocks, size, count) and are_all_paused(blocks, context.ancestry)
+
+  var logs = List.filled(count, 0.0)
+  _ = advance_blocks(turn, edit blocks, size, context, edit memory, edit logs, 0.0) catch _ {
+    panic("a try that causes a fault is turned down")
+  }
+
+  if not logs.all(log => log > impossible) { panic("a try that's ruled out is turned down") }
 }
 
 spec fn are_all_paused(blocks: [Block], ancestry: Ancestry) -> Bool {

@@ -43,7 +43,14 @@ internal fn statements_of(program: Program) -> List<Statement> {
         statement.assignments.push(Assignment { target: :array(span), value: operands[1] })
       }
       :observe(_) => statement.observed = operands[2]
-      :insist | :jump(_) | :call(_) | :jump_unless(_) | :jump_back | :join(_) | :gap => {}
+      :insist
+        | :jump(_)
+        | :call(_)
+        | :jump_unless(_)
+        | :jump_back
+        | :join(_)
+        | :meet(_)
+        | :gap => {}
     }
   }
 

@@ -1,6 +1,6 @@
 // The numbers that a particle has drawn, in order. With the model, they decide all else about it.
 
-internal type Tape { internal readonly draws: List<F64>, played: Size = 0 }
+internal type Tape { internal readonly draws: List<F64>, internal readonly played: Size = 0 }
 
 // A particle with this tape makes these draws before any of its own.
 internal fn Tape.of(take draws: List<F64>) -> Tape { Tape { draws } }

@@ -2,6 +2,7 @@ import random
 import /tests/scripts
 import ./model { Model }
 import ./tracing { Past }
+import ./turns { Turn }
 
 // Runs the particle from the start, with the draws of the current try.
 fn Trace.afresh(self, past: Past) -> Trace {
@@ -11,7 +12,7 @@ fn Trace.afresh(self, past: Past) -> Trace {
 test "changing a draw gives the trace that a new run would, up to any fork" (seed: Int) {
   var rng = random.new(seed), model = Model.new()
   _ = scripts.build(scripts.any_script(edit rng), edit model)
-  past = Past { program: model.program, steps: 1 + rng.below(12) }
+  past = Past { program: model.program, turns: List.filled(1 + rng.below(12), Turn.step) }
   var traced = past.trace((_, from) => from.draw(edit rng)) catch _ { return }
   for draw in traced.draws.values() {
     before = copy traced.values

@@ -8,9 +8,10 @@ import ./interpreter { to_place }
 import ./law { Law, TurnedDown }
 import ./program { Place, Program }
 import ./trace { Id, Name, Node, Trace, is_true }
+import ./turns { Position, Turn }
 
 // The part of a model that the particles have run.
-internal data Past { program: read Program, steps: Size, start: Start = Start.new() }
+internal data Past { program: read Program, turns: List<Turn>, start: Start = Start.new() }
 
 // Where each trace begins. They all read its words, and none has to copy them.
 internal type Start { run: Run, words: Map<Size, Number> = Map() }
@@ -50,12 +51,12 @@ fn Run.go_on(
   most_work: Int?,
   stops_at_draw: Bool,
 ) fails TurnedDown {
-  while @steps < past.steps and @place < past.program.end() {
-    instruction = past.program.instructions[@place]
+  while @position.place < past.program.end() and (not @is_paused or @resumes(past)) {
+    instruction = past.program.instructions[@position.place]
     if stops_at_draw and instruction is :draw(_) { return }
-    @trace.count_work(past.program.work_at(@place))
+    @trace.count_work(past.program.work_at(@position.place))
     if most_work is some(most) and @trace.work > most { fail TurnedDown {} }
-    @place += 1
+    @position.place += 1
     match instruction {
       :compute(operation) => @compute(operation, past)
       :unload(address) => @load(address, past)
@@ -66,39 +67,43 @@ fn Run.go_on(
         @words[address] = value
       }
       :draw(family) => {
-        name = name_in(@scope, @place)
+        name = name_in(@scope, @position.place)
         @draw(name, family, from => choose(name, from))
       }
       :observe(family) => {
         (value, second, first) = (@pop_id(), @pop_id(), @pop_id())
         if @trace.values[value].is_nan() { fail TurnedDown { may_be_missing: true } }
         _ = @trace.add(:observe(family, first, second, value))
-        @steps += 1
+        @count_observation()
       }
       :insist => {
         condition = @pop_id()
         _ = @trace.add(:insist(condition))
-        @steps += 1
+        @count_observation()
       }
       :jump(target) => {
-        if target < @place { @scope = name_in(@scope, @place) }  // A loop's next pass begins.
-        @place = target
+        // A loop's next pass begins.
+        if target < @position.place { @scope = name_in(@scope, @position.place) }
+        @position.place = target
       }
       :call(entry) => {
         @enter_scope()
-        @place = entry
+        @position.calls.push(@position.place)
+        @position.place = entry
       }
       :jump_unless(target) => {
         if @pop_condition() { continue }
-        is_loop = past.program.instructions[target - 1] is :jump(top) and top < @place
+        is_loop = past.program.instructions[target - 1] is :jump(top) and top < @position.place
         if is_loop { @leave_scope() }
-        @place = target
+        @position.place = target
       }
       :jump_back => {
         @leave_scope()
-        @place = to_place(@pop_pinned())
+        _ = @position.calls.pop()
+        @position.place = to_place(@pop_pinned())
       }
       :join(_) => {}
+      :meet(_) => @is_paused = true
       :check_count => {
         count = @pop_pinned()
         if not is_count(count) { fail TurnedDown {} }
@@ -110,13 +115,39 @@ fn Run.go_on(
   }
 }
 
+// Lets the turns pass until the particle moves, and returns false if it doesn't.
+fn Run.resumes(edit self, past: Past) -> Bool {
+  while @is_paused and past.turns.get(@turns) is some(turn) {
+    if turn.hurries(@position, past.program) {
+      @is_paused = false
+    } else {
+      @turns += 1
+      @steps += Int(turn is :step)
+      @is_paused = not turn.moves(@position, past.program)
+    }
+  }
+
+  not @is_paused
+}
+
+// Without a limit, a try could take hours to hurry through a loop far longer than any particle's.
+fn Run.count_observation(edit self) fails TurnedDown {
+  (@is_paused, @observations) = (true, @observations + 1)
+  if @observations > far_more_than(@steps) { fail TurnedDown {} }
+}
+
+internal fn far_more_than(count: Size) -> Int { 4 * count + 1000 }
+
 // A fixed number stays the same for as long as the particle's branches, indexes and counts do.
 type Number = fixed(F64) | traced(Id)
 
 type Run {
   trace: Trace,
-  place: Place = 0,
+  position: Position = Position { place: 0 },
+  is_paused: Bool = true,
+  turns: Size = 0,  // How many have passed.
   steps: Size = 0,
+  observations: Size = 0,
   stack: List<Number> = [],
   words: Map<Size, Number> = Map(),  // Those that it has written since the start.
   scope: Name = 0,  // This stands for the calls and the passes that the particle is in.
@@ -129,7 +160,7 @@ fn name_in(scope: Name, place: Place) -> Name {
 
 fn Run.enter_scope(edit self) {
   @outer_scopes.push(@scope)
-  @scope = name_in(@scope, @place)
+  @scope = name_in(@scope, @position.place)
 }
 
 fn Run.leave_scope(edit self) {

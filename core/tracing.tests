@@ -6,6 +6,11 @@ import ./machine { Machine }
 import ./missing { passing_over_missing }
 import ./model { Model }
 
+// This is for a program with no meetings, whose steps have one turn each.
+fn after_steps(program: Program, steps: Size) -> Past {
+  Past { program, turns: List.filled(steps, Turn.step) }
+}
+
 fn log_fit(of: Trace) -> F64 {
   var sum = 0.0
   for id, node in of.nodes {
@@ -25,7 +30,7 @@ test "a trace makes the observations that the machine's particle does" (seed: In
   var alone = Machine.new(model, 1, seed)
   for steps in 1..=12 {
     var stream = random.stream(seed, 1)
-    past = Past { program, steps }
+    past = after_steps(program, steps)
     traced = past.trace((_, from) => from.draw(edit stream)) catch _ {
       expect alone.step() fails :ruled_out
       return
@@ -70,10 +75,10 @@ test "there's no trace of a particle that would fault, unless the fault is in a 
   model.insist(1)
   hazard = each(Hazard.all)
   hazard.add(x, edit model)
-  expect Past { program: model.program, steps: 2 }.trace((_, _) => 1.0) succeeds
-  expect Past { program: model.program, steps: 2 }.trace((_, _) => -1.0) fails TurnedDown(why)
+  expect after_steps(model.program, 2).trace((_, _) => 1.0) succeeds
+  expect after_steps(model.program, 2).trace((_, _) => -1.0) fails TurnedDown(why)
     and why.may_be_missing == (hazard is :observed | :read | :put | :record)
-  expect Past { program: model.program, steps: 1 }.trace((_, _) => -1.0) succeeds
+  expect after_steps(model.program, 1).trace((_, _) => -1.0) succeeds
 }
 
 test "a draw keeps its name, however many were made before it" {
@@ -88,7 +93,7 @@ test "a draw keeps its name, however many were made before it" {
     _ = plant.call(loss, [])
   })
 
-  past = Past { program: model.program, steps: 1 }
+  past = after_steps(model.program, 1)
   names = [0.0, 1.0, 2.0].map(x => past.trace((_, _) => x).draws.keys())
   expect names[0] == [0, 3, 4, 7].map(i => names[2][i])
   expect names[1] == [0, 1, 3, 4, 5, 7].map(i => names[2][i])
@@ -103,7 +108,7 @@ test "passing over a missing value is as much work as observing one that's there
     })
 
     program = passing_over_missing(model.program) else model.program
-    Past { program, steps: 9 }.trace((_, _) => 0.0).work
+    after_steps(program, 9).trace((_, _) => 0.0).work
   })
 
   expect work[0] == work[1]
@@ -124,7 +129,7 @@ test "a head start changes nothing from the first draw on" (seed: Int) {
   // The script's own draws come first, so this puts some of its other statements before them.
   script.body = script.body[scripts.used_variables.size..] + script.body
   _ = scripts.build(script, edit model)
-  past = Past { program: model.program, steps: 1 + rng.below(12) }
+  past = after_steps(model.program, 1 + rng.below(12))
   whole = after_first_draw(past, seed)
   if whole != "turned down" {
     expect after_first_draw(past.with_head_start(), seed) == whole

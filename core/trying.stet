@@ -7,7 +7,7 @@ import random { Rng }
 import ./law { Drawn, Law, Offer, TurnedDown }
 import ./losses { is_wild }
 import ./trace { Id, Trace }
-import ./tracing { Past }
+import ./tracing { Past, far_more_than }
 
 // This share of tries redraws the later draws whose parameters change. Otherwise a draw could
 // hardly move if a later one had to be close to it.
@@ -89,8 +89,6 @@ fn Try.take_other_path(edit self, particle: Trace, fork: Id, past: Past, edit rn
   if not has_won { fail TurnedDown {} }
   other
 }
-
-fn far_more_than(work: Size) -> Int { 4 * work + 1000 }
 
 // A sum of log densities. The wild ones are added apart, since they'd round the others away.
 data Fit { wild: F64 = 0.0, tame: F64 = 0.0 }

@@ -16,8 +16,8 @@ const recorded_in_step: List<u64> = [
 
 // These cover the rest.
 const recorded_others: List<u64> = [
-  0xcdf3c25753e238b8, 0xabf2cc386aee16d9, 0xc375be44481931bd, 0xea9d6972c50956ca,
-  0xcdb6a8236a3a231d, 0x88a21303761b110b,
+  0x8f35d2a75fd90d3b, 0x56123c2167410544, 0xe6f640a60011c0cf, 0x4759c0807c6f9b63,
+  0x29aa5a63559b6505, 0x12bbcaff06855e7b,
 ]
 
 const batch = 100

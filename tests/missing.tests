@@ -302,10 +302,10 @@ fn renewed_digits(limit: F64, tests_by_hand: Bool) -> Text {
   "{machine.estimate(x).mean} {machine.log_evidence()} {machine.kept}"
 }
 
-// These digits are from before missing values were passed over.
+// These digits are from when particles began to wait at the end of a branch.
 test "a model that tests for lost records by hand keeps its digits" {
-  expect renewed_digits(0.0, tests_by_hand: true) == "7.958597384209019 -81.78683970050885 1628"
-  expect renewed_digits(5.0, tests_by_hand: true) == "7.965283658580714 -57.14978384819443 1146"
+  expect renewed_digits(0.0, tests_by_hand: true) == "7.948749547718382 -50.96630643864001 1453"
+  expect renewed_digits(5.0, tests_by_hand: true) == "7.954670776341915 -53.4828490512444 1398"
 }
 
 test "a lost record doesn't hold a trait back, even if only a try reaches it" {

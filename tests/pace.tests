@@ -42,12 +42,13 @@ test "a plant isn't favored for how many disease records it has" {
 }
 
 test "a particle isn't favored for how many passes its loop took" {
+  set_time_limit(120s)
   var model = Model.new()
   outbreaks = model.draw(Distribution.poisson(2))
   potential = model.draw(Distribution.normal(20_000, 5000))
   model.repeat(outbreaks, (edit attack, _) => attack.observe(Distribution.bernoulli(0.5), 1))
   observe_grams(potential, edit model)
-  machine = run(model)
+  machine = run(model, renewals: each(0, 1))
   expect is_within(machine.estimate(outbreaks).mean, 1.0, 0.1)
   expect is_within(machine.estimate(outbreaks).deviation, 1.0, 0.1)
   expect is_within(machine.log_evidence(), -38.23, 0.15)
@@ -94,6 +95,84 @@ test "the two sides of a branch take their seasons together" {
   machine = run(model)
   expect is_within(machine.estimate(gene).mean, 0.308, 0.1)
   expect is_within(machine.log_evidence(), -547.98, 0.3)
+}
+
+test "each side keeps to its seasons when both have checks" {
+  set_time_limit(120s)
+  var model = Model.new()
+  gene = model.draw(Distribution.bernoulli(0.5))
+  seasons = model.function<0>((edit body, _) => add_seasons(24_000.0, 0.3, edit body))
+  model.when_else(
+    gene,
+    (edit side) => { _ = add_seasons(24_600.0, 0.3, edit side) },
+    (edit side) => { _ = side.call(seasons, []) },
+  )
+
+  // Each season's check multiplies the evidence by 0.85.
+  machine = run(model)
+  expect is_within(machine.estimate(gene).mean, 0.308, 0.1)
+  expect is_within(machine.log_evidence(), -547.98 + 60.0 * 0.85.ln(), 0.3)
+}
+
+test "a particle that waits has run nothing after its branch" {
+  var model = Model.new()
+  is_sick = model.draw(Distribution.bernoulli(0.5))
+  model.when(is_sick, (edit side) => {
+    for _ in 0..2 { side.observe(Distribution.bernoulli(0.5), 1) }
+  })
+
+  has_left = model.variable(1)
+  model.insist(1)
+  var machine = Machine.new(model, 5000, seed: 1)
+  for (chance, left) in [(1.0 / 3.0, 0.0), (0.2, 0.0), (0.2, 1.0)] {
+    expect machine.step() and is_within(machine.estimate(is_sick).mean, chance, 0.02)
+    expect machine.estimate(has_left).mean == left
+  }
+
+  expect not machine.step() and machine.observations == 3
+}
+
+// No particle starts with the gene. A try that gives it one has to be weighed on as many yields as
+// the others, though nobody has waited at the branches on its side.
+test "a renewal finds a side that no particle took, just if the records favor it" {
+  set_time_limit(120s)
+  (gain, exact) = each((6000, 1.0), (-6000, 0.0))
+  var model = Model.new()
+  gene = model.draw(Distribution.bernoulli(1e-9))
+  potential = model.draw(Distribution.normal(20_000, 500))
+  carrier = Distribution.normal(potential.plus(gain), 1000)
+  model.when_else(
+    gene,
+    (edit side) => side.repeat(
+      6,
+      (edit season, _) => season.when_else(
+        season.draw(Distribution.bernoulli(0.5)),
+        (edit wet) => wet.observe(carrier, 26_000),
+        (edit dry) => dry.observe(carrier, 26_000),
+      ),
+    ),
+    (edit side) => side.repeat(6, (edit season, _) => {
+      season.observe(Distribution.normal(potential, 1000), 26_000)
+    }),
+  )
+
+  model.insist(1)
+  var machine = Machine.new(model, 300, seed: 1, resample_below: 1.0, renewals: 3)
+  for _ in 0..5 { _ = machine.step() }
+  expect is_within(machine.estimate(gene).mean, exact, 0.01)
+}
+
+test "a try doesn't hurry through a huge loop that no particle finished" {
+  var model = Model.new()
+  power = model.draw(Distribution.uniform(0, 35))
+  model.repeat(power.exp().floor(), (edit attack, _) => {
+    attack.observe(Distribution.bernoulli(0.01), 1)
+  })
+
+  observe_grams(model.draw(Distribution.normal(20_000, 5000)), edit model)
+  var machine = Machine.new(model, 200, seed: 1, resample_below: 1.0, renewals: 1)
+  machine.run()
+  expect machine.estimate(power).mean < 1.0
 }
 
 // Where the statements around the shared observation are. Every particle runs them all the same.

@@ -7,7 +7,15 @@ import particles { Formula, Machine, Model }
 import random { Rng }
 import ./scripts { Script, Statement, Term, array_size, note_count, used_variables, variable_count }
 
-data Task { statement: Statement, argument: F64 = 0.0, pass: F64 = 0.0 }
+// `path` numbers the statement in its block, and that block in each statement around it. A task
+// that `is_end` follows a branch or a loop, and has that one's path.
+data Task {
+  statement: Statement,
+  path: List<Int> = [],
+  argument: F64 = 0.0,
+  pass: F64 = 0.0,
+  is_end: Bool = false,
+}
 
 data Particle {
   variables: List<F64>,
@@ -17,10 +25,13 @@ data Particle {
   to_do: List<Task>,  // The last of these is next.
   founder: Int,
   log_weight: F64 = 0.0,
+  has_observed: Bool = false,  // In the current step.
 }
 
-fn Particle.schedule(edit self, block: [Statement], argument: F64, pass: F64) {
-  for statement in reverse block { @to_do.push(Task { statement, argument, pass }) }
+fn Particle.schedule(edit self, block: [Statement], number: Int, within: Task) {
+  for k, statement in reverse block {
+    @to_do.push(Task { ..within, statement, path: within.path + [number, k] })
+  }
 }
 
 fn Particle.value(self, term: Term, task: Task) -> F64 {
@@ -41,9 +52,13 @@ fn Particle.index(self, term: Term, task: Task) -> Int {
   (@value(term, task).abs() * 40.0).floor().to_int_clamped(0, array_size - 1)
 }
 
-// Returns whether it made an observation.
+// Goes on to the end of a branch or a loop, or returns true after an observation.
 fn Particle.resume(edit self, script: Script, edit rng: Rng) -> Bool {
-  while @log_weight.is_finite() and @to_do.pop() is some(task) {
+  while @to_do.last() is some(next) and not next.is_end and @to_do.pop() is some(task) {
+    if task.statement is :if_positive(_, _, _) | :repeat(_, _) | :observe_harvest(_, _) {
+      @to_do.push(Task { ..task, is_end: true })
+    }
+
     match task.statement {
       :set(variable, term) => @variables[variable] = @value(term, task)
       :put(index, term) => @array[@index(index, task)] = @value(term, task)
@@ -58,23 +73,27 @@ fn Particle.resume(edit self, script: Script, edit rng: Rng) -> Bool {
       :observe_harvest(mean, term) => {
         // A script makes no NaN of its own.
         value = @value(term, task)
-        if not value.is_nan() { @schedule([:observe(mean, value)], task.argument, task.pass) }
+        if not value.is_nan() { @schedule([:observe(mean, value)], 0, task) }
       }
       :insist_above(term, least) => {
         if @value(term, task) <= least { @log_weight = -F64.infinity() }
         return true
       }
       :if_positive(term, then, otherwise) => {
-        @schedule(if @value(term, task) > 0.0 { then } else { otherwise }, task.argument, task.pass)
+        if @value(term, task) > 0.0 {
+          @schedule(then, 0, task)
+        } else {
+          @schedule(otherwise, 1, task)
+        }
       }
       :repeat(term, body) => {
         count = (@value(term, task).abs() * 2.0).floor().to_int_clamped(0, 3)
-        for pass in reverse 0..count { @schedule(body, task.argument, F64(pass)) }
+        for pass in reverse 0..count { @schedule(body, pass, Task { ..task, pass: F64(pass) }) }
       }
       :call(variable, function, term) => {
-        (routine, argument) = (script.functions[function], @value(term, task))
-        @schedule([:set(variable, routine.answer)], argument, 0.0)
-        @schedule(routine.body, argument, 0.0)
+        routine = script.functions[function]
+        inside = Task { ..task, argument: @value(term, task), pass: 0.0 }
+        @schedule(routine.body + [:set(variable, routine.answer)], 0, inside)
       }
     }
   }
@@ -85,12 +104,13 @@ fn Particle.resume(edit self, script: Script, edit rng: Rng) -> Bool {
 data PlainMachine { particles: List<Particle>, streams: List<Rng>, rng: Rng, resamplings: Int = 0 }
 
 fn PlainMachine.new(script: Script, count: Int, seed: Int) -> PlainMachine {
+  tasks = List.filled_by(script.body.size, k => Task { statement: script.body[k], path: [k] })
   PlainMachine {
     particles: List.filled_by(count, founder => Particle {
       variables: List.filled(variable_count, 0.0),
       array: List.filled(array_size, 0.0),
       notes: List.filled(note_count, 0.0),
-      to_do: script.body.reversed().map(statement => Task { statement }),
+      to_do: tasks.reversed(),
       founder,
     }),
     streams: List.filled_by(count, i => random.stream(seed, i + 1)),
@@ -137,14 +157,48 @@ fn PlainMachine.resample(edit self) {
   @resamplings += 1
 }
 
+fn Particle.may_move(self) -> Bool { @log_weight.is_finite() and not @has_observed }
+
+// A particle leaves a branch or a loop once no other is inside it. Returns whether any left.
+fn PlainMachine.leave_ends(edit self) -> Bool {
+  var occupied = Set<List<Int>>(), has_left = false
+  for particle in @particles {
+    if not (particle.may_move() or particle.has_observed) { continue }
+    for k, task in particle.to_do {
+      is_waiting = k == particle.to_do.size - 1 and particle.may_move()
+      if task.is_end and not is_waiting { occupied.add(task.path) }
+    }
+  }
+
+  for edit particle in @particles {
+    if particle.may_move() and particle.to_do.last() is some(end) and not occupied.has(end.path) {
+      _ = particle.to_do.pop()
+      has_left = true
+    }
+  }
+
+  has_left
+}
+
 type Outcome = observed | finished | ruled_out
 
 fn PlainMachine.step(edit self, script: Script) -> Outcome {
   if @effective_count() < threshold * F64(@particles.size) { @resample() }
+  for edit particle in @particles { particle.has_observed = false }
+  loop {
+    for i, edit particle in @particles {
+      if particle.may_move() {
+        particle.has_observed = particle.resume(script, edit @streams[i])
+      }
+    }
+
+    if not @leave_ends() { break }
+  }
+
   var outcome = Outcome.finished, best = -F64.infinity()
-  for i in 0..@particles.size {
-    if @particles[i].resume(script, edit @streams[i]) { outcome = :observed }
-    best = max(best, @particles[i].log_weight)
+  for particle in @particles {
+    if particle.has_observed { outcome = :observed }
+    best = max(best, particle.log_weight)
   }
 
   if not best.is_finite() { return :ruled_out }

@@ -55,7 +55,7 @@ test "renewing gives clones their own values, and changes no weight, founder or 
   expect renewed.estimate(x).effective_values.is_near(1100.0, 1e-9)
 }
 
-test "a renewed particle is where its new draws lead in as many steps, or has finished" {
+test "a renewed particle is where its new draws lead in as many steps, or waits for the others" {
   var model = Model.new()
   seasons = model.draw(Distribution.poisson(3))
   (begun, has_finished) = (model.variable(0), model.variable(0))
@@ -70,9 +70,10 @@ test "a renewed particle is where its new draws lead in as many steps, or has fi
   while machine.step() {
     steps = machine.observations
     expect machine.estimate(seasons.min(steps).equals(begun)).quantile(0.0) == 1.0
-    expect machine.estimate(seasons.is_below(steps).equals(has_finished)).quantile(0.0) == 1.0
+    expect machine.estimate(has_finished).mean == 0.0
   }
 
+  expect machine.estimate(seasons.equals(begun).times(has_finished)).quantile(0.0) == 1.0
   expect machine.kept > 0
 }
 

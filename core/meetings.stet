@@ -1,0 +1,45 @@
+// Decides where the particles wait for each other.
+//
+// If draws decide how many observations a branch or a loop makes, its particles leave it at
+// different steps. Those that left first would be weighed on a later record before the others were,
+// and a resampling would take that for a worse fit. So they wait at its end.
+
+import ./differences { differences_in }
+import ./program { Place, Program }
+
+// Makes a meeting of each join whose branch or loop can observe, and may differ between particles.
+internal fn with_meetings(take program: Program) -> Program {
+  var paced = take program
+  observing = observing_gates(paced)
+  if observing.is_empty() { return paced }
+  differences = differences_in(paced)
+  for edit instruction in paced.instructions {
+    :join(start) = instruction else continue
+    if observing.has(start) and differences.has(:instruction(start)) { instruction = :meet(start) }
+  }
+
+  paced.has_meetings = paced.instructions.any(instruction => instruction is :meet(_))
+  paced
+}
+
+// The gates of the branches, loops and functions that can make an observation.
+fn observing_gates(program: Program) -> Set<Place> {
+  var observing = Set<Place>()
+  for place, instruction in program.instructions {
+    // A function comes before its calls, so it's already known whether it observes.
+    observes = match instruction {
+      :observe(_) | :insist => true
+      :call(entry) => observing.has(entry - 1)
+      else => false
+    }
+
+    if not observes { continue }
+    var gate = program.gates[place]
+    while gate is some(at) and not observing.has(at) {
+      observing.add(at)
+      gate = if program.instructions[at] is :jump_unless(_) { program.gates[at] } else { none }
+    }
+  }
+
+  observing
+}
