@@ -4,6 +4,7 @@
 // different steps. Those that left first would be weighed on a later record before the others were,
 // and a resampling would take that for a worse fit. So they wait at its end.
 
+import ./alternatives { Stretch }
 import ./differences { differences_in }
 import ./program { Place, Program }
 
@@ -13,9 +14,19 @@ internal fn with_meetings(take program: Program) -> Program {
   observing = observing_gates(paced)
   if observing.is_empty() { return paced }
   differences = differences_in(paced)
-  for edit instruction in paced.instructions {
-    :join(start) = instruction else continue
-    if observing.has(start) and differences.has(:instruction(start)) { instruction = :meet(start) }
+  var choices = Map<Place, List<Stretch>>()  // Each row of alternatives, by the place after it.
+  for join in 0..paced.end() {
+    :join(start) = paced.instructions[join] else continue
+    if not (observing.has(start) and differences.has(:instruction(start))) { continue }
+    stretch = Stretch.of(paced, start, join)
+    var row = choices.swap_remove(stretch.first) else []
+    if not row.all(earlier => earlier.is_alternative(stretch, paced)) { row.clear() }
+
+    // The row's last meeting is for all of it, and the others have nothing inside to wait for.
+    if row.last() is some(earlier) { paced.instructions[earlier.join] = :meet(earlier.join) }
+    row.push(stretch)
+    paced.instructions[join] = :meet(row[0].start)
+    choices[join + 1] = row
   }
 
   paced.has_meetings = paced.instructions.any(instruction => instruction is :meet(_))

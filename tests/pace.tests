@@ -1,6 +1,6 @@
 // Models whose draws decide which observations a particle makes.
 
-import particles { Distribution, Formula, Machine, Model }
+import particles { Distribution, Formula, Machine, Model, ParticleCount }
 import random
 import ./scripts { Routine, Script, Statement, Term }
 
@@ -8,7 +8,7 @@ const lost = F64.nan()
 
 fn is_within(x: F64, expected: F64, margin: F64) -> Bool { (x - expected).abs() <= margin }
 
-fn run(model: Model, count: Int = 20_000, renewals: Size = 0) -> Machine {
+fn run(model: Model, count: ParticleCount = 20_000, renewals: Size = 0) -> Machine {
   var machine = Machine.new(model, count, seed: 1, renewals: renewals)
   machine.run()
   machine
@@ -95,6 +95,92 @@ test "the two sides of a branch take their seasons together" {
   machine = run(model)
   expect is_within(machine.estimate(gene).mean, 0.308, 0.1)
   expect is_within(machine.log_evidence(), -547.98, 0.3)
+}
+
+test "so do branches in a row whose conditions exclude each other" {
+  set_time_limit(120s)
+  var model = Model.new()
+  gene = model.draw(Distribution.bernoulli(0.5))
+  (has, lacks) = each(
+    (gene, gene.equals(0)),
+    (gene, Formula.of(1).minus(gene)),
+    (gene.equals(1), gene.is_below(1)),
+    (gene.is_above(0), gene.is_at_most(0)),
+  )
+
+  model.when(has, (edit side) => { _ = add_seasons(24_600.0, none, edit side) })
+  model.when(lacks, (edit side) => { _ = add_seasons(24_000.0, none, edit side) })
+  machine = run(model, 5000)
+  expect is_within(machine.estimate(gene).mean, 0.308, 0.1)
+  expect is_within(machine.log_evidence(), -547.98, 0.3)
+}
+
+test "so do three of them" {
+  var model = Model.new()
+  copies = model.draw(Distribution.binomial(2, 0.5))
+  for k in 0..=2 {
+    model.when(copies.equals(k), (edit side) => observe_grams(Formula.of(25_000), edit side))
+  }
+
+  machine = run(model, 5000)
+  expect machine.observations == 4 and is_within(machine.estimate(copies).mean, 1.0, 0.03)
+}
+
+// The yields fall after two seasons or after three, and the third is halfway between.
+test "so do two loops that share out one list of records" {
+  var model = Model.new()
+  yields = model.records([26_000.0, 26_000.0, 23_000.0, 20_000.0, 20_000.0])
+  healthy = model.draw(Distribution.binomial(5, 0.5))
+  model.repeat(healthy, (edit season, i) => {
+    season.observe(Distribution.normal(26_000, 1000), yields.at(i))
+  })
+
+  model.repeat(Formula.of(5).minus(healthy), (edit season, i) => {
+    season.observe(Distribution.normal(20_000, 1000), yields.at(i.plus(healthy)))
+  })
+
+  expect is_within(run(model).estimate(healthy).mean, 2.5, 0.03)
+}
+
+// Ways for every particle to enter a block that looks like an alternative to the one before it.
+type Lookalike = overlap | cured | cured_by_call | third_overlaps | other_records
+
+test "but a branch or a loop that they all enter still waits for the one before it" {
+  var model = Model.new()
+  is_sick = model.draw(Distribution.bernoulli(0.5))
+  (state, sick) = (model.variable(is_sick), model.records([1.0]))
+  cure = model.function<0>((edit body, _) => {
+    body.set(state, 0)
+    Formula.of(0)
+  })
+
+  lookalike = each(Lookalike.all)
+  if lookalike is :other_records {
+    yields = model.records([24_000.0, 24_000.0])
+    model.repeat(state, (edit check, i) => check.observe(Distribution.bernoulli(0.5), sick.at(i)))
+    model.repeat(Formula.of(2).minus(state), (edit season, i) => {
+      season.observe(Distribution.normal(24_000, i.equals(0).times(2000).plus(0.4)), yields.at(i))
+    })
+  } else {
+    model.when(state.value().equals(1), (edit check) => {
+      check.observe(Distribution.bernoulli(0.5), sick.at(0))
+      if lookalike is :cured { check.set(state, 0) }
+      if lookalike is :cured_by_call { _ = check.call(cure, []) }
+    })
+
+    if lookalike is :third_overlaps {
+      model.when(state.value().is_above(1), (edit side) => side.insist(0))
+    }
+
+    most = if lookalike is :cured | :cured_by_call { 0 } else { 1 }
+    model.when(state.value().is_at_most(most), (edit all) => {
+      all.observe(Distribution.normal(24_000, 2000), 24_000)
+    })
+  }
+
+  var machine = Machine.new(model, 5000, seed: 1, resample_below: 1.0)
+  machine.run()
+  expect is_within(machine.estimate(is_sick).mean, 1.0 / 3.0, 0.03)
 }
 
 test "each side keeps to its seasons when both have checks" {

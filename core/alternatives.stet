@@ -1,0 +1,118 @@
+// Finds branches or loops in a row that are plainly one choice, as the sides of a `when_else` are.
+//
+// Particles that waited at the end of the first would keep their weights while the others paid for
+// its records, though they're about to pay for their own in the second.
+
+import ./formula { Operation, Span }
+import ./program { Instruction, Place, Program }
+
+// A branch or a loop. It begins at `first`, with the `formula` for its condition or its count.
+internal data Stretch { first: Place, start: Place, join: Place, kind: Kind, formula: List<Operation> }
+
+internal type Kind = when | when_else | repeat
+
+// `start` is the place of its `jump_unless`.
+internal fn Stretch.of(program: Program, start: Place, join: Place) -> Stretch {
+  code = program.instructions[..start]
+  is_loop = program.instructions[join - 1] is :jump(top) and top < start
+  has_else = program.instructions[start] is :jump_unless(target) and target < join
+  end = if is_loop {
+    code.find_last_where(each => each is :check_count) else panic("a loop checks its count")
+  } else {
+    Int(start)
+  }
+
+  first = code[..end].find_last_where(each => each is not :compute(_)).map(at => at + 1) else 0
+  Stretch {
+    first: Place(first),
+    start,
+    join,
+    kind: if is_loop { :repeat } else if has_else { :when_else } else { :when },
+    formula: code[first..end].filter_map(each => if each is :compute(op) { op } else { none }),
+  }
+}
+
+// That's two `when`s that no particle could both enter, or two loops that share out the same records.
+internal fn Stretch.is_alternative(self, later: Stretch, program: Program) -> Bool {
+  is_either = match (@kind, later.kind) {
+    (:when, :when) => excludes(@formula, later.formula) or excludes(later.formula, @formula)
+    (:repeat, :repeat) => {
+      (total_of(@formula, later.formula) else total_of(later.formula, @formula)) is not none
+        and @records(program).has_any(later.records(program))
+    }
+    else => false
+  }
+
+  is_either and not @code(program).any(each => changes(each, later.formula))
+}
+
+// If `rest` is a plain number minus `part`, returns that number.
+fn total_of(part: [Operation], rest: [Operation]) -> F64? {
+  [:number(total), .., :binary(:subtract)] = rest else return none
+  if rest[1..rest.size - 1] == part { total } else { none }
+}
+
+fn excludes(a: [Operation], b: [Operation]) -> Bool {
+  if total_of(a, b) == 1.0 or b == a + [:number(0.0), :binary(:equals)] { return true }
+  (low, high) = (Bounds.of(a) else return false, Bounds.of(b) else return false)
+  low.subject == high.subject and low.most < high.least
+}
+
+// A comparison with a plain number holds just if its subject is from `least` to `most`. Each is a
+// number, and -1, 0 or 1 for whether it's just below that, at it or just above it.
+data Bounds {
+  subject: [Operation],
+  least: (F64, Int) = (-F64.infinity(), 0),
+  most: (F64, Int) = (F64.infinity(), 0),
+}
+
+fn Bounds.of(condition: [Operation]) -> Bounds? {
+  match condition {
+    [_, .., :number(x), :binary(comparison)] => {
+      subject = condition[..condition.size - 2]
+      match comparison {
+        :equals => Bounds { subject, least: (x, 0), most: (x, 0) }
+        :is_at_most => Bounds { subject, most: (x, 0) }
+        :is_below => Bounds { subject, most: (x, -1) }
+        else => none
+      }
+    }
+    [:number(x), _, .., :binary(comparison)] => {
+      subject = condition[1..condition.size - 1]
+      match comparison {
+        :is_at_most => Bounds { subject, least: (x, 0) }
+        :is_below => Bounds { subject, least: (x, 1) }
+        else => none
+      }
+    }
+    else => none
+  }
+}
+
+// Its instructions, and those of the functions that it can call.
+fn Stretch.code(self, program: Program) -> List<Instruction> {
+  var code = copy program.instructions[@start..@join], called = Set<Place>(), at = 0
+  while at < code.size {
+    if code[at] is :call(entry) and not called.has(entry) {
+      called.add(entry)
+      :jump(end) = program.instructions[entry - 1] else panic("a function is jumped over")
+      code.extend(program.instructions[entry..end])
+    }
+
+    at += 1
+  }
+
+  code
+}
+
+fn Stretch.records(self, program: Program) -> Set<Span> {
+  Set.of(@code(program).filter_map(each => if each is :compute(:record(span)) { span } else { none }))
+}
+
+fn changes(instruction: Instruction, formula: [Operation]) -> Bool {
+  match instruction {
+    :store(address) => formula.has(:load(address))
+    :store_element(array) => formula.has(:element(array))
+    else => false
+  }
+}
