@@ -82,3 +82,15 @@ test "no fault copies the table, whichever particles meet it" (
     slip.add(Formula.of(1).minus(is_careless.times(2)), edit model)
   })
 }
+
+test "a branch on a gene doesn't copy a table that was filled before it" {
+  _ = expect_no_copies(1, (edit model, filled) => {
+    heat = heat_table(filled, edit model)
+    odds = model.draw(Distribution.normal(0, 0.1)).times(heat.at(hours)).over(hours)
+    model.when_else(
+      model.draw(Distribution.bernoulli(0.5)),
+      (edit side) => side.observe(Distribution.binomial(12, odds.minus(2).logistic()), 2),
+      (edit side) => side.observe(Distribution.binomial(12, odds.logistic()), 2),
+    )
+  })
+}
