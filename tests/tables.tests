@@ -94,3 +94,45 @@ test "a branch on a gene doesn't copy a table that was filled before it" {
     )
   })
 }
+
+// Ways for a draw to decide the observations, each of which reads the table.
+type Choice = branch | passes | seasons_in_branch | call_in_branch | own_hour | lost_record
+
+fn Choice.add(self, heat: Array, edit model: Model) {
+  gene = model.draw(Distribution.bernoulli(0.5))
+  even = Distribution.normal(0, 1e6)
+  match self {
+    :branch => model.when(gene, (edit side) => side.observe(even, heat.at(hours)))
+    :passes => model.repeat(gene.plus(1), (edit pass, i) => pass.observe(even, heat.at(i)))
+    :seasons_in_branch => model.when(gene, (edit side) => {
+      side.repeat(3, (edit season, i) => season.observe(even, heat.at(i.times(100))))
+    })
+    :call_in_branch => {
+      weigh = model.function<1>((edit body, [hour]) => {
+        body.observe(even, heat.at(hour))
+        hour
+      })
+
+      model.when(gene, (edit side) => { _ = side.call(weigh, [Formula.of(7)]) })
+    }
+    :own_hour => model.when(gene, (edit side) => side.observe(even, heat.at(gene.times(9))))
+    :lost_record => model.observe(even, model.records([F64.nan(), 1.0]).at(gene).plus(heat.at(1)))
+  }
+}
+
+test "no choice of observations copies a table, before or after it's filled" (
+  prelude: Prelude,
+  choice: Choice,
+  seed: Int,
+) {
+  is_careless = each(false, true)
+  fault = expect_no_copies(seed, (edit model, filled) => {
+    prelude.add(edit model)
+    choice.add(model.array(hours + 1), edit model)
+    heat = heat_table(filled, edit model)
+    if is_careless { model.observe(Distribution.normal(0, 0), 1) }
+    choice.add(heat, edit model)
+  })
+
+  expect (fault == "no fault") != is_careless
+}
