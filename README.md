@@ -53,7 +53,7 @@ A formula is worked out wherever it's used, from what the variables hold then. T
 - **A NaN that the model makes from numbers that are there is still a fault.** The logarithm of a harvest of -1 is a mistake, and not a lost harvest. So is observing an infinity, or a value with an index outside its records.
 - Only an observed value can be passed over. A lost record is a fault as an index, a count or a condition, or as a parameter of a draw or of a value that's there. Put those in a branch on `is_finite`.
 
-At the first missing value, the machine takes its steps so far again, once. So a run whose only lost record is its last takes two or three times as long. If draws decide which values are missing, the particles may pause at different observations, so the model's arrays go in page tables, which are slower.
+At the first missing value, the machine takes its steps so far again, once. So a run whose only lost record is its last takes two or three times as long.
 
 ### When draws decide the observations
 Particles make different observations if a draw decides a branch or a loop's count around one, or which record is looked up where some are lost. There's one rule for that: **particles that part at a branch or a loop wait for each other at its end.** So they all make a later observation in the same step, and its units favor none of them, whatever they made or skipped before it.
@@ -150,7 +150,7 @@ The time goes with the particles, times the rounds, times the resamplings, times
 - **Blocks.** The particles run in blocks of up to 8,192, on all cores. Those of a block that are at the same instruction run it together, on vectors. They split at a branch and meet again after it. No answer depends on the number of cores or the width of the vectors.
 - **Columns.** A variable or an element is a page with a number for each of a block's particles, or just one number if they all agree. Assigning it shares the page.
 - **Ancestry.** A resampling hands the survivors' new words to a generation that nobody writes to. A clone is one link to its parent's row there, whatever the memory's size. A formula of inherited words is worked out for each ancestor, and not for each clone. Rows with no descendants are pruned from time to time.
-- **Page tables.** An array goes in a copy-on-write tree for each particle instead, if particles may index it differently, if only some may write to it, or if they may pause at different observations. Such a model runs its steps on one core.
+- **Page tables.** An array goes in a copy-on-write tree for each particle instead, if particles may write to different elements, if only some may write to it, or if it holds numbers of their own that they may read at different indexes. Such a model runs its steps on one core. A table that they all fill alike is never copied, unless there are fewer than 16 of them.
 - **Meetings.** The machine follows the draws through the model, to find the branches and loops that can observe and that may differ between particles. A particle pauses at the end of one of those, and goes on once no other is inside it in the same call.
 - **Missing values.** The model runs as you wrote it until a step faults, or a try observes a NaN or has a bad index. Then it's rewritten, with a flag beside each record, variable and array that can be missing, and a branch on those around each observation that reads one. The particles start again from the seed.
 - **Renewals.** Each particle is traced by itself from the first draw, to find what depends on each draw, and its tries are judged by the rule of Metropolis and Hastings. The blocks then run again from the start with the draws that were kept. How far a try moves is learned from the tries that the last 256 or so particles kept. Those may be relatives, which could bias the evidence in principle. In trials with 3 to 300 particles, its average was within 0.3% of the exact one, which was within their noise.

@@ -7,7 +7,13 @@ import ./formula { Operation, Span }
 import ./program { Instruction, Place, Program }
 
 // A branch or a loop. It begins at `first`, with the `formula` for its condition or its count.
-internal data Stretch { first: Place, start: Place, join: Place, kind: Kind, formula: List<Operation> }
+internal data Stretch {
+  first: Place,
+  start: Place,
+  join: Place,
+  kind: Kind,
+  formula: List<Operation>,
+}
 
 internal type Kind = when | when_else | repeat
 
@@ -32,7 +38,8 @@ internal fn Stretch.of(program: Program, start: Place, join: Place) -> Stretch {
   }
 }
 
-// That's two `when`s that no particle could both enter, or two loops that share out the same records.
+// That's two `when`s that no particle could both enter, or two loops that share out the same
+// records.
 internal fn Stretch.is_alternative(self, later: Stretch, program: Program) -> Bool {
   is_either = match (@kind, later.kind) {
     (:when, :when) => excludes(@formula, later.formula) or excludes(later.formula, @formula)
@@ -106,7 +113,8 @@ fn Stretch.code(self, program: Program) -> List<Instruction> {
 }
 
 fn Stretch.records(self, program: Program) -> Set<Span> {
-  Set.of(@code(program).filter_map(each => if each is :compute(:record(span)) { span } else { none }))
+  Set.of(@code(program)
+    .filter_map(each => if each is :compute(:record(span)) { span } else { none }))
 }
 
 fn changes(instruction: Instruction, formula: [Operation]) -> Bool {

@@ -1,14 +1,13 @@
 // Finds what may differ from one particle to the next, by following the draws through a program.
 
-import ./formula { Span }
 import ./program { Program }
 
 internal type Difference =
   | draws
   | instruction(Int)  // Its value, or whether it's run.
   | contents(Size)    // Those of the variable or the array at this address.
-  | indexes(Size)     // Which elements of this array are used.
-  | pace              // Which observation a step ends at.
+  | reads(Size)       // Which elements of this array are read.
+  | writes(Size)      // Which are written.
 
 internal fn differences_in(program: Program) -> Set<Difference> {
   var causes = Causes.of(program), found = Set<Difference>(), to_visit: List<Difference> = [:draws]
@@ -45,35 +44,18 @@ fn Causes.of(program: Program) -> Causes {
       :store(address) => causes.add(here, :contents(address))
       :compute(:element(array)) => {
         causes.add(:contents(array.start), here)
-        causes.add_index(operands[0], array)
+        causes.add(operands[0], :reads(array.start))
       }
       :store_element(array) => {
         causes.add(here, :contents(array.start))
-        causes.add_index(operands[0], array)
-        if gate is some(cause) { causes.add(cause, :indexes(array.start)) }
-      }
-      :observe(_) | :insist => {
-        if gate is some(cause) { causes.add(cause, :pace) }
+        causes.add(operands[0], :writes(array.start))
+        if gate is some(cause) { causes.add(cause, :writes(array.start)) }
       }
       :call(entry) => causes.add(here, :instruction(Int(entry) - 1))
-      :compute(_)
-        | :jump(_)
-        | :jump_unless(_)
-        | :jump_back
-        | :join(_)
-        | :meet(_)
-        | :check_count
-        | :gap => {}
+      :compute(_) | :observe(_) | :insist | :check_count | :gap => {}
+      :jump(_) | :jump_unless(_) | :jump_back | :join(_) | :meet(_) => {}
     }
   }
 
   causes
-}
-
-fn Causes.add_index(edit self, index: Difference, array: Span) {
-  @add(index, :indexes(array.start))
-  @add(:pace, :indexes(array.start))
-
-  // What's read from page tables is never known to be the same for all.
-  @add(:indexes(array.start), :contents(array.start))
 }

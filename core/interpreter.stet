@@ -429,6 +429,7 @@ inline fn Block.compute(edit self, operation: Operation, context: Context, memor
   match wanted {
     none => {}
     some(:word(address)) => @load(address, context)
+    some(:element(array)) if @group.value(0) is not :same(_) => @look_up(array, context)
     some(:element(array)) => {
       address = @common_address(array, 0)
       @drop_top(context)
@@ -468,9 +469,24 @@ internal inline fn compute_or_read(
   none
 }
 
+// Reads each particle's own element of a table that they've all filled alike.
+fn Block.look_up(edit self, array: Span, context: Context) {
+  proved require @is_current(context.ancestry)
+  claim if succeeds { @spares_others(old self, context.ancestry) }
+
+  @group.look_up(array, (address, _) => {
+    :same(bits) = @words.holding(address, context.ancestry) else panic(
+      "an array that's read at different indexes is only in columns if it's the same for all"
+    )
+    F64.from_bits(bits)
+  })
+
+  proof stack_leaves_words(@words, @group, old @group, context.ancestry)
+}
+
 fn Block.common_address(self, array: Span, down: Size) -> Size {
   :same(index) = @group.value(down)
-    else panic("all the particles use an array that's kept in columns at the same index")
+    else panic("all the particles write to an array that's kept in columns at the same index")
   address_of(index, array)
 }
 

@@ -1,8 +1,11 @@
 // Decides how each array is kept.
 //
 // If all the particles always use an array at the same index, each of its elements is kept as a
-// variable is, in a column. Any other array would need a column for whatever any particle wrote, so
-// it's kept in page tables, where a particle only pays for its own writes.
+// variable is, in a column. So is each element of a table that they all fill alike, however they
+// read it. Any other array would need a column for whatever any particle wrote, so it's kept in
+// page tables, where a particle only pays for its own writes.
+//
+// This counts on the program's meetings, which bring the particles together after each branch.
 
 import ./differences { differences_in }
 import ./formula { Span }
@@ -28,5 +31,10 @@ internal fn Layout.of(program: Program, particles: Size) -> Layout {
 
   if arrays.is_empty() or particles < fewest_for_columns { return Layout { paged: arrays } }
   differences = differences_in(program)
-  Layout { paged: arrays.filter(start => differences.has(:indexes(start))) }
+  paged = arrays.filter(start => {
+    differences.has(:writes(start))
+      or differences.has(:reads(start)) and differences.has(:contents(start))
+  })
+
+  Layout { paged }
 }

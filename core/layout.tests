@@ -29,7 +29,11 @@ test "an array that all the particles index alike is kept in columns" {
 
 test "an index of a particle's own needs pages, however it gets there" {
   expect is_paged((edit model, array, coin) => model.put(array, coin, 1))
-  expect is_paged((edit model, array, coin) => { _ = model.variable(array.at(coin)) })
+  expect is_paged((edit model, array, coin) => {
+    model.put(array, 0, coin)
+    _ = model.variable(array.at(coin))
+  })
+
   expect is_paged((edit model, array, coin) => {
     index = model.variable(0)
     model.repeat(2, (edit body, _) => {
@@ -50,10 +54,14 @@ test "so does a write that only some particles make" {
   })
 }
 
-test "so do particles that fall out of step, and a mere handful of them" {
+test "so does a mere handful of particles" {
   expect is_paged((edit model, array, _) => model.put(array, 0, 1), particles: 3)
-  expect is_paged((edit model, array, coin) => {
+}
+
+test "a table that's filled alike stays in columns, whoever reads it or observes" {
+  expect not is_paged((edit model, array, coin) => {
     model.when(coin, (edit heads) => heads.insist(1))
     model.put(array, 0, 1)
+    _ = model.variable(array.at(coin))
   })
 }

@@ -3,7 +3,7 @@
 import io
 import particles { Distribution, Fault, Formula, Machine, Model }
 
-const hours = 87_600
+const ten_years = 87_600
 const count = 50_000
 
 fn holds(what: Str, is_true: Bool) -> Bool {
@@ -18,7 +18,7 @@ fn is_near(what: Str, found: F64, exact: F64, margin: F64) -> Bool {
 // Ways to work out the mean temperature, none of which depends on a draw.
 type Work = in_total | in_table | by_calls | in_branches | unrolled
 
-fn Work.add_to(self, edit model: Model) -> Formula {
+fn Work.add_to(self, edit model: Model, hours: Size = ten_years) -> Formula {
   warmth = model.records(List.filled_by(hours, h => F64(20 + h % 9)))
   total = model.variable(0)
   match self {
@@ -106,6 +106,23 @@ fn slipping(slip: Slip) -> Bool {
   holds("there's a fault", false)
 }
 
+fn branching(hours: Size) -> Bool {
+  var model = Model.new()
+  heat = Work.in_table.add_to(edit model, hours)
+  odds = model.draw(Distribution.normal(0, 0.1)).times(heat)
+  gene = model.draw(Distribution.bernoulli(0.5))
+  model.when_else(
+    gene,
+    (edit side) => side.observe(Distribution.binomial(12, odds.minus(2).logistic()), 2),
+    (edit side) => side.observe(Distribution.binomial(12, odds.logistic()), 2),
+  )
+
+  var machine = Machine.new(model, count, seed: 1)
+  machine.run()
+  is_near("the gene's chance", machine.estimate(gene).mean, 0.562, 0.015)
+    & is_near("the log evidence", machine.log_evidence(), -2.485, 0.03)
+}
+
 // The most that this process has held so far, if the system says.
 fn peak_megabytes() -> Int? {
   status = io.read("/proc/self/status") catch _ { return none }
@@ -123,6 +140,10 @@ fn is_quick(name: Str, limit: Duration, check: fn() -> Bool fails Fault) -> Bool
 fn main() -> u8 {
   var are_right = is_quick("a sound table", 2s, () => sound_table())
   for slip in Slip.all { are_right &= is_quick(slip.name, 2s, () => slipping(slip)) }
+  for hours in [8760, ten_years] {
+    are_right &= is_quick("a branch", 2s, () => branching(hours))
+  }
+
   if peak_megabytes() is some(peak) { are_right &= holds("those took {peak} MB", peak <= 200) }
   for work in Work.all {
     for has_branch in [false, true] {

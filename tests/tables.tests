@@ -136,3 +136,18 @@ test "no choice of observations copies a table, before or after it's filled" (
 
   expect (fault == "no fault") != is_careless
 }
+
+test "each particle reads its own hour of a table, before and after it's handed down" {
+  var model = Model.new()
+  heat = heat_table(hours, edit model)
+  weeks = model.draw(Distribution.binomial(30, 0.5))
+  early = model.variable(heat.at(weeks.times(9)))
+  model.insist(weeks.is_above(16))
+  late = model.variable(heat.at(weeks.times(9)))
+  var machine = Machine.new(model, 1200, seed: 1)
+  machine.run()
+  expect machine.resamplings == 1
+  for found in [early, late] {
+    expect machine.estimate(weeks.times(216).equals(found)).mean == 1.0
+  }
+}
