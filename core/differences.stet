@@ -2,60 +2,93 @@
 
 import ./program { Program }
 
-internal type Difference =
-  | draws
-  | instruction(Int)  // Its value, or whether it's run.
-  | contents(Size)    // Those of the variable or the array at this address.
-  | reads(Size)       // Which elements of this array are read.
-  | writes(Size)      // Which are written.
+// Something about the variable or the array at an address.
+internal type Aspect =
+  | contents(Size)
+  | reads(Size)   // Which of its elements are read.
+  | writes(Size)  // Which are written.
 
-internal fn differences_in(program: Program) -> Set<Difference> {
-  var causes = Causes.of(program), found = Set<Difference>(), to_visit: List<Difference> = [:draws]
-  while to_visit.pop() is some(cause) {
-    found.add(cause)
-    if causes.effects.swap_remove(cause) is some(effects) { to_visit.extend(effects) }
+// The first nodes are the instructions, each of which stands for its value or whether it's run. The
+// rest are aspects. Every machine makes one of these, so the nodes have no lists of their own.
+internal type Differences {
+  nodes: List<Node>,
+  aspects: Map<Aspect, Int> = Map(),
+  links: List<Link> = [],
+}
+
+data Node { differs: Bool = false, last_link: Int? = none }
+
+// One of the effects that a node has.
+data Link { effect: Int, earlier: Int? }
+
+internal fn Differences.has_instruction(self, place: Int) -> Bool { @nodes[place].differs }
+
+internal fn Differences.has(self, aspect: Aspect) -> Bool {
+  @aspects.get(aspect) is some(node) and @nodes[node].differs
+}
+
+internal fn Differences.of(program: Program) -> Differences {
+  var found = Differences { nodes: List.filled(program.instructions.size, Node {}) }
+  var to_visit = found.link_all(program)
+  while to_visit.pop() is some(node) {
+    found.nodes[node].differs = true
+    var next = found.nodes[node].last_link.take()
+    while next is some(at) {
+      to_visit.push(found.links[at].effect)
+      next = found.links[at].earlier
+    }
   }
 
   found
 }
 
-type Causes { effects: Map<Difference, List<Difference>> = Map() }
+// Returns the places of the draws.
+fn Differences.link_all(edit self, program: Program) -> List<Int> {
+  var draws = List<Int>(), stack = List<Int>()
+  @links.reserve(2 * program.instructions.size)
+  for here, instruction in program.instructions {
+    var first_operand = here
+    for _ in 0..instruction.operand_count() {
+      first_operand = stack.pop() else panic("an operand was pushed")
+      @link(first_operand, here)
+    }
 
-fn Causes.add(edit self, cause: Difference, effect: Difference) {
-  @effects.get_or_insert(cause, []).push(effect)
-}
-
-fn Causes.of(program: Program) -> Causes {
-  var causes = Causes {}, stack = List<Difference>()
-  for place, instruction in program.instructions {
-    here = Difference.instruction(place)
-    operands = stack.split_off(stack.size - instruction.operand_count())
-    for operand in operands { causes.add(operand, here) }
-    gate = program.gates[place].map(at => Difference.instruction(at))
+    gate = program.gates[here]
     if instruction is :compute(_) | :unload(_) | :draw(_) | :check_count {
       stack.push(here)
     } else if gate is some(cause) {
-      causes.add(cause, here)
+      @link(cause, here)
     }
 
     match instruction {
-      :draw(_) => causes.add(:draws, here)
-      :compute(:load(address)) | :unload(address) => causes.add(:contents(address), here)
-      :store(address) => causes.add(here, :contents(address))
+      :draw(_) => draws.push(here)
+      :compute(:load(address)) | :unload(address) => @link(@node(:contents(address)), here)
+      :store(address) => @link(here, @node(:contents(address)))
       :compute(:element(array)) => {
-        causes.add(:contents(array.start), here)
-        causes.add(operands[0], :reads(array.start))
+        @link(@node(:contents(array.start)), here)
+        @link(first_operand, @node(:reads(array.start)))
       }
       :store_element(array) => {
-        causes.add(here, :contents(array.start))
-        causes.add(operands[0], :writes(array.start))
-        if gate is some(cause) { causes.add(cause, :writes(array.start)) }
+        @link(here, @node(:contents(array.start)))
+        @link(first_operand, @node(:writes(array.start)))
+        if gate is some(cause) { @link(cause, @node(:writes(array.start))) }
       }
-      :call(entry) => causes.add(here, :instruction(Int(entry) - 1))
+      :call(entry) => @link(here, Int(entry) - 1)
       :compute(_) | :observe(_) | :insist | :check_count | :gap => {}
       :jump(_) | :jump_unless(_) | :jump_back | :join(_) | :meet(_) => {}
     }
   }
 
-  causes
+  draws
+}
+
+fn Differences.node(edit self, aspect: Aspect) -> Int {
+  node = @aspects.get_or_insert(aspect, @nodes.size)
+  if node == @nodes.size { @nodes.push(Node {}) }
+  node
+}
+
+fn Differences.link(edit self, cause: Int, effect: Int) {
+  @links.push(Link { effect, earlier: @nodes[cause].last_link })
+  @nodes[cause].last_link = @links.size - 1
 }

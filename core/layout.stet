@@ -7,7 +7,7 @@
 //
 // This counts on the program's meetings, which bring the particles together after each branch.
 
-import ./differences { differences_in }
+import ./differences { Differences }
 import ./formula { Span }
 import ./program { Program }
 
@@ -30,7 +30,7 @@ internal fn Layout.of(program: Program, particles: Size) -> Layout {
   }))
 
   if arrays.is_empty() or particles < fewest_for_columns { return Layout { paged: arrays } }
-  differences = differences_in(program)
+  differences = Differences.of(program)
   paged = arrays.filter(start => {
     differences.has(:writes(start))
       or differences.has(:reads(start)) and differences.has(:contents(start))

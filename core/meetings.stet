@@ -5,7 +5,7 @@
 // and a resampling would take that for a worse fit. So they wait at its end.
 
 import ./alternatives { Stretch }
-import ./differences { differences_in }
+import ./differences { Differences }
 import ./program { Place, Program }
 
 // Makes a meeting of each join whose branch or loop can observe, and may differ between particles.
@@ -13,11 +13,11 @@ internal fn with_meetings(take program: Program) -> Program {
   var paced = take program
   observing = observing_gates(paced)
   if observing.is_empty() { return paced }
-  differences = differences_in(paced)
+  differences = Differences.of(paced)
   var choices = Map<Place, List<Stretch>>()  // Each row of alternatives, by the place after it.
   for join in 0..paced.end() {
     :join(start) = paced.instructions[join] else continue
-    if not (observing.has(start) and differences.has(:instruction(start))) { continue }
+    if not (observing.has(start) and differences.has_instruction(start)) { continue }
     stretch = Stretch.of(paced, start, join)
     var row = choices.swap_remove(stretch.first) else []
     if not row.all(earlier => earlier.is_alternative(stretch, paced)) { row.clear() }
