@@ -474,11 +474,11 @@ fn Block.look_up(edit self, array: Span, context: Context) {
   proved require @is_current(context.ancestry)
   claim if succeeds { @spares_others(old self, context.ancestry) }
 
+  // Reading all of a small table takes less time than finding each particle's element.
+  ahead = if array.size < @group.size { array.size } else { 0 }
+  known = List.filled_by(ahead, i => @words.read_common(array.start + i, context.ancestry))
   @group.look_up(array, (address, _) => {
-    :same(bits) = @words.holding(address, context.ancestry) else panic(
-      "an array that's read at different indexes is only in columns if it's the same for all"
-    )
-    F64.from_bits(bits)
+    known.get(address - array.start) else @words.read_common(address, context.ancestry)
   })
 
   proof stack_leaves_words(@words, @group, old @group, context.ancestry)

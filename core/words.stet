@@ -467,6 +467,12 @@ internal fn Words.holding(self, address: Int, ancestry: Ancestry) -> Holding {
   }
 }
 
+// Reads a word that's the same for all the particles.
+internal fn Words.read_common(self, address: Size, ancestry: Ancestry) -> F64 {
+  :same(bits) = @holding(address, ancestry) else panic("the particles have all written this alike")
+  F64.from_bits(bits)
+}
+
 // Returns the whole block's numbers for a word, in a list that's to replace it.
 fn Words.withdraw(self, address: Size, edit group: Group, ancestry: Ancestry) -> List<F64> {
   proved require @are_held(group) and group.sees(ancestry)
