@@ -216,6 +216,10 @@ fn Block.wake_some(edit self, movers: [Bool], logs: [F64]) {
       Int(all.has(lane)) + Int(@paused.has(lane)) + Int(@waiting.has(lane)) <= 1
     }
 
+    invariant every lane, log in logs {
+      if log > impossible and (old @paused).has(lane) { all.has(lane) or @is_queued(lane) }
+    }
+
     going = party.lanes.only(logs.size, lane => movers[lane] and logs[lane] != impossible)
     @waiting.add(party.place, :listed(going))
     @paused.add(party.place, :listed(party.lanes.only(logs.size, lane => not movers[lane])))
