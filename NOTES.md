@@ -38,7 +38,7 @@
 - Every number is an F64. An index or a loop's count has to be whole, and isn't rounded.
 - A variable that a particle hasn't reached is 0. One in a block that it skips keeps its last value. An array isn't cleared when a loop or a call passes its declaration again.
 - Only a NaN that's given to a model is missing, whether it's in a list of records or is a plain number. So is whatever a formula other than `is_finite` works out from it, even by way of variables, arrays and functions, and whatever the formula's other operands are.
-- A particle passes over the observation of a missing value: it isn't weighed, doesn't pause and counts no observation. Observing any other NaN, or an infinity, is a fault.
+- A particle passes over the observation of a missing value: it isn't weighed and counts no observation, but it waits for any particles that have the value. Observing any other NaN, or an infinity, is a fault.
 - A missing value's distribution isn't worked out, so even a bad index there is no fault. A bad index in the value itself is one, even if another part of the value is missing.
 - Anywhere else, a missing value is a fault as any NaN is: as an index, a count, a condition, an estimate, or a parameter of a draw or of a value that's there.
 - Observing a value that a distribution can't give rules the particle out. That includes 0 for gamma, log-normal and beta, and 1 for beta.

@@ -47,7 +47,7 @@ A formula is worked out wherever it's used, from what the variables hold then. T
 **A draw that's too near 0 or 1 for an F64 is moved just inside its range,** so that a vague prior such as gamma(0.001, 1000) can be used. An estimate that depends on just how near such draws were, such as their logarithm, is then wrong. Before any records, that prior's logarithm averages -505, and not -994.
 
 ### Missing records
-**Mark a lost harvest as `F64.nan()`, and observe it like any other,** as in `model.records([24.1, F64.nan(), 22.9])`. A particle passes over a missing value. It isn't weighed and doesn't pause, so that adds nothing to the evidence or to `observations`. The distribution isn't even worked out, so its parameters may be lost too. Particles that look up different records each pass over their own, with or without renewals.
+**Mark a lost harvest as `F64.nan()`, and observe it like any other,** as in `model.records([24.1, F64.nan(), 22.9])`. A particle passes over a missing value. It isn't weighed, and only pauses to wait for any particles that have the value. So that adds nothing to the evidence or to `observations`. The distribution isn't even worked out, so its parameters may be lost too. Particles that look up different records each pass over their own, with or without renewals.
 
 - Whatever is worked out from a lost record is missing too, such as its logarithm or the sum of two cuts, even by way of variables, arrays and functions. Only `is_finite` makes a number from one.
 - **A NaN that the model makes from numbers that are there is still a fault.** The logarithm of a harvest of -1 is a mistake, and not a lost harvest. So is observing an infinity, or a value with an index outside its records.
@@ -63,7 +63,7 @@ A step takes each particle through its next observation, unless it has to wait f
 **The rule's limit:** an observation that only some particles make counts against them at once. If the others will make their own later, a resampling can drop the first ones before then, and the estimate can be certain and wrong, with no fault. That takes densities far from 1, as yields in grams have. It can happen if:
 - The two sides observe the same records in a different order, or one side has extra observations among them. A function that both sides call counts as part of each. Observe what they share after the branch, and have the branch only set its parameters.
 - Alternatives are written one after the other. Make them the sides of a `when_else`, or of one inside a loop. The machine only does that for you in plain cases, with nothing between them: `when`s on `x` and on `x.equals(0)` or 1 minus `x`, `when`s that compare `x` with plain numbers and can't both hold, and two loops over one list of records, whose counts are `n` and a plain number minus `n`.
-- Particles look up different records, which are lost in different seasons. Use units in which the records' deviation is near 1.
+- Particles look up different records, which are lost in different seasons. Use units in which the records' densities are near 1, as they often are in logarithms.
 
 To check such a model, compare its answers on a few records with those from `resample_below: 0.0`, which has no such limit.
 
@@ -91,7 +91,7 @@ Beginnings are compared by a 64-bit fingerprint, so two that differ pass for the
 
 **Look at `effective_values` before you trust an estimate.** A trait that's drawn once loses values at each resampling, however even the weights look afterward. If few are left, use renewals or more particles, or give independent plants a machine each, as the demo does.
 
-A bad parameter, index, count or condition fails with a `Fault`, as do records that rule out every particle, and anything that doesn't belong to the model.
+A bad parameter, index, count or condition fails with a `Fault`, as do records that rule out every particle, anything that doesn't belong to the model, and a model that isn't finished.
 
 ## Renewing the draws
 The hybrids in a variety trial share each season's weather, so they need one machine, and resampling soon leaves each merit with a single value. `renewals` mends that. After each resampling come that many rounds, in which every particle tries another value for each of its draws, and keeps it or turns it down by chance. It works on any model, with nothing to mark or tune. A try that would rule its particle out or cause a fault is turned down.
@@ -150,7 +150,7 @@ The time goes with the particles, times the rounds, times the resamplings, times
 - **Blocks.** The particles run in blocks of up to 8,192, on all cores. Those of a block that are at the same instruction run it together, on vectors. They split at a branch and meet again after it. No answer depends on the number of cores or the width of the vectors.
 - **Columns.** A variable or an element is a page with a number for each of a block's particles, or just one number if they all agree. Assigning it shares the page.
 - **Ancestry.** A resampling hands the survivors' new words to a generation that nobody writes to. A clone is one link to its parent's row there, whatever the memory's size. A formula of inherited words is worked out for each ancestor, and not for each clone. Rows with no descendants are pruned from time to time.
-- **Page tables.** An array goes in a copy-on-write tree for each particle instead, if particles may write to different elements, if only some may write to it, or if it holds numbers of their own that they may read at different indexes. Such a model runs its steps on one core. A table that they all fill alike is never copied, unless there are fewer than 16 of them.
+- **Page tables.** An array goes in a copy-on-write tree for each particle instead, if particles may write to different elements, if only some may write to it, or if it holds numbers of their own that they may read at different indexes. Such a model runs its steps on one core. A table is never copied if no draw decides what's written in it, where or whether, unless there are fewer than 16 particles.
 - **Meetings.** The machine follows the draws through the model, to find the branches and loops that can observe and that may differ between particles. A particle pauses at the end of one of those, and goes on once no other is inside it in the same call.
 - **Missing values.** The model runs as you wrote it until a step faults, or a try observes a NaN or has a bad index. Then it's rewritten, with a flag beside each record, variable and array that can be missing, and a branch on those around each observation that reads one. The particles start again from the seed.
 - **Renewals.** Each particle is traced by itself from the first draw, to find what depends on each draw, and its tries are judged by the rule of Metropolis and Hastings. The blocks then run again from the start with the draws that were kept. How far a try moves is learned from the tries that the last 256 or so particles kept. Those may be relatives, which could bias the evidence in principle. In trials with 3 to 300 particles, its average was within 0.3% of the exact one, which was within their noise.
@@ -163,7 +163,7 @@ bench/yearly/main.stet is a breeding team's yearly analysis. These times are fro
 | A field of 2,400 records, with 20,000 particles and 517 resamplings | 14.4 s | 0.43 s | 1.0 s |
 | Peak memory | 51 MB | 30 MB | 24 MB |
 
-A long history takes more memory if there are fewer resamplings, since more families survive. With 44, the peak is 97 MB. bench/unusual/main.stet times tiny machines and models that miss the fast paths. One with page tables takes 70 to 110 ns a particle and season, where one without takes 5.
+A long history takes more memory if there are fewer resamplings, since more families survive. With 44, the peak is 97 MB. bench/unusual/main.stet times tiny machines and models that miss the fast paths. One with page tables takes about 110 ns a particle and season, where one without takes 5.
 
 ## What's proved
 These are proved of the code that runs, for any number of particles and blocks. They're about calls that return, and don't rule out a panic. Two things are only tested throughout:
@@ -189,7 +189,7 @@ Below, a *word* is one variable or array element of a particle, and a *group* is
 **The clones** (core/cloning.stet, interpreter.stet, words.stet, memory.stet and arithmetic.stet)
 - After a resampling, and before any renewal, each particle is at its parent's place and has all of its parent's words, in columns and in page tables. Pruning changes none of them.
 - While a group runs, no word of a paused or waiting particle changes, unless the step ends in a fault. A particle that was ruled out at an earlier step may have its words overwritten.
-- Within a group, a load from a column gives each particle its own word, and a store gives each its own number and leaves its other words alone. The page tables do the same for the particles and addresses that they're given. Vector arithmetic gives the same answers as working out one number at a time. That the interpreter passes the right particles, addresses and operands is only tested.
+- Within a group, a load from a column gives each particle its own word, and a store gives each its own number and leaves its other words alone. The page tables do the same for the particles and addresses that they're given. Vector arithmetic gives the same answers as working out one number at a time. That the interpreter passes the right particles, addresses and operands is only tested, and so is a read of a common table at each particle's own index.
 - Each particle starts with its own numbered stream of the seed. A resampling copies no stream, and a group's draws leave those of paused and waiting particles alone. That differently numbered streams differ is the `random` package's promise. That a draw uses and advances each particle's own stream, and that nothing else in a step changes one, is only tested.
 
 **Renewals** (core/machine.stet, renewal.stet, replaying.stet and trying.stet)
@@ -216,7 +216,7 @@ The compiler also checks that making, running and estimating from a machine use 
 - On generated pairs of models, a thing is accepted just by those that begin with the calls that made it, in estimates and in every kind of statement. No mix-up panics, and nor does a copy that's taken or swapped in at any point of a nest of blocks.
 - A particle that's ruled out doesn't count in an estimate.
 - A record that's equally unlikely for every particle doesn't move an estimate, however unlikely it is. On generated models, that holds whatever they made or skipped before it, with and without renewals. That particles wait for each other is compared with the plain machine, and isn't proved.
-- The ancestry and the page tables leak no memory.
+- The ancestry and the page tables leak no memory. Neither a fault nor a branch that observes copies a table that the particles fill alike. test/costs.stet checks the time and the memory of such models, and the time of their renewals, with 87,600 records.
 - The vector draws, densities and estimates have the same bits as plain ones. test/answers.stet checks 600 models' answers and faults against recorded ones, on several cores.
 - Draws stay in their families' ranges, for parameters of any size. Densities add up to 1, to six places, for counts and shapes of up to 8e15.
 - Draws follow their densities, and estimates match models with exact answers, such as a Kalman filter's.

@@ -127,7 +127,7 @@ test "a draw's parameters are checked too" {
 }
 
 // A field of three plants. The deviation is `least` plus a plant's vigor, so a low one faults.
-fn field(least: F64, edit model: Model) -> Formula {
+fn field(least: F64, has_checks: Bool, edit model: Model) -> Formula {
   vigor = model.array(3)
   outbreak = model.function<0>((edit body, _) => body.draw(Distribution.gamma(2, 0.5)))
   model.repeat(4, (edit year, _) => year.repeat(3, (edit harvest, plant) => {
@@ -138,6 +138,7 @@ fn field(least: F64, edit model: Model) -> Formula {
     harvest.repeat(outbreaks, (edit attack, _) => {
       loss = attack.call(outbreak, [])
       attack.set(damage, loss.plus(damage))
+      if has_checks { attack.observe(Distribution.normal(loss, 1), 1) }
     })
 
     _ = harvest.draw(Distribution.normal(0, drifted.plus(least)))
@@ -147,9 +148,15 @@ fn field(least: F64, edit model: Model) -> Formula {
   vigor.at(0)
 }
 
-fn field_in_blocks(least: F64, block_size: Size, seed: Int, renewals: Size = 0) -> Text {
+fn field_in_blocks(
+  least: F64,
+  block_size: Size,
+  seed: Int,
+  renewals: Size = 0,
+  has_checks: Bool = false,
+) -> Text {
   var model = Model.new()
-  vigor = field(least, edit model)
+  vigor = field(least, has_checks, edit model)
   var machine = Machine.new(model, 400, seed, renewals: renewals)
   machine.population =
     Population.new(machine.program, 400, seed, block_size, is_taped: renewals > 0)
@@ -167,6 +174,13 @@ test "nor does either when the particles are renewed" {
   (least, seed) = (each(4.0, 100.0), each(1, 2))
   expect field_in_blocks(least, 128, seed, renewals: 1)
     == field_in_blocks(least, 512, seed, renewals: 1)
+}
+
+test "nor when the particles wait for each other" {
+  set_time_limit(120s)
+  (least, seed, renewals) = (each(4.0, 100.0), each(1..=3), each(0, 1))
+  expect field_in_blocks(least, 128, seed, renewals, has_checks: true)
+    == field_in_blocks(least, 512, seed, renewals, has_checks: true)
 }
 
 fn Machine.step_digits(edit self, quantity: Formula) -> Text {
