@@ -62,7 +62,7 @@ A step takes each particle through its next observation, unless it has to wait f
 
 **The rule's limit:** an observation that only some particles make counts against them at once. If the others will make their own later, a resampling can drop the first ones before then, and the estimate can be certain and wrong, with no fault. That takes densities far from 1, as yields in grams have. It can happen if:
 - The two sides observe the same records in a different order, or one side has extra observations among them. A function that both sides call counts as part of each. Observe what they share after the branch, and have the branch only set its parameters.
-- Alternatives are written one after the other. Make them the sides of a `when_else`, or of one inside a loop. The machine only does that for you in plain cases, with nothing between them: `when`s on `x` and on `x.equals(0)` or 1 minus `x`, `when`s that compare `x` with plain numbers and can't both hold, and two loops over one list of records, whose counts are `n` and a plain number minus `n`.
+- Alternatives are written one after the other. Make them the sides of a `when_else`, or of one inside a loop. The machine only does that for you in plain cases, with nothing between them: `when`s on `x` and on `x.equals(0)` or 1 minus `x`, `when`s that compare `x` with plain numbers and can't both hold, and two loops over one list of records, whose counts are `n` and a plain number minus `n`, if the second goes on from the first.
 - Particles look up different records, which are lost in different seasons. Use units in which the records' densities are near 1, as they often are in logarithms.
 
 To check such a model, compare its answers on a few records with those from `resample_below: 0.0`, which has no such limit.

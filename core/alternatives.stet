@@ -46,6 +46,7 @@ internal fn Stretch.is_alternative(self, later: Stretch, program: Program) -> Bo
     (:repeat, :repeat) => {
       (total_of(@formula, later.formula) else total_of(later.formula, @formula)) is not none
         and @records(program).has_any(later.records(program))
+        and later.goes_on_from(self, program)
     }
     else => false
   }
@@ -115,6 +116,13 @@ fn Stretch.code(self, program: Program) -> List<Instruction> {
 fn Stretch.records(self, program: Program) -> Set<Span> {
   Set.of(@code(program)
     .filter_map(each => if each is :compute(:record(span)) { span } else { none }))
+}
+
+// Whether a loop reads the count of an earlier one, or something that it wrote, such as an index.
+fn Stretch.goes_on_from(self, earlier: Stretch, program: Program) -> Bool {
+  reads = @code(program).filter_map(each => if each is :compute(op) { op } else { none })
+  earlier.formula.any(op => op is :load(_) and reads.has(op))
+    or earlier.code(program).any(each => changes(each, reads))
 }
 
 fn changes(instruction: Instruction, formula: [Operation]) -> Bool {

@@ -143,23 +143,30 @@ test "so do two loops that share out one list of records" {
 }
 
 // Ways for every particle to enter a block that looks like an alternative to the one before it.
-type Lookalike = overlap | cured | cured_by_call | third_overlaps | other_records
+type Lookalike = overlap | cured | cured_by_call | third_overlaps | other_records | same_seasons
 
 test "but a branch or a loop that they all enter still waits for the one before it" {
   var model = Model.new()
   is_sick = model.draw(Distribution.bernoulli(0.5))
-  (state, sick) = (model.variable(is_sick), model.records([1.0]))
+  (state, sick) = (model.variable(is_sick), model.records([1.0, 0.0]))
   cure = model.function<0>((edit body, _) => {
     body.set(state, 0)
     Formula.of(0)
   })
 
   lookalike = each(Lookalike.all)
-  if lookalike is :other_records {
-    yields = model.records([24_000.0, 24_000.0])
+  if lookalike is :other_records | :same_seasons {
+    (counts, base) = if lookalike is :same_seasons {
+      (sick, Formula.of(0))
+    } else {
+      (model.records([1.0, 0.0]), state.value().times(0))
+    }
+
     model.repeat(state, (edit check, i) => check.observe(Distribution.bernoulli(0.5), sick.at(i)))
     model.repeat(Formula.of(2).minus(state), (edit season, i) => {
-      season.observe(Distribution.normal(24_000, i.equals(0).times(2000).plus(0.4)), yields.at(i))
+      // The first is in grams, and the second has a density of 1.
+      noise = i.equals(0).times(2000).plus(0.4)
+      season.observe(Distribution.normal(base, noise), counts.at(i))
     })
   } else {
     model.when(state.value().equals(1), (edit check) => {
