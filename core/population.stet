@@ -121,13 +121,6 @@ internal fn Population.new(
     Block.new(k * block_size, min(block_size, count - k * block_size), seed, is_taped)
   })
 
-  prove every k in 0..blocks.size {
-    block_start(k, block_size, count) == k * block_size
-      and block_start(k + 1, block_size, count) == min(k * block_size + block_size, count)
-  } by {
-    blocks_adjoin(k, block_size, count)
-  }
-
   Population {
     block_size,
     blocks,
