@@ -83,11 +83,11 @@ fn sound_table() -> Bool {
   has_exact_slope(machine, slope)
 }
 
-// Only a few of the particles have the last one.
-table Slip      | words: Str {
-  lost_count    | "binomial(NaN, "
-  no_deviation  | "normal("
-  rare_negative | "poisson(-"
+// Only a few of the particles have the last one, so it takes longer to find.
+table Slip      | words: Str       | limit: Duration {
+  lost_count    | "binomial(NaN, " | 2s
+  no_deviation  | "normal("        | 2s
+  rare_negative | "poisson(-"      | 5s
 }
 
 fn slipping(slip: Slip) -> Bool {
@@ -139,7 +139,10 @@ fn is_quick(name: Str, limit: Duration, check: fn() -> Bool fails Fault) -> Bool
 
 fn main() -> u8 {
   var are_right = is_quick("a sound table", 2s, () => sound_table())
-  for slip in Slip.all { are_right &= is_quick(slip.name, 2s, () => slipping(slip)) }
+  for slip in Slip.all {
+    are_right &= is_quick(slip.name, slip.limit, () => slipping(slip))
+  }
+
   for hours in [8760, ten_years] {
     are_right &= is_quick("a branch", 2s, () => branching(hours))
   }
