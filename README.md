@@ -151,7 +151,7 @@ The time goes with the particles, times the rounds, times the resamplings, times
 - **Columns.** A variable or an element is a page with a number for each of a block's particles, or just one number if they all agree. Assigning it shares the page.
 - **Ancestry.** A resampling hands the survivors' new words to a generation that nobody writes to. A clone is one link to its parent's row there, whatever the memory's size. A formula of inherited words is worked out for each ancestor, and not for each clone. Rows with no descendants are pruned from time to time.
 - **Page tables.** An array goes in a copy-on-write tree for each particle instead, if particles may write to different elements, if only some may write to it, or if it holds numbers of their own that they may read at different indexes. Such a model runs its steps on one core. A table is never copied if no draw decides what's written in it, where or whether, unless there are fewer than 16 particles.
-- **Meetings.** The machine follows the draws through the model, to find the branches and loops that can observe and that may differ between particles. A particle pauses at the end of one of those, and goes on once no other is inside it in the same call.
+- **Meetings.** The machine follows the draws through the model, to find the branches and loops that can observe and that may differ between particles. A particle pauses at the end of one of those, and goes on once no other is inside it in the same call. Each meeting costs about as much as a step, even if nobody observed.
 - **Missing values.** The model runs as you wrote it until a step faults, or a try observes a NaN or has a bad index. Then it's rewritten, with a flag beside each record, variable and array that can be missing, and a branch on those around each observation that reads one. The particles start again from the seed.
 - **Renewals.** Each particle is traced by itself from the first draw, to find what depends on each draw, and its tries are judged by the rule of Metropolis and Hastings. The blocks then run again from the start with the draws that were kept. How far a try moves is learned from the tries that the last 256 or so particles kept. Those may be relatives, which could bias the evidence in principle. In trials with 3 to 300 particles, its average was within 0.3% of the exact one, which was within their noise.
 

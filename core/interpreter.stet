@@ -168,7 +168,8 @@ internal fn Block.advance(
   claim if @fault is none { @is_at_rest(context.ancestry) }
 
   if best != 0.0 { add_logs(:one(-best), :whole, edit logs) }
-  if turn is :step and not @paused.parties.any(party => context.program.is_meeting(party.place)) {
+  if not context.program.has_meetings
+      or @positions(context).all(position => turn.moves(position, context.program)) {
     @wake(logs, is_any_ruled_out: @tally.worst - best == impossible)
   } else {
     @wake_some(@movers(turn, context), logs)
@@ -231,30 +232,34 @@ fn Block.movers(self, turn: Turn, context: Context) -> List<Bool> {
   var movers = List.filled(@group.width, false)
   for (position, lanes) in @crowds(context) {
     if not turn.moves(position, context.program) { continue }
-    for lane in lanes { movers[lane] = true }
+    for lane in lanes.list(@group.width) { movers[lane] = true }
   }
 
   movers
 }
 
-// The positions that the particles are paused at, each with the lanes that are there.
-internal fn Block.crowds(self, context: Context) -> List<(Position, List<u32>)> {
-  var crowds = List<(Position, List<u32>)>()
-  var to_split = @paused.parties.map(party => {
-    (Position { place: party.place }, party.lanes.list(@group.width))
-  })
+internal fn Block.positions(self, context: Context) -> List<Position> {
+  @crowds(context).map(((position, _)) => position)
+}
 
-  while to_split.pop() is some((position, lanes)) {
+// The positions that the particles are paused at, each with the lanes that are there.
+fn Block.crowds(self, context: Context) -> List<(Position, Lanes)> {
+  var crowds = List<(Position, Lanes)>()
+  var to_split = @paused.parties.map(party => (Position { place: party.place }, party.lanes))
+  while to_split.pop() is some((position, crowd)) {
     address = context.program.caller_at(position.calls.first() else position.place) else {
-      crowds.push((position, lanes))
+      crowds.push((position, crowd))
       continue
     }
 
+    lanes = crowd.list(@group.width)
     var callers = List.filled(lanes.size, 0.0), by_caller = Map<Place, List<u32>>()
     @words.read_lanes(address, lanes, @group, context.ancestry, edit callers)
     for i, lane in lanes { by_caller.get_or_insert(to_place(callers[i]), []).push(lane) }
     for caller, members in take by_caller {
-      to_split.push((Position { calls: [caller] + position.calls, place: position.place }, members))
+      to_split.push(
+        (Position { calls: [caller] + position.calls, place: position.place }, :listed(members))
+      )
     }
   }
 

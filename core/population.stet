@@ -210,7 +210,7 @@ fn take_step(
 }
 
 fn positions_in(blocks: [Block], context: Context) -> List<Position> {
-  found = parallel.map(blocks, block => block.crowds(context).map(((position, _)) => position))
+  found = parallel.map(blocks, block => block.positions(context))
   Set.of(found.flatten()).keys()
 }
 
