@@ -1,5 +1,5 @@
 import random
-import /tests/scripts
+import /tests/scripts { Routine, Script, Statement, Term }
 import ./distribution { Distribution }
 import ./formula { Formula }
 
@@ -198,4 +198,69 @@ test "no digit depends on when the program is rewritten" (seed: Int) {
   var early = copy late
   if early.rewrite() { _ = early.start_again() }
   for _ in 0..8 { expect late.step_digits(x) == early.step_digits(x) }
+}
+
+// Where the statements around the shared observation are. Every particle runs them all the same.
+type Setting = top | drawn_branch | drawn_loop | function
+
+fn Setting.around(self, block: List<Statement>, script: Script) -> Script {
+  first_draws = copy script.body[..scripts.used_variables.size]
+  large = Term.half_difference(Box.of(:variable(0)), Box.of(:number(-100.0)))
+  body: List<Statement> = match self {
+    :top => block
+    :drawn_branch => [:if_positive(large, block, [])]
+    :drawn_loop => [:repeat(large, block)]
+    :function => [:call(4, script.functions.size, large)]
+  }
+
+  own = Routine { body: block, answer: :number(0.0) }
+  Script { functions: script.functions + [own], body: first_draws + body }
+}
+
+// A generated model has a record in the middle that's this many deviations out for every particle.
+// That changes its density as other units would. Returns its machine and its variables.
+fn machine_around(distance: F64, setting: Setting, seed: Int) -> (Machine, List<Formula>) {
+  var rng = random.new(seed), model = Model.new()
+  var script = scripts.any_script(edit rng)
+  if rng.chance(0.5) { script = scripts.with_harvests(script, edit rng) }
+  var block = copy script.body[scripts.used_variables.size..]
+  block.insert(rng.below(block.size + 1), :observe(:number(0.0), distance))
+  names = scripts.build(setting.around(block, script), edit model)
+  (count, renewals) = if rng.chance(0.2) { (8, 1) } else { (60, 0) }
+  machine = Machine.new(model, count, seed: 1, renewals: renewals)
+  (machine, scripts.used_variables.map(v => names.variables[v].value()))
+}
+
+fn Machine.resampler_state(self) -> (u64, u64, u64, u64) {
+  @population.resampling_stream.stand_in()
+}
+
+fn expect_no_effect_of_units(setting: Setting, seed: Int) {
+  var (usual, variables) = machine_around(0.0, setting, seed)
+  var (other, other_variables) = machine_around(7.0, setting, seed)
+  loop {
+    has_observed = usual.step() catch :ruled_out { return }
+    expect other.step() == has_observed and other.resamplings == usual.resamplings
+
+    // The weights differ in their last bits, and now and then that makes one resampling's `below`
+    // throw a number away. Its parents are as fair as the other's, but they aren't the same ones.
+    if other.resampler_state() != usual.resampler_state() { return }
+    for i, variable in variables {
+      expect (other.estimate(other_variables[i]).mean - usual.estimate(variable).mean).abs() <= 1e-9
+    }
+
+    if not has_observed { return }
+  }
+}
+
+test "the units of an observation that all the particles make change no estimate" (
+  setting: Setting,
+  seed: Int,
+) {
+  set_time_limit(120s)
+  expect_no_effect_of_units(setting, seed)
+}
+
+test "units change no estimate up to a resampling that rounding gives another offset" {
+  expect_no_effect_of_units(:drawn_loop, 12_884_901_898)
 }

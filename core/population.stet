@@ -36,7 +36,7 @@ internal type Population {
   internal readonly weights: Weights,
   selection: Selection,
   spare_ranks: List<u32> = [],
-  resampling_stream: Rng,
+  internal readonly resampling_stream: Rng,
   is_taped: Bool,
   internal readonly turns: List<Turn> = [],  // All those so far, if it `is_taped`.
 }

@@ -1,8 +1,6 @@
 // Models whose draws decide which observations a particle makes.
 
 import particles { Distribution, Formula, Machine, Model, ParticleCount }
-import random
-import ./scripts { Routine, Script, Statement, Term }
 
 const lost = F64.nan()
 
@@ -266,43 +264,4 @@ test "a try doesn't hurry through a huge loop that no particle finished" {
   var machine = Machine.new(model, 200, seed: 1, resample_below: 1.0, renewals: 1)
   machine.run()
   expect machine.estimate(power).mean < 1.0
-}
-
-// Where the statements around the shared observation are. Every particle runs them all the same.
-type Setting = top | drawn_branch | drawn_loop | function
-
-fn Setting.around(self, block: List<Statement>, script: Script) -> Script {
-  first_draws = copy script.body[..scripts.used_variables.size]
-  large = Term.half_difference(Box.of(:variable(0)), Box.of(:number(-100.0)))
-  body: List<Statement> = match self {
-    :top => block
-    :drawn_branch => [:if_positive(large, block, [])]
-    :drawn_loop => [:repeat(large, block)]
-    :function => [:call(4, script.functions.size, large)]
-  }
-
-  own = Routine { body: block, answer: :number(0.0) }
-  Script { functions: script.functions + [own], body: first_draws + body }
-}
-
-// A generated model has a record in the middle that's this many deviations out for every particle.
-// That changes its density as other units would. Returns the variables' means.
-fn means_around(distance: F64, setting: Setting, seed: Int) -> List<F64> {
-  var rng = random.new(seed), model = Model.new()
-  var script = scripts.any_script(edit rng)
-  if rng.chance(0.5) { script = scripts.with_harvests(script, edit rng) }
-  var block = copy script.body[scripts.used_variables.size..]
-  block.insert(rng.below(block.size + 1), :observe(:number(0.0), distance))
-  names = scripts.build(setting.around(block, script), edit model)
-  machine = if rng.chance(0.2) { run(model, 8, renewals: 1) } else { run(model, 60) }
-  scripts.used_variables.map(v => machine.estimate(names.variables[v]).mean)
-}
-
-test "the units of an observation that all the particles make change no estimate" (
-  setting: Setting,
-  seed: Int,
-) {
-  set_time_limit(120s)
-  usual = means_around(0.0, setting, seed) catch :ruled_out { return }
-  for i, mean in means_around(7.0, setting, seed) { expect is_within(mean, usual[i], 1e-9) }
 }
