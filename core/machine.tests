@@ -1,4 +1,5 @@
 import random
+import /tests/helpers { ending, is_within }
 import /tests/scripts { Routine, Script, Statement, Term }
 import ./distribution { Distribution }
 import ./formula { Formula }
@@ -107,9 +108,7 @@ test "a fault stays" {
 fn fault_from_observing(from: Distribution, value: Formula) -> Text {
   var model = Model.new()
   model.observe(from, value)
-  var machine = Machine.new(model, 3, seed: 1)
-  machine.run() catch fault { return "{fault}" }
-  "no fault"
+  ending(model, 3)
 }
 
 test fault_from_observing {
@@ -246,7 +245,7 @@ fn expect_no_effect_of_units(setting: Setting, seed: Int) {
     // throw a number away. Its parents are as fair as the other's, but they aren't the same ones.
     if other.resampler_state() != usual.resampler_state() { return }
     for i, variable in variables {
-      expect (other.estimate(other_variables[i]).mean - usual.estimate(variable).mean).abs() <= 1e-9
+      expect is_within(other.estimate(other_variables[i]).mean, usual.estimate(variable).mean, 1e-9)
     }
 
     if not has_observed { return }

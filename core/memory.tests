@@ -1,34 +1,43 @@
-import ./single { load, store }
+// Reads one word of one particle, as a group of one.
+fn Memory.load_one(self, particle: u32, address: Size) -> F64 {
+  var out = [0.0]
+  @load([particle], [address], edit out)
+  out[0]
+}
+
+fn Memory.store_one(edit self, particle: u32, address: Size, value: F64) {
+  @store([particle], [address], :one(value))
+}
 
 test "a clone shares everything, and a write copies one page and the tables above it" {
   var memory = Memory.new(2, 256)
-  for address in 0..256 * page_words { store(edit memory, 0, address, F64(address)) }
+  for address in 0..256 * page_words { memory.store_one(0, address, F64(address)) }
   expect memory.usage() == MemoryUse { pages: 256, page_tables: 17 }
 
   memory.clone(0, 1)
-  expect load(memory, 1, 1000) == 1000.0
+  expect memory.load_one(1, 1000) == 1000.0
   expect memory.usage() == MemoryUse { pages: 256, page_tables: 17 }
 
-  store(edit memory, 1, 1000, -1.0)
-  store(edit memory, 1, 1001, -2.0)
+  memory.store_one(1, 1000, -1.0)
+  memory.store_one(1, 1001, -2.0)
   expect memory.usage() == MemoryUse { pages: 257, page_tables: 19 }
-  expect load(memory, 0, 1000) == 1000.0 and load(memory, 1, 1000) == -1.0
-  expect load(memory, 1, 999) == 999.0
+  expect memory.load_one(0, 1000) == 1000.0 and memory.load_one(1, 1000) == -1.0
+  expect memory.load_one(1, 999) == 999.0
 }
 
 test "memory that was never written is zeros, and takes no space" {
   var memory = Memory.new(1000, 1 << 49)
   last = (1 << 53) - 1
-  expect load(memory, 999, last) == 0.0 and memory.usage().bytes() == 0
-  store(edit memory, 999, last, 7.0)
-  expect load(memory, 999, last) == 7.0 and load(memory, 998, last) == 0.0
+  expect memory.load_one(999, last) == 0.0 and memory.usage().bytes() == 0
+  memory.store_one(999, last, 7.0)
+  expect memory.load_one(999, last) == 7.0 and memory.load_one(998, last) == 0.0
   expect memory.usage() == MemoryUse { pages: 1, page_tables: 13 }
 }
 
 test "the pages of a replaced particle are used again" {
   var memory = Memory.new(2, 16)
   for round in 0..100 {
-    store(edit memory, 1, round, 1.0)
+    memory.store_one(1, round, 1.0)
     memory.clone(0, 1)
   }
 
@@ -48,7 +57,7 @@ test "it behaves as if each clone were a full copy, and leaks nothing" (steps: L
   for at, step in steps {
     match step {
       :write(particle, spot) => {
-        store(edit memory, particle, addresses[spot], F64(at + 1))
+        memory.store_one(particle, addresses[spot], F64(at + 1))
         copies[particle][addresses[spot]] = F64(at + 1)
       }
       :write_all(spots) => {
@@ -64,7 +73,7 @@ test "it behaves as if each clone were a full copy, and leaks nothing" (steps: L
 
     for particle in 0..4 {
       for address in addresses {
-        expect load(memory, u32(particle), address) == (copies[particle].get(address) else 0.0)
+        expect memory.load_one(u32(particle), address) == (copies[particle].get(address) else 0.0)
       }
     }
   }

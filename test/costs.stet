@@ -2,18 +2,10 @@
 
 import io
 import particles { Distribution, Fault, Formula, Machine, Model }
+import ./checks { Checks }
 
 const ten_years = 87_600
 const count = 50_000
-
-fn holds(what: Str, is_true: Bool) -> Bool {
-  Console.print("  {if is_true { "ok" } else { "MISSED" }}: {what}")
-  is_true
-}
-
-fn is_near(what: Str, found: F64, exact: F64, margin: F64) -> Bool {
-  holds("{what} is {found}, for {exact} +- {margin}", (found - exact).abs() <= margin)
-}
 
 // Ways to work out the mean temperature, none of which depends on a draw.
 type Work = in_total | in_table | by_calls | in_branches | unrolled
@@ -48,13 +40,13 @@ fn Work.add_to(self, edit model: Model, hours: Size = ten_years) -> Formula {
   total.value().over(hours)
 }
 
-fn has_exact_slope(machine: Machine, slope: Formula) -> Bool {
-  is_near("the slope", machine.estimate(slope).mean, -0.0672, 0.002)
-    & is_near("the log evidence", machine.log_evidence(), -2.617, 0.03)
+fn check_slope(machine: Machine, slope: Formula, edit checks: Checks) {
+  checks.near("the slope", machine.estimate(slope).mean, -0.0672, 0.002)
+  checks.near("the log evidence", machine.log_evidence(), -2.617, 0.03)
 }
 
 // With `has_branch`, most tries run their particle again.
-fn renewing(work: Work, has_branch: Bool) -> Bool {
+fn renewing(work: Work, has_branch: Bool, edit checks: Checks) {
   var model = Model.new()
   heat = work.add_to(edit model)
   slope = model.draw(Distribution.normal(0, 0.1))
@@ -66,21 +58,26 @@ fn renewing(work: Work, has_branch: Bool) -> Bool {
   var machine = Machine.new(model, count, seed: 1, renewals: 1)
   machine.run()
 
+  check_slope(machine, slope, edit checks)
+  checks.that(
+    "there were {machine.tried} tries",
+    machine.resamplings == 1 and machine.tried == count,
+  )
+
   // These digits are from when each particle did all the work for itself.
-  (mean, has_digits) = (machine.estimate(slope).mean, work is :in_total and not has_branch)
-  has_exact_slope(machine, slope)
-    & holds("there were {machine.tried} tries", machine.resamplings == 1 and machine.tried == count)
-    & (not has_digits or is_near("the slope", mean, -0.06721740164002192, 0.0))
+  if work is :in_total and not has_branch {
+    checks.near("the slope", machine.estimate(slope).mean, -0.06721740164002192, 0.0)
+  }
 }
 
-fn sound_table() -> Bool {
+fn sound_table(edit checks: Checks) {
   var model = Model.new()
   heat = Work.in_table.add_to(edit model)
   slope = model.draw(Distribution.normal(0, 0.1))
   model.observe(Distribution.binomial(12, slope.times(heat).logistic()), 2)
   var machine = Machine.new(model, count, seed: 1)
   machine.run()
-  has_exact_slope(machine, slope)
+  check_slope(machine, slope, edit checks)
 }
 
 // Only a few of the particles have the last one, so it takes longer to find.
@@ -90,7 +87,7 @@ table Slip      | words: Str       | limit: Duration {
   rare_negative | "poisson(-"      | 5s
 }
 
-fn slipping(slip: Slip) -> Bool {
+fn slipping(slip: Slip, edit checks: Checks) {
   var model = Model.new()
   heat = Work.in_table.add_to(edit model)
   odds = model.draw(Distribution.normal(0, 0.1)).times(heat)
@@ -102,11 +99,14 @@ fn slipping(slip: Slip) -> Bool {
 
   model.observe(from, 2)
   var machine = Machine.new(model, count, seed: 1)
-  machine.run() catch fault { return holds("{fault}", "{fault}".starts_with(slip.words)) }
-  holds("there's a fault", false)
+  machine.run() catch fault {
+    return checks.that("{fault}", "{fault}".starts_with(slip.words))
+  }
+
+  checks.that("there's a fault", false)
 }
 
-fn branching(hours: Size) -> Bool {
+fn branching(hours: Size, edit checks: Checks) {
   var model = Model.new()
   heat = Work.in_table.add_to(edit model, hours)
   odds = model.draw(Distribution.normal(0, 0.1)).times(heat)
@@ -119,8 +119,8 @@ fn branching(hours: Size) -> Bool {
 
   var machine = Machine.new(model, count, seed: 1)
   machine.run()
-  is_near("the gene's chance", machine.estimate(gene).mean, 0.562, 0.015)
-    & is_near("the log evidence", machine.log_evidence(), -2.485, 0.03)
+  checks.near("the gene's chance", machine.estimate(gene).mean, 0.562, 0.015)
+  checks.near("the log evidence", machine.log_evidence(), -2.485, 0.03)
 }
 
 // The most that this process has held so far, if the system says.
@@ -130,29 +130,32 @@ fn peak_megabytes() -> Int? {
   (try (try line.words().get(1)).to_int()) / 1024
 }
 
-fn is_quick(name: Str, limit: Duration, check: fn() -> Bool fails Fault) -> Bool {
+fn check_time(name: Str, limit: Duration, edit checks: Checks, case: fn(edit Checks) fails Fault) {
   start = Clock.monotonic()
-  is_right = check()
+  case(edit checks)
   time = Clock.monotonic() - start
-  is_right & holds("that was {name}, in {time.ms()} ms", time <= limit)
+  checks.that("that was {name}, in {time.ms()} ms", time <= limit)
 }
 
 fn main() -> u8 {
-  var are_right = is_quick("a sound table", 2s, () => sound_table())
+  var all = Checks.new()
+  check_time("a sound table", 2s, edit all, (edit checks) => sound_table(edit checks))
   for slip in Slip.all {
-    are_right &= is_quick(slip.name, slip.limit, () => slipping(slip))
+    check_time(slip.name, slip.limit, edit all, (edit checks) => slipping(slip, edit checks))
   }
 
   for hours in [8760, ten_years] {
-    are_right &= is_quick("a branch", 2s, () => branching(hours))
+    check_time("a branch", 2s, edit all, (edit checks) => branching(hours, edit checks))
   }
 
-  if peak_megabytes() is some(peak) { are_right &= holds("those took {peak} MB", peak <= 200) }
+  if peak_megabytes() is some(peak) { all.that("those took {peak} MB", peak <= 200) }
   for work in Work.all {
     for has_branch in [false, true] {
-      are_right &= is_quick("renewing, {work.name}", 5s, () => renewing(work, has_branch))
+      check_time("renewing, {work.name}", 5s, edit all, (edit checks) => {
+        renewing(work, has_branch, edit checks)
+      })
     }
   }
 
-  if are_right { 0 } else { 1 }
+  all.exit_code()
 }

@@ -3,24 +3,14 @@
 // `renewals SEED` uses another seed than 1.
 
 import particles { Array, Distribution, Formula, Machine, Model }
+import ./checks { Checks }
 
-type Checks { seed: Int, misses: Int = 0 }
-
-fn Checks.that(edit self, what: Str, holds: Bool) {
-  Console.print("  {if holds { "ok" } else { "MISSED" }}: {what}")
-  if not holds { @misses += 1 }
+fn machine_for(model: Model, seed: Int) -> Machine {
+  Machine.new(model, 20_000, seed, resample_below: 1.0, renewals: 3)
 }
 
-fn Checks.near(edit self, what: Str, found: F64, exact: F64, margin: F64) {
-  @that("{what} is {found}, for {exact} +- {margin}", (found - exact).abs() <= margin)
-}
-
-fn Checks.machine(self, model: Model) -> Machine {
-  Machine.new(model, 20_000, @seed, resample_below: 1.0, renewals: 3)
-}
-
-fn Checks.run(self, model: Model) -> Machine {
-  var machine = @machine(model)
+fn run_renewed(model: Model, seed: Int) -> Machine {
+  var machine = machine_for(model, seed)
   machine.run()
   machine
 }
@@ -85,55 +75,55 @@ fn worst_errors(
   worst
 }
 
-fn Checks.small_trial(edit self) {
+fn small_trial(seed: Int, edit checks: Checks) {
   var model = Model.new()
   merits = describe_trial(30, edit model)
-  var machine = Machine.new(model, 2000, @seed, renewals: 3)
+  var machine = Machine.new(model, 2000, seed, renewals: 3)
   machine.run()
   (merit, deviation) = worst_errors(machine, merits, 30, base: 0.656, deviation: 1.01)
-  @near("the worst merit's error", merit, 0.0, 0.4)
-  @near("the worst deviation's error", deviation, 0.0, 0.2)
-  @near("the log evidence", machine.log_evidence(), -421.86, 2.0)
-  @that("{machine.kept} of {machine.tried} were kept", 0 < machine.kept < machine.tried)
+  checks.near("the worst merit's error", merit, 0.0, 0.4)
+  checks.near("the worst deviation's error", deviation, 0.0, 0.2)
+  checks.near("the log evidence", machine.log_evidence(), -421.86, 2.0)
+  checks.that("{machine.kept} of {machine.tried} were kept", 0 < machine.kept < machine.tried)
 }
 
-fn Checks.large_trial(edit self) {
+fn large_trial(seed: Int, edit checks: Checks) {
   var model = Model.new()
   merits = describe_trial(100, edit model)
-  var machine = Machine.new(model, 1000, @seed, renewals: 3)
+  var machine = Machine.new(model, 1000, seed, renewals: 3)
   machine.run()
   (merit, deviation) = worst_errors(machine, merits, 100, base: 0.462, deviation: 0.88)
-  @near("the worst merit's error", merit, 0.0, 0.5)
-  @near("the worst deviation's error", deviation, 0.0, 0.25)
+  checks.near("the worst merit's error", merit, 0.0, 0.5)
+  checks.near("the worst deviation's error", deviation, 0.0, 0.25)
 }
 
 // These digits are from before there were renewals.
-fn Checks.unrenewed_trial(edit self) {
+fn unrenewed_trial(edit checks: Checks) {
   var model = Model.new()
   merits = describe_trial(30, edit model)
   var machine = Machine.new(model, 2000, seed: 1, renewals: 0)
   machine.run()
-  @near("the first merit", machine.estimate(merits.at(0)).mean, 18.384416618945192, 0.0)
-  @near("the log evidence", machine.log_evidence(), -705.6492448916542, 0.0)
-  @that("nothing was tried or kept", machine.tried == 0 and machine.kept == 0)
+  checks.near("the first merit", machine.estimate(merits.at(0)).mean, 18.384416618945192, 0.0)
+  checks.near("the log evidence", machine.log_evidence(), -705.6492448916542, 0.0)
+  checks.that("nothing was tried or kept", machine.tried == 0 and machine.kept == 0)
 }
 
-fn Checks.stormy_trial(edit self) {
+fn stormy_trial(seed: Int, edit checks: Checks) {
   var model = Model.new()
   merits = describe_trial(30, edit model, is_stormy: true)
-  var machine = Machine.new(model, 2000, @seed, renewals: 3)
+  var machine = Machine.new(model, 2000, seed, renewals: 3)
   machine.run()
-  @that("there were {machine.observations} observations", machine.observations == 149)
-  @near("the log evidence", machine.log_evidence(), -350.39, 2.0)
-  @near("the first merit", machine.estimate(merits.at(0)).mean, 19.64, 0.4)
-  @near("the second merit", machine.estimate(merits.at(1)).mean, 26.29, 0.4)
+  checks.that("there were {machine.observations} observations", machine.observations == 149)
+  checks.near("the log evidence", machine.log_evidence(), -350.39, 2.0)
+  checks.near("the first merit", machine.estimate(merits.at(0)).mean, 19.64, 0.4)
+  checks.near("the second merit", machine.estimate(merits.at(1)).mean, 26.29, 0.4)
   unseen = machine.estimate(merits.at(29))
-  @near("the merit with no harvests", unseen.mean, 24.0, 0.8)
-  @near("its deviation", unseen.deviation, 4.0, 0.5)
+  checks.near("the merit with no harvests", unseen.mean, 24.0, 0.8)
+  checks.near("its deviation", unseen.deviation, 4.0, 0.5)
 }
 
 // A try at the other plot changes which records are missing, and so how far the particle has come.
-fn Checks.own_losses(edit self) {
+fn own_losses(seed: Int, edit checks: Checks) {
   var model = Model.new()
   records = model.records([lost, 2.0, lost, 0.5, lost, 1.5])
   (plot, x) = (model.draw(Distribution.bernoulli(0.5)), model.draw(Distribution.normal(0, 1)))
@@ -143,13 +133,13 @@ fn Checks.own_losses(edit self) {
   })
 
   model.repeat(3, (edit season, _) => season.observe(Distribution.normal(x, 0.5), 1))
-  machine = @run(model)
-  @near("the second plot's chance", machine.estimate(plot).mean, 0.605, 0.015)
-  @near("the trait", machine.estimate(x).mean, 1.041, 0.01)
-  @near("the log evidence", machine.log_evidence(), -4.319, 0.06)
+  machine = run_renewed(model, seed)
+  checks.near("the second plot's chance", machine.estimate(plot).mean, 0.605, 0.015)
+  checks.near("the trait", machine.estimate(x).mean, 1.041, 0.01)
+  checks.near("the log evidence", machine.log_evidence(), -4.319, 0.06)
 }
 
-fn Checks.counts(edit self) {
+fn counts(seed: Int, edit checks: Checks) {
   var model = Model.new()
   (risk, rate) = (model.draw(Distribution.beta(2, 3)), model.draw(Distribution.gamma(2, 3)))
   model.repeat(20, (edit season, _) => {
@@ -157,40 +147,43 @@ fn Checks.counts(edit self) {
     season.observe(Distribution.poisson(rate), 9)
   })
 
-  var machine = @machine(model)
+  var machine = machine_for(model, seed)
   for _ in 0..4 { _ = machine.step() }
-  @near("the early risk", machine.estimate(risk).mean, 0.138, 0.005)
+  checks.near("the early risk", machine.estimate(risk).mean, 0.138, 0.005)
   machine.run()
   (risks, rates) = (machine.estimate(risk), machine.estimate(rate))
-  @near("the risk", risks.mean, 0.0898, 0.002)
-  @near("its deviation", risks.deviation, 0.0182, 0.05 * 0.0182)
-  @near("the rate", rates.mean, 8.95, 0.05)
-  @near("its deviation", rates.deviation, 0.664, 0.05 * 0.664)
+  checks.near("the risk", risks.mean, 0.0898, 0.002)
+  checks.near("its deviation", risks.deviation, 0.0182, 0.05 * 0.0182)
+  checks.near("the rate", rates.mean, 8.95, 0.05)
+  checks.near("its deviation", rates.deviation, 0.664, 0.05 * 0.664)
   fewest = min(risks.effective_values, rates.effective_values)
-  @that("each has at least {fewest} effective values", fewest > 5000.0)
+  checks.that("each has at least {fewest} effective values", fewest > 5000.0)
 }
 
-fn Checks.insisting(edit self) {
+fn insisting(seed: Int, edit checks: Checks) {
   var model = Model.new()
   parent = model.draw(Distribution.normal(20, 5))
   child = model.draw(Distribution.normal(parent, 2))
   model.insist(child.is_above(25))
   for bunch in [24.1, 26.8, 22.9, 25.5] { model.observe(Distribution.normal(child, 2), bunch) }
   is_small = child.is_at_most(25)
-  var machine = @machine(model), chances = 0.0
+  var machine = machine_for(model, seed), chances = 0.0
   while machine.step() { chances += machine.estimate(is_small).mean }
-  @near("the chance of a small child", chances + machine.estimate(is_small).mean, 0.0, 0.0)
-  @near("the parent", machine.estimate(parent).mean, 24.89, 0.15)
-  @near("the child", machine.estimate(child).mean, 25.67, 0.04)
+  checks.near("the chance of a small child", chances + machine.estimate(is_small).mean, 0.0, 0.0)
+  checks.near("the parent", machine.estimate(parent).mean, 24.89, 0.15)
+  checks.near("the child", machine.estimate(child).mean, 25.67, 0.04)
 
   model.observe(Distribution.normal(child, 2), F64.nan())
-  @that("a lost record is passed over", @run(model).log_evidence() == machine.log_evidence())
+  checks.that(
+    "a lost record is passed over",
+    run_renewed(model, seed).log_evidence() == machine.log_evidence(),
+  )
   model.observe(Distribution.normal(child, 2), Formula.of(-1).ln())
-  ending = "{@run(model).observations} observations" catch fault { "{fault}" }
-  @that(ending, ending == "NaN was observed, which isn't a finite number")
+  ending = "{run_renewed(model, seed).observations} observations" catch fault { "{fault}" }
+  checks.that(ending, ending == "NaN was observed, which isn't a finite number")
 }
 
-fn Checks.branching(edit self) {
+fn branching(seed: Int, edit checks: Checks) {
   var model = Model.new()
   (has_gene, gain) = (model.draw(Distribution.bernoulli(0.3)), model.variable(0))
   model.when(has_gene, (edit carrier) => {
@@ -199,15 +192,15 @@ fn Checks.branching(edit self) {
   })
 
   for record in [1.5, 2.5, 0.5, 2.0] { model.observe(Distribution.normal(gain, 2), record) }
-  machine = @run(model)
-  @near("the gene's chance", machine.estimate(has_gene).mean, 0.322, 0.025)
-  @near("the gain", machine.estimate(gain).mean, 0.612, 0.06)
-  @near("the log evidence", machine.log_evidence(), -8.01, 0.1)
+  machine = run_renewed(model, seed)
+  checks.near("the gene's chance", machine.estimate(has_gene).mean, 0.322, 0.025)
+  checks.near("the gain", machine.estimate(gain).mean, 0.612, 0.06)
+  checks.near("the log evidence", machine.log_evidence(), -8.01, 0.1)
   stray = machine.estimate(Formula.of(1).minus(has_gene).times(gain))
-  @that("there's no gain without the gene", stray.mean == 0.0 and stray.deviation == 0.0)
+  checks.that("there's no gain without the gene", stray.mean == 0.0 and stray.deviation == 0.0)
 }
 
-fn Checks.looping(edit self) {
+fn looping(seed: Int, edit checks: Checks) {
   var model = Model.new()
   (losses, total) = (model.array(100), model.variable(0))
   outbreak = model.function<0>((edit body, _) => body.draw(Distribution.normal(2, 0.5)))
@@ -219,23 +212,28 @@ fn Checks.looping(edit self) {
   })
 
   for record in [9, 11, 10] { model.observe(Distribution.normal(total, 2), record) }
-  machine = @run(model)
-  @near("the count", machine.estimate(n).mean, 4.71, 0.05)
-  @near("the total", machine.estimate(total).mean, 9.64, 0.07)
+  machine = run_renewed(model, seed)
+  checks.near("the count", machine.estimate(n).mean, 4.71, 0.05)
+  checks.near("the total", machine.estimate(total).mean, 9.64, 0.07)
   var rest = total.value()
   for i in 0..100 { rest = rest.minus(losses.at(i)) }
-  @near("the chance of another sum", machine.estimate(rest.abs().is_above(1e-9)).mean, 0.0, 0.0)
+  checks.near(
+    "the chance of another sum",
+    machine.estimate(rest.abs().is_above(1e-9)).mean,
+    0.0,
+    0.0,
+  )
 }
 
-fn Checks.small_noise(edit self) {
+fn small_noise(seed: Int, edit checks: Checks) {
   var model = Model.new()
   noise = model.draw(Distribution.normal(1, 0.18))
   model.repeat(30, (edit body, _) => body.observe(Distribution.normal(0, noise), 0.05))
-  @near("the noise", @run(model).estimate(noise).mean, 0.0538, 0.005)
+  checks.near("the noise", run_renewed(model, seed).estimate(noise).mean, 0.0538, 0.005)
 }
 
 // The records are far sharper than the prior, and no first draw is near them.
-fn Checks.far_out(edit self) {
+fn far_out(seed: Int, edit checks: Checks) {
   for (from, record, noise) in [
     (Distribution.normal(0, 1), 30.0, 1e-5),
     (Distribution.log_normal(0, 0.1), 3.0, 1e-6),
@@ -248,11 +246,11 @@ fn Checks.far_out(edit self) {
     var model = Model.new()
     x = model.draw(from)
     model.repeat(16, (edit body, _) => body.observe(Distribution.normal(x, noise), record))
-    var machine = Machine.new(model, 2000, @seed, resample_below: 1.0, renewals: 3)
+    var machine = Machine.new(model, 2000, seed, resample_below: 1.0, renewals: 3)
     machine.run()
     found = machine.estimate(x.minus(record).over(noise / 4.0))
-    @near("the error about {record}, in deviations,", found.mean, 0.0, 0.15)
-    @near("its deviation", found.deviation, if noise < 0.01 { 1.0 } else { 0.0 }, 0.1)
+    checks.near("the error about {record}, in deviations,", found.mean, 0.0, 0.15)
+    checks.near("its deviation", found.deviation, if noise < 0.01 { 1.0 } else { 0.0 }, 0.1)
   }
 }
 
@@ -270,25 +268,26 @@ type Case =
   | far_out
 
 fn main() -> u8 {
-  var checks = Checks { seed: Env.args().first()?.to_int() else 1 }
+  seed = Env.args().first()?.to_int() else 1
+  var checks = Checks.new()
   for case in Case.all {
     start = Clock.monotonic()
     match case {
-      :small_trial => checks.small_trial()
-      :large_trial => checks.large_trial()
-      :unrenewed_trial => checks.unrenewed_trial()
-      :stormy_trial => checks.stormy_trial()
-      :own_losses => checks.own_losses()
-      :counts => checks.counts()
-      :insisting => checks.insisting()
-      :branching => checks.branching()
-      :looping => checks.looping()
-      :small_noise => checks.small_noise()
-      :far_out => checks.far_out()
+      :small_trial => small_trial(seed, edit checks)
+      :large_trial => large_trial(seed, edit checks)
+      :unrenewed_trial => unrenewed_trial(edit checks)
+      :stormy_trial => stormy_trial(seed, edit checks)
+      :own_losses => own_losses(seed, edit checks)
+      :counts => counts(seed, edit checks)
+      :insisting => insisting(seed, edit checks)
+      :branching => branching(seed, edit checks)
+      :looping => looping(seed, edit checks)
+      :small_noise => small_noise(seed, edit checks)
+      :far_out => far_out(seed, edit checks)
     }
 
     Console.print("That was {case.name}, in {(Clock.monotonic() - start).ms()} ms.")
   }
 
-  if checks.misses == 0 { 0 } else { 1 }
+  checks.exit_code()
 }

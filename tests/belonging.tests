@@ -3,7 +3,7 @@
 
 import particles { Array, Distribution, Formula, Function, Machine, Model, Records, Variable }
 import random { Rng }
-import ./mix_ups { mix_up, outcome }
+import ./helpers { mix_up, no_fault, outcome }
 
 type Thing =
   | variable(Variable)
@@ -222,7 +222,7 @@ fn expect_verdict(made: Made, belongs: Bool, model: Model, edit rng: Rng) {
   var longer = copy model
   add_use(made.thing, rng.below(statement_count), edit longer)
   var machine = Machine.new(longer, [2, 20][rng.below(2)], seed: 1)
-  expect outcome(() => { _ = machine.estimate(1) }) == if belongs { "no fault" } else { mix_up }
+  expect outcome(() => { _ = machine.estimate(1) }) == if belongs { no_fault } else { mix_up }
   expect (outcome(() => machine.run()) != mix_up) == belongs
   _ = machine.memory_use()
 }

@@ -3,8 +3,7 @@
 import math { tau }
 import particles { Distribution, Formula, Machine, Model }
 import random
-
-fn is_within(x: F64, expected: F64, margin: F64) -> Bool { (x - expected).abs() <= margin }
+import ./helpers { is_within }
 
 test "a normal mean has its exact posterior and evidence" {
   var model = Model.new()

@@ -1,21 +1,9 @@
 // A missing value is passed over, and a NaN from a mistake in the model isn't.
 
 import particles { Distribution, Formula, Machine, Model }
+import ./helpers { ending, is_within, lost, run }
 
-const lost = F64.nan()
 const harvests: List<F64> = [24.1, lost, 22.9, 25.5]
-
-fn is_within(x: F64, expected: F64, margin: F64) -> Bool { (x - expected).abs() <= margin }
-
-fn run(model: Model, count: Int = 20_000, renewals: Size = 0) -> Machine {
-  var machine = Machine.new(model, count, seed: 1, renewals: renewals)
-  machine.run()
-  machine
-}
-
-fn ending(model: Model) -> Text {
-  "{run(model, 100).observations} observed" catch fault { "{fault}" }
-}
 
 const nan_observed = "NaN was observed, which isn't a finite number"
 
@@ -138,7 +126,8 @@ test "a missing value's distribution doesn't matter" {
   )
 
   model.observe(from, records.at(0))
-  expect ending(model) == "0 observed" and run(model, 100).log_evidence() == 0.0
+  machine = run(model, 100)
+  expect machine.observations == 0 and machine.log_evidence() == 0.0
 }
 
 test "each particle passes over just its own missing records" {
@@ -258,13 +247,20 @@ fn Route.observe(self, value: Formula, edit model: Model) {
   }
 }
 
-test "a value is missing, there or mistaken however it reaches its observation" {
-  (index, expected) = each((0, "0 observed"), (1, "1 observed"), (2, nan_observed))
+// Observes the square root of a lost record, of 1 or of -1.
+fn root_by(route: Route, index: Int) -> Model {
   var model = Model.new()
   records = model.records([lost, 1.0, -1.0])
   model.observe(Distribution.normal(0, 1), lost)
-  each(Route.all).observe(records.at(index).sqrt(), edit model)
-  expect ending(model) == expected
+  route.observe(records.at(index).sqrt(), edit model)
+  model
+}
+
+test "a value is missing, there or mistaken however it reaches its observation" {
+  route = each(Route.all)
+  expect run(root_by(route, index: 0), 100).observations == 0
+  expect run(root_by(route, index: 1), 100).observations == 1
+  expect ending(root_by(route, index: 2)) == nan_observed
 }
 
 test "a call can swap a missing parameter with one that's there" {
@@ -277,7 +273,7 @@ test "a call can swap a missing parameter with one that's there" {
 
   _ = model.call(weigh, [Formula.of(lost), Formula.of(1)])
   for _ in 0..3 { _ = model.call(weigh, swapped) }
-  expect ending(model) == "2 observed"
+  expect run(model, 100).observations == 2
 }
 
 test "the largest array can hold a missing value" {
@@ -285,7 +281,7 @@ test "the largest array can hold a missing value" {
   (field, last) = (model.array(1 << 53), (1 << 53) - 1)
   model.put(field, last, lost)
   for plot in [0, last, last - 1] { model.observe(Distribution.normal(0, 1), field.at(plot)) }
-  expect ending(model) == "2 observed"
+  expect run(model, 100).observations == 2
 }
 
 // The record for a trait above `limit` is lost. The other records put the trait near 8.

@@ -1,20 +1,7 @@
 import particles { Distribution, Formula, Machine, Model }
+import ./helpers { ending, mix_up, outcome, run }
 
-pub const mix_up = "a variable, array, record or function is from another model, or was added "
-  + "after the machine was made, or the model is still inside a branch, loop or function"
-
-pub fn outcome(attempt: fn() fails particles.Fault) -> Text {
-  attempt() catch fault { return "{fault}" }
-  "no fault"
-}
-
-fn machine_for(model: Model) -> Machine { Machine.new(model, particles: 100_000, seed: 1) }
-
-fn after_running(model: Model) -> Machine {
-  var machine = machine_for(model)
-  machine.run()
-  machine
-}
+const count = 100_000
 
 fn refuses(machine: Machine, quantity: Formula) -> Bool {
   outcome(() => { _ = machine.estimate(quantity) }) == mix_up
@@ -33,12 +20,12 @@ fn potential_of_harvests(edit model: Model) -> Formula {
 test "what's added after a machine was made needs a new machine" {
   var model = Model.new()
   potential = potential_of_harvests(edit model)
-  machine = after_running(model)
+  machine = run(model, count)
   next = model.draw(Distribution.normal(potential, 2))
   array = model.array(4)
   for quantity in [next, potential.plus(next), array.at(0)] { expect refuses(machine, quantity) }
   expect (machine.estimate(potential).mean - 24.64).abs() < 0.1
-  expect (after_running(model).estimate(next).mean - 24.64).abs() < 0.1
+  expect (run(model, count).estimate(next).mean - 24.64).abs() < 0.1
 }
 
 test "another model's draw can't be estimated" {
@@ -47,7 +34,7 @@ test "another model's draw can't be estimated" {
   site = second.draw(Distribution.normal(0, 1.5))
   own = second.draw(Distribution.normal(20, 5))
   observe_harvests(edit second, site.plus(own))
-  machine = after_running(second)
+  machine = run(second, count)
   expect refuses(machine, potential)
   expect (machine.estimate(own).mean - 24.27).abs() < 0.1
 }
@@ -58,7 +45,7 @@ test "another model's records can't be observed" {
   _ = second.records([18.0, 20.0])
   x = second.draw(Distribution.normal(20, 5))
   for i in 0..2 { second.observe(Distribution.normal(x, 2), records.at(i)) }
-  var machine = machine_for(second)
+  var machine = Machine.new(second, count, seed: 1)
   expect outcome(() => machine.run()) == mix_up
   expect outcome(() => { _ = machine.step() }) == mix_up
   expect refuses(machine, Formula.of(1))
@@ -72,7 +59,7 @@ test "another model's array can't be written to" {
   own = second.array(4)
   second.put(own, 0, 5)
   second.put(array, 0, 9)
-  expect outcome(() => { _ = after_running(second) }) == mix_up
+  expect ending(second, count) == mix_up
 }
 
 test "another model's function can't be called" {
@@ -80,7 +67,7 @@ test "another model's function can't be called" {
   double = first.function<1>((edit _body, [x]) => x.times(2))
   _ = second.function<1>((edit _body, [x]) => x.times(3))
   _ = second.call(double, [Formula.of(10)])
-  expect outcome(() => { _ = after_running(second) }) == mix_up
+  expect ending(second, count) == mix_up
 }
 
 test "a mix-up that no particle would reach is a fault from the start" {
@@ -88,7 +75,7 @@ test "a mix-up that no particle would reach is a fault from the start" {
   x = first.variable(9)
   y = second.variable(5)
   second.when(0, (edit body) => body.set(y, x))
-  var machine = machine_for(second)
+  var machine = Machine.new(second, count, seed: 1)
   expect refuses(machine, y.value())
   expect outcome(() => { _ = machine.step() }) == mix_up
 }
@@ -99,7 +86,7 @@ test "copies of a model share just what was made before the copy" {
   var left = copy model, right = copy model
   y = left.variable(x.value().plus(1))
   z = right.variable(x.value().times(2))
-  (on_left, on_right) = (after_running(left), after_running(right))
+  (on_left, on_right) = (run(left, count), run(right, count))
   expect on_left.estimate(x).mean == 5.0 and on_left.estimate(y).mean == 6.0
   expect on_right.estimate(x).mean == 5.0 and on_right.estimate(z).mean == 10.0
   expect refuses(on_left, z.value()) and refuses(on_right, y.value())
@@ -109,7 +96,7 @@ test "models that begin alike share what they made there" {
   var first = Model.new(), second = Model.new()
   (x, y) = (first.variable(5), second.variable(5))
   second.set(y, 8)
-  machine = after_running(second)
+  machine = run(second, count)
   expect machine.estimate(x).mean == 8.0 and machine.estimate(y).mean == 8.0
 }
 
@@ -125,7 +112,7 @@ test "a block can't be finished in another model" {
     })
   }
 
-  expect outcome(() => { _ = after_running(model) }) == mix_up
+  expect ending(model, count) == mix_up
 }
 
 type Block = branch | passes | function
@@ -148,7 +135,7 @@ test "a copy that's taken inside a block is a mix-up, and the finished model isn
   expect refuses(machine, x)
   expect outcome(() => { _ = machine.diversity() }) == mix_up
   expect outcome(() => { _ = machine.log_evidence() }) == mix_up
-  expect after_running(model).estimate(x) succeeds
+  expect run(model, count).estimate(x) succeeds
 }
 
 // Adds an observation, and returns a copy of the model.

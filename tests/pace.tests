@@ -1,16 +1,7 @@
 // Models whose draws decide which observations a particle makes.
 
-import particles { Distribution, Formula, Machine, Model, ParticleCount }
-
-const lost = F64.nan()
-
-fn is_within(x: F64, expected: F64, margin: F64) -> Bool { (x - expected).abs() <= margin }
-
-fn run(model: Model, count: ParticleCount = 20_000, renewals: Size = 0) -> Machine {
-  var machine = Machine.new(model, count, seed: 1, renewals: renewals)
-  machine.run()
-  machine
-}
+import particles { Distribution, Formula, Machine, Model }
+import ./helpers { is_within, lost, run }
 
 fn observe_grams(potential: Formula, edit model: Model) {
   yields = model.records([24_100.0, 26_800.0, 22_900.0, 25_500.0])

@@ -3,9 +3,8 @@
 import math { tau }
 import particles { Distribution, Formula, Machine, Model }
 import random
+import ./helpers { is_within }
 import ./scripts
-
-fn is_within(x: F64, expected: F64, margin: F64) -> Bool { (x - expected).abs() <= margin }
 
 // Ends a model with records that say nothing of it, but that each bring on a resampling.
 fn renewed_often(take model: Model) -> Machine {

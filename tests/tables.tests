@@ -2,7 +2,7 @@
 // test/costs.stet times these models at their full size.
 
 import particles { Array, Distribution, Formula, Machine, Model }
-import ./mix_ups { outcome }
+import ./helpers { lost, no_fault, outcome }
 
 const hours = 300
 
@@ -17,24 +17,24 @@ fn heat_table(filled: Size, edit model: Model) -> Array {
 // Expects that filling the table adds less than a hundredth of it for each particle. `describe` is
 // told how many hours to fill. Returns the run's fault.
 fn expect_no_copies(seed: Int, describe: fn(edit Model, Size)) -> Text {
-  var bytes = List<Int>(), ending = ""
+  var bytes = List<Int>(), fault = ""
   for filled in [0, hours] {
     var model = Model.new()
     describe(edit model, filled)
     var machine = Machine.new(model, 1200, seed)
-    ending = outcome(() => machine.run())
+    fault = outcome(() => machine.run())
     bytes.push(machine.memory_use().bytes())
   }
 
   expect bytes[1] - bytes[0] < 1200 * hours * 8 / 100
-  ending
+  fault
 }
 
 test "a lost count of plants gives its fault without copying the table" {
   fault = expect_no_copies(1, (edit model, filled) => {
     heat = heat_table(filled, edit model)
     odds = model.draw(Distribution.normal(0, 0.1)).times(heat.at(hours)).over(hours)
-    model.observe(Distribution.binomial(F64.nan(), odds.logistic()), 2)
+    model.observe(Distribution.binomial(lost, odds.logistic()), 2)
   })
 
   expect fault.starts_with("binomial(NaN, ")
@@ -64,7 +64,7 @@ fn Prelude.add(self, edit model: Model) {
     :ruling_out => model.insist(x.is_above(0.2))
     :resampling => model.insist(x.is_above(0.8))
     :branching => model.when(x.is_above(0.5), (edit side) => { _ = side.variable(x) })
-    :lost_harvest => model.observe(Distribution.normal(x, 1), F64.nan())
+    :lost_harvest => model.observe(Distribution.normal(x, 1), lost)
     :own_array => model.put(model.array(2), x.is_above(0.5), x)
   }
 }
@@ -116,7 +116,7 @@ fn Choice.add(self, heat: Array, edit model: Model) {
       model.when(gene, (edit side) => { _ = side.call(weigh, [Formula.of(7)]) })
     }
     :own_hour => model.when(gene, (edit side) => side.observe(even, heat.at(gene.times(9))))
-    :lost_record => model.observe(even, model.records([F64.nan(), 1.0]).at(gene).plus(heat.at(1)))
+    :lost_record => model.observe(even, model.records([lost, 1.0]).at(gene).plus(heat.at(1)))
   }
 }
 
@@ -134,7 +134,7 @@ test "no choice of observations copies a table, before or after it's filled" (
     choice.add(heat, edit model)
   })
 
-  expect (fault == "no fault") != is_careless
+  expect (fault == no_fault) != is_careless
 }
 
 test "each particle reads its own hour of a table, before and after it's handed down" {

@@ -1,8 +1,8 @@
 // Makes up nests of blocks, and copies the model at every point in them.
 
-import particles { Distribution, Formula, Machine, Model }
+import particles { Distribution, Formula, Model }
 import random { Rng }
-import ./mix_ups { mix_up, outcome }
+import ./helpers { ending, mix_up, no_fault }
 
 // `block` is the number of the innermost one that the copy was taken in, or 0 for none.
 data Snapshot { model: Model, block: Int }
@@ -50,22 +50,17 @@ fn Builder.add_statement(edit self, depth: Int, edit model: Model) {
   }
 }
 
-fn ending(model: Model) -> Text {
-  var machine = Machine.new(model, 20, seed: 1)
-  outcome(() => machine.run())
-}
-
 test "a model is refused just if it's inside a block, or left one that it wasn't in" (seed: Int) {
   var builder = Builder { rng: random.new(seed) }, model = Model.new()
   builder.add_block(2, edit model)
   blocks = Set.of(builder.snapshots.map(snapshot => snapshot.block))
   for snapshot in builder.snapshots {
-    expect ending(snapshot.model) == if snapshot.block == 0 { "no fault" } else { mix_up }
+    expect ending(snapshot.model, 20) == if snapshot.block == 0 { no_fault } else { mix_up }
     for block in blocks {
       var swapper = Builder { rng: random.new(seed), swap: Snapshot { ..snapshot, block } }
       var swapped = Model.new()
       swapper.add_block(2, edit swapped)
-      expect ending(swapped) == if snapshot.block == block { "no fault" } else { mix_up }
+      expect ending(swapped, 20) == if snapshot.block == block { no_fault } else { mix_up }
     }
   }
 }
