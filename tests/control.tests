@@ -1,4 +1,5 @@
-import particles { Distribution, Machine, Model }
+import particles { Distribution, Formula, Machine, Model }
+import ./helpers { run }
 
 test "each particle takes its own side of a branch" {
   var model = Model.new()
@@ -82,4 +83,19 @@ test "a count that isn't one is a fault" {
   model.repeat(each(-1.0, 2.5, 1e16, F64.nan()), (edit _body, _) => {})
   var machine = Machine.new(model, 2, seed: 1)
   expect machine.run() fails :bad_count(_)
+}
+
+test "a later pass keeps its array and a variable that it skips, and resets one that it declares" {
+  var model = Model.new(), kept = [Formula.of(0); 3]
+  model.repeat(3, (edit body, pass) => {
+    array = body.array(1)
+    body.put(array, 0, array.at(0).plus(1))
+    fresh = body.variable(0)
+    body.set(fresh, fresh.value().plus(1))
+    (kept[0], kept[1]) = (array.at(0), fresh.value())
+    body.when(pass.is_below(1), (edit side) => { kept[2] = side.variable(pass.plus(10)).value() })
+  })
+
+  machine = run(model, 100)
+  expect kept.map(formula => machine.estimate(formula).mean) == [3.0, 1.0, 10.0]
 }

@@ -1,6 +1,6 @@
 // What the tests share for running a model and judging how it ended.
 
-import particles { Fault, Machine, Model, ParticleCount }
+import particles { Distribution, Fault, Formula, Machine, Model, ParticleCount }
 
 pub const lost = F64.nan()
 
@@ -27,4 +27,24 @@ pub fn outcome(attempt: fn() fails Fault) -> Text {
 // The outcome of running the model.
 pub fn ending(model: Model, count: ParticleCount = 100) -> Text {
   outcome(() => { _ = run(model, count) })
+}
+
+// All that a caller can read from a machine about a quantity and about its run so far.
+pub fn digits(machine: Machine, quantity: Formula) -> Text {
+  estimate = machine.estimate(quantity)
+  counts = [machine.observations, machine.resamplings, machine.tried, machine.kept]
+  "{estimate.mean} {estimate.deviation} {estimate.effective_values} {machine.diversity()} "
+    + "{machine.log_evidence()} {counts}"
+}
+
+// Returns the model of a plant that bore these bunches, and its potential.
+pub fn plant(bunches: [F64]) -> (Model, Formula) {
+  var model = Model.new()
+  records = model.records(bunches)
+  potential = model.draw(Distribution.normal(20, 5))
+  model.repeat(bunches.size, (edit season, i) => {
+    season.observe(Distribution.normal(potential, 2), records.at(i))
+  })
+
+  (model, potential)
 }

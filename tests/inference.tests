@@ -3,7 +3,7 @@
 import math { tau }
 import particles { Distribution, Formula, Machine, Model }
 import random
-import ./helpers { is_within }
+import ./helpers { is_within, run }
 
 test "a normal mean has its exact posterior and evidence" {
   var model = Model.new()
@@ -81,6 +81,21 @@ test "a drifting trait is tracked as a Kalman filter tracks it" {
 
   expect is_within(machine.log_evidence(), evidence, 0.3)
   expect 5 < machine.resamplings < 30
+}
+
+test "a growth curve that's kept in a variable gives its exact rate and evidence" {
+  var model = Model.new()
+  rate = model.draw(Distribution.uniform(0.1, 0.4))
+  mass = model.variable(1)
+  model.repeat(20, (edit week, _) => {
+    room = Formula.of(1).minus(mass.value().over(30))
+    week.set(mass, mass.value().plus(rate.times(mass).times(room)))
+  })
+
+  model.observe(Distribution.normal(mass, 1), 24)
+  machine = run(model)
+  expect is_within(machine.estimate(rate).mean, 0.2494, 0.001)
+  expect is_within(machine.log_evidence(), -3.376, 0.08)
 }
 
 test "the usual vague prior on a precision gives its exact posterior" {

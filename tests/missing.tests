@@ -1,36 +1,19 @@
 // A missing value is passed over, and a NaN from a mistake in the model isn't.
 
 import particles { Distribution, Formula, Machine, Model }
-import ./helpers { ending, is_within, lost, run }
+import ./helpers { digits, ending, is_within, lost, plant, run }
 
 const harvests: List<F64> = [24.1, lost, 22.9, 25.5]
 
 const nan_observed = "NaN was observed, which isn't a finite number"
 
-// All that a caller can read after each step.
-fn digits(model: Model, quantity: Formula, count: Int, renewals: Size = 0) -> List<Text> {
+fn digits_by_step(model: Model, quantity: Formula, count: Int, renewals: Size = 0) -> List<Text> {
   var machine = Machine.new(model, count, seed: 1, renewals: renewals), steps = List<Text>()
   loop {
     has_observed = machine.step()
-    estimate = machine.estimate(quantity)
-    counts = [machine.observations, machine.resamplings, machine.tried, machine.kept]
-    steps.push(
-      "{estimate.mean} {estimate.deviation} {machine.diversity()} {machine.log_evidence()} {counts}"
-    )
+    steps.push(digits(machine, quantity))
     if not has_observed { return steps }
   }
-}
-
-// Returns the model and its potential.
-fn plant(bunches: [F64]) -> (Model, Formula) {
-  var model = Model.new()
-  records = model.records(bunches)
-  potential = model.draw(Distribution.normal(20, 5))
-  model.repeat(bunches.size, (edit season, i) => {
-    season.observe(Distribution.normal(potential, 2), records.at(i))
-  })
-
-  (model, potential)
 }
 
 test "a lost harvest isn't an observation" {
@@ -47,7 +30,8 @@ test "every step has the digits of the other records alone, wherever the lost on
   (full, full_potential) = plant(bunches)
   bunches.insert(each(0..=3), lost)
   (model, potential) = plant(bunches)
-  expect digits(model, potential, count, renewals) == digits(full, full_potential, count, renewals)
+  expect digits_by_step(model, potential, count, renewals)
+    == digits_by_step(full, full_potential, count, renewals)
 }
 
 test "a lost harvest can be given as a plain number" {
@@ -55,7 +39,7 @@ test "a lost harvest can be given as a plain number" {
   potential = model.draw(Distribution.normal(20, 5))
   for bunch in harvests { model.observe(Distribution.normal(potential, 2), bunch) }
   (listed, listed_potential) = plant(harvests)
-  expect digits(model, potential, 600) == digits(listed, listed_potential, 600)
+  expect digits_by_step(model, potential, 600) == digits_by_step(listed, listed_potential, 600)
 }
 
 test "if all the harvests are lost, the estimate is the prior" {
@@ -90,6 +74,21 @@ test "the sum of two cuts is missing if either is lost" {
 
   machine = run(model)
   expect machine.observations == 2 and is_within(machine.estimate(potential).mean, 24.63, 0.07)
+}
+
+test "one lost record in an average silences every observation that uses it" {
+  var model = Model.new()
+  records = model.records(harvests)
+  x = model.draw(Distribution.normal(0, 5))
+  average = records.at(0).plus(records.at(1)).plus(records.at(2)).plus(records.at(3)).over(4)
+  model.repeat(4, (edit season, i) => {
+    season.observe(Distribution.normal(x, 2), records.at(i).minus(average))
+  })
+
+  machine = run(model)
+  expect machine.observations == 0 and machine.log_evidence() == 0.0
+  expect is_within(machine.estimate(x).mean, 0.0, 0.15)
+  expect is_within(machine.estimate(x).deviation, 5.0, 0.1)
 }
 
 // Returns the model and its risk.
@@ -324,7 +323,7 @@ fn root_digits(has_lost_record: Bool) -> List<Text> {
     season.observe(Distribution.normal(-1, 0.3), x.sqrt().plus(total))
   })
 
-  digits(model, x.sqrt(), 40, renewals: 2)
+  digits_by_step(model, x.sqrt(), 40, renewals: 2)
 }
 
 test "a try that makes a NaN is still turned down, and a lost record that's unused changes nothing" {

@@ -1,5 +1,5 @@
 import particles { Distribution, Formula, Machine, Model }
-import ./helpers { ending, mix_up, outcome, run }
+import ./helpers { ending, lost, mix_up, outcome, run }
 
 const count = 100_000
 
@@ -98,6 +98,29 @@ test "models that begin alike share what they made there" {
   second.set(y, 8)
   machine = run(second, count)
   expect machine.estimate(x).mean == 8.0 and machine.estimate(y).mean == 8.0
+}
+
+test "a machine that has failed gives its own fault for another model's variable" {
+  var model = Model.new(), other = Model.new()
+  model.insist(0)
+  var machine = Machine.new(model, 100, seed: 1)
+  expect machine.run() fails :ruled_out
+  expect machine.estimate(other.variable(1)) fails :ruled_out
+}
+
+// Two models begin with a variable each, and the second sets its own to 8. This asks the second's
+// machine for the first's variable.
+fn other_models_variable(first_start: Formula, second_start: Formula) -> F64 {
+  var first = Model.new(), second = Model.new()
+  (x, y) = (first.variable(first_start), second.variable(second_start))
+  second.set(y, 8)
+  run(second, 100).estimate(x).mean
+}
+
+test "models begin alike with 5 and 5.0, or with any two NaNs, but not with 0 and -0" {
+  expect other_models_variable(Formula.of(5), Formula.of(5.0)) == 8.0
+  expect other_models_variable(Formula.of(lost), Formula.of(-((-1.0).ln()))) == 8.0
+  expect other_models_variable(Formula.of(0.0), Formula.of(-0.0)) fails :mixed_up
 }
 
 test "a block can't be finished in another model" {

@@ -131,6 +131,51 @@ test "so do two loops that share out one list of records" {
   expect is_within(run(model).estimate(healthy).mean, 2.5, 0.03)
 }
 
+// The yields fall from some season on. Returns the model and that season.
+fn decline(has_else: Bool) -> (Model, Formula) {
+  var model = Model.new()
+  yields = model.records([
+    26_100.0, 25_200.0, 26_800.0, 24_900.0, 25_700.0, 23_600.0, 24_100.0, 22_800.0, 21_900.0,
+    22_600.0, 21_400.0, 22_300.0,
+  ])
+
+  start = model.draw(Distribution.uniform(0, 13)).floor()
+  (healthy, sick) = (Distribution.normal(26_000, 2000), Distribution.normal(22_000, 2000))
+  model.repeat(12, (edit season, i) => {
+    if has_else {
+      season.when_else(
+        i.is_below(start),
+        (edit side) => side.observe(healthy, yields.at(i)),
+        (edit side) => side.observe(sick, yields.at(i)),
+      )
+    } else {
+      season.when(i.is_below(start), (edit side) => side.observe(healthy, yields.at(i)))
+      season.when(i.is_at_least(start), (edit side) => side.observe(sick, yields.at(i)))
+    }
+  })
+
+  (model, start)
+}
+
+test "a decline's start is found by a when_else, or by two whens if nothing is resampled" {
+  (has_else, threshold) = each((true, 0.5), (false, 0.0))
+  (model, start) = decline(has_else)
+  var machine = Machine.new(model, 20_000, seed: 1, resample_below: threshold)
+  machine.run()
+  expect is_within(machine.estimate(start).mean, 5.893, 0.05)
+  expect is_within(machine.log_evidence(), -105.10, 0.06)
+}
+
+test "a when_else with nothing on its other side is an alternative, as a when is" {
+  var model = Model.new()
+  gene = model.draw(Distribution.bernoulli(0.5))
+  potential = Formula.of(25_000)
+  model.when_else(gene, (edit side) => observe_grams(potential, edit side), (edit _side) => {})
+  model.when(gene.equals(0), (edit side) => observe_grams(potential, edit side))
+  machine = run(model, 5000)
+  expect machine.observations == 4 and is_within(machine.estimate(gene).mean, 0.5, 0.03)
+}
+
 // Ways for every particle to enter a block that looks like an alternative to the one before it.
 type Lookalike = overlap | cured | cured_by_call | third_overlaps | other_records | same_seasons
 

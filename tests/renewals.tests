@@ -1,6 +1,7 @@
 // What a renewal may and may not change. test/renewals.stet checks the estimates, at full size.
 
 import particles { Distribution, Formula, Machine, Model }
+import ./helpers { digits }
 
 // The ticket's third case. It returns the risk.
 fn infections(edit model: Model) -> Formula {
@@ -11,11 +12,6 @@ fn infections(edit model: Model) -> Formula {
   })
 
   risk
-}
-
-fn digits(machine: Machine, quantity: Formula) -> Text {
-  estimate = machine.estimate(quantity)
-  "{estimate.mean} {estimate.deviation} {machine.diversity()} {machine.log_evidence()} {machine.kept}"
 }
 
 test "each round gives every draw one try, and rounds only follow a resampling" {
