@@ -4,38 +4,25 @@
 // its records, though they're about to pay for their own in the second.
 
 import ./formula { Operation, Span }
-import ./program { Instruction, Place, Program }
+import ./program { Instruction, Kind, Place, Program }
 
 // A branch or a loop. It begins at `first`, with the `formula` for its condition or its count.
 internal data Stretch {
   first: Place,
-  start: Place,
+  gate: Place,
   join: Place,
   kind: Kind,
   formula: List<Operation>,
 }
 
-internal type Kind = when | when_else | repeat
+internal fn Stretch.of(program: Program, gate: Place, join: Place) -> Stretch {
+  :jump_unless(outline) = program.instructions[gate] else panic("a join names its gate")
+  formula = operations_in(program.instructions[outline.first..outline.formula_end])
+  Stretch { first: outline.first, gate, join, kind: outline.kind, formula }
+}
 
-// `start` is the place of its `jump_unless`.
-internal fn Stretch.of(program: Program, start: Place, join: Place) -> Stretch {
-  code = program.instructions[..start]
-  is_loop = program.instructions[join - 1] is :jump(top) and top < start
-  has_else = program.instructions[start] is :jump_unless(target) and target < join
-  end = if is_loop {
-    code.find_last_where(each => each is :check_count) else panic("a loop checks its count")
-  } else {
-    Int(start)
-  }
-
-  first = code[..end].find_last_where(each => each is not :compute(_)).map(at => at + 1) else 0
-  Stretch {
-    first: Place(first),
-    start,
-    join,
-    kind: if is_loop { :repeat } else if has_else { :when_else } else { :when },
-    formula: code[first..end].filter_map(each => if each is :compute(op) { op } else { none }),
-  }
+fn operations_in(code: [Instruction]) -> List<Operation> {
+  code.filter_map(each => if each is :compute(operation) { operation } else { none })
 }
 
 // That's two `when`s that no particle could both enter, or two loops that share out the same
@@ -99,12 +86,11 @@ fn Bounds.of(condition: [Operation]) -> Bounds? {
 
 // Its instructions, and those of the functions that it can call.
 fn Stretch.code(self, program: Program) -> List<Instruction> {
-  var code = copy program.instructions[@start..@join], called = Set<Place>(), at = 0
+  var code = copy program.instructions[@gate..@join], called = Set<Place>(), at = 0
   while at < code.size {
-    if code[at] is :call(entry) and not called.has(entry) {
-      called.add(entry)
-      :jump(end) = program.instructions[entry - 1] else panic("a function is jumped over")
-      code.extend(program.instructions[entry..end])
+    if code[at] is :call(callee) and not called.has(callee.gate) {
+      called.add(callee.gate)
+      code.extend(program.code_of(callee))
     }
 
     at += 1
@@ -120,7 +106,7 @@ fn Stretch.records(self, program: Program) -> Set<Span> {
 
 // Whether a loop reads the count of an earlier one, or something that it wrote, such as an index.
 fn Stretch.goes_on_from(self, earlier: Stretch, program: Program) -> Bool {
-  reads = @code(program).filter_map(each => if each is :compute(op) { op } else { none })
+  reads = operations_in(@code(program))
   earlier.formula.any(op => op is :load(_) and reads.has(op))
     or earlier.code(program).any(each => changes(each, reads))
 }

@@ -54,7 +54,7 @@ fn Differences.link_all(edit self, program: Program) -> List<Int> {
     }
 
     gate = program.gates[here]
-    if instruction is :compute(_) | :unload(_) | :draw(_) | :check_count {
+    if instruction.leaves_value() {
       stack.push(here)
     } else if gate is some(cause) {
       @link(cause, here)
@@ -73,9 +73,10 @@ fn Differences.link_all(edit self, program: Program) -> List<Int> {
         @link(first_operand, @node(:writes(array.start)))
         if gate is some(cause) { @link(cause, @node(:writes(array.start))) }
       }
-      :call(entry) => @link(here, Int(entry) - 1)
+      :call(callee) => @link(here, callee.gate)
       :compute(_) | :observe(_) | :insist | :check_count | :gap => {}
-      :jump(_) | :jump_unless(_) | :jump_back | :join(_) | :meet(_) => {}
+      :jump_unless(_) | :jump(_) | :next_pass(_) | :join(_) | :meet(_) => {}
+      :define(_) | :return_place(_) | :jump_back => {}
     }
   }
 

@@ -402,8 +402,11 @@ fn Block.run_group(
         @insist(context, edit logs)
         (@has_observed, has_paused) = (true, true)
       }
-      :jump(target) | :call(target) => place = target
-      :jump_unless(target) => place = @branch(place, target, context) else return
+      :jump_unless(outline) => place = @branch(place, outline.otherwise, context) else return
+      :jump(target) | :next_pass(target) => place = target
+      :define(function) => place = function.end
+      :return_place(after) => @compute(:number(F64(after)), context, memory)
+      :call(callee) => place = callee.entry
       :jump_back => place = @jump_back(context) else return
       :join(_) => {}
       :meet(_) => has_paused = true

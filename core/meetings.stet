@@ -10,27 +10,27 @@ import ./program { Place, Program }
 
 // Makes a meeting of each join whose branch or loop can observe, and may differ between particles.
 internal fn with_meetings(take program: Program) -> Program {
-  var paced = take program
-  observing = observing_gates(paced)
-  if observing.is_empty() { return paced }
-  differences = Differences.of(paced)
+  var marked = take program
+  observing = observing_gates(marked)
+  if observing.is_empty() { return marked }
+  differences = Differences.of(marked)
   var choices = Map<Place, List<Stretch>>()  // Each row of alternatives, by the place after it.
-  for join in 0..paced.end() {
-    :join(start) = paced.instructions[join] else continue
-    if not (observing.has(start) and differences.has_instruction(start)) { continue }
-    stretch = Stretch.of(paced, start, join)
+  for join in 0..marked.end() {
+    :join(gate) = marked.instructions[join] else continue
+    if not (observing.has(gate) and differences.has_instruction(gate)) { continue }
+    stretch = Stretch.of(marked, gate, join)
     var row = choices.swap_remove(stretch.first) else []
-    if not row.all(earlier => earlier.is_alternative(stretch, paced)) { row.clear() }
+    if not row.all(earlier => earlier.is_alternative(stretch, marked)) { row.clear() }
 
-    // The row's last meeting is for all of it, and the others have nothing inside to wait for.
-    if row.last() is some(earlier) { paced.instructions[earlier.join] = :meet(earlier.join) }
+    // The row's last meeting is for all of it, so nobody waits at the earlier ones.
+    if row.last() is some(earlier) { marked.instructions[earlier.join] = :meet(none) }
     row.push(stretch)
-    paced.instructions[join] = :meet(row[0].start)
+    marked.instructions[join] = :meet(row[0].gate)
     choices[join + 1] = row
   }
 
-  paced.has_meetings = paced.instructions.any(instruction => instruction is :meet(_))
-  paced
+  marked.has_meetings = marked.instructions.any(instruction => instruction is :meet(_))
+  marked
 }
 
 // The gates of the branches, loops and functions that can make an observation.
@@ -40,7 +40,7 @@ fn observing_gates(program: Program) -> Set<Place> {
     // A function comes before its calls, so it's already known whether it observes.
     observes = match instruction {
       :observe(_) | :insist => true
-      :call(entry) => observing.has(entry - 1)
+      :call(callee) => observing.has(callee.gate)
       else => false
     }
 
@@ -48,7 +48,7 @@ fn observing_gates(program: Program) -> Set<Place> {
     var gate = program.gates[place]
     while gate is some(at) and not observing.has(at) {
       observing.add(at)
-      gate = if program.instructions[at] is :jump_unless(_) { program.gates[at] } else { none }
+      gate = if program.instructions[at] is :define(_) { none } else { program.gates[at] }
     }
   }
 

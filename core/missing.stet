@@ -6,7 +6,7 @@
 
 import ./formula { Operation, Span }
 import ./memory { page_words }
-import ./program { Instruction, Place, Program }
+import ./program { Instruction, Outline, Place, Program }
 import ./statements { Code, Source, Statement, Term, statements_of }
 
 // Returns none if the program can't observe a missing value.
@@ -31,7 +31,8 @@ type Rewrite {
   from: read Program,
   to: Program,
   flags: Map<Source, Operation> = Map(),  // Each operation reads a flag, by its source's index.
-  places: List<Place> = [],               // Where a jump to each of the old places has to go.
+  places: List<Place> = [],  // Where a jump to each of the old places has to go.
+  copies: List<Place> = [],  // Where each old instruction is, which may be after some added ones.
 }
 
 // Flags the sources that have a lost record, and whatever their values can be assigned to.
@@ -95,6 +96,7 @@ fn Rewrite.add_statement(edit self, statement: Statement) {
 
   for k in 1..statement.code.size() { @places.push(Place(@to.end() + k)) }
   for place in statement.code.start..statement.code.end {
+    @copies.push(@to.end())
     @to.emit(@from.instructions[place], branch else outer)
     @count_latest_as(@from.work_at(Place(place)))
   }
@@ -135,6 +137,7 @@ fn Rewrite.assign_flags(edit self, statement: Statement, gate: Place?) {
 
 // Begins a branch, whose other side is to be the observation. Returns that side's gate.
 fn Rewrite.skip_if_missing(edit self, observation: Code, value: Term, gate: Place?) -> Place {
+  first = @to.end()
   @emit_flag(value, gate)
   branch = @to.end()
   @to.emit(:gap, gate)
@@ -145,7 +148,8 @@ fn Rewrite.skip_if_missing(edit self, observation: Code, value: Term, gate: Plac
   @to.emit(:store(unread), branch)
   @to.emit(:jump(Place(@to.end() + 1 + observation.size())), gate)
   @count_latest_as(observation.size())
-  @to.instructions[branch] = :jump_unless(@to.end())
+  outline = Outline { kind: :when_else, first, formula_end: branch, otherwise: @to.end() }
+  @to.instructions[branch] = :jump_unless(outline)
   branch
 }
 
@@ -167,20 +171,7 @@ fn Rewrite.emit_code(edit self, code: Code, gate: Place?) {
 // Call this once all the statements have been added.
 fn Rewrite.mend_jumps(edit self) {
   @places.push(@to.end())
-  for old_place, instruction in @from.instructions {
-    place = @places[old_place]
-    match instruction {
-      :jump(target) => @to.instructions[place] = :jump(@places[target])
-      :jump_unless(target) => @to.instructions[place] = :jump_unless(@places[target])
-      :join(start) => @to.instructions[place] = :join(@places[start])
-      :meet(start) => @to.instructions[place] = :meet(@places[start])
-      :call(entry) => {
-        @to.instructions[place] = :call(@places[entry])
-        pushed = @to.instructions[..place].find_last_where(each => each is not :store(_))
-          else panic("a call pushes the place to return to, and then only stores")
-        @to.instructions[pushed] = :compute(:number(F64(place + 1)))
-      }
-      else => {}
-    }
+  for place, instruction in @from.instructions {
+    @to.instructions[@copies[place]] = instruction.moved(@places)
   }
 }

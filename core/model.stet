@@ -4,7 +4,7 @@ import ./distribution { Distribution }
 import ./formula { Formula, Operand, Span }
 import ./history { History, Origin }
 import ./memory { page_words }
-import ./program { Instruction, Place, Program }
+import ./program { Callee, Definition, Instruction, Kind, Outline, Place, Program }
 
 // A number that each particle has its own copy of.
 pub type Variable { address: Size, origin: Origin }
@@ -34,7 +34,7 @@ pub fn Records.at(self, index: any Operand) -> Formula {
 
 // A part of a model that can be called with n arguments.
 pub type Function<n> {
-  entry: Place,
+  callee: Callee,
   caller: Variable,
   parameters: List<Variable>,
   answer: Variable,
@@ -121,11 +121,11 @@ pub fn Model.insist(edit self, condition: any Operand) {
 // Only the particles whose condition isn't 0 run the statements that `then` adds.
 pub fn Model.when(edit self, condition: any Operand, then: fn(edit Model)) {
   @history.note(:when)
+  first = @program.end()
   @push(condition)
-  skip = @leave_gap()
-  @add_block(skip, then)
-  @fill_gap(skip, :jump_unless(@program.end()))
-  @emit(:join(skip))
+  gate = @leave_gap()
+  @add_block(gate, then)
+  @join(gate, Outline { kind: :when, first, formula_end: gate, otherwise: @program.end() })
 }
 
 pub fn Model.when_else(
@@ -135,30 +135,41 @@ pub fn Model.when_else(
   otherwise: fn(edit Model),
 ) {
   @history.note(:when_else)
+  first = @program.end()
   @push(condition)
-  skip_then = @leave_gap()
-  @add_block(skip_then, then)
-  skip_otherwise = @leave_gap()
-  @fill_gap(skip_then, :jump_unless(@program.end()))
-  @add_block(skip_then, otherwise)
-  @fill_gap(skip_otherwise, :jump(@program.end()))
-  @emit(:join(skip_then))
+  gate = @leave_gap()
+  @add_block(gate, then)
+  skip = @leave_gap()
+  second_side = @program.end()
+  @add_block(gate, otherwise)
+  @fill_gap(skip, :jump(@program.end()))
+
+  // If the second side does nothing, the branch can be an alternative to another, as a `when` can.
+  kind: Kind = if @program.end() == second_side { :when } else { :when_else }
+  @join(gate, Outline { kind, first, formula_end: gate, otherwise: second_side })
 }
 
 // Each particle works `count` out once, and runs the statements that `body` adds that many times.
 // `body` itself is called once, with a formula for the number of the pass, which counts from 0.
 pub fn Model.repeat(edit self, count: any Operand, body: fn(edit Model, Formula)) {
   @history.note(:repeat)
+  first = @program.end()
   @push(count)
+  formula_end = @program.end()
   @emit(:check_count)
   limit = @keep()
   pass = @variable(0)
+
   top = @program.end()
-  @when(pass.value().is_below(limit), (edit model) => {
+  @push(pass.value().is_below(limit))
+  gate = @leave_gap()
+  @add_block(gate, (edit model) => {
     body(edit model, pass.value())
     model.set(pass, pass.value().plus(1))
-    model.emit(:jump(top))
+    model.emit(:next_pass(top))
   })
+
+  @join(gate, Outline { kind: :repeat, first, formula_end, otherwise: @program.end() })
 }
 
 // Defines a function. `body` is called once, with the parameters, and returns the function's
@@ -169,16 +180,16 @@ pub fn Model.repeat(edit self, count: any Operand, body: fn(edit Model, Formula)
 // it.
 pub fn Model.function<n>(edit self, body: fn(edit Model, [Formula; n]) -> Formula) -> Function<n> {
   @history.note(:function, u64(n))
-  skip = @leave_gap()
+  gate = @leave_gap()
+  callee = Callee { gate, entry: @program.end() }
   outer_frame = replace(edit @frame, Frame {})
-  entry = @program.end()
   caller = @allocate_variable()
   parameters = List.filled_by(n, _ => @allocate_variable())
   answer = @allocate_variable()
 
   var formulas = [Formula.of(0); n]
   for i, parameter in parameters { formulas[i] = parameter.value() }
-  @add_block(skip, (edit model) => {
+  @add_block(gate, (edit model) => {
     value = body(edit model, formulas)
     model.set(answer, value)
   })
@@ -186,10 +197,10 @@ pub fn Model.function<n>(edit self, body: fn(edit Model, [Formula; n]) -> Formul
   @emit(:unload(caller.address))
   @emit(:jump_back)
   @frame = outer_frame
-  @fill_gap(skip, :jump(@program.end()))
+  @fill_gap(gate, :define(Definition { end: @program.end(), caller: caller.address }))
 
   // The origin is made last, so that it tells functions apart by their bodies.
-  Function<n> { entry, caller, parameters, answer, origin: @history.make() }
+  Function<n> { callee, caller, parameters, answer, origin: @history.make() }
 }
 
 // Calls a function. The result stands for this call's answer, and a later call doesn't change it.
@@ -200,10 +211,16 @@ pub fn Model.call<n>(edit self, function: Function<n>, arguments: [Formula; n]) 
   return_place = @leave_gap()
   @emit(:store(function.caller.address))
   for parameter in reverse function.parameters { @emit(:store(parameter.address)) }
-  @emit(:call(function.entry))
-  @fill_gap(return_place, :compute(:number(F64(@program.end()))))
+  @emit(:call(function.callee))
+  @fill_gap(return_place, :return_place(@program.end()))
   @emit(:unload(function.answer.address))
   @keep().value()
+}
+
+// Ends a branch or a loop, whose gate has been a gap until now.
+fn Model.join(edit self, gate: Place, outline: Outline) {
+  @fill_gap(gate, :jump_unless(outline))
+  @emit(:join(gate))
 }
 
 // Makes room for an instruction that needs a place which isn't known yet.

@@ -33,9 +33,6 @@ internal fn statements_of(program: Program) -> List<Statement> {
     statement.code.end = place + 1
     operands = stack.split_off(stack.size - instruction.operand_count())
     match instruction {
-      :compute(_) | :unload(_) | :draw(_) | :check_count => {
-        stack.push(Term.of(instruction, place, operands))
-      }
       :store(address) => {
         statement.assignments.push(Assignment { target: :variable(address), value: operands[0] })
       }
@@ -43,15 +40,12 @@ internal fn statements_of(program: Program) -> List<Statement> {
         statement.assignments.push(Assignment { target: :array(span), value: operands[1] })
       }
       :observe(_) => statement.observed = operands[2]
-      :insist
-        | :jump(_)
-        | :call(_)
-        | :jump_unless(_)
-        | :jump_back
-        | :join(_)
-        | :meet(_)
-        | :gap => {}
+      :compute(_) | :unload(_) | :draw(_) | :insist | :check_count | :gap => {}
+      :jump_unless(_) | :jump(_) | :next_pass(_) | :join(_) | :meet(_) => {}
+      :define(_) | :return_place(_) | :call(_) | :jump_back => {}
     }
+
+    if instruction.leaves_value() { stack.push(Term.of(instruction, place, operands)) }
   }
 
   statements

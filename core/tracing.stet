@@ -81,21 +81,22 @@ fn Run.go_on(
         _ = @trace.add(:insist(condition))
         @count_observation()
       }
-      :jump(target) => {
-        // A loop's next pass begins.
-        if target < @position.place { @scope = name_in(@scope, @position.place) }
-        @position.place = target
+      :jump_unless(outline) => {
+        if @pop_condition() { continue }
+        if outline.kind is :repeat { @leave_scope() }
+        @position.place = outline.otherwise
       }
-      :call(entry) => {
+      :jump(target) => @position.place = target
+      :next_pass(top) => {
+        @scope = name_in(@scope, @position.place)
+        @position.place = top
+      }
+      :define(function) => @position.place = function.end
+      :return_place(place) => @stack.push(:fixed(F64(place)))
+      :call(callee) => {
         @enter_scope()
         @position.calls.push(@position.place)
-        @position.place = entry
-      }
-      :jump_unless(target) => {
-        if @pop_condition() { continue }
-        is_loop = past.program.instructions[target - 1] is :jump(top) and top < @position.place
-        if is_loop { @leave_scope() }
-        @position.place = target
+        @position.place = callee.entry
       }
       :jump_back => {
         @leave_scope()

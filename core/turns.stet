@@ -7,7 +7,7 @@ internal data Position { calls: List<Place> = [], place: Place }
 
 // Whether it's inside the branch or the loop that another particle waits at the end of.
 fn Position.holds_up(self, waiting: Position, program: Program) -> Bool {
-  start = program.meeting_before(waiting.place) else return false
+  start = program.waits_from(waiting.place) else return false
   depth = waiting.calls.size
   @calls.first_items(depth) == waiting.calls
     and start < (@calls.get(depth) else @place) < waiting.place
