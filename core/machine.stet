@@ -12,13 +12,15 @@ import ./population { Population, usual_block_size }
 import ./program { Program }
 import ./renewal { Renewer, Tries }
 import ./resampling { ParticleCount }
-import ./weights { Threshold }
+import ./weights { BlockSize, Threshold }
 
 type State = running | finished | failed(Fault)
 
 pub type Machine {
   program: Program,
-  is_rewritten: Bool = false,  // Whether the program passes over missing values yet.
+  // Rewriting the program to pass over missing values is only tried once. It changes nothing if
+  // no observation can be missing.
+  has_tried_rewriting: Bool = false,
   history: History,
   population: Population,
   seed: Int,
@@ -54,11 +56,24 @@ pub fn Machine.new(
   // A refused model's program means nothing, so it isn't even laid out.
   is_refused = model.history.is_refused()
   program = if is_refused { Program {} } else { with_meetings(model.program) }
-  population =
-    Population.new(program, particles, seed, usual_block_size(particles), is_taped: renewals > 0)
-  renewer = Renewer.new(renewals, seed)
+  (population, renewer) = from_seed(program, particles, seed, usual_block_size(particles), renewals)
   state: State = if is_refused { :failed(:mixed_up) } else { :running }
   Machine { program, history: model.history, population, seed, resample_below, renewer, state }
+}
+
+// All that a run changes, as it is before the first step.
+fn from_seed(
+  program: Program,
+  count: ParticleCount,
+  seed: Int,
+  block_size: BlockSize,
+  renewals: Size,
+) -> (Population, Renewer) {
+  claim result.0.size() == count and result.0.is_paused() and result.0.has_streams_of(seed)
+  claim result.1.rounds == renewals
+
+  population = Population.new(program, count, seed, block_size, is_taped: renewals > 0)
+  (population, Renewer.new(renewals, seed))
 }
 
 // Runs the particles to the end of the model.
@@ -78,9 +93,7 @@ pub fn Machine.step(edit self) -> Bool fails Fault uses nothing {
   claim identical(@history, old @history) and if @history.is_refused() { fails :mixed_up }
 
   // It only resamples if the weights, as they are at that moment, are too uneven.
-  claim before Population.resample(population) {
-    population.weights.count_afresh() < old @resample_below * F64(population.weights.count())
-  }
+  claim before Population.resample(population) { is_uneven(population, old @resample_below) }
 
   // It does resample if they call for it, and `resamplings` counts just those steps.
   spec is_due =
@@ -92,7 +105,7 @@ pub fn Machine.step(edit self) -> Bool fails Fault uses nothing {
   // That includes the earlier ones, which the step that rewrites the program makes again.
   claim if succeeds { Machine.renew.calls.size == Int(is_due) }
   claim if succeeds { Renewer.renew.calls.size == Population.resample.calls.size }
-  claim if succeeds and @is_rewritten == old @is_rewritten {
+  claim if succeeds and @has_tried_rewriting == old @has_tried_rewriting {
     Renewer.renew.calls.size == Int(is_due)
   }
 
@@ -102,9 +115,9 @@ pub fn Machine.step(edit self) -> Bool fails Fault uses nothing {
 
   // The program changes at most once, and only for a fault or for a try that may be missing a
   // value.
-  claim not old @is_rewritten and @is_rewritten
-    or @is_rewritten == old @is_rewritten and identical(@program, old @program)
-  claim if @is_rewritten != old @is_rewritten {
+  claim not old @has_tried_rewriting and @has_tried_rewriting
+    or @has_tried_rewriting == old @has_tried_rewriting and identical(@program, old @program)
+  claim if @has_tried_rewriting != old @has_tried_rewriting {
     Population.advance failed _ or Renewer.renew returned Tries { may_be_missing: true, .. }
   }
 
@@ -117,11 +130,7 @@ pub fn Machine.step(edit self) -> Bool fails Fault uses nothing {
     @kept += tries.kept
   }
 
-  has_observed = @population.advance(@program) catch found {
-    @state = :failed(found)
-    @recover(found)
-  }
-
+  has_observed = @advance()
   if has_observed {
     @observations += 1
   } else {
@@ -132,38 +141,80 @@ pub fn Machine.step(edit self) -> Bool fails Fault uses nothing {
   has_observed
 }
 
+spec fn is_uneven(population: Population, threshold: Threshold) -> Bool {
+  population.weights.count_afresh() < threshold * F64(population.weights.count())
+}
+
+// There are as many particles and rounds as before, and as many renewals as resamplings since then.
+spec fn Machine.keeps_counts(self, before: Machine) -> Bool {
+  @population.size() == before.population.size()
+    and @renewer.rounds == before.renewer.rounds
+    and Renewer.renew.calls.size == Population.resample.calls.size
+}
+
 fn Machine.renew(edit self) -> Tries {
   proved require @state is :running
   claim @population.size() == old @population.size()
+  claim Renewer.renew.calls.size == Population.resample.calls.size + 1
 
   tries = @renewer.renew(edit @population, @program)
-  if tries.may_be_missing and @rewrite() { @start_again() } else { tries }
+  if not (tries.may_be_missing and @rewrite()) { return tries }
+
+  // Those tries don't count, since the rewritten program may keep one that was turned down.
+  @retake_earlier_steps()
+  if not @population.resample_if_uneven(@resample_below) { return Tries {} }
+  @renewer.renew(edit @population, @program)
 }
 
-// Finishes a step that failed, if that was only for a missing value.
-fn Machine.recover(edit self, found: Fault) -> Bool fails Fault {
-  proved require @state is :failed(_) and not @history.is_refused()
+// Moves the particles through the step, and returns whether any made an observation.
+fn Machine.advance(edit self) -> Bool fails Fault {
+  proved require @state is :running
+  claim @keeps_counts(old self)
+  claim before Population.resample(population) { is_uneven(population, old @resample_below) }
+  claim if @has_tried_rewriting == old @has_tried_rewriting {
+    identical(@program, old @program) and if succeeds { Renewer.renew.calls.size == 0 }
+  } else {
+    @has_tried_rewriting and Population.advance failed _
+  }
+
+  if @try_to_advance() is some(has_observed) { return has_observed }
+
+  // The fault may only have been for a missing value.
+  if @rewrite() {
+    @start_again()
+    @state = :running
+    if @try_to_advance() is some(has_observed) { return has_observed }
+  }
+
+  fail @find_fault()
+}
+
+// Returns none if a particle met a fault, which stops the machine with the others partway. It only
+// fails if they're all ruled out, since no missing value or other fault can be behind that.
+fn Machine.try_to_advance(edit self) -> Bool? fails Fault {
+  proved require @state is :running
   claim @population.size() == old @population.size()
+  claim if succeeds { (result is none) == (@state is :failed(_)) }
 
-  var fault = found
-  if fault is not :ruled_out and @rewrite() {
-    _ = @start_again()
-    {
-      has_observed = @population.advance(@program)
-      @state = :running
-      return has_observed
-    } catch again {
-      fault = again
-    }
+  has_observed = @population.advance(@program) catch fault {
+    @state = :failed(fault)
+    if fault is :ruled_out { fail fault }
+    return none
   }
 
-  if fault is not :ruled_out {
-    _ = @start_again()
-    fault = @population.first_fault(@program)
-  }
+  has_observed
+}
 
+// Replaces the fault that the step happened to meet first with the one that this seed always gives.
+fn Machine.find_fault(edit self) -> Fault {
+  proved require not @history.is_refused()
+  claim @keeps_counts(old self)
+  claim before Population.resample(population) { is_uneven(population, old @resample_below) }
+
+  @start_again()
+  fault = @population.first_fault(@program)
   @state = :failed(fault)
-  fail fault
+  fault
 }
 
 // Makes the program pass over missing values, and returns whether that changed it.
@@ -171,41 +222,44 @@ fn Machine.recover(edit self, found: Fault) -> Bool fails Fault {
 // This waits until a particle or a try may have met one. So a model that tests for them by hand
 // keeps its own instructions and layout, and so its speed.
 fn Machine.rewrite(edit self) -> Bool {
-  if @is_rewritten { return false }
-  @is_rewritten = true
+  if @has_tried_rewriting { return false }
+  @has_tried_rewriting = true
   passing = passing_over_missing(@program) else return false
   @program = with_meetings(passing)
   true
 }
 
-// Takes new particles from the seed through the steps so far, and through the current step's
-// resampling and renewal, if it has them. Returns that renewal's tries.
-fn Machine.start_again(edit self) -> Tries {
-  claim @population.size() == old @population.size() and @population.is_paused()
-  claim Renewer.renew.calls.size == Population.resample.calls.size
+// Takes new particles from the seed to where the current step is about to move them.
+fn Machine.start_again(edit self) {
+  claim @keeps_counts(old self) and @population.is_paused()
+  claim before Population.resample(population) { is_uneven(population, old @resample_below) }
 
-  @population = Population.new(
-    @program,
-    @population.size(),
-    @seed,
-    @population.block_size,
-    is_taped: @renewer.rounds > 0,
-  )
-  @renewer = Renewer.new(@renewer.rounds, @seed)
-  var tries = Tries {}
-  for step in 0..=@observations {
-    if step > 0 {
-      _ = @population.advance(@program) catch _ { panic("this step had no fault before") }
-    }
+  @retake_earlier_steps()
+  @retake_resampling()
+}
 
-    tries = if @population.resample_if_uneven(@resample_below) {
-      @renewer.renew(edit @population, @program)
-    } else {
-      Tries {}
-    }
+// Takes new particles from the seed to where the current step began.
+fn Machine.retake_earlier_steps(edit self) {
+  claim @keeps_counts(old self) and @population.is_paused()
+  claim before Population.resample(population) { is_uneven(population, old @resample_below) }
+
+  (@population, @renewer) =
+    from_seed(@program, @population.size(), @seed, @population.block_size, @renewer.rounds)
+  for _ in 0..@observations {
+    @retake_resampling()
+    _ = @population.advance(@program) catch _ { panic("this step had no fault before") }
   }
+}
 
-  tries
+// If the step had a resampling, that and its renewal's tries have been counted already.
+fn Machine.retake_resampling(edit self) {
+  proved require @population.is_paused()
+  claim @keeps_counts(old self) and @population.is_paused()
+  claim before Population.resample(population) { is_uneven(population, old @resample_below) }
+
+  if @population.resample_if_uneven(@resample_below) {
+    _ = @renewer.renew(edit @population, @program)
+  }
 }
 
 fn Machine.check(self) fails Fault {

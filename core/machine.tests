@@ -195,7 +195,7 @@ test "no digit depends on when the program is rewritten" (seed: Int) {
   x = scripts.build(script, edit model).variables[0].value()
   var late = Machine.new(model, [2, 3, 16][rng.below(3)], seed, 1.0, renewals: rng.below(3))
   var early = copy late
-  if early.rewrite() { _ = early.start_again() }
+  if early.rewrite() { early.start_again() }
   for _ in 0..8 { expect late.step_digits(x) == early.step_digits(x) }
 }
 
