@@ -9,7 +9,7 @@ import ./columns { block_start, blocks_adjoin, gather, is_item, picked }
 import ./estimate { Estimate }
 import ./fault { Fault }
 import ./formula { Formula }
-import ./interpreter { Block, Context, fault_batch, stay_ruled_out }
+import ./block { Block, Context, fault_batch, first_fault, stay_ruled_out }
 import ./layout { Layout }
 import ./losses { is_wild }
 import ./memory { Memory, MemoryUse }
@@ -281,50 +281,13 @@ spec fn have_advanced(blocks: [Block], logs: [F64], size: BlockSize, done: Int) 
   }
 }
 
-// Call this in place of a step that's known to fault, and take no other after it. Which of several
-// faults a step meets first depends on how the particles are grouped, so this finds the first batch
-// that has one, by trying copies of the blocks, and then runs that batch alone.
+// Call this in place of a step that's known to fault, and take no other after it.
 internal fn Population.first_fault(edit self, program: Program) -> Fault {
   proved require @is_paused()
   claim @size() == (old self).size()
 
   context = Context { program, layout: @layout, ancestry: @ancestry }
-  var tables = copy @memory
-  for k in 0..@blocks.size {
-    var first: Size = 0, end = @blocks[k].group.width.ceil_div(fault_batch)
-    if not @has_fault(k, first, end, context, edit tables) { continue }
-
-    // A slip in the records shows in every batch, so the first is tried before the rest are halved.
-    var middle: Size = 1
-    while end - first > 1 {
-      if @has_fault(k, first, middle, context, edit tables) { end = middle } else { first = middle }
-      middle = (first + end) / 2
-    }
-
-    logs = copy @weights.logs.chunk_up_to(k, @block_size)
-    if @blocks[k].fault_in(first, end, context, edit @memory, logs) is some(fault) { return fault }
-  }
-
-  panic("the same seed gives the same fault")
-}
-
-// Tries some of a block's batches. After a fault they'll be tried again, so it restores `tables`.
-fn Population.has_fault(
-  self,
-  block: Size,
-  first: Size,
-  end: Size,
-  context: Context,
-  edit tables: Memory?,
-) -> Bool {
-  proved require every each in @blocks { each.is_at_rest(context.ancestry) }
-
-  var trial = copy @blocks[block]
-  logs = copy @weights.logs.chunk_up_to(block, @block_size)
-  if trial.fault_in(first, end, context, edit tables, logs) is none { return false }
-  tables = none  // This frees them before the next copy is made.
-  tables = copy @memory
-  true
+  first_fault(edit @blocks, edit @memory, @weights.logs, context)
 }
 
 // This saves each estimate from doing it.

@@ -96,7 +96,9 @@ internal spec fn Queue.has_at(self, lane: Int, place: Place) -> Bool {
 
 internal fn Queue.new(width: Size) -> Queue { Queue { width } }
 
-// Its parties never become `whole`, so their lanes stay in the order that they arrived.
+// Its parties never become `whole`, so their lanes stay in the order that they arrived. That order
+// decides which of a group's faults is met first, so the search in fault_search.stet needs it to be
+// the same in a block of any size.
 internal fn Queue.keeping_order(width: Size) -> Queue { Queue { width, keeps_order: true } }
 
 internal fn Queue.pop(edit self) -> Party? {

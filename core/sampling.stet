@@ -5,7 +5,7 @@ import ./estimate { Samples }
 import ./fault { Fault }
 import ./formula { Formula }
 import ./group { Group, address_of }
-import ./interpreter { Block, Context, compute_or_read, fault_batch }
+import ./block { Block, Context, compute_or_read, fault_batch }
 import ./memory { Memory }
 import ./queue { Lanes }
 

@@ -4,7 +4,7 @@ import splitmix
 import ./families { Family, is_count }
 import ./formula { Operation, Span }
 import ./group { address_of }
-import ./interpreter { to_place }
+import ./block { to_place }
 import ./law { Law, TurnedDown }
 import ./program { Place, Program }
 import ./trace { Id, Name, Node, Trace, is_true }
