@@ -27,8 +27,8 @@ fn Population.resample(edit self) -> ProofOnly<List<Int>> {
     }
   }
 
-  claim if old @memory is some(was) {
-    @memory is some(now)
+  claim if old @crew.memory is some(was) {
+    @crew.memory is some(now)
       and every i, parent in result { now.has_words_of(u32(i), was, u32(parent)) }
   }
 
@@ -41,12 +41,12 @@ fn Population.resample(edit self) -> ProofOnly<List<Int>> {
   ranks.grow_to(@size(), 0)
   @selection.choose(@weights.relative(), edit @resampling_stream, edit ranks)
   spec parents = @selection.parents_by(ranks)
-  if edit @memory is some(memory) { memory.clone_all(@selection.parents(ranks)) }
+  if edit @crew.memory is some(memory) { memory.clone_all(@selection.parents(ranks)) }
   var queues = @parents_places(ranks)
   @hand_down(edit ranks)
   @spare_ranks = ranks
   @ancestry.prune_if_due()
-  restart(edit @blocks, queues)
+  restart(edit @crew.blocks, queues)
   @weights.level()
   prove every i in 0..parents.size {
     every address: Size { identical(@word(i, address), @ancestry.value(address, i)) }
@@ -143,25 +143,25 @@ fn Population.parents_places(self, ranks: [u32]) -> List<Queue> {
     0 <= survivor < @size() and @weights.logs[survivor] > impossible
   }
 
-  claim result.size == @blocks.size
+  claim result.size == @crew.blocks.size
   claim every k, queue in result {
-    queue.width == @blocks[k].group.width and every lane in 0..queue.width { queue.has(lane) }
+    queue.width == @crew.blocks[k].group.width and every lane in 0..queue.width { queue.has(lane) }
   }
 
   claim every i, rank in ranks {
     any place: Place {
       @has_at(survivors[rank], place)
-        and result.get(i / @block_size) is some(queue)
-        and queue.has_at(i % @block_size, place)
+        and result.get(i / @crew.block_size) is some(queue)
+        and queue.has_at(i % @crew.block_size, place)
     }
   }
 
-  if common_place(@blocks) is some(place) {
-    queues = @blocks.map(block => Queue.all_at(place, block.group.width))
+  if common_place(@crew.blocks) is some(place) {
+    queues = @crew.blocks.map(block => Queue.all_at(place, block.group.width))
     prove every i, rank in ranks {
       @has_at(survivors[rank], place)
-        and queues.get(i / @block_size) is some(queue)
-        and queue.has_at(i % @block_size, place)
+        and queues.get(i / @crew.block_size) is some(queue)
+        and queue.has_at(i % @crew.block_size, place)
     } by {
       finding_a_particle(self, i)
       finding_a_particle(self, survivors[rank])
@@ -171,15 +171,15 @@ fn Population.parents_places(self, ranks: [u32]) -> List<Queue> {
   }
 
   var places = List.filled(@selection.survivor_count(), Place(0))
-  @selection.fill(edit places, Places { blocks: @blocks })
+  @selection.fill(edit places, Places { blocks: @crew.blocks })
   queues = parallel.map(
-    @blocks,
+    @crew.blocks,
     block => Queue.of(picked(places, ranks[block.group.first..][..block.group.width])),
   )
   prove every i, rank in ranks {
     @has_at(survivors[rank], places[rank])
-      and queues.get(i / @block_size) is some(queue)
-      and queue.has_at(i % @block_size, places[rank])
+      and queues.get(i / @crew.block_size) is some(queue)
+      and queue.has_at(i % @crew.block_size, places[rank])
   } by {
     finding_a_particle(self, i)
     finding_a_particle(self, survivors[rank])
@@ -189,12 +189,12 @@ fn Population.parents_places(self, ranks: [u32]) -> List<Queue> {
 }
 
 proof fn finding_a_particle(population: Population, particle: Int) {
-  (k, lane) = (particle / population.block_size, particle % population.block_size)
+  (k, lane) = (particle / population.crew.block_size, particle % population.crew.block_size)
 
   require 0 <= particle < population.size()
 
-  claim 0 <= k < population.blocks.size and 0 <= lane < population.blocks[k].group.width
-  claim population.blocks[k].group.first + lane == particle
+  claim 0 <= k < population.crew.blocks.size and 0 <= lane < population.crew.blocks[k].group.width
+  claim population.crew.blocks[k].group.first + lane == particle
 }
 
 // The place that all the paused particles are at, if there's just one.
@@ -232,14 +232,14 @@ fn Population.hand_down(edit self, edit ranks: List<u32>) {
   var kept = List<u32>()
   if @ancestry.links() is some(links) {
     kept = List.filled(rows, u32(0))
-    @selection.fill(edit kept, Links { links, block_size: @block_size })
+    @selection.fill(edit kept, Links { links, block_size: @crew.block_size })
   }
 
   @ancestry.descend(rows, edit ranks, kept, proof_only(parents))
   bequeath_all(edit @ancestry, bequests, proof_only(old self), proof_only(old ranks))
   if @ancestry.resamplings == 1 {
     var founders = @ancestry.blank_values(rows)
-    @selection.fill(edit founders, Founders { block_size: @block_size })
+    @selection.fill(edit founders, Founders { block_size: @crew.block_size })
     @ancestry.bequeath(founder_address, :values(founders))
   }
 }
@@ -325,7 +325,7 @@ fn Population.bequests(edit self) -> List<Legacy> {
 
   var legacies = List<Legacy>(), earlier = Map<List<Holding>, Int>()
   fertile = @selection.fertile_blocks()
-  addresses = written_addresses(@blocks, fertile)
+  addresses = written_addresses(@crew.blocks, fertile)
   for k, address in addresses {
     // Each bequest so far has what the survivors have at its address.
     invariant @ancestry.is_like(old @ancestry) and (old self).has_left_all(legacies)
@@ -344,7 +344,7 @@ fn Population.bequests(edit self) -> List<Legacy> {
     } else {
       earlier.put(holdings, address)
       var values = @ancestry.blank_values(@selection.survivor_count())
-      @selection.fill(edit values, Word { address, blocks: @blocks, ancestry: @ancestry })
+      @selection.fill(edit values, Word { address, blocks: @crew.blocks, ancestry: @ancestry })
       :values(values)
     }
 
@@ -386,16 +386,16 @@ fn written_addresses(blocks: [Block], chosen: [Size]) -> List<Int> {
 fn Population.holdings(self, address: Int, blocks: [Size]) -> List<Holding> {
   claim @holds(address, blocks, result)
 
-  blocks.map(k => @blocks[k].words.holding(address, @ancestry))
+  blocks.map(k => @crew.blocks[k].words.holding(address, @ancestry))
 }
 
 spec fn Population.holds(self, address: Int, blocks: [Size], holdings: [Holding]) -> Bool {
   holdings.size == blocks.size and every j, k in blocks {
-    k < @blocks.size and every survivor in @selection.survivors() {
-      if survivor / @block_size == k {
+    k < @crew.blocks.size and every survivor in @selection.survivors() {
+      if survivor / @crew.block_size == k {
         identical(
           @word(survivor, address),
-          holdings[j].value(survivor % @block_size, @blocks[k].group, @ancestry),
+          holdings[j].value(survivor % @crew.block_size, @crew.blocks[k].group, @ancestry),
         )
       }
     }

@@ -222,6 +222,9 @@ fn Machine.find_fault(edit self) -> Fault {
 // This waits until a particle or a try may have met one. So a model that tests for them by hand
 // keeps its own instructions and layout, and so its speed.
 fn Machine.rewrite(edit self) -> Bool {
+  claim @has_tried_rewriting and if old @has_tried_rewriting { not result }
+  claim result or identical(@program, old @program)
+
   if @has_tried_rewriting { return false }
   @has_tried_rewriting = true
   passing = passing_over_missing(@program) else return false
@@ -244,7 +247,7 @@ fn Machine.retake_earlier_steps(edit self) {
   claim before Population.resample(population) { is_uneven(population, old @resample_below) }
 
   (@population, @renewer) =
-    from_seed(@program, @population.size(), @seed, @population.block_size, @renewer.rounds)
+    from_seed(@program, @population.size(), @seed, @population.crew.block_size, @renewer.rounds)
   for _ in 0..@observations {
     @retake_resampling()
     _ = @population.advance(@program) catch _ { panic("this step had no fault before") }

@@ -6,7 +6,7 @@ import ./formula { Formula }
 
 // What each particle has at an address. A model's variables are numbered from 0.
 fn Machine.words_at(self, address: Size) -> List<F64> {
-  @population.blocks.flat_map(block => List.filled_by(block.group.width, lane => {
+  @population.crew.blocks.flat_map(block => List.filled_by(block.group.width, lane => {
     block.words.read_one(address, lane, block.group, @population.ancestry)
   }))
 }
@@ -55,7 +55,7 @@ test "clones in several blocks never repeat a number, in a branch or out of it" 
 
   var machine = Machine.new(model, 1100, seed), drawn = List<F64>()
   while machine.step() { drawn += machine.words_at(0) + machine.words_at(1) }
-  expect machine.population.blocks.size == 3 and machine.resamplings == 3
+  expect machine.population.crew.blocks.size == 3 and machine.resamplings == 3
   expect distinct_count(drawn) == 1100 * 2 * 3
 }
 

@@ -9,7 +9,7 @@ fn Population.describe(self, names: scripts.Names, program: Program) -> Text {
   for i, variable in names.variables { sum = sum.plus(variable.value().times(i + 1)) }
   for i in 0..scripts.array_size { sum = sum.plus(names.array.at(i).times(i + 1)) }
   for i in 0..scripts.note_count { sum = sum.plus(names.notes.at(i).times(i + 1)) }
-  places = @blocks.map(block => block.paused.places())
+  places = @crew.blocks.map(block => block.paused.places())
   "{@estimate(sum, program).mean} {places} {@founders()} {@weights.log_evidence()}"
 }
 
@@ -55,7 +55,7 @@ test "a replay stops where the trace of its draws does" (seed: Int) {
   }
 
   population.replay(program, draws)
-  for i, tape in population.blocks[0].tapes {
+  for i, tape in population.crew.blocks[0].tapes {
     expect tape.draws == draws[i] and tape.played == draws[i].size
   }
 }
