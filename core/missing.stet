@@ -31,8 +31,7 @@ type Rewrite {
   from: read Program,
   to: Program,
   flags: Map<Source, Operation> = Map(),  // Each operation reads a flag, by its source's index.
-  places: List<Place> = [],  // Where a jump to each of the old places has to go.
-  copies: List<Place> = [],  // Where each old instruction is, which may be after some added ones.
+  places: List<Place> = [],               // Where a jump to each of the old places has to go.
 }
 
 // Flags the sources that have a lost record, and whatever their values can be assigned to.
@@ -96,7 +95,6 @@ fn Rewrite.add_statement(edit self, statement: Statement) {
 
   for k in 1..statement.code.size() { @places.push(Place(@to.end() + k)) }
   for place in statement.code.start..statement.code.end {
-    @copies.push(@to.end())
     @to.emit(@from.instructions[place], branch else outer)
     @count_latest_as(@from.work_at(Place(place)))
   }
@@ -168,10 +166,11 @@ fn Rewrite.emit_code(edit self, code: Code, gate: Place?) {
   for place in code.start..code.end { @to.emit(@from.instructions[place], gate) }
 }
 
-// Call this once all the statements have been added.
+// Call this once all the statements have been added. Nothing is added just before an instruction
+// that holds a place, so each of those is where a jump to it goes.
 fn Rewrite.mend_jumps(edit self) {
   @places.push(@to.end())
   for place, instruction in @from.instructions {
-    @to.instructions[@copies[place]] = instruction.moved(@places)
+    if instruction.moved(@places) is some(mended) { @to.instructions[@places[place]] = mended }
   }
 }

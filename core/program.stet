@@ -65,8 +65,8 @@ internal fn Instruction.leaves_value(self) -> Bool {
 }
 
 // The same instruction, for a program in which each place has moved to the one that's listed for
-// it.
-internal fn Instruction.moved(self, places: [Place]) -> Instruction {
+// it. Returns none if it holds no place.
+internal fn Instruction.moved(self, places: [Place]) -> Instruction? {
   match self {
     :jump_unless(outline) => :jump_unless(Outline {
       kind: outline.kind,
@@ -81,8 +81,8 @@ internal fn Instruction.moved(self, places: [Place]) -> Instruction {
     :define(function) => :define(Definition { ..function, end: places[function.end] })
     :return_place(place) => :return_place(places[place])
     :call(callee) => :call(Callee { gate: places[callee.gate], entry: places[callee.entry] })
-    :compute(_) | :unload(_) | :store(_) | :store_element(_) | :draw(_) | :observe(_) => self
-    :insist | :check_count | :jump_back | :gap => self
+    :compute(_) | :unload(_) | :store(_) | :store_element(_) | :draw(_) | :observe(_) => none
+    :insist | :check_count | :jump_back | :gap => none
   }
 }
 
