@@ -118,9 +118,9 @@ Founders is Source {
   }
 }
 
-data Word { address: Int, blocks: [Block], ancestry: read Ancestry }
+data WordsAt { address: Int, blocks: [Block], ancestry: read Ancestry }
 
-Word is Source {
+WordsAt is Source {
   Item = F64
 
   spec fn has(self, block: Int, lane: Int, item: F64) -> Bool {
@@ -344,7 +344,7 @@ fn Population.bequests(edit self) -> List<Legacy> {
     } else {
       earlier.put(holdings, address)
       var values = @ancestry.blank_values(@selection.survivor_count())
-      @selection.fill(edit values, Word { address, blocks: @crew.blocks, ancestry: @ancestry })
+      @selection.fill(edit values, WordsAt { address, blocks: @crew.blocks, ancestry: @ancestry })
       :values(values)
     }
 

@@ -36,7 +36,7 @@ internal type Note =
 internal type History {
   fingerprint: u64 = 0,
   made: List<u64> = [],  // The fingerprint of each origin so far.
-  open_blocks: List<Origin> = [],  // The branches, loops and functions that the model is inside.
+  open_bodies: List<Origin> = [],  // Those of the branches, loops and functions that it's inside.
   internal readonly is_mixed_up: Bool = false,  // Whether a statement used what isn't the model's.
 }
   // Nothing stops belonging to a model, and a mix-up is never forgotten.
@@ -49,7 +49,7 @@ internal type History {
 internal fn History.new() -> History { History {} }
 
 // Whether the model's program means nothing as it stands.
-internal fn History.is_refused(self) -> Bool { @is_mixed_up or not @open_blocks.is_empty() }
+internal fn History.is_refused(self) -> Bool { @is_mixed_up or not @open_bodies.is_empty() }
 
 internal fn History.has(self, origin: Origin) -> Bool {
   @made.get(origin.number) == origin.fingerprint
@@ -72,18 +72,18 @@ internal fn History.use(edit self, origin: Origin) {
   @is_mixed_up = true
 }
 
-internal fn History.open_block(edit self) -> Origin {
+internal fn History.open_body(edit self) -> Origin {
   claim @is_refused()
 
   opening = @make()
-  @open_blocks.push(opening)
+  @open_bodies.push(opening)
   opening
 }
 
-// The block's closure may have swapped the model for one that isn't directly inside that block.
-internal fn History.close_block(edit self, opening: Origin) {
+// The body's closure may have swapped the model for one that isn't directly inside that body.
+internal fn History.close_body(edit self, opening: Origin) {
   @use(opening)
-  if @open_blocks.pop() != opening { @is_mixed_up = true }
+  if @open_bodies.pop() != opening { @is_mixed_up = true }
 }
 
 internal fn History.note(edit self, kind: Note, detail: u64 = 0) {

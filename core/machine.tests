@@ -202,17 +202,17 @@ test "no digit depends on when the program is rewritten" (seed: Int) {
 // Where the statements around the shared observation are. Every particle runs them all the same.
 type Setting = top | drawn_branch | drawn_loop | function
 
-fn Setting.around(self, block: List<Statement>, script: Script) -> Script {
+fn Setting.around(self, statements: List<Statement>, script: Script) -> Script {
   first_draws = copy script.body[..scripts.used_variables.size]
   large = Term.half_difference(Box.of(:variable(0)), Box.of(:number(-100.0)))
   body: List<Statement> = match self {
-    :top => block
-    :drawn_branch => [:if_positive(large, block, [])]
-    :drawn_loop => [:repeat(large, block)]
+    :top => statements
+    :drawn_branch => [:if_positive(large, statements, [])]
+    :drawn_loop => [:repeat(large, statements)]
     :function => [:call(4, script.functions.size, large)]
   }
 
-  own = Routine { body: block, answer: :number(0.0) }
+  own = Routine { body: statements, answer: :number(0.0) }
   Script { functions: script.functions + [own], body: first_draws + body }
 }
 
@@ -222,9 +222,9 @@ fn machine_around(distance: F64, setting: Setting, seed: Int) -> (Machine, List<
   var rng = random.new(seed), model = Model.new()
   var script = scripts.any_script(edit rng)
   if rng.chance(0.5) { script = scripts.with_harvests(script, edit rng) }
-  var block = copy script.body[scripts.used_variables.size..]
-  block.insert(rng.below(block.size + 1), :observe(:number(0.0), distance))
-  names = scripts.build(setting.around(block, script), edit model)
+  var body = copy script.body[scripts.used_variables.size..]
+  body.insert(rng.below(body.size + 1), :observe(:number(0.0), distance))
+  names = scripts.build(setting.around(body, script), edit model)
   (count, renewals) = if rng.chance(0.2) { (8, 1) } else { (60, 0) }
   machine = Machine.new(model, count, seed: 1, renewals: renewals)
   (machine, scripts.used_variables.map(v => names.variables[v].value()))

@@ -7,7 +7,7 @@
 import ./formula { Operation, Span }
 import ./memory { page_words }
 import ./program { Instruction, Outline, Place, Program }
-import ./statements { Code, Source, Statement, Term, statements_of }
+import ./statements { Code, Input, Statement, Term, statements_of }
 
 // Returns none if the program can't observe a missing value.
 internal fn passing_over_missing(program: Program) -> Program? {
@@ -30,42 +30,42 @@ internal fn passing_over_missing(program: Program) -> Program? {
 type Rewrite {
   from: read Program,
   to: Program,
-  flags: Map<Source, Operation> = Map(),  // Each operation reads a flag, by its source's index.
-  places: List<Place> = [],               // Where a jump to each of the old places has to go.
+  flags: Map<Input, Operation> = Map(),  // Each operation reads a flag, by its input's index.
+  places: List<Place> = [],              // Where a jump to each of the old places has to go.
 }
 
-// Flags the sources that have a lost record, and whatever their values can be assigned to.
+// Flags the inputs that have a lost record, and whatever their values can be assigned to.
 fn Rewrite.add_flags(edit self, all: [Statement]) {
-  var targets = Map<Source, List<Source>>()
+  var targets = Map<Input, List<Input>>()
   for statement in all {
     for each in statement.assignments {
       for reading in each.value.readings {
-        targets.get_or_insert(reading.source, []).push(each.target)
+        targets.get_or_insert(reading.input, []).push(each.target)
       }
     }
 
     value = statement.observed else continue
-    for reading in value.readings { _ = targets.get_or_insert(reading.source, []) }
+    for reading in value.readings { _ = targets.get_or_insert(reading.input, []) }
   }
 
-  var to_flag = targets.keys().filter(source => has_lost_record(source, @from))
-  while to_flag.pop() is some(source) {
-    if @flags.has(source) { continue }
-    @flags[source] = @new_flag(source)
-    if targets.get(source) is some(more) { to_flag.extend(more) }
+  var to_flag = targets.keys().filter(input => has_lost_record(input, @from))
+  while to_flag.pop() is some(input) {
+    if @flags.has(input) { continue }
+    @flags[input] = @new_flag(input)
+    if targets.get(input) is some(more) { to_flag.extend(more) }
   }
 }
 
-fn has_lost_record(source: Source, program: Program) -> Bool {
-  match source {
+fn has_lost_record(input: Input, program: Program) -> Bool {
+  match input {
     :plain_nan => true
     :records(span) => program.records[span.start..][..span.size].any(x => x.is_nan())
     :variable(_) | :array(_) => false
   }
 }
 
-fn Rewrite.new_flag(edit self, source: Source) -> Operation {
-  match source {
+fn Rewrite.new_flag(edit self, input: Input) -> Operation {
+  match input {
     :plain_nan => :number(1.0)
     :records(span) => {
       start = @to.records.size
@@ -80,7 +80,7 @@ fn Rewrite.new_flag(edit self, source: Source) -> Operation {
 }
 
 fn Rewrite.can_be_missing(self, value: Term) -> Bool {
-  value.readings.any(reading => @flags.has(reading.source))
+  value.readings.any(reading => @flags.has(reading.input))
 }
 
 fn Rewrite.add_statement(edit self, statement: Statement) {
@@ -155,7 +155,7 @@ fn Rewrite.skip_if_missing(edit self, observation: Code, value: Term, gate: Plac
 fn Rewrite.emit_flag(edit self, value: Term, gate: Place?) {
   @to.emit(:compute(:number(0.0)), gate)
   for reading in value.readings {
-    flag = @flags.get(reading.source) else continue
+    flag = @flags.get(reading.input) else continue
     @emit_code(reading.index, gate)
     @to.emit(:compute(flag), gate)
     @to.emit(:compute(:binary(:max)), gate)

@@ -124,7 +124,7 @@ pub fn Model.when(edit self, condition: any Operand, then: fn(edit Model)) {
   first = @program.end()
   @push(condition)
   gate = @leave_gap()
-  @add_block(gate, then)
+  @add_body(gate, then)
   @join(gate, Outline { kind: :when, first, formula_end: gate, otherwise: @program.end() })
 }
 
@@ -138,10 +138,10 @@ pub fn Model.when_else(
   first = @program.end()
   @push(condition)
   gate = @leave_gap()
-  @add_block(gate, then)
+  @add_body(gate, then)
   skip = @leave_gap()
   second_side = @program.end()
-  @add_block(gate, otherwise)
+  @add_body(gate, otherwise)
   @fill_gap(skip, :jump(@program.end()))
 
   // If the second side does nothing, the branch can be an alternative to another, as a `when` can.
@@ -163,7 +163,7 @@ pub fn Model.repeat(edit self, count: any Operand, body: fn(edit Model, Formula)
   top = @program.end()
   @push(pass.value().is_below(limit))
   gate = @leave_gap()
-  @add_block(gate, (edit model) => {
+  @add_body(gate, (edit model) => {
     body(edit model, pass.value())
     model.set(pass, pass.value().plus(1))
     model.emit(:next_pass(top))
@@ -189,7 +189,7 @@ pub fn Model.function<n>(edit self, body: fn(edit Model, [Formula; n]) -> Formul
 
   var formulas = [Formula.of(0); n]
   for i, parameter in parameters { formulas[i] = parameter.value() }
-  @add_block(gate, (edit model) => {
+  @add_body(gate, (edit model) => {
     value = body(edit model, formulas)
     model.set(answer, value)
   })
@@ -237,11 +237,11 @@ fn Model.fill_gap(edit self, gap: Place, take instruction: Instruction) {
 
 fn Model.emit(edit self, take instruction: Instruction) { @program.emit(instruction, @gate) }
 
-fn Model.add_block(edit self, gate: Place, block: fn(edit Model)) {
+fn Model.add_body(edit self, gate: Place, body: fn(edit Model)) {
   outer = replace(edit @gate, gate)
-  opening = @history.open_block()
-  block(edit self)
-  @history.close_block(opening)
+  opening = @history.open_body()
+  body(edit self)
+  @history.close_body(opening)
   @gate = outer
 }
 

@@ -4,20 +4,20 @@ import ./formula { Span }
 import ./program { Instruction, Program }
 
 // Something that a formula reads.
-internal type Source = plain_nan | records(Span) | variable(Size) | array(Span)
+internal type Input = plain_nan | records(Span) | variable(Size) | array(Span)
 
 // A stretch of a program's instructions.
 internal data Code { start: Size, end: Size }
 
 internal fn Code.size(self) -> Size { @end - @start }
 
-// `index` is empty if the source takes none.
-internal data Reading { source: Source, index: Code }
+// `index` is empty if the input takes none.
+internal data Reading { input: Input, index: Code }
 
 // A value on the stack. It's NaN if any of its readings is.
 internal data Term { code: Code, readings: List<Reading> }
 
-internal data Assignment { target: Source, value: Term }
+internal data Assignment { target: Input, value: Term }
 
 // The stack is empty before a statement and after it. Only a call has several assignments.
 internal data Statement { code: Code, assignments: List<Assignment> = [], observed: Term? = none }
@@ -55,10 +55,10 @@ fn Term.of(instruction: Instruction, place: Size, take operands: List<Term>) -> 
   start = operands.first()?.code.start else place
   index = Code { start, end: place }
   readings: List<Reading> = match instruction {
-    :compute(:number(x)) if x.is_nan() => [Reading { source: :plain_nan, index }]
-    :compute(:record(span)) => [Reading { source: :records(span), index }]
-    :compute(:element(span)) => [Reading { source: :array(span), index }]
-    :compute(:load(address)) | :unload(address) => [Reading { source: :variable(address), index }]
+    :compute(:number(x)) if x.is_nan() => [Reading { input: :plain_nan, index }]
+    :compute(:record(span)) => [Reading { input: :records(span), index }]
+    :compute(:element(span)) => [Reading { input: :array(span), index }]
+    :compute(:load(address)) | :unload(address) => [Reading { input: :variable(address), index }]
     :compute(:unary(unary)) if unary != :is_finite => operands[0].readings.take()
     :compute(:binary(_)) => {
       var both = operands[0].readings.take()

@@ -30,15 +30,15 @@ internal type Trace {
   internal readonly values: List<F64> = [],
   internal readonly draws: Map<Name, Id> = Map(),  // These are in order too.
   internal readonly work: Size = 0,                // How many instructions the particle has run.
-  last_readings: List<Id?> = [],                   // For each node.
-  readings: List<Reading> = [],
+  last_readers: List<Id?> = [],                    // For each node.
+  readers: List<Reader> = [],
   internal readonly tried: List<F64> = [],  // The values as the current try has them.
   changed: List<Id> = [],
   due: Heap<Id> = Heap(),
 }
 
 // A link in the list of the nodes that read one node.
-data Reading { reader: Id, earlier: Id? }
+data Reader { node: Id, earlier: Id? }
 
 internal fn Trace.new() -> Trace { Trace {} }
 
@@ -71,10 +71,10 @@ fn Trace.push(edit self, node: Node, value: F64) -> Id {
   @nodes.push(node)
   @values.push(value)
   @tried.push(value)
-  @last_readings.push(none)
+  @last_readers.push(none)
   node.each_operand(operand => {
-    @readings.push(Reading { reader: id, earlier: @last_readings[operand] })
-    @last_readings[operand] = Id(@readings.size - 1)
+    @readers.push(Reader { node: id, earlier: @last_readers[operand] })
+    @last_readers[operand] = Id(@readers.size - 1)
   })
 
   id
@@ -113,10 +113,10 @@ internal inline fn Trace.change(
 fn Trace.try_value(edit self, id: Id, x: F64) {
   @tried[id] = x
   @changed.push(id)
-  var next = @last_readings[id]
+  var next = @last_readers[id]
   while next is some(at) {
-    @due.push(@readings[at].reader, is_earlier)
-    next = @readings[at].earlier
+    @due.push(@readers[at].node, is_earlier)
+    next = @readers[at].earlier
   }
 }
 

@@ -28,10 +28,10 @@ data Scope {
   arrays: List<Array>,
   records: Records,
   functions: List<Function<1>> = [],
-  formulas: List<Formula> = [],  // These outlive their blocks, as a caller's may.
+  formulas: List<Formula> = [],  // These outlive their bodies, as a caller's may.
   pass: Formula,
   is_in_step: Bool,          // Whether only the statements that all particles run may observe.
-  is_divided: Bool = false,  // Whether only some of the particles may run the current block.
+  is_divided: Bool = false,  // Whether only some of the particles may run the current body.
   is_careless: Bool,         // Whether a parameter or an index may be out of range.
   has_losses: Bool,
 }
@@ -101,8 +101,8 @@ fn Scope.distribution(self, edit rng: Rng) -> (Distribution, Formula) {
   }
 }
 
-// allow(may-not-terminate): each nested block has a lower depth.
-fn Scope.add_block(edit self, depth: Int, is_divided: Bool, edit model: Model, edit rng: Rng) {
+// allow(may-not-terminate): each nested body has a lower depth.
+fn Scope.add_body(edit self, depth: Int, is_divided: Bool, edit model: Model, edit rng: Rng) {
   was_divided = @is_divided
   @is_divided = was_divided or is_divided
   for _ in 0..=rng.below(5) { @add_statement(depth, edit model, edit rng) }
@@ -128,19 +128,19 @@ fn Scope.add_statement(edit self, depth: Int, edit model: Model, edit rng: Rng) 
     8 if may_observe => model.insist(model.draw(Distribution.normal(term.max(-1), 1)).is_above(-1))
     9 | 10 if @functions.size > 0 => @formulas.push(model.call(pick(@functions, edit rng), [term]))
     13 => model.when(@pass.is_below(3), (edit body) => {
-      @add_block(depth - 1, false, edit body, edit rng)
+      @add_body(depth - 1, false, edit body, edit rng)
     })
     14 => {
       var other = copy self, other_rng = random.new(rng.next())
       model.when_else(
         term.is_above(0),
-        (edit body) => @add_block(depth - 1, true, edit body, edit rng),
-        (edit body) => other.add_block(depth - 1, true, edit body, edit other_rng),
+        (edit body) => @add_body(depth - 1, true, edit body, edit rng),
+        (edit body) => other.add_body(depth - 1, true, edit body, edit other_rng),
       )
     }
     15 | 16 => model.repeat(@positive(edit rng).min(3).floor(), (edit body, pass) => {
       @formulas.push(pass)
-      @add_block(depth - 1, true, edit body, edit rng)
+      @add_body(depth - 1, true, edit body, edit rng)
     })
     else => model.set(variable, term)
   }
@@ -162,7 +162,7 @@ fn any_model(has_losses: Bool, edit model: Model, edit rng: Rng) -> Scope {
   for _ in 0..2 {
     function = model.function<1>((edit body, [argument]) => {
       scope.formulas.push(argument)
-      scope.add_block(1, true, edit body, edit rng)
+      scope.add_body(1, true, edit body, edit rng)
       scope.term(1, edit rng)
     })
 
@@ -171,7 +171,7 @@ fn any_model(has_losses: Bool, edit model: Model, edit rng: Rng) -> Scope {
 
   model.repeat(pick([1, 4, 12, 30], edit rng), (edit body, pass) => {
     scope.pass = pass
-    for _ in 0..3 { scope.add_block(2, false, edit body, edit rng) }
+    for _ in 0..3 { scope.add_body(2, false, edit body, edit rng) }
   })
 
   scope

@@ -69,7 +69,7 @@ fn Author.distribution(edit self) -> (Distribution, Text) {
   }
 }
 
-fn Author.add_block(edit self, depth: Int, edit model: Model) {
+fn Author.add_body(edit self, depth: Int, edit model: Model) {
   for _ in 0..@choose(3) { @add_call(depth, edit model) }
   @calls.push("end")
 }
@@ -108,13 +108,13 @@ fn Author.add_call(edit self, depth: Int, edit model: Model) {
     6 | 7 => @use_own(value, name, edit model)
     8 => {
       @calls.push("when {name}")
-      model.when(value, (edit body) => @add_block(depth - 1, edit body))
+      model.when(value, (edit body) => @add_body(depth - 1, edit body))
     }
     9 => {
       @calls.push("when_else {name}")
       model.when_else(
         value,
-        (edit body) => @add_block(depth - 1, edit body),
+        (edit body) => @add_body(depth - 1, edit body),
         (edit body) => body.insist(1),
       )
     }
@@ -122,24 +122,29 @@ fn Author.add_call(edit self, depth: Int, edit model: Model) {
       @calls.push("repeat {name}")
       model.repeat(value.min(2), (edit body, pass) => {
         @keep(:formula(pass))
-        @add_block(depth - 1, edit body)
+        @add_body(depth - 1, edit body)
       })
     }
     11 => {
       @calls.push("function 1")
-      function = model.function<1>((edit body, xs) => @add_body(xs, depth - 1, edit body))
+      function = model.function<1>((edit body, xs) => @add_function_body(xs, depth - 1, edit body))
       @keep(:function(function))
     }
     else => {
       @calls.push("function 2")
-      _ = model.function<2>((edit body, xs) => @add_body(xs, depth - 1, edit body))
+      _ = model.function<2>((edit body, xs) => @add_function_body(xs, depth - 1, edit body))
     }
   }
 }
 
-fn Author.add_body(edit self, parameters: [Formula], depth: Int, edit model: Model) -> Formula {
+fn Author.add_function_body(
+  edit self,
+  parameters: [Formula],
+  depth: Int,
+  edit model: Model,
+) -> Formula {
   for parameter in parameters { @keep(:formula(parameter)) }
-  @add_block(depth, edit model)
+  @add_body(depth, edit model)
   (answer, name) = @operand()
   @calls.push("answer {name}")
   answer

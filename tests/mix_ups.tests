@@ -123,7 +123,7 @@ test "models begin alike with 5 and 5.0, or with any two NaNs, but not with 0 an
   expect other_models_variable(Formula.of(0.0), Formula.of(-0.0)) fails :mixed_up
 }
 
-test "a block can't be finished in another model" {
+test "the body of a branch, a loop or a function can't be finished in another model" {
   var model = Model.new(), other = Model.new()
   for _ in 0..each(0, 20) { _ = other.variable(1) }
   match each(0..3) {
@@ -138,12 +138,12 @@ test "a block can't be finished in another model" {
   expect ending(model, count) == mix_up
 }
 
-type Block = branch | passes | function
+type Body = branch | passes | function
 
-test "a copy that's taken inside a block is a mix-up, and the finished model isn't" {
+test "a copy that's taken inside a body is a mix-up, and the finished model isn't" {
   var model = Model.new(), unfinished = Model.new()
   x = model.draw(Distribution.normal(0, 1))
-  match each(Block.all) {
+  match each(Body.all) {
     :branch => model.when(x.is_above(0), (edit body) => { unfinished = observed(x, edit body) })
     :passes => model.repeat(2, (edit body, _) => { unfinished = observed(x, edit body) })
     :function => _ = model.function<0>((edit body, _) => {

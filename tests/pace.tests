@@ -176,7 +176,7 @@ test "a when_else with nothing on its other side is an alternative, as a when is
   expect machine.observations == 4 and is_within(machine.estimate(gene).mean, 0.5, 0.03)
 }
 
-// Ways for every particle to enter a block that looks like an alternative to the one before it.
+// Ways for every particle to enter a branch or a loop that only looks like an alternative.
 type Lookalike = overlap | cured | cured_by_call | third_overlaps | other_records | same_seasons
 
 test "but a branch or a loop that they all enter still waits for the one before it" {

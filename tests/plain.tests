@@ -7,7 +7,7 @@ import particles { Formula, Machine, Model }
 import random { Rng }
 import ./scripts { Script, Statement, Term, array_size, note_count, used_variables, variable_count }
 
-// `path` numbers the statement in its block, and that block in each statement around it. A task
+// `path` numbers the statement in its body, and that body in each statement around it. A task
 // that `is_end` follows a branch or a loop, and has that one's path.
 data Task {
   statement: Statement,
@@ -28,8 +28,8 @@ data Particle {
   has_observed: Bool = false,  // In the current step.
 }
 
-fn Particle.schedule(edit self, block: [Statement], number: Int, within: Task) {
-  for k, statement in reverse block {
+fn Particle.schedule(edit self, body: [Statement], number: Int, within: Task) {
+  for k, statement in reverse body {
     @to_do.push(Task { ..within, statement, path: within.path + [number, k] })
   }
 }

@@ -41,11 +41,11 @@ pub data Script { functions: List<Routine>, body: List<Statement> }
 
 pub fn any_script(edit rng: Rng) -> Script {
   functions = List.filled_by(2, earlier => {
-    Routine { body: any_block(1, earlier, edit rng), answer: any_term(2, edit rng) }
+    Routine { body: any_body(1, earlier, edit rng), answer: any_term(2, edit rng) }
   })
 
   var body = used_variables.list().map(variable => Statement.draw(variable, :number(0.0)))
-  for _ in 0..3 { body.append(any_block(2, functions.size, edit rng)) }
+  for _ in 0..3 { body.append(any_body(2, functions.size, edit rng)) }
   Script { functions, body }
 }
 
@@ -56,7 +56,7 @@ pub fn any_script_in_step(edit rng: Rng) -> Script {
     season.push(:draw(variable, any_term(1, edit rng)))
     season.push(:note(rng.below(note_offsets), :variable(variable)))
     season.push(:repeat(any_term(1, edit rng), [:draw(any_variable(edit rng), :pass)]))
-    season.append(any_block(0, 0, edit rng))
+    season.append(any_body(0, 0, edit rng))
     season.push(:observe(:variable(variable), rng.normal()))
   }
 
@@ -82,7 +82,7 @@ fn any_term(depth: Int, edit rng: Rng) -> Term {
   }
 }
 
-fn any_block(depth: Int, functions: Int, edit rng: Rng) -> List<Statement> {
+fn any_body(depth: Int, functions: Int, edit rng: Rng) -> List<Statement> {
   List.filled_by(rng.below(5), _ => any_statement(depth, functions, edit rng))
 }
 
@@ -95,10 +95,10 @@ fn any_statement(depth: Int, functions: Int, edit rng: Rng) -> Statement {
     5 => :insist_above(term, rng.normal() - 1.5)
     6 | 7 if functions > 0 => :call(variable, rng.below(functions), term)
     9 | 10 => {
-      then = any_block(depth - 1, functions, edit rng)
-      :if_positive(term, then, any_block(depth - 1, functions, edit rng))
+      then = any_body(depth - 1, functions, edit rng)
+      :if_positive(term, then, any_body(depth - 1, functions, edit rng))
     }
-    11 | 12 => :repeat(term, any_block(depth - 1, functions, edit rng))
+    11 | 12 => :repeat(term, any_body(depth - 1, functions, edit rng))
     else => :set(variable, term)
   }
 }
@@ -115,9 +115,9 @@ pub fn with_harvests(script: Script, edit rng: Rng) -> Script {
 // `function` is none while that function itself is being made.
 data HarvestMaker { has_own_indexes: Bool, function: Int? = none }
 
-fn HarvestMaker.add_to(self, block: [Statement], edit rng: Rng) -> List<Statement> {
+fn HarvestMaker.add_to(self, statements: [Statement], edit rng: Rng) -> List<Statement> {
   var longer = List<Statement>()
-  for statement in block {
+  for statement in statements {
     longer.push(match statement {
       :if_positive(term, then, otherwise) => {
         :if_positive(term, @add_to(then, edit rng), @add_to(otherwise, edit rng))
@@ -127,7 +127,7 @@ fn HarvestMaker.add_to(self, block: [Statement], edit rng: Rng) -> List<Statemen
     })
   }
 
-  for _ in 0..rng.below(block.size / 2 + 2) {
+  for _ in 0..rng.below(statements.size / 2 + 2) {
     statement = @statement(edit rng)
     longer.insert(rng.below(longer.size + 1), statement)
   }
@@ -189,19 +189,19 @@ pub fn build(script: Script, edit model: Model) -> Names {
   for routine in script.functions {
     function = model.function<1>((edit body, [argument]) => {
       inside = Names { ..names, argument }
-      add_block(routine.body, inside, edit body)
+      add_body(routine.body, inside, edit body)
       to_formula(routine.answer, inside)
     })
 
     names.functions.push(function)
   }
 
-  add_block(script.body, names, edit model)
+  add_body(script.body, names, edit model)
   names
 }
 
-fn add_block(block: [Statement], names: Names, edit model: Model) {
-  for statement in block {
+fn add_body(statements: [Statement], names: Names, edit model: Model) {
+  for statement in statements {
     match statement {
       :set(variable, term) => model.set(names.variables[variable], to_formula(term, names))
       :put(index, term) => model.put(names.array, to_index(index, names), to_formula(term, names))
@@ -220,14 +220,14 @@ fn add_block(block: [Statement], names: Names, edit model: Model) {
       :insist_above(term, least) => model.insist(to_formula(term, names).is_above(least))
       :if_positive(term, then, otherwise) => model.when_else(
         to_formula(term, names).is_above(0),
-        (edit side) => add_block(then, names, edit side),
-        (edit side) => add_block(otherwise, names, edit side),
+        (edit side) => add_body(then, names, edit side),
+        (edit side) => add_body(otherwise, names, edit side),
       )
       :repeat(term, body) => {
         count = to_formula(term, names).abs().times(2).min(3).floor()
         model.repeat(
           count,
-          (edit inner, pass) => add_block(body, Names { ..names, pass }, edit inner),
+          (edit inner, pass) => add_body(body, Names { ..names, pass }, edit inner),
         )
       }
       :call(variable, function, term) => {
