@@ -57,7 +57,7 @@ fn Twins.expect_same(self, address: Int, first: Int) {
   }
 }
 
-test "it behaves as if each clone were a full copy, and leaks nothing" (seed: Int) {
+test "an ancestry behaves as if each clone were a full copy, and leaks nothing" (seed: Int) {
   var rng = random.new(seed), twins = Twins.new(1 + rng.below(60), 30)
   for _ in 0..=rng.below(40) {
     twins.resample(rng.sample(List.filled_by(30, i => i), rng.below(4)), edit rng)

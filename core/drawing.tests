@@ -41,7 +41,7 @@ test "each lane draws what its own Rng would, and leaves its stream the same" (s
   expect_plain_draws(family, :many(firsts), :many(seconds), count, seed)
 }
 
-test "so do the rare lanes that leave the usual path" {
+test "the rare lanes that leave the usual path draw what their own Rngs would" {
   (family, first) = each(
     (Family.normal, 0.0),
     (Family.gamma, 1.0),

@@ -43,7 +43,7 @@ test "an index of a particle's own needs pages, however it gets there" {
   })
 }
 
-test "so does a write that only some particles make" {
+test "an array that only some particles write to needs pages" {
   expect is_paged((edit model, array, coin) => {
     note = model.function<0>((edit body, _) => {
       body.put(array, 0, 1)
@@ -54,7 +54,7 @@ test "so does a write that only some particles make" {
   })
 }
 
-test "so does a mere handful of particles" {
+test "any array needs pages if there are only a handful of particles" {
   expect is_paged((edit model, array, _) => model.put(array, 0, 1), particles: 3)
 }
 

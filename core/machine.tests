@@ -96,7 +96,7 @@ test "an empty model finishes at once" {
   expect not machine.step() and machine.log_evidence() == 0.0
 }
 
-test "a fault stays" {
+test "a machine that has failed gives its fault for every later call" {
   var machine = Machine.new(sieve(-1.0), 10, seed: 1)
   expect machine.step() fails :ruled_out
   expect machine.step() fails :ruled_out
@@ -118,7 +118,7 @@ test fault_from_observing {
   Distribution.normal(0, 1), Formula.of(-1).ln() => "NaN was observed, which isn't a finite number"
 }
 
-test "a draw's parameters are checked too" {
+test "a draw's bad parameter is a fault" {
   var model = Model.new()
   _ = model.draw(Distribution.bernoulli(1.5))
   var machine = Machine.new(model, 3, seed: 1)
@@ -169,13 +169,13 @@ test "neither an answer nor a fault depends on the size of a block" (seed: Int) 
   expect field_in_blocks(least, 128, seed) == field_in_blocks(least, 512, seed)
 }
 
-test "nor does either when the particles are renewed" {
+test "with renewals, neither an answer nor a fault depends on the size of a block" {
   (least, seed) = (each(4.0, 100.0), each(1, 2))
   expect field_in_blocks(least, 128, seed, renewals: 1)
     == field_in_blocks(least, 512, seed, renewals: 1)
 }
 
-test "nor when the particles wait for each other" {
+test "with meetings, neither an answer nor a fault depends on the size of a block" {
   set_time_limit(120s)
   (least, seed, renewals) = (each(4.0, 100.0), each(1..=3), each(0, 1))
   expect field_in_blocks(least, 128, seed, renewals, has_checks: true)

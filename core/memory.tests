@@ -49,7 +49,7 @@ type Particle = u32 where it < 4
 type Spot = Int where 0 <= it < 6
 type Step = write(Particle, Spot) | write_all([Spot; 4]) | clone(Particle, Particle)
 
-test "it behaves as if each clone were a full copy, and leaks nothing" (steps: List<Step>) {
+test "page tables behave as if each clone were a full copy, and leak nothing" (steps: List<Step>) {
   page_count = each(1, 2, 16, 17, 300, 5000)
   size = page_count * page_words
   addresses = [0, 1, size / 40, size / 2, size - 2, size - 1]

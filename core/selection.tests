@@ -20,7 +20,7 @@ test "blocks of any size choose the parents that the plain code does" (seed: Int
   expect_plain_parents(weights, each(1, 19, 128, 1000), seed)
 }
 
-test "so do even weights, and a lone survivor" (seed: Int) {
+test "even weights and a lone survivor give the parents that the plain code does" (seed: Int) {
   var weights = List.filled(50, each(0.0, 5e-324, 1.0))
   weights[each(0, 20, 49)] = 1.0
   expect_plain_parents(weights, 16, seed)

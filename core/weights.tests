@@ -95,7 +95,7 @@ test "the rough count is well within its allowance" (seed: Int) {
   expect_close_rough_count(logs, block_size: 1 + rng.below(600))
 }
 
-test "it still is in blocks of the largest size" (seed: Int) {
+test "the rough count is well within its allowance in blocks of the largest size" (seed: Int) {
   set_time_limit(120s)
   var rng = random.new(seed)
   logs = any_logs(largest_block + rng.below(largest_block), edit rng)
@@ -104,7 +104,7 @@ test "it still is in blocks of the largest size" (seed: Int) {
 
 // Random weights' errors cancel out. These have only two values, so the errors all go one way, and
 // the small ones are added to an F32 that already holds a large one.
-test "it never calls off a resampling of two-valued weights in the largest block" {
+test "the rough count never calls off a resampling of two-valued weights in the largest block" {
   set_time_limit(120s)
   best_count = each(1, lanes, 100, largest_block / 2)
   for step in 0..200 {

@@ -64,7 +64,7 @@ fn renewing(work: Work, has_branch: Bool, edit checks: Checks) {
     machine.resamplings == 1 and machine.tried == count,
   )
 
-  // These digits are from when each particle did all the work for itself.
+  // These are the recorded digits. Sharing the work before the first draw mustn't change them.
   if work is :in_total and not has_branch {
     checks.near("the slope", machine.estimate(slope).mean, -0.06721740164002192, 0.0)
   }

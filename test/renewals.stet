@@ -97,7 +97,7 @@ fn large_trial(seed: Int, edit checks: Checks) {
   checks.near("the worst deviation's error", deviation, 0.0, 0.25)
 }
 
-// These digits are from before there were renewals.
+// With no rounds of renewal, a trial gives these recorded digits.
 fn unrenewed_trial(edit checks: Checks) {
   var model = Model.new()
   merits = describe_trial(30, edit model)
@@ -122,7 +122,8 @@ fn stormy_trial(seed: Int, edit checks: Checks) {
   checks.near("its deviation", unseen.deviation, 4.0, 0.5)
 }
 
-// A try at the other plot changes which records are missing, and so how far the particle has come.
+// A try at the other plot changes which records are missing, and so how many observations the
+// particle has made in the seasons so far.
 fn own_losses(seed: Int, edit checks: Checks) {
   var model = Model.new()
   records = model.records([lost, 2.0, lost, 0.5, lost, 1.5])

@@ -50,7 +50,7 @@ test "particles that finish early still compete with those that go on observing"
   expect (machine.log_evidence() + 2.0).abs() < 0.04
 }
 
-test "a missing record can be skipped" {
+test "a branch on is_finite skips a lost record" {
   var model = Model.new()
   weights = model.records([1.0, F64.nan(), 2.0])
   model.repeat(3, (edit season, i) => {
@@ -78,7 +78,7 @@ test "a NaN neither chooses a branch nor rules a particle out" {
   expect machine.run() fails :bad_condition
 }
 
-test "a count that isn't one is a fault" {
+test "a loop's count that's negative, fractional, huge or NaN is a fault" {
   var model = Model.new()
   model.repeat(each(-1.0, 2.5, 1e16, F64.nan()), (edit _body, _) => {})
   var machine = Machine.new(model, 2, seed: 1)

@@ -185,7 +185,9 @@ fn among_wild_records(distance: F64, crowd: Crowd, count: Int, seed: Int) -> (F6
   (machine.estimate(x).mean, machine.log_evidence())
 }
 
-test "a record that says nothing of x leaves its estimate, however unlikely it is" (seed: Int) {
+test "a record that says nothing of a trait leaves its estimate, however unlikely it is" (
+  seed: Int,
+) {
   var rng = random.new(seed)
   distance = 10.0.pow(rng.float() * each(12.0, 153.0))
   (crowd, count) = (each(Crowd.all), 20 + rng.below(1100))

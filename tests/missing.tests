@@ -24,7 +24,7 @@ test "a lost harvest isn't an observation" {
   expect is_within(machine.estimate(potential).deviation, 1.125, 0.05)
 }
 
-test "every step has the digits of the other records alone, wherever the lost one is" {
+test "wherever a lost record is, every step has the digits of the other records alone" {
   (count, renewals) = each((20_000, 0), (1, 0), (300, 2))
   var bunches: List<F64> = [24.1, 22.9, 25.5]
   (full, full_potential) = plant(bunches)
@@ -139,7 +139,7 @@ test "each particle passes over just its own missing records" {
   expect is_within(machine.log_evidence(), -0.476, 0.03)
 }
 
-test "an infinity is still a fault, and the fault stays" {
+test "observing an infinity after a lost record is a fault, which stays" {
   (model, potential) = plant([24.1, lost, F64.infinity(), 25.5])
   expect ending(model) == "{F64.infinity()} was observed, which isn't a finite number"
   var machine = Machine.new(model, 20_000, seed: 1)
@@ -148,7 +148,7 @@ test "an infinity is still a fault, and the fault stays" {
   expect machine.estimate(potential) fails :bad_observation(_)
 }
 
-test "a NaN that the model makes from records that are there is still a fault" {
+test "a NaN that the model makes from records that are there is a fault" {
   var model = Model.new()
   records = model.records([lost, -1.0, 0.0, F64.infinity()])
   x = model.draw(Distribution.normal(0, 1))
@@ -166,7 +166,7 @@ test "a NaN that the model makes from records that are there is still a fault" {
   expect ending(model) == nan_observed
 }
 
-test "a bad index in the value is still a fault, even beside a lost record" {
+test "a bad index in an observed value is a fault, even beside a lost record" {
   var model = Model.new()
   (first, second) = (model.records([lost, lost]), model.records([each(1.0, lost)]))
   index = each(1.0, lost)
@@ -297,8 +297,7 @@ fn renewed_digits(limit: F64, tests_by_hand: Bool) -> Text {
   "{machine.estimate(x).mean} {machine.log_evidence()} {machine.kept}"
 }
 
-// These digits are from when particles began to wait at the end of a branch.
-test "a model that tests for lost records by hand keeps its digits" {
+test "a model that tests for lost records by hand gives its recorded digits" {
   expect renewed_digits(0.0, tests_by_hand: true) == "7.948749547718382 -50.96630643864001 1453"
   expect renewed_digits(5.0, tests_by_hand: true) == "7.954670776341915 -53.4828490512444 1398"
 }
@@ -326,6 +325,6 @@ fn root_digits(has_lost_record: Bool) -> List<Text> {
   digits_by_step(model, x.sqrt(), 40, renewals: 2)
 }
 
-test "a try that makes a NaN is still turned down, and a lost record that's unused changes nothing" {
+test "a try that makes a NaN is turned down, and a lost record that's unused changes nothing" {
   expect root_digits(has_lost_record: true) == root_digits(has_lost_record: false)
 }

@@ -283,14 +283,14 @@ test "the machine agrees with a plain one on generated models" (seed: Int) {
 }
 
 // A block has 512 of these particles, so the last has just one, a whole 512, or a ragged few.
-test "they agree when the particles are in several blocks" (seed: Int) {
+test "the machine agrees with a plain one when the particles are in several blocks" (seed: Int) {
   set_time_limit(120s)
   var rng = random.new(seed)
   script = each_kind_of_script(edit rng)
   _ = expect_agreement(script, [513, 1024, 1100][rng.below(3)], seed)
 }
 
-test "they agree when harvests are lost" (seed: Int) {
+test "the machine agrees with a plain one when harvests are lost" (seed: Int) {
   set_time_limit(120s)
   var rng = random.new(seed)
   script = scripts.with_harvests(each_kind_of_script(edit rng), edit rng)
@@ -321,7 +321,7 @@ fn bottleneck(least: F64, is_in_step: Bool) -> Script {
 }
 
 // The last line checks that these seeds do leave some block with no survivor.
-test "they agree when whole blocks die out, and are filled with clones from the others" {
+test "the machine agrees with a plain one when whole blocks die out and are filled with clones" {
   set_time_limit(120s)
   plain = expect_agreement(bottleneck(3.0, is_in_step: each(false, true)), 2048, seed: each(1, 3))
   fertile_blocks = Set.of(plain.particles.map(particle => particle.founder / 512))
@@ -329,7 +329,7 @@ test "they agree when whole blocks die out, and are filled with clones from the 
 }
 
 // The first count makes four blocks of the largest size, and the second makes eight smaller ones.
-test "they agree at the size of a real run" {
+test "the machine agrees with a plain one at the size of a real run" {
   set_time_limit(300s)
   (count, is_in_step) = each((32_768, true), (32_769, false))
   expect expect_agreement(bottleneck(1.0, is_in_step), count, seed: 1).resamplings >= 3

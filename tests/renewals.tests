@@ -3,7 +3,8 @@
 import particles { Distribution, Formula, Machine, Model }
 import ./helpers { digits }
 
-// The ticket's third case. It returns the risk.
+// Twenty seasons' counts of sick plants and of pests, which bring on several resamplings. Returns
+// the risk of sickness.
 fn infections(edit model: Model) -> Formula {
   (risk, rate) = (model.draw(Distribution.beta(2, 3)), model.draw(Distribution.gamma(2, 3)))
   model.repeat(20, (edit season, _) => {

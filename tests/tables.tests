@@ -30,7 +30,7 @@ fn expect_no_copies(seed: Int, describe: fn(edit Model, Size)) -> Text {
   fault
 }
 
-test "a lost count of plants gives its fault without copying the table" {
+test "a lost count of plants gives its fault without copying a common table" {
   fault = expect_no_copies(1, (edit model, filled) => {
     heat = heat_table(filled, edit model)
     odds = model.draw(Distribution.normal(0, 0.1)).times(heat.at(hours)).over(hours)
@@ -69,7 +69,7 @@ fn Prelude.add(self, edit model: Model) {
   }
 }
 
-test "no fault copies the table, whichever particles meet it" (
+test "no fault copies a common table, whichever particles meet it" (
   prelude: Prelude,
   slip: Slip,
   seed: Int,

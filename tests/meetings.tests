@@ -1,4 +1,4 @@
-// Models whose draws decide which observations a particle makes.
+// Particles whose draws decide their observations meet at the end of each branch or loop.
 
 import particles { Distribution, Formula, Machine, Model }
 import ./helpers { is_within, lost, run }
@@ -86,7 +86,7 @@ test "the two sides of a branch take their seasons together" {
   expect is_within(machine.log_evidence(), -547.98, 0.3)
 }
 
-test "so do branches in a row whose conditions exclude each other" {
+test "two whens in a row that exclude each other take their seasons together" {
   set_time_limit(120s)
   var model = Model.new()
   gene = model.draw(Distribution.bernoulli(0.5))
@@ -104,7 +104,7 @@ test "so do branches in a row whose conditions exclude each other" {
   expect is_within(machine.log_evidence(), -547.98, 0.3)
 }
 
-test "so do three of them" {
+test "three whens in a row that exclude each other take their seasons together" {
   var model = Model.new()
   copies = model.draw(Distribution.binomial(2, 0.5))
   for k in 0..=2 {
@@ -116,7 +116,7 @@ test "so do three of them" {
 }
 
 // The yields fall after two seasons or after three, and the third is halfway between.
-test "so do two loops that share out one list of records" {
+test "two loops that share out one list of records take their seasons together" {
   var model = Model.new()
   yields = model.records([26_000.0, 26_000.0, 23_000.0, 20_000.0, 20_000.0])
   healthy = model.draw(Distribution.binomial(5, 0.5))
@@ -179,7 +179,7 @@ test "a when_else with nothing on its other side is an alternative, as a when is
 // Ways for every particle to enter a branch or a loop that only looks like an alternative.
 type Lookalike = overlap | cured | cured_by_call | third_overlaps | other_records | same_seasons
 
-test "but a branch or a loop that they all enter still waits for the one before it" {
+test "a branch or a loop that all the particles enter waits for the one before it" {
   var model = Model.new()
   is_sick = model.draw(Distribution.bernoulli(0.5))
   (state, sick) = (model.variable(is_sick), model.records([1.0, 0.0]))
@@ -224,7 +224,7 @@ test "but a branch or a loop that they all enter still waits for the one before 
   expect is_within(machine.estimate(is_sick).mean, 1.0 / 3.0, 0.03)
 }
 
-test "each side keeps to its seasons when both have checks" {
+test "each side of a branch keeps to its seasons when both have drawn checks for disease" {
   set_time_limit(120s)
   var model = Model.new()
   gene = model.draw(Distribution.bernoulli(0.5))
