@@ -251,9 +251,10 @@ internal inline fn partition<T: Plain>(
   edit yes = chosen[..]
   edit no = others[..]
   while at + row <= xs.size {
-    // Both lists are right as far as `at`, and may have anything after that.
     invariant count == count_before(marks, true, at)
       and at - count == count_before(marks, false, at)
+
+    // Both lists are right as far as `at`, and may have anything after that.
     invariant begins_listing(yes, marks, true, at) and begins_listing(no, marks, false, at)
 
     mask = mask_where(k => holds(xs[at + k], ys[at + k]))

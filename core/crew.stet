@@ -87,7 +87,6 @@ fn Crew.take_turn(
     parallel.each_index(blocks.size, k => {
       invariant have_advanced(blocks, logs, size, k)
 
-      proof blocks_adjoin(k, size, logs.size)
       var no_memory: Memory? = none
       blocks[k].advance(turn, context, edit no_memory, edit logs.chunk_up_to(k, size), best)
     })
@@ -96,7 +95,6 @@ fn Crew.take_turn(
     for k in 0..blocks.size {
       invariant have_advanced(blocks, logs, size, k)
 
-      proof blocks_adjoin(k, size, logs.size)
       blocks[k].advance(turn, context, edit @memory, edit logs.chunk_up_to(k, size), best)
       if blocks[k].fault is some(fault) { fail fault }
     }
